@@ -1,0 +1,32 @@
+// Pictures and masks that several modules' tests share.
+import random
+import ./picture { Color, Mask, Picture, Side, grid_of }
+
+pub fn static_noise(width: Side, height: Side, seed: Int) -> Picture {
+  var rng = random.new(seed)
+  grid_of(width, height, (_, _) => {
+    [red, green, blue, _] = u32.wrap(rng.next()).le_bytes()
+    Color { red, green, blue }
+  })
+}
+
+// A rectangle of paint, which may hang over the picture's edges.
+pub data Blot { left: Near, top: Near, width: Near, height: Near }
+pub type Near = Int where 0 <= it <= 24
+
+pub fn mask_of(width: Side, height: Side, blots: [Blot]) -> Mask {
+  grid_of(width, height, (x, y) => {
+    blots.any(blot => 0 <= x - blot.left < blot.width and 0 <= y - blot.top < blot.height)
+  })
+}
+
+// The plain test of a source, which looks at each of its pixels.
+pub fn is_clear_patch(mask: Mask, left: Int, top: Int) -> Bool {
+  for y in top..top + 8 {
+    for x in left..left + 8 {
+      if not mask.contains(x, y) or mask.at(x, y) { return false }
+    }
+  }
+
+  true
+}
