@@ -120,6 +120,33 @@ pub inline fn Level.sample(self, x: Int, y: Int) -> Sample {
   [bytes[0], bytes[1], bytes[2], bytes[3]]
 }
 
+// Replaces the samples in the gap. `rows` has a list for each row, with one for each gap pixel.
+pub fn Level.repaint(edit self, rows: [List<Sample>]) {
+  require rows.size == @gap.height
+
+  gap = @gap
+  row_size = gap.width * channels
+  @bytes.parallel_chunks(row_size, (start, edit row) => {
+    y = start / row_size
+    var next = 0
+    for x, is_painted in gap.row(y) {
+      if not is_painted { continue }
+      row[x * channels..][..channels].copy_from(rows[y][next])
+      next += 1
+    }
+  })
+}
+
+// Calls `f` for each of a row's columns that's in the gap, and lists what it returns.
+pub inline fn Level.map_gap<T>(self, y: Int, f: fn(Int) -> T) -> List<T> {
+  var results = List<T>()
+  for x, is_painted in @gap.row(y) {
+    if is_painted { results.push(f(x)) }
+  }
+
+  results
+}
+
 // The samples of the eight pixels that start at (x, y).
 pub inline fn Level.patch_row(self, x: Int, y: Int) -> [u8] {
   @bytes[@start_of(x, y)..][..patch_row_size]
