@@ -41,7 +41,8 @@ pub fn Field.scattered(level: Level, edit rng: Rng) -> Field {
 // it's a target too, and the child's source lies inside the parent's.
 pub fn Field.enlarged(self, finer: Level) -> Field {
   field_of(finer, (x, y) => {
-    row = @rows((y / 2 - patch_side / 4).clamp(0, @row_starts.size - 2), 1)
+    (first, end) = @in_row((y / 2 - patch_side / 4).clamp(0, @row_starts.size - 2))
+    row = @matches[first..end]
     place = row.partition_point(each => each.x < x / 2 - patch_side / 4)
     parent = row[min(place, row.size - 1)]
     (2 * Int(parent.dx), 2 * Int(parent.dy))
@@ -81,11 +82,15 @@ fn link_rows(matches: [Match], width: Size) -> (List<Size>, List<Size>) {
   (above, below)
 }
 
-// The matches of the targets in `count` rows from `top`, which may reach beyond the picture.
-pub fn Field.rows(self, top: Int, count: Size) -> [Match] {
-  end = @row_starts.size - 1
-  @matches[@row_starts[top.clamp(0, end)]..@row_starts[(top + count).clamp(0, end)]]
+// Where the targets whose top is row `y` start and end in `matches`. Any row may be asked for.
+pub fn Field.in_row(self, y: Int) -> (Size, Size) { (@row_start(y), @row_start(y + 1)) }
+
+// The same for the targets that have any pixel in row `y`.
+pub fn Field.over_row(self, y: Int) -> (Size, Size) {
+  (@row_start(y - patch_side + 1), @row_start(y + 1))
 }
+
+fn Field.row_start(self, y: Int) -> Size { @row_starts[y.clamp(0, @row_starts.size - 1)] }
 
 // Has each target try its neighbors' offsets, and then random jumps at shrinking distances.
 pub fn Field.sweep(edit self, level: Level, direction: Direction, edit rng: Rng) {
