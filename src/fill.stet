@@ -60,3 +60,16 @@ fn paste(picture: Picture, origins: Grid<Origin?>) -> Picture {
 
   pasted
 }
+
+// Lists each filled pixel, its origin and the top left of its source patch, as CSV.
+pub fn Fill.origins_csv(self) -> Text {
+  var csv = "x,y,from_x,from_y,patch_x,patch_y\n"
+  for i, cell in @origins.cells {
+    origin = cell else continue
+    (x, y) = (i % @origins.width, i / @origins.width)
+    (u, v) = (x + origin.dx, y + origin.dy)
+    csv.add("{x},{y},{u},{v},{u - origin.across},{v - origin.down}\n")
+  }
+
+  csv
+}

@@ -69,3 +69,10 @@ test "a horizon carries straight on behind a gap that's wider than a patch" {
   mask = mask_of(56, 32, [Blot { left: 18, top: 6, width: 18, height: 18 }])
   expect fill(view, mask, 1).picture == view
 }
+
+test "the list of origins, worked by hand" {
+  origin = Origin { dx: 20, dy: 10, across: 3, down: 7 }
+  origins: Grid<Origin?> = grid_of(3, 2, (x, y) => if x == 2 and y == 1 { origin } else { none })
+  expect Fill { picture: static_noise(3, 2, 1), origins }.origins_csv()
+    == "x,y,from_x,from_y,patch_x,patch_y\n2,1,22,11,19,4\n"
+}

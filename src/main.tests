@@ -1,5 +1,6 @@
 // These tests run the real main on a simulated machine.
-import server/scenarios { CommandResult, read_file_bytes, run_command }
+import server/scenarios { CommandResult, read_file_bytes, run_command, write_file }
+import ./samples { Blot, mask_of, static_noise }
 
 fn with_tool(scene: fn()) {
   scenarios.run(main, autostart: false, files: [("taken", "")], scene)
@@ -9,12 +10,13 @@ fn saved_picture(name: Str) -> Picture {
   netpbm.decode(read_file_bytes(name) else panic("{name} wasn't saved"))
 }
 
-test "demo saves the snap that it makes up, and its mask" with scenarios {
+test "demo saves the snap that it makes up, its mask and its fill" with scenarios {
   with_tool(() => {
     expect run_command("demo --scene wall --width 50 --seed 3 -o out").exit_code == 0
     snap = Snap { scene: :wall, width: 50, seed: 3 }
     expect saved_picture("out/picture.ppm") == snap.picture()
     expect picture.mask_from(saved_picture("out/mask.ppm")) == snap.mask()
+    expect saved_picture("out/filled.ppm") == fill.fill(snap.picture(), snap.mask(), 3).picture
   })
 }
 
@@ -34,5 +36,59 @@ test "a wrong command line exits with 2, and a folder that can't be made with 1"
     expect run_command("demo --scene moon -o out").exit_code == 2
     expect run_command("demo --width 50 -o taken")
       == CommandResult { exit_code: 1, stderr: "vanish: \"taken\": it isn't a folder\n" }
+  })
+}
+
+fn small_photo() -> Picture { static_noise(12, 10, 1) }
+
+fn small_mask() -> picture.Mask {
+  mask_of(12, 10, [Blot { left: 0, top: 1, width: 2, height: 3 }])
+}
+
+fn write_inputs(photo_name: Str, mask_name: Str) {
+  write_file(photo_name, netpbm.encode(small_photo()))
+  write_file(mask_name, netpbm.encode(picture.drawing_of(small_mask())))
+}
+
+fn refusal(message: Str) -> CommandResult {
+  CommandResult { exit_code: 1, stderr: "vanish: {message}\n" }
+}
+
+test "fill saves the filled picture and its origins" with scenarios {
+  with_tool(() => {
+    write_inputs("photo", "mask")
+    expect run_command("fill photo mask --seed 5 -o out")
+      == CommandResult { stdout: "Filled 6 of 120 pixels.\n" }
+    done = fill.fill(small_photo(), small_mask(), 5)
+    expect saved_picture("out/filled.ppm") == done.picture
+    expect read_file_bytes("out/origins.csv") == done.origins_csv().bytes
+  })
+}
+
+test "an input that can't be used is explained, and nothing is saved" with scenarios {
+  with_tool(() => {
+    write_inputs("photo", "mask")
+    write_file("dot", "P5 1 1 255 ~")
+    write_file("white", netpbm.encode(picture.grid_of(12, 10, (_, _) => picture.gray(255))))
+    expect run_command("fill photo gone -o out") == refusal("\"gone\": no such file or folder")
+    expect run_command("fill taken mask -o out")
+      == refusal("taken: it isn't a binary PPM or PGM file (P6 or P5)")
+    expect run_command("fill photo dot -o out")
+      == refusal("the mask has to be the same size as the picture")
+    expect run_command("fill photo white -o out")
+      == refusal("there's no scenery to borrow: no square of 8 by 8 pixels is clear of the mask")
+    expect read_file_bytes("out/filled.ppm") is none
+  })
+}
+
+test "a result never replaces an input" with scenarios {
+  name = each("filled.ppm", "origins.csv")
+  (photo, mask) = each((name, "other"), ("other", name))
+  with_tool(() => {
+    write_inputs(photo, mask)
+    expect run_command("fill {photo} {mask} -o .")
+      == refusal("{name}: a result would replace it, so choose another --out")
+    expect saved_picture(photo) == small_photo()
+    expect picture.mask_from(saved_picture(mask)) == small_mask()
   })
 }
