@@ -3,9 +3,11 @@ import cli
 import io
 import ./fill { Fill }
 import ./netpbm
+import ./origin_map
 import ./picture { Picture }
 import ./png
 import ./scenes { Scene, Snap }
+import ./scraps
 
 // Fills the painted-out part of a picture with scenery from elsewhere in it.
 data Options {
@@ -49,7 +51,7 @@ fn save_image(options: Options, stem: Str, image: Picture) {
 // Reads an input, unless one of the results would replace it.
 fn read_image(options: Options, file: cli.File) -> Picture {
   contents = io.read(file.path())
-  for name in [options.image_name("filled"), "origins.csv"] {
+  for name in [options.image_name("filled"), options.image_name("origins"), "origins.csv"] {
     if io.is_same_file(file.path(), "{options.out.path()}/{name}") {
       fail BadInput { file: file.text(), why: "a result would replace it, so choose another --out" }
     }
@@ -61,10 +63,13 @@ fn read_image(options: Options, file: cli.File) -> Picture {
 }
 
 fn save_results(options: Options, done: Fill) {
+  found = scraps.find(done.origins)
   save_image(options, "filled", done.picture)
+  save_image(options, "origins", origin_map.draw(done, found))
   save(options, "origins.csv", done.origins_csv())
-  count = done.origins.cells.count(origin => origin is not none)
-  Console.print("Filled {count.with_commas()} of {done.origins.cells.size.with_commas()} pixels.")
+
+  pixels = found.sum(scrap => scrap.pixels.size).with_noun("pixel", "pixels")
+  Console.print("Filled {pixels} with {found.size.with_noun("scrap", "scraps")} of scenery.")
 }
 
 fn run(options: Options) {

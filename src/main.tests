@@ -57,9 +57,12 @@ fn refusal(message: Str) -> CommandResult {
 test "fill saves the filled picture and its origins" with scenarios {
   with_tool(() => {
     write_inputs("photo", "mask")
-    expect run_command("fill photo mask --seed 5 -o out")
-      == CommandResult { stdout: "Filled 6 of 120 pixels.\n" }
     done = fill.fill(small_photo(), small_mask(), 5)
+    found = scraps.find(done.origins)
+    count = found.size.with_noun("scrap", "scraps")
+    expect run_command("fill photo mask --seed 5 -o out")
+      == CommandResult { stdout: "Filled 6 pixels with {count} of scenery.\n" }
+    expect saved_picture("out/origins.ppm") == origin_map.draw(done, found)
     expect saved_picture("out/filled.ppm") == done.picture
     expect read_file_bytes("out/origins.csv") == done.origins_csv().bytes
   })
@@ -82,7 +85,7 @@ test "an input that can't be used is explained, and nothing is saved" with scena
 }
 
 test "a result never replaces an input" with scenarios {
-  name = each("filled.ppm", "origins.csv")
+  name = each("filled.ppm", "origins.ppm", "origins.csv")
   (photo, mask) = each((name, "other"), ("other", name))
   with_tool(() => {
     write_inputs(photo, mask)
