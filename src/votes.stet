@@ -16,13 +16,13 @@ pub fn elect(level: Level, field: Field) -> List<List<Match>> {
   parallel.filled_by(level.gap.height, y => elect_row(level, field, weights, y))
 }
 
-// A vote counts for more if its source is a close likeness, and if its target has real scenery in
-// it. The second makes the scenery around the gap work its way inward.
+// A vote counts for more the more real scenery its target has, so that the scenery around the gap
+// works its way inward. A close likeness earns nothing extra: patches deep in the gap match what
+// they painted there themselves, and would outvote the edge and leave the gap's outline showing.
 fn weigh(level: Level, field: Field) -> List<F32> {
   field.matches.map(each => {
     scenery = F32(patch_area - level.paint_in_patch.at(each.x, each.y))
-    error = 1 + F32(each.cost) / 1000
-    (1 + scenery / 8) / (error * error)
+    1 + scenery * scenery / 32
   })
 }
 

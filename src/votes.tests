@@ -70,3 +70,10 @@ test "each gap pixel elects the offset with the most support" (blots: [Blot; 2],
     }
   }
 }
+
+test "a target's weight grows with the scenery in it" {
+  level =
+    Level(static_noise(18, 8, 1), mask_of(18, 8, [Blot { left: 0, top: 0, width: 8, height: 8 }]))
+  var rng = random.new(1)
+  expect weigh(level, Field.scattered(level, edit rng)) == [1, 3, 9, 19, 33, 51, 73, 99]
+}
