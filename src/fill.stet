@@ -17,9 +17,78 @@ pub table Problem | message: LogLine {
 }
 
 pub fn fill(picture: Picture, mask: Mask, seed: Int) -> Fill fails Problem {
-  if mask.width != picture.width or mask.height != picture.height { fail :sizes_differ }
+  claim if succeeds {
+    result.picture.width == result.origins.width == mask.width == picture.width
+      and result.picture.height == result.origins.height == mask.height == picture.height
+  }
+
+  // Pixels outside the mask never change.
+  claim if succeeds {
+    every i in 0..mask.cells.size {
+      if not mask.cells[i] { result.picture.cells[i] == picture.cells[i] }
+    }
+  }
+
+  // The pixels that have an origin are exactly those in the mask.
+  claim if succeeds {
+    every i in 0..mask.cells.size { (result.origins.cells[i] is not none) == mask.cells[i] }
+  }
+
+  // Every filled pixel equals the one that its origin points to, and came from a clear patch.
+  claim if succeeds {
+    every i in 0..mask.cells.size {
+      if result.origins.cells[i] is some(origin) {
+        is_copy(picture, i, origin, result.picture.cells[i]) and has_clear_patch(mask, i, origin)
+      }
+    }
+  }
+
+  if not is_same_size(mask, picture) { fail :sizes_differ }
   origins = find_origins(picture, mask, seed)
-  Fill { picture: paste(picture, origins), origins }
+  Fill { picture: paste(picture, mask, origins), origins }
+}
+
+fn is_same_size<A, B>(a: Grid<A>, b: Grid<B>) -> Bool {
+  a.width == b.width and a.height == b.height
+}
+
+// Whether `color` is that of the pixel that the origin of pixel `i` points to.
+spec fn is_copy(picture: Picture, i: Int, origin: Origin, color: Color) -> Bool {
+  (x, y) = (i % picture.width + origin.dx, i / picture.width + origin.dy)
+  0 <= x < picture.width
+    and 0 <= y < picture.height
+    and picture.cells.get(y * picture.width + x) == color
+}
+
+// Whether the origin of pixel `i` is in a patch that lies wholly inside the picture and clear of
+// the mask.
+spec fn has_clear_patch(mask: Mask, i: Int, origin: Origin) -> Bool {
+  is_clear(
+    mask,
+    i % mask.width + origin.dx - origin.across,
+    i / mask.width + origin.dy - origin.down,
+  )
+}
+
+// What `paste` makes sure of for each pixel.
+spec fn is_faithful(picture: Picture, mask: Mask, i: Int, cell: Origin?, color: Color) -> Bool {
+  if cell is some(origin) {
+    mask.cells.get(i) == true
+      and is_copy(picture, i, origin, color)
+      and has_clear_patch(mask, i, origin)
+  } else {
+    mask.cells.get(i) == false and picture.cells.get(i) == color
+  }
+}
+
+spec fn is_clear(mask: Mask, left: Int, top: Int) -> Bool {
+  0 <= left
+    and left + 8 <= mask.width
+    and 0 <= top
+    and top + 8 <= mask.height
+    and every y in top..top + 8 {
+      every x in left..left + 8 { mask.cells.get(y * mask.width + x) == false }
+    }
 }
 
 fn find_origins(picture: Picture, mask: Mask, seed: Int) -> Grid<Origin?> fails Problem {
@@ -50,15 +119,56 @@ fn find_origins(picture: Picture, mask: Mask, seed: Int) -> Grid<Origin?> fails 
   Grid { width, height, cells }
 }
 
-fn paste(picture: Picture, origins: Grid<Origin?>) -> Picture {
-  var pasted = copy picture
-  for i, cell in origins.cells {
-    if cell is some(origin) {
-      pasted.cells[i] = picture.at(i % picture.width + origin.dx, i / picture.width + origin.dy)
+// Copies each pixel of the gap from its origin. The search isn't proved, so this checks what it
+// proposed against the mask itself, and panics rather than break a rule.
+fn paste(picture: Picture, mask: Mask, origins: Grid<Origin?>) -> Picture {
+  require is_same_size(mask, picture), is_same_size(origins, picture)
+  claim is_same_size(result, picture)
+  claim every i in 0..mask.cells.size {
+    is_faithful(picture, mask, i, origins.cells[i], result.cells[i])
+  }
+
+  var cells = List<Color>()
+  for i, is_painted in mask.cells {
+    invariant cells.size == i
+    invariant every k in 0..i { is_faithful(picture, mask, k, origins.cells[k], cells[k]) }
+
+    if (origins.cells[i] is not none) != is_painted { panic("the origins don't match the mask") }
+    cells.push(
+      if origins.cells[i] is some(origin) {
+        borrow(picture, mask, i, origin)
+      } else {
+        picture.cells[i]
+      }
+    )
+  }
+
+  Grid { width: picture.width, height: picture.height, cells }
+}
+
+fn borrow(picture: Picture, mask: Mask, i: Size, origin: Origin) -> Color {
+  require is_same_size(mask, picture)
+  claim is_copy(picture, i, origin, result) and has_clear_patch(mask, i, origin)
+
+  (x, y) = (i % picture.width + origin.dx, i / picture.width + origin.dy)
+  if not is_source(mask, x - origin.across, y - origin.down) { panic("a source patch isn't clear") }
+  picture.at(x, y)
+}
+
+fn is_source(mask: Mask, left: Int, top: Int) -> Bool {
+  claim if result { is_clear(mask, left, top) }
+
+  if not (0 <= left <= mask.width - patch_side and 0 <= top <= mask.height - patch_side) {
+    return false
+  }
+
+  for y in top..top + patch_side {
+    for x in left..left + patch_side {
+      if mask.cells[y * mask.width + x] { return false }
     }
   }
 
-  pasted
+  true
 }
 
 // Lists each filled pixel, its origin and the top left of its source patch, as CSV.

@@ -1,3 +1,5 @@
+import sim
+import tasks
 import ./picture { gray, grid_of }
 import ./samples { Blot, is_clear_patch, mask_of, static_noise }
 
@@ -75,4 +77,23 @@ test "the list of origins, worked by hand" {
   origins: Grid<Origin?> = grid_of(3, 2, (x, y) => if x == 2 and y == 1 { origin } else { none })
   expect Fill { picture: static_noise(3, 2, 1), origins }.origins_csv()
     == "x,y,from_x,from_y,patch_x,patch_y\n2,1,22,11,19,4\n"
+}
+
+test "an origin that breaks a rule is never pasted" {
+  sim.allow_panics(1)
+  (picture, mask) = (static_noise(10, 8, 1), grid_of(10, 8, (x, y) => x == 0 and y == 0))
+  good = Origin { dx: 2, dy: 0, across: 0, down: 0 }
+  var origins: Grid<Origin?> = grid_of(10, 8, (_, _) => none)
+  origins.cells[0] = good
+  expect paste(picture, mask, origins).at(0, 0) == picture.at(2, 0)
+
+  match each(0..5) {
+    0 => origins.cells[0] = none
+    1 => origins.cells[1] = Origin { ..good, dx: 1 }       // This pixel isn't in the gap.
+    2 => origins.cells[0] = Origin { ..good, across: 2 }   // The patch touches the gap.
+    3 => origins.cells[0] = Origin { ..good, dx: 3 }       // It sticks out on the right.
+    else => origins.cells[0] = Origin { ..good, down: 1 }  // It sticks out at the top.
+  }
+
+  expect tasks.isolated(() => paste(picture, mask, origins)) fails tasks.StopReport { .. }
 }
