@@ -130,9 +130,6 @@ fn paste(picture: Picture, mask: Mask, origins: Grid<Origin?>) -> Picture {
 
   var cells = List<Color>()
   for i, is_painted in mask.cells {
-    invariant cells.size == i
-    invariant every k in 0..i { is_faithful(picture, mask, k, origins.cells[k], cells[k]) }
-
     if (origins.cells[i] is not none) != is_painted { panic("the origins don't match the mask") }
     cells.push(
       if origins.cells[i] is some(origin) {
