@@ -22,8 +22,8 @@ type Command =
   | demo(Demo)                               // make up a snap with a stranger in it, and fill that
 
 data Demo {
-  scene: Scene = :beach,
-  width: scenes.Width = 1250,  // in pixels, from 50 to 20000
+  scene: Scene = :beach,       // the scenery
+  width: scenes.Width = 1250,  // in pixels
 }
 
 Options is cli.Cli { command as "COMMAND", out as "-o --out FOLDER" }

@@ -28,12 +28,6 @@ pub fn Snap.mask(self) -> Mask {
   @render(point => limbs.any(limb => limb.distance(point - place) < brush_margin))
 }
 
-// The picture as it would be if the stranger had never walked in.
-pub fn Snap.without_stranger(self) -> Picture {
-  (shift, _) = @layout()
-  @render(point => to_color(scenery(@scene, point + shift)))
-}
-
 // Returns how far along the scenery the camera is, and where the stranger stands.
 fn Snap.layout(self) -> (Vec2, Vec2) {
   var rng = random.new(@seed)

@@ -3,5 +3,13 @@
 set -e
 
 "$PROGRAM" --help | grep -q usage
-"$PROGRAM" demo -o demo
-[ "$(head -n 2 demo/picture.ppm | tail -n 1)" = "1250 800" ]
+"$PROGRAM" demo --width 100 -o demo
+
+# An input isn't replaced even if it's reached through a link.
+ln -s demo/filled.ppm link.ppm
+cp link.ppm before.ppm
+code=0
+"$PROGRAM" fill link.ppm demo/mask.ppm --seed 2 -o demo 2> message || code=$?
+[ "$code" = 1 ]
+grep -q 'a result would replace it' message
+cmp link.ppm before.ppm
