@@ -11,3 +11,16 @@ None.
 5. The same picture, mask and seed give the same result, on any number of cores.
 6. My picture and my mask are never overwritten.
 7. A megapixel picture with a tenth painted out takes seconds at most.
+
+## Other rules
+- A mask's pixel is paint if the mean of its channels is 128 or more.
+- A mask with no paint gives back the picture unchanged, however small it is.
+- If there's paint, and no square of 8 by 8 pixels is clear of it, the fill is refused.
+- A file is refused if it has bytes after its last pixel, or a side of 2^31 pixels or more.
+- Results replace earlier ones of the same name. `fill` refuses to run if one would replace its picture or its mask. `demo` has no inputs, and replaces the picture and the mask in its folder.
+- Each file is saved whole, but one at a time, so a run that's stopped may leave some old results beside new ones.
+- The exit code is 1 if an input can't be used or a result can't be saved, and 2 for a wrong command line.
+- A scrap is a piece of the gap whose pixels share an offset and are joined by their sides.
+- Where scraps share a source, the map shows the smaller one. A map with a side under 200 pixels has no threads.
+- The seed is 1 unless it's given. In `demo` it also chooses the scenery and where the stranger stands.
+- A demo is 50 to 20,000 pixels wide, and 16/25 as high. By default it's 1250 by 800.
