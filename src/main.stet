@@ -1,13 +1,13 @@
 // The command line, and all reading and writing of files.
 import cli
 import io
-import ./fill { Fill }
+import ./plain/fill { Fill }
 import ./netpbm
-import ./origin_map
+import ./plain/origin_map
 import ./picture { Picture }
 import ./png
 import ./scenes { Scene, Snap }
-import ./scraps
+import ./plain/scraps
 
 // Fills the painted-out part of a picture with scenery from elsewhere in it.
 data Options {

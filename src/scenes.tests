@@ -1,4 +1,4 @@
-import ./fill
+import ./plain/fill
 
 // The picture as it would be if the stranger had never walked in.
 fn Snap.without_stranger(self) -> Picture {

@@ -1,4 +1,4 @@
-import ./picture { gray, grid_of }
+import ../picture { gray, grid_of }
 
 fn level_with(is_painted: fn(Int, Int) -> Bool) -> Level {
   Level(grid_of(64, 40, (_, _) => gray(0)), grid_of(64, 40, is_painted))

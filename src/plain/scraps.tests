@@ -1,4 +1,4 @@
-import ./picture { grid_of }
+import ../picture { grid_of }
 
 // A digit is a pixel that comes from that many rows below, and a dot is outside the gap.
 fn origins_from(rows: [Str]) -> Grid<Origin?> {

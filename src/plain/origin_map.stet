@@ -4,7 +4,7 @@
 // bright in the gap and darker at the place that it was copied from. A thread joins each of the
 // largest scraps, at a dot, to its source, at a ring.
 import ./fill { Fill }
-import ./picture { Color, Grid, Picture, gray }
+import ../picture { Color, Grid, Picture, gray }
 import ./scraps { Point, Scrap }
 
 const threaded_scraps = 16

@@ -1,6 +1,6 @@
 // Fills a picture's gap. The search only proposes origins, and this module does the copying.
 import ./level { Level, has_room_for_patch, patch_side }
-import ./picture { Color, Grid, Mask, Picture }
+import ../picture { Color, Grid, Mask, Picture }
 import ./search
 
 // A filled pixel is a copy of the one that's `dx` to its right and `dy` below it. That one is

@@ -1,5 +1,5 @@
-import ./picture { gray }
-import ./samples { Blot, is_clear_patch, mask_of, static_noise }
+import ../picture { gray }
+import ../samples { Blot, is_clear_patch, mask_of, static_noise }
 
 type Corner = Int where 0 <= it <= 4
 type SmallSide = Int where 8 <= it <= 20

@@ -1,5 +1,5 @@
-import ./picture { gray, grid_of }
-import ./samples { Blot, mask_of }
+import ../picture { gray, grid_of }
+import ../samples { Blot, mask_of }
 
 test "an edge carries straight on across the gap, whether it's level or upright" {
   is_level = each(true, false)

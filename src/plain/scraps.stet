@@ -1,6 +1,6 @@
 // Finds the scraps in a fill. A scrap is a connected piece of the gap whose pixels share an offset.
 import ./fill { Origin }
-import ./picture { Grid }
+import ../picture { Grid }
 
 pub data Point { x: Int, y: Int }
 

@@ -1,5 +1,5 @@
-import ./picture { Mask, gray, grid_of }
-import ./samples { Blot, is_clear_patch, mask_of, static_noise }
+import ../picture { Mask, gray, grid_of }
+import ../samples { Blot, is_clear_patch, mask_of, static_noise }
 
 type SmallSide = Int where 15 <= it <= 26
 

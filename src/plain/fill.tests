@@ -1,7 +1,7 @@
 import sim
 import tasks
-import ./picture { gray, grid_of }
-import ./samples { Blot, is_clear_patch, mask_of, static_noise }
+import ../picture { gray, grid_of }
+import ../samples { Blot, is_clear_patch, mask_of, static_noise }
 
 type SmallSide = Int where 1 <= it <= 20
 

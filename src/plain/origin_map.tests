@@ -1,5 +1,5 @@
 import ./fill { Origin }
-import ./picture { grid_of }
+import ../picture { grid_of }
 
 // A white picture, whose gap is two squares that touch. One was copied from the right, and the
 // other, which is smaller, from the top right corner.

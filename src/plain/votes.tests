@@ -1,5 +1,5 @@
 import random
-import ./samples { Blot, mask_of, static_noise }
+import ../samples { Blot, mask_of, static_noise }
 
 // A level of noise with a gap, and matches that have had one sweep. Its right side is kept clear.
 fn swept(blots: [Blot], seed: Int) -> (Level, Field) {

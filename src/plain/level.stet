@@ -2,7 +2,7 @@
 //
 // A patch is a square of 8 by 8 pixels that lies wholly inside the picture, and is named by its top
 // left pixel. A source is a patch that's clear of the gap, and a target is one that touches it.
-import ./picture { Grid, Mask, Picture, grid_of }
+import ../picture { Grid, Mask, Picture, grid_of }
 
 pub const patch_side = 8
 pub const patch_area = patch_side * patch_side
