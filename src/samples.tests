@@ -1,5 +1,6 @@
 // Pictures and masks that several modules' tests share.
 import random
+import ./bitmap { Bitmap }
 import ./picture { Color, Mask, Picture, Side, grid_of }
 
 pub fn static_noise(width: Side, height: Side, seed: Int) -> Picture {
@@ -29,4 +30,26 @@ pub fn is_clear_patch(mask: Mask, left: Int, top: Int) -> Bool {
   }
 
   true
+}
+
+// A mask that's wide enough for several words, whose rows are runs of any length.
+pub type Wide = Int where 8 <= it <= 140
+
+pub fn streaks(width: Side, height: Side, seed: Int) -> Mask {
+  var rng = random.new(seed), is_painted = false
+  (gap, length) = (1 + rng.below(200), 1 + rng.below(200))
+  grid_of(width, height, (_, _) => {
+    if rng.below(if is_painted { length } else { gap }) == 0 { is_painted = not is_painted }
+    is_painted
+  })
+}
+
+pub fn bits_of(mask: Mask) -> Bitmap {
+  var bits = Bitmap.blank(mask.width, mask.height)
+  for i, is_set in mask.cells {
+    (x, y) = (i % mask.width, i / mask.width)
+    if is_set { bits.words[y * bits.stride() + x / 64] |= u64(1) << (x % 64) }
+  }
+
+  bits
 }

@@ -1,0 +1,164 @@
+// Grids of bits, which are worked on 64 at a time.
+import masks
+import ./picture { Side }
+
+pub const word_size = 64
+
+// Each row starts a new word, whose lowest bit is its first. Bits beyond a row's end are clear.
+pub data Bitmap { width: Side, height: Side, words: List<u64> }
+
+pub fn words_for(width: Side) -> Side { (width + word_size - 1) / word_size }
+
+pub fn Bitmap.blank(width: Side, height: Side) -> Bitmap {
+  Bitmap { width, height, words: List.filled(words_for(width) * height, u64(0)) }
+}
+
+// Makes a bitmap from the words that `word_at` gives for each column of words and each row.
+pub inline fn bitmap_of(width: Side, height: Side, word_at: pure fn(Int, Int) -> u64) -> Bitmap {
+  stride = words_for(width)
+  var words = List.filled(stride * height, u64(0))
+  words.parallel_chunks(stride * (4096).ceil_div(stride), (start, edit rows) => {
+    for k in 0..rows.size / stride {
+      edit row = rows[k * stride..][..stride]
+      for column in 0..stride { row[column] = word_at(column, start / stride + k) }
+      row[stride - 1] &= low_bits(width - (stride - 1) * word_size)
+    }
+  })
+
+  Bitmap { width, height, words }
+}
+
+pub inline fn Bitmap.stride(self) -> Side { words_for(@width) }
+
+pub inline fn Bitmap.row(self, y: Int) -> [u64] { @words[y * @stride()..][..@stride()] }
+
+// Any word may be asked for, and those outside the bitmap are clear.
+pub inline fn Bitmap.word(self, column: Int, y: Int) -> u64 {
+  if 0 <= column < @stride() and 0 <= y < @height { @words[y * @stride() + column] } else { 0 }
+}
+
+pub inline fn Bitmap.contains(self, x: Int, y: Int) -> Bool { 0 <= x < @width and 0 <= y < @height }
+
+pub inline fn Bitmap.at(self, x: Int, y: Int) -> Bool {
+  require @contains(x, y)
+
+  has_bit(@words[y * @stride() + x / word_size], x % word_size)
+}
+
+pub simd fn Bitmap.count(self) -> Int { @words.sum(word => word.count_ones()) }
+
+// Calls `f` with the start and the end of each run of set bits in a row, from left to right.
+pub inline fn Bitmap.each_run(self, y: Int, f: fn(Int, Int)) {
+  var start = 0, is_inside = false
+  for column, word in @row(y) {
+    each_bit(word ^ ((word <<% 1) | u64(Int(is_inside))), bit => {
+      x = column * word_size + bit
+      if is_inside { f(start, x) }
+      (start, is_inside) = (x, not is_inside)
+    })
+  }
+
+  if is_inside { f(start, @width) }
+}
+
+// Returns a bitmap of half the size, in which a bit is set if any of the four that it stands for
+// is.
+pub fn Bitmap.halved(self) -> Bitmap {
+  bitmap_of(@width.ceil_div(2), @height.ceil_div(2), (column, y) => {
+    pairs(@word(2 * column, 2 * y) | @word(2 * column, 2 * y + 1))
+      | (pairs(@word(2 * column + 1, 2 * y) | @word(2 * column + 1, 2 * y + 1)) << 32)
+  })
+}
+
+// Bit k of the result is set if bit 2k or bit 2k + 1 is.
+fn pairs(word: u64) -> u64 {
+  var bits = (word | (word >> 1)) & 0x5555_5555_5555_5555
+  bits = (bits | (bits >> 1)) & 0x3333_3333_3333_3333
+  bits = (bits | (bits >> 2)) & 0x0f0f_0f0f_0f0f_0f0f
+  bits = (bits | (bits >> 4)) & 0x00ff_00ff_00ff_00ff
+  bits = (bits | (bits >> 8)) & 0x0000_ffff_0000_ffff
+  (bits | (bits >> 16)) & 0xffff_ffff
+}
+
+// For each bit of a word, whether any bit is set in the square of 8 by 8 that has it at its top
+// left.
+pub inline fn Bitmap.any_in_square(self, column: Int, y: Int) -> u64 {
+  @fold_squares(column, y, (a, b) => a | b)
+}
+
+// The same, for whether all of them are.
+pub inline fn Bitmap.all_in_square(self, column: Int, y: Int) -> u64 {
+  @fold_squares(column, y, (a, b) => a & b)
+}
+
+inline fn Bitmap.fold_squares(self, column: Int, y: Int, join: fn(u64, u64) -> u64) -> u64 {
+  stride = @stride()
+  (start, has_next) = (y * stride + column, column + 1 < stride)
+  var bits = @words[start], next = @words[start + Int(has_next)]
+  for down in 1..8 {
+    bits = join(bits, @words[start + down * stride])
+    next = join(next, @words[start + down * stride + Int(has_next)])
+  }
+
+  if not has_next { next = 0 }
+  for shift in [1, 2, 4] {
+    bits = join(bits, (bits >> shift) | (next <<% (word_size - shift)))
+    next = join(next, next >> shift)
+  }
+
+  bits
+}
+
+// Numbers a bitmap's set bits in reading order, so that a list can have an item for each.
+pub type Numbered {
+  pub readonly bits: Bitmap,
+  pub readonly firsts: List<Size>,  // The number that each word starts at, and then the count.
+}
+
+pub simd fn Numbered.new(take bits: Bitmap) -> Numbered {
+  var firsts = List.filled(bits.words.size + 1, Size(0)), count: Size = 0
+  for i, word in bits.words {
+    count += word.count_ones()
+    firsts[i + 1] = count
+  }
+
+  Numbered { bits, firsts }
+}
+
+pub inline fn Numbered.count(self) -> Size { @firsts[@bits.words.size] }
+
+// How many set bits are above row `y`. Any row may be asked for.
+pub inline fn Numbered.before_row(self, y: Int) -> Size {
+  @firsts[y.clamp(0, @bits.height) * @bits.stride()]
+}
+
+// How many set bits come before (x, y), which is that one's number if it's set.
+pub inline fn Numbered.number(self, x: Int, y: Int) -> Size {
+  require @bits.contains(x, y)
+
+  i = y * @bits.stride() + x / word_size
+  @firsts[i] + count_below(@bits.words[i], x % word_size)
+}
+
+// The index of the word that has the bit with this number.
+pub fn Numbered.word_with(self, number: Size) -> Int {
+  @firsts.partition_point(first => first <= number) - 1
+}
+
+pub inline fn has_bit(word: u64, bit: Int) -> Bool { (word >> bit) & 1 == 1 }
+
+pub inline fn low_bits(count: Int) -> u64 {
+  if count >= word_size { u64.max_value() } else { (u64(1) << count) - 1 }
+}
+
+pub inline fn count_below(word: u64, bit: Int) -> Int {
+  (word & ((u64(1) << bit) - 1)).count_ones()
+}
+
+pub inline fn each_bit(word: u64, f: fn(Int)) {
+  var rest = word
+  while rest != 0 {
+    f(masks.first_set_bit(rest))
+    rest = masks.clear_first_set_bit(rest)
+  }
+}
