@@ -1,6 +1,7 @@
 // Pictures and masks that several modules' tests share.
 import random
 import ./bitmap { Bitmap }
+import ./canvas { Canvas }
 import ./picture { Color, Mask, Picture, Side, grid_of }
 
 pub fn static_noise(width: Side, height: Side, seed: Int) -> Picture {
@@ -52,4 +53,28 @@ pub fn bits_of(mask: Mask) -> Bitmap {
   }
 
   bits
+}
+
+pub fn colors_of(picture: Picture) -> List<u8> {
+  picture.cells.flat_map(color => [color.red, color.green, color.blue])
+}
+
+pub fn canvas_of(picture: Picture, mask: Mask) -> Canvas {
+  var canvas = Canvas.blank(picture.width, picture.height)
+  canvas.draw(bits_of(mask), 0, picture.height, colors_of(picture))
+  canvas
+}
+
+// A slope with some grain. Unlike in static, patches are alike enough for close contests.
+pub fn grainy(width: Side, height: Side, seed: Int) -> Picture {
+  var rng = random.new(seed)
+  (grain, base) = (1 << rng.below(7), rng.below(220))
+  grid_of(width, height, (x, y) => {
+    [red, green, blue] = [x, 2 * y, x / 8 % 2 * 9]
+    Color {
+      red: u8(min(base + red / 2 + rng.below(grain), 255)),
+      green: u8(min(base + green + rng.below(grain), 255)),
+      blue: u8(min(base + blue + rng.below(grain), 255)),
+    }
+  })
 }

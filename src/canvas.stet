@@ -1,0 +1,193 @@
+// The working copy of a picture, at full size or a smaller one. The full-size one is the only copy
+// that's kept, since the results are made from it.
+import cpu/simd512
+import ./bitmap { Bitmap, each_bit, word_size }
+import ./picture { Side }
+
+// Red, green, blue and roughness. With the fourth, a row of a patch is exactly one 32-byte vector,
+// and grass can be told from smooth green even in a coarse copy, where its blades have blurred.
+pub const channels = 4
+pub type Sample = [u8; channels]
+
+// How much roughness counts for, beside color.
+const roughness_gain = 4
+
+// Spare bytes after the last row, so that a vector can be read from any pixel.
+const slack = 64
+
+// The rows that one core works on at a time.
+const band_height = 16
+
+// The gap starts out black, so that nothing under the paint can affect the result.
+pub data Canvas { width: Side, height: Side, bytes: List<u8> }
+
+pub fn Canvas.blank(width: Side, height: Side) -> Canvas {
+  Canvas { width, height, bytes: List.filled(width * height * channels + slack, u8(0)) }
+}
+
+pub inline fn Canvas.stride(self) -> Size { @width * channels }
+
+pub inline fn Canvas.start_of(self, x: Int, y: Int) -> Int { (y * @width + x) * channels }
+
+pub inline fn Canvas.row(self, y: Int) -> [u8] { @bytes[y * @stride()..][..@stride()] }
+
+pub inline fn Canvas.sample(self, x: Int, y: Int) -> Sample {
+  bytes = @bytes[@start_of(x, y)..][..channels]
+  [bytes[0], bytes[1], bytes[2], bytes[3]]
+}
+
+pub fn Canvas.set(edit self, x: Int, y: Int, sample: Sample) {
+  start = @start_of(x, y)
+  @bytes[start..][..channels].copy_from(sample)
+}
+
+pub inline fn brightness(red: u8, green: u8, blue: u8) -> u8 {
+  u8((u16(red) + u16(green) + u16(blue)) / 3)
+}
+
+// Draws the rows from `top` up to `bottom`. `colors` has three bytes for each of their pixels, and
+// for those of the row above them and the row below, if the picture has those.
+pub fn Canvas.draw(edit self, gap: Bitmap, top: Int, bottom: Int, colors: [u8]) {
+  require gap.width == @width, gap.height == @height
+
+  stride = @stride()
+  @bytes[top * stride..bottom * stride].parallel_chunks(
+    band_height * stride,
+    (start, edit rows) => {
+      draw_band(edit rows, gap, top + start / stride, colors, max(top - 1, 0))
+    },
+  )
+}
+
+// `rows` starts at row `top`, and `colors` at row `first`.
+fn draw_band(edit rows: [u8], gap: Bitmap, top: Int, colors: [u8], first: Int) {
+  (width, stride) = (gap.width, gap.width * channels)
+  count = rows.size / stride
+
+  // The brightness of these rows, and of one more on either side.
+  var light = List.filled((count + 2) * width, u8(0)), rough = List.filled(width, u8(0))
+  for y in max(top - 1, 0)..min(top + count + 1, gap.height) {
+    measure_light(colors.chunk(y - first, 3 * width), edit light.chunk(y - top + 1, width))
+  }
+
+  for k in 0..count {
+    y = top + k
+    around = light[k * width..][..3 * width]
+    measure_roughness(around, edit rough)
+    each_hemmed_pixel(gap, y, x => { rough[x] = hemmed_roughness(around, gap, x, y) })
+
+    edit row = rows.chunk(k, stride)
+    interleave(colors.chunk(y - first, 3 * width), rough, edit row)
+    gap.each_run(y, (start, end) => row[start * channels..end * channels].fill(0))
+  }
+}
+
+pub simd fn measure_light(colors: [u8], edit light: [u8]) {
+  require colors.size == 3 * light.size
+
+  simd512.enable()
+  for x in 0..light.size {
+    light[x] = brightness(colors[3 * x], colors[3 * x + 1], colors[3 * x + 2])
+  }
+}
+
+// Roughness is the mean difference in brightness between a pixel and its neighbors outside the gap,
+// scaled up. With four such neighbors, that's just the sum, as far as a byte goes.
+simd fn measure_roughness(around: [u8], edit rough: [u8]) {
+  require around.size == 3 * rough.size
+
+  simd512.enable()
+  width = rough.size
+  (above, row, below) = (around[..width], around[width..][..width], around[2 * width..][..width])
+  for x in 1..width - 1 {
+    rough[x] = difference(row[x], row[x - 1])
+      .saturating_add(difference(row[x], row[x + 1]))
+      .saturating_add(difference(row[x], above[x]))
+      .saturating_add(difference(row[x], below[x]))
+  }
+}
+
+pub inline fn difference(a: u8, b: u8) -> u8 { max(a, b) - min(a, b) }
+
+// Visits the pixels of scenery that are next to the gap or to the edge of the picture.
+inline fn each_hemmed_pixel(gap: Bitmap, y: Int, f: fn(Int)) {
+  if y == 0 or y == gap.height - 1 {
+    for x in 0..gap.width { f(x) }
+    return
+  }
+
+  f(0)
+  f(gap.width - 1)
+  for column, word in gap.row(y) {
+    beside = gap.beside(column, y) & ~word
+    each_bit(beside, bit => f(column * word_size + bit))
+  }
+}
+
+fn hemmed_roughness(around: [u8], gap: Bitmap, x: Int, y: Int) -> u8 {
+  var total = 0, count = 0
+  for (dx, dy) in [(-1, 0), (1, 0), (0, -1), (0, 1)] {
+    if gap.contains(x + dx, y + dy) and not gap.at(x + dx, y + dy) {
+      total += difference(around[gap.width + x], around[(1 + dy) * gap.width + x + dx])
+      count += 1
+    }
+  }
+
+  if count == 0 { 0 } else { u8(min(roughness_gain * total / count, 255)) }
+}
+
+simd fn interleave(colors: [u8], rough: [u8], edit row: [u8]) {
+  require colors.size == 3 * rough.size, row.size == channels * rough.size
+
+  simd512.enable()
+  for x in 0..rough.size {
+    row[4 * x] = colors[3 * x]
+    row[4 * x + 1] = colors[3 * x + 1]
+    row[4 * x + 2] = colors[3 * x + 2]
+    row[4 * x + 3] = rough[x]
+  }
+}
+
+// Returns a copy of half the size, given its gap. An odd last row or column counts twice.
+pub fn Canvas.halved(self, gap: Bitmap) -> Canvas {
+  require gap.width == @width.ceil_div(2), gap.height == @height.ceil_div(2)
+
+  var half = Canvas.blank(gap.width, gap.height)
+  stride = half.stride()
+  half.bytes[..gap.height * stride].parallel_chunks(band_height * stride, (start, edit rows) => {
+    for k in 0..rows.size / stride {
+      y = start / stride + k
+      edit row = rows.chunk(k, stride)
+      halve_row(@row(2 * y), @row(min(2 * y + 1, @height - 1)), edit row)
+      gap.each_run(y, (left, right) => row[left * channels..right * channels].fill(0))
+    }
+  })
+
+  half
+}
+
+simd fn halve_row(upper: [u8], lower: [u8], edit row: [u8]) {
+  require lower.size == upper.size
+
+  simd512.enable()
+  var at: Size = 0
+  while 2 * at + 64 <= upper.size {
+    var columns = [u16(0); 64], means = [u8(0); 32]
+    for k in 0..64 { columns[k] = u16(upper[2 * at + k]) + u16(lower[2 * at + k]) }
+    for k in 0..32 {
+      means[k] = mean(columns[k + k / 4 * 4], columns[k + k / 4 * 4 + 4])
+    }
+
+    row[at..][..32].copy_from(means)
+    at += 32
+  }
+
+  for k in at..row.size {
+    left = k + k / channels * channels
+    right = if left + channels < upper.size { left + channels } else { left }
+    row[k] = mean(u16(upper[left]) + u16(lower[left]), u16(upper[right]) + u16(lower[right]))
+  }
+}
+
+// The mean of four bytes, from the sums of two pairs, rounded to the nearest.
+inline fn mean(left: u16, right: u16) -> u8 { u8((left + right + 2) / 4) }
