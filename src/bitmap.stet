@@ -64,7 +64,8 @@ pub inline fn Bitmap.each_run(self, y: Int, f: fn(Int, Int)) {
 // For each bit of a word, whether a set bit shares a side with it.
 pub inline fn Bitmap.beside(self, column: Int, y: Int) -> u64 {
   here = @word(column, y)
-  sideways = (here <<% 1) | (@word(column - 1, y) >> 63) | (here >> 1) | (@word(column + 1, y) <<% 63)
+  sideways =
+    (here <<% 1) | (@word(column - 1, y) >> 63) | (here >> 1) | (@word(column + 1, y) <<% 63)
   (sideways | @word(column, y - 1) | @word(column, y + 1)) & low_bits(@width - column * word_size)
 }
 

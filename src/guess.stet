@@ -1,0 +1,120 @@
+// The first guess at the gap, which gives the search something to compare at the coarsest level.
+//
+// It draws lines across the gap, along the rows and along the columns, and trusts most those that
+// are short and whose ends look alike. So a horizon or a lamp post carries straight on.
+import arrays
+import ./bitmap { Numbered, each_bit, has_bit, word_size }
+import ./canvas { Canvas, Sample, channels }
+import ./level { Level }
+
+// A weighted mean of samples.
+data Blend { sums: [F64; channels] = [0.0; channels], weight: F64 = 0.0 }
+
+fn Blend.add(edit self, sample: Sample, weight: F64) {
+  for c, value in sample { @sums[c] += weight * F64(value) }
+  @weight += weight
+}
+
+fn Blend.mean(self) -> Sample {
+  var mean = [u8(0); channels]
+  for c, sum in @sums { mean[c] = u8((sum / @weight + 0.5).to_int_clamped(0, 255)) }
+  mean
+}
+
+// A line that runs off the picture has only one end. It's trusted as if its ends were this far
+// apart.
+const open_line_mismatch = 4000
+
+pub fn paint(edit level: Level) {
+  require level.source_count() > 0
+
+  gap = Numbered(level.gap)
+  var blends = List.filled(gap.count(), Blend {})
+  bridge_rows(level.canvas, gap, edit blends)
+  bridge_columns(level.canvas, gap, edit blends)
+
+  // A pixel whose whole row and column are painted gets the mean of the scenery.
+  scenery = if blends.all(blend => blend.weight > 0.0) { Blend {} } else { all_scenery(level) }
+  var next = 0
+  for y in 0..gap.bits.height {
+    gap.bits.each_run(y, (start, end) => {
+      for x in start..end {
+        blend = if blends[next].weight > 0.0 { blends[next] } else { scenery }
+        level.canvas.set(x, y, blend.mean())
+        next += 1
+      }
+    })
+  }
+}
+
+fn all_scenery(level: Level) -> Blend {
+  var scenery = Blend {}
+  for y in 0..level.gap.height {
+    for x in 0..level.gap.width {
+      if not level.gap.at(x, y) { scenery.add(level.canvas.sample(x, y), 1.0) }
+    }
+  }
+
+  scenery
+}
+
+fn bridge_rows(canvas: Canvas, gap: Numbered, edit blends: [Blend]) {
+  for y in 0..canvas.height {
+    gap.bits.each_run(y, (start, end) => bridge(canvas, gap, edit blends, start, end, x => (x, y)))
+  }
+}
+
+// A stretch starts or ends wherever a row of the gap differs from the one above it.
+fn bridge_columns(canvas: Canvas, gap: Numbered, edit blends: [Blend]) {
+  var starts = List.filled(canvas.width, 0)
+  for row in 0..=canvas.height {
+    for column in 0..gap.bits.stride() {
+      here = gap.bits.word(column, row)
+      each_bit(here ^ gap.bits.word(column, row - 1), bit => {
+        x = column * word_size + bit
+        if has_bit(here, bit) {
+          starts[x] = row
+        } else {
+          bridge(canvas, gap, edit blends, starts[x], row, y => (x, y))
+        }
+      })
+    }
+  }
+}
+
+// Fades from one end to the other of a stretch of gap, which is at the places that `place` gives
+// for the numbers from `start` up to `end`.
+fn bridge(
+  canvas: Canvas,
+  gap: Numbered,
+  edit blends: [Blend],
+  start: Int,
+  end: Int,
+  place: fn(Int) -> (Int, Int),
+) {
+  [first, last] = arrays.map([start - 1, end], step => {
+    (x, y) = place(step)
+    if gap.bits.contains(x, y) { some(canvas.sample(x, y)) } else { none }
+  })
+
+  mismatch = if first is some(a) and last is some(b) {
+    difference(a, b)
+  } else {
+    open_line_mismatch
+  }
+
+  span = F64(end - start + 1)
+  trust = 1.0 / (span * span * F64(mismatch + 50))
+  for step in start..end {
+    (x, y) = place(step)
+    edit blend = blends[gap.number(x, y)]
+    if first is some(sample) { blend.add(sample, trust * F64(end - step)) }
+    if last is some(sample) { blend.add(sample, trust * F64(step - start + 1)) }
+  }
+}
+
+fn difference(a: Sample, b: Sample) -> Int {
+  var total = 0
+  for c in 0..channels { total += (Int(a[c]) - b[c]).pow(2) }
+  total
+}

@@ -1,0 +1,103 @@
+// The picture and its gap at one scale, and how its patches are compared.
+//
+// A patch is a square of 8 by 8 pixels that lies wholly inside the picture, and is named by its top
+// left pixel. A source is a patch that's clear of the gap, and a target is one that touches it.
+import ./bitmap { Bitmap, Numbered, bitmap_of }
+import ./canvas { Canvas, channels }
+
+pub const patch_side = 8
+pub const patch_area = patch_side * patch_side
+pub const patch_row_size = patch_side * channels
+
+pub data Level {
+  canvas: Canvas,
+  gap: Bitmap,
+  targets: Numbered,  // It has a bit for each patch.
+}
+
+pub fn has_room_for_patch(width: Int, height: Int) -> Bool {
+  width >= patch_side and height >= patch_side
+}
+
+pub fn Level.new(take canvas: Canvas, take gap: Bitmap) -> Level {
+  require gap.width == canvas.width, gap.height == canvas.height
+
+  Level { targets: targets_of(gap), canvas, gap }
+}
+
+fn targets_of(gap: Bitmap) -> Numbered {
+  require has_room_for_patch(gap.width, gap.height)
+
+  (width, height) = (gap.width - patch_side + 1, gap.height - patch_side + 1)
+  Numbered(bitmap_of(width, height, (column, y) => gap.any_in_square(column, y)))
+}
+
+// Returns the level at half the size, if that's worth starting from. It isn't once every patch can
+// see scenery, since then there's nothing to gain, nor if the gap has swallowed most of the
+// sources.
+pub fn Level.coarser(self) -> Level? {
+  gap = @gap.halved()
+  if not has_room_for_patch(gap.width, gap.height) or not is_deep(gap) { return none }
+
+  targets = targets_of(gap)
+  if sources_among(targets) * 16 < @source_count() { return none }
+  Level { canvas: @canvas.halved(gap), gap, targets }
+}
+
+// Whether some patch is all paint.
+fn is_deep(gap: Bitmap) -> Bool {
+  for y in 0..=gap.height - patch_side {
+    for column, word in gap.row(y) {
+      if word != 0 and gap.all_in_square(column, y) != 0 { return true }
+    }
+  }
+
+  false
+}
+
+fn sources_among(targets: Numbered) -> Int {
+  targets.bits.width * targets.bits.height - targets.count()
+}
+
+pub fn Level.source_count(self) -> Int { sources_among(@targets) }
+
+pub inline fn Level.is_source(self, x: Int, y: Int) -> Bool {
+  @targets.bits.contains(x, y) and not @targets.bits.at(x, y)
+}
+
+// A patch's samples, widened so that they can stay in registers while it's compared with others.
+pub data Patch { rows: [[i16; patch_row_size]; patch_side] }
+
+// `start` is where the patch's top left pixel is in `bytes`, whose rows are `stride` apart.
+pub inline fn Patch.at(bytes: [u8], start: Int, stride: Size) -> Patch {
+  square = bytes[start..][..(patch_side - 1) * stride + patch_row_size]
+  var rows = [[i16(0); patch_row_size]; patch_side]
+  for down in 0..patch_side {
+    row = square[down * stride..][..patch_row_size]
+    for k in 0..patch_row_size { rows[down][k] = i16(row[k]) }
+  }
+
+  Patch { rows }
+}
+
+// Returns the sum of the squared differences between the samples. Squaring 16-bit differences and
+// adding them in pairs is one instruction. Samples are bytes, so a whole patch adds up to less than
+// 2^24, and nothing wraps.
+pub inline fn Patch.distance(self, other: Patch) -> i32 {
+  var sums = [i32(0); patch_row_size / 2]
+  for down in 0..patch_side {
+    var d = [i16(0); patch_row_size]
+    for k in 0..patch_row_size { d[k] = @rows[down][k] -% other.rows[down][k] }
+    for k in 0..patch_row_size / 2 {
+      sums[k] +%= i32(d[2 * k]) * i32(d[2 * k]) +% i32(d[2 * k + 1]) * i32(d[2 * k + 1])
+    }
+  }
+
+  var total = i32(0)
+  for k in 0..patch_row_size / 2 { total +%= sums[k] }
+  total
+}
+
+pub inline fn Level.patch(self, x: Int, y: Int) -> Patch {
+  Patch.at(@canvas.bytes, @canvas.start_of(x, y), @canvas.stride())
+}

@@ -1,0 +1,43 @@
+import ./picture { gray, grid_of }
+import ./samples { Wide, is_clear_patch }
+import ./twins { any_snap, expect_same_samples, levels_of }
+
+test "the sources are the patches that are inside the picture and clear of the gap" (
+  width: Wide,
+  seed: u8,
+) {
+  (picture, mask) = any_snap(width, 10, seed)
+  (level, model) = levels_of((picture, mask))
+  expect level.source_count() == model.source_count()
+  for y in -1..=10 {
+    for x in -1..=width { expect level.is_source(x, y) == is_clear_patch(mask, x, y) }
+  }
+}
+
+type Corner = Int where 0 <= it <= 4
+
+test "a distance is the plain version's" (seed: u8, corners: [Corner; 4]) {
+  [x, y, u, v] = corners
+  (level, model) = levels_of(any_snap(12, 12, seed))
+  expect level.patch(x, y).distance(level.patch(u, v))
+    == model.distance(x, y, u, v, i32.max_value())
+}
+
+test "the greatest distance doesn't wrap" {
+  (black, white) = (Patch.at([u8(0); 32], 0, 0), Patch.at([u8(255); 32], 0, 0))
+  expect black.distance(white) == 64 * 4 * 255 * 255
+}
+
+fn levels_with(is_painted: fn(Int, Int) -> Bool) -> Level {
+  levels_of((grid_of(64, 40, (_, _) => gray(0)), grid_of(64, 40, is_painted))).0
+}
+
+test "a wide gap starts from a coarser level, and a scratch doesn't" {
+  (level, model) = levels_of((any_snap(64, 40, 1).0, grid_of(64, 40, (x, _) => x < 20)))
+  expect_same_samples(level.coarser() else panic("it's wide"), model.halved() else panic("it fits"))
+  expect levels_with((x, _) => x == 20).coarser() is none
+}
+
+test "specks of paint that would leave a coarser level without sources keep it from being used" {
+  expect levels_with((x, y) => x < 20 or (x % 12 == 0 and y % 12 == 0)).coarser() is none
+}

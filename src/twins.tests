@@ -1,0 +1,34 @@
+// Makes the same level in the fast version and in the plain one, and compares them.
+import random
+import ./level { Level }
+import ./picture { Mask, Picture, Side, grid_of }
+import ./plain/level as plain
+import ./samples { bits_of, canvas_of, grainy, static_noise }
+
+// A picture and a mask with up to three rectangles of paint, which may touch the picture's edges.
+pub fn any_snap(width: Side, height: Side, seed: Int) -> (Picture, Mask) {
+  var rng = random.new(seed)
+  blots = List.filled_by(1 + rng.below(3), _ => {
+    (left, top) = (rng.below(width + 4) - 4, rng.below(height + 4) - 4)
+    (left, left + 5 + rng.below(20), top, top + 5 + rng.below(20))
+  })
+
+  mask = grid_of(width, height, (x, y) => {
+    blots.any(((left, right, top, bottom)) => left <= x < right and top <= y < bottom)
+  })
+
+  is_static = rng.below(4) == 0
+  (if is_static { static_noise(width, height, seed) } else { grainy(width, height, seed) }, mask)
+}
+
+pub fn levels_of(snap: (Picture, Mask)) -> (Level, plain.Level) {
+  (picture, mask) = snap
+  (Level(canvas_of(picture, mask), bits_of(mask)), plain.Level(picture, mask))
+}
+
+pub fn expect_same_samples(level: Level, model: plain.Level) {
+  expect level.gap == bits_of(model.gap)
+  for y in 0..level.gap.height {
+    for x in 0..level.gap.width { expect level.canvas.sample(x, y) == model.sample(x, y) }
+  }
+}
