@@ -1,5 +1,7 @@
 // Makes the same level in the fast version and in the plain one, and compares them.
 import random
+import ./field { Field }
+import ./plain/field as plain_field
 import ./level { Level }
 import ./picture { Mask, Picture, Side, grid_of }
 import ./plain/level as plain
@@ -31,4 +33,9 @@ pub fn expect_same_samples(level: Level, model: plain.Level) {
   for y in 0..level.gap.height {
     for x in 0..level.gap.width { expect level.canvas.sample(x, y) == model.sample(x, y) }
   }
+}
+
+pub fn expect_same_matches(field: Field, model: plain_field.Field) {
+  expect field.map(each => (each.offset.dx, each.offset.dy, each.cost))
+    == model.matches.map(each => (each.dx, each.dy, each.cost))
 }
