@@ -1,0 +1,54 @@
+import random
+import ./picture { Mask, Picture, grid_of }
+import ./plain/field as plain
+import ./samples { Wide, grainy }
+import ./twins { any_snap, expect_same_matches, levels_of }
+
+// Sweeps both ways, from random sources. Only the first sweep has any stale costs.
+fn expect_plain_sweeps(snap: (Picture, Mask), seed: Int) {
+  (level, model) = levels_of(snap)
+  if level.source_count() == 0 { return }
+
+  var rng = random.new(seed), matches = field.scattered(level, edit rng)
+  var model_rng = random.new(seed), model_field = plain.Field.scattered(model, edit model_rng)
+  (shades, nothing) = (Shades(level), Bitmap.blank(level.gap.width, level.gap.height))
+  for round in 0..3 {
+    before = copy model_field.matches
+    model_field.sweep(model, if round == 1 { :forward } else { :backward }, edit model_rng)
+    changes = sweep(
+      edit matches,
+      level,
+      shades,
+      if round == 0 { level.gap } else { nothing },
+      if round == 1 { :forward } else { :backward },
+      rng.next(),
+    )
+
+    expect_same_matches(matches, model_field)
+    var expected = List<Change>()
+    for i, now in model_field.matches {
+      (from, to) =
+        (Offset { dx: before[i].dx, dy: before[i].dy }, Offset { dx: now.dx, dy: now.dy })
+      if from != to { expected.push(Change { x: now.x, y: now.y, from, to }) }
+    }
+
+    expect changes.flatten() == expected
+  }
+}
+
+test "sweeps find the plain version's matches, and list the changes" (width: Wide, seed: u8) {
+  expect_plain_sweeps(any_snap(width, 13, seed), seed)
+}
+
+test "so they do in bands that begin in the middle of a word" {
+  set_time_limit(120s)
+  expect_plain_sweeps((grainy(150, 24, 3), grid_of(150, 24, (x, y) => x < 130 + y % 3)), 1)
+}
+
+test "a jump reaches both ends of its window, and stays in the picture" {
+  expect landing(10, 3, 100, 0) == 7 and landing(10, 3, 100, u32.max_value()) == 13
+  expect landing(1, 50, 20, 0) == 0 and landing(1, 50, 20, u32.max_value()) == 19
+
+  widest = u32(i32.max_value())
+  expect landing(widest - 1, widest, widest, u32.max_value()) == widest - 1
+}
