@@ -1,5 +1,6 @@
 // Grids of bits, which are worked on 64 at a time.
 import masks
+import parallel
 import ./picture { Side }
 
 pub const word_size = 64
@@ -147,6 +148,24 @@ pub inline fn Numbered.number(self, x: Int, y: Int) -> Size {
   i = y * @bits.stride() + x / word_size
   @firsts[i] + count_below(@bits.words[i], x % word_size)
 }
+
+// Makes a list with an item for each set bit, on all cores. `f` is given a row and its items.
+pub inline fn Numbered.list_by_rows<T: Plain>(self, blank: T, f: pure fn(Int, edit [T])) -> List<T> {
+  bounds = List.filled_by(@bits.height.ceil_div(rows_in_part) + 1, k => {
+    Int(@before_row(k * rows_in_part))
+  })
+
+  var items = List.filled(@count(), blank)
+  parallel.parts(edit items, bounds, (k, edit part) => {
+    for y in k * rows_in_part..min((k + 1) * rows_in_part, @bits.height) {
+      f(y, edit part[@before_row(y) - bounds[k]..@before_row(y + 1) - bounds[k]])
+    }
+  })
+
+  items
+}
+
+const rows_in_part = 16
 
 // The index of the word that has the bit with this number.
 pub fn Numbered.word_with(self, number: Size) -> Int {

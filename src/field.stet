@@ -1,6 +1,5 @@
 // Every target keeps an offset to a source that looks like it.
 import masks
-import parallel
 import random { Rng }
 import ./bitmap { Numbered, word_size }
 import ./level { Level, patch_side }
@@ -68,21 +67,14 @@ pub fn enlarged(field: Field, parents: Numbered, targets: Numbered) -> Field {
 
 // Lists what `f` returns for each target's number and place.
 inline fn field_of(targets: Numbered, f: pure fn(Int, Int, Int) -> Match) -> Field {
-  rows_in_part = 16
-  parts = targets.bits.height.ceil_div(rows_in_part)
-  bounds = List.filled_by(parts + 1, k => Int(targets.before_row(k * rows_in_part)))
-  var field = List.filled(targets.count(), Match { offset: Offset { dx: 0, dy: 0 } })
-  parallel.parts(edit field, bounds, (k, edit part) => {
+  targets.list_by_rows(Match { offset: Offset { dx: 0, dy: 0 } }, (y, edit row) => {
     var next = 0
-    for y in k * rows_in_part..min((k + 1) * rows_in_part, targets.bits.height) {
-      targets.bits.each_run(y, (start, end) => {
-        for x in start..end {
-          part[next] = f(bounds[k] + next, x, y)
-          next += 1
-        }
-      })
-    }
+    first = targets.before_row(y)
+    targets.bits.each_run(y, (start, end) => {
+      for x in start..end {
+        row[next] = f(first + next, x, y)
+        next += 1
+      }
+    })
   })
-
-  field
 }

@@ -2,7 +2,7 @@
 //
 // A patch is a square of 8 by 8 pixels that lies wholly inside the picture, and is named by its top
 // left pixel. A source is a patch that's clear of the gap, and a target is one that touches it.
-import ./bitmap { Bitmap, Numbered, bitmap_of }
+import ./bitmap { Bitmap, Numbered, bitmap_of, count_below, each_bit }
 import ./canvas { Canvas, channels }
 
 pub const patch_side = 8
@@ -13,7 +13,10 @@ pub data Level {
   canvas: Canvas,
   gap: Bitmap,
   targets: Numbered,  // It has a bit for each patch.
+  scenery: List<Scenery>,  // For each target, how many of its pixels are outside the gap.
 }
+
+pub type Scenery = u8 where it < patch_area
 
 pub fn has_room_for_patch(width: Int, height: Int) -> Bool {
   width >= patch_side and height >= patch_side
@@ -22,7 +25,8 @@ pub fn has_room_for_patch(width: Int, height: Int) -> Bool {
 pub fn Level.new(take canvas: Canvas, take gap: Bitmap) -> Level {
   require gap.width == canvas.width, gap.height == canvas.height
 
-  Level { targets: targets_of(gap), canvas, gap }
+  targets = targets_of(gap)
+  Level { scenery: count_scenery(gap, targets), canvas, gap, targets }
 }
 
 fn targets_of(gap: Bitmap) -> Numbered {
@@ -31,6 +35,44 @@ fn targets_of(gap: Bitmap) -> Numbered {
   (width, height) = (gap.width - patch_side + 1, gap.height - patch_side + 1)
   Numbered(bitmap_of(width, height, (column, y) => gap.any_in_square(column, y)))
 }
+
+fn count_scenery(gap: Bitmap, targets: Numbered) -> List<Scenery> {
+  targets.list_by_rows(Scenery(0), (y, edit counts) => count_in_row(gap, targets, y, edit counts))
+}
+
+// `counts` starts as zeros, which is right for most targets.
+simd fn count_in_row(gap: Bitmap, targets: Numbered, y: Int, edit counts: [Scenery]) {
+  var first = 0
+  for column, word in targets.bits.row(y) {
+    if word == 0 { continue }
+
+    var here = [u64(0); patch_side], next = [u64(0); patch_side]
+    for down in 0..patch_side {
+      (here[down], next[down]) = (gap.word(column, y + down), gap.word(column + 1, y + down))
+    }
+
+    each_bit(word & ~gap.all_in_square(column, y), bit => {
+      var paint = 0
+      for down in 0..patch_side {
+        paint += u8.wrap((here[down] >> bit) | (next[down] <<% 1 <<% (63 - bit))).count_ones()
+      }
+
+      counts[first + count_below(word, bit)] = Scenery(patch_area - paint)
+    })
+
+    first += word.count_ones()
+  }
+}
+
+// A vote counts for more the more real scenery its target has, so that the scenery around the gap
+// works its way inward. A close likeness earns nothing extra: patches deep in the gap match what
+// they painted there themselves, and would outvote the edge and leave the gap's outline showing.
+pub inline fn Level.weight(self, target: Int) -> Weight {
+  scenery = i16(@scenery[target])
+  32 + scenery * scenery
+}
+
+pub type Weight = i16 where 0 <= it <= 32 + 63 * 63
 
 // Returns the level at half the size, if that's worth starting from. It isn't once every patch can
 // see scenery, since then there's nothing to gain, nor if the gap has swallowed most of the
@@ -41,7 +83,7 @@ pub fn Level.coarser(self) -> Level? {
 
   targets = targets_of(gap)
   if sources_among(targets) * 16 < @source_count() { return none }
-  Level { canvas: @canvas.halved(gap), gap, targets }
+  Level { canvas: @canvas.halved(gap), scenery: count_scenery(gap, targets), gap, targets }
 }
 
 // Whether some patch is all paint.

@@ -1,0 +1,307 @@
+// Sets each pixel of the gap to the weighted mean of its votes. Each target votes for what its
+// source shows, on each of its pixels.
+//
+// A sweep changes few matches, so the votes are counted once for a level and then only amended.
+// They're kept as integers, which makes that exact.
+import arrays
+import masks
+import parallel
+import cpu/simd512
+import ./bitmap { Bitmap, each_bit, has_bit, word_size }
+import ./canvas { Canvas, Sample, channels }
+import ./field { Field, Offset }
+import ./level { Level, patch_row_size, patch_side }
+import ./sweep { Change }
+
+// The picture is cut into strips of rows, which are counted side by side.
+pub type Votes { strips: List<Strip> }
+
+const strip_height = 16
+
+// A row is cut into groups of pixels, each of which fills a vector.
+const group_size = patch_side
+
+// Only the columns of groups that a target reaches have room for votes. Each of those has a slot,
+// and slots are in the same order as their groups.
+type Strip {
+  top: Int,
+  bottom: Int,
+  groups: List<u32>,  // The group in each slot.
+  slots: List<u32>,   // The slot of each group that has one.
+  // For each slot, a bit for each row whose votes are new since the last blend.
+  touched: List<u16>,
+
+  // For each row, slot and pixel: the sum of the votes' weights, and in each channel, of their
+  // weighted samples. A pixel's 64 votes add up to less than 2^26, so `+%` never wraps.
+  weights: List<i32>,
+  sums: List<i32>,
+}
+
+pub fn Votes.count(level: Level, field: Field) -> Votes {
+  strips = parallel.filled_by(level.gap.height.ceil_div(strip_height), k => {
+    var strip = Strip(level, k * strip_height)
+    strip.count(level, field)
+    strip
+  })
+
+  Votes { strips }
+}
+
+fn Strip.new(level: Level, top: Int) -> Strip {
+  (bottom, targets) = (min(top + strip_height, level.gap.height), level.targets.bits)
+  var groups = List<u32>(), slots = List.filled(level.gap.width / group_size + 1, u32(0))
+  var follows_target = false
+  for column in 0..=targets.stride() {
+    var word: u64 = 0
+    for y in top - patch_side + 1..bottom { word |= targets.word(column, y) }
+    for k, byte in word.le_bytes() {
+      group = column * (word_size / group_size) + k
+      if byte != 0 or follows_target {
+        slots[group] = u32(groups.size)
+        groups.push(u32(group))
+      }
+
+      follows_target = byte != 0
+    }
+  }
+
+  // There's a spare group at the end, so that a vector can be added at any pixel.
+  pixels = ((bottom - top) * groups.size + 1) * group_size
+  Strip {
+    top,
+    bottom,
+    touched: List.filled(groups.size, u16.max_value()),
+    groups,
+    slots,
+    weights: List.filled(pixels, i32(0)),
+    sums: List.filled(pixels * channels, i32(0)),
+  }
+}
+
+// Where a pixel's votes are kept.
+inline fn Strip.place(self, x: Int, y: Int) -> Int {
+  ((y - @top) * @groups.size + @slots[x / group_size]) * group_size + x % group_size
+}
+
+// The rows of the strip that a target in row `y` covers.
+inline fn Strip.rows_under(self, y: Int) -> (Int, Int) {
+  (max(y, @top), min(y + patch_side, @bottom))
+}
+
+// Targets that are side by side and share an offset vote for the same pixels of scenery, so they
+// vote together.
+simd fn Strip.count(edit self, level: Level, field: Field) {
+  simd512.enable()
+  var spread = List<i16>()
+  for y in max(@top - patch_side + 1, 0)..min(@bottom, level.targets.bits.height) {
+    var first = Int(level.targets.before_row(y))
+    level.targets.bits.each_run(y, (start, end) => {
+      var x = start
+      while x < end {
+        offset = field[first].offset
+        var length = 1
+        while x + length < end and field[first + length].offset == offset { length += 1 }
+
+        spread_weights(level, first, length, edit spread)
+        for group in 0..spread.size / group_size {
+          @vote(level.canvas, x + group * group_size, y, offset, spread.chunk(group, group_size))
+        }
+
+        (x, first) = (x + length, first + length)
+      }
+    })
+  }
+}
+
+// For each column that `length` targets in a row cover, adds up the weights of those that cover it.
+// Zeros make it up to whole groups.
+inline fn spread_weights(level: Level, first: Int, length: Int, edit spread: List<i16>) {
+  spread.clear()
+  spread.grow_to((length + patch_side - 1).round_up(group_size), 0)
+  var sum: i16 = 0
+  for k in 0..length + patch_side - 1 {
+    if k >= patch_side { sum -= level.weight(first + k - patch_side) }
+    if k < length { sum += level.weight(first + k) }
+    spread[k] = sum
+  }
+}
+
+// Votes on the square at (x, y) for what `offset` leads to, with a weight for each column.
+inline fn Strip.vote(edit self, canvas: Canvas, x: Int, y: Int, offset: Offset, weights: [i16]) {
+  require weights.size == group_size
+
+  var narrow = [i32(0); group_size], wide = [i32(0); patch_row_size]
+  for k in 0..group_size { narrow[k] = i32(weights[k]) }
+  for k in 0..patch_row_size { wide[k] = narrow[k / channels] }
+
+  (top, bottom) = @rows_under(y)
+  var place = @place(x, top), from = canvas.start_of(x + offset.dx, top + offset.dy)
+  for _ in top..bottom {
+    source = canvas.bytes[from..][..patch_row_size]
+    edit sums = @sums[place * channels..][..patch_row_size]
+    for k in 0..patch_row_size { sums[k] +%= wide[k] *% i32(source[k]) }
+    edit totals = @weights[place..][..group_size]
+    for k in 0..group_size { totals[k] +%= narrow[k] }
+    (place, from) = (place + @groups.size * group_size, from + canvas.stride())
+  }
+}
+
+// Moves the votes of the targets that have changed. Each list is in reading order.
+pub fn Votes.amend(edit self, level: Level, changes: [List<Change>]) {
+  @strips.parallel_each((_, edit strip) => {
+    for list in changes {
+      first = list.partition_point(change => change.y <= strip.top - patch_side)
+      end = list.partition_point(change => change.y < strip.bottom)
+      strip.amend(level, list[first..end])
+    }
+  })
+}
+
+simd fn Strip.amend(edit self, level: Level, changes: [Change]) {
+  simd512.enable()
+  canvas = level.canvas
+  for change in changes {
+    (x, y) = (Int(change.x), Int(change.y))
+    weight = level.weight(level.targets.number(x, y))
+    (top, bottom) = @rows_under(y)
+    rows = u16((1 << (bottom - @top)) - (1 << (top - @top)))
+    @touched[@slots[x / group_size]] |= rows
+    @touched[@slots[(x + patch_side - 1) / group_size]] |= rows
+
+    var place = @place(x, top) * channels
+    var from = canvas.start_of(x + change.from.dx, top + change.from.dy)
+    var to = canvas.start_of(x + change.to.dx, top + change.to.dy)
+    for _ in top..bottom {
+      (was, now) = (canvas.bytes[from..][..patch_row_size], canvas.bytes[to..][..patch_row_size])
+      edit sums = @sums[place..][..patch_row_size]
+      for k in 0..patch_row_size { sums[k] +%= i32(weight) * (i32(now[k]) - i32(was[k])) }
+      place += @groups.size * patch_row_size
+      (from, to) = (from + canvas.stride(), to + canvas.stride())
+    }
+  }
+}
+
+// Paints the gap wherever its votes are new. `repainted` is left with every pixel that changed, and
+// perhaps some others in the gap.
+pub fn Votes.blend(edit self, edit level: Level, field: Field, edit repainted: Bitmap) {
+  (strip_size, strip_words) =
+    (strip_height * level.canvas.stride(), strip_height * repainted.stride())
+  gap = level.gap
+  edit bytes = level.canvas.bytes
+  edit words = repainted.words
+  edit strips = @strips
+  var close_calls = List.filled(strips.size, List<(Int, Int)>())
+  parallel.each_index(strips.size, k => {
+    close_calls[k] = strips[k].paint(
+      gap,
+      edit bytes.chunk_up_to(k, strip_size),
+      edit words.chunk_up_to(k, strip_words),
+    )
+  })
+
+  means =
+    parallel.map(close_calls, pixels => pixels.map(((x, y)) => float_mean(level, field, x, y)))
+  for k, pixels in close_calls {
+    for i, (x, y) in pixels {
+      level.canvas.set(x, y, means[k][i])
+      repainted.words[y * repainted.stride() + x / word_size] |= u64(1) << (x % word_size)
+    }
+  }
+}
+
+// A mean is defined by sums of F32s, in `float_mean`. Below this they're exact.
+const exact_in_f32 = 1 << 24
+
+// Above it, each of 63 additions may be off by 2, and the weights add up to more than 2^24 / 255.
+// So the mean is off by less than 0.002, which only matters if it's this close to a half.
+const close_call: F32 = 0.0025
+
+// `rows` and `repainted` are the strip's own parts. Returns the pixels whose means are close calls.
+simd fn Strip.paint(
+  edit self,
+  gap: Bitmap,
+  edit rows: [u8],
+  edit repainted: [u64],
+) -> List<(Int, Int)> {
+  simd512.enable()
+  repainted.fill(0)
+  var close_calls = List<(Int, Int)>()
+  for slot in 0..@groups.size {
+    x = Int(@groups[slot]) * group_size
+    each_bit(replace(edit @touched[slot], 0), down => {
+      y = @top + down
+      painted = u8.wrap(gap.word(x / word_size, y) >> (x % word_size))
+      if painted == 0 { return }
+
+      place = (down * @groups.size + slot) * group_size
+      (sums, weights) =
+        (@sums[place * channels..][..patch_row_size], @weights[place..][..group_size])
+      var totals = [F32(0); group_size], means = [F32(0); patch_row_size], greatest = i32(0)
+      var fresh = [u8(0); patch_row_size]
+      for k in 0..group_size { totals[k] = F32(weights[k]) }
+      for k in 0..patch_row_size { means[k] = F32(sums[k]) / totals[k / channels] + 0.5 }
+      for k in 0..patch_row_size { fresh[k] = u8(means[k].to_int_clamped(0, 255)) }
+      for k in 0..patch_row_size { greatest = max(greatest, sums[k]) }
+
+      if greatest >= exact_in_f32 {
+        doubts = masks.bitmask_x32(k => {
+          (sums[k] >= exact_in_f32) & ((means[k] - F32(fresh[k]) - 0.5).abs() > 0.5 - close_call)
+        })
+
+        each_bit(doubts, k => {
+          if has_bit(painted, k / channels) { close_calls.push((x + k / channels, y)) }
+        })
+      }
+
+      if paint_group(edit rows[(down * gap.width + x) * channels..], fresh, painted) {
+        repainted[down * gap.stride() + x / word_size] |= u64(painted) << (x % word_size)
+      }
+    })
+  }
+
+  close_calls
+}
+
+// Copies the pixels that have a bit in `painted` to the start of `row`, and says if any changed.
+inline fn paint_group(edit row: [u8], fresh: [u8; patch_row_size], painted: u8) -> Bool {
+  if painted == 255 {
+    has_changed = masks.bitmask_x32(k => row[..patch_row_size][k] != fresh[k]) != 0
+    row[..patch_row_size].copy_from(fresh)
+    return has_changed
+  }
+
+  var changes: u32 = 0
+  each_bit(painted, k => {
+    sample = fresh.load_le32(k * channels)
+    changes |= row.load_le32(k * channels) ^ sample
+    row.store_le32(k * channels, sample)
+  })
+
+  changes != 0
+}
+
+// Adds up a pixel's votes as the plain version does, which takes every eighth target in turn,
+// starting from the first that covers the pixel's row.
+fn float_mean(level: Level, field: Field, x: Int, y: Int) -> Sample {
+  targets = level.targets
+  first = targets.before_row(y - patch_side + 1)
+  left = max(x - patch_side + 1, 0)
+  count = min(x + 1, targets.bits.width) - left
+  var sums = [F32(0); channels], total = F32(0)
+  for phase in 0..patch_side {
+    for top in max(y - patch_side + 1, 0)..min(y + 1, targets.bits.height) {
+      start = targets.number(left, top)
+      across = (first + phase - start).floor_mod(patch_side)
+      if across >= count { continue }
+
+      (offset, weight) = (field[start + across].offset, F32(level.weight(start + across)))
+      for c, value in level.canvas.sample(x + offset.dx, y + offset.dy) {
+        sums[c] += weight * F32(value)
+      }
+
+      total += weight
+    }
+  }
+
+  arrays.map(sums, sum => u8((sum / total + 0.5).to_int_clamped(0, 255)))
+}
