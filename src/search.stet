@@ -1,0 +1,62 @@
+// Runs PatchMatch from a coarse copy of the picture up to full size.
+import random { Rng }
+import ./bitmap { Bitmap }
+import ./blend { Votes }
+import ./elect { Run }
+import ./field { Field }
+import ./guess
+import ./level { Level }
+import ./shades { Shades }
+import ./sweep { Direction, sweep }
+
+// A round is a sweep and then a blend. The coarse levels decide what goes where, and are cheap, so
+// they get the most. This lists them from full size down, and the last number goes for the rest.
+const rounds_by_level = [6, 10, 16, 24]
+
+// Returns each row's runs of origins. It paints the level's gap as it goes.
+pub fn choose_origins(edit level: Level, seed: Int) -> List<List<Run>> {
+  require level.source_count() > 0
+
+  var rng = random.new(seed)
+  matches = search(edit level, 0, edit rng)
+  elect.elect(level, matches)
+}
+
+// `depth` is how many times the picture has been halved.
+fn search(edit level: Level, depth: Int, edit rng: Rng) -> Field {
+  inherited = inherit(level, depth, edit rng)
+  is_coarsest = inherited is none
+  var matches = inherited else field.scattered(level, edit rng)
+  shades = Shades(level)
+  var votes = Votes.count(level, matches)
+  var repainted = Bitmap.blank(level.gap.width, level.gap.height)
+  if is_coarsest {
+    guess.paint(edit level)
+  } else {
+    votes.blend(edit level, matches, edit repainted)
+  }
+
+  // The first blend mustn't be of matches that have only been passed one way. This sweep also works
+  // out all of the costs.
+  votes.amend(level, sweep(edit matches, level, shades, level.gap, :backward, rng.next()))
+  repainted.words.fill(0)
+  rounds = rounds_by_level[min(depth, rounds_by_level.size - 1)]
+  for round in 0..rounds {
+    direction: Direction = if round % 2 == 0 { :forward } else { :backward }
+    changes = sweep(edit matches, level, shades, repainted, direction, rng.next())
+
+    // Only the matches are used after the last round, so it needs no blend.
+    if round == rounds - 1 { break }
+    votes.amend(level, changes)
+    votes.blend(edit level, matches, edit repainted)
+  }
+
+  matches
+}
+
+// Searches the coarser levels, if there are any, and returns their matches enlarged.
+fn inherit(level: Level, depth: Int, edit rng: Rng) -> Field? {
+  var half = try level.coarser()
+  matches = search(edit half, depth + 1, edit rng)
+  field.enlarged(matches, half.targets, level.targets)
+}

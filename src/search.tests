@@ -1,0 +1,37 @@
+import ./elect { Origin }
+import ./picture { Mask, Picture, gray, grid_of }
+import ./plain/fill as plain
+import ./samples { grainy }
+import ./twins { any_snap, levels_of }
+
+fn expect_plain_origins(snap: (Picture, Mask), seed: Int) {
+  var level = levels_of(snap).0
+  if level.source_count() == 0 { return }
+
+  var origins: List<plain.Origin?> = List.filled(snap.1.cells.size, none)
+  for y, runs in choose_origins(edit level, seed) {
+    for run in runs {
+      Origin { dx, dy, across, down } = run.origin
+      origins[y * level.gap.width..][run.start..run.end].fill(plain.Origin { dx, dy, across, down })
+    }
+  }
+
+  expect origins == plain.fill(snap.0, snap.1, seed).origins.cells
+}
+
+type Width = Int where 8 <= it <= 40
+
+test "the search chooses the plain version's origins" (width: Width, seed: u8) {
+  expect_plain_origins(any_snap(width, 11, seed), seed)
+}
+
+test "so it does from a coarser level, and across words and strips" {
+  set_time_limit(120s)
+  mask = grid_of(91, 41, (x, y) => (53 < x < 73 and y > 20) or (x > 87 and y < 2))
+  expect_plain_origins((grainy(91, 41, each(1, 2)), mask), 5)
+}
+
+test "and in a flat picture, where the votes may tie" {
+  mask = grid_of(30, 20, (x, y) => 8 < x < 22 and 3 < y < 17)
+  expect_plain_origins((grid_of(30, 20, (_, _) => gray(9)), mask), 1)
+}
