@@ -150,7 +150,11 @@ pub inline fn Numbered.number(self, x: Int, y: Int) -> Size {
 }
 
 // Makes a list with an item for each set bit, on all cores. `f` is given a row and its items.
-pub inline fn Numbered.list_by_rows<T: Plain>(self, blank: T, f: pure fn(Int, edit [T])) -> List<T> {
+pub inline fn Numbered.list_by_rows<T: Plain>(
+  self,
+  blank: T,
+  f: pure fn(Int, edit [T]),
+) -> List<T> {
   bounds = List.filled_by(@bits.height.ceil_div(rows_in_part) + 1, k => {
     Int(@before_row(k * rows_in_part))
   })

@@ -5,7 +5,6 @@
 // pixel's voters are in order from its own row up, and from left to right. The winner's first voter
 // gives the source patch, and a tie goes to the offset whose first voter is earlier.
 import masks
-import parallel
 import cpu/simd512
 import ./bitmap { each_bit, word_size }
 import ./field { Field, Offset }

@@ -12,7 +12,7 @@ pub const patch_row_size = patch_side * channels
 pub data Level {
   canvas: Canvas,
   gap: Bitmap,
-  targets: Numbered,  // It has a bit for each patch.
+  targets: Numbered,       // It has a bit for each patch.
   scenery: List<Scenery>,  // For each target, how many of its pixels are outside the gap.
 }
 

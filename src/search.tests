@@ -1,22 +1,12 @@
-import ./elect { Origin }
 import ./picture { Mask, Picture, gray, grid_of }
 import ./plain/fill as plain
 import ./samples { grainy }
-import ./twins { any_snap, levels_of }
+import ./twins { any_snap, fast_fill, levels_of, plain_form }
 
 fn expect_plain_origins(snap: (Picture, Mask), seed: Int) {
-  var level = levels_of(snap).0
-  if level.source_count() == 0 { return }
-
-  var origins: List<plain.Origin?> = List.filled(snap.1.cells.size, none)
-  for y, runs in choose_origins(edit level, seed) {
-    for run in runs {
-      Origin { dx, dy, across, down } = run.origin
-      origins[y * level.gap.width..][run.start..run.end].fill(plain.Origin { dx, dy, across, down })
-    }
-  }
-
-  expect origins == plain.fill(snap.0, snap.1, seed).origins.cells
+  (picture, mask) = snap
+  if levels_of(snap).0.source_count() == 0 { return }
+  expect plain_form(fast_fill(picture, mask, seed)) == plain.fill(picture, mask, seed)
 }
 
 type Width = Int where 8 <= it <= 40

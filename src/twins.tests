@@ -3,7 +3,10 @@ import random
 import ./field { Field }
 import ./plain/field as plain_field
 import ./level { Level }
-import ./picture { Mask, Picture, Side, grid_of }
+import ./elect { Origin }
+import ./fill { Fill }
+import ./plain/fill as plain_fill
+import ./picture { Color, Grid, Mask, Picture, Side, grid_of }
 import ./plain/level as plain
 import ./samples { bits_of, canvas_of, grainy, static_noise }
 
@@ -38,4 +41,33 @@ pub fn expect_same_samples(level: Level, model: plain.Level) {
 pub fn expect_same_matches(field: Field, model: plain_field.Field) {
   expect field.map(each => (each.offset.dx, each.offset.dy, each.cost))
     == model.matches.map(each => (each.dx, each.dy, each.cost))
+}
+
+// The picture whose rows `draw_row` writes.
+pub fn drawn(width: Side, height: Side, draw_row: fn(Int, edit [u8])) -> Picture {
+  var colors = List.filled(3 * width * height, u8(99))
+  for y in 0..height { draw_row(y, edit colors.chunk(y, 3 * width)) }
+  cells = colors.chunks(3).map(rgb => Color { red: rgb[0], green: rgb[1], blue: rgb[2] })
+  Grid { width, height, cells }
+}
+
+// A fill in the plain version's form.
+pub fn plain_form(done: Fill) -> plain_fill.Fill {
+  (width, height) = (done.gap.width, done.gap.height)
+  var cells: List<plain_fill.Origin?> = List.filled(width * height, none)
+  for y, runs in done.rows {
+    for run in runs {
+      Origin { dx, dy, across, down } = run.origin
+      cells[y * width..][run.start..run.end].fill(plain_fill.Origin { dx, dy, across, down })
+    }
+  }
+
+  plain_fill.Fill {
+    picture: drawn(width, height, (y, edit row) => done.draw_row(y, edit row)),
+    origins: Grid { width, height, cells },
+  }
+}
+
+pub fn fast_fill(picture: Picture, mask: Mask, seed: Int) -> Fill {
+  fill.fill(canvas_of(picture, mask), bits_of(mask), seed)
 }

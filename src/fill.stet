@@ -1,0 +1,106 @@
+// Fills a picture's gap. The search only proposes origins, and this module does the copying.
+import parallel
+import cpu/simd512
+import ./bitmap { Bitmap, low_bits, word_size }
+import ./canvas { Canvas, channels }
+import ./elect { Run }
+import ./level { Level, has_room_for_patch, patch_side }
+import ./search
+
+// The filled picture isn't kept. Each row is made when it's needed, from the scenery and the runs.
+pub type Fill {
+  pub readonly canvas: Canvas,  // Only the pixels outside the gap mean anything.
+  pub readonly gap: Bitmap,
+  pub readonly rows: List<List<Run>>,  // Each row's runs, from left to right.
+}
+
+pub table Problem | message: LogLine {
+  sizes_differ    | "the mask has to be the same size as the picture"
+  no_scenery      | "there's no scenery to borrow: no square of 8 by 8 pixels is clear of the mask"
+}
+
+pub fn fill(take canvas: Canvas, take gap: Bitmap, seed: Int) -> Fill fails Problem {
+  if gap.width != canvas.width or gap.height != canvas.height { fail :sizes_differ }
+  if gap.count() == 0 {
+    return Fill { rows: List.filled(gap.height, List<Run>()), canvas, gap }
+  }
+
+  if not has_room_for_patch(gap.width, gap.height) { fail :no_scenery }
+
+  var level = Level(canvas, gap)
+  if level.source_count() == 0 { fail :no_scenery }
+  rows = search.choose_origins(edit level, seed)
+  Fill(take level.canvas, take level.gap, rows)
+}
+
+// The search isn't proved, so this checks what it proposed against the mask itself, and panics
+// rather than break a rule.
+pub fn Fill.new(take canvas: Canvas, take gap: Bitmap, take rows: List<List<Run>>) -> Fill {
+  require gap.width == canvas.width, gap.height == canvas.height, rows.size == gap.height
+
+  parallel.each_index(rows.size, y => check_row(gap, y, rows[y]))
+  Fill { canvas, gap, rows }
+}
+
+fn check_row(gap: Bitmap, y: Int, runs: [Run]) {
+  var next = 0
+  gap.each_run(y, (start, end) => {
+    var x = start
+    while x < end {
+      if next == runs.size or runs[next].start != x or not x < runs[next].end <= end {
+        panic("the origins don't match the mask")
+      }
+
+      (x, next) = (runs[next].end, next + 1)
+    }
+  })
+
+  if next != runs.size { panic("the origins don't match the mask") }
+  for run in runs {
+    left = Int(run.start) + run.origin.dx - run.origin.across
+    right = left + (run.end - run.start - 1) + patch_side
+    if not is_clear(gap, left, right, y + run.origin.dy - run.origin.down) {
+      panic("a source patch isn't clear")
+    }
+  }
+}
+
+// Whether a rectangle that's as high as a patch lies wholly inside the picture and clear of the
+// gap.
+inline fn is_clear(gap: Bitmap, left: Int, right: Int, top: Int) -> Bool {
+  if left < 0 or right > gap.width or not 0 <= top <= gap.height - patch_side { return false }
+
+  for column in left / word_size..right.ceil_div(word_size) {
+    var paint: u64 = 0
+    for y in top..top + patch_side { paint |= gap.words[y * gap.stride() + column] }
+    inside = low_bits(right - column * word_size) & ~low_bits(max(left - column * word_size, 0))
+    if paint & inside != 0 { return false }
+  }
+
+  true
+}
+
+pub fn Fill.pixel_count(self) -> Int { @gap.count() }
+
+// Writes a row of the filled picture, with three bytes for each pixel.
+pub simd fn Fill.draw_row(self, y: Int, edit colors: [u8]) {
+  require colors.size == 3 * @canvas.width
+
+  simd512.enable()
+  copy_colors(@canvas.bytes[@canvas.start_of(0, y)..], edit colors)
+  for run in @rows[y] {
+    from = @canvas.start_of(Int(run.start) + run.origin.dx, y + run.origin.dy)
+    copy_colors(@canvas.bytes[from..], edit colors[3 * Int(run.start)..3 * Int(run.end)])
+  }
+}
+
+// Fills `colors` from the first samples, without their roughness.
+inline fn copy_colors(samples: [u8], edit colors: [u8]) {
+  count = colors.size / 3
+  these = samples[..channels * count]
+  for x in 0..count {
+    colors[3 * x] = these[4 * x]
+    colors[3 * x + 1] = these[4 * x + 1]
+    colors[3 * x + 2] = these[4 * x + 2]
+  }
+}
