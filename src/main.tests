@@ -1,13 +1,16 @@
 // These tests run the real main on a simulated machine.
 import server/scenarios { CommandResult, read_file_bytes, run_command, write_file }
-import ./samples { Blot, mask_of, static_noise }
+import ./plain/fill as plain_fill
+import ./plain/origin_map as plain_map
+import ./plain/scraps as plain_scraps
+import ./samples { Blot, decode, encode, mask_of, static_noise }
 
 fn with_tool(scene: fn()) {
   scenarios.run(main, autostart: false, files: [("taken", "")], scene)
 }
 
 fn saved_picture(name: Str) -> Picture {
-  netpbm.decode(read_file_bytes(name) else panic("{name} wasn't saved"))
+  decode(read_file_bytes(name) else panic("{name} wasn't saved"))
 }
 
 test "demo saves the snap that it makes up, its mask and its fill" with scenarios {
@@ -16,15 +19,17 @@ test "demo saves the snap that it makes up, its mask and its fill" with scenario
     snap = Snap { scene: :wall, width: 50, seed: 3 }
     expect saved_picture("out/picture.ppm") == snap.picture()
     expect picture.mask_from(saved_picture("out/mask.ppm")) == snap.mask()
-    expect saved_picture("out/filled.ppm") == fill.fill(snap.picture(), snap.mask(), 3).picture
+    expect saved_picture("out/filled.ppm")
+      == plain_fill.fill(snap.picture(), snap.mask(), 3).picture
   })
 }
 
 test "--png changes the format" with scenarios {
   with_tool(() => {
     expect run_command("demo --width 50 --png -o out").exit_code == 0
+    photo = Snap { scene: :beach, width: 50, seed: 1 }.picture()
     expect read_file_bytes("out/picture.png")
-      == png.encode(Snap { scene: :beach, width: 50, seed: 1 }.picture())
+      == png.encode(50, 32, (y, edit row) => picture.draw_row(photo, y, edit row))
     expect read_file_bytes("out/picture.ppm") is none
   })
 }
@@ -46,8 +51,8 @@ fn small_mask() -> picture.Mask {
 }
 
 fn write_inputs(photo_name: Str, mask_name: Str) {
-  write_file(photo_name, netpbm.encode(small_photo()))
-  write_file(mask_name, netpbm.encode(picture.drawing_of(small_mask())))
+  write_file(photo_name, encode(small_photo()))
+  write_file(mask_name, encode(picture.drawing_of(small_mask())))
 }
 
 fn refusal(message: Str) -> CommandResult {
@@ -57,12 +62,12 @@ fn refusal(message: Str) -> CommandResult {
 test "fill saves the filled picture and its origins" with scenarios {
   with_tool(() => {
     write_inputs("photo", "mask")
-    done = fill.fill(small_photo(), small_mask(), 5)
-    found = scraps.find(done.origins)
+    done = plain_fill.fill(small_photo(), small_mask(), 5)
+    found = plain_scraps.find(done.origins)
     count = found.size.with_noun("scrap", "scraps")
     expect run_command("fill photo mask --seed 5 -o out")
       == CommandResult { stdout: "Filled 6 pixels with {count} of scenery.\n" }
-    expect saved_picture("out/origins.ppm") == origin_map.draw(done, found)
+    expect saved_picture("out/origins.ppm") == plain_map.draw(done, found)
     expect saved_picture("out/filled.ppm") == done.picture
     expect read_file_bytes("out/origins.csv") == done.origins_csv().bytes
   })
@@ -72,7 +77,7 @@ test "an input that can't be used is explained, and nothing is saved" with scena
   with_tool(() => {
     write_inputs("photo", "mask")
     write_file("dot", "P5 1 1 255 ~")
-    write_file("white", netpbm.encode(picture.grid_of(12, 10, (_, _) => picture.gray(255))))
+    write_file("white", encode(picture.grid_of(12, 10, (_, _) => picture.gray(255))))
     expect run_command("fill photo gone -o out") == refusal("\"gone\": no such file or folder")
     expect run_command("fill taken mask -o out")
       == refusal("taken: it isn't a binary PPM or PGM file (P6 or P5)")

@@ -1,10 +1,10 @@
-// Reads binary PPM (P6) and PGM (P5) files with 8 bits to a channel, and writes PPM.
+// The headers of binary PPM (P6) and PGM (P5) files with 8 bits to a channel.
 //
 // A file has its magic word, its width, its height and 255, with blanks or # comments between
 // them. One more blank follows, and then the pixels in reading order.
 must not panic
 
-import ./picture { Color, Grid, Picture, Side, gray }
+import ./picture { Side }
 
 pub table Problem | message: LogLine {
   wrong_format    | "it isn't a binary PPM or PGM file (P6 or P5)"
@@ -17,33 +17,31 @@ pub table Problem | message: LogLine {
 
 const digits = ascii_set("0123456789")
 
-pub fn decode(file: [u8]) -> Picture fails Problem {
-  is_color = file.starts_with("P6")
-  if not is_color and not file.starts_with("P5") { fail :wrong_format }
+// What a file's header says. The pixels are from `start` on, with `channels` bytes for each.
+pub data Layout { width: Side, height: Side, channels: Channels, start: Size }
+pub type Channels = Int where it == 1 or it == 3
 
-  var at: Size = 2
-  width = Side.of(read_number(file, edit at)) else fail :bad_size
-  height = Side.of(read_number(file, edit at)) else fail :bad_size
-  if read_number(file, edit at) != 255 { fail :not_8_bit }
-  if at == file.size or not file[at].is_space() { fail :bad_header }
-
-  body = file[at + 1..]
-  count = width * height
-  channels = if is_color { 3 } else { 1 }
-  if body.size / channels < count { fail :cut_short }
-  if body.size > count * channels { fail :trailing_bytes }
-
-  cells = if is_color {
-    List.filled_by(count, i => Color {
-      red: body[3 * i],
-      green: body[3 * i + 1],
-      blue: body[3 * i + 2],
-    })
-  } else {
-    body.map(level => gray(level))
+// `front` is the start of a file of `file_size` bytes, and has to include the whole header.
+pub fn read_layout(front: [u8], file_size: Size) -> Layout fails Problem {
+  claim if succeeds {
+    file_size - result.start == result.width * result.height * result.channels
   }
 
-  Grid { width, height, cells }
+  is_color = front.starts_with("P6")
+  if not is_color and not front.starts_with("P5") { fail :wrong_format }
+
+  var at: Size = 2
+  width = Side.of(read_number(front, edit at)) else fail :bad_size
+  height = Side.of(read_number(front, edit at)) else fail :bad_size
+  if read_number(front, edit at) != 255 { fail :not_8_bit }
+  if at == front.size or not front[at].is_space() { fail :bad_header }
+
+  body_size = file_size - (at + 1)
+  count = width * height
+  channels: Channels = if is_color { 3 } else { 1 }
+  if body_size / channels < count { fail :cut_short }
+  if body_size > count * channels { fail :trailing_bytes }
+  Layout { width, height, channels, start: at + 1 }
 }
 
 // Reads the blanks and comments at `at`, of which there must be some, and the number after them.
@@ -64,8 +62,4 @@ fn read_number(file: [u8], edit at: Size) -> Int fails Problem {
   file[start..at].parse_digits(10) else fail :bad_header
 }
 
-pub fn encode(picture: Picture) -> List<u8> {
-  var file = copy "P6\n{picture.width} {picture.height}\n255\n".bytes
-  for color in picture.cells { file.extend([color.red, color.green, color.blue]) }
-  file
-}
+pub fn ppm_header(width: Side, height: Side) -> Text { "P6\n{width} {height}\n255\n" }

@@ -1,4 +1,5 @@
-import ./picture { grid_of }
+import ./picture { Color, gray, grid_of }
+import ./samples { decode, encode }
 
 test "the format, worked by hand" {
   two = grid_of(2, 1, (x, _) => Color { red: u8(97 + x), green: ' ', blue: '#' })

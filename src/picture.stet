@@ -36,6 +36,13 @@ pub fn Grid.row<T>(self, y: Int) -> [T] {
   @cells[y * @width..][..@width]
 }
 
+// Writes a row with three bytes for each pixel.
+pub fn draw_row(picture: Picture, y: Int, edit colors: [u8]) {
+  for x, color in picture.row(y) {
+    colors.chunk(x, 3).copy_from([color.red, color.green, color.blue])
+  }
+}
+
 pub fn gray(level: u8) -> Color { Color { red: level, green: level, blue: level } }
 
 // Returns the mean of the three channels.

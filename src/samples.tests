@@ -2,7 +2,8 @@
 import random
 import ./bitmap { Bitmap }
 import ./canvas { Canvas }
-import ./picture { Color, Mask, Picture, Side, grid_of }
+import ./netpbm
+import ./picture { Color, Grid, Mask, Picture, Side, gray, grid_of }
 
 pub fn static_noise(width: Side, height: Side, seed: Int) -> Picture {
   var rng = random.new(seed)
@@ -77,4 +78,18 @@ pub fn grainy(width: Side, height: Side, seed: Int) -> Picture {
       blue: u8(min(base + blue + rng.below(grain), 255)),
     }
   })
+}
+
+// A whole PPM file, written and read a pixel at a time.
+pub fn encode(picture: Picture) -> List<u8> {
+  concat([netpbm.ppm_header(picture.width, picture.height), colors_of(picture)])
+}
+
+pub fn decode(file: [u8]) -> Picture {
+  layout = netpbm.read_layout(file, file.size)
+  cells = file[layout.start..].chunks(layout.channels).map(pixel => {
+    if pixel is [red, green, blue] { Color { red, green, blue } } else { gray(pixel[0]) }
+  })
+
+  Grid { width: layout.width, height: layout.height, cells }
 }

@@ -1,4 +1,4 @@
-import ./plain/fill
+import ./twins { fast_fill, plain_form }
 
 // The picture as it would be if the stranger had never walked in.
 fn Snap.without_stranger(self) -> Picture {
@@ -43,6 +43,6 @@ test "the fill looks like the beach that was behind the stranger" {
   set_time_limit(120s)
   snap = Snap { scene: :beach, width: 150, seed: 1 }
   (photo, mask, truth) = (snap.picture(), snap.mask(), snap.without_stranger())
-  expect error_in_gap(fill.fill(photo, mask, 1).picture, truth, mask) * 3
+  expect error_in_gap(plain_form(fast_fill(photo, mask, 1)).picture, truth, mask) * 3
     <= error_in_gap(photo, truth, mask)
 }
