@@ -193,3 +193,14 @@ pub inline fn each_bit(word: u64, f: fn(Int)) {
     rest = masks.clear_first_set_bit(rest)
   }
 }
+
+// The lowest run of set bits in a word that has any: where it starts, and its length.
+pub inline fn lowest_run(word: u64) -> (Int, Int) {
+  start = word.trailing_zeros()
+  (start, (~(word >> start)).trailing_zeros())
+}
+
+pub inline fn highest_run(word: u64) -> (Int, Int) {
+  length = (~(word <<% word.leading_zeros())).leading_zeros()
+  (word.bit_width() - length, length)
+}

@@ -98,9 +98,9 @@ simd fn Strip.count(edit self, level: Level, field: Field) {
     level.targets.bits.each_run(y, (start, end) => {
       var x = start
       while x < end {
-        offset = field[first].offset
+        offset = field[first]
         var length = 1
-        while x + length < end and field[first + length].offset == offset { length += 1 }
+        while x + length < end and field[first + length] == offset { length += 1 }
 
         spread_weights(level, first, length, edit spread)
         for group in 0..spread.size / group_size {
@@ -294,7 +294,7 @@ fn float_mean(level: Level, field: Field, x: Int, y: Int) -> Sample {
       across = (first + phase - start).floor_mod(patch_side)
       if across >= count { continue }
 
-      (offset, weight) = (field[start + across].offset, F32(level.weight(start + across)))
+      (offset, weight) = (field[start + across], F32(level.weight(start + across)))
       for c, value in level.canvas.sample(x + offset.dx, y + offset.dy) {
         sums[c] += weight * F32(value)
       }

@@ -14,12 +14,13 @@ fn expect_plain_blends(snap: (Picture, Mask), seed: Int) {
   var rng = random.new(seed), matches = field.scattered(level, edit rng)
   var model_rng = random.new(seed), model_field = plain_field.Field.scattered(model, edit model_rng)
   var votes = Votes.count(level, matches), repainted = copy level.gap
+  var costs = List.filled(matches.size, i32(0))
   for round in 0..3 {
     if round > 0 {
       stale = if round == 1 { level.gap } else { repainted }
       votes.amend(
         level,
-        sweep.sweep(edit matches, level, Shades(level), stale, :forward, rng.next()),
+        sweep.sweep(edit matches, edit costs, level, Shades(level), stale, :forward, rng.next()),
       )
       model_field.sweep(model, :forward, edit model_rng)
       expect_same_matches(matches, model_field)

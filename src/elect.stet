@@ -89,12 +89,12 @@ inline fn tally_row(level: Level, field: Field, x: Int, y: Int, edit parts: List
     & bitmap.low_bits(reach)
   if in_reach == 0 { return }
 
-  var target = targets.number(max(left, 0), y), offset = field[target].offset
+  var target = targets.number(max(left, 0), y), offset = field[target]
   var weights = [i32(0); lanes], firsts = [i32(patch_area); lanes], rest = in_reach
   while rest != 0 {
-    if field[target].offset != offset {
+    if field[target] != offset {
       parts.push(Tally { offset, weights, firsts })
-      (offset, weights, firsts) = (field[target].offset, [0; lanes], [patch_area; lanes])
+      (offset, weights, firsts) = (field[target], [0; lanes], [patch_area; lanes])
     }
 
     (ballot, weight) = (ballots[rest.trailing_zeros()], i32(level.weight(target)))

@@ -7,11 +7,10 @@ import ./level { Level, patch_side }
 // A target at (x, y) looks like the source at (x + dx, y + dy).
 pub data Offset { dx: i32, dy: i32 }
 
-// `cost` is the distance between the two when a sweep last compared them.
-pub data Match { offset: Offset, cost: i32 = 0 }
+pub const no_offset = Offset { dx: 0, dy: 0 }
 
-// A match for each of a level's targets, by their numbers.
-pub type Field = List<Match>
+// An offset for each of a level's targets, by their numbers.
+pub type Field = List<Offset>
 
 // Gives each target a random source.
 pub fn scattered(level: Level, edit rng: Rng) -> Field {
@@ -20,7 +19,7 @@ pub fn scattered(level: Level, edit rng: Rng) -> Field {
   picks = List.filled_by(level.targets.count(), _ => rng.below(level.source_count()))
   field_of(level.targets, (number, x, y) => {
     (u, v) = nth_source(level.targets, picks[number])
-    Match { offset: Offset { dx: i32(u - x), dy: i32(v - y) } }
+    Offset { dx: i32(u - x), dy: i32(v - y) }
   })
 }
 
@@ -60,14 +59,14 @@ pub fn enlarged(field: Field, parents: Numbered, targets: Numbered) -> Field {
         (x / 2 - patch_side / 4).clamp(0, parents.bits.width - 1),
         (y / 2 - patch_side / 4).clamp(0, parents.bits.height - 1),
       )
-    ].offset
-    Match { offset: Offset { dx: 2 * parent.dx, dy: 2 * parent.dy } }
+    ]
+    Offset { dx: 2 * parent.dx, dy: 2 * parent.dy }
   })
 }
 
 // Lists what `f` returns for each target's number and place.
-inline fn field_of(targets: Numbered, f: pure fn(Int, Int, Int) -> Match) -> Field {
-  targets.list_by_rows(Match { offset: Offset { dx: 0, dy: 0 } }, (y, edit row) => {
+inline fn field_of(targets: Numbered, f: pure fn(Int, Int, Int) -> Offset) -> Field {
+  targets.list_by_rows(no_offset, (y, edit row) => {
     var next = 0
     first = targets.before_row(y)
     targets.bits.each_run(y, (start, end) => {

@@ -3,7 +3,7 @@
 // A patch is a square of 8 by 8 pixels that lies wholly inside the picture, and is named by its top
 // left pixel. A source is a patch that's clear of the gap, and a target is one that touches it.
 import ./bitmap { Bitmap, Numbered, bitmap_of, count_below, each_bit }
-import ./canvas { Canvas, channels }
+import ./canvas { Canvas, channels, difference }
 
 pub const patch_side = 8
 pub const patch_area = patch_side * patch_side
@@ -126,20 +126,72 @@ pub inline fn Patch.at(bytes: [u8], start: Int, stride: Size) -> Patch {
 // adding them in pairs is one instruction. Samples are bytes, so a whole patch adds up to less than
 // 2^24, and nothing wraps.
 pub inline fn Patch.distance(self, other: Patch) -> i32 {
-  var sums = [i32(0); patch_row_size / 2]
+  var sums = [[i32(0); patch_row_size / 2]; 2]
   for down in 0..patch_side {
     var d = [i16(0); patch_row_size]
     for k in 0..patch_row_size { d[k] = @rows[down][k] -% other.rows[down][k] }
     for k in 0..patch_row_size / 2 {
-      sums[k] +%= i32(d[2 * k]) * i32(d[2 * k]) +% i32(d[2 * k + 1]) * i32(d[2 * k + 1])
+      sums[down % 2][k] +%= i32(d[2 * k]) * i32(d[2 * k]) +% i32(d[2 * k + 1]) * i32(d[2 * k + 1])
     }
   }
 
   var total = i32(0)
-  for k in 0..patch_row_size / 2 { total +%= sums[k] }
+  for k in 0..patch_row_size / 2 { total +%= sums[0][k] +% sums[1][k] }
   total
 }
 
 pub inline fn Level.patch(self, x: Int, y: Int) -> Patch {
   Patch.at(@canvas.bytes, @canvas.start_of(x, y), @canvas.stride())
+}
+
+// Patches that are side by side share most of their pixels. Sixteen columns hold this many.
+pub const patches_in_block = 9
+
+// The samples of 8 rows of `columns` pixels, and of what lies between them. Columns beyond the
+// picture's right edge are rubbish.
+pub inline fn Level.block(self, x: Int, y: Int, columns: Size) -> [u8] {
+  @canvas.bytes[@canvas.start_of(x, y)..][
+    ..(patch_side - 1) * @canvas.stride() + columns * channels
+  ]
+}
+
+// Returns the distances from the patches that start at (x, y) to those that start at (u, v), in the
+// first `patches_in_block` lanes.
+pub inline fn Level.distances(self, x: Int, y: Int, u: Int, v: Int) -> [i32; 16] {
+  (first, second, stride) = (@block(x, y, 16), @block(u, v, 16), @canvas.stride())
+  var sums = [i32(0); 16]
+  for down in 0..patch_side {
+    (a, b) = (first[down * stride..][..64], second[down * stride..][..64])
+    var d = [u8(0); 64]
+    for k in 0..64 { d[k] = difference(a[k], b[k]) }
+    for k in 0..16 {
+      sums[k] +%= i32(d[4 * k]) * i32(d[4 * k])
+        + i32(d[4 * k + 1]) * i32(d[4 * k + 1])
+        + i32(d[4 * k + 2]) * i32(d[4 * k + 2])
+        + i32(d[4 * k + 3]) * i32(d[4 * k + 3])
+    }
+  }
+
+  var twos = [i32(0); 16], fours = [i32(0); 16], eights = [i32(0); 16]
+  for k in 0..16 { twos[k] = sums[k] +% sums[(k + 1) % 16] }
+  for k in 0..16 { fours[k] = twos[k] +% twos[(k + 2) % 16] }
+  for k in 0..16 { eights[k] = fours[k] +% fours[(k + 4) % 16] }
+  eights
+}
+
+// Returns the sum of each channel over each of the 8 patches that start at (x, y). Sums of up to 64
+// bytes fit in 16 bits, so nothing wraps.
+pub inline fn Level.patch_sums(self, x: Int, y: Int) -> [u16; patch_row_size] {
+  (block, stride) = (@block(x, y, 16), @canvas.stride())
+  var columns = [u16(0); 64]
+  for down in 0..patch_side {
+    row = block[down * stride..][..64]
+    for k in 0..64 { columns[k] +%= u16(row[k]) }
+  }
+
+  var twos = [u16(0); 64], fours = [u16(0); 64], eights = [u16(0); patch_row_size]
+  for k in 0..64 { twos[k] = columns[k] +% columns[(k + channels) % 64] }
+  for k in 0..64 { fours[k] = twos[k] +% twos[(k + 2 * channels) % 64] }
+  for k in 0..patch_row_size { eights[k] = fours[k] +% fours[k + 4 * channels] }
+  eights
 }

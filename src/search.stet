@@ -28,6 +28,7 @@ fn search(edit level: Level, depth: Int, edit rng: Rng) -> Field {
   is_coarsest = inherited is none
   var matches = inherited else field.scattered(level, edit rng)
   shades = Shades(level)
+  var costs = List.filled(matches.size, i32(0))
   var votes = Votes.count(level, matches)
   var repainted = Bitmap.blank(level.gap.width, level.gap.height)
   if is_coarsest {
@@ -38,12 +39,15 @@ fn search(edit level: Level, depth: Int, edit rng: Rng) -> Field {
 
   // The first blend mustn't be of matches that have only been passed one way. This sweep also works
   // out all of the costs.
-  votes.amend(level, sweep(edit matches, level, shades, level.gap, :backward, rng.next()))
+  votes.amend(
+    level,
+    sweep(edit matches, edit costs, level, shades, level.gap, :backward, rng.next()),
+  )
   repainted.words.fill(0)
   rounds = rounds_by_level[min(depth, rounds_by_level.size - 1)]
   for round in 0..rounds {
     direction: Direction = if round % 2 == 0 { :forward } else { :backward }
-    changes = sweep(edit matches, level, shades, repainted, direction, rng.next())
+    changes = sweep(edit matches, edit costs, level, shades, repainted, direction, rng.next())
 
     // Only the matches are used after the last round, so it needs no blend.
     if round == rounds - 1 { break }

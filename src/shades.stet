@@ -5,7 +5,7 @@
 import cpu/simd512
 import ./bitmap { word_size }
 import ./canvas { channels }
-import ./level { Level, Patch, patch_area, patch_row_size, patch_side }
+import ./level { Level, patch_area, patch_row_size, patch_side }
 
 // A range of means for each channel. Its low four bytes are the least means, and the high four are
 // the greatest.
@@ -16,7 +16,7 @@ pub data Shades { shift: Shift, columns: u32, tiles: List<Shade> }
 pub type Shift = Int where 3 <= it < 32
 
 // Tiles grow until there are no more than this, so that the table stays in a core's cache.
-const max_tiles = 1 << 16
+const max_tiles = 1 << 17
 
 // The patches in a row are taken this many at a time, which fills a vector.
 const group_size = 8
@@ -111,16 +111,6 @@ inline fn shade_of(least: [u16; channels], greatest: [u16; channels]) -> Shade {
   shade
 }
 
-// The sum of each channel over a patch, in 16 bits each.
-pub inline fn sums_of(patch: Patch) -> [u16; channels] {
-  var columns = [u16(0); patch_row_size]
-  for down in 0..patch_side {
-    for k in 0..patch_row_size { columns[k] +%= u16.wrap(patch.rows[down][k]) }
-  }
-
-  by_channel(columns, (a, b) => a +% b)
-}
-
 pub const lanes = 16
 pub type Lanes<T> = [T; lanes]
 
@@ -172,11 +162,11 @@ inline fn bytes_of(words: Lanes<u32>) -> [u8; 4 * lanes] {
   bytes
 }
 
-pub type Squares = i32 where 0 <= it <= 4 * 127 * 127
+type Squares = i32 where 0 <= it <= 4 * 127 * 127
 
 // Adds up the squares of each four bytes. Counting anything over 127 as 127 makes that a single
 // instruction, and is safe wherever a distance may be understated.
-pub inline fn rough_squares(bytes: [u8; 4 * lanes]) -> Lanes<Squares> {
+inline fn rough_squares(bytes: [u8; 4 * lanes]) -> Lanes<Squares> {
   var d = [u8(0); 4 * lanes], squares = [Squares(0); lanes]
   for k in 0..4 * lanes { d[k] = min(bytes[k], 127) }
   for k in 0..lanes {
@@ -187,4 +177,4 @@ pub inline fn rough_squares(bytes: [u8; 4 * lanes]) -> Lanes<Squares> {
   squares
 }
 
-inline fn square(byte: u8) -> i32 { i32(byte) * i32(i8.wrap(byte)) }
+pub inline fn square(byte: u8) -> i32 { i32(byte) * i32(i8.wrap(byte)) }

@@ -4,7 +4,7 @@ import ./samples { Wide }
 import ./twins { any_snap, levels_of }
 
 fn least_distance(level: Level, shades: Shades, x: Int, y: Int, u: Int, v: Int) -> Int {
-  means = Means.of(sums_of(level.patch(x, y)).repeat(lanes))
+  means = Means.of(level.patch_sums(x, y)[..channels].repeat(lanes))
   shades.least_distances(means, [u32(u); lanes], [u32(v); lanes])[lanes - 1]
 }
 

@@ -6,15 +6,20 @@
 // of targets goes ahead as if none will. Then all of the batch's jumps are screened together, and
 // only a target with a jump that gets through is done again.
 import masks
+import masks
+import parallel
 import parallel
 import splitmix
-import cpu/simd
+import splitmix
 import cpu/simd512
-import ./bitmap { Bitmap, count_below, each_bit, has_bit, word_size }
-import ./canvas { channels, difference }
-import ./field { Field, Match, Offset }
-import ./level { Level, Patch, patch_row_size, patch_side }
-import ./shades { Lanes, Means, Shades, lanes, rough_squares, sums_of }
+import ./bitmap {
+  Bitmap, count_below, each_bit, has_bit, highest_run, low_bits, lowest_run, word_size,
+}
+import ./canvas { channels }
+import ./field { Field, Offset, no_offset }
+import ./jumps { Batch, Screen, batch_size, first_radius, jump_count, landing, max_jumps }
+import ./level { Level, Patch, patch_row_size, patch_side, patches_in_block }
+import ./shades { Shades }
 
 // A forward sweep goes in reading order, and so carries good offsets down and to the right.
 pub type Direction = forward | backward
@@ -27,10 +32,11 @@ pub data Change { x: i32, y: i32, from: Offset, to: Offset }
 const max_bands = 16
 const min_band_size = 1024
 
-// Returns each band's changes, in reading order. A match's cost has to be right unless its target
-// has a pixel in `repainted`.
+// Returns each band's changes, in reading order. `costs` has each target's distance to its source,
+// which has to be right unless the target has a pixel in `repainted`.
 pub fn sweep(
   edit field: Field,
+  edit costs: [i32],
   level: Level,
   shades: Shades,
   repainted: Bitmap,
@@ -44,22 +50,28 @@ pub fn sweep(
 
   var changes = List.filled(bands.size, List<Change>())
   parallel.each_index(bands.size, k => {
-    changes[k] =
-      sweep_band(level, shades, repainted, bands[k], edit field.chunk_up_to(k, band_size))
+    changes[k] = sweep_band(
+      level,
+      shades,
+      repainted,
+      bands[k],
+      edit field.chunk_up_to(k, band_size),
+      edit costs.chunk_up_to(k, band_size),
+    )
   })
 
   changes
 }
 
 // The targets whose numbers are from `start` up to `end`. A neighbor in another band is read from
-// `border`, which has the matches from `border_start` on as they were when the sweep began.
+// `border`, which has the offsets from `border_start` on as they were when the sweep began.
 data Band {
   start: Size,
   end: Size,
   is_forward: Bool,
   seed: u64,
   border_start: Size,
-  border: List<Match>,
+  border: List<Offset>,
 }
 
 fn Band.new(
@@ -90,16 +102,19 @@ fn Band.new(
 }
 
 // The offset of the target that's swept just before the band's `i`th, or its own if it's the first.
-inline fn Band.previous(self, matches: [Match], i: Int) -> Offset {
-  matches[if @is_forward { max(i - 1, 0) } else { min(i + 1, matches.size - 1) }].offset
+inline fn Band.previous(self, offsets: [Offset], i: Int) -> Offset {
+  offsets[if @is_forward { max(i - 1, 0) } else { min(i + 1, offsets.size - 1) }]
 }
 
-// The radius starts at the longer side of the grid of patches, and halves down to 1.
-inline fn first_radius(level: Level) -> Int {
-  max(level.targets.bits.width, level.targets.bits.height)
+// The row that's swept before row `y`.
+inline fn Band.behind(self, y: Int) -> Int {
+  if @is_forward { y - 1 } else { y + 1 }
 }
 
-const max_jumps = 31
+// The offset of the target with this number, which is in that row.
+inline fn Band.neighbor(self, offsets: [Offset], number: Int) -> Offset {
+  if @start <= number < @end { offsets[number - @start] } else { @border[number - @border_start] }
+}
 
 // The state of the random numbers just before the first jump of the band's `i`th target. Every
 // target takes one number for each jump, so the ones that are passed over don't have to draw them.
@@ -108,137 +123,262 @@ inline fn Band.dice(self, i: Int, jumps: Int) -> u64 {
   @seed +% u64.wrap(step) *% (u64(jumps) *% splitmix.increment)
 }
 
-const batch_size = 2 * lanes
+// Up to a word of targets that are side by side, from (x, y) on. The first is the band's `first`th.
+// In a mask for a stretch, the lowest bit stands for that one.
+data Stretch { x: Int, y: Int, first: Size, length: Int where 1 <= it <= word_size }
 
-// Two rows of a patch, which fill the widest vector.
-type RowPair = [u8; 2 * patch_row_size]
+data Match { offset: Offset, cost: i32 }
 
-// A target in a batch, which is the band's `i`th, with what's needed to do it again.
-data Member {
-  i: Int = 0,
-  x: Int = 0,
-  original: Match = no_match,
-  neighbor: Offset = no_match.offset,
+// A batch's members are in the order of the sweep. For each, this has its place in the band, and if
+// it has moved, the match that it started with.
+data Work {
+  batch: Batch = Batch {},
+  screen: Screen = Screen(),
+  places: [Int; batch_size] = [0; batch_size],
+  has_moved: [Bool; batch_size] = [false; batch_size],
+  originals: [Match; batch_size] = [Match { offset: no_offset, cost: 0 }; batch_size],
+  changes: List<Change> = [],
 }
-
-const no_match = Match { offset: Offset { dx: 0, dy: 0 } }
-
-// Targets of row `y` that have tried their neighbors' offsets, and have yet to jump. The best
-// source for each is at (u, v) so far.
-data Batch {
-  size: Int where 0 <= it <= batch_size = 0,
-  y: Int = 0,
-  members: [Member; batch_size] = [Member {}; batch_size],
-  u: [u32; batch_size] = [0; batch_size],
-  v: [u32; batch_size] = [0; batch_size],
-  costs: [i32; batch_size] = [0; batch_size],
-  dice: [u64; batch_size] = [0; batch_size],
-  sums: [u16; batch_size * channels] = [0; batch_size * channels],
-  pixels: [[RowPair; patch_side / 2]; batch_size] = [[[0; 64]; patch_side / 2]; batch_size],
-}
-
-// Room to screen a batch's jumps in. Jump `j` of member `k` has the ticket `j * batch_size + k`.
-// `u` and `v` say where each ticket leads, and `tickets` lists those that are still in the running.
-data Screen {
-  u: [u32; max_tickets] = [0; max_tickets],
-  v: [u32; max_tickets] = [0; max_tickets],
-  tickets: [Ticket; max_tickets] = [0; max_tickets],
-}
-
-const max_tickets = (max_jumps + 1) * batch_size
-type Ticket = u16 where it < max_tickets
 
 simd fn sweep_band(
   level: Level,
   shades: Shades,
   repainted: Bitmap,
   band: Band,
-  edit matches: [Match],
+  edit offsets: [Offset],
+  edit costs: [i32],
 ) -> List<Change> {
   simd512.enable()
-  (targets, jumps) = (level.targets, first_radius(level).bit_width())
+  targets = level.targets
   (first, last) = (targets.word_with(band.start), targets.word_with(band.end - 1))
-  var batch = Batch {}, screen = Screen {}, changes = List<Change>()
+  var work = Work {}
   for step in 0..=last - first {
     at = if band.is_forward { first + step } else { last - step }
-    word = targets.bits.words[at]
-    if word == 0 { continue }
+    var rest = targets.bits.words[at]
+    if rest == 0 { continue }
 
     (column, y) = (at % targets.bits.stride(), at / targets.bits.stride())
-    if y != batch.y {
-      finish(level, shades, band, edit batch, edit screen, edit matches, edit changes)
-      batch.y = y
-    }
-
-    // The neighbors are in the row that was swept before this one.
-    behind = if band.is_forward { y - 1 } else { y + 1 }
-    neighbors = targets.bits.word(column, behind)
-    first_neighbor = if neighbors == 0 {
-      0
-    } else {
-      targets.firsts[behind * targets.bits.stride() + column]
-    }
-
     stale = repainted.any_in_square(column, y)
-    first_here = targets.firsts[at] - band.start
-    var waiting = word & (stale | imperfect(word, first_here, matches))
-    while waiting != 0 {
-      bit = if band.is_forward { waiting.trailing_zeros() } else { waiting.bit_width() - 1 }
-      waiting ^= u64(1) << bit
-      (i, x) = (first_here + count_below(word, bit), column * word_size + bit)
-      if not 0 <= i < matches.size { continue }
+    while rest != 0 {
+      (bit, length) = if band.is_forward { lowest_run(rest) } else { highest_run(rest) }
+      rest ^= low_bits(length) << bit
 
-      patch = level.patch(x, y)
-      var original = matches[i]
-      if has_bit(stale, bit) {
-        original.cost = patch.distance(level.patch(x + original.offset.dx, y + original.offset.dy))
-        matches[i].cost = original.cost
-        if original.cost == 0 { continue }
+      // Only some of the run may be in the band.
+      number = targets.firsts[at] + count_below(targets.bits.words[at], bit)
+      (start, end) = (max(number, band.start), min(number + length, band.end))
+      if start >= end { continue }
+
+      shift = bit + start - number
+      stretch = Stretch {
+        x: column * word_size + shift,
+        y,
+        first: start - band.start,
+        length: end - start,
       }
 
-      other = first_neighbor + count_below(neighbors, bit)
-      neighbor = if not has_bit(neighbors, bit) {
-        original.offset
-      } else if band.start <= other < band.end {
-        matches[other - band.start].offset
-      } else {
-        band.border[other - band.border_start].offset
+      seams =
+        differences(offsets[stretch.first..], offsets[stretch.first + 1..], stretch.length - 1)
+      measure(
+        level,
+        stretch,
+        (stale >> shift) & low_bits(stretch.length),
+        seams,
+        offsets,
+        edit costs,
+      )
+      members = nonzero(costs[stretch.first..], stretch.length)
+      if members == 0 { continue }
+
+      if y != work.batch.y or work.batch.size + members.count_ones() > batch_size {
+        work.finish(level, shades, band, edit offsets, edit costs)
+        work.batch.y = y
       }
 
-      best = propagated(level, patch, x, y, original, band.previous(matches, i), neighbor)
-      matches[i] = best
-      batch.add(level, patch, Member { i, x, original, neighbor }, best, band.dice(i, jumps))
-      if batch.size == batch_size {
-        finish(level, shades, band, edit batch, edit screen, edit matches, edit changes)
-      }
+      work.enlist(level, band, stretch, members, offsets, costs)
+      work.propagate(level, band, stretch, members, seams, edit offsets, edit costs)
     }
   }
 
-  finish(level, shades, band, edit batch, edit screen, edit matches, edit changes)
-  if not band.is_forward { changes.reverse() }
-  changes
+  work.finish(level, shades, band, edit offsets, edit costs)
+  if not band.is_forward { work.changes.reverse() }
+  take work.changes
 }
 
-// The targets in a word whose cost isn't 0. The first of them has `matches[first]`, if it's in the
-// band.
-inline fn imperfect(word: u64, first: Int, matches: [Match]) -> u64 {
-  if word == u64.max_value() and 0 <= first <= matches.size - word_size {
-    these = matches[first..][..word_size]
-    return masks.bitmask_x64(k => these[k].cost != 0)
+// A bit for each of the first `count` places where two lists differ.
+inline fn differences(a: [Offset], b: [Offset], count: Int) -> u64 {
+  if a.size < word_size or b.size < word_size { return slow_mask(count, k => a[k] != b[k]) }
+  wide_mask(k => (a[k].dx != b[k].dx) | (a[k].dy != b[k].dy)) & low_bits(count)
+}
+
+inline fn nonzero(costs: [i32], count: Int) -> u64 {
+  if costs.size < word_size { return slow_mask(count, k => costs[k] != 0) }
+  wide_mask(k => costs[k] != 0) & low_bits(count)
+}
+
+inline fn wide_mask(is_set: fn(Int) -> Bool) -> u64 {
+  var mask: u64 = 0
+  for part in 0..4 {
+    mask |= u64(masks.bitmask_x16(k => is_set(16 * part + k))) << (16 * part)
   }
 
-  var found: u64 = 0, i = first
-  each_bit(word, bit => {
-    if 0 <= i < matches.size { found |= u64(Int(matches[i].cost != 0)) << bit }
-    i += 1
+  mask
+}
+
+inline fn slow_mask(count: Int, is_set: fn(Int) -> Bool) -> u64 {
+  var mask: u64 = 0
+  for k in 0..count { mask |= u64(Int(is_set(k))) << k }
+  mask
+}
+
+// Works out the costs of the `stale` targets. `seams` has those whose offset isn't the next one's.
+inline fn measure(
+  level: Level,
+  stretch: Stretch,
+  stale: u64,
+  seams: u64,
+  offsets: [Offset],
+  edit costs: [i32],
+) {
+  if stale == 0 { return }
+
+  var rest = stale, fresh = [i32(0); word_size + 16]
+  while rest != 0 {
+    k = rest.trailing_zeros()
+    count = min(min((seams >> k).trailing_zeros() + 1, patches_in_block), stretch.length - k)
+    rest &= ~(low_bits(count) <<% k)
+
+    (x, offset) = (stretch.x + k, offsets[stretch.first + k])
+    distances = level.distances(x, stretch.y, x + offset.dx, stretch.y + offset.dy)
+    fresh[k..][..16].copy_from(distances)
+  }
+
+  edit these = costs[stretch.first..]
+  if these.size < word_size {
+    return each_bit(stale, k => { these[k] = fresh[k] })
+  }
+
+  for part in 0..4 {
+    bits = u32(u16.wrap(stale >> (16 * part)))
+    for k in 0..16 {
+      these[16 * part + k] = if bits & (u32(1) << k) != 0 {
+        fresh[16 * part + k]
+      } else {
+        these[16 * part + k]
+      }
+    }
+  }
+}
+
+// Adds a stretch's `members` to the batch.
+simd fn Work.enlist(
+  edit self,
+  level: Level,
+  band: Band,
+  stretch: Stretch,
+  members: u64,
+  offsets: [Offset],
+  costs: [i32],
+) {
+  simd512.enable()
+  var sums = [u16(0); word_size * channels]
+  for group, byte in members.le_bytes() {
+    if byte != 0 {
+      sums[group * patch_row_size..][..patch_row_size].copy_from(
+        level.patch_sums(stretch.x + group * patch_side, stretch.y)
+      )
+    }
+  }
+
+  (first_dice, jumps) = (band.dice(stretch.first, jump_count(level)), u64(jump_count(level)))
+  dice_step = if band.is_forward {
+    jumps *% splitmix.increment
+  } else {
+    0 -% jumps *% splitmix.increment
+  }
+
+  end = @batch.size + members.count_ones()
+  var (member, step) = if band.is_forward { (Int(@batch.size), 1) } else { (end - 1, -1) }
+  each_bit(members, k => {
+    @places[member] = stretch.first + k
+    @batch.x[member] = i32(stretch.x + k)
+    @batch.set(member, stretch.x + k, offsets[stretch.first + k], costs[stretch.first + k])
+    @batch.dice[member] = first_dice +% u64(k) *% dice_step
+    @batch.sums[member * channels..][..channels].copy_from(sums[k * channels..][..channels])
+    member += step
   })
 
-  found
+  @batch.size = end
+}
+
+// Has the members that were just enlisted try their neighbors' offsets. Most are like both of their
+// neighbors, and have nothing to try.
+simd fn Work.propagate(
+  edit self,
+  level: Level,
+  band: Band,
+  stretch: Stretch,
+  members: u64,
+  seams: u64,
+  edit offsets: [Offset],
+  edit costs: [i32],
+) {
+  simd512.enable()
+  (targets, behind) = (level.targets, band.behind(stretch.y))
+  neighbors = (targets.bits.word(stretch.x / word_size, behind) >> (stretch.x % word_size))
+    & low_bits(stretch.length)
+  first_neighbor = if neighbors == 0 { 0 } else { targets.number(stretch.x, behind) }
+
+  var waiting = if band.is_forward {
+    (seams << 1) | 1
+  } else {
+    seams | (u64(1) << (stretch.length - 1))
+  }
+
+  var rest = neighbors
+  while rest != 0 {
+    (k, length) = lowest_run(rest)
+    rest ^= low_bits(length) << k
+    other = first_neighbor + count_below(neighbors, k) - band.start
+    waiting |= if 0 <= other <= offsets.size - length {
+      differences(offsets[stretch.first + k..], offsets[other..], length) << k
+    } else {
+      low_bits(length) << k
+    }
+  }
+
+  waiting &= members
+  while waiting != 0 {
+    k = if band.is_forward { waiting.trailing_zeros() } else { waiting.bit_width() - 1 }
+    waiting ^= u64(1) << k
+    i = stretch.first + k
+    original = Match { offset: offsets[i], cost: costs[i] }
+    neighbor = if has_bit(neighbors, k) {
+      band.neighbor(offsets, first_neighbor + count_below(neighbors, k))
+    } else {
+      original.offset
+    }
+
+    best =
+      propagated(level, stretch.x + k, stretch.y, original, band.previous(offsets, i), neighbor)
+    if best.cost == original.cost { continue }
+
+    // The next target is no longer like this one, or has another offset to try.
+    (later, next) = if band.is_forward {
+      ((members >> k).count_ones() - 1, u64(2) <<% k)
+    } else {
+      (count_below(members, k), (u64(1) << k) >> 1)
+    }
+
+    waiting |= next & members
+    member = @batch.size - 1 - later
+    (@has_moved[member], @originals[member]) = (true, original)
+    (offsets[i], costs[i]) = (best.offset, best.cost)
+    @batch.set(member, stretch.x + k, best.offset, best.cost)
+  }
 }
 
 inline fn propagated(
   level: Level,
-  patch: Patch,
   x: Int,
   y: Int,
   original: Match,
@@ -246,200 +386,102 @@ inline fn propagated(
   neighbor: Offset,
 ) -> Match {
   var best = original
-  if previous != original.offset { best = better(level, patch, x, y, best, previous) }
-  if (neighbor != original.offset) & (neighbor != previous) {
-    best = better(level, patch, x, y, best, neighbor)
+  if previous != original.offset { best = better(level, x, y, best, previous) }
+  if neighbor != original.offset and neighbor != previous {
+    best = better(level, x, y, best, neighbor)
   }
 
   best
 }
 
-// Takes this offset if it leads to a source that's a better likeness of `patch`, which is at (x,
-// y).
-inline fn better(level: Level, patch: Patch, x: Int, y: Int, best: Match, offset: Offset) -> Match {
+// Takes this offset if it leads to a source that's a better likeness of the target at (x, y).
+inline fn better(level: Level, x: Int, y: Int, best: Match, offset: Offset) -> Match {
   (u, v) = (x + offset.dx, y + offset.dy)
-  if not level.is_source(u, v) { return best }
-  cost = patch.distance(level.patch(u, v))
-  if cost < best.cost { Match { offset, cost } } else { best }
-}
-
-inline fn Batch.add(edit self, level: Level, patch: Patch, member: Member, best: Match, dice: u64) {
-  k = @size
-  @members[k] = member
-  (@u[k], @v[k]) = (u32(member.x + best.offset.dx), u32(@y + best.offset.dy))
-  (@costs[k], @dice[k]) = (best.cost, dice)
-  @sums[k * channels..][..channels].copy_from(sums_of(patch))
-
-  stride = level.canvas.stride()
-  square = square_at(level.canvas.bytes, level.canvas.start_of(member.x, @y), stride)
-  for pair in 0..patch_side / 2 { @pixels[k][pair] = row_pair(square, stride, pair) }
-  @size = k + 1
-}
-
-inline fn square_at(bytes: [u8], start: Int, stride: Size) -> [u8] {
-  bytes[start..][..(patch_side - 1) * stride + patch_row_size]
-}
-
-inline fn row_pair(square: [u8], stride: Size, pair: Int) -> RowPair {
-  upper = square[2 * pair * stride..][..patch_row_size]
-  lower = square[(2 * pair + 1) * stride..][..patch_row_size]
-  var rows = [u8(0); 2 * patch_row_size]
-  for k in 0..patch_row_size { rows[k] = upper[k] }
-  for k in 0..patch_row_size { rows[patch_row_size + k] = lower[k] }
-  rows
+  if not level.targets.bits.contains(u, v) { return best }
+  cost = level.patch(x, y).distance(level.patch(u, v))
+  if cost < best.cost and level.is_source(u, v) { Match { offset, cost } } else { best }
 }
 
 // Makes the batch's jumps, notes its changes and empties it.
-simd fn finish(
+simd fn Work.finish(
+  edit self,
   level: Level,
   shades: Shades,
   band: Band,
-  edit batch: Batch,
-  edit screen: Screen,
-  edit matches: [Match],
-  edit changes: List<Change>,
+  edit offsets: [Offset],
+  edit costs: [i32],
 ) {
   simd512.enable()
-  if batch.size == 0 { return }
-
-  var count = screen.throw(level, shades, batch)
-  count = screen.keep_near<1>(level, batch, count)
-  count = screen.keep_near<patch_side / 2>(level, batch, count)
+  if @batch.size == 0 { return }
 
   // For each member, the first jump that may win.
   var lucky = [u8(max_jumps); batch_size]
-  for ticket in reverse screen.tickets[..count] {
-    if level.is_source(screen.u[ticket], screen.v[ticket]) {
-      lucky[ticket % batch_size] = u8(ticket / batch_size)
-    }
-  }
+  @screen.each_hopeful(level, shades, @batch, (member, jump) => {
+    lucky[member] = min(lucky[member], u8(jump))
+  })
 
   var has_surprised = false
-  for k in 0..batch.size {
-    member = batch.members[k]
-    if has_surprised or lucky[k] < max_jumps {
-      expected = matches[member.i]
-      redo(level, band, member, batch.y, lucky[k], edit matches)
-      has_surprised = matches[member.i] != expected
-    }
+  for word in 0..batch_size / word_size {
+    first = word * word_size
+    var waiting = masks.bitmask_x64(k => @has_moved[first + k] | (lucky[first + k] < max_jumps))
+    waiting |= u64(Int(has_surprised))
+    while waiting != 0 {
+      k = waiting.trailing_zeros()
+      waiting ^= u64(1) << k
+      member = first + k
+      if member >= @batch.size { break }
 
-    (from, to) = (member.original.offset, matches[member.i].offset)
-    if from != to {
-      changes.push(Change { x: i32(member.x), y: i32(batch.y), from, to })
-    }
-  }
+      (i, x) = (@places[member], @batch.x[member])
+      expected = Match { offset: offsets[i], cost: costs[i] }
+      original = if replace(edit @has_moved[member], false) { @originals[member] } else { expected }
+      if has_surprised or lucky[member] < max_jumps {
+        best = redo(level, band, offsets, i, x, @batch.y, original, lucky[member])
+        (offsets[i], costs[i]) = (best.offset, best.cost)
+        has_surprised = best != expected
+        if has_surprised { waiting |= u64(2) <<% k }
+      }
 
-  batch.size = 0
-}
-
-// Works out where every jump lands, and gives a ticket to those that the shades don't rule out.
-// Returns how many there are.
-simd fn Screen.throw(edit self, level: Level, shades: Shades, batch: Batch) -> Size {
-  simd512.enable()
-  simd.enable_gathers()
-  (width, height) = (u32(level.targets.bits.width), u32(level.targets.bits.height))
-  jumps = max(width, height).bit_width()
-  var open = [u16(0); 2 * (max_jumps + 1)]
-  for group in 0..batch.size.ceil_div(lanes) {
-    first = group * lanes
-    means = Means.of(batch.sums[first * channels..][..lanes * channels])
-    var dice = [u64(0); lanes], u = [u32(0); lanes], v = [u32(0); lanes], costs = [i32(0); lanes]
-    for k in 0..lanes { dice[k] = batch.dice[first + k] }
-    for k in 0..lanes { u[k] = batch.u[first + k] }
-    for k in 0..lanes { v[k] = batch.v[first + k] }
-    for k in 0..lanes { costs[k] = batch.costs[first + k] }
-    members = u16.wrap(bitmap.low_bits(batch.size - first))
-    for jump in 0..jumps {
-      radius = max(width, height) >> jump
-      var bits = [u64(0); lanes], to_u = [u32(0); lanes], to_v = [u32(0); lanes]
-      for k in 0..lanes { dice[k] +%= splitmix.increment }
-      for k in 0..lanes { bits[k] = splitmix.mix(dice[k]) }
-      for k in 0..lanes { to_u[k] = landing(u[k], radius, width, u32.wrap(bits[k])) }
-      for k in 0..lanes { to_v[k] = landing(v[k], radius, height, u32(bits[k] >> 32)) }
-      for k in 0..lanes { @u[jump * batch_size + first + k] = to_u[k] }
-      for k in 0..lanes { @v[jump * batch_size + first + k] = to_v[k] }
-
-      least = shades.least_distances(means, to_u, to_v)
-      open[2 * jump + group] = members & masks.bitmask_x16(k => {
-        (least[k] < costs[k]) & ((to_u[k] != u[k]) | (to_v[k] != v[k]))
-      })
+      if offsets[i] != original.offset {
+        @changes.push(Change { x, y: i32(@batch.y), from: original.offset, to: offsets[i] })
+      }
     }
   }
 
-  var count: Size = 0
-  for k in 0..jumps.ceil_div(2) {
-    var word: u64 = 0
-    for part in 0..4 { word |= u64(open[4 * k + part]) << (16 * part) }
-    each_bit(word, bit => {
-      @tickets[count] = Ticket(k * word_size + bit)
-      count += 1
-    })
-  }
-
-  count
+  @batch.size = 0
 }
 
-// Picks a place in 0..size that's within `radius` of `center`. All three are under 2^31, so nothing
-// wraps.
-inline fn landing(center: u32, radius: u32, size: u32, bits: u32) -> u32 {
-  low = center.saturating_sub(radius)
-  count = min(center +% radius +% 1, size) -% low
-  low +% u32((u64(count) * u64(bits)) >> 32)
-}
-
-// Keeps the tickets whose first `pairs` pairs of rows don't already cost too much, and returns how
-// many there are. It has no branch that depends on a pixel, so many reads can be under way at once.
-simd fn Screen.keep_near<pairs>(edit self, level: Level, batch: Batch, count: Size) -> Size {
-  simd512.enable()
-  (bytes, stride) = (level.canvas.bytes[..], level.canvas.stride())
-  var kept: Size = 0
-  for i in 0..count {
-    ticket = @tickets[i]
-    k = ticket % batch_size
-    square = square_at(bytes, Int(@v[ticket]) * stride + Int(@u[ticket]) * channels, stride)
-    var sums = [i32(0); lanes]
-    for pair in 0..pairs {
-      source = row_pair(square, stride, pair)
-      var apart = [u8(0); 4 * lanes]
-      for c in 0..4 * lanes { apart[c] = difference(source[c], batch.pixels[k][pair][c]) }
-      squares = rough_squares(apart)
-      for c in 0..lanes { sums[c] +%= squares[c] }
-    }
-
-    var total = i32(0)
-    for c in 0..lanes { total +%= sums[c] }
-    @tickets[kept] = ticket
-    kept += Int(total < batch.costs[k])
-  }
-
-  kept
-}
-
-// Does a member's turn again, by the rules, now that those before it are settled. If its neighbors
-// leave it where the batch expected, then no jump before `first_lucky` can win.
+// Does the turn of the band's `i`th target again, by the rules, now that those before it are
+// settled. If its neighbors leave it where the batch expected, no jump before `first_lucky` can
+// win.
 simd fn redo(
   level: Level,
   band: Band,
-  member: Member,
+  offsets: [Offset],
+  i: Int,
+  x: Int,
   y: Int,
+  original: Match,
   first_lucky: Int,
-  edit matches: [Match],
-) {
+) -> Match {
   simd512.enable()
-  Member { i, x, original, neighbor } = member
-  patch = level.patch(x, y)
-  var best = propagated(level, patch, x, y, original, band.previous(matches, i), neighbor)
-  first_jump = if best == matches[i] { first_lucky } else { 0 }
-
-  (width, height) = (u32(level.targets.bits.width), u32(level.targets.bits.height))
-  jumps = first_radius(level).bit_width()
-  var dice = band.dice(i, jumps) +% u64(first_jump) *% splitmix.increment
-  for jump in first_jump..jumps {
-    (radius, bits) = (max(width, height) >> jump, splitmix.next(edit dice))
-    u = landing(u32(x + best.offset.dx), radius, width, u32.wrap(bits))
-    v = landing(u32(y + best.offset.dy), radius, height, u32(bits >> 32))
-    best = better(level, patch, x, y, best, Offset { dx: i32(Int(u) - x), dy: i32(Int(v) - y) })
+  (targets, behind) = (level.targets, band.behind(y))
+  has_neighbor = targets.bits.contains(x, behind) and targets.bits.at(x, behind)
+  neighbor = if has_neighbor {
+    band.neighbor(offsets, targets.number(x, behind))
+  } else {
+    original.offset
   }
 
-  matches[i] = best
+  var best = propagated(level, x, y, original, band.previous(offsets, i), neighbor)
+
+  first_jump = if best.offset == offsets[i] { first_lucky } else { 0 }
+  var dice = band.dice(i, jump_count(level)) +% u64(first_jump) *% splitmix.increment
+  for jump in first_jump..jump_count(level) {
+    (radius, bits) = (first_radius(level) >> jump, splitmix.next(edit dice))
+    u = landing(u32(x + best.offset.dx), radius, u32(targets.bits.width), u32.wrap(bits))
+    v = landing(u32(y + best.offset.dy), radius, u32(targets.bits.height), u32(bits >> 32))
+    best = better(level, x, y, best, Offset { dx: i32(Int(u) - x), dy: i32(Int(v) - y) })
+  }
+
+  best
 }

@@ -12,11 +12,13 @@ fn expect_plain_sweeps(snap: (Picture, Mask), seed: Int) {
   var rng = random.new(seed), matches = field.scattered(level, edit rng)
   var model_rng = random.new(seed), model_field = plain.Field.scattered(model, edit model_rng)
   (shades, nothing) = (Shades(level), Bitmap.blank(level.gap.width, level.gap.height))
+  var costs = List.filled(matches.size, i32(0))
   for round in 0..3 {
     before = copy model_field.matches
     model_field.sweep(model, if round == 1 { :forward } else { :backward }, edit model_rng)
     changes = sweep(
       edit matches,
+      edit costs,
       level,
       shades,
       if round == 0 { level.gap } else { nothing },
@@ -25,6 +27,7 @@ fn expect_plain_sweeps(snap: (Picture, Mask), seed: Int) {
     )
 
     expect_same_matches(matches, model_field)
+    expect costs == model_field.matches.map(each => each.cost)
     var expected = List<Change>()
     for i, now in model_field.matches {
       (from, to) =
@@ -43,12 +46,4 @@ test "sweeps find the plain version's matches, and list the changes" (width: Wid
 test "so they do in bands that begin in the middle of a word" {
   set_time_limit(120s)
   expect_plain_sweeps((grainy(150, 24, 3), grid_of(150, 24, (x, y) => x < 130 + y % 3)), 1)
-}
-
-test "a jump reaches both ends of its window, and stays in the picture" {
-  expect landing(10, 3, 100, 0) == 7 and landing(10, 3, 100, u32.max_value()) == 13
-  expect landing(1, 50, 20, 0) == 0 and landing(1, 50, 20, u32.max_value()) == 19
-
-  widest = u32(i32.max_value())
-  expect landing(widest - 1, widest, widest, u32.max_value()) == widest - 1
 }

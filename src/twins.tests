@@ -39,8 +39,7 @@ pub fn expect_same_samples(level: Level, model: plain.Level) {
 }
 
 pub fn expect_same_matches(field: Field, model: plain_field.Field) {
-  expect field.map(each => (each.offset.dx, each.offset.dy, each.cost))
-    == model.matches.map(each => (each.dx, each.dy, each.cost))
+  expect field.map(each => (each.dx, each.dy)) == model.matches.map(each => (each.dx, each.dy))
 }
 
 // The picture whose rows `draw_row` writes.
