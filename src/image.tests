@@ -1,27 +1,39 @@
-import arrays
-import ./picture { Color, gray, grid_of }
-import ./samples { Wide, bits_of, canvas_of, static_noise }
+import ./picture { Color, Picture, grid_of }
+import ./samples { Wide, bits_of, canvas_of, decode, encode, static_noise }
 
-// The red channel of a picture, as a gray image and as the picture that that stands for.
-fn in_gray(shown: Picture) -> (Image, Picture) {
-  layout = Layout { width: shown.width, height: shown.height, channels: 1, start: 2 }
-  (
-    Image { layout, contents: concat(["P5", shown.cells.map(color => color.red)]) },
-    grid_of(shown.width, shown.height, (x, y) => gray(shown.at(x, y).red)),
-  )
+fn mask_in(file: [u8], piece_size: Size) -> Bitmap {
+  load_mask(netpbm.read_layout(file, file.size), piece_size, (at, edit buffer) => {
+    buffer.copy_from(file[at..][..buffer.size])
+  })
 }
 
-test "either input may be in color or in gray" (width: Wide, is_gray: [Bool; 2], seed: u8) {
-  [(photo, photo_picture), (mask, mask_picture)] = arrays.map([0, 1], k => {
-    noise = static_noise(width, 3, 2 * Int(seed) + k)
-    if is_gray[k] { in_gray(noise) } else { (Image.of(noise), noise) }
-  })
+fn file_of(shown: Picture, is_gray: Bool) -> List<u8> {
+  if not is_gray { return encode(shown) }
+  concat(["P5 {shown.width} {shown.height} 255\n", shown.cells.map(color => color.red)])
+}
 
-  gap = picture.mask_from(mask_picture)
-  expect load(photo, mask) == (canvas_of(photo_picture, gap), bits_of(gap))
+test "either input may be in color or in gray, and be read in pieces of any size" (
+  width: Wide,
+  is_gray: [Bool; 2],
+  pieces: u8,
+  seed: u8,
+) {
+  photo = file_of(static_noise(width, 10, seed), is_gray[0])
+  mask = file_of(static_noise(width, 10, Int(seed) + 1), is_gray[1])
+  (gap, piece_size) = (picture.mask_from(decode(mask)), 1 + 4 * Int(pieces))
+  expect mask_in(mask, piece_size) == bits_of(gap)
+
+  loaded = load_picture(
+    netpbm.read_layout(photo, photo.size),
+    bits_of(gap),
+    piece_size,
+    (at, edit buffer) => { buffer.copy_from(photo[at..][..buffer.size]) },
+  )
+
+  expect loaded == canvas_of(decode(photo), gap)
 }
 
 test "paint is whatever is at least half as bright as white" {
   mask = grid_of(2, 1, (x, _) => Color { red: 255, green: 0, blue: u8(128 + x) })
-  expect load(Image.of(mask), Image.of(mask)).1.words == [0b10]
+  expect mask_in(encode(mask), 1).words == [0b10]
 }

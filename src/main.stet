@@ -2,9 +2,11 @@
 import cli
 import cores
 import io
+import ./bitmap { Bitmap }
+import ./canvas { Canvas }
 import ./fill { Fill }
-import ./image { Image }
-import ./netpbm
+import ./image
+import ./netpbm { Layout }
 import ./origin_list
 import ./origin_map { OriginMap }
 import ./picture { Picture, Side }
@@ -38,7 +40,7 @@ fn Options.image_name(self, stem: Str) -> Text {
 
 fn Options.path_for(self, name: Str) -> Path { "{@out.path()}/{name}" }
 
-// About how many bytes of an image are written at a time.
+// About how many bytes of an image are read or written at a time.
 const piece_size = 256 * 1024
 
 // `draw_row` writes a row, with three bytes for each pixel.
@@ -109,35 +111,107 @@ fn save_results(options: Options, done: Fill) {
 
 type BadInput { file: Text, why: LogLine }
 
-// Opens an input, unless one of the results would replace it.
-fn open_image(options: Options, file: cli.File) -> Image {
-  contents = io.read(file.path())
+// A picture or a mask. A file that's read in pieces comes with how it was when it was opened.
+type Input { layout: Layout, contents: Contents }
+type Contents = whole(List<u8>) | in_pieces(io.File, io.Stat)
+
+fn Input.of(shown: Picture) -> Input {
+  var colors = List.filled(3 * shown.cells.size, u8(0))
+  for y in 0..shown.height {
+    picture.draw_row(shown, y, edit colors.chunk(y, 3 * shown.width))
+  }
+
+  Input {
+    layout: Layout { width: shown.width, height: shown.height, channels: 3, start: 0 },
+    contents: :whole(colors),
+  }
+}
+
+// A header that's longer than this is found by reading the whole file.
+const front_size = 4096
+
+// Opens an input, unless one of the results would replace it. It's read whole if `is_whole`, or if
+// it's anything but an ordinary file with a good header, such as a pipe.
+fn Input.open(options: Options, name: cli.File, is_whole: Bool) -> Input {
+  if not is_whole and io.stat(name.path())?.kind == :file {
+    file = io.open(name.path())
+    stat = file.stat()
+    var front = [u8(0); front_size]
+    size = file.read_at(0, edit front)
+    if (netpbm.read_layout(front[..size], stat.size) catch _ { none }) is some(layout) {
+      refuse_to_replace(options, name)
+      return Input { layout, contents: :in_pieces(file, stat) }
+    }
+  }
+
+  contents = io.read(name.path())
+  refuse_to_replace(options, name)
+  layout = netpbm.read_layout(contents, contents.size) catch problem {
+    fail BadInput { file: name.text(), why: problem.message }
+  }
+
+  Input { layout, contents: :whole(contents) }
+}
+
+fn refuse_to_replace(options: Options, file: cli.File) {
   for name in [options.image_name("filled"), options.image_name("origins"), "origins.csv"] {
     if io.is_same_file(file.path(), options.path_for(name)) {
       fail BadInput { file: file.text(), why: "a result would replace it, so choose another --out" }
     }
   }
+}
 
-  layout = netpbm.read_layout(contents, contents.size) catch problem {
-    fail BadInput { file: file.text(), why: problem.message }
+fn Input.read_at(self, at: Int, edit buffer: [u8]) {
+  match @contents {
+    :whole(bytes) => buffer.copy_from(bytes[at..][..buffer.size])
+    :in_pieces(file, stat) => {
+      if file.read_at(at, edit buffer) < buffer.size or file.stat() != stat {
+        fail file.error(:changed)
+      }
+    }
+  }
+}
+
+fn load(photo: Input, mask: Input) -> (Canvas, Bitmap) {
+  if mask.layout.width != photo.layout.width or mask.layout.height != photo.layout.height {
+    fail fill.Problem.sizes_differ
   }
 
-  Image { layout, contents }
+  gap = image.load_mask(mask.layout, piece_size, (at, edit buffer) => mask.read_at(at, edit buffer))
+  (
+    image.load_picture(
+      photo.layout,
+      gap,
+      8 * piece_size,
+      (at, edit buffer) => photo.read_at(at, edit buffer),
+    ),
+    gap,
+  )
+}
+
+// If a file changes while it's read in pieces, it's read again, whole.
+fn load_files(options: Options, photo_name: cli.File, mask_name: cli.File) -> (Canvas, Bitmap) {
+  var photo = Input.open(options, photo_name, false), mask = Input.open(options, mask_name, false)
+  load(photo, mask) catch io.Error { reason: :changed, .. } {
+    if photo.contents is :in_pieces(_, _) { photo = Input.open(options, photo_name, true) }
+    if mask.contents is :in_pieces(_, _) { mask = Input.open(options, mask_name, true) }
+    load(photo, mask)
+  }
+}
+
+fn make_up(options: Options, demo: Demo) -> (Canvas, Bitmap) {
+  snap = Snap { scene: demo.scene, width: demo.width, seed: options.seed }
+  (photo, mask) = (snap.picture(), picture.drawing_of(snap.mask()))
+  io.make_folders(options.out.path())
+  save_picture(options, "picture", photo)
+  save_picture(options, "mask", mask)
+  load(Input.of(photo), Input.of(mask))
 }
 
 fn run(options: Options) {
   (canvas, gap) = match options.command {
-    :fill(picture_file, mask_file) => {
-      image.load(open_image(options, picture_file), open_image(options, mask_file))
-    }
-    :demo(demo) => {
-      snap = Snap { scene: demo.scene, width: demo.width, seed: options.seed }
-      (photo, mask) = (snap.picture(), picture.drawing_of(snap.mask()))
-      io.make_folders(options.out.path())
-      save_picture(options, "picture", photo)
-      save_picture(options, "mask", mask)
-      image.load(Image.of(photo), Image.of(mask))
-    }
+    :fill(photo, mask) => load_files(options, photo, mask)
+    :demo(demo) => make_up(options, demo)
   }
 
   save_results(options, fill.fill(canvas, gap, options.seed))

@@ -100,3 +100,13 @@ test "a result never replaces an input" with scenarios {
     expect picture.mask_from(saved_picture(mask)) == small_mask()
   })
 }
+
+test "a header may be longer than what's read to find it" with scenarios {
+  with_tool(() => {
+    write_inputs("photo", "mask")
+    write_file("wordy", concat(["P6 #", "!".repeat(front_size), encode(small_photo())[2..]]))
+    expect run_command("fill wordy mask -o out").exit_code == 0
+    expect saved_picture("out/filled.ppm")
+      == plain_fill.fill(small_photo(), small_mask(), 1).picture
+  })
+}

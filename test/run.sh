@@ -13,3 +13,10 @@ code=0
 [ "$code" = 1 ]
 grep -q 'a result would replace it' message
 cmp link.ppm before.ppm
+
+# An input may be a pipe.
+mkfifo pipe
+cat demo/picture.ppm > pipe &
+"$PROGRAM" fill pipe demo/mask.ppm -o piped
+wait
+cmp piped/filled.ppm demo/filled.ppm
