@@ -3,7 +3,7 @@ import ./picture { Color, Mask, Picture, grid_of }
 import ./plain/field as plain_field
 import ./plain/votes as plain
 import ./samples { Wide, static_noise }
-import ./shades { Shades }
+import ./sweep { Sweeper }
 import ./twins { any_snap, expect_same_matches, expect_same_samples, levels_of }
 
 // Blends random matches, and then sweeps and blends twice more.
@@ -14,14 +14,11 @@ fn expect_plain_blends(snap: (Picture, Mask), seed: Int) {
   var rng = random.new(seed), matches = field.scattered(level, edit rng)
   var model_rng = random.new(seed), model_field = plain_field.Field.scattered(model, edit model_rng)
   var votes = Votes.count(level, matches), repainted = copy level.gap
-  var costs = List.filled(matches.size, i32(0))
+  var sweeper = Sweeper(level)
   for round in 0..3 {
     if round > 0 {
       stale = if round == 1 { level.gap } else { repainted }
-      votes.amend(
-        level,
-        sweep.sweep(edit matches, edit costs, level, Shades(level), stale, :forward, rng.next()),
-      )
+      votes.amend(level, sweeper.sweep(edit matches, level, stale, :forward, rng.next()))
       model_field.sweep(model, :forward, edit model_rng)
       expect_same_matches(matches, model_field)
     }

@@ -6,8 +6,7 @@ import ./elect { Run }
 import ./field { Field }
 import ./guess
 import ./level { Level }
-import ./shades { Shades }
-import ./sweep { Direction, sweep }
+import ./sweep { Direction, Sweeper }
 
 // A round is a sweep and then a blend. The coarse levels decide what goes where, and are cheap, so
 // they get the most. This lists them from full size down, and the last number goes for the rest.
@@ -27,8 +26,7 @@ fn search(edit level: Level, depth: Int, edit rng: Rng) -> Field {
   inherited = inherit(level, depth, edit rng)
   is_coarsest = inherited is none
   var matches = inherited else field.scattered(level, edit rng)
-  shades = Shades(level)
-  var costs = List.filled(matches.size, i32(0))
+  var sweeper = Sweeper(level)
   var votes = Votes.count(level, matches)
   var repainted = Bitmap.blank(level.gap.width, level.gap.height)
   if is_coarsest {
@@ -39,15 +37,12 @@ fn search(edit level: Level, depth: Int, edit rng: Rng) -> Field {
 
   // The first blend mustn't be of matches that have only been passed one way. This sweep also works
   // out all of the costs.
-  votes.amend(
-    level,
-    sweep(edit matches, edit costs, level, shades, level.gap, :backward, rng.next()),
-  )
+  votes.amend(level, sweeper.sweep(edit matches, level, level.gap, :backward, rng.next()))
   repainted.words.fill(0)
   rounds = rounds_by_level[min(depth, rounds_by_level.size - 1)]
   for round in 0..rounds {
     direction: Direction = if round % 2 == 0 { :forward } else { :backward }
-    changes = sweep(edit matches, edit costs, level, shades, repainted, direction, rng.next())
+    changes = sweeper.sweep(edit matches, level, repainted, direction, rng.next())
 
     // Only the matches are used after the last round, so it needs no blend.
     if round == rounds - 1 { break }

@@ -32,104 +32,105 @@ pub data Change { x: i32, y: i32, from: Offset, to: Offset }
 const max_bands = 16
 const min_band_size = 1024
 
-// Returns each band's changes, in reading order. `costs` has each target's distance to its source,
-// which has to be right unless the target has a pixel in `repainted`.
-pub fn sweep(
+// What's kept from one sweep of a level to the next.
+pub type Sweeper { shades: Shades, shares: List<Share> }
+
+// A band's lists have the targets whose numbers are from `first` up to `last`, which takes in a row
+// on either side, and then a word's worth of padding. Its own are from `start` up to `end` in them.
+data Band { first: Size, last: Size, start: Size, end: Size }
+
+// `costs` has each target's distance to its source, and `effort` is how many jumped in the last
+// sweep.
+data Share { band: Band, costs: List<i32>, effort: Int = 0, changes: List<Change> = [] }
+
+pub fn Sweeper.new(level: Level) -> Sweeper {
+  targets = level.targets
+  band_size = max(targets.count().ceil_div(max_bands), min_band_size)
+  shares = List.filled_by(targets.count().ceil_div(band_size), k => {
+    (start, end) = (k * band_size, min((k + 1) * band_size, targets.count()))
+    first = targets.before_row(targets.word_with(start) / targets.bits.stride() - 1)
+    last = targets.before_row(targets.word_with(end - 1) / targets.bits.stride() + 2)
+    Share {
+      band: Band { first, last, start: start - first, end: end - first },
+      costs: List.filled(last - first + word_size, i32(0)),
+    }
+  })
+
+  Sweeper { shades: Shades(level), shares }
+}
+
+// Returns lists of the changes, each in reading order. It works out the cost again for each target
+// with a pixel in `repainted`, so the first time that has to be the whole gap.
+pub fn Sweeper.sweep(
+  edit self,
   edit field: Field,
-  edit costs: [i32],
   level: Level,
-  shades: Shades,
   repainted: Bitmap,
   direction: Direction,
   seed: u64,
 ) -> List<List<Change>> {
-  band_size = max(field.size.ceil_div(max_bands), min_band_size)
-  bands = List.filled_by(field.size.ceil_div(band_size), k => {
-    Band(level, field, k * band_size, min((k + 1) * band_size, field.size), direction, seed)
+  // The slowest bands go first, so that the cores finish together. Each works on a copy, and so
+  // sees its neighbors in other bands as they were when the sweep began.
+  @shares.sort_by(share => -share.effort)
+  shades = @shades
+  @shares.threaded_each((_, edit share) => {
+    Band { first, last, start, .. } = share.band
+    var offsets = List<Offset>()
+    offsets.reserve(share.costs.size)
+    offsets.extend(field[first..last])
+    offsets.grow_to(share.costs.size, no_offset)
+    pass = Pass {
+      band: share.band,
+      is_forward: direction is :forward,
+      seed: splitmix.mix(seed +% u64(first + start)),
+    }
+
+    (share.changes, share.effort) =
+      sweep_band(level, shades, repainted, pass, edit offsets, edit share.costs)
   })
 
-  var changes = List.filled(bands.size, List<Change>())
-  parallel.each_index(bands.size, k => {
-    changes[k] = sweep_band(
-      level,
-      shades,
-      repainted,
-      bands[k],
-      edit field.chunk_up_to(k, band_size),
-      edit costs.chunk_up_to(k, band_size),
-    )
+  @shares.sort_by(share => share.band.first + share.band.start)
+  bounds = @shares.map(share => share.band.first + share.band.start) + [field.size]
+  shares = @shares
+  parallel.parts(edit field, bounds, (k, edit part) => {
+    for change in shares[k].changes {
+      part[level.targets.number(change.x, change.y) - bounds[k]] = change.to
+    }
   })
 
+  var changes = List<List<Change>>()
+  for edit share in @shares { changes.push(replace(edit share.changes, [])) }
   changes
 }
 
-// The targets whose numbers are from `start` up to `end`. A neighbor in another band is read from
-// `border`, which has the offsets from `border_start` on as they were when the sweep began.
-data Band {
-  start: Size,
-  end: Size,
-  is_forward: Bool,
-  seed: u64,
-  border_start: Size,
-  border: List<Offset>,
-}
+// One sweep of one band.
+data Pass { band: Band, is_forward: Bool, seed: u64 }
 
-fn Band.new(
-  level: Level,
-  field: Field,
-  start: Size,
-  end: Size,
-  direction: Direction,
-  seed: u64,
-) -> Band {
-  is_forward = direction is :forward
-  row = level.targets.word_with(if is_forward { start } else { end - 1 })
-    / level.targets.bits.stride()
-  (first, last) = if is_forward {
-    (level.targets.before_row(row - 1), start)
-  } else {
-    (end, level.targets.before_row(row + 2))
-  }
-
-  Band {
-    start,
-    end,
-    is_forward,
-    seed: splitmix.mix(seed +% u64(start)),
-    border_start: first,
-    border: copy field[first..last],
-  }
-}
-
-// The offset of the target that's swept just before the band's `i`th, or its own if it's the first.
-inline fn Band.previous(self, offsets: [Offset], i: Int) -> Offset {
-  offsets[if @is_forward { max(i - 1, 0) } else { min(i + 1, offsets.size - 1) }]
+// The offset of the target that's swept just before the `i`th, or its own if it's the first.
+inline fn Pass.previous(self, offsets: [Offset], i: Int) -> Offset {
+  offsets[if @is_forward { max(i - 1, @band.start) } else { min(i + 1, @band.end - 1) }]
 }
 
 // The row that's swept before row `y`.
-inline fn Band.behind(self, y: Int) -> Int {
+inline fn Pass.behind(self, y: Int) -> Int {
   if @is_forward { y - 1 } else { y + 1 }
 }
 
-// The offset of the target with this number, which is in that row.
-inline fn Band.neighbor(self, offsets: [Offset], number: Int) -> Offset {
-  if @start <= number < @end { offsets[number - @start] } else { @border[number - @border_start] }
-}
-
-// The state of the random numbers just before the first jump of the band's `i`th target. Every
-// target takes one number for each jump, so the ones that are passed over don't have to draw them.
-inline fn Band.dice(self, i: Int, jumps: Int) -> u64 {
-  step = if @is_forward { i } else { @end - @start - 1 - i }
+// The state of the random numbers just before the first jump of the `i`th target. Every target
+// takes one number for each jump, so the ones that are passed over don't have to draw them.
+inline fn Pass.dice(self, i: Int, jumps: Int) -> u64 {
+  step = if @is_forward { i - @band.start } else { @band.end - 1 - i }
   @seed +% u64.wrap(step) *% (u64(jumps) *% splitmix.increment)
 }
 
-// Up to a word of targets that are side by side, from (x, y) on. The first is the band's `first`th.
+// Up to a word of targets that are side by side, from (x, y) on. The first is the `first`th in
+// the band's lists.
 // In a mask for a stretch, the lowest bit stands for that one.
 data Stretch { x: Int, y: Int, first: Size, length: Int where 1 <= it <= word_size }
 
 data Match { offset: Offset, cost: i32 }
 
-// A batch's members are in the order of the sweep. For each, this has its place in the band, and if
+// A batch's members are in the order of the sweep. For each, this has its place in the pass, and if
 // it has moved, the match that it started with.
 data Work {
   batch: Batch = Batch {},
@@ -140,41 +141,38 @@ data Work {
   changes: List<Change> = [],
 }
 
+// Returns the changes, and how many targets jumped.
 simd fn sweep_band(
   level: Level,
   shades: Shades,
   repainted: Bitmap,
-  band: Band,
+  pass: Pass,
   edit offsets: [Offset],
   edit costs: [i32],
-) -> List<Change> {
+) -> (List<Change>, Int) {
   simd512.enable()
-  targets = level.targets
-  (first, last) = (targets.word_with(band.start), targets.word_with(band.end - 1))
-  var work = Work {}
+  (targets, band) = (level.targets, pass.band)
+  (first, last) =
+    (targets.word_with(band.first + band.start), targets.word_with(band.first + band.end - 1))
+  var work = Work {}, effort = 0
   for step in 0..=last - first {
-    at = if band.is_forward { first + step } else { last - step }
+    at = if pass.is_forward { first + step } else { last - step }
     var rest = targets.bits.words[at]
     if rest == 0 { continue }
 
     (column, y) = (at % targets.bits.stride(), at / targets.bits.stride())
     stale = repainted.any_in_square(column, y)
     while rest != 0 {
-      (bit, length) = if band.is_forward { lowest_run(rest) } else { highest_run(rest) }
+      (bit, length) = if pass.is_forward { lowest_run(rest) } else { highest_run(rest) }
       rest ^= low_bits(length) << bit
 
       // Only some of the run may be in the band.
-      number = targets.firsts[at] + count_below(targets.bits.words[at], bit)
-      (start, end) = (max(number, band.start), min(number + length, band.end))
+      place = targets.firsts[at] + count_below(targets.bits.words[at], bit) - band.first
+      (start, end) = (max(place, band.start), min(place + length, band.end))
       if start >= end { continue }
 
-      shift = bit + start - number
-      stretch = Stretch {
-        x: column * word_size + shift,
-        y,
-        first: start - band.start,
-        length: end - start,
-      }
+      shift = bit + start - place
+      stretch = Stretch { x: column * word_size + shift, y, first: start, length: end - start }
 
       seams =
         differences(offsets[stretch.first..], offsets[stretch.first + 1..], stretch.length - 1)
@@ -190,29 +188,30 @@ simd fn sweep_band(
       if members == 0 { continue }
 
       if y != work.batch.y or work.batch.size + members.count_ones() > batch_size {
-        work.finish(level, shades, band, edit offsets, edit costs)
+        work.finish(level, shades, pass, edit offsets, edit costs)
         work.batch.y = y
       }
 
-      work.enlist(level, band, stretch, members, offsets, costs)
-      work.propagate(level, band, stretch, members, seams, edit offsets, edit costs)
+      effort += members.count_ones()
+      work.enlist(level, pass, stretch, members, offsets, costs)
+      work.propagate(level, pass, stretch, members, seams, edit offsets, edit costs)
     }
   }
 
-  work.finish(level, shades, band, edit offsets, edit costs)
-  if not band.is_forward { work.changes.reverse() }
-  take work.changes
+  work.finish(level, shades, pass, edit offsets, edit costs)
+  if not pass.is_forward { work.changes.reverse() }
+  (take work.changes, effort)
 }
 
 // A bit for each of the first `count` places where two lists differ.
 inline fn differences(a: [Offset], b: [Offset], count: Int) -> u64 {
-  if a.size < word_size or b.size < word_size { return slow_mask(count, k => a[k] != b[k]) }
-  wide_mask(k => (a[k].dx != b[k].dx) | (a[k].dy != b[k].dy)) & low_bits(count)
+  (these, those) = (a[..word_size], b[..word_size])
+  wide_mask(k => (these[k].dx != those[k].dx) | (these[k].dy != those[k].dy)) & low_bits(count)
 }
 
 inline fn nonzero(costs: [i32], count: Int) -> u64 {
-  if costs.size < word_size { return slow_mask(count, k => costs[k] != 0) }
-  wide_mask(k => costs[k] != 0) & low_bits(count)
+  these = costs[..word_size]
+  wide_mask(k => these[k] != 0) & low_bits(count)
 }
 
 inline fn wide_mask(is_set: fn(Int) -> Bool) -> u64 {
@@ -221,12 +220,6 @@ inline fn wide_mask(is_set: fn(Int) -> Bool) -> u64 {
     mask |= u64(masks.bitmask_x16(k => is_set(16 * part + k))) << (16 * part)
   }
 
-  mask
-}
-
-inline fn slow_mask(count: Int, is_set: fn(Int) -> Bool) -> u64 {
-  var mask: u64 = 0
-  for k in 0..count { mask |= u64(Int(is_set(k))) << k }
   mask
 }
 
@@ -252,11 +245,7 @@ inline fn measure(
     fresh[k..][..16].copy_from(distances)
   }
 
-  edit these = costs[stretch.first..]
-  if these.size < word_size {
-    return each_bit(stale, k => { these[k] = fresh[k] })
-  }
-
+  edit these = costs[stretch.first..][..word_size]
   for part in 0..4 {
     bits = u32(u16.wrap(stale >> (16 * part)))
     for k in 0..16 {
@@ -273,7 +262,7 @@ inline fn measure(
 simd fn Work.enlist(
   edit self,
   level: Level,
-  band: Band,
+  pass: Pass,
   stretch: Stretch,
   members: u64,
   offsets: [Offset],
@@ -289,15 +278,15 @@ simd fn Work.enlist(
     }
   }
 
-  (first_dice, jumps) = (band.dice(stretch.first, jump_count(level)), u64(jump_count(level)))
-  dice_step = if band.is_forward {
+  (first_dice, jumps) = (pass.dice(stretch.first, jump_count(level)), u64(jump_count(level)))
+  dice_step = if pass.is_forward {
     jumps *% splitmix.increment
   } else {
     0 -% jumps *% splitmix.increment
   }
 
   end = @batch.size + members.count_ones()
-  var (member, step) = if band.is_forward { (Int(@batch.size), 1) } else { (end - 1, -1) }
+  var (member, step) = if pass.is_forward { (Int(@batch.size), 1) } else { (end - 1, -1) }
   each_bit(members, k => {
     @places[member] = stretch.first + k
     @batch.x[member] = i32(stretch.x + k)
@@ -315,7 +304,7 @@ simd fn Work.enlist(
 simd fn Work.propagate(
   edit self,
   level: Level,
-  band: Band,
+  pass: Pass,
   stretch: Stretch,
   members: u64,
   seams: u64,
@@ -323,12 +312,16 @@ simd fn Work.propagate(
   edit costs: [i32],
 ) {
   simd512.enable()
-  (targets, behind) = (level.targets, band.behind(stretch.y))
+  (targets, behind) = (level.targets, pass.behind(stretch.y))
   neighbors = (targets.bits.word(stretch.x / word_size, behind) >> (stretch.x % word_size))
     & low_bits(stretch.length)
-  first_neighbor = if neighbors == 0 { 0 } else { targets.number(stretch.x, behind) }
+  first_neighbor = if neighbors == 0 {
+    0
+  } else {
+    targets.number(stretch.x, behind) - pass.band.first
+  }
 
-  var waiting = if band.is_forward {
+  var waiting = if pass.is_forward {
     (seams << 1) | 1
   } else {
     seams | (u64(1) << (stretch.length - 1))
@@ -338,32 +331,28 @@ simd fn Work.propagate(
   while rest != 0 {
     (k, length) = lowest_run(rest)
     rest ^= low_bits(length) << k
-    other = first_neighbor + count_below(neighbors, k) - band.start
-    waiting |= if 0 <= other <= offsets.size - length {
-      differences(offsets[stretch.first + k..], offsets[other..], length) << k
-    } else {
-      low_bits(length) << k
-    }
+    other = first_neighbor + count_below(neighbors, k)
+    waiting |= differences(offsets[stretch.first + k..], offsets[other..], length) << k
   }
 
   waiting &= members
   while waiting != 0 {
-    k = if band.is_forward { waiting.trailing_zeros() } else { waiting.bit_width() - 1 }
+    k = if pass.is_forward { waiting.trailing_zeros() } else { waiting.bit_width() - 1 }
     waiting ^= u64(1) << k
     i = stretch.first + k
     original = Match { offset: offsets[i], cost: costs[i] }
     neighbor = if has_bit(neighbors, k) {
-      band.neighbor(offsets, first_neighbor + count_below(neighbors, k))
+      offsets[first_neighbor + count_below(neighbors, k)]
     } else {
       original.offset
     }
 
     best =
-      propagated(level, stretch.x + k, stretch.y, original, band.previous(offsets, i), neighbor)
+      propagated(level, stretch.x + k, stretch.y, original, pass.previous(offsets, i), neighbor)
     if best.cost == original.cost { continue }
 
     // The next target is no longer like this one, or has another offset to try.
-    (later, next) = if band.is_forward {
+    (later, next) = if pass.is_forward {
       ((members >> k).count_ones() - 1, u64(2) <<% k)
     } else {
       (count_below(members, k), (u64(1) << k) >> 1)
@@ -407,7 +396,7 @@ simd fn Work.finish(
   edit self,
   level: Level,
   shades: Shades,
-  band: Band,
+  pass: Pass,
   edit offsets: [Offset],
   edit costs: [i32],
 ) {
@@ -435,7 +424,7 @@ simd fn Work.finish(
       expected = Match { offset: offsets[i], cost: costs[i] }
       original = if replace(edit @has_moved[member], false) { @originals[member] } else { expected }
       if has_surprised or lucky[member] < max_jumps {
-        best = redo(level, band, offsets, i, x, @batch.y, original, lucky[member])
+        best = redo(level, pass, offsets, i, x, @batch.y, original, lucky[member])
         (offsets[i], costs[i]) = (best.offset, best.cost)
         has_surprised = best != expected
         if has_surprised { waiting |= u64(2) <<% k }
@@ -450,12 +439,12 @@ simd fn Work.finish(
   @batch.size = 0
 }
 
-// Does the turn of the band's `i`th target again, by the rules, now that those before it are
+// Does the turn of the `i`th target again, by the rules, now that those before it are
 // settled. If its neighbors leave it where the batch expected, no jump before `first_lucky` can
 // win.
 simd fn redo(
   level: Level,
-  band: Band,
+  pass: Pass,
   offsets: [Offset],
   i: Int,
   x: Int,
@@ -464,18 +453,18 @@ simd fn redo(
   first_lucky: Int,
 ) -> Match {
   simd512.enable()
-  (targets, behind) = (level.targets, band.behind(y))
+  (targets, behind) = (level.targets, pass.behind(y))
   has_neighbor = targets.bits.contains(x, behind) and targets.bits.at(x, behind)
   neighbor = if has_neighbor {
-    band.neighbor(offsets, targets.number(x, behind))
+    offsets[targets.number(x, behind) - pass.band.first]
   } else {
     original.offset
   }
 
-  var best = propagated(level, x, y, original, band.previous(offsets, i), neighbor)
+  var best = propagated(level, x, y, original, pass.previous(offsets, i), neighbor)
 
   first_jump = if best.offset == offsets[i] { first_lucky } else { 0 }
-  var dice = band.dice(i, jump_count(level)) +% u64(first_jump) *% splitmix.increment
+  var dice = pass.dice(i, jump_count(level)) +% u64(first_jump) *% splitmix.increment
   for jump in first_jump..jump_count(level) {
     (radius, bits) = (first_radius(level) >> jump, splitmix.next(edit dice))
     u = landing(u32(x + best.offset.dx), radius, u32(targets.bits.width), u32.wrap(bits))

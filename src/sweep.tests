@@ -11,22 +11,21 @@ fn expect_plain_sweeps(snap: (Picture, Mask), seed: Int) {
 
   var rng = random.new(seed), matches = field.scattered(level, edit rng)
   var model_rng = random.new(seed), model_field = plain.Field.scattered(model, edit model_rng)
-  (shades, nothing) = (Shades(level), Bitmap.blank(level.gap.width, level.gap.height))
-  var costs = List.filled(matches.size, i32(0))
+  nothing = Bitmap.blank(level.gap.width, level.gap.height)
+  var sweeper = Sweeper(level)
   for round in 0..3 {
     before = copy model_field.matches
     model_field.sweep(model, if round == 1 { :forward } else { :backward }, edit model_rng)
-    changes = sweep(
+    changes = sweeper.sweep(
       edit matches,
-      edit costs,
       level,
-      shades,
       if round == 0 { level.gap } else { nothing },
       if round == 1 { :forward } else { :backward },
       rng.next(),
     )
 
     expect_same_matches(matches, model_field)
+    costs = sweeper.shares.flat_map(share => copy share.costs[share.band.start..share.band.end])
     expect costs == model_field.matches.map(each => each.cost)
     var expected = List<Change>()
     for i, now in model_field.matches {
