@@ -31,11 +31,13 @@ type Strip {
   // For each slot, a bit for each row whose votes are new since the last blend.
   touched: List<u16>,
 
-  // For each row, slot and pixel: the sum of the votes' weights, and in each channel, of their
-  // weighted samples. A pixel's 64 votes add up to less than 2^26, so `+%` never wraps.
-  weights: List<i32>,
+  // For each row, slot, pixel and channel, the sum of the votes' weighted samples. That's under
+  // 2^26, so `+%` never wraps. The sum of the pixel's weights is under 2^18 and never changes, so
+  // it's kept in the bits above, five of them in each channel.
   sums: List<i32>,
 }
+
+const sum_bits = 26
 
 pub fn Votes.count(level: Level, field: Field) -> Votes {
   strips = parallel.filled_by(level.gap.height.ceil_div(strip_height), k => {
@@ -73,7 +75,6 @@ fn Strip.new(level: Level, top: Int) -> Strip {
     touched: List.filled(groups.size, u16.max_value()),
     groups,
     slots,
-    weights: List.filled(pixels, i32(0)),
     sums: List.filled(pixels * channels, i32(0)),
   }
 }
@@ -92,7 +93,7 @@ inline fn Strip.rows_under(self, y: Int) -> (Int, Int) {
 // vote together.
 simd fn Strip.count(edit self, level: Level, field: Field) {
   simd512.enable()
-  var spread = List<i16>()
+  var spread = List<i16>(), totals = List.filled(@sums.size / channels, i32(0))
   for y in max(@top - patch_side + 1, 0)..min(@bottom, level.targets.bits.height) {
     var first = Int(level.targets.before_row(y))
     level.targets.bits.each_run(y, (start, end) => {
@@ -104,12 +105,30 @@ simd fn Strip.count(edit self, level: Level, field: Field) {
 
         spread_weights(level, first, length, edit spread)
         for group in 0..spread.size / group_size {
-          @vote(level.canvas, x + group * group_size, y, offset, spread.chunk(group, group_size))
+          @vote(
+            level.canvas,
+            x + group * group_size,
+            y,
+            offset,
+            spread.chunk(group, group_size),
+            edit totals,
+          )
         }
 
         (x, first) = (x + length, first + length)
       }
     })
+  }
+
+  for group in 0..totals.size / group_size {
+    (these, sums) = (totals.chunk(group, group_size), @sums.chunk(group, patch_row_size))
+    var narrow = [i32(0); group_size], packed = [i32(0); patch_row_size]
+    for k in 0..group_size { narrow[k] = these[k] }
+    for k in 0..patch_row_size {
+      packed[k] = sums[k] | (((narrow[k / channels] >> (5 * (k % channels))) & 31) << sum_bits)
+    }
+
+    @sums.chunk(group, patch_row_size).copy_from(packed)
   }
 }
 
@@ -126,8 +145,17 @@ inline fn spread_weights(level: Level, first: Int, length: Int, edit spread: Lis
   }
 }
 
-// Votes on the square at (x, y) for what `offset` leads to, with a weight for each column.
-inline fn Strip.vote(edit self, canvas: Canvas, x: Int, y: Int, offset: Offset, weights: [i16]) {
+// Votes on the square at (x, y) for what `offset` leads to, with a weight for each column, and adds
+// those to `totals`.
+inline fn Strip.vote(
+  edit self,
+  canvas: Canvas,
+  x: Int,
+  y: Int,
+  offset: Offset,
+  weights: [i16],
+  edit totals: [i32],
+) {
   require weights.size == group_size
 
   var narrow = [i32(0); group_size], wide = [i32(0); patch_row_size]
@@ -140,8 +168,8 @@ inline fn Strip.vote(edit self, canvas: Canvas, x: Int, y: Int, offset: Offset, 
     source = canvas.bytes[from..][..patch_row_size]
     edit sums = @sums[place * channels..][..patch_row_size]
     for k in 0..patch_row_size { sums[k] +%= wide[k] *% i32(source[k]) }
-    edit totals = @weights[place..][..group_size]
-    for k in 0..group_size { totals[k] +%= narrow[k] }
+    edit total = totals[place..][..group_size]
+    for k in 0..group_size { total[k] +%= narrow[k] }
     (place, from) = (place + @groups.size * group_size, from + canvas.stride())
   }
 }
@@ -234,12 +262,9 @@ simd fn Strip.paint(
       if painted == 0 { return }
 
       place = (down * @groups.size + slot) * group_size
-      (sums, weights) =
-        (@sums[place * channels..][..patch_row_size], @weights[place..][..group_size])
-      var totals = [F32(0); group_size], means = [F32(0); patch_row_size], greatest = i32(0)
-      var fresh = [u8(0); patch_row_size]
-      for k in 0..group_size { totals[k] = F32(weights[k]) }
-      for k in 0..patch_row_size { means[k] = F32(sums[k]) / totals[k / channels] + 0.5 }
+      (sums, totals) = unpacked(@sums[place * channels..][..patch_row_size])
+      var means = [F32(0); patch_row_size], fresh = [u8(0); patch_row_size], greatest = i32(0)
+      for k in 0..patch_row_size { means[k] = F32(sums[k]) / F32(totals[k]) + 0.5 }
       for k in 0..patch_row_size { fresh[k] = u8(means[k].to_int_clamped(0, 255)) }
       for k in 0..patch_row_size { greatest = max(greatest, sums[k]) }
 
@@ -260,6 +285,19 @@ simd fn Strip.paint(
   }
 
   close_calls
+}
+
+// Splits a group's sums from its weights, and gives each channel the whole of its pixel's weight.
+inline fn unpacked(packed: [i32]) -> ([i32; patch_row_size], [i32; patch_row_size]) {
+  require packed.size == patch_row_size
+
+  var sums = [i32(0); patch_row_size], parts = [i32(0); patch_row_size]
+  var halves = [i32(0); patch_row_size], totals = [i32(0); patch_row_size]
+  for k in 0..patch_row_size { sums[k] = packed[k] & ((1 << sum_bits) - 1) }
+  for k in 0..patch_row_size { parts[k] = (packed[k] >> sum_bits) << (5 * (k % channels)) }
+  for k in 0..patch_row_size { halves[k] = parts[k] | parts[k ^ 1] }
+  for k in 0..patch_row_size { totals[k] = halves[k] | halves[k ^ 2] }
+  (sums, totals)
 }
 
 // Copies the pixels that have a bit in `painted` to the start of `row`, and says if any changed.
