@@ -174,10 +174,15 @@ simd fn sweep_band(
       shift = bit + start - place
       stretch = Stretch { x: column * word_size + shift, y, first: start, length: end - start }
 
+      for part in 0..4 {
+        costs.prefetch(start + 16 * part + if pass.is_forward { 128 } else { -128 })
+      }
+
       seams =
         differences(offsets[stretch.first..], offsets[stretch.first + 1..], stretch.length - 1)
       measure(
         level,
+        pass.is_forward,
         stretch,
         (stale >> shift) & low_bits(stretch.length),
         seams,
@@ -226,6 +231,7 @@ inline fn wide_mask(is_set: fn(Int) -> Bool) -> u64 {
 // Works out the costs of the `stale` targets. `seams` has those whose offset isn't the next one's.
 inline fn measure(
   level: Level,
+  is_forward: Bool,
   stretch: Stretch,
   stale: u64,
   seams: u64,
@@ -243,6 +249,13 @@ inline fn measure(
     (x, offset) = (stretch.x + k, offsets[stretch.first + k])
     distances = level.distances(x, stretch.y, x + offset.dx, stretch.y + offset.dy)
     fresh[k..][..16].copy_from(distances)
+
+    // The next row of targets will probably need one more row of each.
+    ahead = stretch.y + if is_forward { patch_side } else { -1 }
+    level.canvas.bytes.prefetch(level.canvas.start_of(x + patch_side, ahead))
+    level.canvas.bytes.prefetch(
+      level.canvas.start_of(x + patch_side + offset.dx, ahead + offset.dy)
+    )
   }
 
   edit these = costs[stretch.first..][..word_size]
