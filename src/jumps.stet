@@ -29,6 +29,7 @@ pub inline fn landing(center: u32, radius: u32, size: u32, bits: u32) -> u32 {
   low +% u32((u64(count) * u64(bits)) >> 32)
 }
 
+// A word has a bit for each member of a batch.
 pub const batch_size = 64
 
 // Two rows of a patch, which fill the widest vector. Pair 0 is the first row and the last, and pair
@@ -65,7 +66,8 @@ pub type Screen {
   v: [u32; max_tickets] = [0; max_tickets],
   landings: [Int; max_tickets] = [0; max_tickets],
 
-  // The tickets that are still in the running, and how much each may yet cost.
+  // The tickets that are still in the running, and how much each may yet cost. They're worked on in
+  // whole vectors, so old ones beyond `count` are tested too, and ignored.
   count: Count = 0,
   tickets: [Ticket; max_tickets + 64] = [0; max_tickets + 64],
   budgets: [i32; max_tickets + 64] = [0; max_tickets + 64],

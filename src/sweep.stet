@@ -130,8 +130,8 @@ data Stretch { x: Int, y: Int, first: Size, length: Int where 1 <= it <= word_si
 
 data Match { offset: Offset, cost: i32 }
 
-// A batch's members are in the order of the sweep. For each, this has its place in the pass, and if
-// it has moved, the match that it started with.
+// A batch's members are in the order of the sweep. For each, this has its place in the band's
+// lists, and if it has moved, the match that it started with.
 data Work {
   batch: Batch = Batch {},
   screen: Screen = Screen(),
@@ -219,6 +219,7 @@ inline fn nonzero(costs: [i32], count: Int) -> u64 {
   wide_mask(k => these[k] != 0) & low_bits(count)
 }
 
+// For wide items, this is quicker than `bitmask_x64`.
 inline fn wide_mask(is_set: fn(Int) -> Bool) -> u64 {
   var mask: u64 = 0
   for part in 0..4 {
@@ -422,39 +423,32 @@ simd fn Work.finish(
     lucky[member] = min(lucky[member], u8(jump))
   })
 
+  // A member that ends up with another match than was expected may affect the next.
   var has_surprised = false
-  for word in 0..batch_size / word_size {
-    first = word * word_size
-    var waiting = masks.bitmask_x64(k => @has_moved[first + k] | (lucky[first + k] < max_jumps))
-    waiting |= u64(Int(has_surprised))
-    while waiting != 0 {
-      k = waiting.trailing_zeros()
-      waiting ^= u64(1) << k
-      member = first + k
-      if member >= @batch.size { break }
+  var waiting = masks.bitmask_x64(k => @has_moved[k] | (lucky[k] < max_jumps))
+  while waiting != 0 {
+    member = waiting.trailing_zeros()
+    waiting ^= u64(1) << member
+    (i, x) = (@places[member], @batch.x[member])
+    expected = Match { offset: offsets[i], cost: costs[i] }
+    original = if replace(edit @has_moved[member], false) { @originals[member] } else { expected }
+    if has_surprised or lucky[member] < max_jumps {
+      best = redo(level, pass, offsets, i, x, @batch.y, original, lucky[member])
+      (offsets[i], costs[i]) = (best.offset, best.cost)
+      has_surprised = best != expected
+      if has_surprised and member + 1 < @batch.size { waiting |= u64(2) << member }
+    }
 
-      (i, x) = (@places[member], @batch.x[member])
-      expected = Match { offset: offsets[i], cost: costs[i] }
-      original = if replace(edit @has_moved[member], false) { @originals[member] } else { expected }
-      if has_surprised or lucky[member] < max_jumps {
-        best = redo(level, pass, offsets, i, x, @batch.y, original, lucky[member])
-        (offsets[i], costs[i]) = (best.offset, best.cost)
-        has_surprised = best != expected
-        if has_surprised { waiting |= u64(2) <<% k }
-      }
-
-      if offsets[i] != original.offset {
-        @changes.push(Change { x, y: i32(@batch.y), from: original.offset, to: offsets[i] })
-      }
+    if offsets[i] != original.offset {
+      @changes.push(Change { x, y: i32(@batch.y), from: original.offset, to: offsets[i] })
     }
   }
 
   @batch.size = 0
 }
 
-// Does the turn of the `i`th target again, by the rules, now that those before it are
-// settled. If its neighbors leave it where the batch expected, no jump before `first_lucky` can
-// win.
+// Does the turn of the `i`th target again, by the rules, now that those before it are settled. If
+// its neighbors leave it where the batch expected, no jump before `first_lucky` can win.
 simd fn redo(
   level: Level,
   pass: Pass,
