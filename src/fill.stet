@@ -13,6 +13,25 @@ pub type Fill {
   pub readonly gap: Bitmap,
   pub readonly rows: List<List<Run>>,  // Each row's runs, from left to right.
 }
+  where canvas.width == gap.width
+    and canvas.height == gap.height == rows.size
+    and canvas.bytes.size >= canvas.height * canvas.width * channels
+    and gap.words.size == gap.height * gap.stride()
+  // Each pixel in the mask has one origin, and no other pixel has any.
+  tested claim every y in 0..@gap.height {
+    every x in 0..@gap.width {
+      @rows[y].count(run => run.start <= x < run.end) == Int(@gap.at(x, y))
+    }
+  }
+
+  // It's borrowed from a patch that lies wholly inside the picture and clear of the mask.
+  tested claim every y in 0..@gap.height {
+    every run in @rows[y] {
+      0 <= run.start < run.end <= @gap.width and every x in run.start..run.end {
+        is_source(@gap, x + run.origin.dx - run.origin.across, y + run.origin.dy - run.origin.down)
+      }
+    }
+  }
 
 pub table Problem | message: LogLine {
   sizes_differ    | "the mask has to be the same size as the picture"
@@ -20,9 +39,21 @@ pub table Problem | message: LogLine {
 }
 
 pub fn fill(take canvas: Canvas, take gap: Bitmap, seed: Int) -> Fill fails Problem {
+  claim if succeeds { result.gap == gap }
+
+  // The search leaves the pixels outside the mask alone.
+  tested claim if succeeds {
+    every y in 0..gap.height {
+      every x in 0..gap.width {
+        if not gap.at(x, y) { result.canvas.sample(x, y) == canvas.sample(x, y) }
+      }
+    }
+  }
+
   if gap.width != canvas.width or gap.height != canvas.height { fail :sizes_differ }
   if gap.count() == 0 {
-    return Fill { rows: List.filled(gap.height, List<Run>()), canvas, gap }
+    rows = List.filled(gap.height, List<Run>())
+    return Fill(canvas, gap, rows)
   }
 
   if not has_room_for_patch(gap.width, gap.height) { fail :no_scenery }
@@ -36,10 +67,16 @@ pub fn fill(take canvas: Canvas, take gap: Bitmap, seed: Int) -> Fill fails Prob
 // The search isn't proved, so this checks what it proposed against the mask itself, and panics
 // rather than break a rule.
 pub fn Fill.new(take canvas: Canvas, take gap: Bitmap, take rows: List<List<Run>>) -> Fill {
-  require gap.width == canvas.width, gap.height == canvas.height, rows.size == gap.height
+  require rows.size == gap.height
 
   parallel.each_index(rows.size, y => check_row(gap, y, rows[y]))
   Fill { canvas, gap, rows }
+}
+
+spec fn is_source(gap: Bitmap, left: Int, top: Int) -> Bool {
+  every y in top..top + 8 {
+    every x in left..left + 8 { gap.contains(x, y) and not gap.at(x, y) }
+  }
 }
 
 fn check_row(gap: Bitmap, y: Int, runs: [Run]) {
@@ -84,7 +121,19 @@ pub fn Fill.pixel_count(self) -> Int { @gap.count() }
 
 // Writes a row of the filled picture, with three bytes for each pixel.
 pub simd fn Fill.draw_row(self, y: Int, edit colors: [u8]) {
-  require colors.size == 3 * @canvas.width
+  require 0 <= y < @gap.height, colors.size == 3 * @gap.width
+
+  // A pixel outside the mask is as it was, and a filled one equals the one that its origin points
+  // to.
+  tested claim every x in 0..@gap.width {
+    if not @gap.at(x, y) { colors.chunk(x, 3) == @canvas.sample(x, y)[..3] }
+  }
+
+  tested claim every run in @rows[y] {
+    every x in run.start..run.end {
+      colors.chunk(x, 3) == @canvas.sample(x + run.origin.dx, y + run.origin.dy)[..3]
+    }
+  }
 
   simd512.enable()
   copy_colors(@canvas.bytes[@canvas.start_of(0, y)..], edit colors)

@@ -38,6 +38,8 @@ pub fn Grid.row<T>(self, y: Int) -> [T] {
 
 // Writes a row with three bytes for each pixel.
 pub fn draw_row(picture: Picture, y: Int, edit colors: [u8]) {
+  require 0 <= y < picture.height, colors.size == 3 * picture.width
+
   for x, color in picture.row(y) {
     colors.chunk(x, 3).copy_from([color.red, color.green, color.blue])
   }
