@@ -3,7 +3,6 @@
 //
 // A sweep changes few matches, so the votes are counted once for a level and then only amended.
 // They're kept as integers, which makes that exact.
-import arrays
 import masks
 import parallel
 import cpu/simd512
@@ -341,5 +340,7 @@ fn float_mean(level: Level, field: Field, x: Int, y: Int) -> Sample {
     }
   }
 
-  arrays.map(sums, sum => u8((sum / total + 0.5).to_int_clamped(0, 255)))
+  var mean = [u8(0); channels]
+  for c, sum in sums { mean[c] = u8((sum / total + 0.5).to_int_clamped(0, 255)) }
+  mean
 }

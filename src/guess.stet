@@ -2,7 +2,6 @@
 //
 // It draws lines across the gap, along the rows and along the columns, and trusts most those that
 // are short and whose ends look alike. So a horizon or a lamp post carries straight on.
-import arrays
 import ./bitmap { Numbered, each_bit, has_bit, word_size }
 import ./canvas { Canvas, Sample, channels }
 import ./level { Level }
@@ -92,11 +91,7 @@ fn bridge(
   end: Int,
   place: fn(Int) -> (Int, Int),
 ) {
-  [first, last] = arrays.map([start - 1, end], step => {
-    (x, y) = place(step)
-    if gap.bits.contains(x, y) { some(canvas.sample(x, y)) } else { none }
-  })
-
+  (first, last) = (sample_at(canvas, place(start - 1)), sample_at(canvas, place(end)))
   mismatch = if first is some(a) and last is some(b) {
     difference(a, b)
   } else {
@@ -111,6 +106,12 @@ fn bridge(
     if first is some(sample) { blend.add(sample, trust * F64(end - step)) }
     if last is some(sample) { blend.add(sample, trust * F64(step - start + 1)) }
   }
+}
+
+// Returns none for a place that's off the picture.
+fn sample_at(canvas: Canvas, place: (Int, Int)) -> Sample? {
+  (x, y) = place
+  if 0 <= x < canvas.width and 0 <= y < canvas.height { canvas.sample(x, y) } else { none }
 }
 
 fn difference(a: Sample, b: Sample) -> Int {
