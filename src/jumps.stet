@@ -90,14 +90,29 @@ pub inline fn Screen.each_hopeful(
   f: fn(Int, Int),
 ) {
   jumps = jump_count(level)
-  long_jumps = max(jumps - short_jumps, 0)
+
+  // Usually nearly every jump lands on a source, so that's checked last. Under a mask of specks
+  // hardly any does, however short it is.
+  has_few_sources = level.source_count() < level.targets.count()
+  long_jumps = if has_few_sources { jumps } else { max(jumps - short_jumps, 0) }
   @throw(level, batch)
   @open_by_shade(shades, batch, long_jumps)
+  if has_few_sources { @keep_sources(level) }
   @test_outer_rows(level, batch, long_jumps)
   @test_inner_rows(level, batch)
-  for ticket in @tickets[..@count] {
-    if level.is_source(@u[ticket], @v[ticket]) { f(ticket % batch_size, ticket / batch_size) }
+  @keep_sources(level)
+  for ticket in @tickets[..@count] { f(ticket % batch_size, ticket / batch_size) }
+}
+
+fn Screen.keep_sources(edit self, level: Level) {
+  var kept: Size = 0
+  for i in 0..@count {
+    ticket = @tickets[i]
+    (@tickets[kept], @budgets[kept]) = (ticket, @budgets[i])
+    kept += Int(level.is_source(@u[ticket], @v[ticket]))
   }
+
+  @count = kept
 }
 
 // Works out where every jump lands. The work is in several short loops because the processor can

@@ -1,4 +1,5 @@
 // These tests run the real main on a simulated machine.
+import system { FakeDisk }
 import server/scenarios { CommandResult, read_file_bytes, run_command, write_file }
 import ./plain/fill as plain_fill
 import ./plain/origin_map as plain_map
@@ -109,4 +110,23 @@ test "a header may be longer than what's read to find it" with scenarios {
     expect saved_picture("out/filled.ppm")
       == plain_fill.fill(small_photo(), small_mask(), 1).picture
   })
+}
+
+test "a file that changes between two pieces is noticed"
+    with Fs, Disk, FileInfo, FileControl = FakeDisk.new() {
+  contents = encode(small_photo())
+  io.save("photo", contents)
+  file = io.open("photo")
+  stat = file.stat()
+  input = Input {
+    layout: netpbm.read_layout(contents, contents.size),
+    contents: :in_pieces(file, stat),
+  }
+
+  var piece = [u8(0); 30]
+  input.read_at(100, edit piece)
+  expect piece[..] == contents[100..130]
+
+  io.open_to_write("photo").resize(each(110, contents.size + 1))
+  expect input.read_at(100, edit piece) fails io.Error { reason: :changed, .. }
 }

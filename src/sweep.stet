@@ -400,9 +400,9 @@ inline fn propagated(
 // Takes this offset if it leads to a source that's a better likeness of the target at (x, y).
 inline fn better(level: Level, x: Int, y: Int, best: Match, offset: Offset) -> Match {
   (u, v) = (x + offset.dx, y + offset.dy)
-  if not level.targets.bits.contains(u, v) { return best }
+  if not level.is_source(u, v) { return best }
   cost = level.patch(x, y).distance(level.patch(u, v))
-  if cost < best.cost and level.is_source(u, v) { Match { offset, cost } } else { best }
+  if cost < best.cost { Match { offset, cost } } else { best }
 }
 
 // Makes the batch's jumps, notes its changes and empties it.

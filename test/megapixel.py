@@ -1,6 +1,7 @@
 #!/usr/bin/env python3
 """Runs the built program on megapixel pictures, and checks the rules from its files alone."""
 import csv
+import hashlib
 import os
 import random
 import struct
@@ -12,6 +13,14 @@ from pathlib import Path
 WIDTH, HEIGHT, PATCH = 1250, 800, 8
 HEADER = b"P6\n%d %d\n255\n" % (WIDTH, HEIGHT)
 MAX_SECONDS = 10
+
+# The start of the SHA-256 of each folder's results, as the plain version of the fill wrote them.
+DIGESTS = {
+    "beach": "a587201def591da7",
+    "meadow": "aa7364d647ce0cbc",
+    "wall": "006f4ed253e1d719",
+    "specks": "66eded6297ad25bd",
+}
 
 
 def vanish(*arguments, **options):
@@ -89,3 +98,6 @@ specks = bytes(255 if dice.random() < 0.1 else 0 for _ in range(WIDTH * HEIGHT))
 Path("specks.pgm").write_bytes(b"P5 %d %d 255\n" % (WIDTH, HEIGHT) + specks)
 vanish("fill", "wall/picture.ppm", "specks.pgm", "-o", "specks")
 check_rules(picture, specks, "specks")
+
+for folder, digest in DIGESTS.items():
+    assert hashlib.sha256(b"".join(results(folder))).hexdigest().startswith(digest), folder
