@@ -107,41 +107,24 @@ pub inline fn Level.is_source(self, x: Int, y: Int) -> Bool {
   @targets.bits.contains(x, y) and not @targets.bits.at(x, y)
 }
 
-// A patch's samples, widened so that they can stay in registers while it's compared with others.
-pub data Patch { rows: [[i16; patch_row_size]; patch_side] }
-
-// `start` is where the patch's top left pixel is in `bytes`, whose rows are `stride` apart.
-pub inline fn Patch.at(bytes: [u8], start: Int, stride: Size) -> Patch {
-  square = bytes[start..][..(patch_side - 1) * stride + patch_row_size]
-  var rows = [[i16(0); patch_row_size]; patch_side]
-  for down in 0..patch_side {
-    row = square[down * stride..][..patch_row_size]
-    for k in 0..patch_row_size { rows[down][k] = i16(row[k]) }
-  }
-
-  Patch { rows }
-}
-
-// Returns the sum of the squared differences between the samples. Squaring 16-bit differences and
-// adding them in pairs is one instruction. Samples are bytes, so a whole patch adds up to less than
-// 2^24, and nothing wraps.
-pub inline fn Patch.distance(self, other: Patch) -> i32 {
+// Returns the sum of the squared differences between the patch at (x, y) and the one at (u, v).
+// Squaring 16-bit differences and adding them in pairs is one instruction. A whole patch adds up to
+// less than 2^24, so `+%` never wraps.
+pub inline fn Level.distance(self, x: Int, y: Int, u: Int, v: Int) -> i32 {
+  (first, second, stride) = (@block(x, y, patch_side), @block(u, v, patch_side), @canvas.stride())
   var sums = [[i32(0); patch_row_size / 2]; 2]
   for down in 0..patch_side {
+    (a, b) = (first[down * stride..][..patch_row_size], second[down * stride..][..patch_row_size])
     var d = [i16(0); patch_row_size]
-    for k in 0..patch_row_size { d[k] = @rows[down][k] -% other.rows[down][k] }
+    for k in 0..patch_row_size { d[k] = i16(a[k]) - i16(b[k]) }
     for k in 0..patch_row_size / 2 {
-      sums[down % 2][k] +%= i32(d[2 * k]) * i32(d[2 * k]) +% i32(d[2 * k + 1]) * i32(d[2 * k + 1])
+      sums[down % 2][k] +%= i32(d[2 * k]) * i32(d[2 * k]) + i32(d[2 * k + 1]) * i32(d[2 * k + 1])
     }
   }
 
   var total = i32(0)
   for k in 0..patch_row_size / 2 { total +%= sums[0][k] +% sums[1][k] }
   total
-}
-
-pub inline fn Level.patch(self, x: Int, y: Int) -> Patch {
-  Patch.at(@canvas.bytes, @canvas.start_of(x, y), @canvas.stride())
 }
 
 // Patches that are side by side share most of their pixels. Sixteen columns hold this many.

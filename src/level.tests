@@ -19,13 +19,18 @@ type Corner = Int where 0 <= it <= 4
 test "a distance is the plain version's" (seed: u8, corners: [Corner; 4]) {
   [x, y, u, v] = corners
   (level, model) = levels_of(any_snap(12, 12, seed))
-  expect level.patch(x, y).distance(level.patch(u, v))
-    == model.distance(x, y, u, v, i32.max_value())
+  expect level.distance(x, y, u, v) == model.distance(x, y, u, v, i32.max_value())
 }
 
 test "the greatest distance doesn't wrap" {
-  (black, white) = (Patch.at([u8(0); 32], 0, 0), Patch.at([u8(255); 32], 0, 0))
-  expect black.distance(white) == 64 * 4 * 255 * 255
+  var canvas = Canvas.blank(16, 8)
+  for y in 0..8 {
+    for x in 8..16 { canvas.set(x, y, [255; 4]) }
+  }
+
+  level = Level(canvas, Bitmap.blank(16, 8))
+  expect level.distance(0, 0, 8, 0) == 64 * 4 * 255 * 255
+  expect level.distances(0, 0, 8, 0)[0] == 64 * 4 * 255 * 255
 }
 
 fn levels_with(is_painted: fn(Int, Int) -> Bool) -> Level {

@@ -15,8 +15,7 @@ test "no source is nearer than its tile says" (width: Wide, seed: u8) {
   for _ in 0..40 {
     (x, y, u, v) = (rng.below(width - 7), rng.below(13), rng.below(width - 7), rng.below(13))
     if not level.is_source(u, v) { continue }
-    expect least_distance(level, shades, x, y, u, v)
-      <= level.patch(x, y).distance(level.patch(u, v))
+    expect least_distance(level, shades, x, y, u, v) <= level.distance(x, y, u, v)
   }
 }
 

@@ -18,7 +18,7 @@ import ./bitmap {
 import ./canvas { channels }
 import ./field { Field, Offset, no_offset }
 import ./jumps { Batch, Screen, batch_size, first_radius, jump_count, landing, max_jumps }
-import ./level { Level, Patch, patch_row_size, patch_side, patches_in_block }
+import ./level { Level, patch_row_size, patch_side, patches_in_block }
 import ./shades { Shades }
 
 // A forward sweep goes in reading order, and so carries good offsets down and to the right.
@@ -401,7 +401,7 @@ inline fn propagated(
 inline fn better(level: Level, x: Int, y: Int, best: Match, offset: Offset) -> Match {
   (u, v) = (x + offset.dx, y + offset.dy)
   if not level.is_source(u, v) { return best }
-  cost = level.patch(x, y).distance(level.patch(u, v))
+  cost = level.distance(x, y, u, v)
   if cost < best.cost { Match { offset, cost } } else { best }
 }
 
