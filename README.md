@@ -23,29 +23,47 @@ Results are PPM too, or with `--png` they're PNG, which is easier to view but ca
 | origins.csv | For each filled pixel: its `x,y`, the pixel that it's a copy of, and the top left of that one's source patch. `0,0` is the picture's top left. |
 | picture.ppm, mask.ppm | What `demo` made up. |
 
-On four cores, a megapixel with a tenth painted out takes about 0.3 s.
+On four cores, with about a tenth painted out, and counting reading and saving:
+
+| Picture | Time | Memory |
+|-|-|-|
+| 1 megapixel | 0.06 s | 16 MB |
+| 12 megapixels | 0.7 s | 120 MB |
+| 24 megapixels | 1.1 s | 205 MB |
+
+`slow/album.py FOLDER tmp/vanish` times the last two. Given several builds, it compares their results.
 
 ## How it works
-A patch is 8 by 8 pixels of four bytes (red, green, blue and roughness), so a row is one vector, and
-a comparison can stop after two rows (src/level.stet). The picture is halved until the gap is about
-two patches across (src/search.stet), and the gap gets a first guess (src/guess.stet). At each size,
-every patch that touches the gap improves its offset by trying its neighbors' and random jumps
-(src/field.stet), and then the patches vote on the gap's colors (src/votes.stet). The last vote picks
-a single source for each pixel, and src/fill.stet copies it.
+A patch is 8 by 8 pixels of four bytes (red, green, blue and roughness), so a row is one vector
+(src/canvas.stet, src/level.stet). The picture is halved until the gap is about two patches across
+(src/search.stet), and the gap gets a first guess (src/guess.stet). At each size, every patch that
+touches the gap improves its offset by trying its neighbors' and random jumps (src/sweep.stet), and
+then the patches vote on the gap's colors (src/blend.stet). The last vote picks a single source for
+each pixel (src/elect.stet), and src/fill.stet copies it.
+
+src/plain has the same method written simply. It isn't part of the program. The tests require the
+same bytes from both, so to change what a fill looks like, change src/plain first, and then the fast
+code and the digests in test/megapixel.py. The fast code only leaves out work that can't matter:
+- A perfect match is passed over, and a cost is kept until its pixels change.
+- Jumps are screened in batches, by a table of mean colors (src/shades.stet) and then by a few rows
+  at a time (src/jumps.stet). Only a patch with a jump that gets through takes its turn in full.
+- Votes are counted once at each size, and then amended for the matches that change.
+- Files are read and written in pieces, so there's only one copy of the picture in memory.
 
 ## What's proved, checked and tested
-**Proved,** of any fill that's returned:
-- Pixels outside the mask don't change.
-- Every filled pixel equals the one that its recorded origin points to.
-
-Reading a damaged PPM or PGM file is proved not to panic.
+**Proved:** reading the header of a damaged PPM or PGM file can't panic, and a header is only accepted
+if the file has exactly the pixels that it calls for. Reading the pixels is only tested.
 
 **Checked on every run:** the pixels with an origin are exactly the painted ones, and each source
 patch lies wholly inside the picture and clear of the mask. The search isn't proved, so the program
-stops rather than paste an origin that breaks those rules. It's proved that no fill gets past that
-check, and the two proofs above rely on it.
+stops rather than paste an origin that breaks those rules. The check itself is only tested.
 
-**Only tested:** that a fill succeeds whenever some patch is clear, and looks right; that the same
-seed gives the same result, on one core or many and whatever was under the paint; that the vector
-code agrees with plain versions; that the files hold what they should, including the map and the
-list of origins; that an input is never replaced; and the speed.
+**Only tested:** that pixels outside the mask don't change, and that every filled pixel equals the one
+that its recorded origin points to. Those two are proved of the plain version, but not yet of the
+program. Also that the program gives the plain version's results; that a fill succeeds whenever some
+patch is clear, and looks right; that the same seed gives the same result, on one core or many and
+whatever was under the paint; that the files hold what they should, including the map and the list
+of origins; that an input is never replaced; and the speed.
+
+Run the scripts with `stet test --thorough --scripts`. Without `--thorough` they get a development
+build, which has no vector code, and its fill of specks comes close to their limit of 10 s.

@@ -1,4 +1,7 @@
 // Fills a picture's gap. The search only proposes origins, and this module does the copying.
+//
+// This folder is the plain version, which only the tests use. Keep it apart from the fast code that
+// they compare with it.
 import ./level { Level, has_room_for_patch, patch_side }
 import ../picture { Color, Grid, Mask, Picture }
 import ./search
