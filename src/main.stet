@@ -172,8 +172,15 @@ fn Input.read_at(self, at: Int, edit buffer: [u8]) {
   }
 }
 
+fn Input.check_unchanged(self) {
+  if @contents is :in_pieces(file, stat) and file.stat() != stat { fail file.error(:changed) }
+}
+
 fn load(photo: Input, mask: Input) -> (Canvas, Bitmap) {
   if mask.layout.width != photo.layout.width or mask.layout.height != photo.layout.height {
+    // A header that's out of date is a reason to read again, and not to refuse.
+    photo.check_unchanged()
+    mask.check_unchanged()
     fail fill.Problem.sizes_differ
   }
 

@@ -1,6 +1,7 @@
 // These tests run the real main on a simulated machine.
+import sim
 import system { FakeDisk }
-import server/scenarios { CommandResult, read_file_bytes, run_command, write_file }
+import server/scenarios { CommandResult, main_host, read_file_bytes, run_command, write_file }
 import ./plain/fill as plain_fill
 import ./plain/origin_map as plain_map
 import ./plain/scraps as plain_scraps
@@ -129,4 +130,122 @@ test "a file that changes between two pieces is noticed"
 
   io.open_to_write("photo").resize(each(110, contents.size + 1))
   expect input.read_at(100, edit piece) fails io.Error { reason: :changed, .. }
+}
+
+// The picture, the map and the list that are in a folder.
+fn saved_results(folder: Str) -> List<List<u8>?> {
+  result_names.map(name => read_file_bytes("{folder}/{name}"))
+}
+
+const result_names: List<Text> = ["filled.ppm", "origins.ppm", "origins.csv"]
+
+// The same, as the plain version makes them.
+fn plain_results(photo: Picture, mask: picture.Mask) -> List<List<u8>?> {
+  done = plain_fill.fill(photo, mask, 1)
+  map = plain_map.draw(done, plain_scraps.find(done.origins))
+  [encode(done.picture), encode(map), done.origins_csv().into_bytes()]
+}
+
+// Runs `fill`, and rewrites the inputs that differ just before its `operation`th use of a file.
+// Returns the results, and whether it had made their folder by then.
+fn fill_while_rewritten(
+  operation: Int,
+  photo: Picture,
+  mask: picture.Mask,
+) -> (List<List<u8>?>, Bool) {
+  write_inputs("photo", "mask")
+  (run, has_made_folder) = sim.pause_at_file_operation(
+    operation,
+    1m,
+    () => run_command("fill photo mask -o out{operation}"),
+    _ => {
+      if photo != small_photo() { write_file("photo", encode(photo)) }
+      if mask != small_mask() { write_file("mask", encode(picture.drawing_of(mask))) }
+      main_host().edit_disk(disk => disk.is_folder("out{operation}"))
+    },
+  )
+
+  expect run.exit_code == 0 and run.stderr == ""
+  (saved_results("out{operation}"), has_made_folder else panic("it ended before that operation"))
+}
+
+test "an input that changes while it's being read is read again" with scenarios {
+  set_time_limit(120s)
+  corner = [Blot { left: 9, top: 0, width: 2, height: 2 }]
+  (photo, mask) = each(
+    (static_noise(12, 10, 2), small_mask()),
+    (small_photo(), mask_of(12, 10, corner)),
+    (static_noise(11, 9, 2), mask_of(11, 9, corner)),
+    (static_noise(10, 12, 2), mask_of(10, 12, corner)),  // These files are as long as the old ones.
+  )
+
+  (stale, fresh) = (plain_results(small_photo(), small_mask()), plain_results(photo, mask))
+  with_tool(() => {
+    // The results are of the new inputs, until the rewrite comes after the last read.
+    var is_after_reading = false, operation = 1
+    loop {
+      (results, has_made_folder) = fill_while_rewritten(operation, photo, mask)
+      if operation > operations_to_open and results == stale { is_after_reading = true }
+      expect results == if is_after_reading or has_made_folder { stale } else { fresh }
+      if has_made_folder { break }
+      operation += 1
+    }
+  })
+}
+
+// It takes at least this many to open both inputs and read their headers, before any pixel is read.
+const operations_to_open = 14
+
+test "a result that can't be saved is named, and each of the others is whole, old or new"
+    with scenarios {
+  blocked = each(0..3)
+  fresh = plain_results(small_photo(), small_mask())
+  with_tool(() => {
+    write_inputs("photo", "mask")
+    for k, name in result_names {
+      write_file(if k == blocked { "out/{name}/inside" } else { "out/{name}" }, "old")
+    }
+
+    names = file_names()
+    expect run_command("fill photo mask -o out")
+      == refusal("\"out/{result_names[blocked]}\": it's a folder")
+    expect file_names() == names
+    for k, saved in saved_results("out") {
+      if k != blocked { expect saved == "old".bytes or saved == fresh[k] }
+    }
+  })
+}
+
+fn file_names() -> List<Text> { main_host().edit_disk(disk => disk.files.keys().sorted()) }
+
+test "wherever the disk fails, the run says so and leaves whole results, and the next mends them"
+    with scenarios {
+  set_time_limit(120s)
+  fresh = plain_results(small_photo(), small_mask())
+  with_tool(() => {
+    write_inputs("photo", "mask")
+    var has_saved_only_some = false, good_changes = 0
+    loop {
+      for name in result_names { write_file("out/{name}", "old") }
+      names = file_names()
+      main_host().edit_disk(disk => { disk.failing_changes = [good_changes] })
+      run = run_command("fill photo mask -o out")
+      if main_host().edit_disk(disk => not disk.failing_changes.is_empty()) { break }
+
+      saved = saved_results("out")
+      for k in 0..3 { expect saved[k] == "old".bytes or saved[k] == fresh[k] }
+      if run.exit_code == 0 {
+        expect saved == fresh
+      } else {
+        expect run.exit_code == 1 and run.stdout == "" and run.stderr.starts_with("vanish: \"out")
+      }
+
+      if 0 < saved.count(file => file == "old".bytes) < 3 { has_saved_only_some = true }
+      expect run_command("fill photo mask -o out").exit_code == 0
+      expect saved_results("out") == fresh and file_names() == names
+      good_changes += 1
+    }
+
+    expect has_saved_only_some
+  })
 }
