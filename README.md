@@ -65,5 +65,5 @@ patch is clear, and looks right; that the same seed gives the same result, on on
 whatever was under the paint; that the files hold what they should, including the map and the list
 of origins; that an input is never replaced; and the speed.
 
-Run the scripts with `stet test --thorough --scripts`. Without `--thorough` they get a development
-build, which has no vector code, and its fill of specks comes close to their limit of 10 s.
+`stet test --scripts` runs the scripts too. test/megapixel.py makes its own optimized build to time,
+so its limit of 10 s means the same with or without `--thorough`.
