@@ -11,7 +11,7 @@ import zlib
 from pathlib import Path
 
 WIDTH, HEIGHT, PATCH = 1250, 800, 8
-HEADER = b"P6\n%d %d\n255\n" % (WIDTH, HEIGHT)
+STRIP_LENGTH = 70_000
 MAX_SECONDS = 10
 
 # The start of the SHA-256 of each folder's results, as the plain version of the fill wrote them.
@@ -20,6 +20,10 @@ DIGESTS = {
     "meadow": "aa7364d647ce0cbc",
     "wall": "006f4ed253e1d719",
     "specks": "66eded6297ad25bd",
+    "wide12": "a69b84fcc5087555",
+    "high12": "c76925fb123bd983",
+    "wide24": "9319353b1323a033",
+    "high24": "82883a361715ec56",
 }
 
 
@@ -36,10 +40,14 @@ def vanish(*arguments, **options):
     subprocess.run([os.environ["PROGRAM"], *arguments], check=True, **options)
 
 
-def read_ppm(path):
-    file = Path(path).read_bytes()
-    assert file.startswith(HEADER) and len(file) == len(HEADER) + 3 * WIDTH * HEIGHT, path
-    return file[len(HEADER):]
+def ppm_header(width=WIDTH, height=HEIGHT):
+    return b"P6\n%d %d\n255\n" % (width, height)
+
+
+def read_ppm(path, width=WIDTH, height=HEIGHT):
+    file, header = Path(path).read_bytes(), ppm_header(width, height)
+    assert file.startswith(header) and len(file) == len(header) + 3 * width * height, path
+    return file[len(header):]
 
 
 def read_png(path):
@@ -59,21 +67,35 @@ def results(folder):
     return [Path(folder, name).read_bytes() for name in ("filled.ppm", "origins.ppm", "origins.csv")]
 
 
-def check_rules(picture, mask, folder):
+def read_origins(folder):
+    with open(f"{folder}/origins.csv") as file:
+        return [list(map(int, row)) for row in list(csv.reader(file))[1:]]
+
+
+def check_rules(picture, mask, folder, width=WIDTH, height=HEIGHT):
     """Rebuilds the result from the list of origins. `mask` has a byte for each pixel."""
     rebuilt, listed = bytearray(picture), []
-    with open(f"{folder}/origins.csv") as file:
-        for row in list(csv.reader(file))[1:]:
-            x, y, from_x, from_y, left, top = map(int, row)
-            assert 0 <= left <= WIDTH - PATCH and 0 <= top <= HEIGHT - PATCH, row
-            assert 0 <= from_x - left < PATCH and 0 <= from_y - top < PATCH, row
-            for start in range(top * WIDTH + left, (top + PATCH) * WIDTH, WIDTH):
-                assert mask[start:start + PATCH] == bytes(PATCH), row
-            to, source = y * WIDTH + x, from_y * WIDTH + from_x
-            rebuilt[3 * to:3 * to + 3] = picture[3 * source:3 * source + 3]
-            listed.append(to)
+    for row in read_origins(folder):
+        x, y, from_x, from_y, left, top = row
+        assert 0 <= left <= width - PATCH and 0 <= top <= height - PATCH, row
+        assert 0 <= from_x - left < PATCH and 0 <= from_y - top < PATCH, row
+        for start in range(top * width + left, (top + PATCH) * width, width):
+            assert mask[start:start + PATCH] == bytes(PATCH), row
+        to, source = y * width + x, from_y * width + from_x
+        rebuilt[3 * to:3 * to + 3] = picture[3 * source:3 * source + 3]
+        listed.append(to)
     assert listed == [i for i, paint in enumerate(mask) if paint]
-    assert rebuilt == read_ppm(f"{folder}/filled.ppm")
+    assert rebuilt == read_ppm(f"{folder}/filled.ppm", width, height)
+
+
+def strip_mask(width, height, starts_clear):
+    """There's a speck in every patch but those at one end, and the other end is all paint."""
+    def is_painted(along, across):
+        far = along if starts_clear else STRIP_LENGTH - 1 - along
+        return far >= STRIP_LENGTH - 32 or (far >= 64 and far % 8 == 0 and across % 8 == 7)
+
+    return bytes(255 * (is_painted(x, y) if width > height else is_painted(y, x))
+                 for y in range(height) for x in range(width))
 
 
 def use_one_core():
@@ -93,7 +115,8 @@ for scene in ("beach", "meadow", "wall"):
     check_rules(picture, mask, scene)
 
 # Neither the number of cores nor what's under the paint changes the result, but the seed does.
-Path("scribbled.ppm").write_bytes(HEADER + bytes(v ^ mask[i // 3] for i, v in enumerate(picture)))
+scribbled = bytes(value ^ mask[i // 3] for i, value in enumerate(picture))
+Path("scribbled.ppm").write_bytes(ppm_header() + scribbled)
 vanish("fill", "scribbled.ppm", "wall/mask.ppm", "-o", "again", preexec_fn=use_one_core)
 assert results("again") == results("wall")
 vanish("fill", "wall/picture.ppm", "wall/mask.ppm", "--seed", "2", "-o", "other")
@@ -109,6 +132,21 @@ specks = bytes(255 if dice.random() < 0.1 else 0 for _ in range(WIDTH * HEIGHT))
 Path("specks.pgm").write_bytes(b"P5 %d %d 255\n" % (WIDTH, HEIGHT) + specks)
 vanish("fill", "wall/picture.ppm", "specks.pgm", "-o", "specks")
 check_rules(picture, specks, "specks")
+
+# These offsets need more than 16 bits. A strip that's 24 across gets them from a coarser level.
+for folder, width, height, starts_clear in [
+    ("wide12", STRIP_LENGTH, 12, False),
+    ("high12", 12, STRIP_LENGTH, True),
+    ("wide24", STRIP_LENGTH, 24, True),
+    ("high24", 24, STRIP_LENGTH, False),
+]:
+    picture = random.Random(1).randbytes(3 * width * height)
+    mask = strip_mask(width, height, starts_clear)
+    Path("strip.ppm").write_bytes(ppm_header(width, height) + picture)
+    Path("strip.pgm").write_bytes(b"P5 %d %d 255\n" % (width, height) + mask)
+    subprocess.run(["./optimized", "fill", "strip.ppm", "strip.pgm", "-o", folder], check=True)
+    check_rules(picture, mask, folder, width, height)
+    assert any(abs(u - x) > 1 << 16 or abs(v - y) > 1 << 16 for x, y, u, v, _, _ in read_origins(folder))
 
 for folder, digest in DIGESTS.items():
     assert hashlib.sha256(b"".join(results(folder))).hexdigest().startswith(digest), folder
