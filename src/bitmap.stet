@@ -7,6 +7,7 @@ pub const word_size = 64
 
 // Each row starts a new word, whose lowest bit is its first. Bits beyond a row's end are clear.
 pub data Bitmap { width: Side, height: Side, words: List<u64> }
+  where words.size == height * words_for(width)
 
 pub fn words_for(width: Side) -> Side { (width + word_size - 1) / word_size }
 

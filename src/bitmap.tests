@@ -1,3 +1,5 @@
+import sim
+import tasks
 import ./picture { grid_of }
 import ./samples { Wide, bits_of, streaks }
 
@@ -50,4 +52,16 @@ test "a square sees one odd bit, even in the next word" {
   sees = bits_of(grid_of(121, 2, (x, y) => 0 <= odd_x - x < 8 and 0 <= odd_y - y < 8))
   expect bitmap_of(121, 2, (column, y) => dot.any_in_square(column, y)) == sees
   expect bitmap_of(121, 2, (column, y) => ~hole.all_in_square(column, y)) == sees
+}
+
+fn with_words(count: Size) -> Bitmap {
+  Bitmap { width: 65, height: 2, words: List.filled(count, u64(1)) }
+}
+
+test "a bitmap can't be made with too few words for its size, or too many" {
+  sim.allow_panics(1)
+  expect with_words(4).count() == 4
+
+  count = each(0, 3, 5)
+  expect tasks.isolated(() => with_words(count).width) fails tasks.StopReport { .. }
 }

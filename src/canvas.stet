@@ -20,6 +20,7 @@ const band_height = 16
 
 // The gap starts out black, so that nothing under the paint can affect the result.
 pub data Canvas { width: Side, height: Side, bytes: List<u8> }
+  where bytes.size == height * width * channels + slack
 
 pub fn Canvas.blank(width: Side, height: Side) -> Canvas {
   Canvas { width, height, bytes: List.filled(width * height * channels + slack, u8(0)) }

@@ -12,11 +12,7 @@ pub type Fill {
   pub readonly canvas: Canvas,  // Only the pixels outside the gap mean anything.
   pub readonly gap: Bitmap,
   pub readonly rows: List<List<Run>>,  // Each row's runs, from left to right.
-}
-  where canvas.width == gap.width
-    and canvas.height == gap.height == rows.size
-    and canvas.bytes.size >= canvas.height * canvas.width * channels
-    and gap.words.size == gap.height * gap.stride()
+} where canvas.width == gap.width and canvas.height == gap.height == rows.size
   // Each pixel in the mask has one origin, and no other pixel has any.
   tested claim every y in 0..@gap.height {
     every x in 0..@gap.width {
