@@ -32,10 +32,31 @@ pub inline fn bitmap_of(width: Side, height: Side, word_at: pure fn(Int, Int) ->
 
 pub inline fn Bitmap.stride(self) -> Side { words_for(@width) }
 
+// What claims call `word`.
+pub spec fn Bitmap.word_at(self, column: Int, y: Int) -> u64 {
+  opaque
+  if not (0 <= column < @stride() and 0 <= y < @height) { return 0 }
+  @words.get(y * @stride() + column) else 0
+}
+
+// Whether (x, y) is inside the bitmap, and its bit is set.
+pub spec fn Bitmap.has(self, x: Int, y: Int) -> Bool {
+  0 <= x < @width and 0 <= y < @height and has_bit(@word_at(x / 64, y), x % 64)
+}
+
+// Whether the square of 8 by 8 with this top left is wholly inside the bitmap, with no bit set.
+pub spec fn Bitmap.is_clear_patch(self, left: Int, top: Int) -> Bool {
+  0 <= left <= @width - 8 and 0 <= top <= @height - 8 and every y in top..top + 8 {
+    every x in left..left + 8 { not @has(x, y) }
+  }
+}
+
 pub inline fn Bitmap.row(self, y: Int) -> [u64] { @words[y * @stride()..][..@stride()] }
 
 // Any word may be asked for, and those outside the bitmap are clear.
 pub inline fn Bitmap.word(self, column: Int, y: Int) -> u64 {
+  claim result == @word_at(column, y)
+
   if 0 <= column < @stride() and 0 <= y < @height { @words[y * @stride() + column] } else { 0 }
 }
 
@@ -44,7 +65,7 @@ pub inline fn Bitmap.contains(self, x: Int, y: Int) -> Bool { 0 <= x < @width an
 pub inline fn Bitmap.at(self, x: Int, y: Int) -> Bool {
   require @contains(x, y)
 
-  has_bit(@words[y * @stride() + x / word_size], x % word_size)
+  is_bit_set(@words[y * @stride() + x / word_size], x % word_size)
 }
 
 pub simd fn Bitmap.count(self) -> Int { @words.sum(word => word.count_ones()) }
@@ -177,9 +198,11 @@ pub fn Numbered.word_with(self, number: Size) -> Int {
   @firsts.partition_point(first => first <= number) - 1
 }
 
-pub inline fn has_bit(word: u64, bit: Int) -> Bool { (word >> bit) & 1 == 1 }
+pub inline fn is_bit_set(word: u64, bit: Int) -> Bool { (word >> bit) & 1 == 1 }
 
 pub inline fn low_bits(count: Int) -> u64 {
+  claim every k in 0..64 { has_bit(result, k) == (k < count) }
+
   if count >= word_size { u64.max_value() } else { (u64(1) << count) - 1 }
 }
 

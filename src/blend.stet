@@ -6,7 +6,7 @@
 import masks
 import parallel
 import cpu/simd512
-import ./bitmap { Bitmap, each_bit, has_bit, word_size }
+import ./bitmap { Bitmap, each_bit, is_bit_set, word_size }
 import ./canvas { Canvas, Sample, channels }
 import ./field { Field, Offset }
 import ./level { Level, patch_row_size, patch_side }
@@ -273,7 +273,7 @@ simd fn Strip.paint(
         })
 
         each_bit(doubts, k => {
-          if has_bit(painted, k / channels) { close_calls.push((x + k / channels, y)) }
+          if is_bit_set(painted, k / channels) { close_calls.push((x + k / channels, y)) }
         })
       }
 

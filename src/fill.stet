@@ -13,21 +13,25 @@ pub type Fill {
   pub readonly gap: Bitmap,
   pub readonly rows: List<List<Run>>,  // Each row's runs, from left to right.
 } where canvas.width == gap.width and canvas.height == gap.height == rows.size
-  // Each pixel in the mask has one origin, and no other pixel has any.
-  tested claim every y in 0..@gap.height {
-    every x in 0..@gap.width {
-      @rows[y].count(run => run.start <= x < run.end) == Int(@gap.at(x, y))
-    }
+  claim every y in 0..@gap.height {
+    has_one_origin_each(@gap, y, @rows[y]) and has_clear_sources(@gap, y, @rows[y])
   }
 
-  // It's borrowed from a patch that lies wholly inside the picture and clear of the mask.
-  tested claim every y in 0..@gap.height {
-    every run in @rows[y] {
-      0 <= run.start < run.end <= @gap.width and every x in run.start..run.end {
-        is_source(@gap, x + run.origin.dx - run.origin.across, y + run.origin.dy - run.origin.down)
-      }
+// Each of a row's pixels that's in the mask has one origin, and no other pixel has any.
+pub spec fn has_one_origin_each(gap: Bitmap, y: Int, runs: [Run]) -> Bool {
+  every x in 0..gap.width { origin_count(runs, x) == Int(gap.has(x, y)) }
+}
+
+pub spec fn origin_count(runs: [Run], x: Int) -> Int { runs.count(run => run.start <= x < run.end) }
+
+// Each is borrowed from a patch that lies wholly inside the picture and clear of the mask.
+pub spec fn has_clear_sources(gap: Bitmap, y: Int, runs: [Run]) -> Bool {
+  every run in runs {
+    0 <= run.start < run.end <= gap.width and every x in run.start..run.end {
+      gap.is_clear_patch(x + run.origin.dx - run.origin.across, y + run.origin.dy - run.origin.down)
     }
   }
+}
 
 pub table Problem | message: LogLine {
   sizes_differ    | "the mask has to be the same size as the picture"
@@ -69,45 +73,71 @@ pub fn Fill.new(take canvas: Canvas, take gap: Bitmap, take rows: List<List<Run>
   Fill { canvas, gap, rows }
 }
 
-spec fn is_source(gap: Bitmap, left: Int, top: Int) -> Bool {
-  every y in top..top + 8 {
-    every x in left..left + 8 { gap.contains(x, y) and not gap.at(x, y) }
-  }
-}
-
 fn check_row(gap: Bitmap, y: Int, runs: [Run]) {
+  claim has_one_origin_each(gap, y, runs) and has_clear_sources(gap, y, runs)
+
   var next = 0
-  gap.each_run(y, (start, end) => {
-    var x = start
-    while x < end {
-      if next == runs.size or runs[next].start != x or not x < runs[next].end <= end {
-        panic("the origins don't match the mask")
-      }
-
-      (x, next) = (runs[next].end, next + 1)
+  for k, run in runs {
+    invariant 0 <= next <= gap.width
+    invariant every x in 0..gap.width {
+      origin_count(runs[..k], x) == Int(x < next and gap.has(x, y))
     }
-  })
 
-  if next != runs.size { panic("the origins don't match the mask") }
-  for run in runs {
+    invariant has_clear_sources(gap, y, runs[..k])
+
+    if run.start >= run.end
+        or not is_all(gap, false, next, run.start, y, 1)
+        or not is_all(gap, true, run.start, run.end, y, 1) {
+      panic("the origins don't match the mask")
+    }
+
     left = Int(run.start) + run.origin.dx - run.origin.across
     right = left + (run.end - run.start - 1) + patch_side
-    if not is_clear(gap, left, right, y + run.origin.dy - run.origin.down) {
+    if not is_all(gap, false, left, right, y + run.origin.dy - run.origin.down, patch_side) {
       panic("a source patch isn't clear")
     }
+
+    next = run.end
   }
+
+  if not is_all(gap, false, next, gap.width, y, 1) { panic("the origins don't match the mask") }
 }
 
-// Whether a rectangle that's as high as a patch lies wholly inside the picture and clear of the
-// gap.
-inline fn is_clear(gap: Bitmap, left: Int, right: Int, top: Int) -> Bool {
-  if left < 0 or right > gap.width or not 0 <= top <= gap.height - patch_side { return false }
+// Whether a rectangle lies wholly inside the picture, and is all paint or all scenery.
+inline fn is_all(gap: Bitmap, is_paint: Bool, left: Int, right: Int, top: Int, rows: Size) -> Bool {
+  claim if result {
+    0 <= left <= right <= gap.width and 0 <= top <= gap.height - rows
+  }
 
+  claim if result {
+    every y in top..top + rows {
+      every x in left..right { gap.has(x, y) == is_paint }
+    }
+  }
+
+  if not (0 <= left <= right <= gap.width and 0 <= top <= gap.height - rows) { return false }
+
+  expected = if is_paint { u64.max_value() } else { 0 }
   for column in left / word_size..right.ceil_div(word_size) {
-    var paint: u64 = 0
-    for y in top..top + patch_side { paint |= gap.words[y * gap.stride() + column] }
+    invariant every y in top..top + rows {
+      every x in left..min(right, column * 64) { gap.has(x, y) == is_paint }
+    }
+
+    var odd: u64 = 0
+    for y in top..top + rows {
+      invariant every above in top..y {
+        every k in 0..64 {
+          has_bit(odd, k) or has_bit(gap.word_at(column, above), k) == is_paint
+        }
+      }
+
+      odd |= gap.word(column, y) ^ expected
+    }
+
     inside = low_bits(right - column * word_size) & ~low_bits(max(left - column * word_size, 0))
-    if paint & inside != 0 { return false }
+    if odd & inside != 0 { return false }
+    prove every k in 0..64 { has_bit(inside, k) == (left <= column * 64 + k < right) }
+    prove every k in 0..64 { not (has_bit(odd, k) and has_bit(inside, k)) }
   }
 
   true

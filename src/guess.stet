@@ -2,7 +2,7 @@
 //
 // It draws lines across the gap, along the rows and along the columns, and trusts most those that
 // are short and whose ends look alike. So a horizon or a lamp post carries straight on.
-import ./bitmap { Numbered, each_bit, has_bit, word_size }
+import ./bitmap { Numbered, each_bit, is_bit_set, word_size }
 import ./canvas { Canvas, Sample, channels }
 import ./level { Level }
 
@@ -71,7 +71,7 @@ fn bridge_columns(canvas: Canvas, gap: Numbered, edit blends: [Blend]) {
       here = gap.bits.word(column, row)
       each_bit(here ^ gap.bits.word(column, row - 1), bit => {
         x = column * word_size + bit
-        if has_bit(here, bit) {
+        if is_bit_set(here, bit) {
           starts[x] = row
         } else {
           bridge(canvas, gap, edit blends, starts[x], row, y => (x, y))

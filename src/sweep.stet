@@ -13,7 +13,7 @@ import splitmix
 import splitmix
 import cpu/simd512
 import ./bitmap {
-  Bitmap, count_below, each_bit, has_bit, highest_run, low_bits, lowest_run, word_size,
+  Bitmap, count_below, each_bit, is_bit_set, highest_run, low_bits, lowest_run, word_size,
 }
 import ./canvas { channels }
 import ./field { Field, Offset, no_offset }
@@ -355,7 +355,7 @@ simd fn Work.propagate(
     waiting ^= u64(1) << k
     i = stretch.first + k
     original = Match { offset: offsets[i], cost: costs[i] }
-    neighbor = if has_bit(neighbors, k) {
+    neighbor = if is_bit_set(neighbors, k) {
       offsets[first_neighbor + count_below(neighbors, k)]
     } else {
       original.offset
