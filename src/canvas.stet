@@ -30,6 +30,11 @@ pub inline fn Canvas.stride(self) -> Size { @width * channels }
 
 pub inline fn Canvas.start_of(self, x: Int, y: Int) -> Int { (y * @width + x) * channels }
 
+// Channel `c` of the pixel at (x, y), or none if that's outside the picture.
+pub spec fn Canvas.channel(self, x: Int, y: Int, c: Int) -> u8? {
+  if 0 <= x < @width and 0 <= y < @height { @bytes.get((y * @width + x) * 4 + c) } else { none }
+}
+
 pub inline fn Canvas.row(self, y: Int) -> [u8] { @bytes[y * @stride()..][..@stride()] }
 
 pub inline fn Canvas.sample(self, x: Int, y: Int) -> Sample {

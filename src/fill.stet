@@ -145,32 +145,63 @@ inline fn is_all(gap: Bitmap, is_paint: Bool, left: Int, right: Int, top: Int, r
 
 pub fn Fill.pixel_count(self) -> Int { @gap.count() }
 
+// Whether `colors` is row `y` of the filled picture: a pixel outside the mask is the canvas's own,
+// and a filled one equals the one that its origin points to.
+pub spec fn Fill.is_row(self, y: Int, colors: [u8]) -> Bool {
+  0 <= y < @gap.height
+    and colors.size == 3 * @gap.width
+    and (every x in 0..@gap.width { @gap.has(x, y) or @shows(colors, x, x, y) })
+    and every run in @rows[y] {
+      every x in run.start..run.end { @shows(colors, x, x + run.origin.dx, y + run.origin.dy) }
+    }
+}
+
+// Whether pixel `x` of `colors` has the color that the canvas has at (u, v).
+spec fn Fill.shows(self, colors: [u8], x: Int, u: Int, v: Int) -> Bool {
+  every c in 0..3 { colors.get(3 * x + c) == @canvas.channel(u, v, c) }
+}
+
 // Writes a row of the filled picture, with three bytes for each pixel.
 pub simd fn Fill.draw_row(self, y: Int, edit colors: [u8]) {
   require 0 <= y < @gap.height, colors.size == 3 * @gap.width
-
-  // A pixel outside the mask is as it was, and a filled one equals the one that its origin points
-  // to.
-  tested claim every x in 0..@gap.width {
-    if not @gap.at(x, y) { colors.chunk(x, 3) == @canvas.sample(x, y)[..3] }
-  }
-
-  tested claim every run in @rows[y] {
-    every x in run.start..run.end {
-      colors.chunk(x, 3) == @canvas.sample(x + run.origin.dx, y + run.origin.dy)[..3]
-    }
-  }
+  claim @is_row(y, colors)
 
   simd512.enable()
   copy_colors(@canvas.bytes[@canvas.start_of(0, y)..], edit colors)
-  for run in @rows[y] {
+  for k, run in @rows[y] {
+    invariant every x in 0..@gap.width {
+      if origin_count(@rows[y][..k], x) == 0 { @shows(colors, x, x, y) }
+    }
+
+    invariant every earlier in @rows[y][..k] {
+      every x in earlier.start..earlier.end {
+        origin_count(@rows[y][..k], x) > 0
+          and @shows(colors, x, x + earlier.origin.dx, y + earlier.origin.dy)
+      }
+    }
+
+    prove every x in run.start..run.end { origin_count(@rows[y][..k], x) == 0 } by {
+      prove origin_count(@rows[y][..k + 1], x) <= origin_count(@rows[y], x)
+    }
+
     from = @canvas.start_of(Int(run.start) + run.origin.dx, y + run.origin.dy)
     copy_colors(@canvas.bytes[from..], edit colors[3 * Int(run.start)..3 * Int(run.end)])
+    prove every x in run.start..run.end {
+      @shows(colors, x, x + run.origin.dx, y + run.origin.dy)
+    } by {
+      (u, v) = (x + run.origin.dx, y + run.origin.dy)
+      prove @gap.is_clear_patch(u - run.origin.across, v - run.origin.down)
+      prove every c in 0..3 {
+        colors.get(3 * x + c) == @canvas.bytes.get(from + 4 * (x - run.start) + c)
+      }
+    }
   }
 }
 
 // Fills `colors` from the first samples, without their roughness.
 inline fn copy_colors(samples: [u8], edit colors: [u8]) {
+  claim every i in 0..colors.size / 3 * 3 { samples.get(4 * (i / 3) + i % 3) == colors[i] }
+
   count = colors.size / 3
   these = samples[..channels * count]
   for x in 0..count {
