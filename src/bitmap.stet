@@ -17,17 +17,41 @@ pub fn Bitmap.blank(width: Side, height: Side) -> Bitmap {
 
 // Makes a bitmap from the words that `word_at` gives for each column of words and each row.
 pub inline fn bitmap_of(width: Side, height: Side, word_at: pure fn(Int, Int) -> u64) -> Bitmap {
-  stride = words_for(width)
-  var words = List.filled(stride * height, u64(0))
-  words.parallel_chunks(stride * (4096).ceil_div(stride), (start, edit rows) => {
-    for k in 0..rows.size / stride {
-      edit row = rows[k * stride..][..stride]
-      for column in 0..stride { row[column] = word_at(column, start / stride + k) }
-      row[stride - 1] &= low_bits(width - (stride - 1) * word_size)
+  claim result.width == width and result.height == height
+  claim every y in 0..height {
+    every column in 0..words_for(width) {
+      result.word_at(column, y) == trimmed(word_at(column, y), column, width)
     }
+  }
+
+  claim result.is_trimmed()
+
+  stride = words_for(width)
+  words = parallel.filled_by(height * stride, i => {
+    trimmed(word_at(i % stride, i / stride), i % stride, width)
   })
 
-  Bitmap { width, height, words }
+  made = Bitmap { width, height, words }
+  prove every y in 0..height {
+    every column in 0..stride {
+      made.word_at(column, y) == trimmed(word_at(column, y), column, width)
+    }
+  } by {
+    index_splits(y, column, stride)
+    scaling_keeps_order(y, height, stride)
+  }
+
+  made
+}
+
+// A word without the bits that would be beyond the end of a row.
+inline fn trimmed(word: u64, column: Int, width: Side) -> u64 {
+  require 0 <= column < words_for(width)
+  claim every k in 0..64 {
+    has_bit(result, k) == (has_bit(word, k) and 64 * column + k < width)
+  }
+
+  word & low_bits(width - column * word_size)
 }
 
 pub inline fn Bitmap.stride(self) -> Side { words_for(@width) }
@@ -35,6 +59,9 @@ pub inline fn Bitmap.stride(self) -> Side { words_for(@width) }
 // What claims call `word`.
 pub spec fn Bitmap.word_at(self, column: Int, y: Int) -> u64 {
   opaque
+
+  claim result == 0 or (0 <= column < @stride() and 0 <= y < @height)
+
   if not (0 <= column < @stride() and 0 <= y < @height) { return 0 }
   @words.get(y * @stride() + column) else 0
 }
@@ -42,6 +69,36 @@ pub spec fn Bitmap.word_at(self, column: Int, y: Int) -> u64 {
 // Whether (x, y) is inside the bitmap, and its bit is set.
 pub spec fn Bitmap.has(self, x: Int, y: Int) -> Bool {
   0 <= x < @width and 0 <= y < @height and has_bit(@word_at(x / 64, y), x % 64)
+}
+
+// The same, for the place that has `index` others before it in reading order.
+pub spec fn Bitmap.has_nth(self, index: Int) -> Bool {
+  opaque
+  index >= 0 and @has(index % @width, index / @width)
+}
+
+pub proof fn nth_is_at(bits: Bitmap, index: Int, x: Int, y: Int) {
+  require 0 <= x < bits.width, 0 <= y, index == y * bits.width + x
+  claim bits.has_nth(index) == bits.has(x, y)
+
+  index_splits(y, x, bits.width)
+}
+
+// Whether the bits beyond the end of each row are clear.
+pub spec fn Bitmap.is_trimmed(self) -> Bool {
+  opaque
+  every y in 0..@height {
+    every k in @width - 64 * (@stride() - 1)..64 { not has_bit(@word_at(@stride() - 1, y), k) }
+  }
+}
+
+pub proof fn word_has(bits: Bitmap, column: Int, y: Int) {
+  require bits.is_trimmed()
+  claim every k in 0..64 {
+    has_bit(bits.word_at(column, y), k) == bits.has(64 * column + k, y)
+  }
+
+  unfold bits.is_trimmed()
 }
 
 // Whether the square of 8 by 8 with this top left is wholly inside the bitmap, with no bit set.
@@ -95,6 +152,8 @@ pub inline fn Bitmap.beside(self, column: Int, y: Int) -> u64 {
 // Returns a bitmap of half the size, in which a bit is set if any of the four that it stands for
 // is.
 pub fn Bitmap.halved(self) -> Bitmap {
+  claim result.is_trimmed()
+
   bitmap_of(@width.ceil_div(2), @height.ceil_div(2), (column, y) => {
     pairs(@word(2 * column, 2 * y) | @word(2 * column, 2 * y + 1))
       | (pairs(@word(2 * column + 1, 2 * y) | @word(2 * column + 1, 2 * y + 1)) << 32)
@@ -213,18 +272,47 @@ pub inline fn count_below(word: u64, bit: Int) -> Int {
 pub inline fn each_bit(word: u64, f: fn(Int)) {
   var rest = word
   while rest != 0 {
+    invariant every k in 0..64 { has_bit(word, k) or not has_bit(rest, k) }
+
     f(masks.first_set_bit(rest))
     rest = masks.clear_first_set_bit(rest)
   }
 }
 
+// Clears a word's lowest or highest run of set bits. Returns where that started, and its length.
+pub inline fn take_run(edit word: u64, is_lowest: Bool) -> (Int, Int) {
+  require word != 0
+  claim is_run(old word, result.0, result.1) and word < old word
+  claim every k in 0..64 {
+    has_bit(word, k) == (has_bit(old word, k) and not 0 <= k - result.0 < result.1)
+  }
+
+  (start, length) = if is_lowest { lowest_run(word) } else { highest_run(word) }
+  run = low_bits(length) <<% start
+  prove every k in 0..64 { has_bit(run, k) == (0 <= k - start < length) } by bits
+  prove has_bit(word & run, start) and word & ~run < word
+  word &= ~run
+  (start, length)
+}
+
+// Whether a word has `length` set bits in a row, from `start` on.
+pub spec fn is_run(word: u64, start: Int, length: Int) -> Bool {
+  0 <= start and 1 <= length <= 64 - start and every k in 0..64 {
+    if 0 <= k - start < length { has_bit(word, k) }
+  }
+}
+
 // The lowest run of set bits in a word that has any: where it starts, and its length.
 pub inline fn lowest_run(word: u64) -> (Int, Int) {
+  claim if word != 0 { is_run(word, result.0, result.1) } by bits
+
   start = word.trailing_zeros()
   (start, (~(word >> start)).trailing_zeros())
 }
 
 pub inline fn highest_run(word: u64) -> (Int, Int) {
+  claim if word != 0 { is_run(word, result.0, result.1) } by bits
+
   length = (~(word <<% word.leading_zeros())).leading_zeros()
   (word.bit_width() - length, length)
 }

@@ -7,13 +7,14 @@ import masks
 import parallel
 import cpu/simd512
 import ./bitmap { Bitmap, each_bit, is_bit_set, word_size }
-import ./canvas { Canvas, Sample, channels }
+import ./canvas { Canvas, Sample, channels, keeps_scenery }
 import ./field { Field, Offset }
 import ./level { Level, patch_row_size, patch_side }
 import ./sweep { Change }
 
 // The picture is cut into strips of rows, which are counted side by side.
 pub type Votes { strips: List<Strip> }
+  claim every k, strip in @strips { strip.top == k * strip_height }
 
 const strip_height = 16
 
@@ -211,6 +212,9 @@ simd fn Strip.amend(edit self, level: Level, changes: [Change]) {
 // Paints the gap wherever its votes are new. `repainted` is left with every pixel that changed, and
 // perhaps some others in the gap.
 pub fn Votes.blend(edit self, edit level: Level, field: Field, edit repainted: Bitmap) {
+  proved require level.gap.is_trimmed()
+  claim level.is_repainting_of(old level)
+
   (strip_size, strip_words) =
     (strip_height * level.canvas.stride(), strip_height * repainted.stride())
   gap = level.gap
@@ -219,6 +223,11 @@ pub fn Votes.blend(edit self, edit level: Level, field: Field, edit repainted: B
   edit strips = @strips
   var close_calls = List.filled(strips.size, List<(Int, Int)>())
   parallel.each_index(strips.size, k => {
+    invariant keeps_scenery(gap, 0, old level.canvas.bytes, bytes)
+    invariant every pixels in close_calls {
+      every (x, y) in pixels { gap.has(x, y) }
+    }
+
     close_calls[k] = strips[k].paint(
       gap,
       edit bytes.chunk_up_to(k, strip_size),
@@ -230,7 +239,7 @@ pub fn Votes.blend(edit self, edit level: Level, field: Field, edit repainted: B
     parallel.map(close_calls, pixels => pixels.map(((x, y)) => float_mean(level, field, x, y)))
   for k, pixels in close_calls {
     for i, (x, y) in pixels {
-      level.canvas.set(x, y, means[k][i])
+      level.paint(x, y, means[k][i])
       repainted.words[y * repainted.stride() + x / word_size] |= u64(1) << (x % word_size)
     }
   }
@@ -250,15 +259,30 @@ simd fn Strip.paint(
   edit rows: [u8],
   edit repainted: [u64],
 ) -> List<(Int, Int)> {
+  proved require gap.is_trimmed()
+  claim keeps_scenery(gap, @top * gap.width, old rows, rows)
+  claim every (x, y) in result { gap.has(x, y) }
+
   simd512.enable()
   repainted.fill(0)
   var close_calls = List<(Int, Int)>()
   for slot in 0..@groups.size {
     x = Int(@groups[slot]) * group_size
     each_bit(replace(edit @touched[slot], 0), down => {
+      invariant keeps_scenery(gap, @top * gap.width, old rows, rows)
+      invariant every (u, v) in close_calls { gap.has(u, v) }
+
       y = @top + down
       painted = u8.wrap(gap.word(x / word_size, y) >> (x % word_size))
       if painted == 0 { return }
+
+      proof bitmap.word_has(gap, x / 64, y)
+      prove every k in 0..8 { has_bit(painted, k) == gap.has(x + k, y) }
+      prove every k in 0..8 {
+        if has_bit(painted, k) { gap.has_nth(y * gap.width + x + k) }
+      } by {
+        bitmap.nth_is_at(gap, y * gap.width + x + k, x + k, y)
+      }
 
       place = (down * @groups.size + slot) * group_size
       (sums, totals) = unpacked(@sums[place * channels..][..patch_row_size])
@@ -301,6 +325,10 @@ inline fn unpacked(packed: [i32]) -> ([i32; patch_row_size], [i32; patch_row_siz
 
 // Copies the pixels that have a bit in `painted` to the start of `row`, and says if any changed.
 inline fn paint_group(edit row: [u8], fresh: [u8; patch_row_size], painted: u8) -> Bool {
+  claim every i in 0..row.size {
+    row[i] == (old row)[i] or (i < 32 and has_bit(painted, i / 4))
+  }
+
   if painted == 255 {
     has_changed = masks.bitmask_x32(k => row[..patch_row_size][k] != fresh[k]) != 0
     row[..patch_row_size].copy_from(fresh)

@@ -1,7 +1,7 @@
 // The working copy of a picture, at full size or a smaller one. The full-size one is the only copy
 // that's kept, since the results are made from it.
 import cpu/simd512
-import ./bitmap { Bitmap, each_bit, word_size }
+import ./bitmap { Bitmap, each_bit, take_run, word_size }
 import ./picture { Side }
 
 // Red, green, blue and roughness. With the fourth, a row of a patch is exactly one 32-byte vector,
@@ -35,6 +35,12 @@ pub spec fn Canvas.channel(self, x: Int, y: Int, c: Int) -> u8? {
   if 0 <= x < @width and 0 <= y < @height { @bytes.get((y * @width + x) * 4 + c) } else { none }
 }
 
+// Whether some bytes of a canvas, which start with pixel number `first`, only differ in the gap.
+pub spec fn keeps_scenery(gap: Bitmap, first: Int, before: [u8], after: [u8]) -> Bool {
+  after.size == before.size
+    and every i in 0..before.size { after[i] == before[i] or gap.has_nth(first + i / 4) }
+}
+
 pub inline fn Canvas.row(self, y: Int) -> [u8] { @bytes[y * @stride()..][..@stride()] }
 
 pub inline fn Canvas.sample(self, x: Int, y: Int) -> Sample {
@@ -43,6 +49,8 @@ pub inline fn Canvas.sample(self, x: Int, y: Int) -> Sample {
 }
 
 pub fn Canvas.set(edit self, x: Int, y: Int, sample: Sample) {
+  claim every i in 0..@bytes.size { @bytes[i] == (old @bytes)[i] or i / 4 == y * @width + x }
+
   start = @start_of(x, y)
   @bytes[start..][..channels].copy_from(sample)
 }
@@ -54,19 +62,40 @@ pub inline fn brightness(red: u8, green: u8, blue: u8) -> u8 {
 // Draws the rows from `top` up to `bottom`. `colors` has three bytes for each of their pixels, and
 // for those of the row above them and the row below, if the picture has those.
 pub fn Canvas.draw(edit self, gap: Bitmap, top: Int, bottom: Int, colors: [u8]) {
-  require gap.width == @width, gap.height == @height
+  require gap.width == @width, gap.height == @height, 0 <= top <= bottom <= @height
+  require colors.size >= 3 * (min(bottom + 1, @height) - max(top - 1, 0)) * @width
+  proved require gap.is_trimmed()
+  claim every i in 0..4 * top * @width { @bytes.get(i) == (old @bytes).get(i) }
+  claim every i in 4 * top * @width..4 * bottom * @width {
+    i % 4 == 3 or @bytes.get(i) == drawn_byte(gap, colors, max(top - 1, 0) * @width, i)
+  }
 
   stride = @stride()
   @bytes[top * stride..bottom * stride].parallel_chunks(
     band_height * stride,
     (start, edit rows) => {
+      prove 4 * (top + start / stride) * gap.width == 4 * top * gap.width + start
       draw_band(edit rows, gap, top + start / stride, colors, max(top - 1, 0))
     },
   )
 }
 
+// What byte `i` of a canvas should be, unless it's a roughness. `colors` starts at pixel `first`.
+spec fn drawn_byte(gap: Bitmap, colors: [u8], first: Int, i: Int) -> u8 {
+  opaque
+  if gap.has_nth(i / 4) { 0 } else { colors.get(3 * (i / 4 - first) + i % 4) else 0 }
+}
+
 // `rows` starts at row `top`, and `colors` at row `first`.
 fn draw_band(edit rows: [u8], gap: Bitmap, top: Int, colors: [u8], first: Int) {
+  spec bottom = top + rows.size / (gap.width * channels)
+  require 0 <= first <= max(top - 1, 0), 0 <= top <= gap.height
+  proved require gap.is_trimmed(), rows.size % (gap.width * channels) == 0, bottom <= gap.height
+  proved require colors.size >= 3 * (min(bottom + 1, gap.height) - first) * gap.width
+  claim every i in 0..rows.size {
+    i % 4 == 3 or rows[i] == drawn_byte(gap, colors, first * gap.width, 4 * top * gap.width + i)
+  }
+
   (width, stride) = (gap.width, gap.width * channels)
   count = rows.size / stride
 
@@ -84,12 +113,44 @@ fn draw_band(edit rows: [u8], gap: Bitmap, top: Int, colors: [u8], first: Int) {
 
     edit row = rows.chunk(k, stride)
     interleave(colors.chunk(y - first, 3 * width), rough, edit row)
-    gap.each_run(y, (start, end) => row[start * channels..end * channels].fill(0))
+    erase_gap(gap, y, edit row)
+  }
+}
+
+// Makes a row black wherever it's painted.
+fn erase_gap(gap: Bitmap, y: Int, edit row: [u8]) {
+  require row.size == channels * gap.width
+  proved require gap.is_trimmed()
+  claim every i in 0..row.size {
+    row[i] == if gap.has(i / 4, y) { 0 } else { (old row)[i] }
+  }
+
+  for column in 0..gap.stride() {
+    invariant every i in 0..row.size {
+      row[i] == if i / 4 < 64 * column and gap.has(i / 4, y) { 0 } else { (old row)[i] }
+    }
+
+    var rest = gap.word(column, y)
+    proof bitmap.word_has(gap, column, y)
+    while rest != 0 {
+      decreases rest
+      invariant every k in 0..64 { gap.has(64 * column + k, y) or not has_bit(rest, k) }
+      invariant every i in 0..row.size {
+        is_done = i / 4 < 64 * column + 64 and not has_bit(rest, i / 4 - 64 * column)
+        row[i] == if is_done and gap.has(i / 4, y) { 0 } else { (old row)[i] }
+      }
+
+      (bit, length) = take_run(edit rest, true)
+      row[(column * word_size + bit) * channels..][..length * channels].fill(0)
+    }
   }
 }
 
 pub simd fn measure_light(colors: [u8], edit light: [u8]) {
   require colors.size == 3 * light.size
+  claim every x in 0..light.size {
+    light[x] == (Int(colors[3 * x]) + colors[3 * x + 1] + colors[3 * x + 2]) / 3
+  }
 
   simd512.enable()
   for x in 0..light.size {
@@ -144,6 +205,7 @@ fn hemmed_roughness(around: [u8], gap: Bitmap, x: Int, y: Int) -> u8 {
 
 simd fn interleave(colors: [u8], rough: [u8], edit row: [u8]) {
   require colors.size == 3 * rough.size, row.size == channels * rough.size
+  claim every i in 0..row.size { i % 4 == 3 or row[i] == colors[3 * (i / 4) + i % 4] }
 
   simd512.enable()
   for x in 0..rough.size {

@@ -2,7 +2,7 @@
 import parallel
 import cpu/simd512
 import ./bitmap { Bitmap, low_bits, word_size }
-import ./canvas { Canvas, channels }
+import ./canvas { Canvas, channels, keeps_scenery }
 import ./elect { Run }
 import ./level { Level, has_room_for_patch, patch_side }
 import ./search
@@ -39,16 +39,11 @@ pub table Problem | message: LogLine {
 }
 
 pub fn fill(take canvas: Canvas, take gap: Bitmap, seed: Int) -> Fill fails Problem {
+  proved require gap.is_trimmed()
   claim if succeeds { result.gap == gap }
 
   // The search leaves the pixels outside the mask alone.
-  tested claim if succeeds {
-    every y in 0..gap.height {
-      every x in 0..gap.width {
-        if not gap.at(x, y) { result.canvas.sample(x, y) == canvas.sample(x, y) }
-      }
-    }
-  }
+  claim if succeeds { keeps_scenery(gap, 0, canvas.bytes, result.canvas.bytes) }
 
   if gap.width != canvas.width or gap.height != canvas.height { fail :sizes_differ }
   if gap.count() == 0 {

@@ -26,6 +26,8 @@ const open_line_mismatch = 4000
 
 pub fn paint(edit level: Level) {
   require level.source_count() > 0
+  proved require level.gap.is_trimmed()
+  claim level.is_repainting_of(old level)
 
   gap = Numbered(level.gap)
   var blends = List.filled(gap.count(), Blend {})
@@ -36,13 +38,16 @@ pub fn paint(edit level: Level) {
   scenery = if blends.all(blend => blend.weight > 0.0) { Blend {} } else { all_scenery(level) }
   var next = 0
   for y in 0..gap.bits.height {
-    gap.bits.each_run(y, (start, end) => {
-      for x in start..end {
+    for column in 0..gap.bits.stride() {
+      proof bitmap.word_has(gap.bits, column, y)
+      each_bit(gap.bits.word(column, y), bit => {
+        invariant level.is_repainting_of(old level)
+
         blend = if blends[next].weight > 0.0 { blends[next] } else { scenery }
-        level.canvas.set(x, y, blend.mean())
+        level.paint(column * word_size + bit, y, blend.mean())
         next += 1
-      }
-    })
+      })
+    }
   }
 }
 

@@ -3,89 +3,294 @@
 import cores
 import masks
 import cpu/simd512
-import ./bitmap { Bitmap, word_size, words_for }
+import ./bitmap { Bitmap, bitmap_of, word_size, words_for }
 import ./canvas { Canvas }
+import ./fill
+import ./input { Input }
 import ./netpbm { Layout }
+import ./picture { Side }
 
-// `read` fills a buffer with the bytes from some place in the file. Each core reads whole rows,
-// about `piece_size` bytes of them at a time.
-pub fn load_mask<E: Copy>(
+// Whether the gap is just where a mask's file has paint.
+pub spec fn is_paint_of(gap: Bitmap, layout: Layout, file: [u8]) -> Bool {
+  opaque
+  gap.width == layout.width and gap.height == layout.height and every y in 0..gap.height {
+    every x in 0..gap.width { gap.has(x, y) == layout.is_paint(file, y * layout.width + x) }
+  }
+}
+
+// Whether a canvas's first `count` pixels have a file's colors, but for black in the gap.
+pub spec fn has_colors_of(
+  bytes: [u8],
+  count: Int,
+  gap: Bitmap,
   layout: Layout,
-  piece_size: Size,
-  read: concurrent fn(Int, edit [u8]) fails E,
-) -> Bitmap {
-  row_size = layout.width * layout.channels
-  rows_in_piece = min(piece_size.ceil_div(row_size), layout.height)
-  rows_in_job = rows_in_piece * pieces_in_job
-  tops = List.filled_by(layout.height.ceil_div(rows_in_job), k => k * rows_in_job)
-  parts = cores.map(tops, first => {
-    var piece = List.filled(rows_in_piece * row_size, u8(0)), words = List<u64>()
-    for top in first..min(first + rows_in_job, layout.height) by rows_in_piece {
-      edit rows = piece[..min(rows_in_piece, layout.height - top) * row_size]
-      read(layout.start + top * row_size, edit rows)
-      add_paint(layout, rows, edit words)
+  file: [u8],
+) -> Bool {
+  4 * count <= bytes.size and every i in 0..4 * count {
+    i % 4 == 3
+      or bytes[i] == if gap.has_nth(i / 4) { 0 } else { layout.channel(file, i / 4, i % 4) }
+  }
+}
+
+// About how many bytes of a mask are read at a time.
+const mask_piece_size = 256 * 1024
+
+pub fn load(photo: Input, mask: Input) -> (Canvas, Bitmap) {
+  claim never panics
+  claim never uses files except [files.read]
+  claim if succeeds { result.1.is_trimmed() }
+  claim if succeeds {
+    result.0.width == photo.layout.width and result.0.height == photo.layout.height
+  }
+
+  claim every file: List<u8> {
+    if succeeds and mask.holds(file) { is_paint_of(result.1, mask.layout, file) }
+  }
+
+  claim every file: List<u8> {
+    if succeeds and photo.holds(file) {
+      has_colors_of(result.0.bytes, result.0.height * result.0.width, result.1, photo.layout, file)
     }
+  }
 
-    words
-  })
+  if mask.layout.width != photo.layout.width or mask.layout.height != photo.layout.height {
+    // A header that's out of date is a reason to read again, and not to refuse.
+    photo.check_unchanged()
+    mask.check_unchanged()
+    fail fill.Problem.sizes_differ
+  }
 
-  Bitmap { width: layout.width, height: layout.height, words: parts.flatten() }
+  gap = load_mask(mask, mask_piece_size)
+  (load_picture(photo, gap, 8 * mask_piece_size), gap)
+}
+
+type Positive = Size where it > 0
+
+// Each core reads whole rows, about `piece_size` bytes of them at a time.
+fn load_mask(mask: Input, piece_size: Positive) -> Bitmap {
+  claim if succeeds {
+    result.width == mask.layout.width
+      and result.height == mask.layout.height
+      and result.is_trimmed()
+  }
+
+  claim every file: List<u8> {
+    if succeeds and mask.holds(file) { is_paint_of(result, mask.layout, file) }
+  }
+
+  Layout { width, height, channels, .. } = mask.layout
+  rows_in_piece = min(piece_size.ceil_div(width * channels), height)
+  rows_in_job = rows_in_piece * pieces_in_job
+  join_parts(mask.layout, read_parts(mask, rows_in_job, rows_in_piece), rows_in_job)
+}
+
+fn read_parts(mask: Input, count: Positive, rows_in_piece: Side) -> List<List<List<u64>>> {
+  require rows_in_piece <= mask.layout.height
+  claim if succeeds { are_sized_for(result, count, mask.layout) }
+  claim every file: List<u8> {
+    if succeeds and mask.holds(file) { are_parts_of(result, count, mask.layout, file) }
+  }
+
+  height = mask.layout.height
+  tops = List.filled_by(height.ceil_div(count), k => k * count)
+  cores.map(tops, top => read_paint(mask, top, min(top + count, height), rows_in_piece))
+}
+
+// Each part has `count` rows, but for the last.
+spec fn are_sized_for(parts: [List<List<u64>>], count: Positive, layout: Layout) -> Bool {
+  parts.size == layout.height.ceil_div(count) and every k, rows in parts {
+    rows.size == min(count, layout.height - k * count) and are_whole(rows, layout.width)
+  }
 }
 
 const pieces_in_job = 8
 
-// One core reads a piece, and then they all draw it.
-pub fn load_picture<E>(
-  layout: Layout,
-  gap: Bitmap,
-  piece_size: Size,
-  read: fn(Int, edit [u8]) fails E,
-) -> Canvas {
-  require gap.width == layout.width, gap.height == layout.height
+fn join_parts(layout: Layout, parts: [List<List<u64>>], count: Positive) -> Bitmap {
+  proved require are_sized_for(parts, count, layout)
+  claim result.width == layout.width and result.height == layout.height and result.is_trimmed()
+  claim every file: List<u8> {
+    if are_parts_of(parts, count, layout, file) { is_paint_of(result, layout, file) }
+  }
 
+  prove every y in 0..layout.height {
+    y / count < parts.size
+      and y % count < parts[y / count].size
+      and parts[y / count][y % count].size == words_for(layout.width)
+  }
+
+  gap = bitmap_of(layout.width, layout.height, (column, y) => parts[y / count][y % count][column])
+  prove every y in 0..layout.height {
+    every x in 0..layout.width {
+      gap.has(x, y) == has_bit(parts[y / count][y % count][x / 64], x % 64)
+    }
+  }
+
+  prove every file: List<u8> {
+    if are_parts_of(parts, count, layout, file) {
+      every y in 0..layout.height { is_row_of(parts[y / count][y % count], y, layout, file) }
+    }
+  }
+
+  gap
+}
+
+// Returns the words of each row from `top` up to `bottom`.
+fn read_paint(mask: Input, top: Size, bottom: Size, rows_in_piece: Side) -> List<List<u64>> {
+  require top <= bottom <= mask.layout.height, rows_in_piece <= mask.layout.height
+  claim if succeeds {
+    result.size == bottom - top and are_whole(result, mask.layout.width)
+  }
+
+  claim every file: List<u8> {
+    if succeeds and mask.holds(file) { are_rows_of(result, top, mask.layout, file) }
+  }
+
+  layout = mask.layout
+  row_size = layout.width * layout.channels
+  var piece = List.filled(rows_in_piece * row_size, u8(0)), rows = List<List<u64>>()
+  var light = List.filled(words_for(layout.width) * word_size, u8(0))
+  while top + rows.size < bottom {
+    invariant top + rows.size <= bottom and are_whole(rows, layout.width)
+    invariant every file: List<u8> {
+      if mask.holds(file) { are_rows_of(rows, top, layout, file) }
+    }
+
+    y = top + rows.size
+    count = min(rows_in_piece, bottom - y)
+    mask.read_at(layout.start + y * row_size, edit piece[..count * row_size])
+    for k in 0..count {
+      invariant top + rows.size == y + k and are_whole(rows, layout.width)
+      invariant every file: List<u8> {
+        if mask.holds(file) { are_rows_of(rows, top, layout, file) }
+      }
+
+      row = piece.chunk(k, row_size)
+      prove every file: List<u8> {
+        if mask.holds(file) { appears_at(file, row, layout.start + (y + k) * row_size) }
+      }
+
+      rows.push(paint_in(layout, row, proof_only(y + k), edit light))
+    }
+  }
+
+  rows
+}
+
+spec fn are_whole(rows: [List<u64>], width: Side) -> Bool {
+  every words in rows { words.size == words_for(width) }
+}
+
+spec fn are_parts_of(parts: [List<List<u64>>], count: Int, layout: Layout, file: [u8]) -> Bool {
+  opaque
+  every k, rows in parts { are_rows_of(rows, k * count, layout, file) }
+}
+
+spec fn are_rows_of(rows: [List<u64>], top: Int, layout: Layout, file: [u8]) -> Bool {
+  every k, words in rows { is_row_of(words, top + k, layout, file) }
+}
+
+spec fn is_row_of(words: [u64], y: Int, layout: Layout, file: [u8]) -> Bool {
+  opaque
+  every x in 0..layout.width {
+    has_bit(words.get(x / 64) else 0, x % 64) == layout.is_paint(file, y * layout.width + x)
+  }
+}
+
+// Returns the words for row `y` of a mask, in which light pixels are paint and dark ones aren't.
+// `light` is room to work in.
+simd fn paint_in(layout: Layout, row: [u8], y: ProofOnly<Int>, edit light: [u8]) -> List<u64> {
+  require row.size == layout.width * layout.channels
+  require light.size == words_for(layout.width) * word_size
+  claim result.size == words_for(layout.width)
+  claim every file: List<u8> {
+    if appears_at(file, row, layout.start + y * (layout.width * layout.channels)) {
+      is_row_of(result, y, layout, file)
+    }
+  }
+
+  simd512.enable()
+  if layout.channels == 3 {
+    canvas.measure_light(row, edit light[..layout.width])
+  } else {
+    light[..layout.width].copy_from(row)
+  }
+
+  prove every file: List<u8> {
+    if appears_at(file, row, layout.start + y * (layout.width * layout.channels)) {
+      every x in 0..layout.width {
+        (light[x] >= 128) == layout.is_paint(file, y * layout.width + x)
+      }
+    }
+  } by {
+    cases layout.channels == 3
+  }
+
+  var words = List<u64>()
+  words.reserve(words_for(layout.width))
+  for column in 0..words_for(layout.width) {
+    invariant words.size == column
+    invariant every x in 0..64 * column { has_bit(words[x / 64], x % 64) == (light[x] >= 128) }
+
+    words.push(light_bits(light[column * word_size..][..word_size]))
+  }
+
+  words
+}
+
+inline fn light_bits(levels: [u8]) -> u64 {
+  require levels.size == word_size
+  claim every k in 0..64 { has_bit(result, k) == (levels[k] >= 128) }
+
+  masks.bitmask_x64(k => levels[k] >= 128)
+}
+
+// One core reads a piece, and then they all draw it.
+fn load_picture(photo: Input, gap: Bitmap, piece_size: Positive) -> Canvas {
+  require gap.width == photo.layout.width, gap.height == photo.layout.height
+  proved require gap.is_trimmed()
+  claim if succeeds { result.width == gap.width and result.height == gap.height }
+  claim every file: List<u8> {
+    if succeeds and photo.holds(file) {
+      has_colors_of(result.bytes, gap.height * gap.width, gap, photo.layout, file)
+    }
+  }
+
+  layout = photo.layout
   (row_size, height) = (layout.width * layout.channels, layout.height)
   rows_in_piece = piece_size.ceil_div(3 * layout.width)
-  var working = Canvas.blank(layout.width, height)
+  var working = Canvas.blank(layout.width, height), top = 0
   var piece = List.filled(min(rows_in_piece + 2, height) * row_size, u8(0))
-  for top in 0..height by rows_in_piece {
+  while top < height {
+    invariant 0 <= top <= height
+    invariant every file: List<u8> {
+      if photo.holds(file) {
+        has_colors_of(working.bytes, top * gap.width, gap, layout, file)
+      }
+    }
+
     bottom = min(top + rows_in_piece, height)
     first = max(top - 1, 0)
     edit rows = piece[..(min(bottom + 1, height) - first) * row_size]
-    read(layout.start + first * row_size, edit rows)
+    photo.read_at(layout.start + first * row_size, edit rows)
     if layout.channels == 3 {
       working.draw(gap, top, bottom, rows)
     } else {
       working.draw(gap, top, bottom, as_colors(rows))
     }
+
+    top = bottom
   }
 
   working
 }
 
 simd fn as_colors(grays: [u8]) -> List<u8> {
+  claim result.size == 3 * grays.size and every i in 0..result.size { result[i] == grays[i / 3] }
+
   var colors = List.filled(3 * grays.size, u8(0))
   for x, level in grays {
     (colors[3 * x], colors[3 * x + 1], colors[3 * x + 2]) = (level, level, level)
   }
 
   colors
-}
-
-// Adds a bitmap's words for whole rows of a mask, in which light pixels are paint and dark ones
-// aren't.
-simd fn add_paint(layout: Layout, rows: [u8], edit words: List<u64>) {
-  simd512.enable()
-  var light = List.filled(layout.width.round_up(word_size), u8(0))
-  for row in rows.chunks(layout.width * layout.channels) {
-    if layout.channels == 3 {
-      canvas.measure_light(row, edit light[..layout.width])
-    } else {
-      light[..layout.width].copy_from(row)
-    }
-
-    for column in 0..light.size / word_size {
-      levels = light[column * word_size..][..word_size]
-      words.push(masks.bitmask_x64(k => levels[k] >= 128))
-    }
-  }
 }

@@ -1,11 +1,11 @@
 import ./picture { Color, Picture, grid_of }
 import ./samples { Wide, bits_of, canvas_of, decode, encode, static_noise }
 
-fn mask_in(file: [u8], piece_size: Size) -> Bitmap {
-  load_mask(netpbm.read_layout(file, file.size), piece_size, (at, edit buffer) => {
-    buffer.copy_from(file[at..][..buffer.size])
-  })
+fn input_of(file: [u8]) -> Input {
+  Input { layout: netpbm.read_layout(file, file.size), contents: :whole(file) }
 }
+
+fn mask_in(file: [u8], piece_size: Size) -> Bitmap { load_mask(input_of(file), piece_size) }
 
 fn file_of(shown: Picture, is_gray: Bool) -> List<u8> {
   if not is_gray { return encode(shown) }
@@ -23,14 +23,7 @@ test "either input may be in color or in gray, and be read in pieces of any size
   (gap, piece_size) = (picture.mask_from(decode(mask)), 1 + 4 * Int(pieces))
   expect mask_in(mask, piece_size) == bits_of(gap)
 
-  loaded = load_picture(
-    netpbm.read_layout(photo, photo.size),
-    bits_of(gap),
-    piece_size,
-    (at, edit buffer) => { buffer.copy_from(photo[at..][..buffer.size]) },
-  )
-
-  expect loaded == canvas_of(decode(photo), gap)
+  expect load_picture(input_of(photo), bits_of(gap), piece_size) == canvas_of(decode(photo), gap)
 }
 
 test "paint is whatever is at least half as bright as white" {

@@ -3,7 +3,7 @@
 // A patch is a square of 8 by 8 pixels that lies wholly inside the picture, and is named by its top
 // left pixel. A source is a patch that's clear of the gap, and a target is one that touches it.
 import ./bitmap { Bitmap, Numbered, bitmap_of, count_below, each_bit }
-import ./canvas { Canvas, channels, difference }
+import ./canvas { Canvas, Sample, channels, difference, keeps_scenery }
 
 pub const patch_side = 8
 pub const patch_area = patch_side * patch_side
@@ -14,6 +14,14 @@ pub data Level {
   gap: Bitmap,
   targets: Numbered,       // It has a bit for each patch.
   scenery: List<Scenery>,  // For each target, how many of its pixels are outside the gap.
+} where canvas.width == gap.width and canvas.height == gap.height
+
+// Whether this level is `before` with only the pixels of its gap changed.
+pub spec fn Level.is_repainting_of(self, before: Level) -> Bool {
+  @gap == before.gap
+    and @targets == before.targets
+    and @scenery == before.scenery
+    and keeps_scenery(@gap, 0, before.canvas.bytes, @canvas.bytes)
 }
 
 pub type Scenery = u8 where it < patch_area
@@ -27,6 +35,13 @@ pub fn Level.new(take canvas: Canvas, take gap: Bitmap) -> Level {
 
   targets = targets_of(gap)
   Level { scenery: count_scenery(gap, targets), canvas, gap, targets }
+}
+
+pub fn Level.paint(edit self, x: Int, y: Int, sample: Sample) {
+  claim if @gap.has(x, y) { @is_repainting_of(old self) }
+
+  proof if @gap.has(x, y) { bitmap.nth_is_at(@gap, y * @gap.width + x, x, y) }
+  @canvas.set(x, y, sample)
 }
 
 fn targets_of(gap: Bitmap) -> Numbered {
@@ -78,6 +93,8 @@ pub type Weight = i16 where 0 <= it <= 32 + 63 * 63
 // see scenery, since then there's nothing to gain, nor if the gap has swallowed most of the
 // sources.
 pub fn Level.coarser(self) -> Level? {
+  claim if result is some(half) { half.gap.is_trimmed() }
+
   gap = @gap.halved()
   if not has_room_for_patch(gap.width, gap.height) or not is_deep(gap) { return none }
 

@@ -6,7 +6,8 @@ import ./bitmap { Bitmap }
 import ./canvas { Canvas }
 import ./fill { Fill }
 import ./image
-import ./netpbm { Layout }
+import ./input { Input }
+import ./netpbm
 import ./origin_list
 import ./origin_map { OriginMap }
 import ./picture { Picture, Side }
@@ -111,28 +112,12 @@ fn save_results(options: Options, done: Fill) {
 
 type BadInput { file: Text, why: LogLine }
 
-// A picture or a mask. A file that's read in pieces comes with how it was when it was opened.
-type Input { layout: Layout, contents: Contents }
-type Contents = whole(List<u8>) | in_pieces(io.File, io.Stat)
-
-fn Input.of(shown: Picture) -> Input {
-  var colors = List.filled(3 * shown.cells.size, u8(0))
-  for y in 0..shown.height {
-    picture.draw_row(shown, y, edit colors.chunk(y, 3 * shown.width))
-  }
-
-  Input {
-    layout: Layout { width: shown.width, height: shown.height, channels: 3, start: 0 },
-    contents: :whole(colors),
-  }
-}
-
 // A header that's longer than this is found by reading the whole file.
 const front_size = 4096
 
 // Opens an input, unless one of the results would replace it. It's read whole if `is_whole`, or if
 // it's anything but an ordinary file with a good header, such as a pipe.
-fn Input.open(options: Options, name: cli.File, is_whole: Bool) -> Input {
+fn open_input(options: Options, name: cli.File, is_whole: Bool) -> Input {
   if not is_whole and io.stat(name.path())?.kind == :file {
     file = io.open(name.path())
     stat = file.stat()
@@ -161,58 +146,27 @@ fn refuse_to_replace(options: Options, file: cli.File) {
   }
 }
 
-fn Input.read_at(self, at: Int, edit buffer: [u8]) {
-  match @contents {
-    :whole(bytes) => buffer.copy_from(bytes[at..][..buffer.size])
-    :in_pieces(file, stat) => {
-      if file.read_at(at, edit buffer) < buffer.size or file.stat() != stat {
-        fail file.error(:changed)
-      }
-    }
-  }
-}
-
-fn Input.check_unchanged(self) {
-  if @contents is :in_pieces(file, stat) and file.stat() != stat { fail file.error(:changed) }
-}
-
-fn load(photo: Input, mask: Input) -> (Canvas, Bitmap) {
-  if mask.layout.width != photo.layout.width or mask.layout.height != photo.layout.height {
-    // A header that's out of date is a reason to read again, and not to refuse.
-    photo.check_unchanged()
-    mask.check_unchanged()
-    fail fill.Problem.sizes_differ
-  }
-
-  gap = image.load_mask(mask.layout, piece_size, (at, edit buffer) => mask.read_at(at, edit buffer))
-  (
-    image.load_picture(
-      photo.layout,
-      gap,
-      8 * piece_size,
-      (at, edit buffer) => photo.read_at(at, edit buffer),
-    ),
-    gap,
-  )
-}
-
 // If a file changes while it's read in pieces, it's read again, whole.
 fn load_files(options: Options, photo_name: cli.File, mask_name: cli.File) -> (Canvas, Bitmap) {
-  var photo = Input.open(options, photo_name, false), mask = Input.open(options, mask_name, false)
-  load(photo, mask) catch io.Error { reason: :changed, .. } {
-    if photo.contents is :in_pieces(_, _) { photo = Input.open(options, photo_name, true) }
-    if mask.contents is :in_pieces(_, _) { mask = Input.open(options, mask_name, true) }
-    load(photo, mask)
+  claim if succeeds { result.1.is_trimmed() }
+
+  var photo = open_input(options, photo_name, false), mask = open_input(options, mask_name, false)
+  image.load(photo, mask) catch io.Error { reason: :changed, .. } {
+    if photo.contents is :in_pieces(_, _) { photo = open_input(options, photo_name, true) }
+    if mask.contents is :in_pieces(_, _) { mask = open_input(options, mask_name, true) }
+    image.load(photo, mask)
   }
 }
 
 fn make_up(options: Options, demo: Demo) -> (Canvas, Bitmap) {
+  claim if succeeds { result.1.is_trimmed() }
+
   snap = Snap { scene: demo.scene, width: demo.width, seed: options.seed }
   (photo, mask) = (snap.picture(), picture.drawing_of(snap.mask()))
   io.make_folders(options.out.path())
   save_picture(options, "picture", photo)
   save_picture(options, "mask", mask)
-  load(Input.of(photo), Input.of(mask))
+  image.load(Input.of(photo), Input.of(mask))
 }
 
 fn run(options: Options) {

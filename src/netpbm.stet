@@ -19,7 +19,21 @@ const digits = ascii_set("0123456789")
 
 // What a file's header says. The pixels are from `start` on, with `channels` bytes for each.
 pub data Layout { width: Side, height: Side, channels: Channels, start: Size }
+  where start + height * width * channels <= 1 << 56
+
 pub type Channels = Int where it == 1 or it == 3
+
+pub fn Layout.file_size(self) -> Size { @start + @height * @width * @channels }
+
+// Channel `c` of the pixel that has `index` others before it. A gray one has three that are alike.
+pub spec fn Layout.channel(self, file: [u8], index: Int, c: Int) -> u8 {
+  file.get(@start + if @channels == 3 { 3 * index + c } else { index }) else 0
+}
+
+// A mask's pixel is paint if the mean of its channels is 128 or more.
+pub spec fn Layout.is_paint(self, file: [u8], index: Int) -> Bool {
+  Int(@channel(file, index, 0)) + @channel(file, index, 1) + @channel(file, index, 2) >= 3 * 128
+}
 
 // `front` is the start of a file of `file_size` bytes, and has to include the whole header.
 pub fn read_layout(front: [u8], file_size: Size) -> Layout fails Problem {

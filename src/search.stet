@@ -15,6 +15,8 @@ const rounds_by_level = [6, 10, 16, 24]
 // Returns each row's runs of origins. It paints the level's gap as it goes.
 pub fn choose_origins(edit level: Level, seed: Int) -> List<List<Run>> {
   require level.source_count() > 0
+  proved require level.gap.is_trimmed()
+  claim level.is_repainting_of(old level)
 
   var rng = random.new(seed)
   matches = search(edit level, 0, edit rng)
@@ -23,6 +25,9 @@ pub fn choose_origins(edit level: Level, seed: Int) -> List<List<Run>> {
 
 // `depth` is how many times the picture has been halved.
 fn search(edit level: Level, depth: Int, edit rng: Rng) -> Field {
+  proved require level.gap.is_trimmed()
+  claim level.is_repainting_of(old level)
+
   inherited = inherit(level, depth, edit rng)
   is_coarsest = inherited is none
   var matches = inherited else field.scattered(level, edit rng)
@@ -41,6 +46,8 @@ fn search(edit level: Level, depth: Int, edit rng: Rng) -> Field {
   repainted.words.fill(0)
   rounds = rounds_by_level[min(depth, rounds_by_level.size - 1)]
   for round in 0..rounds {
+    invariant level.is_repainting_of(old level)
+
     direction: Direction = if round % 2 == 0 { :forward } else { :backward }
     changes = sweeper.sweep(edit matches, level, repainted, direction, rng.next())
 
