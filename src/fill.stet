@@ -152,7 +152,7 @@ pub spec fn Fill.is_row(self, y: Int, colors: [u8]) -> Bool {
 }
 
 // Whether pixel `x` of `colors` has the color that the canvas has at (u, v).
-spec fn Fill.shows(self, colors: [u8], x: Int, u: Int, v: Int) -> Bool {
+pub spec fn Fill.shows(self, colors: [u8], x: Int, u: Int, v: Int) -> Bool {
   every c in 0..3 { colors.get(3 * x + c) == @canvas.channel(u, v, c) }
 }
 

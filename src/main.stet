@@ -12,6 +12,7 @@ import ./origin_list
 import ./origin_map { OriginMap }
 import ./picture { Picture, Side }
 import ./png
+import ./rules { Given }
 import ./scenes { Scene, Snap }
 import ./scraps
 
@@ -170,6 +171,17 @@ fn make_up(options: Options, demo: Demo) -> (Canvas, Bitmap) {
 }
 
 fn run(options: Options) {
+  // The fill that's saved is of the inputs that were read last, so its rows keep rules 1 to 3.
+  claim before save_results(_, done) {
+    last image.load(photo, mask) returned _ and every photo_file: List<u8> {
+      every mask_file: List<u8> {
+        if photo.holds(photo_file) and mask.holds(mask_file) {
+          Given { photo: photo.layout, photo_file, mask: mask.layout, mask_file }.is_behind(done)
+        }
+      }
+    }
+  }
+
   (canvas, gap) = match options.command {
     :fill(photo, mask) => load_files(options, photo, mask)
     :demo(demo) => make_up(options, demo)
