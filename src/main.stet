@@ -4,13 +4,14 @@ import cores
 import io
 import ./bitmap { Bitmap }
 import ./canvas { Canvas }
+import ./drawing { Drawing }
 import ./fill { Fill }
 import ./image
 import ./input { Input }
 import ./netpbm
 import ./origin_list
 import ./origin_map { OriginMap }
-import ./picture { Picture, Side }
+import ./picture
 import ./png
 import ./rules { Given }
 import ./scenes { Scene, Snap }
@@ -42,61 +43,24 @@ fn Options.image_name(self, stem: Str) -> Text {
 
 fn Options.path_for(self, name: Str) -> Path { "{@out.path()}/{name}" }
 
-// About how many bytes of an image are read or written at a time.
-const piece_size = 256 * 1024
-
-// `draw_row` writes a row, with three bytes for each pixel.
-fn save_image(
-  options: Options,
-  stem: Str,
-  width: Side,
-  height: Side,
-  draw_row: fn(Int, edit [u8]),
-) {
+fn save_image(options: Options, stem: Str, shown: Drawing) {
   path = options.path_for(options.image_name(stem))
-  if options.png { return io.save(path, png.encode(width, height, draw_row)) }
+  if options.png { return io.save(path, png.encode(shown)) }
 
-  rows_in_piece = min(piece_size.ceil_div(3 * width), height)
-  var piece = List.filled(rows_in_piece * 3 * width, u8(0))
-  io.save_with(path, add => {
-    add(netpbm.ppm_header(width, height))
-    for top in 0..height by rows_in_piece {
-      count = min(rows_in_piece, height - top)
-      for k in 0..count { draw_row(top + k, edit piece.chunk(k, 3 * width)) }
-      add(piece[..count * 3 * width])
-    }
-  })
-}
-
-fn save_picture(options: Options, stem: Str, shown: Picture) {
-  save_image(
-    options,
-    stem,
-    shown.width,
-    shown.height,
-    (y, edit row) => picture.draw_row(shown, y, edit row),
-  )
+  io.save_with(path, add => { _ = shown.write_ppm(add) })
 }
 
 type Result = filled | map | list
 
 // Returns the number of scraps, if it had to find them.
 fn save_result(options: Options, done: Fill, which: Result) -> Int {
-  (width, height) = (done.gap.width, done.gap.height)
   match which {
-    :filled =>
-      save_image(options, "filled", width, height, (y, edit row) => done.draw_row(y, edit row))
+    :filled => save_image(options, "filled", :filled(done))
     :list => io.save_with(options.path_for("origins.csv"), add => origin_list.write(done.rows, add))
     :map => {
       found = scraps.find(done.rows)
       map = OriginMap(done, found)
-      save_image(
-        options,
-        "origins",
-        width,
-        height,
-        (y, edit row) => map.draw_row(done, y, edit row),
-      )
+      save_image(options, "origins", :origins(done, map))
       return found.scraps.size
     }
   }
@@ -165,8 +129,8 @@ fn make_up(options: Options, demo: Demo) -> (Canvas, Bitmap) {
   snap = Snap { scene: demo.scene, width: demo.width, seed: options.seed }
   (photo, mask) = (snap.picture(), picture.drawing_of(snap.mask()))
   io.make_folders(options.out.path())
-  save_picture(options, "picture", photo)
-  save_picture(options, "mask", mask)
+  save_image(options, "picture", :picture(photo))
+  save_image(options, "mask", :picture(mask))
   image.load(Input.of(photo), Input.of(mask))
 }
 

@@ -2,6 +2,7 @@
 import sim
 import system { FakeDisk }
 import server/scenarios { CommandResult, main_host, read_file_bytes, run_command, write_file }
+import ./picture { Picture }
 import ./plain/fill as plain_fill
 import ./plain/origin_map as plain_map
 import ./plain/scraps as plain_scraps
@@ -30,8 +31,7 @@ test "--png changes the format" with scenarios {
   with_tool(() => {
     expect run_command("demo --width 50 --png -o out").exit_code == 0
     photo = Snap { scene: :beach, width: 50, seed: 1 }.picture()
-    expect read_file_bytes("out/picture.png")
-      == png.encode(50, 32, (y, edit row) => picture.draw_row(photo, y, edit row))
+    expect read_file_bytes("out/picture.png") == png.encode(:picture(photo))
     expect read_file_bytes("out/picture.ppm") is none
   })
 }

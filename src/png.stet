@@ -1,33 +1,32 @@
 // Writes PNG files, which more viewers can show than PPM. The pixels aren't compressed.
 import crc
-import ./picture { Side }
+import ./drawing { Drawing }
 
 const signature: [u8; 8] = [0x89, 'P', 'N', 'G', '\r', '\n', 0x1a, '\n']
 
 // The most that one of DEFLATE's stored blocks can hold.
 const max_block_size = 65_535
 
-// `draw_row` writes a row, with three bytes for each pixel.
-pub fn encode(width: Side, height: Side, draw_row: fn(Int, edit [u8])) -> List<u8> {
+pub fn encode(shown: Drawing) -> List<u8> {
   var header = List<u8>()
-  header.put_be32(u32(width))
-  header.put_be32(u32(height))
+  header.put_be32(u32(shown.width()))
+  header.put_be32(u32(shown.height()))
   header.extend([8, 2, 0, 0, 0])  // 8 bits to a channel, RGB, and not interlaced.
 
   var file = copy signature[..]
   add_chunk(edit file, "IHDR", header)
-  for part in zlib_stream(scanlines(width, height, draw_row)).chunks(1 << 20) {
-    add_chunk(edit file, "IDAT", part)
-  }
+  for part in zlib_stream(scanlines(shown)).chunks(1 << 20) { add_chunk(edit file, "IDAT", part) }
 
   add_chunk(edit file, "IEND", [])
   file
 }
 
 // Each line starts with a 0, which says that it has no filter.
-fn scanlines(width: Side, height: Side, draw_row: fn(Int, edit [u8])) -> List<u8> {
-  var lines = List.filled(height * (1 + 3 * width), u8(0))
-  for y in 0..height { draw_row(y, edit lines.chunk(y, 1 + 3 * width)[1..]) }
+fn scanlines(shown: Drawing) -> List<u8> {
+  claim shown.are_rows(0, shown.height(), 1, result)
+
+  var lines = List.filled(shown.height() * (1 + 3 * shown.width()), u8(0))
+  shown.draw_rows(0, shown.height(), 1, edit lines)
   lines
 }
 

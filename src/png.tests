@@ -1,4 +1,5 @@
 import codec
+import ./picture { Color, grid_of }
 
 // The expected chunks and checksums were made with Python's zlib.
 test "a picture of two rows" {
@@ -9,7 +10,8 @@ test "a picture of two rows" {
     "0000000049454e44ae426082",
   ]
 
-  file = encode(1, 2, (y, edit row) => row.copy_from([1, 2, u8(3 + y)]))
+  shown = grid_of(1, 2, (_, y) => Color { red: 1, green: 2, blue: u8(3 + y) })
+  file = encode(:picture(shown))
   expect codec.hex(file) == expected.join("")
 }
 
