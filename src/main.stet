@@ -56,7 +56,9 @@ type Result = filled | map | list
 fn save_result(options: Options, done: Fill, which: Result) -> Int {
   match which {
     :filled => save_image(options, "filled", :filled(done))
-    :list => io.save_with(options.path_for("origins.csv"), add => origin_list.write(done.rows, add))
+    :list => io.save_with(options.path_for("origins.csv"), add => {
+      _ = origin_list.write(done.rows, add)
+    })
     :map => {
       found = scraps.find(done.rows)
       map = OriginMap(done, found)

@@ -1,8 +1,6 @@
-import ./elect { Origin }
-
 fn list_of(rows: [List<Run>]) -> Text {
   var list = List<u8>()
-  write(rows, piece => list.extend(piece))
+  _ = write(rows, piece => list.extend(piece))
   list.utf8_lossy()
 }
 
