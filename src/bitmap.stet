@@ -71,7 +71,12 @@ pub spec fn Bitmap.has(self, x: Int, y: Int) -> Bool {
   0 <= x < @width and 0 <= y < @height and has_bit(@word_at(x / 64, y), x % 64)
 }
 
-// The same, for the place that has `index` others before it in reading order.
+// Whether (x, y) is inside the bitmap, and its bit is clear.
+pub spec fn Bitmap.lacks(self, x: Int, y: Int) -> Bool {
+  0 <= x < @width and 0 <= y < @height and not @has(x, y)
+}
+
+// Like `has`, for the place that has `index` others before it in reading order.
 pub spec fn Bitmap.has_nth(self, index: Int) -> Bool {
   opaque
   index >= 0 and @has(index % @width, index / @width)
@@ -108,6 +113,12 @@ pub spec fn Bitmap.is_clear_patch(self, left: Int, top: Int) -> Bool {
   }
 }
 
+pub spec fn Bitmap.has_clear_patch(self) -> Bool {
+  any y in 0..@height {
+    any x in 0..@width { @is_clear_patch(x, y) }
+  }
+}
+
 pub inline fn Bitmap.row(self, y: Int) -> [u64] { @words[y * @stride()..][..@stride()] }
 
 // Any word may be asked for, and those outside the bitmap are clear.
@@ -121,8 +132,39 @@ pub inline fn Bitmap.contains(self, x: Int, y: Int) -> Bool { 0 <= x < @width an
 
 pub inline fn Bitmap.at(self, x: Int, y: Int) -> Bool {
   require @contains(x, y)
+  claim result == @has(x, y)
 
   is_bit_set(@words[y * @stride() + x / word_size], x % word_size)
+}
+
+pub spec fn Bitmap.has_any(self) -> Bool {
+  any y in 0..@height {
+    any x in 0..@width { @has(x, y) }
+  }
+}
+
+pub fn Bitmap.is_blank(self) -> Bool {
+  proved require @is_trimmed()
+  claim result != @has_any()
+
+  for y in 0..@height {
+    invariant every v in 0..y {
+      every x in 0..@width { not @has(x, v) }
+    }
+
+    for column in 0..@stride() {
+      invariant every x in 0..64 * column { not @has(x, y) }
+
+      word = @word(column, y)
+      proof word_has(self, column, y)
+      if word != 0 {
+        prove @has(64 * column + masks.first_set_bit(word), y)
+        return false
+      }
+    }
+  }
+
+  true
 }
 
 pub simd fn Bitmap.count(self) -> Int { @words.sum(word => word.count_ones()) }
@@ -173,15 +215,41 @@ fn pairs(word: u64) -> u64 {
 // For each bit of a word, whether any bit is set in the square of 8 by 8 that has it at its top
 // left.
 pub inline fn Bitmap.any_in_square(self, column: Int, y: Int) -> u64 {
-  @fold_squares(column, y, (a, b) => a | b)
+  claim every k in 0..64 {
+    if 0 <= column and 64 * column + k <= @width - 8 and 0 <= y <= @height - 8 {
+      has_bit(result, k) != @is_clear_patch(64 * column + k, y)
+    }
+  }
+
+  (bits, next) = @fold_down(column, y, (a, b) => a | b)
+  prove if 0 <= column < @stride() and 0 <= y <= @height - 8 {
+    bits == @any_below(column, y) and next == @any_below(column + 1, y)
+  } by {
+    unfold @any_below(column, y)
+    unfold @any_below(column + 1, y)
+    cases column + 1 < @stride()
+  }
+
+  squares = any_across(bits, next)
+  prove every k in 0..64 {
+    if 0 <= column and 64 * column + k <= @width - 8 and 0 <= y <= @height - 8 {
+      has_bit(squares, k) != @is_clear_patch(64 * column + k, y)
+    }
+  } by {
+    clear_patch_in_words(self, column, k, y)
+  }
+
+  squares
 }
 
 // The same, for whether all of them are.
 pub inline fn Bitmap.all_in_square(self, column: Int, y: Int) -> u64 {
-  @fold_squares(column, y, (a, b) => a & b)
+  (bits, next) = @fold_down(column, y, (a, b) => a & b)
+  fold_across(bits, next, (a, b) => a & b)
 }
 
-inline fn Bitmap.fold_squares(self, column: Int, y: Int, join: fn(u64, u64) -> u64) -> u64 {
+// Joins 8 rows of this column of words, and of the next.
+inline fn Bitmap.fold_down(self, column: Int, y: Int, join: fn(u64, u64) -> u64) -> (u64, u64) {
   stride = @stride()
   (start, has_next) = (y * stride + column, column + 1 < stride)
   var bits = @words[start], next = @words[start + Int(has_next)]
@@ -190,7 +258,12 @@ inline fn Bitmap.fold_squares(self, column: Int, y: Int, join: fn(u64, u64) -> u
     next = join(next, @words[start + down * stride + Int(has_next)])
   }
 
-  if not has_next { next = 0 }
+  (bits, if has_next { next } else { 0 })
+}
+
+// Joins each bit of `word` with the 7 after it, which may be in the word that follows.
+inline fn fold_across(word: u64, following: u64, join: fn(u64, u64) -> u64) -> u64 {
+  var bits = word, next = following
   for shift in [1, 2, 4] {
     bits = join(bits, (bits >> shift) | (next <<% (word_size - shift)))
     next = join(next, next >> shift)
@@ -199,15 +272,78 @@ inline fn Bitmap.fold_squares(self, column: Int, y: Int, join: fn(u64, u64) -> u
   bits
 }
 
+inline fn any_across(word: u64, next: u64) -> u64 {
+  claim every k in 0..64 { has_bit(result, k) != is_clear_byte(word, next, k) } by bits
+
+  fold_across(word, next, (a, b) => a | b)
+}
+
+spec fn is_clear_byte(word: u64, next: u64, k: Int) -> Bool {
+  every j in 0..8 { not has_bit(word, k + j) and not has_bit(next, k + j - 64) }
+}
+
+spec fn Bitmap.any_below(self, column: Int, y: Int) -> u64 {
+  opaque
+
+  claim every k in 0..64 {
+    has_bit(result, k) != every v in y..y + 8 { not has_bit(@word_at(column, v), k) }
+  }
+
+  @word_at(column, y)
+    | @word_at(column, y + 1)
+    | @word_at(column, y + 2)
+    | @word_at(column, y + 3)
+    | @word_at(column, y + 4)
+    | @word_at(column, y + 5)
+    | @word_at(column, y + 6)
+    | @word_at(column, y + 7)
+}
+
+proof fn clear_patch_in_words(bits: Bitmap, column: Int, k: Int, y: Int) {
+  require 0 <= column, 0 <= k < 64, 64 * column + k <= bits.width - 8, 0 <= y <= bits.height - 8
+
+  spec word = bits.any_below(column, y)
+  spec next = bits.any_below(column + 1, y)
+  claim bits.is_clear_patch(64 * column + k, y) == is_clear_byte(word, next, k)
+
+  prove every j in 0..8 {
+    (has_bit(word, k + j) or has_bit(next, k + j - 64))
+      != every v in y..y + 8 { not bits.has(64 * column + k + j, v) }
+  } by {
+    cases k + j < 64
+  }
+}
+
 // Numbers a bitmap's set bits in reading order, so that a list can have an item for each.
 pub type Numbered {
   pub readonly bits: Bitmap,
   pub readonly firsts: List<Size>,  // The number that each word starts at, and then the count.
 }
+  claim @bits.is_trimmed() and @firsts.size == @bits.words.size + 1 and @firsts[0] == 0
+  claim counts_up(@firsts, @bits.words)
+
+pub spec fn counts_up(firsts: [Size], words: [u64]) -> Bool {
+  opaque
+  firsts.size > words.size
+    and every i, word in words { firsts[i + 1] == firsts[i] + ones_below(word, 64) }
+}
+
+// How many set bits come before (x, y), which may be just past the last column or the last row.
+pub spec fn Numbered.rank(self, x: Int, y: Int) -> Int {
+  opaque
+  i = y * @bits.stride() + x / 64
+  (@firsts.get(i) else 0) + ones_below(@bits.words.get(i) else 0, x % 64)
+}
 
 pub simd fn Numbered.new(take bits: Bitmap) -> Numbered {
+  proved require bits.is_trimmed()
+  claim result.bits == bits
+
   var firsts = List.filled(bits.words.size + 1, Size(0)), count: Size = 0
   for i, word in bits.words {
+    invariant firsts[0] == 0 and firsts[i] == count
+    invariant every j in 0..i { firsts[j + 1] == firsts[j] + ones_below(bits.words[j], 64) }
+
     count += word.count_ones()
     firsts[i + 1] = count
   }
@@ -215,16 +351,23 @@ pub simd fn Numbered.new(take bits: Bitmap) -> Numbered {
   Numbered { bits, firsts }
 }
 
-pub inline fn Numbered.count(self) -> Size { @firsts[@bits.words.size] }
+pub inline fn Numbered.count(self) -> Size {
+  claim result == @rank(0, @bits.height) and @rank(0, 0) == 0
+
+  @firsts[@bits.words.size]
+}
 
 // How many set bits are above row `y`. Any row may be asked for.
 pub inline fn Numbered.before_row(self, y: Int) -> Size {
+  claim result == @rank(0, y.clamp(0, @bits.height))
+
   @firsts[y.clamp(0, @bits.height) * @bits.stride()]
 }
 
 // How many set bits come before (x, y), which is that one's number if it's set.
 pub inline fn Numbered.number(self, x: Int, y: Int) -> Size {
   require @bits.contains(x, y)
+  claim result == @rank(x, y)
 
   i = y * @bits.stride() + x / word_size
   @firsts[i] + count_below(@bits.words[i], x % word_size)
@@ -265,7 +408,21 @@ pub inline fn low_bits(count: Int) -> u64 {
   if count >= word_size { u64.max_value() } else { (u64(1) << count) - 1 }
 }
 
+// How many of a word's lowest `count` bits are set.
+pub spec fn ones_below(word: u64, count: Int) -> Int {
+  opaque
+
+  claim 0 <= result <= 64
+  claim if count <= 0 { result == 0 }
+  claim if count >= 64 { result == word.count_ones() }
+
+  if count <= 0 { return 0 }
+  if count >= 64 { word.count_ones() } else { (word & ((u64(1) << count) - 1)).count_ones() }
+}
+
 pub inline fn count_below(word: u64, bit: Int) -> Int {
+  claim result == ones_below(word, bit)
+
   (word & ((u64(1) << bit) - 1)).count_ones()
 }
 

@@ -212,7 +212,6 @@ simd fn Strip.amend(edit self, level: Level, changes: [Change]) {
 // Paints the gap wherever its votes are new. `repainted` is left with every pixel that changed, and
 // perhaps some others in the gap.
 pub fn Votes.blend(edit self, edit level: Level, field: Field, edit repainted: Bitmap) {
-  proved require level.gap.is_trimmed()
   claim level.is_repainting_of(old level)
 
   (strip_size, strip_words) =

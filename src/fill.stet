@@ -4,7 +4,7 @@ import cpu/simd512
 import ./bitmap { Bitmap, low_bits, word_size }
 import ./canvas { Canvas, channels, keeps_scenery }
 import ./elect { Run }
-import ./level { Level, has_room_for_patch, patch_side }
+import ./level { Level, clear_patch_counts, has_room_for_patch, patch_side }
 import ./search
 
 // The filled picture isn't kept. Each row is made when it's needed, from the scenery and the runs.
@@ -42,11 +42,16 @@ pub fn fill(take canvas: Canvas, take gap: Bitmap, seed: Int) -> Fill fails Prob
   proved require gap.is_trimmed()
   claim if succeeds { result.gap == gap }
 
+  // A mask of the right size is only refused if it has paint and leaves no patch clear.
+  claim if gap.width == canvas.width and gap.height == canvas.height {
+    succeeds or (fails :no_scenery and gap.has_any() and not gap.has_clear_patch())
+  }
+
   // The search leaves the pixels outside the mask alone.
   claim if succeeds { keeps_scenery(gap, 0, canvas.bytes, result.canvas.bytes) }
 
   if gap.width != canvas.width or gap.height != canvas.height { fail :sizes_differ }
-  if gap.count() == 0 {
+  if gap.is_blank() {
     rows = List.filled(gap.height, List<Run>())
     return Fill(canvas, gap, rows)
   }
@@ -54,9 +59,11 @@ pub fn fill(take canvas: Canvas, take gap: Bitmap, seed: Int) -> Fill fails Prob
   if not has_room_for_patch(gap.width, gap.height) { fail :no_scenery }
 
   var level = Level(canvas, gap)
+  proof clear_patch_counts(level)
   if level.source_count() == 0 { fail :no_scenery }
   rows = search.choose_origins(edit level, seed)
-  Fill(take level.canvas, take level.gap, rows)
+  (searched, same_gap) = level.into_parts()
+  Fill(searched, same_gap, rows)
 }
 
 // The search isn't proved, so this checks what it proposed against the mask itself, and panics

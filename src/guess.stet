@@ -26,7 +26,6 @@ const open_line_mismatch = 4000
 
 pub fn paint(edit level: Level) {
   require level.source_count() > 0
-  proved require level.gap.is_trimmed()
   claim level.is_repainting_of(old level)
 
   gap = Numbered(level.gap)

@@ -4,17 +4,41 @@
 // left pixel. A source is a patch that's clear of the gap, and a target is one that touches it.
 import ./bitmap { Bitmap, Numbered, bitmap_of, count_below, each_bit }
 import ./canvas { Canvas, Sample, channels, difference, keeps_scenery }
+import ./ranks
 
 pub const patch_side = 8
 pub const patch_area = patch_side * patch_side
 pub const patch_row_size = patch_side * channels
 
-pub data Level {
-  canvas: Canvas,
-  gap: Bitmap,
-  targets: Numbered,       // It has a bit for each patch.
-  scenery: List<Scenery>,  // For each target, how many of its pixels are outside the gap.
+pub type Level {
+  pub canvas: Canvas,
+  pub readonly gap: Bitmap,
+  pub readonly targets: Numbered,  // It has a bit for each patch.
+
+  // For each target, how many of its pixels are outside the gap.
+  pub readonly scenery: List<Scenery>,
 } where canvas.width == gap.width and canvas.height == gap.height
+  claim @gap.is_trimmed() and are_targets_of(@targets.bits, @gap)
+
+pub spec fn are_targets_of(targets: Bitmap, gap: Bitmap) -> Bool {
+  targets.width == gap.width - 7
+    and targets.height == gap.height - 7
+    and marks_targets(targets, gap)
+}
+
+spec fn marks_targets(targets: Bitmap, gap: Bitmap) -> Bool {
+  opaque
+  every y in 0..targets.height {
+    every x in 0..targets.width { targets.has(x, y) != gap.is_clear_patch(x, y) }
+  }
+}
+
+// A patch is a source just if it's clear of the gap.
+pub proof fn source_is_clear(level: Level, x: Int, y: Int) {
+  claim level.targets.bits.lacks(x, y) == level.gap.is_clear_patch(x, y)
+
+  unfold marks_targets(level.targets.bits, level.gap)
+}
 
 // Whether this level is `before` with only the pixels of its gap changed.
 pub spec fn Level.is_repainting_of(self, before: Level) -> Bool {
@@ -32,10 +56,14 @@ pub fn has_room_for_patch(width: Int, height: Int) -> Bool {
 
 pub fn Level.new(take canvas: Canvas, take gap: Bitmap) -> Level {
   require gap.width == canvas.width, gap.height == canvas.height
+  proved require gap.is_trimmed()
+  claim result.gap == gap and result.canvas == canvas
 
   targets = targets_of(gap)
   Level { scenery: count_scenery(gap, targets), canvas, gap, targets }
 }
+
+pub fn Level.into_parts(take self) -> (Canvas, Bitmap) { (take @canvas, take @gap) }
 
 pub fn Level.paint(edit self, x: Int, y: Int, sample: Sample) {
   claim if @gap.has(x, y) { @is_repainting_of(old self) }
@@ -46,6 +74,7 @@ pub fn Level.paint(edit self, x: Int, y: Int, sample: Sample) {
 
 fn targets_of(gap: Bitmap) -> Numbered {
   require has_room_for_patch(gap.width, gap.height)
+  claim are_targets_of(result.bits, gap)
 
   (width, height) = (gap.width - patch_side + 1, gap.height - patch_side + 1)
   Numbered(bitmap_of(width, height, (column, y) => gap.any_in_square(column, y)))
@@ -93,8 +122,6 @@ pub type Weight = i16 where 0 <= it <= 32 + 63 * 63
 // see scenery, since then there's nothing to gain, nor if the gap has swallowed most of the
 // sources.
 pub fn Level.coarser(self) -> Level? {
-  claim if result is some(half) { half.gap.is_trimmed() }
-
   gap = @gap.halved()
   if not has_room_for_patch(gap.width, gap.height) or not is_deep(gap) { return none }
 
@@ -120,7 +147,22 @@ fn sources_among(targets: Numbered) -> Int {
 
 pub fn Level.source_count(self) -> Int { sources_among(@targets) }
 
+pub proof fn clear_patch_counts(level: Level) {
+  claim if level.gap.has_clear_patch() { level.source_count() > 0 }
+
+  prove every y in 0..level.gap.height {
+    every x in 0..level.gap.width {
+      if level.gap.is_clear_patch(x, y) { level.source_count() > 0 }
+    }
+  } by {
+    source_is_clear(level, x, y)
+    ranks.some_are_clear(level.targets, x, y)
+  }
+}
+
 pub inline fn Level.is_source(self, x: Int, y: Int) -> Bool {
+  claim result == @targets.bits.lacks(x, y)
+
   @targets.bits.contains(x, y) and not @targets.bits.at(x, y)
 }
 

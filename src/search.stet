@@ -15,7 +15,6 @@ const rounds_by_level = [6, 10, 16, 24]
 // Returns each row's runs of origins. It paints the level's gap as it goes.
 pub fn choose_origins(edit level: Level, seed: Int) -> List<List<Run>> {
   require level.source_count() > 0
-  proved require level.gap.is_trimmed()
   claim level.is_repainting_of(old level)
 
   var rng = random.new(seed)
@@ -25,7 +24,6 @@ pub fn choose_origins(edit level: Level, seed: Int) -> List<List<Run>> {
 
 // `depth` is how many times the picture has been halved.
 fn search(edit level: Level, depth: Int, edit rng: Rng) -> Field {
-  proved require level.gap.is_trimmed()
   claim level.is_repainting_of(old level)
 
   inherited = inherit(level, depth, edit rng)

@@ -1,0 +1,102 @@
+// Lemmas on counting bits, which tie a place in a bitmap to its number. Nothing here is compiled.
+import ./bitmap { Numbered, ones_below }
+
+pub proof fn one_more_bit(word: u64, k: Int) {
+  require 0 <= k < 64
+  claim ones_below(word, k + 1) == ones_below(word, k) + Int(has_bit(word, k)) by bits
+}
+
+// If the bits from `start` up to `end` are all `is_set`, they're easy to count.
+pub proof fn like_bits(word: u64, start: Int, end: Int, is_set: Bool) {
+  require 0 <= start <= end <= 64, every k in start..end { has_bit(word, k) == is_set }
+  decreases end
+  claim ones_below(word, end) == ones_below(word, start) + if is_set { end - start } else { 0 }
+
+  if start < end {
+    like_bits(word, start, end - 1, is_set)
+    one_more_bit(word, end - 1)
+  }
+}
+
+// A place's rank is that of its word, and then the bits below it.
+pub proof fn rank_in_word(set: Numbered, column: Int, y: Int) {
+  require 0 <= column < set.bits.stride(), 0 <= y < set.bits.height
+  claim set.firsts.get(y * set.bits.stride() + column) == set.rank(64 * column, y)
+  claim every k in 0..=64 {
+    set.rank(64 * column + k, y)
+      == set.rank(64 * column, y) + ones_below(set.bits.word_at(column, y), k)
+  }
+
+  scaling_keeps_order(y, set.bits.height, set.bits.stride())
+  unfold set.bits.word_at(column, y)
+  unfold bitmap.counts_up(set.firsts, set.bits.words)
+  prove every k in 0..=64 {
+    set.firsts.get(y * set.bits.stride() + column)
+      == set.rank(64 * column + k, y) - ones_below(set.bits.word_at(column, y), k)
+  } by {
+    unfold set.rank(64 * column + k, y)
+    cases k == 64
+  }
+
+  unfold set.rank(64 * column, y)
+}
+
+pub proof fn next_rank(set: Numbered, x: Int, y: Int) {
+  require 0 <= x < 64 * set.bits.stride(), 0 <= y < set.bits.height
+  claim set.rank(x + 1, y) == set.rank(x, y) + Int(set.bits.has(x, y))
+
+  rank_in_word(set, x / 64, y)
+  one_more_bit(set.bits.word_at(x / 64, y), x % 64)
+  bitmap.word_has(set.bits, x / 64, y)
+  prove set.rank(64 * (x / 64) + (x % 64 + 1), y)
+    == set.rank(64 * (x / 64) + x % 64, y) + Int(set.bits.has(x, y))
+}
+
+// From one place in a row to another, the rank goes up by one for each set bit.
+pub proof fn ranks_in_row(set: Numbered, start: Int, end: Int, y: Int) {
+  require 0 <= start <= end <= 64 * set.bits.stride(), 0 <= y < set.bits.height
+  decreases end
+
+  spec count = set.rank(end, y) - set.rank(start, y)
+  claim 0 <= count <= end - start
+  claim if every x in start..end { not set.bits.has(x, y) } { count == 0 }
+
+  if start < end {
+    ranks_in_row(set, start, end - 1, y)
+    next_rank(set, end - 1, y)
+  }
+}
+
+pub proof fn next_row(set: Numbered, y: Int) {
+  require 0 <= y < set.bits.height
+  claim set.rank(0, y + 1) == set.rank(set.bits.width, y) == set.rank(64 * set.bits.stride(), y)
+
+  ranks_in_row(set, set.bits.width, 64 * set.bits.stride(), y)
+  unfold set.rank(0, y + 1)
+  unfold set.rank(64 * set.bits.stride(), y)
+}
+
+pub proof fn ranks_of_rows(set: Numbered, top: Int, bottom: Int) {
+  require 0 <= top <= bottom <= set.bits.height
+  decreases bottom
+  claim 0 <= set.rank(0, bottom) - set.rank(0, top) <= (bottom - top) * set.bits.width
+
+  if top < bottom {
+    ranks_of_rows(set, top, bottom - 1)
+    next_row(set, bottom - 1)
+    ranks_in_row(set, 0, set.bits.width, bottom - 1)
+  }
+}
+
+// A place with a clear bit leaves the count short of the area.
+pub proof fn some_are_clear(set: Numbered, x: Int, y: Int) {
+  require 0 <= x < set.bits.width, 0 <= y < set.bits.height, not set.bits.has(x, y)
+  claim set.rank(0, set.bits.height) - set.rank(0, 0) < set.bits.width * set.bits.height
+
+  ranks_of_rows(set, 0, y)
+  ranks_in_row(set, 0, x, y)
+  next_rank(set, x, y)
+  ranks_in_row(set, x + 1, set.bits.width, y)
+  next_row(set, y)
+  ranks_of_rows(set, y + 1, set.bits.height)
+}
