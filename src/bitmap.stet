@@ -194,12 +194,48 @@ pub inline fn Bitmap.beside(self, column: Int, y: Int) -> u64 {
 // Returns a bitmap of half the size, in which a bit is set if any of the four that it stands for
 // is.
 pub fn Bitmap.halved(self) -> Bitmap {
-  claim result.is_trimmed()
+  claim result.is_trimmed() and result.covers(self)
 
-  bitmap_of(@width.ceil_div(2), @height.ceil_div(2), (column, y) => {
-    pairs(@word(2 * column, 2 * y) | @word(2 * column, 2 * y + 1))
-      | (pairs(@word(2 * column + 1, 2 * y) | @word(2 * column + 1, 2 * y + 1)) << 32)
-  })
+  half = bitmap_of(@width.ceil_div(2), @height.ceil_div(2), (column, y) => @halved_word(column, y))
+  prove every y in 0..@height {
+    every x in 0..@width {
+      if @has(x, y) { half.has(x / 2, y / 2) }
+    }
+  } by {
+    prove has_bit(@halved_word(x / 128, y / 2), x / 2 % 64)
+  }
+
+  half
+}
+
+// Whether this is half the size of `whole`, and has a bit wherever that has any.
+pub spec fn Bitmap.covers(self, whole: Bitmap) -> Bool {
+  opaque
+  @width == whole.width.ceil_div(2)
+    and @height == whole.height.ceil_div(2)
+    and every y in 0..whole.height {
+      every x in 0..whole.width {
+        if whole.has(x, y) { @has(x / 2, y / 2) }
+      }
+    }
+}
+
+inline fn Bitmap.halved_word(self, column: Size, y: Size) -> u64 {
+  claim every v in 2 * y..2 * y + 2 {
+    every x in 128 * column..128 * column + 128 {
+      if has_bit(@word_at(x / 64, v), x % 64) { has_bit(result, x / 2 % 64) }
+    }
+  }
+
+  left = @word(2 * column, 2 * y) | @word(2 * column, 2 * y + 1)
+  right = @word(2 * column + 1, 2 * y) | @word(2 * column + 1, 2 * y + 1)
+  both = pairs(left) | (pairs(right) << 32)
+  prove every k in 0..64 {
+    (has_bit(both, k / 2) or not has_bit(left, k))
+      and (has_bit(both, 32 + k / 2) or not has_bit(right, k))
+  } by bits
+
+  both
 }
 
 // Bit k of the result is set if bit 2k or bit 2k + 1 is.
@@ -379,10 +415,7 @@ pub inline fn Numbered.list_by_rows<T: Plain>(
   blank: T,
   f: pure fn(Int, edit [T]),
 ) -> List<T> {
-  bounds = List.filled_by(@bits.height.ceil_div(rows_in_part) + 1, k => {
-    Int(@before_row(k * rows_in_part))
-  })
-
+  bounds = @part_bounds()
   var items = List.filled(@count(), blank)
   parallel.parts(edit items, bounds, (k, edit part) => {
     for y in k * rows_in_part..min((k + 1) * rows_in_part, @bits.height) {
@@ -393,7 +426,18 @@ pub inline fn Numbered.list_by_rows<T: Plain>(
   items
 }
 
-const rows_in_part = 16
+// One core takes this many rows at a time.
+pub const rows_in_part = 16
+
+// The number that each part starts at, and then the count.
+pub fn Numbered.part_bounds(self) -> List<Int> {
+  claim result.size == @bits.height.ceil_div(rows_in_part) + 1
+  claim every k, bound in result { bound == @rank(0, min(k * rows_in_part, @bits.height)) }
+
+  var bounds = List<Int>()
+  for k in 0..@bits.height.ceil_div(rows_in_part) + 1 { bounds.push(@before_row(k * rows_in_part)) }
+  bounds
+}
 
 // The index of the word that has the bit with this number.
 pub fn Numbered.word_with(self, number: Size) -> Int {

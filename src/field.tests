@@ -18,8 +18,5 @@ test "a field is scattered and enlarged as in the plain version" (
   var rng = random.new(seed), model_rng = random.new(seed)
   (field, model_field) = (scattered(coarse, edit rng), plain.Field.scattered(model, edit model_rng))
   expect_same_matches(field, model_field)
-  expect_same_matches(
-    enlarged(field, coarse.targets, fine.targets),
-    model_field.enlarged(fine_model),
-  )
+  expect_same_matches(enlarged(field, coarse, fine), model_field.enlarged(fine_model))
 }

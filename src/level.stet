@@ -122,6 +122,8 @@ pub type Weight = i16 where 0 <= it <= 32 + 63 * 63
 // see scenery, since then there's nothing to gain, nor if the gap has swallowed most of the
 // sources.
 pub fn Level.coarser(self) -> Level? {
+  claim if result is some(half) { half.gap.covers(@gap) }
+
   gap = @gap.halved()
   if not has_room_for_patch(gap.width, gap.height) or not is_deep(gap) { return none }
 
@@ -156,7 +158,9 @@ pub proof fn clear_patch_counts(level: Level) {
     }
   } by {
     source_is_clear(level, x, y)
-    ranks.some_are_clear(level.targets, x, y)
+    ranks.ranks_in_order(level.targets, 0, 0, x, y)
+    ranks.next_rank(level.targets, x, y)
+    ranks.ranks_in_order(level.targets, x + 1, y, 0, level.targets.bits.height)
   }
 }
 

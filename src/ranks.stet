@@ -1,4 +1,5 @@
 // Lemmas on counting bits, which tie a place in a bitmap to its number. Nothing here is compiled.
+import masks
 import ./bitmap { Numbered, ones_below }
 
 pub proof fn one_more_bit(word: u64, k: Int) {
@@ -88,15 +89,90 @@ pub proof fn ranks_of_rows(set: Numbered, top: Int, bottom: Int) {
   }
 }
 
-// A place with a clear bit leaves the count short of the area.
-pub proof fn some_are_clear(set: Numbered, x: Int, y: Int) {
-  require 0 <= x < set.bits.width, 0 <= y < set.bits.height, not set.bits.has(x, y)
-  claim set.rank(0, set.bits.height) - set.rank(0, 0) < set.bits.width * set.bits.height
+pub proof fn ranks_in_order(set: Numbered, x: Int, y: Int, u: Int, v: Int) {
+  require 0 <= x <= set.bits.width, 0 <= u <= set.bits.width
+  require 0 <= y, v <= set.bits.height, y < v or (y == v and x <= u), v < set.bits.height or u == 0
+  claim 0 <= set.rank(u, v) - set.rank(x, y) <= (v - y) * set.bits.width + u - x
 
-  ranks_of_rows(set, 0, y)
-  ranks_in_row(set, 0, x, y)
+  if y == v {
+    if x < u { ranks_in_row(set, x, u, y) }
+  } else {
+    ranks_in_row(set, x, set.bits.width, y)
+    next_row(set, y)
+    ranks_of_rows(set, y + 1, v)
+    if u > 0 { ranks_in_row(set, 0, u, v) }
+  }
+}
+
+// Each set bit has a number of its own.
+pub proof fn rank_is_own(set: Numbered, x: Int, y: Int) {
+  require set.bits.has(x, y)
+  claim 0 <= set.rank(x, y) < set.rank(0, set.bits.height)
+  claim every v in 0..set.bits.height {
+    every u in 0..set.bits.width {
+      if set.bits.has(u, v) and set.rank(u, v) == set.rank(x, y) { u == x and v == y }
+    }
+  } by {
+    next_rank(set, u, v)
+    if v < y or (v == y and u < x) { ranks_in_order(set, u + 1, v, x, y) }
+    if v > y or (v == y and u > x) { ranks_in_order(set, x + 1, y, u, v) }
+  }
+
+  unfold set.rank(0, 0)
   next_rank(set, x, y)
-  ranks_in_row(set, x + 1, set.bits.width, y)
-  next_row(set, y)
-  ranks_of_rows(set, y + 1, set.bits.height)
+  ranks_in_order(set, 0, 0, x, y)
+  ranks_in_order(set, x + 1, y, 0, set.bits.height)
+}
+
+// Whether `rest` is `word` without the lowest `count` of its set bits.
+pub spec fn is_tail(word: u64, rest: u64, count: Int) -> Bool {
+  opaque
+  count == ones_below(word, masks.first_set_bit(rest)) and every k in 0..64 {
+    has_bit(rest, k) == (has_bit(word, k) and k >= masks.first_set_bit(rest))
+  }
+}
+
+pub proof fn first_tail(word: u64) {
+  claim is_tail(word, word, 0)
+
+  like_bits(word, 0, masks.first_set_bit(word), false)
+}
+
+pub proof fn next_tail(word: u64, rest: u64, count: Int) {
+  require is_tail(word, rest, count)
+
+  spec bit = masks.first_set_bit(rest)
+  spec shorter = masks.clear_first_set_bit(rest)
+  claim count == ones_below(word, bit)
+  claim if rest != 0 { has_bit(word, bit) and is_tail(word, shorter, count + 1) }
+
+  unfold is_tail(word, rest, count)
+  if rest != 0 {
+    one_more_bit(word, bit)
+    prove masks.first_set_bit(shorter) > bit
+    like_bits(word, bit + 1, masks.first_set_bit(shorter), false)
+  }
+}
+
+pub proof fn ones_grow(word: u64, start: Int, end: Int) {
+  require 0 <= start <= end <= 64
+  decreases end
+  claim ones_below(word, start) <= ones_below(word, end)
+
+  if start < end {
+    ones_grow(word, start, end - 1)
+    one_more_bit(word, end - 1)
+  }
+}
+
+pub proof fn ones_and_zeros(word: u64, count: Int) {
+  require 0 <= count <= 64
+  decreases count
+  claim ones_below(~word, count) == count - ones_below(word, count)
+
+  if count > 0 {
+    ones_and_zeros(word, count - 1)
+    one_more_bit(word, count - 1)
+    one_more_bit(~word, count - 1)
+  }
 }

@@ -62,5 +62,5 @@ fn search(edit level: Level, depth: Int, edit rng: Rng) -> Field {
 fn inherit(level: Level, depth: Int, edit rng: Rng) -> Field? {
   var half = try level.coarser()
   matches = search(edit half, depth + 1, edit rng)
-  field.enlarged(matches, half.targets, level.targets)
+  field.enlarged(matches, half, level)
 }
