@@ -480,6 +480,25 @@ pub inline fn each_bit(word: u64, f: fn(Int)) {
   }
 }
 
+pub inline fn with_bit(word: u64, bit: Int) -> u64 {
+  require 0 <= bit < word_size
+  claim every k in 0..64 { has_bit(result, k) == (has_bit(word, k) or k == bit) }
+
+  word | (u64(1) << bit)
+}
+
+// Clears a word's lowest or highest set bit, and returns where that was.
+pub inline fn take_bit(edit word: u64, is_lowest: Bool) -> Int {
+  require word != 0
+  claim has_bit(old word, result)
+  claim every k in 0..64 { has_bit(word, k) == (has_bit(old word, k) and k != result) }
+
+  bit = if is_lowest { word.trailing_zeros() } else { word.bit_width() - 1 }
+  prove has_bit(word, bit) by bits
+  word ^= u64(1) << bit
+  bit
+}
+
 // Clears a word's lowest or highest run of set bits. Returns where that started, and its length.
 pub inline fn take_run(edit word: u64, is_lowest: Bool) -> (Int, Int) {
   require word != 0

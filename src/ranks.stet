@@ -42,6 +42,22 @@ pub proof fn rank_in_word(set: Numbered, column: Int, y: Int) {
   unfold set.rank(64 * column, y)
 }
 
+pub proof fn ranks_in_run(set: Numbered, column: Int, y: Int, bit: Int, length: Int) {
+  require 0 <= column < set.bits.stride(), 0 <= y < set.bits.height
+  require bitmap.is_run(set.bits.word_at(column, y), bit, length)
+
+  spec start = 64 * column + bit
+  claim every x in start..start + length {
+    set.bits.has(x, y) and set.rank(x, y) == set.rank(start, y) + x - start
+  } by {
+    like_bits(set.bits.word_at(column, y), bit, x - 64 * column, true)
+    prove set.rank(64 * column + (x - 64 * column), y) == set.rank(start, y) + x - start
+  }
+
+  rank_in_word(set, column, y)
+  bitmap.word_has(set.bits, column, y)
+}
+
 pub proof fn next_rank(set: Numbered, x: Int, y: Int) {
   require 0 <= x < 64 * set.bits.stride(), 0 <= y < set.bits.height
   claim set.rank(x + 1, y) == set.rank(x, y) + Int(set.bits.has(x, y))

@@ -3,7 +3,7 @@ import random { Rng }
 import ./bitmap { Bitmap }
 import ./blend { Votes }
 import ./elect { Run }
-import ./field { Field }
+import ./field { Field, is_sound }
 import ./guess
 import ./level { Level }
 import ./sweep { Direction, Sweeper }
@@ -24,7 +24,7 @@ pub fn choose_origins(edit level: Level, seed: Int) -> List<List<Run>> {
 
 // `depth` is how many times the picture has been halved.
 fn search(edit level: Level, depth: Int, edit rng: Rng) -> Field {
-  claim level.is_repainting_of(old level)
+  claim level.is_repainting_of(old level) and is_sound(result, level.targets)
 
   inherited = inherit(level, depth, edit rng)
   is_coarsest = inherited is none
@@ -44,7 +44,7 @@ fn search(edit level: Level, depth: Int, edit rng: Rng) -> Field {
   repainted.words.fill(0)
   rounds = rounds_by_level[min(depth, rounds_by_level.size - 1)]
   for round in 0..rounds {
-    invariant level.is_repainting_of(old level)
+    invariant level.is_repainting_of(old level) and is_sound(matches, level.targets)
 
     direction: Direction = if round % 2 == 0 { :forward } else { :backward }
     changes = sweeper.sweep(edit matches, level, repainted, direction, rng.next())
@@ -60,6 +60,8 @@ fn search(edit level: Level, depth: Int, edit rng: Rng) -> Field {
 
 // Searches the coarser levels, if there are any, and returns their matches enlarged.
 fn inherit(level: Level, depth: Int, edit rng: Rng) -> Field? {
+  claim if result is some(matches) { is_sound(matches, level.targets) }
+
   var half = try level.coarser()
   matches = search(edit half, depth + 1, edit rng)
   field.enlarged(matches, half, level)
