@@ -6,9 +6,10 @@
 // gives the source patch, and a tie goes to the offset whose first voter is earlier.
 import masks
 import cpu/simd512
-import ./bitmap { each_bit, word_size }
-import ./field { Field, Offset }
-import ./level { Level, patch_area, patch_side }
+import ./bitmap { Numbered, each_bit, word_size }
+import ./field { Field, Offset, fits_at, is_sound, leads_to_source }
+import ./level { Level, Weight, patch_area, patch_side, source_is_clear }
+import ./ranks
 
 // A filled pixel is a copy of the one that's `dx` to its right and `dy` below it. That one is
 // `across` and `down` from the top left of the source patch that it was borrowed with.
@@ -32,20 +33,109 @@ data Tally { offset: Offset, weights: Lanes, firsts: Lanes }
 
 const no_voter = patch_area - 1
 
+// The most that one target gives to a pixel in its row, and that a row of them does. With the
+// focus of 8 rows, a pixel's votes add up to less than 2^24, so nothing here wraps.
+const max_vote = 4 * (32 + 63 * 63)
+const max_row_votes = reach * max_vote
+
+spec fn total(tallies: [Tally], k: Int) -> Int {
+  tallies.sum(tally => Int(tally.weights.get(k) else 0))
+}
+
+// Either the pixel at (x, y) has no vote for this offset, and `first` is `nobody`, or the offset
+// leads to a source from the voter that `first` names.
+spec fn is_vote(
+  targets: Numbered,
+  x: Int,
+  y: Int,
+  offset: Offset,
+  weight: Int,
+  first: Int,
+  nobody: Int,
+) -> Bool {
+  if weight == 0 { return first == nobody }
+  weight > 0
+    and 0 <= first < 64
+    and leads_to_source(targets, x - 7 + first % 8, y - first / 8, offset)
+}
+
+// Whether this tallies some targets of row `y`, for the pixels from `x` on.
+spec fn is_part(
+  targets: Numbered,
+  x: Int,
+  y: Int,
+  offset: Offset,
+  weights: Lanes,
+  firsts: Lanes,
+) -> Bool {
+  every k in 0..lanes {
+    is_vote(targets, x + k, y, offset, weights[k], firsts[k], patch_area)
+      and (weights[k] == 0 or firsts[k] < 8)
+  }
+}
+
+// Whether these tally all of them.
+spec fn are_parts(parts: [Tally], targets: Numbered, x: Int, y: Int) -> Bool {
+  opaque
+  (every part in parts {
+    is_part(targets, x, y, part.offset, part.weights, part.firsts)
+  })
+    and every k in 0..lanes {
+      total(parts, k) <= max_row_votes and every u in x + k - 7..x + k + 1 {
+        if targets.bits.has(u, y) { total(parts, k) > 0 }
+      }
+    }
+}
+
+// Whether these have only fair votes, from any rows, for the pixels of row `y` from `x` on.
+spec fn are_tallies(tallies: [Tally], targets: Numbered, x: Int, y: Int) -> Bool {
+  every tally in tallies {
+    every k in 0..lanes {
+      is_vote(targets, x + k, y, tally.offset, tally.weights[k], tally.firsts[k], no_voter)
+    }
+  }
+}
+
 // What each of the targets in reach gives to each pixel, for each unit of its weight.
-const ballots: List<Tally> = List.filled_by(reach, position => {
+type Ballots { by_position: List<Tally> }
+  claim every position, ballot in @by_position { is_ballot(ballot, position) }
+
+spec fn is_ballot(ballot: Tally, position: Int) -> Bool {
+  every k in 0..lanes {
+    if 0 <= position - k < 8 {
+      1 <= ballot.weights[k] <= 4 and ballot.firsts[k] == position - k
+    } else {
+      ballot.weights[k] == 0 and ballot.firsts[k] == patch_area
+    }
+  }
+}
+
+const ballots = Ballots()
+
+fn Ballots.new() -> Ballots {
+  Ballots { by_position: List.filled_by(reach, position => ballot_at(position)) }
+}
+
+fn ballot_at(position: Int) -> Tally {
+  require 0 <= position < reach
+  claim is_ballot(result, position)
+
   var weights = [i32(0); lanes], firsts = [i32(patch_area); lanes]
-  for k in max(position - patch_side + 1, 0)..min(position + 1, lanes) {
-    (weights[k], firsts[k]) = (focus[position - k], i32(position - k))
+  for k in 0..lanes {
+    if 0 <= position - k < patch_side {
+      (weights[k], firsts[k]) = (focus[position - k], i32(position - k))
+    }
   }
 
   Tally { offset: Offset { dx: 0, dy: 0 }, weights, firsts }
-})
+}
 
 const strip_height = 32
 
 // Returns each row's runs, from left to right.
 pub fn elect(level: Level, field: Field) -> List<List<Run>> {
+  proved require is_sound(field, level.targets)
+
   var rows = List.filled(level.gap.height, List<Run>())
   rows.parallel_chunks(
     strip_height,
@@ -55,72 +145,288 @@ pub fn elect(level: Level, field: Field) -> List<List<Run>> {
 }
 
 // Goes down each column of `lanes` pixels in turn, so that a row of targets is only tallied once.
-simd fn elect_strip(level: Level, field: Field, top: Int, edit rows: [List<Run>]) {
+simd fn elect_strip(level: Level, field: Field, top: Size, edit rows: [List<Run>]) {
+  proved require is_sound(field, level.targets)
+
   simd512.enable()
   var recent = List.filled(patch_side, List<Tally>()), tallies = List<Tally>()
   for x in 0..level.gap.width by lanes {
     var tallied = 0  // The rows of targets from here on aren't in `recent` yet.
     for y in top..top + rows.size {
+      invariant 0 <= tallied <= y and has_rows(recent, level.targets, x, tallied)
+
       painted = u16.wrap(level.gap.word(x / word_size, y) >> (x % word_size))
       if painted == 0 { continue }
 
-      for row in max(tallied, y - patch_side + 1)..=y {
-        tally_row(level, field, x, row, edit recent[row % patch_side])
-      }
-
+      tally_rows(level, field, x, y, tallied, edit recent)
       tallied = y + 1
-      tallies.clear()
-      for up in 0..min(patch_side, y + 1) {
-        for part in recent[(y - up) % patch_side] { add(edit tallies, part, up) }
-      }
-
+      add_rows(level, x, y, recent, edit tallies)
       declare(tallies, x, painted, edit rows[y - top])
     }
   }
 }
 
+// Whether `recent` has the 8 rows of targets that are above row `end`.
+spec fn has_rows(recent: [List<Tally>], targets: Numbered, x: Int, end: Int) -> Bool {
+  recent.size == 8
+    and every row in max(end - 8, 0)..end { are_parts(recent[row % 8], targets, x, row) }
+}
+
+// Brings `recent` down to row `y`, from the one above `tallied`.
+inline fn tally_rows(
+  level: Level,
+  field: Field,
+  x: Size,
+  y: Size,
+  tallied: Size,
+  edit recent: [List<Tally>],
+) {
+  proved require is_sound(field, level.targets),
+    tallied <= y,
+    has_rows(recent, level.targets, x, tallied)
+  claim has_rows(recent, level.targets, x, y + 1)
+
+  for row in max(tallied, y - patch_side + 1)..y + 1 {
+    invariant every above in max(y - 7, 0)..row {
+      are_parts(recent[above % 8], level.targets, x, above)
+    }
+
+    tally_row(level, field, x, row, edit recent[row % patch_side])
+  }
+}
+
 // Tallies the targets in row `y` that cover any of the columns from `x` on.
-inline fn tally_row(level: Level, field: Field, x: Int, y: Int, edit parts: List<Tally>) {
+inline fn tally_row(level: Level, field: Field, x: Size, y: Int, edit parts: List<Tally>) {
+  proved require is_sound(field, level.targets)
+  claim are_parts(parts, level.targets, x, y)
+
   parts.clear()
   (targets, left) = (level.targets, x - patch_side + 1)
-  (column, shift) = (left.floor_div(word_size), left.floor_mod(word_size))
-  in_reach = ((targets.bits.word(column, y) >> shift)
-      | (targets.bits.word(column + 1, y) <<% 1 <<% (63 - shift)))
-    & bitmap.low_bits(reach)
+  in_reach = targets_in_reach(targets, left, y)
   if in_reach == 0 { return }
 
   var target = targets.number(max(left, 0), y), offset = field[target]
   var weights = [i32(0); lanes], firsts = [i32(patch_area); lanes], rest = in_reach
+  spec first_target = target
+  proof ranks.first_tail(in_reach)
   while rest != 0 {
+    spec next = masks.first_set_bit(rest)
+
+    invariant ranks.is_tail(in_reach, rest, target - first_target)
+    invariant every part in parts {
+      is_part(targets, x, y, part.offset, part.weights, part.firsts)
+    }
+
+    invariant is_part(targets, x, y, offset, weights, firsts)
+    invariant every k in 0..lanes {
+      0 <= total(parts, k) <= min(next, reach) * max_vote - weights[k]
+    }
+
+    invariant every k in 0..lanes {
+      every position in k..min(k + 8, next) {
+        if has_bit(in_reach, position) { total(parts, k) + weights[k] > 0 }
+      }
+    }
+
+    position = masks.first_set_bit(rest)
+    proof {
+      ranks.next_tail(in_reach, rest, target - first_target)
+      unfold ranks.is_tail(in_reach, rest, target - first_target)
+      ranks.ranks_in_window(targets, left, y, in_reach, position)
+      fits_at(targets, left + position, y, field.get(target) else offset)
+    }
+
     if field[target] != offset {
-      parts.push(Tally { offset, weights, firsts })
+      push(edit parts, Tally { offset, weights, firsts })
       (offset, weights, firsts) = (field[target], [0; lanes], [patch_area; lanes])
     }
 
-    (ballot, weight) = (ballots[rest.trailing_zeros()], i32(level.weight(target)))
-    for k in 0..lanes { weights[k] +%= weight *% ballot.weights[k] }
-    for k in 0..lanes { firsts[k] = min(firsts[k], ballot.firsts[k]) }
-    (target, rest) = (target + 1, rest & (rest - 1))
+    cast(position, level.weight(target), edit weights, edit firsts)
+    (target, rest) = (target + 1, masks.clear_first_set_bit(rest))
   }
 
-  parts.push(Tally { offset, weights, firsts })
+  push(edit parts, Tally { offset, weights, firsts })
+  prove every k in 0..lanes {
+    every u in x + k - 7..x + k + 1 {
+      if targets.bits.has(u, y) { total(parts, k) > 0 }
+    }
+  } by {
+    prove has_bit(in_reach, u - left)
+  }
 }
 
-// Adds part of the row of targets that's `up` above the pixels. A pixel's votes add up to less than
-// 2^21, so nothing wraps, here or when they're compared.
-inline fn add(edit tallies: List<Tally>, part: Tally, up: Int) {
-  var weights = [i32(0); lanes], firsts = [i32(0); lanes]
-  for k in 0..lanes { weights[k] = part.weights[k] *% focus[up] }
-  for k in 0..lanes {
-    firsts[k] = min(part.firsts[k] +% i32(up * patch_side), no_voter)
+inline fn push(edit tallies: List<Tally>, tally: Tally) {
+  claim tallies == old tallies + [tally]
+  claim every k in 0..lanes {
+    total(tallies, k) == total(old tallies, k) + tally.weights[k]
   }
 
-  if edit tallies.first_where(tally => tally.offset == part.offset) is some(tally) {
-    for k in 0..lanes { tally.weights[k] +%= weights[k] }
-    for k in 0..lanes { tally.firsts[k] = min(tally.firsts[k], firsts[k]) }
-  } else {
-    tallies.push(Tally { offset: part.offset, weights, firsts })
+  tallies.push(tally)
+}
+
+// A bit for each place in row `y`, from `left` on, that has a target.
+inline fn targets_in_reach(targets: Numbered, left: Int, y: Int) -> u64 {
+  claim every k in 0..64 {
+    has_bit(result, k) == (k < reach and targets.bits.has(left + k, y))
   }
+
+  (column, shift) = (left.floor_div(word_size), left.floor_mod(word_size))
+  (low, high) = (targets.bits.word(column, y), targets.bits.word(column + 1, y))
+  window = (low >> shift) | (high <<% 1 <<% (63 - shift))
+  prove every k in 0..64 {
+    has_bit(window, k) == (has_bit(low, k + shift) or has_bit(high, k + shift - 64))
+  }
+
+  proof {
+    bitmap.word_has(targets.bits, column, y)
+    bitmap.word_has(targets.bits, column + 1, y)
+  }
+
+  window & bitmap.low_bits(reach)
+}
+
+// Adds the votes of the target at this position.
+inline fn cast(position: Int, weight: Weight, edit weights: Lanes, edit firsts: Lanes) {
+  proved require weight > 0, every k in 0..lanes { 0 <= weights[k] <= max_row_votes }
+  claim every k in 0..lanes {
+    if 0 <= position - k < 8 {
+      0 < weights[k] - (old weights)[k] <= max_vote
+        and firsts[k] == min((old firsts)[k], position - k)
+    } else {
+      weights[k] == (old weights)[k] and firsts[k] == min((old firsts)[k], patch_area)
+    }
+  }
+
+  ballot = ballots.by_position[position]
+  prove is_ballot(ballot, position)
+  prove every k in 0..lanes {
+    i32(weight) *% ballot.weights[k] == Int(weight) * ballot.weights[k]
+      and Int(weight) * ballot.weights[k] <= max_vote
+  }
+
+  for k in 0..lanes { weights[k] +%= i32(weight) *% ballot.weights[k] }
+  for k in 0..lanes { firsts[k] = min(firsts[k], ballot.firsts[k]) }
+}
+
+// Adds up the rows of targets that cover the pixels of row `y`. Each painted one gets a vote.
+inline fn add_rows(
+  level: Level,
+  x: Size,
+  y: Size,
+  recent: [List<Tally>],
+  edit tallies: List<Tally>,
+) {
+  proved require has_rows(recent, level.targets, x, y + 1)
+  claim are_tallies(tallies, level.targets, x, y)
+  claim every k in 0..lanes { total(tallies, k) <= 32 * max_row_votes }
+  claim every k in 0..lanes { total(tallies, k) > 0 or not level.gap.has(x + k, y) } by {
+    source_is_clear(level, min(x + k, level.gap.width - 8), min(y, level.gap.height - 8))
+  }
+
+  tallies.clear()
+  for up in 0..min(patch_side, y + 1) {
+    invariant are_tallies(tallies, level.targets, x, y)
+    invariant every k in 0..lanes { 0 <= total(tallies, k) <= 4 * up * max_row_votes }
+    invariant every k in 0..lanes {
+      if min(y, level.gap.height - 8) > y - up
+          and level.targets.bits.has(min(x + k, level.gap.width - 8), min(y, level.gap.height - 8))
+          and x + k < level.gap.width {
+        total(tallies, k) > 0
+      }
+    }
+
+    parts = recent[(y - up) % patch_side]
+    proof unfold are_parts(parts, level.targets, x, y - up)
+    spec before = tallies
+    for i, part in parts {
+      invariant are_tallies(tallies, level.targets, x, y)
+      invariant every k in 0..lanes {
+        0
+          <= total(parts[..i], k)
+          <= total(tallies, k) - total(before, k)
+          <= 4 * total(parts[..i], k)
+      }
+
+      prove every k in 0..lanes {
+        total(parts[..i], k) + part.weights[k] == total(parts[..i + 1], k) <= total(parts, k)
+      }
+
+      add(level.targets, x, y, part, up, edit tallies)
+    }
+  }
+}
+
+// Adds part of the row of targets that's `up` above the pixels.
+inline fn add(
+  targets: Numbered,
+  x: Size,
+  y: Size,
+  part: Tally,
+  up: Int,
+  edit tallies: List<Tally>,
+) {
+  require 0 <= up < patch_side
+  proved require are_tallies(tallies, targets, x, y)
+  proved require is_part(targets, x, y - up, part.offset, part.weights, part.firsts)
+  proved require every k in 0..lanes {
+    total(tallies, k) + 4 * Int(part.weights[k]) <= 32 * max_row_votes
+  }
+
+  claim are_tallies(tallies, targets, x, y)
+  claim every k in 0..lanes {
+    part.weights[k] <= total(tallies, k) - total(old tallies, k) <= 4 * Int(part.weights[k])
+  }
+
+  prove every k in 0..lanes { 0 <= total(tallies, k) }
+  scaled = part.seen_from(up)
+  prove every k in 0..lanes {
+    is_vote(targets, x + k, y, part.offset, scaled.weights[k], scaled.firsts[k], no_voter)
+  }
+
+  at = tallies.find_where(tally => tally.offset == part.offset) else {
+    push(edit tallies, scaled)
+    return
+  }
+
+  prove every k in 0..lanes { tallies[at].weights[k] <= total(tallies, k) }
+  tallies[at].merge(scaled)
+}
+
+// A part of a row's tally, as it counts for the pixels that are `up` below that row.
+inline fn Tally.seen_from(self, up: Int) -> Tally {
+  require 0 <= up < patch_side
+  proved require every k in 0..lanes {
+    0 <= @weights[k] <= 8 * max_row_votes and 0 <= @firsts[k] <= patch_area
+  }
+
+  claim result.offset == @offset and every k in 0..lanes {
+    @weights[k] <= result.weights[k] <= 4 * Int(@weights[k])
+      and result.firsts[k] == min(@firsts[k] + 8 * up, no_voter)
+  } by {
+    cases up
+  }
+
+  var weights = [i32(0); lanes], firsts = [i32(0); lanes]
+  for k in 0..lanes { weights[k] = @weights[k] *% focus[up] }
+  for k in 0..lanes {
+    firsts[k] = min(@firsts[k] +% i32(up * patch_side), no_voter)
+  }
+
+  Tally { offset: @offset, weights, firsts }
+}
+
+inline fn Tally.merge(edit self, other: Tally) {
+  proved require every k in 0..lanes {
+    0 <= Int(@weights[k]) + other.weights[k] <= 32 * max_row_votes
+  }
+
+  claim @offset == old @offset and every k in 0..lanes {
+    @weights[k] == Int((old @weights)[k]) + other.weights[k]
+      and @firsts[k] == min((old @firsts)[k], other.firsts[k])
+  }
+
+  for k in 0..lanes { @weights[k] +%= other.weights[k] }
+  for k in 0..lanes { @firsts[k] = min(@firsts[k], other.firsts[k]) }
 }
 
 // Adds the winners to a row's runs, for the pixels from `x` on that have a bit in `painted`.

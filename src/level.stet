@@ -112,6 +112,8 @@ simd fn count_in_row(gap: Bitmap, targets: Numbered, y: Int, edit counts: [Scene
 // works its way inward. A close likeness earns nothing extra: patches deep in the gap match what
 // they painted there themselves, and would outvote the edge and leave the gap's outline showing.
 pub inline fn Level.weight(self, target: Int) -> Weight {
+  claim result > 0
+
   scenery = i16(@scenery[target])
   32 + scenery * scenery
 }

@@ -69,6 +69,20 @@ pub proof fn next_rank(set: Numbered, x: Int, y: Int) {
     == set.rank(64 * (x / 64) + x % 64, y) + Int(set.bits.has(x, y))
 }
 
+// `window` has the bits of a row from `left` on, for at least `count` of them.
+pub proof fn ranks_in_window(set: Numbered, left: Int, y: Int, window: u64, count: Int) {
+  require 0 <= count <= 64, left + count <= set.bits.width, 0 <= y < set.bits.height
+  require every k in 0..count { has_bit(window, k) == set.bits.has(left + k, y) }
+  decreases count
+  claim set.rank(max(left + count, 0), y) == set.rank(max(left, 0), y) + ones_below(window, count)
+
+  if count > 0 {
+    ranks_in_window(set, left, y, window, count - 1)
+    one_more_bit(window, count - 1)
+    if left + count > 0 { next_rank(set, left + count - 1, y) }
+  }
+}
+
 // From one place in a row to another, the rank goes up by one for each set bit.
 pub proof fn ranks_in_row(set: Numbered, start: Int, end: Int, y: Int) {
   require 0 <= start <= end <= 64 * set.bits.stride(), 0 <= y < set.bits.height
