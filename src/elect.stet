@@ -6,7 +6,7 @@
 // gives the source patch, and a tie goes to the offset whose first voter is earlier.
 import masks
 import cpu/simd512
-import ./bitmap { Numbered, each_bit, word_size }
+import ./bitmap { Bitmap, Numbered, low_bits, word_size }
 import ./field { Field, Offset, fits_at, is_sound, leads_to_source }
 import ./level { Level, Weight, patch_area, patch_side, source_is_clear }
 import ./ranks
@@ -18,6 +18,23 @@ pub type InPatch = u8 where it < patch_side
 
 // The pixels of a row from `start` up to `end`, which share an origin.
 pub data Run { start: i32, end: i32, origin: Origin }
+
+// Whether these are fair origins for row `y`, as far as column `end`. Each painted pixel has one,
+// and no other pixel has any. They're in order, and come from patches that are clear of the gap.
+pub spec fn are_origins(runs: [Run], gap: Bitmap, y: Int, end: Int) -> Bool {
+  opaque
+  (every x in 0..gap.width { origin_count(runs, x) == Int(x < end and gap.has(x, y)) })
+    and (every k in 1..runs.size { runs[k - 1].end <= runs[k].start })
+    and every run in runs { run.end <= end and run.has_clear_sources(gap, y) }
+}
+
+pub spec fn origin_count(runs: [Run], x: Int) -> Int { runs.count(run => run.start <= x < run.end) }
+
+pub spec fn Run.has_clear_sources(self, gap: Bitmap, y: Int) -> Bool {
+  0 <= @start < @end <= gap.width and every x in @start..@end {
+    gap.is_clear_patch(x + @origin.dx - @origin.across, y + @origin.dy - @origin.down)
+  }
+}
 
 // How much of a vote's weight each of a patch's rows or columns gets. Favoring the middle rounds
 // off the borders between scraps.
@@ -135,35 +152,84 @@ const strip_height = 32
 // Returns each row's runs, from left to right.
 pub fn elect(level: Level, field: Field) -> List<List<Run>> {
   proved require is_sound(field, level.targets)
+  claim result.size == level.gap.height
+  claim every y, runs in result { are_origins(runs, level.gap, y, level.gap.width) }
 
   var rows = List.filled(level.gap.height, List<Run>())
-  rows.parallel_chunks(
-    strip_height,
-    (top, edit strip) => elect_strip(level, field, top, edit strip),
-  )
+  rows.parallel_chunks(strip_height, (top, edit strip) => {
+    invariant every y in 0..min(top, rows.size) {
+      are_origins(rows[y], level.gap, y, level.gap.width)
+    }
+
+    elect_strip(level, field, top, edit strip)
+  })
+
   rows
 }
 
 // Goes down each column of `lanes` pixels in turn, so that a row of targets is only tallied once.
 simd fn elect_strip(level: Level, field: Field, top: Size, edit rows: [List<Run>]) {
   proved require is_sound(field, level.targets)
+  claim every i, runs in rows { are_origins(runs, level.gap, top + i, level.gap.width) }
 
   simd512.enable()
+  rows.fill([])
+  prove every i, runs in rows { are_origins(runs, level.gap, top + i, 0) } by {
+    unfold are_origins(runs, level.gap, top + i, 0)
+  }
+
   var recent = List.filled(patch_side, List<Tally>()), tallies = List<Tally>()
-  for x in 0..level.gap.width by lanes {
+  for group in 0..level.gap.width.ceil_div(lanes) {
+    invariant every i, runs in rows {
+      are_origins(runs, level.gap, top + i, min(lanes * group, level.gap.width))
+    }
+
+    x = lanes * group
+    spec end = min(x + lanes, level.gap.width)
     var tallied = 0  // The rows of targets from here on aren't in `recent` yet.
     for y in top..top + rows.size {
       invariant 0 <= tallied <= y and has_rows(recent, level.targets, x, tallied)
+      invariant every i, runs in rows {
+        are_origins(runs, level.gap, top + i, if top + i < y { end } else { x })
+      }
 
-      painted = u16.wrap(level.gap.word(x / word_size, y) >> (x % word_size))
-      if painted == 0 { continue }
+      painted = painted_lanes(level.gap, group, y)
+      if painted == 0 {
+        proof pass_scenery(rows[y - top], level.gap, y, x, end)
+        continue
+      }
 
       tally_rows(level, field, x, y, tallied, edit recent)
       tallied = y + 1
       add_rows(level, x, y, recent, edit tallies)
-      declare(tallies, x, painted, edit rows[y - top])
+      declare(level, tallies, x, y, painted, edit rows[y - top])
     }
   }
+}
+
+// A bit for each of a group's pixels that's in the gap.
+inline fn painted_lanes(gap: Bitmap, group: Size, y: Int) -> u64 {
+  proved require gap.is_trimmed()
+  claim every k in 0..64 {
+    has_bit(result, k) == (k < lanes and gap.has(lanes * group + k, y))
+  }
+
+  claim every x in lanes * group..lanes * group + lanes { result != 0 or not gap.has(x, y) } by {
+    prove has_bit(result, x - lanes * group) == gap.has(x, y)
+  }
+
+  x = lanes * group
+  proof bitmap.word_has(gap, x / 64, y)
+  (gap.word(x / word_size, y) >> (x % word_size)) & low_bits(lanes)
+}
+
+proof fn pass_scenery(runs: [Run], gap: Bitmap, y: Int, start: Int, end: Int) {
+  require are_origins(runs, gap, y, start),
+    start <= end,
+    every x in start..end { not gap.has(x, y) }
+  claim are_origins(runs, gap, y, end)
+
+  unfold are_origins(runs, gap, y, start)
 }
 
 // Whether `recent` has the 8 rows of targets that are above row `end`.
@@ -282,7 +348,7 @@ inline fn targets_in_reach(targets: Numbered, left: Int, y: Int) -> u64 {
     bitmap.word_has(targets.bits, column + 1, y)
   }
 
-  window & bitmap.low_bits(reach)
+  window & low_bits(reach)
 }
 
 // Adds the votes of the target at this position.
@@ -430,31 +496,49 @@ inline fn Tally.merge(edit self, other: Tally) {
 }
 
 // Adds the winners to a row's runs, for the pixels from `x` on that have a bit in `painted`.
-inline fn declare(tallies: [Tally], x: Int, painted: u16, edit runs: List<Run>) {
-  var best = [i32(-1); lanes], winners = [i32(0); lanes]
-  for i, tally in tallies {
-    var scores = [i32(0); lanes]
-    index = i32(i)
-    for k in 0..lanes {
-      scores[k] = tally.weights[k] *% patch_area +% (no_voter -% tally.firsts[k])
-    }
-
-    for k in 0..lanes {
-      winners[k] = if scores[k] > best[k] {
-        index *% patch_area +% tally.firsts[k]
-      } else {
-        winners[k]
-      }
-    }
-
-    for k in 0..lanes { best[k] = max(best[k], scores[k]) }
+inline fn declare(
+  level: Level,
+  tallies: [Tally],
+  x: Size,
+  y: Size,
+  painted: u64,
+  edit runs: List<Run>,
+) {
+  proved require are_tallies(tallies, level.targets, x, y),
+    are_origins(runs, level.gap, y, x),
+    x < level.gap.width
+  proved require every k in 0..64 {
+    has_bit(painted, k) == (k < lanes and level.gap.has(x + k, y))
   }
 
-  // A pixel carries on from the last if both are painted, and they have the same winner.
-  carries_on =
-    u64(painted & (painted <<% 1) & masks.bitmask_x16(k => winners[k] == winners[max(k - 1, 0)]))
-  each_bit(u64(painted) & ~carries_on, k => {
-    (offset, first) = (tallies[winners[k] / patch_area].offset, winners[k] % patch_area)
+  proved require every k in 0..lanes {
+    total(tallies, k) <= 32 * max_row_votes
+      and (total(tallies, k) > 0 or not level.gap.has(x + k, y))
+  }
+
+  claim are_origins(runs, level.gap, y, min(x + lanes, level.gap.width))
+
+  winners = winners_among(tallies)
+
+  // A pixel carries on from the last if it's painted, and has the same winner.
+  carries_on = painted & repeats_in(winners)
+  var rest = painted
+  spec var done = 0
+  while rest != 0 {
+    invariant 0 <= done <= lanes
+      and x + done <= level.gap.width
+      and are_origins(runs, level.gap, y, x + done)
+    invariant every k in 0..64 { has_bit(rest, k) == (k >= done and has_bit(painted, k)) }
+
+    start = masks.first_set_bit(rest)
+    end = end_of_run(carries_on, start + 1)
+    prove every k in start..end { winners[k] == winners[start] }
+    prove every u in x + start..x + end { level.gap.has(u, y) } by { prove has_bit(painted, u - x) }
+    prove every u in x + done..x + start { not level.gap.has(u, y) } by {
+      prove not has_bit(rest, u - x)
+    }
+
+    (offset, first) = (tallies[winners[start] / patch_area].offset, winners[start] % patch_area)
     origin = Origin {
       dx: offset.dx,
       dy: offset.dy,
@@ -462,11 +546,121 @@ inline fn declare(tallies: [Tally], x: Int, painted: u16, edit runs: List<Run>) 
       down: u8(first / patch_side),
     }
 
-    (start, end) = (i32(x + k), i32(x + k + 1 + (~carries_on >> (k + 1)).trailing_zeros()))
-    if edit runs.last() is some(last) and last.end == start and last.origin == origin {
-      last.end = end
-    } else {
-      runs.push(Run { start, end, origin })
+    run = Run { start: i32(x + start), end: i32(x + end), origin }
+    prove every u in x + start..x + end {
+      level.gap.is_clear_patch(u + origin.dx - origin.across, y + origin.dy - origin.down)
+    } by {
+      prove is_winner(tallies, u - x, winners[start])
+      prove leads_to_source(level.targets, x + (u - x) - 7 + first % 8, y - first / 8, offset)
+      source_is_clear(level, u + origin.dx - origin.across, y + origin.dy - origin.down)
     }
-  })
+
+    proof pass_scenery(runs, level.gap, y, x + done, x + start)
+    append(level.gap, y, run, edit runs)
+    rest &= ~low_bits(end)
+    spec done = end
+  }
+
+  prove every u in x + done..x + lanes { not level.gap.has(u, y) } by {
+    prove not has_bit(rest, u - x)
+  }
+
+  proof pass_scenery(runs, level.gap, y, x + done, min(x + lanes, level.gap.width))
+}
+
+// A winner is the index of a tally, and then the place in the order of its first voter.
+spec fn is_winner(tallies: [Tally], k: Int, winner: Int) -> Bool {
+  0 <= winner < 64 * tallies.size
+    and 0 <= k < lanes
+    and tallies[winner / 64].weights[k] > 0
+    and tallies[winner / 64].firsts[k] == winner % 64
+}
+
+inline fn winners_among(tallies: [Tally]) -> Lanes {
+  proved require every k in 0..lanes { total(tallies, k) <= 32 * max_row_votes }
+  proved require every tally in tallies {
+    every k in 0..lanes {
+      0 <= tally.weights[k]
+        and 0 <= tally.firsts[k] <= no_voter
+        and (tally.weights[k] > 0 or tally.firsts[k] == no_voter)
+    }
+  }
+
+  claim every k in 0..lanes { total(tallies, k) == 0 or is_winner(tallies, k, result[k]) }
+
+  var best = [i32(-1); lanes], winners = [i32(0); lanes]
+  for i, tally in tallies {
+    invariant every k in 0..lanes {
+      if best[k] > 0 { is_winner(tallies, k, winners[k]) } else { total(tallies[..i], k) == 0 }
+    }
+
+    prove every k in 0..lanes { tally.weights[k] <= total(tallies, k) }
+    prove every k in 0..lanes {
+      total(tallies[..i + 1], k) == total(tallies[..i], k) + tally.weights[k]
+    }
+
+    challenge(tally, i32(i * patch_area), edit best, edit winners)
+  }
+
+  winners
+}
+
+inline fn challenge(tally: Tally, base: i32, edit best: Lanes, edit winners: Lanes) {
+  proved require base >= 0, base % 64 == 0
+  proved require every k in 0..lanes {
+    0 <= tally.weights[k] <= 32 * max_row_votes and 0 <= tally.firsts[k] <= no_voter
+  }
+
+  claim every k in 0..lanes {
+    score = 64 * Int(tally.weights[k]) + no_voter - tally.firsts[k]
+    if score > (old best)[k] {
+      best[k] == score and winners[k] == Int(base) + tally.firsts[k]
+    } else {
+      best[k] == (old best)[k] and winners[k] == (old winners)[k]
+    }
+  }
+
+  var scores = [i32(0); lanes]
+  for k in 0..lanes {
+    scores[k] = tally.weights[k] *% patch_area +% (no_voter -% tally.firsts[k])
+  }
+
+  for k in 0..lanes {
+    winners[k] = if scores[k] > best[k] { base +% tally.firsts[k] } else { winners[k] }
+  }
+
+  for k in 0..lanes { best[k] = max(best[k], scores[k]) }
+}
+
+inline fn repeats_in(winners: Lanes) -> u64 {
+  claim every k in 1..lanes { has_bit(result, k) == (winners[k] == winners[k - 1]) }
+
+  u64(masks.bitmask_x16(k => winners[k] == winners[max(k - 1, 0)]))
+}
+
+// The first clear bit from `start` on.
+inline fn end_of_run(word: u64, start: Int) -> Int {
+  require 0 <= start <= lanes
+  proved require not has_bit(word, lanes)
+  claim start <= result <= lanes
+    and every k in 0..lanes { has_bit(word, k) or not start <= k < result } by bits
+
+  start + (~word >> start).trailing_zeros()
+}
+
+inline fn append(gap: Bitmap, y: Int, run: Run, edit runs: List<Run>) {
+  proved require are_origins(runs, gap, y, run.start), run.has_clear_sources(gap, y)
+  proved require every x in run.start..run.end { gap.has(x, y) }
+  claim are_origins(runs, gap, y, run.end)
+
+  proof unfold are_origins(runs, gap, y, run.start)
+  if edit runs.last() is some(last) and last.end == run.start and last.origin == run.origin {
+    last.end = run.end
+  } else {
+    runs.push(run)
+  }
+
+  prove every x in 0..gap.width {
+    origin_count(runs, x) == origin_count(old runs, x) + Int(run.start <= x < run.end)
+  }
 }

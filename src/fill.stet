@@ -1,10 +1,9 @@
 // Fills a picture's gap. The search only proposes origins, and this module does the copying.
-import parallel
 import cpu/simd512
-import ./bitmap { Bitmap, low_bits, word_size }
+import ./bitmap { Bitmap }
 import ./canvas { Canvas, channels, keeps_scenery }
-import ./elect { Run }
-import ./level { Level, clear_patch_counts, has_room_for_patch, patch_side }
+import ./elect { Run, are_origins, origin_count }
+import ./level { Level, clear_patch_counts, has_room_for_patch }
 import ./search
 
 // The filled picture isn't kept. Each row is made when it's needed, from the scenery and the runs.
@@ -13,25 +12,7 @@ pub type Fill {
   pub readonly gap: Bitmap,
   pub readonly rows: List<List<Run>>,  // Each row's runs, from left to right.
 } where canvas.width == gap.width and canvas.height == gap.height == rows.size
-  claim every y in 0..@gap.height {
-    has_one_origin_each(@gap, y, @rows[y]) and has_clear_sources(@gap, y, @rows[y])
-  }
-
-// Each of a row's pixels that's in the mask has one origin, and no other pixel has any.
-pub spec fn has_one_origin_each(gap: Bitmap, y: Int, runs: [Run]) -> Bool {
-  every x in 0..gap.width { origin_count(runs, x) == Int(gap.has(x, y)) }
-}
-
-pub spec fn origin_count(runs: [Run], x: Int) -> Int { runs.count(run => run.start <= x < run.end) }
-
-// Each is borrowed from a patch that lies wholly inside the picture and clear of the mask.
-pub spec fn has_clear_sources(gap: Bitmap, y: Int, runs: [Run]) -> Bool {
-  every run in runs {
-    0 <= run.start < run.end <= gap.width and every x in run.start..run.end {
-      gap.is_clear_patch(x + run.origin.dx - run.origin.across, y + run.origin.dy - run.origin.down)
-    }
-  }
-}
+  claim every y, runs in @rows { are_origins(runs, @gap, y, @gap.width) }
 
 pub table Problem | message: LogLine {
   sizes_differ    | "the mask has to be the same size as the picture"
@@ -66,83 +47,10 @@ pub fn fill(take canvas: Canvas, take gap: Bitmap, seed: Int) -> Fill fails Prob
   Fill(searched, same_gap, rows)
 }
 
-// The search isn't proved, so this checks what it proposed against the mask itself, and panics
-// rather than break a rule.
 pub fn Fill.new(take canvas: Canvas, take gap: Bitmap, take rows: List<List<Run>>) -> Fill {
-  require rows.size == gap.height
+  proved require every y, runs in rows { are_origins(runs, gap, y, gap.width) }
 
-  parallel.each_index(rows.size, y => check_row(gap, y, rows[y]))
   Fill { canvas, gap, rows }
-}
-
-fn check_row(gap: Bitmap, y: Int, runs: [Run]) {
-  claim has_one_origin_each(gap, y, runs) and has_clear_sources(gap, y, runs)
-
-  var next = 0
-  for k, run in runs {
-    invariant 0 <= next <= gap.width
-    invariant every x in 0..gap.width {
-      origin_count(runs[..k], x) == Int(x < next and gap.has(x, y))
-    }
-
-    invariant has_clear_sources(gap, y, runs[..k])
-
-    if run.start >= run.end
-        or not is_all(gap, false, next, run.start, y, 1)
-        or not is_all(gap, true, run.start, run.end, y, 1) {
-      panic("the origins don't match the mask")
-    }
-
-    left = Int(run.start) + run.origin.dx - run.origin.across
-    right = left + (run.end - run.start - 1) + patch_side
-    if not is_all(gap, false, left, right, y + run.origin.dy - run.origin.down, patch_side) {
-      panic("a source patch isn't clear")
-    }
-
-    next = run.end
-  }
-
-  if not is_all(gap, false, next, gap.width, y, 1) { panic("the origins don't match the mask") }
-}
-
-// Whether a rectangle lies wholly inside the picture, and is all paint or all scenery.
-inline fn is_all(gap: Bitmap, is_paint: Bool, left: Int, right: Int, top: Int, rows: Size) -> Bool {
-  claim if result {
-    0 <= left <= right <= gap.width and 0 <= top <= gap.height - rows
-  }
-
-  claim if result {
-    every y in top..top + rows {
-      every x in left..right { gap.has(x, y) == is_paint }
-    }
-  }
-
-  if not (0 <= left <= right <= gap.width and 0 <= top <= gap.height - rows) { return false }
-
-  expected = if is_paint { u64.max_value() } else { 0 }
-  for column in left / word_size..right.ceil_div(word_size) {
-    invariant every y in top..top + rows {
-      every x in left..min(right, column * 64) { gap.has(x, y) == is_paint }
-    }
-
-    var odd: u64 = 0
-    for y in top..top + rows {
-      invariant every above in top..y {
-        every k in 0..64 {
-          has_bit(odd, k) or has_bit(gap.word_at(column, above), k) == is_paint
-        }
-      }
-
-      odd |= gap.word(column, y) ^ expected
-    }
-
-    inside = low_bits(right - column * word_size) & ~low_bits(max(left - column * word_size, 0))
-    if odd & inside != 0 { return false }
-    prove every k in 0..64 { has_bit(inside, k) == (left <= column * 64 + k < right) }
-    prove every k in 0..64 { not (has_bit(odd, k) and has_bit(inside, k)) }
-  }
-
-  true
 }
 
 pub fn Fill.pixel_count(self) -> Int { @gap.count() }
@@ -169,6 +77,7 @@ pub simd fn Fill.draw_row(self, y: Int, edit colors: [u8]) {
   claim @is_row(y, colors)
 
   simd512.enable()
+  proof unfold are_origins(@rows[y], @gap, y, @gap.width)
   copy_colors(@canvas.bytes[@canvas.start_of(0, y)..], edit colors)
   for k, run in @rows[y] {
     invariant every x in 0..@gap.width {

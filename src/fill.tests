@@ -1,7 +1,6 @@
 import sim
 import tasks
 import ./picture { Mask, Picture, gray, grid_of }
-import ./elect { Origin }
 import ./plain/fill as plain
 import ./samples { Blot, bits_of, canvas_of, is_clear_patch, mask_of, static_noise }
 import ./twins { fast_fill, plain_form }
@@ -77,32 +76,4 @@ test "a horizon carries straight on behind a gap that's wider than a patch" {
   view = grid_of(56, 32, (_, y) => gray(if y < 15 { 210 } else { 60 }))
   mask = mask_of(56, 32, [Blot { left: 18, top: 6, width: 18, height: 18 }])
   expect filled(view, mask, 1).picture == view
-}
-
-test "an origin that breaks a rule is never pasted" {
-  sim.allow_panics(1)
-  (picture, mask) =
-    (static_noise(72, 8, 1), grid_of(72, 8, (x, y) => (x < 2 and y == 0) or x == 70))
-  (canvas, gap) = (canvas_of(picture, mask), bits_of(mask))
-  good = Origin { dx: 2, dy: 0, across: 0, down: 0 }
-  var rows = List.filled_by(8, y => {
-    List.filled(1, Run { start: 70, end: 71, origin: Origin { ..good, dx: -8, down: u8(y) } })
-  })
-
-  rows[0].insert(0, Run { start: 0, end: 2, origin: good })
-  expect plain_form(Fill(canvas, gap, rows)).picture.at(1, 0) == picture.at(3, 0)
-
-  match each(0..9) {
-    0 => rows[0][0].end = 1
-    1 => rows[0][0].end = 3            // This pixel isn't in the gap.
-    2 => rows[0][0].origin.across = 1  // The first patch touches the gap.
-    3 => rows[0][0].origin.dx = 62     // So does the last, in another word.
-    4 => rows[0][0].origin.dx = 71     // It sticks out on the right.
-    5 => rows[0][0].origin.down = 1    // It sticks out at the top.
-    6 => rows[0][0].origin.dy = 1      // It sticks out at the bottom.
-    7 => rows[1].clear()
-    else => rows[1].push(Run { start: 71, end: 72, origin: Origin { ..good, dx: -60, down: 1 } })
-  }
-
-  expect tasks.isolated(() => Fill(canvas, gap, rows).pixel_count()) fails tasks.StopReport { .. }
 }

@@ -1,7 +1,7 @@
 // Rules 1 to 3 of NOTES.md, in terms of the two files that were given. Nothing here is compiled.
 import ./bitmap
-import ./elect { Run }
-import ./fill { Fill, origin_count }
+import ./elect { Run, are_origins, origin_count }
+import ./fill { Fill }
 import ./image
 import ./netpbm { Layout }
 
@@ -62,6 +62,7 @@ pub proof fn row_is_allowed(given: Given, done: Fill, y: Int, colors: [u8]) {
   require given.is_behind(done), done.is_row(y, colors)
   claim given.allows_row(y, done.rows[y], colors)
 
+  unfold are_origins(done.rows[y], done.gap, y, done.gap.width)
   unfold image.is_paint_of(done.gap, given.mask, given.mask_file)
   prove every x in 0..done.gap.width {
     if not done.gap.has(x, y) { given.shows(colors, x, x, y) }

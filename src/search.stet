@@ -2,7 +2,7 @@
 import random { Rng }
 import ./bitmap { Bitmap }
 import ./blend { Votes }
-import ./elect { Run }
+import ./elect { Run, are_origins }
 import ./field { Field, is_sound }
 import ./guess
 import ./level { Level }
@@ -15,7 +15,8 @@ const rounds_by_level = [6, 10, 16, 24]
 // Returns each row's runs of origins. It paints the level's gap as it goes.
 pub fn choose_origins(edit level: Level, seed: Int) -> List<List<Run>> {
   require level.source_count() > 0
-  claim level.is_repainting_of(old level)
+  claim level.is_repainting_of(old level) and result.size == level.gap.height
+  claim every y, runs in result { are_origins(runs, level.gap, y, level.gap.width) }
 
   var rng = random.new(seed)
   matches = search(edit level, 0, edit rng)
