@@ -9,6 +9,7 @@ import ./fill
 import ./input { Input }
 import ./netpbm { Layout }
 import ./picture { Side }
+import ./rules { Given }
 
 // Whether the gap is just where a mask's file has paint.
 pub spec fn is_paint_of(gap: Bitmap, layout: Layout, file: [u8]) -> Bool {
@@ -50,6 +51,17 @@ pub fn load(photo: Input, mask: Input) -> (Canvas, Bitmap) {
   claim every file: List<u8> {
     if succeeds and photo.holds(file) {
       has_colors_of(result.0.bytes, result.0.height * result.0.width, result.1, photo.layout, file)
+    }
+  }
+
+  // Together, those are what rules 1 to 3 rest on.
+  claim every photo_file: List<u8> {
+    every mask_file: List<u8> {
+      if succeeds and photo.holds(photo_file) and mask.holds(mask_file) {
+        Given { photo: photo.layout, photo_file, mask: mask.layout, mask_file }.is_in(
+          result.0, result.1,
+        )
+      }
     }
   }
 

@@ -1,4 +1,4 @@
-// The command line, and all reading and writing of files.
+// The command line, and which files are opened and saved.
 import cli
 import cores
 import io
@@ -13,7 +13,7 @@ import ./origin_list
 import ./origin_map { OriginMap }
 import ./picture
 import ./png
-import ./rules { Given }
+import ./rules { has_last_inputs }
 import ./scenes { Scene, Snap }
 import ./scraps
 
@@ -90,7 +90,8 @@ fn open_input(options: Options, name: cli.File, is_whole: Bool) -> Input {
     stat = file.stat()
     var front = [u8(0); front_size]
     size = file.read_at(0, edit front)
-    if (netpbm.read_layout(front[..size], stat.size) catch _ { none }) is some(layout) {
+    if Size.of(stat.size) is some(file_size)
+        and (netpbm.read_layout(front[..size], file_size) catch _ { none }) is some(layout) {
       refuse_to_replace(options, name)
       return Input { layout, contents: :in_pieces(file, stat) }
     }
@@ -115,7 +116,11 @@ fn refuse_to_replace(options: Options, file: cli.File) {
 
 // If a file changes while it's read in pieces, it's read again, whole.
 fn load_files(options: Options, photo_name: cli.File, mask_name: cli.File) -> (Canvas, Bitmap) {
-  claim if succeeds { result.1.is_trimmed() }
+  claim never panics
+  claim never uses files except [files.read]
+  claim if succeeds {
+    result.1.is_trimmed() and has_last_inputs(result.0, result.1)
+  }
 
   var photo = open_input(options, photo_name, false), mask = open_input(options, mask_name, false)
   image.load(photo, mask) catch io.Error { reason: :changed, .. } {
@@ -126,7 +131,9 @@ fn load_files(options: Options, photo_name: cli.File, mask_name: cli.File) -> (C
 }
 
 fn make_up(options: Options, demo: Demo) -> (Canvas, Bitmap) {
-  claim if succeeds { result.1.is_trimmed() }
+  claim if succeeds {
+    result.1.is_trimmed() and has_last_inputs(result.0, result.1)
+  }
 
   snap = Snap { scene: demo.scene, width: demo.width, seed: options.seed }
   (photo, mask) = (snap.picture(), picture.drawing_of(snap.mask()))
@@ -138,22 +145,17 @@ fn make_up(options: Options, demo: Demo) -> (Canvas, Bitmap) {
 
 fn run(options: Options) {
   // The fill that's saved is of the inputs that were read last, so its rows keep rules 1 to 3.
-  claim before save_results(_, done) {
-    last image.load(photo, mask) returned _ and every photo_file: List<u8> {
-      every mask_file: List<u8> {
-        if photo.holds(photo_file) and mask.holds(mask_file) {
-          Given { photo: photo.layout, photo_file, mask: mask.layout, mask_file }.is_behind(done)
-        }
-      }
-    }
-  }
+  claim before save_results(_, done) { has_last_inputs(done.canvas, done.gap) }
 
   (canvas, gap) = match options.command {
     :fill(photo, mask) => load_files(options, photo, mask)
     :demo(demo) => make_up(options, demo)
   }
 
-  save_results(options, fill.fill(canvas, gap, options.seed))
+  spec loaded = canvas
+  done = fill.fill(canvas, gap, options.seed)
+  proof rules.scenery_stays(loaded, done.canvas, done.gap)
+  save_results(options, done)
 }
 
 fn main() -> u8 {

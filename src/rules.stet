@@ -1,5 +1,6 @@
 // Rules 1 to 3 of NOTES.md, in terms of the two files that were given. Nothing here is compiled.
-import ./bitmap
+import ./bitmap { Bitmap }
+import ./canvas { Canvas, keeps_scenery }
 import ./elect { Run, are_origins, origin_count }
 import ./fill { Fill }
 import ./image
@@ -45,23 +46,46 @@ spec fn Given.is_clear_patch(self, left: Int, top: Int) -> Bool {
   }
 }
 
-// Whether a fill's gap is the mask's paint, and its scenery is the picture's.
-pub spec fn Given.is_behind(self, done: Fill) -> Bool {
-  done.gap.width == @photo.width
-    and done.gap.height == @photo.height
-    and image.is_paint_of(done.gap, @mask, @mask_file)
+// Whether the gap is the mask's paint, and the canvas has the picture's colors everywhere else.
+pub spec fn Given.is_in(self, canvas: Canvas, gap: Bitmap) -> Bool {
+  opaque
+  gap.width == @photo.width
+    and gap.height == @photo.height
+    and image.is_paint_of(gap, @mask, @mask_file)
     and every i in 0..4 * (@photo.height * @photo.width) {
       i % 4 == 3
-        or done.gap.has_nth(i / 4)
-        or done.canvas.bytes.get(i) == @photo.channel(@photo_file, i / 4, i % 4)
+        or gap.has_nth(i / 4)
+        or canvas.bytes.get(i) == @photo.channel(@photo_file, i / 4, i % 4)
     }
 }
 
-// Each row that such a fill draws keeps the rules.
+// Whether that's so of the two inputs that were loaded last, whatever their files hold.
+pub spec fn has_last_inputs(canvas: Canvas, gap: Bitmap) -> Bool {
+  last image.load(photo, mask) returned _ and every photo_file: List<u8> {
+    every mask_file: List<u8> {
+      if photo.holds(photo_file) and mask.holds(mask_file) {
+        Given { photo: photo.layout, photo_file, mask: mask.layout, mask_file }.is_in(canvas, gap)
+      }
+    }
+  }
+}
+
+// It stays so while only the gap is repainted.
+pub proof fn scenery_stays(before: Canvas, after: Canvas, gap: Bitmap) {
+  require keeps_scenery(gap, 0, before.bytes, after.bytes)
+  claim every given: Given {
+    if given.is_in(before, gap) { given.is_in(after, gap) }
+  } by {
+    unfold given.is_in(before, gap)
+  }
+}
+
+// Each row that a fill of them draws keeps the rules.
 pub proof fn row_is_allowed(given: Given, done: Fill, y: Int, colors: [u8]) {
-  require given.is_behind(done), done.is_row(y, colors)
+  require given.is_in(done.canvas, done.gap), done.is_row(y, colors)
   claim given.allows_row(y, done.rows[y], colors)
 
+  unfold given.is_in(done.canvas, done.gap)
   unfold are_origins(done.rows[y], done.gap, y, done.gap.width)
   unfold image.is_paint_of(done.gap, given.mask, given.mask_file)
   prove every x in 0..done.gap.width {
@@ -84,9 +108,10 @@ pub proof fn row_is_allowed(given: Given, done: Fill, y: Int, colors: [u8]) {
 }
 
 proof fn scenery_is_given(given: Given, done: Fill, colors: [u8], x: Int, u: Int, v: Int) {
-  require given.is_behind(done), 0 <= u < done.gap.width, 0 <= v < done.gap.height
+  require given.is_in(done.canvas, done.gap), 0 <= u < done.gap.width, 0 <= v < done.gap.height
   claim if done.shows(colors, x, u, v) and not done.gap.has(u, v) { given.shows(colors, x, u, v) }
 
+  unfold given.is_in(done.canvas, done.gap)
   bitmap.nth_is_at(done.gap, v * done.gap.width + u, u, v)
   scaling_keeps_order(v, done.gap.height, done.gap.width)
 }
