@@ -98,6 +98,29 @@ def strip_mask(width, height, starts_clear):
                  for y in range(height) for x in range(width))
 
 
+def any_mask(width, height, dice):
+    """Paints blots or specks, or everything but a few squares that may be too small to borrow."""
+    kind = dice.choice(["blots", "specks", "islands"])
+    if kind == "specks":
+        share = dice.choice([0.001, 0.02, 0.1])
+        return bytes(255 * (dice.random() < share) for _ in range(width * height))
+
+    mask = bytearray([255 * (kind == "islands")]) * (width * height)
+    for _ in range(dice.randint(1, 4)):
+        size = dice.randint(1, 90) if kind == "blots" else dice.choice([7, 8, 9, 17, 40])
+        left, top = dice.randrange(-size, width), dice.randrange(-size, height)
+        for y in range(max(top, 0), min(top + size, height)):
+            for x in range(max(left, 0), min(left + size, width)):
+                mask[y * width + x] = 255 * (kind == "blots")
+    return bytes(mask)
+
+
+def has_clear_patch(mask, width, height):
+    return any(all(mask[at:at + PATCH] == bytes(PATCH) for at in range(start, start + PATCH * width, width))
+               for top in range(height - PATCH + 1)
+               for start in range(top * width, (top + 1) * width - PATCH + 1))
+
+
 def use_one_core():
     if hasattr(os, "sched_setaffinity"):
         os.sched_setaffinity(0, {min(os.sched_getaffinity(0))})
@@ -147,6 +170,24 @@ for folder, width, height, starts_clear in [
     subprocess.run(["./optimized", "fill", "strip.ppm", "strip.pgm", "-o", folder], check=True)
     check_rules(picture, mask, folder, width, height)
     assert any(abs(u - x) > 1 << 16 or abs(v - y) > 1 << 16 for x, y, u, v, _, _ in read_origins(folder))
+
+# No proof rules out a panic in the search, so this tries sides near the ends of words and strips.
+dice, outcomes = random.Random(2), set()
+sides = [1, 7, 8, 9, 15, 16, 17, 23, 31, 32, 33, 63, 64, 65, 71, 72, 73, 127, 128, 129, 135, 143]
+for case in range(400):
+    width, height = dice.choice(sides), dice.choice(sides)
+    picture, mask = dice.randbytes(3 * width * height), any_mask(width, height, dice)
+    Path("odd.ppm").write_bytes(ppm_header(width, height) + picture)
+    Path("odd.pgm").write_bytes(b"P5 %d %d 255\n" % (width, height) + mask)
+    run = subprocess.run(["./optimized", "fill", "odd.ppm", "odd.pgm", "--seed", str(case), "-o", "odd"],
+                         capture_output=True)
+    outcomes.add(run.returncode)
+    if any(mask) and not has_clear_patch(mask, width, height):
+        assert run.returncode == 1 and b"no scenery to borrow" in run.stderr, (case, run)
+    else:
+        assert run.returncode == 0, (case, run)
+        check_rules(picture, mask, "odd", width, height)
+assert outcomes == {0, 1}
 
 for folder, digest in DIGESTS.items():
     assert hashlib.sha256(b"".join(results(folder))).hexdigest().startswith(digest), folder
