@@ -39,7 +39,8 @@ A patch is 8 by 8 pixels of four bytes (red, green, blue and roughness), so a ro
 (src/search.stet), and the gap gets a first guess (src/guess.stet). At each size, every patch that
 touches the gap improves its offset by trying its neighbors' and random jumps (src/sweep.stet), and
 then the patches vote on the gap's colors (src/blend.stet). The last vote picks a single source for
-each pixel (src/elect.stet), and src/fill.stet copies it.
+each pixel (src/elect.stet), and src/fill.stet copies it. src/rules.stet and src/ranks.stet only have
+proofs.
 
 src/plain has the same method written simply. It isn't part of the program. The tests require the
 same bytes from both, so to change what a fill looks like, change src/plain first, and then the fast
@@ -51,19 +52,34 @@ code and the digests in test/megapixel.py. The fast code only leaves out work th
 - Files are read and written in pieces, so there's only one copy of the picture in memory.
 
 ## What's proved, checked and tested
-**Proved:** reading the header of a damaged PPM or PGM file can't panic, and a header is only accepted
-if the file has exactly the pixels that it calls for. Reading the pixels is only tested.
+**Proved,** of the code that `main` runs:
+- Opening and reading a picture and a mask can't panic, however damaged they are. A header is only
+  accepted if the file has exactly the pixels that it calls for.
+- The gap is just where the mask's file has paint, and the working copy has the colors of the
+  picture's file everywhere else (src/image.stet). The search never changes those.
+- In each row of the filled picture, an unpainted pixel is the given picture's. A painted one has
+  exactly one origin, equals the given picture's pixel there, and comes from a patch that's wholly
+  inside the picture and clear of the mask (src/rules.stet, and `run` in src/main.stet).
+- The search only proposes such patches, from its first offsets to its last vote, so nothing has to
+  check them as it runs (src/field.stet, src/sweep.stet, src/elect.stet).
+- A mask of the picture's size is only refused if it has paint and leaves no patch clear (src/fill.stet).
+- What's written for filled.ppm is a header and then those rows, in order (src/drawing.stet), and a
+  PNG's scanlines have the same rows. What's written for origins.csv is its heading and then one
+  line for each origin, in reading order, with the right six numbers (src/origin_list.stet).
 
-**Checked on every run:** the pixels with an origin are exactly the painted ones, and each source
-patch lies wholly inside the picture and clear of the mask. The search isn't proved, so the program
-stops rather than paste an origin that breaks those rules. The check itself is only tested.
+**Where the proofs stop:**
+- They're about runs that end without a panic. Only reading is proved not to panic. The search and
+  the writers still have indexes and sizes that are checked on every run, so a slip in one of those
+  would stop the program. That none does, and that the search ends, is only tested.
+- They take an input's size, and where its pixels start, from the header's parser. They suppose that
+  all the reads of a file agree, so noticing a change and reading it again is only tested.
+- They cover the bytes that a writer passes to `send` (src/sink.stet). That just those end up in the
+  file of the right name is only tested, as are the PPM header's text and the rest of a PNG.
 
-**Only tested:** that pixels outside the mask don't change, and that every filled pixel equals the one
-that its recorded origin points to. Those two are proved of the plain version, but not yet of the
-program. Also that the program gives the plain version's results; that a fill succeeds whenever some
-patch is clear, and looks right; that the same seed gives the same result, on one core or many and
-whatever was under the paint; that the files hold what they should, including the map and the list
-of origins; that an input is never replaced; and the speed.
+**Only tested:** that the program gives the plain version's results, and that they look right; that
+the same seed gives the same result, on one core or many and whatever was under the paint; the map of
+origins; that `demo` saves the snap that it fills; that an input is never replaced; that each result
+is whole, old or new, when another can't be saved; and the speed.
 
 `stet test --scripts` runs the scripts too. test/megapixel.py makes its own optimized build to time,
 so its limit of 10 s means the same with or without `--thorough`.
