@@ -85,8 +85,6 @@ pub spec fn Bitmap.has_nth(self, index: Int) -> Bool {
 pub proof fn nth_is_at(bits: Bitmap, index: Int, x: Int, y: Int) {
   require 0 <= x < bits.width, 0 <= y, index == y * bits.width + x
   claim bits.has_nth(index) == bits.has(x, y)
-
-  index_splits(y, x, bits.width)
 }
 
 // Whether the bits beyond the end of each row are clear.
@@ -102,8 +100,6 @@ pub proof fn word_has(bits: Bitmap, column: Int, y: Int) {
   claim every k in 0..64 {
     has_bit(bits.word_at(column, y), k) == bits.has(64 * column + k, y)
   }
-
-  unfold bits.is_trimmed()
 }
 
 // Whether the square of 8 by 8 with this top left is wholly inside the bitmap, with no bit set.
@@ -148,15 +144,10 @@ pub fn Bitmap.is_blank(self) -> Bool {
   claim result != @has_any()
 
   for y in 0..@height {
-    invariant every v in 0..y {
-      every x in 0..@width { not @has(x, v) }
-    }
-
     for column in 0..@stride() {
       invariant every x in 0..64 * column { not @has(x, y) }
 
       word = @word(column, y)
-      proof word_has(self, column, y)
       if word != 0 {
         prove @has(64 * column + masks.first_set_bit(word), y)
         return false
@@ -197,13 +188,6 @@ pub fn Bitmap.halved(self) -> Bitmap {
   claim result.is_trimmed() and result.covers(self)
 
   half = bitmap_of(@width.ceil_div(2), @height.ceil_div(2), (column, y) => @halved_word(column, y))
-  prove every y in 0..@height {
-    every x in 0..@width {
-      if @has(x, y) { half.has(x / 2, y / 2) }
-    }
-  } by {
-    prove has_bit(@halved_word(x / 128, y / 2), x / 2 % 64)
-  }
 
   half
 }
@@ -260,10 +244,6 @@ pub inline fn Bitmap.any_in_square(self, column: Int, y: Int) -> u64 {
   (bits, next) = @fold_down(column, y, (a, b) => a | b)
   prove if 0 <= column < @stride() and 0 <= y <= @height - 8 {
     bits == @any_below(column, y) and next == @any_below(column + 1, y)
-  } by {
-    unfold @any_below(column, y)
-    unfold @any_below(column + 1, y)
-    cases column + 1 < @stride()
   }
 
   squares = any_across(bits, next)
@@ -345,8 +325,6 @@ proof fn clear_patch_in_words(bits: Bitmap, column: Int, k: Int, y: Int) {
   prove every j in 0..8 {
     (has_bit(word, k + j) or has_bit(next, k + j - 64))
       != every v in y..y + 8 { not bits.has(64 * column + k + j, v) }
-  } by {
-    cases k + j < 64
   }
 }
 
@@ -494,7 +472,6 @@ pub inline fn take_bit(edit word: u64, is_lowest: Bool) -> Int {
   claim every k in 0..64 { has_bit(word, k) == (has_bit(old word, k) and k != result) }
 
   bit = if is_lowest { word.trailing_zeros() } else { word.bit_width() - 1 }
-  prove has_bit(word, bit) by bits
   word ^= u64(1) << bit
   bit
 }

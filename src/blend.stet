@@ -268,14 +268,10 @@ simd fn Strip.paint(
   for slot in 0..@groups.size {
     x = Int(@groups[slot]) * group_size
     each_bit(replace(edit @touched[slot], 0), down => {
-      invariant keeps_scenery(gap, @top * gap.width, old rows, rows)
-      invariant every (u, v) in close_calls { gap.has(u, v) }
-
       y = @top + down
       painted = u8.wrap(gap.word(x / word_size, y) >> (x % word_size))
       if painted == 0 { return }
 
-      proof bitmap.word_has(gap, x / 64, y)
       prove every k in 0..8 { has_bit(painted, k) == gap.has(x + k, y) }
       prove every k in 0..8 {
         if has_bit(painted, k) { gap.has_nth(y * gap.width + x + k) }

@@ -131,7 +131,6 @@ fn erase_gap(gap: Bitmap, y: Int, edit row: [u8]) {
     }
 
     var rest = gap.word(column, y)
-    proof bitmap.word_has(gap, column, y)
     while rest != 0 {
       decreases rest
       invariant every k in 0..64 { gap.has(64 * column + k, y) or not has_bit(rest, k) }

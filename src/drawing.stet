@@ -53,8 +53,6 @@ pub fn Drawing.draw_rows(self, top: Int, count: Size, margin: Size, edit bytes: 
 
   size = margin + 3 * @width()
   for k in 0..count {
-    invariant k * size <= bytes.size and @are_rows(top, k, margin, bytes[..k * size])
-
     @draw_row(top + k, edit bytes[k * size + margin..(k + 1) * size])
   }
 }
@@ -74,9 +72,6 @@ pub fn Drawing.write_ppm<E>(self, add: fn([u8]) fails E) -> Sent {
   var piece = List.filled(rows_in_piece * row_size, u8(0)), sent: Sent = proof_only([]), top = 0
   send(netpbm.ppm_header(@width(), height), edit sent, add)
   while top < height {
-    invariant 0 <= top <= height
-    invariant header.is_prefix_of(sent) and @are_rows(0, top, 0, sent[header.size..])
-
     count = min(rows_in_piece, height - top)
     edit rows = piece[..count * row_size]
     @draw_rows(top, count, 0, edit rows)

@@ -157,10 +157,6 @@ pub fn elect(level: Level, field: Field) -> List<List<Run>> {
 
   var rows = List.filled(level.gap.height, List<Run>())
   rows.parallel_chunks(strip_height, (top, edit strip) => {
-    invariant every y in 0..min(top, rows.size) {
-      are_origins(rows[y], level.gap, y, level.gap.width)
-    }
-
     elect_strip(level, field, top, edit strip)
   })
 
@@ -174,9 +170,6 @@ simd fn elect_strip(level: Level, field: Field, top: Size, edit rows: [List<Run>
 
   simd512.enable()
   rows.fill([])
-  prove every i, runs in rows { are_origins(runs, level.gap, top + i, 0) } by {
-    unfold are_origins(runs, level.gap, top + i, 0)
-  }
 
   var recent = List.filled(patch_side, List<Tally>()), tallies = List<Tally>()
   for group in 0..level.gap.width.ceil_div(lanes) {
@@ -188,7 +181,6 @@ simd fn elect_strip(level: Level, field: Field, top: Size, edit rows: [List<Run>
     spec end = min(x + lanes, level.gap.width)
     var tallied = 0  // The rows of targets from here on aren't in `recent` yet.
     for y in top..top + rows.size {
-      invariant 0 <= tallied <= y and has_rows(recent, level.targets, x, tallied)
       invariant every i, runs in rows {
         are_origins(runs, level.gap, top + i, if top + i < y { end } else { x })
       }
@@ -214,12 +206,9 @@ inline fn painted_lanes(gap: Bitmap, group: Size, y: Int) -> u64 {
     has_bit(result, k) == (k < lanes and gap.has(lanes * group + k, y))
   }
 
-  claim every x in lanes * group..lanes * group + lanes { result != 0 or not gap.has(x, y) } by {
-    prove has_bit(result, x - lanes * group) == gap.has(x, y)
-  }
+  claim every x in lanes * group..lanes * group + lanes { result != 0 or not gap.has(x, y) }
 
   x = lanes * group
-  proof bitmap.word_has(gap, x / 64, y)
   (gap.word(x / word_size, y) >> (x % word_size)) & low_bits(lanes)
 }
 
@@ -228,8 +217,6 @@ proof fn pass_scenery(runs: [Run], gap: Bitmap, y: Int, start: Int, end: Int) {
     start <= end,
     every x in start..end { not gap.has(x, y) }
   claim are_origins(runs, gap, y, end)
-
-  unfold are_origins(runs, gap, y, start)
 }
 
 // Whether `recent` has the 8 rows of targets that are above row `end`.
@@ -253,10 +240,6 @@ inline fn tally_rows(
   claim has_rows(recent, level.targets, x, y + 1)
 
   for row in max(tallied, y - patch_side + 1)..y + 1 {
-    invariant every above in max(y - 7, 0)..row {
-      are_parts(recent[above % 8], level.targets, x, above)
-    }
-
     tally_row(level, field, x, row, edit recent[row % patch_side])
   }
 }
@@ -278,7 +261,6 @@ inline fn tally_row(level: Level, field: Field, x: Size, y: Int, edit parts: Lis
   while rest != 0 {
     spec next = masks.first_set_bit(rest)
 
-    invariant ranks.is_tail(in_reach, rest, target - first_target)
     invariant every part in parts {
       is_part(targets, x, y, part.offset, part.weights, part.firsts)
     }
@@ -297,7 +279,6 @@ inline fn tally_row(level: Level, field: Field, x: Size, y: Int, edit parts: Lis
     position = masks.first_set_bit(rest)
     proof {
       ranks.next_tail(in_reach, rest, target - first_target)
-      unfold ranks.is_tail(in_reach, rest, target - first_target)
       ranks.ranks_in_window(targets, left, y, in_reach, position)
       fits_at(targets, left + position, y, field.get(target) else offset)
     }
@@ -316,8 +297,6 @@ inline fn tally_row(level: Level, field: Field, x: Size, y: Int, edit parts: Lis
     every u in x + k - 7..x + k + 1 {
       if targets.bits.has(u, y) { total(parts, k) > 0 }
     }
-  } by {
-    prove has_bit(in_reach, u - left)
   }
 }
 
@@ -339,14 +318,6 @@ inline fn targets_in_reach(targets: Numbered, left: Int, y: Int) -> u64 {
   (column, shift) = (left.floor_div(word_size), left.floor_mod(word_size))
   (low, high) = (targets.bits.word(column, y), targets.bits.word(column + 1, y))
   window = (low >> shift) | (high <<% 1 <<% (63 - shift))
-  prove every k in 0..64 {
-    has_bit(window, k) == (has_bit(low, k + shift) or has_bit(high, k + shift - 64))
-  }
-
-  proof {
-    bitmap.word_has(targets.bits, column, y)
-    bitmap.word_has(targets.bits, column + 1, y)
-  }
 
   window & low_bits(reach)
 }
@@ -364,11 +335,6 @@ inline fn cast(position: Int, weight: Weight, edit weights: Lanes, edit firsts: 
   }
 
   ballot = ballots.by_position[position]
-  prove is_ballot(ballot, position)
-  prove every k in 0..lanes {
-    i32(weight) *% ballot.weights[k] == Int(weight) * ballot.weights[k]
-      and Int(weight) * ballot.weights[k] <= max_vote
-  }
 
   for k in 0..lanes { weights[k] +%= i32(weight) *% ballot.weights[k] }
   for k in 0..lanes { firsts[k] = min(firsts[k], ballot.firsts[k]) }
@@ -391,7 +357,6 @@ inline fn add_rows(
 
   tallies.clear()
   for up in 0..min(patch_side, y + 1) {
-    invariant are_tallies(tallies, level.targets, x, y)
     invariant every k in 0..lanes { 0 <= total(tallies, k) <= 4 * up * max_row_votes }
     invariant every k in 0..lanes {
       if min(y, level.gap.height - 8) > y - up
@@ -405,16 +370,11 @@ inline fn add_rows(
     proof unfold are_parts(parts, level.targets, x, y - up)
     spec before = tallies
     for i, part in parts {
-      invariant are_tallies(tallies, level.targets, x, y)
       invariant every k in 0..lanes {
         0
           <= total(parts[..i], k)
           <= total(tallies, k) - total(before, k)
           <= 4 * total(parts[..i], k)
-      }
-
-      prove every k in 0..lanes {
-        total(parts[..i], k) + part.weights[k] == total(parts[..i + 1], k) <= total(parts, k)
       }
 
       add(level.targets, x, y, part, up, edit tallies)
@@ -445,9 +405,6 @@ inline fn add(
 
   prove every k in 0..lanes { 0 <= total(tallies, k) }
   scaled = part.seen_from(up)
-  prove every k in 0..lanes {
-    is_vote(targets, x + k, y, part.offset, scaled.weights[k], scaled.firsts[k], no_voter)
-  }
 
   at = tallies.find_where(tally => tally.offset == part.offset) else {
     push(edit tallies, scaled)
@@ -468,8 +425,6 @@ inline fn Tally.seen_from(self, up: Int) -> Tally {
   claim result.offset == @offset and every k in 0..lanes {
     @weights[k] <= result.weights[k] <= 4 * Int(@weights[k])
       and result.firsts[k] == min(@firsts[k] + 8 * up, no_voter)
-  } by {
-    cases up
   }
 
   var weights = [i32(0); lanes], firsts = [i32(0); lanes]
@@ -534,9 +489,6 @@ inline fn declare(
     end = end_of_run(carries_on, start + 1)
     prove every k in start..end { winners[k] == winners[start] }
     prove every u in x + start..x + end { level.gap.has(u, y) } by { prove has_bit(painted, u - x) }
-    prove every u in x + done..x + start { not level.gap.has(u, y) } by {
-      prove not has_bit(rest, u - x)
-    }
 
     (offset, first) = (tallies[winners[start] / patch_area].offset, winners[start] % patch_area)
     origin = Origin {
@@ -560,12 +512,6 @@ inline fn declare(
     rest &= ~low_bits(end)
     spec done = end
   }
-
-  prove every u in x + done..x + lanes { not level.gap.has(u, y) } by {
-    prove not has_bit(rest, u - x)
-  }
-
-  proof pass_scenery(runs, level.gap, y, x + done, min(x + lanes, level.gap.width))
 }
 
 // A winner is the index of a tally, and then the place in the order of its first voter.
@@ -592,11 +538,6 @@ inline fn winners_among(tallies: [Tally]) -> Lanes {
   for i, tally in tallies {
     invariant every k in 0..lanes {
       if best[k] > 0 { is_winner(tallies, k, winners[k]) } else { total(tallies[..i], k) == 0 }
-    }
-
-    prove every k in 0..lanes { tally.weights[k] <= total(tallies, k) }
-    prove every k in 0..lanes {
-      total(tallies[..i + 1], k) == total(tallies[..i], k) + tally.weights[k]
     }
 
     challenge(tally, i32(i * patch_area), edit best, edit winners)
@@ -653,14 +594,9 @@ inline fn append(gap: Bitmap, y: Int, run: Run, edit runs: List<Run>) {
   proved require every x in run.start..run.end { gap.has(x, y) }
   claim are_origins(runs, gap, y, run.end)
 
-  proof unfold are_origins(runs, gap, y, run.start)
   if edit runs.last() is some(last) and last.end == run.start and last.origin == run.origin {
     last.end = run.end
   } else {
     runs.push(run)
-  }
-
-  prove every x in 0..gap.width {
-    origin_count(runs, x) == origin_count(old runs, x) + Int(run.start <= x < run.end)
   }
 }

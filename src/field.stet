@@ -46,7 +46,6 @@ pub proof fn fits_at(targets: Numbered, x: Int, y: Int, offset: Offset) {
   claim fits(targets, targets.rank(x, y), offset) == leads_to_source(targets, x, y, offset)
 
   ranks.rank_is_own(targets, x, y)
-  unfold fits(targets, targets.rank(x, y), offset)
 }
 
 // Gives each target a random source.
@@ -83,7 +82,6 @@ fn nth_source(targets: Numbered, rank: Int) -> (Int, Int) {
     ranks.next_row(targets, y)
     ranks.rank_in_word(targets, column, y)
     ranks.ones_and_zeros(word, length)
-    prove rank < y * width + 64 * column + length - targets.rank(64 * column + length, y)
   }
 
   bit = nth_bit(~word, skipped)
@@ -95,7 +93,6 @@ inline fn sources_before(targets: Numbered, column: Int, y: Int) -> Int {
   require 0 <= column < targets.bits.stride(), 0 <= y < targets.bits.height
   claim result == y * targets.bits.width + 64 * column - targets.rank(64 * column, y)
 
-  proof ranks.rank_in_word(targets, column, y)
   y * targets.bits.width + column * word_size - targets.firsts[y * targets.bits.stride() + column]
 }
 
@@ -107,13 +104,10 @@ inline fn nth_bit(word: u64, count: Int) -> Int {
   var rest = word, cleared = 0
   proof ranks.first_tail(word)
   while cleared < count and rest != 0 {
-    invariant ranks.is_tail(word, rest, cleared) and cleared <= max(count, 0)
-
     proof ranks.next_tail(word, rest, cleared)
     (rest, cleared) = (masks.clear_first_set_bit(rest), cleared + 1)
   }
 
-  proof ranks.next_tail(word, rest, cleared)
   masks.first_set_bit(rest)
 }
 
@@ -127,7 +121,6 @@ inline fn last_where(count: Side, holds: fn(Int) -> Bool) -> Int {
   var low = 0, high = Int(count)
   while high - low > 1 {
     invariant 0 <= low < high <= count
-    invariant low == 0 or holds(low)
     invariant high == count or not holds(high)
 
     middle = (low + high) / 2
@@ -186,8 +179,6 @@ proof fn child_of_source(half: Level, level: Level, left: Int, top: Int, x: Int,
   require x < level.targets.bits.width, y < level.targets.bits.height
   claim if half.targets.bits.lacks(left, top) { level.targets.bits.lacks(x, y) }
 
-  unfold half.gap.covers(level.gap)
-  source_is_clear(half, left, top)
   source_is_clear(level, x, y)
 }
 
@@ -216,12 +207,6 @@ inline fn field_of(targets: Numbered, f: pure fn(Int, Int, Int) -> Offset) -> Fi
     var next = 0
     for y in k * rows_in_part..min((k + 1) * rows_in_part, targets.bits.height) {
       invariant first + next == targets.rank(0, y)
-      invariant 0 <= next <= part.size
-        and if is_fair {
-          every i in 0..next { fits(targets, first + i, part[i]) }
-        } else {
-          true
-        }
 
       for column in 0..targets.bits.stride() {
         invariant first + next == targets.rank(64 * column, y)
@@ -258,8 +243,6 @@ inline fn field_of(targets: Numbered, f: pure fn(Int, Int, Int) -> Offset) -> Fi
           part[next] = offset
           (rest, next) = (masks.clear_first_set_bit(rest), next + 1)
         }
-
-        proof ranks.next_tail(word, rest, next - before)
       }
 
       proof ranks.next_row(targets, y)

@@ -97,15 +97,6 @@ pub simd fn Fill.draw_row(self, y: Int, edit colors: [u8]) {
 
     from = @canvas.start_of(Int(run.start) + run.origin.dx, y + run.origin.dy)
     copy_colors(@canvas.bytes[from..], edit colors[3 * Int(run.start)..3 * Int(run.end)])
-    prove every x in run.start..run.end {
-      @shows(colors, x, x + run.origin.dx, y + run.origin.dy)
-    } by {
-      (u, v) = (x + run.origin.dx, y + run.origin.dy)
-      prove @gap.is_clear_patch(u - run.origin.across, v - run.origin.down)
-      prove every c in 0..3 {
-        colors.get(3 * x + c) == @canvas.bytes.get(from + 4 * (x - run.start) + c)
-      }
-    }
   }
 }
 

@@ -40,8 +40,6 @@ pub fn paint(edit level: Level) {
     for column in 0..gap.bits.stride() {
       proof bitmap.word_has(gap.bits, column, y)
       each_bit(gap.bits.word(column, y), bit => {
-        invariant level.is_repainting_of(old level)
-
         blend = if blends[next].weight > 0.0 { blends[next] } else { scenery }
         level.paint(column * word_size + bit, y, blend.mean())
         next += 1

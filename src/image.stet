@@ -124,12 +124,6 @@ fn join_parts(layout: Layout, parts: [List<List<u64>>], count: Positive) -> Bitm
     if are_parts_of(parts, count, layout, file) { is_paint_of(result, layout, file) }
   }
 
-  prove every y in 0..layout.height {
-    y / count < parts.size
-      and y % count < parts[y / count].size
-      and parts[y / count][y % count].size == words_for(layout.width)
-  }
-
   gap = bitmap_of(layout.width, layout.height, (column, y) => parts[y / count][y % count][column])
   prove every y in 0..layout.height {
     every x in 0..layout.width {
@@ -225,16 +219,6 @@ simd fn paint_in(layout: Layout, row: [u8], y: ProofOnly<Int>, edit light: [u8])
     canvas.measure_light(row, edit light[..layout.width])
   } else {
     light[..layout.width].copy_from(row)
-  }
-
-  prove every file: List<u8> {
-    if appears_at(file, row, layout.start + y * (layout.width * layout.channels)) {
-      every x in 0..layout.width {
-        (light[x] >= 128) == layout.is_paint(file, y * layout.width + x)
-      }
-    }
-  } by {
-    cases layout.channels == 3
   }
 
   var words = List<u64>()

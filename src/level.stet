@@ -36,8 +36,6 @@ spec fn marks_targets(targets: Bitmap, gap: Bitmap) -> Bool {
 // A patch is a source just if it's clear of the gap.
 pub proof fn source_is_clear(level: Level, x: Int, y: Int) {
   claim level.targets.bits.lacks(x, y) == level.gap.is_clear_patch(x, y)
-
-  unfold marks_targets(level.targets.bits, level.gap)
 }
 
 // Whether this level is `before` with only the pixels of its gap changed.
@@ -68,7 +66,6 @@ pub fn Level.into_parts(take self) -> (Canvas, Bitmap) { (take @canvas, take @ga
 pub fn Level.paint(edit self, x: Int, y: Int, sample: Sample) {
   claim if @gap.has(x, y) { @is_repainting_of(old self) }
 
-  proof if @gap.has(x, y) { bitmap.nth_is_at(@gap, y * @gap.width + x, x, y) }
   @canvas.set(x, y, sample)
 }
 
@@ -159,7 +156,6 @@ pub proof fn clear_patch_counts(level: Level) {
       if level.gap.is_clear_patch(x, y) { level.source_count() > 0 }
     }
   } by {
-    source_is_clear(level, x, y)
     ranks.ranks_in_order(level.targets, 0, 0, x, y)
     ranks.next_rank(level.targets, x, y)
     ranks.ranks_in_order(level.targets, x + 1, y, 0, level.targets.bits.height)

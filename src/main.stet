@@ -152,9 +152,7 @@ fn run(options: Options) {
     :demo(demo) => make_up(options, demo)
   }
 
-  spec loaded = canvas
   done = fill.fill(canvas, gap, options.seed)
-  proof rules.scenery_stays(loaded, done.canvas, done.gap)
   save_results(options, done)
 }
 

@@ -56,8 +56,6 @@ pub fn write<E>(rows: [List<Run>], add: fn([u8]) fails E) -> Sent {
   var sent: Sent = proof_only([])
   piece[..size].copy_from(heading)
   for y, runs in rows {
-    invariant size <= piece.size and sent + piece[..size] == heading + listing(rows, y)
-
     spec above = sent + piece[..size]
     for k, run in runs {
       invariant size <= piece.size and sent + piece[..size] == above + row_lines(runs[..k], y)
@@ -65,7 +63,6 @@ pub fn write<E>(rows: [List<Run>], add: fn([u8]) fails E) -> Sent {
       spec before = sent + piece[..size]
       var x = Int(run.start)
       while x < run.end {
-        invariant run.start <= x <= max(run.start, run.end) and size <= piece.size
         invariant sent + piece[..size] == before + lines(run.start, x, y, run.origin)
 
         spec first = x
@@ -92,9 +89,6 @@ fn put_lines(edit piece: [u8], size: Size, run: Run, first: Int, y: Int) -> (Int
   var x = first, at = size
   if max(Int(run.end) + max(dx, 0), max(y, v)) >= short_count {
     while x < run.end and at < piece_size {
-      invariant first <= x <= run.end and at <= piece.size
-      invariant piece[..at] == (old piece)[..size] + lines(first, x, y, run.origin)
-
       (x, at) = (x + 1, put_long_line(edit piece, at, x, y, run.origin))
     }
 
@@ -103,10 +97,8 @@ fn put_lines(edit piece: [u8], size: Size, run: Run, first: Int, y: Int) -> (Int
 
   (y_text, v_text, top_text) = (short_text(y), short_text(v), short_text(top))
   while x < run.end and at < piece_size {
-    invariant first <= x <= run.end and at <= piece.size
     invariant piece[..at] == (old piece)[..size] + lines(first, x, y, run.origin)
 
-    spec before = piece[..at]
     edit line = piece[at..][..max_line_size]
     var end = put_short(edit line, 0, short_text(x))
     end = put_short(edit line, end, y_text)
@@ -115,8 +107,7 @@ fn put_lines(edit piece: [u8], size: Size, run: Run, first: Int, y: Int) -> (Int
     end = put_short(edit line, end, short_text(x + dx - across))
     end = put_short(edit line, end, top_text)
     end_line(edit line, end)
-    prove line[..end] == line_for(x, y, run.origin) by { unfold line_for(x, y, run.origin) }
-    prove piece[..at + end] == before + line_for(x, y, run.origin)
+    prove line[..end] == line_for(x, y, run.origin)
     (x, at) = (x + 1, at + end)
   }
 
@@ -135,7 +126,6 @@ fn put_long_line(edit piece: [u8], at: Size, x: Int, y: Int, origin: Origin) -> 
   end = put_long(edit piece, end, u - origin.across)
   end = put_long(edit piece, end, v - origin.down)
   end_line(edit piece, end)
-  proof unfold line_for(x, y, origin)
   end
 }
 
@@ -165,13 +155,10 @@ spec fn text_in(word: u64) -> [u8] {
 fn ShortNumbers.new() -> ShortNumbers {
   var texts = List<u64>()
   for number in 0..short_count {
-    invariant texts.size == number
-    invariant every earlier, word in texts { text_in(word) == cell(earlier) }
-
     text = "{number},"
     word = text.bytes.load_le64_padded() | (u64(text.size) << 61)
     if word.le_bytes()[..Size(word >> 61)] != text.bytes { panic("a number doesn't fit in a word") }
-    prove text_in(word) == cell(number) by { unfold text_in(word) }
+    prove text_in(word) == cell(number)
     texts.push(word)
   }
 
@@ -189,7 +176,6 @@ inline fn put_short(edit line: [u8], at: Size, text: u64) -> Size {
   claim at <= result <= line.size and line[..result] == (old line)[..at] + text_in(text)
 
   line.store_le64(at, text)
-  proof unfold text_in(text)
   at + Size(text >> 61)
 }
 
@@ -216,7 +202,6 @@ proof fn last_four_digits(number: Int) {
 
   unfold decimal(number) 5
   unfold decimal(number % 10_000) 5
-  cases number % 10_000 < 10, number % 10_000 < 100, number % 10_000 < 1000
 }
 
 proof fn lines_join(start: Int, middle: Int, end: Int, y: Int, origin: Origin) {

@@ -27,19 +27,6 @@ pub proof fn rank_in_word(set: Numbered, column: Int, y: Int) {
     set.rank(64 * column + k, y)
       == set.rank(64 * column, y) + ones_below(set.bits.word_at(column, y), k)
   }
-
-  scaling_keeps_order(y, set.bits.height, set.bits.stride())
-  unfold set.bits.word_at(column, y)
-  unfold bitmap.counts_up(set.firsts, set.bits.words)
-  prove every k in 0..=64 {
-    set.firsts.get(y * set.bits.stride() + column)
-      == set.rank(64 * column + k, y) - ones_below(set.bits.word_at(column, y), k)
-  } by {
-    unfold set.rank(64 * column + k, y)
-    cases k == 64
-  }
-
-  unfold set.rank(64 * column, y)
 }
 
 pub proof fn ranks_in_run(set: Numbered, column: Int, y: Int, bit: Int, length: Int) {
@@ -51,10 +38,8 @@ pub proof fn ranks_in_run(set: Numbered, column: Int, y: Int, bit: Int, length: 
     set.bits.has(x, y) and set.rank(x, y) == set.rank(start, y) + x - start
   } by {
     like_bits(set.bits.word_at(column, y), bit, x - 64 * column, true)
-    prove set.rank(64 * column + (x - 64 * column), y) == set.rank(start, y) + x - start
   }
 
-  rank_in_word(set, column, y)
   bitmap.word_has(set.bits, column, y)
 }
 
@@ -64,9 +49,6 @@ pub proof fn next_rank(set: Numbered, x: Int, y: Int) {
 
   rank_in_word(set, x / 64, y)
   one_more_bit(set.bits.word_at(x / 64, y), x % 64)
-  bitmap.word_has(set.bits, x / 64, y)
-  prove set.rank(64 * (x / 64) + (x % 64 + 1), y)
-    == set.rank(64 * (x / 64) + x % 64, y) + Int(set.bits.has(x, y))
 }
 
 // `window` has the bits of a row from `left` on, for at least `count` of them.
@@ -103,8 +85,6 @@ pub proof fn next_row(set: Numbered, y: Int) {
   claim set.rank(0, y + 1) == set.rank(set.bits.width, y) == set.rank(64 * set.bits.stride(), y)
 
   ranks_in_row(set, set.bits.width, 64 * set.bits.stride(), y)
-  unfold set.rank(0, y + 1)
-  unfold set.rank(64 * set.bits.stride(), y)
 }
 
 pub proof fn ranks_of_rows(set: Numbered, top: Int, bottom: Int) {
@@ -148,9 +128,6 @@ pub proof fn rank_is_own(set: Numbered, x: Int, y: Int) {
     if v > y or (v == y and u > x) { ranks_in_order(set, x + 1, y, u, v) }
   }
 
-  unfold set.rank(0, 0)
-  next_rank(set, x, y)
-  ranks_in_order(set, 0, 0, x, y)
   ranks_in_order(set, x + 1, y, 0, set.bits.height)
 }
 
@@ -162,11 +139,7 @@ pub spec fn is_tail(word: u64, rest: u64, count: Int) -> Bool {
   }
 }
 
-pub proof fn first_tail(word: u64) {
-  claim is_tail(word, word, 0)
-
-  like_bits(word, 0, masks.first_set_bit(word), false)
-}
+pub proof fn first_tail(word: u64) { claim is_tail(word, word, 0) }
 
 pub proof fn next_tail(word: u64, rest: u64, count: Int) {
   require is_tail(word, rest, count)

@@ -75,8 +75,6 @@ pub proof fn scenery_stays(before: Canvas, after: Canvas, gap: Bitmap) {
   require keeps_scenery(gap, 0, before.bytes, after.bytes)
   claim every given: Given {
     if given.is_in(before, gap) { given.is_in(after, gap) }
-  } by {
-    unfold given.is_in(before, gap)
   }
 }
 
@@ -86,7 +84,6 @@ pub proof fn row_is_allowed(given: Given, done: Fill, y: Int, colors: [u8]) {
   claim given.allows_row(y, done.rows[y], colors)
 
   unfold given.is_in(done.canvas, done.gap)
-  unfold are_origins(done.rows[y], done.gap, y, done.gap.width)
   unfold image.is_paint_of(done.gap, given.mask, given.mask_file)
   prove every x in 0..done.gap.width {
     if not done.gap.has(x, y) { given.shows(colors, x, x, y) }
@@ -111,7 +108,6 @@ proof fn scenery_is_given(given: Given, done: Fill, colors: [u8], x: Int, u: Int
   require given.is_in(done.canvas, done.gap), 0 <= u < done.gap.width, 0 <= v < done.gap.height
   claim if done.shows(colors, x, u, v) and not done.gap.has(u, v) { given.shows(colors, x, u, v) }
 
-  unfold given.is_in(done.canvas, done.gap)
   bitmap.nth_is_at(done.gap, v * done.gap.width + u, u, v)
   scaling_keeps_order(v, done.gap.height, done.gap.width)
 }

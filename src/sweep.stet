@@ -417,7 +417,6 @@ simd fn Work.enlist(
   spec var count = 0
   proof ranks.first_tail(members)
   while rest != 0 {
-    invariant ranks.is_tail(members, rest, count) and 0 <= count
     invariant member == member_for(end, members, count, pass.is_forward)
     invariant every m in 0..@batch.size {
       @places[m] == (old @places)[m] and @batch.x[m] == (old @batch.x)[m]
@@ -442,7 +441,6 @@ simd fn Work.enlist(
       ranks.next_tail(members, rest, count)
       ranks.one_more_bit(members, k)
       ranks.ones_grow(members, k + 1, 64)
-      unfold ranks.is_tail(members, rest, count)
     }
 
     @places[member] = stretch.first + k
@@ -645,8 +643,6 @@ simd fn redo(
   first_jump = if best.offset == offsets[i] { first_lucky } else { 0 }
   var dice = pass.dice(i, jump_count(level)) +% u64(first_jump) *% splitmix.increment
   for jump in first_jump..jump_count(level) {
-    invariant best.offset == original.offset or leads_to_source(targets, x, y, best.offset)
-
     (radius, bits) = (first_radius(level) >> jump, splitmix.next(edit dice))
     u = landing(u32(x + best.offset.dx), radius, u32(targets.bits.width), u32.wrap(bits))
     v = landing(u32(y + best.offset.dy), radius, u32(targets.bits.height), u32(bits >> 32))
