@@ -72,6 +72,9 @@ pub fn Drawing.write_ppm<E>(self, add: fn([u8]) fails E) -> Sent {
   var piece = List.filled(rows_in_piece * row_size, u8(0)), sent: Sent = proof_only([]), top = 0
   send(netpbm.ppm_header(@width(), height), edit sent, add)
   while top < height {
+    // The header and the rows above `top` have been sent.
+    invariant header.is_prefix_of(sent) and @are_rows(0, top, 0, sent[header.size..])
+
     count = min(rows_in_piece, height - top)
     edit rows = piece[..count * row_size]
     @draw_rows(top, count, 0, edit rows)

@@ -152,8 +152,7 @@ fn run(options: Options) {
     :demo(demo) => make_up(options, demo)
   }
 
-  done = fill.fill(canvas, gap, options.seed)
-  save_results(options, done)
+  save_results(options, fill.fill(canvas, gap, options.seed))
 }
 
 fn main() -> u8 {

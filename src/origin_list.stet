@@ -56,6 +56,9 @@ pub fn write<E>(rows: [List<Run>], add: fn([u8]) fails E) -> Sent {
   var sent: Sent = proof_only([])
   piece[..size].copy_from(heading)
   for y, runs in rows {
+    // What's been sent, and then what's waiting in the piece, lists the rows above this one.
+    invariant size <= piece.size and sent + piece[..size] == heading + listing(rows, y)
+
     spec above = sent + piece[..size]
     for k, run in runs {
       invariant size <= piece.size and sent + piece[..size] == above + row_lines(runs[..k], y)

@@ -1,6 +1,6 @@
 // Rules 1 to 3 of NOTES.md, in terms of the two files that were given. Nothing here is compiled.
 import ./bitmap { Bitmap }
-import ./canvas { Canvas, keeps_scenery }
+import ./canvas { Canvas }
 import ./elect { Run, are_origins, origin_count }
 import ./fill { Fill }
 import ./image
@@ -67,14 +67,6 @@ pub spec fn has_last_inputs(canvas: Canvas, gap: Bitmap) -> Bool {
         Given { photo: photo.layout, photo_file, mask: mask.layout, mask_file }.is_in(canvas, gap)
       }
     }
-  }
-}
-
-// It stays so while only the gap is repainted.
-pub proof fn scenery_stays(before: Canvas, after: Canvas, gap: Bitmap) {
-  require keeps_scenery(gap, 0, before.bytes, after.bytes)
-  claim every given: Given {
-    if given.is_in(before, gap) { given.is_in(after, gap) }
   }
 }
 

@@ -45,6 +45,9 @@ fn search(edit level: Level, depth: Int, edit rng: Rng) -> Field {
   repainted.words.fill(0)
   rounds = rounds_by_level[min(depth, rounds_by_level.size - 1)]
   for round in 0..rounds {
+    // Only the gap has been repainted, and every offset leads to a source.
+    invariant level.is_repainting_of(old level) and is_sound(matches, level.targets)
+
     direction: Direction = if round % 2 == 0 { :forward } else { :backward }
     changes = sweeper.sweep(edit matches, level, repainted, direction, rng.next())
 

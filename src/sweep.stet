@@ -417,6 +417,8 @@ simd fn Work.enlist(
   spec var count = 0
   proof ranks.first_tail(members)
   while rest != 0 {
+    // `count` members have been enlisted, and `rest` has the others.
+    invariant ranks.is_tail(members, rest, count) and 0 <= count
     invariant member == member_for(end, members, count, pass.is_forward)
     invariant every m in 0..@batch.size {
       @places[m] == (old @places)[m] and @batch.x[m] == (old @batch.x)[m]
