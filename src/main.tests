@@ -1,7 +1,10 @@
 // These tests run the real main on a simulated machine.
 import sim
 import system { FakeDisk }
-import server/scenarios { CommandResult, main_host, read_file_bytes, run_command, write_file }
+import tasks
+import server/scenarios {
+  CommandResult, check_concurrent, main_host, read_file_bytes, run_command, write_file,
+}
 import ./picture { Picture }
 import ./plain/fill as plain_fill
 import ./plain/origin_map as plain_map
@@ -247,5 +250,21 @@ test "wherever the disk fails, the run says so and leaves whole results, and the
     }
 
     expect has_saved_only_some
+  })
+}
+
+test "two fills into one folder leave the results of just one of them" with scenarios {
+  set_time_limit(120s)
+  other = static_noise(12, 10, 2)
+  either = [plain_results(small_photo(), small_mask()), plain_results(other, small_mask())]
+  with_tool(() => {
+    write_inputs("photo", "mask")
+    write_file("other", encode(other))
+    runs = simulate(only: [], () => {
+      tasks.map(["photo", "other"], name => run_command("fill {name} mask -o out"))
+    })
+
+    expect runs.all(run => run.exit_code == 0)
+    expect either.has(saved_results("out"))
   })
 }
