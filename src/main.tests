@@ -268,3 +268,30 @@ test "two fills into one folder leave the results of just one of them" with scen
     expect either.has(saved_results("out"))
   })
 }
+
+// The name and the contents of each file in a folder.
+fn files_in(folder: Str) -> List<(Text, List<u8>?)> {
+  file_names().filter_map(path => {
+    name = try path.strip_prefix("{folder}/")
+    (Text(name), read_file_bytes(path))
+  })
+}
+
+test "any two commands at once leave what they would have, one after the other" with scenarios {
+  set_time_limit(120s)
+  first = each("fill photo mask", "demo --width 50")
+  second = each("fill other mask", "fill other mask --png", "demo --width 50 --scene wall")
+  with_tool(() => {
+    write_inputs("photo", "mask")
+    write_file("other", encode(static_noise(12, 10, 2)))
+    for command in [first, second] { expect run_command("{command} -o forth").exit_code == 0 }
+    for command in [second, first] { expect run_command("{command} -o back").exit_code == 0 }
+    runs = simulate(only: [], () => {
+      tasks.map([first, second], command => run_command("{command} -o out"))
+    })
+
+    expect runs.all(run => run.exit_code == 0)
+    expect files_in("out").size >= 3
+    expect files_in("out") == files_in("forth") or files_in("out") == files_in("back")
+  })
+}
