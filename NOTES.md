@@ -19,6 +19,7 @@ None.
 - A file is refused if it has bytes after its last pixel, or a side of 2^31 pixels or more.
 - Results replace earlier ones of the same name. `fill` refuses to run if one would replace its picture or its mask. `demo` has no inputs, and replaces the picture and the mask in its folder.
 - Each file is saved whole, but on its own and in no fixed order, so a run that's stopped, or can't save one of them, may leave some old results beside new ones.
+- Runs that share a folder take turns to save, by a lock on it, and wait as long as that takes. On a disk that has no locks they don't, and their results may be mixed.
 - An input that changes while it's being read is read again.
 - The exit code is 1 if an input can't be used or a result can't be saved, and 2 for a wrong command line.
 - A scrap is a piece of the gap whose pixels share an offset and are joined by their sides.

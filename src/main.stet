@@ -70,8 +70,14 @@ fn save_result(options: Options, done: Fill, which: Result) -> Int {
   0
 }
 
-fn save_results(options: Options, done: Fill) {
+// Makes the folder, and keeps other runs from saving there until the result is dropped, so that
+// their files aren't mixed. A disk that has no locks is used without one.
+fn take_turn(options: Options) -> io.Lock? {
   io.make_folders(options.out.path())
+  io.lock("{options.out.path()}/") catch io.Error { reason: :unsupported, .. } { none }
+}
+
+fn save_results(options: Options, done: Fill) {
   scrap_count = cores.map(Result.all, which => save_result(options, done, which)).sum()
   pixels = done.pixel_count().with_noun("pixel", "pixels")
   Console.print("Filled {pixels} with {scrap_count.with_noun("scrap", "scraps")} of scenery.")
@@ -137,7 +143,6 @@ fn make_up(options: Options, demo: Demo) -> (Canvas, Bitmap) {
 
   snap = Snap { scene: demo.scene, width: demo.width, seed: options.seed }
   (photo, mask) = (snap.picture(), picture.drawing_of(snap.mask()))
-  io.make_folders(options.out.path())
   save_image(options, "picture", :picture(photo))
   save_image(options, "mask", :picture(mask))
   image.load(Input.of(photo), Input.of(mask))
@@ -147,12 +152,19 @@ fn run(options: Options) {
   // The fill that's saved is of the inputs that were read last, so its rows keep rules 1 to 3.
   claim before save_results(_, done) { has_last_inputs(done.canvas, done.gap) }
 
-  (canvas, gap) = match options.command {
-    :fill(photo, mask) => load_files(options, photo, mask)
-    :demo(demo) => make_up(options, demo)
+  match options.command {
+    :fill(photo, mask) => {
+      (canvas, gap) = load_files(options, photo, mask)
+      done = fill.fill(canvas, gap, options.seed)
+      _turn = take_turn(options)
+      save_results(options, done)
+    }
+    :demo(demo) => {
+      _turn = take_turn(options)
+      (canvas, gap) = make_up(options, demo)
+      save_results(options, fill.fill(canvas, gap, options.seed))
+    }
   }
-
-  save_results(options, fill.fill(canvas, gap, options.seed))
 }
 
 fn main() -> u8 {

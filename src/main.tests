@@ -295,3 +295,12 @@ test "any two commands at once leave what they would have, one after the other" 
     expect files_in("out") == files_in("forth") or files_in("out") == files_in("back")
   })
 }
+
+test "a disk that has no locks can still be saved to" with scenarios {
+  with_tool(() => {
+    write_inputs("photo", "mask")
+    main_host().edit_disk(disk => { disk.has_flock = false })
+    expect run_command("fill photo mask -o out").exit_code == 0
+    expect saved_results("out") == plain_results(small_photo(), small_mask())
+  })
+}
