@@ -304,3 +304,14 @@ test "a disk that has no locks can still be saved to" with scenarios {
     expect saved_results("out") == plain_results(small_photo(), small_mask())
   })
 }
+
+test "a picture that a stopped run left unfinished isn't cleared away if it's an input"
+    with scenarios {
+  leftover = "out/.filled.ppm.2345de34386892e0.saving~"
+  with_tool(() => {
+    write_inputs(leftover, "mask")
+    run = run_command("fill {leftover} mask -o out")
+    expect read_file_bytes(leftover) is not none
+    expect run.exit_code == 1
+  })
+}
