@@ -3,7 +3,7 @@ import sim
 import system { FakeDisk }
 import tasks
 import server/scenarios {
-  CommandResult, check_concurrent, main_host, read_file_bytes, run_command, write_file,
+  CommandResult, main_host, read_file_bytes, remove_file, run_command, write_file,
 }
 import ./picture { Picture }
 import ./plain/fill as plain_fill
@@ -313,5 +313,40 @@ test "a picture that a stopped run left unfinished isn't cleared away if it's an
     run = run_command("fill {leftover} mask -o out")
     expect read_file_bytes(leftover) is not none
     expect run.exit_code == 1
+  })
+}
+
+// Every path that a run of this command has a file at, at any moment, in an empty folder out/.
+fn paths_used_by(command: Str) -> Set<Text> {
+  var paths = Set<Text>(), operation = 1
+  loop {
+    (_, seen) =
+      sim.pause_at_file_operation(operation, 1m, () => run_command(command), _ => file_names())
+    saved = file_names().filter(path => path.starts_with("out/"))
+    for path in saved { remove_file(path) }
+    paths.extend(saved)
+    paths.extend((seen else return paths).filter(path => path.starts_with("out/")))
+    operation += 1
+  }
+}
+
+test "an input is refused and kept if it's anywhere that a fill writes, even for a moment"
+    with scenarios {
+  set_time_limit(120s)
+  options = each("-o out", "--png -o out")
+  with_tool(() => {
+    write_inputs("photo", "mask")
+    paths = paths_used_by("fill photo mask {options}")
+    expect paths.size >= 6  // Each result has a hidden name while it's saved.
+    for path in paths {
+      for (photo, mask) in [(path, Text("mask")), (Text("photo"), path)] {
+        write_inputs(photo, mask)
+        run = run_command("fill {photo} {mask} {options}")
+        expect run.exit_code == 1 and run.stderr.contains("a result would replace it")
+        expect saved_picture(photo) == small_photo()
+        expect picture.mask_from(saved_picture(mask)) == small_mask()
+        remove_file(path)
+      }
+    }
   })
 }
