@@ -1,6 +1,7 @@
 // The command line, and which files are opened and saved.
 import cli
 import cores
+import file_trees
 import io
 import ./bitmap { Bitmap }
 import ./canvas { Canvas }
@@ -113,7 +114,11 @@ fn open_input(options: Options, name: cli.File, is_whole: Bool) -> Input {
 }
 
 fn refuse_to_replace(options: Options, file: cli.File) {
-  for name in [options.image_name("filled"), options.image_name("origins"), "origins.csv"] {
+  results: List<Text> = [options.image_name("filled"), options.image_name("origins"), "origins.csv"]
+
+  // A save also clears away the hidden file that a stopped one left.
+  present = io.list_names(options.out.path()) catch io.Error { reason: :missing, .. } { [] }
+  for name in results + present.filter(name => file_trees.is_unfinished(name)) {
     if io.is_same_file(file.path(), options.path_for(name)) {
       fail BadInput { file: file.text(), why: "a result would replace it, so choose another --out" }
     }
