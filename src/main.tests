@@ -1,6 +1,6 @@
 // These tests run the real main on a simulated machine.
 import sim
-import system { FakeDisk }
+import system { FakeDisk, FakeEnv }
 import tasks
 import server/scenarios {
   CommandResult, main_host, read_file_bytes, remove_file, run_command, write_file,
@@ -349,4 +349,22 @@ test "an input is refused and kept if it's anywhere that a fill writes, even for
       }
     }
   })
+}
+
+// How many bytes have been read from files so far.
+fn bytes_read() -> Int {
+  Disk.read_at.calls.sum(call => if call.result is :ok(count) { count } else { 0 })
+    + Disk.read_at_yielding.calls.sum(call => if call.result is :ok(count) { count } else { 0 })
+    + Fs.read.calls.sum(call => if call.result is :ok(bytes) { bytes.size } else { 0 })
+}
+
+fn fill_arguments() -> FakeEnv {
+  FakeEnv { arguments: ["fill", "photo", "mask", "-o", "out"], trusts_arguments: true }
+}
+
+test "a large file that isn't a picture is refused without being read"
+    with Env = fill_arguments(), Fs, Disk, FileInfo, FileControl = FakeDisk.new() {
+  io.save("photo", List.filled(1_000_000, u8(0)))
+  expect run(cli.read<Options>("vanish")) fails BadInput { .. }
+  expect 0 < bytes_read() < 100_000
 }
