@@ -368,3 +368,23 @@ test "a large file that isn't a picture is refused without being read"
   expect run(cli.read<Options>("vanish")) fails BadInput { .. }
   expect 0 < bytes_read() < 100_000
 }
+
+test "whatever is wrong with a file, little more than its header is read"
+    with Env = fill_arguments(), Fs, Disk, FileInfo, FileControl = FakeDisk.new() {
+  problem = each(netpbm.Problem.all)
+  (bad, good) = each(("photo", "mask"), ("mask", "photo"))
+  comment = "#{"!".repeat(each(0, front_size - 8, 3 * front_size))}\n"
+  header = match problem {
+    :wrong_format => "P3{comment}1 1 255\n"
+    :bad_header => "P6{comment}1 x 255\n"
+    :bad_size => "P6{comment}0 1 255\n"
+    :not_8_bit => "P6{comment}1 1 65535\n"
+    :cut_short => "P6{comment}1000 1000 255\n"
+    :trailing_bytes => "P6{comment}1 1 255\n"
+  }
+
+  io.save("./{good}", encode(small_photo()))
+  io.save("./{bad}", concat([header, List.filled(1_000_000, u8(0))]))
+  expect run(cli.read<Options>("vanish")) fails BadInput { file: bad, why: problem.message }
+  expect 0 < bytes_read() < 100_000
+}

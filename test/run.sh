@@ -20,3 +20,19 @@ cat demo/picture.ppm > pipe &
 "$PROGRAM" fill pipe demo/mask.ppm -o piped
 wait
 cmp piped/filled.ppm demo/filled.ppm
+
+# One that can't be used is refused as soon as that's clear, so its writer doesn't get to the end.
+refuses_early() {
+  code=0
+  { printf '%s' "$1" && dd if=/dev/zero bs=65536 count=1000 2> /dev/null && touch finished; } |
+    "$PROGRAM" fill /dev/stdin demo/mask.ppm -o refused 2> message || code=$?
+  [ "$code" = 1 ]
+  grep -q "$2" message
+  [ ! -e finished ]
+}
+
+refuses_early '' "isn't a binary PPM"
+refuses_early 'P6 1 x' 'header is damaged'
+refuses_early 'P6 0 1 255 ' 'width and height'
+refuses_early 'P6 1 1 65535 ' 'from 0 to 255'
+refuses_early 'P6 500 500 255 ' 'more bytes after'
