@@ -9,6 +9,61 @@ pub data Input { layout: Layout, contents: Contents }
 
 pub type Contents = whole(List<u8>) | in_pieces(io.File, io.Stat)
 
+// How much is read before the first look for a header. That doubles until it's enough.
+pub const front_size = 4096
+
+// Of an ordinary file, this reads just the header. One that has no size, such as a pipe, is kept
+// whole.
+pub fn Input.open(path: Path) -> Input {
+  file = io.open(path)
+  stat = file.stat()
+  if stat.kind == :file and Size.of(stat.size) is some(size) and size > 0 {
+    layout = find_layout(file, size) catch netpbm.Problem(problem) {
+      // A size that's out of date is a reason to read again, and not to refuse.
+      if file.stat() != stat { return Input.read(path) }
+      fail problem
+    }
+
+    return Input { layout, contents: :in_pieces(file, stat) }
+  }
+
+  whole(read_stream(file))
+}
+
+// Reads a file whole, and again if it changes meanwhile.
+pub fn Input.read(path: Path) -> Input { whole(io.read(path)) }
+
+fn whole(take bytes: List<u8>) -> Input {
+  Input { layout: netpbm.read_layout(bytes, bytes.size), contents: :whole(bytes) }
+}
+
+fn find_layout(file: io.File, size: Size) -> Layout {
+  var wanted: Size = min(front_size, size)
+  loop {
+    var front = List.filled(wanted, u8(0))
+    count = file.read_at(0, edit front)
+    return netpbm.read_layout(front[..count], size) catch :header_cut_short {
+      if wanted == size { fail netpbm.Problem.header_cut_short }
+      wanted = min(2 * wanted, size)
+      continue
+    }
+  }
+}
+
+// Reads to the end, but gives up on a problem that more bytes can't mend.
+fn read_stream(file: io.File) -> List<u8> {
+  var bytes = List<u8>(), next_look = front_size
+  file.read_with(chunk => {
+    bytes.extend(chunk)
+    if bytes.size >= next_look {
+      next_look = 2 * bytes.size
+      _ = netpbm.read_layout(bytes, bytes.size) catch :header_cut_short | :cut_short { return }
+    }
+  })
+
+  bytes
+}
+
 pub fn Input.of(shown: Picture) -> Input {
   var colors = List.filled(3 * shown.cells.size, u8(0))
   for y in 0..shown.height {

@@ -86,31 +86,18 @@ fn save_results(options: Options, done: Fill) {
 
 type BadInput { file: Text, why: LogLine }
 
-// A header that's longer than this is found by reading the whole file.
-const front_size = 4096
-
-// Opens an input, unless one of the results would replace it. It's read whole if `is_whole`, or if
-// it's anything but an ordinary file with a good header, such as a pipe.
+// Opens an input, unless one of the results would replace it.
 fn open_input(options: Options, name: cli.File, is_whole: Bool) -> Input {
-  if not is_whole and io.stat(name.path())?.kind == :file {
-    file = io.open(name.path())
-    stat = file.stat()
-    var front = [u8(0); front_size]
-    size = file.read_at(0, edit front)
-    if Size.of(stat.size) is some(file_size)
-        and (netpbm.read_layout(front[..size], file_size) catch _ { none }) is some(layout) {
-      refuse_to_replace(options, name)
-      return Input { layout, contents: :in_pieces(file, stat) }
-    }
-  }
-
-  contents = io.read(name.path())
-  refuse_to_replace(options, name)
-  layout = netpbm.read_layout(contents, contents.size) catch problem {
+  opened = (if is_whole {
+    Input.read(name.path())
+  } else {
+    Input.open(name.path())
+  }) catch netpbm.Problem(problem) {
     fail BadInput { file: name.text(), why: problem.message }
   }
 
-  Input { layout, contents: :whole(contents) }
+  refuse_to_replace(options, name)
+  opened
 }
 
 fn refuse_to_replace(options: Options, file: cli.File) {

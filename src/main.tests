@@ -5,6 +5,7 @@ import tasks
 import server/scenarios {
   CommandResult, main_host, read_file_bytes, remove_file, run_command, write_file,
 }
+import ./input { front_size }
 import ./picture { Picture }
 import ./plain/fill as plain_fill
 import ./plain/origin_map as plain_map
@@ -377,6 +378,7 @@ test "whatever is wrong with a file, little more than its header is read"
   header = match problem {
     :wrong_format => "P3{comment}1 1 255\n"
     :bad_header => "P6{comment}1 x 255\n"
+    :header_cut_short => return  // That file is all header.
     :bad_size => "P6{comment}0 1 255\n"
     :not_8_bit => "P6{comment}1 1 65535\n"
     :cut_short => "P6{comment}1000 1000 255\n"

@@ -6,13 +6,14 @@ must not panic
 
 import ./picture { Side }
 
-pub table Problem | message: LogLine {
-  wrong_format    | "it isn't a binary PPM or PGM file (P6 or P5)"
-  bad_header      | "its header is damaged"
-  bad_size        | "its width and height have to be from 1 to 2,147,483,647"
-  not_8_bit       | "its channels have to go from 0 to 255"
-  cut_short       | "it has fewer pixels than its header says"
-  trailing_bytes  | "it has more bytes after its last pixel"
+pub table Problem  | message: LogLine {
+  wrong_format     | "it isn't a binary PPM or PGM file (P6 or P5)"
+  bad_header       | "its header is damaged"
+  header_cut_short | "it ends in the middle of its header"
+  bad_size         | "its width and height have to be from 1 to 2,147,483,647"
+  not_8_bit        | "its channels have to go from 0 to 255"
+  cut_short        | "it has fewer pixels than its header says"
+  trailing_bytes   | "it has more bytes after its last pixel"
 }
 
 const digits = ascii_set("0123456789")
@@ -35,7 +36,8 @@ pub spec fn Layout.is_paint(self, file: [u8], index: Int) -> Bool {
   Int(@channel(file, index, 0)) + @channel(file, index, 1) + @channel(file, index, 2) >= 3 * 128
 }
 
-// `front` is the start of a file of `file_size` bytes, and has to include the whole header.
+// `front` is the start of a file of `file_size` bytes. Once it has the two of the magic word, more
+// bytes can only mend `header_cut_short` and `cut_short`.
 pub fn read_layout(front: [u8], file_size: Size) -> Layout fails Problem {
   claim if succeeds {
     file_size - result.start == result.width * result.height * result.channels
@@ -48,7 +50,7 @@ pub fn read_layout(front: [u8], file_size: Size) -> Layout fails Problem {
   width = Side.of(read_number(front, edit at)) else fail :bad_size
   height = Side.of(read_number(front, edit at)) else fail :bad_size
   if read_number(front, edit at) != 255 { fail :not_8_bit }
-  if at == front.size or not front[at].is_space() { fail :bad_header }
+  if not front[at].is_space() { fail :bad_header }
 
   body_size = file_size - (at + 1)
   count = width * height
@@ -61,7 +63,7 @@ pub fn read_layout(front: [u8], file_size: Size) -> Layout fails Problem {
 // Reads the blanks and comments at `at`, of which there must be some, and the number after them.
 fn read_number(file: [u8], edit at: Size) -> Int fails Problem {
   require at <= file.size
-  claim at <= file.size
+  claim at <= file.size and (fails or at < file.size)
 
   var start = at, is_in_comment = false
   while start < file.size {
@@ -71,8 +73,9 @@ fn read_number(file: [u8], edit at: Size) -> Int fails Problem {
     start += 1
   }
 
-  if start == at { fail :bad_header }
+  if start == at and at < file.size { fail :bad_header }
   at = file.skip(start, digits)
+  if at == file.size { fail :header_cut_short }
   file[start..at].parse_digits(10) else fail :bad_header
 }
 

@@ -32,7 +32,14 @@ test "each kind of damage is named" {
   expect decode("P6 1 1 255 abcd") fails :trailing_bytes
 }
 
-test "a file that's cut short anywhere is refused" {
+test "a file that's cut short anywhere is refused, and past its magic word it's for that" {
   file = "P6\n# hello\n2 1\n255\nabcdef".bytes
-  expect decode(file[..each(0..file.size)]) fails _
+  size = each(0..file.size)
+  if size < 2 {
+    expect decode(file[..size]) fails :wrong_format
+  } else if size < file.size - 6 {
+    expect decode(file[..size]) fails :header_cut_short
+  } else {
+    expect decode(file[..size]) fails :cut_short
+  }
 }

@@ -21,6 +21,11 @@ cat demo/picture.ppm > pipe &
 wait
 cmp piped/filled.ppm demo/filled.ppm
 
+# Its header may be long.
+{ printf 'P6 #%0200000d' 0 && tail -c +3 demo/picture.ppm; } |
+  "$PROGRAM" fill /dev/stdin demo/mask.ppm -o wordy
+cmp wordy/filled.ppm demo/filled.ppm
+
 # One that can't be used is refused as soon as that's clear, so its writer doesn't get to the end.
 refuses_early() {
   code=0
