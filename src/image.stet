@@ -1,6 +1,7 @@
 // Turns the picture and the mask, as their files have them, into a canvas and a gap. It reads a
 // piece at a time, so neither file has to be held whole.
 import cores
+import io
 import masks
 import cpu/simd512
 import ./bitmap { Bitmap, bitmap_of, word_size, words_for }
@@ -42,6 +43,11 @@ pub fn load(photo: Input, mask: Input) -> (Canvas, Bitmap) {
   claim if succeeds { result.1.is_trimmed() }
   claim if succeeds {
     result.0.width == photo.layout.width and result.0.height == photo.layout.height
+  }
+
+  // A mask is only refused here if it's of another size.
+  claim if mask.layout.width == photo.layout.width and mask.layout.height == photo.layout.height {
+    succeeds or fails io.Error { .. }
   }
 
   claim every file: List<u8> {
