@@ -49,7 +49,8 @@ code and the digests in test/megapixel.py. The fast code only leaves out work th
 - Jumps are screened in batches, by a table of mean colors (src/shades.stet) and then by a few rows
   at a time (src/jumps.stet). Only a patch with a jump that gets through takes its turn in full.
 - Votes are counted once at each size, and then amended for the matches that change.
-- Files are read and written in pieces, so there's only one copy of the picture in memory.
+- Files are read and written in pieces, so there's only one copy of the picture in memory. A pipe
+  and a PNG are held whole.
 
 ## What's proved, checked and tested
 **Proved,** of the code that `main` runs:
@@ -62,15 +63,19 @@ code and the digests in test/megapixel.py. The fast code only leaves out work th
   inside the picture and clear of the mask (src/rules.stet, and `run` in src/main.stet).
 - The search only proposes such patches, from its first offsets to its last vote, so nothing has to
   check them as it runs (src/field.stet, src/sweep.stet, src/elect.stet).
-- A mask of the picture's size is only refused if it has paint and leaves no patch clear (src/fill.stet).
+- Once both files have been opened and can be read, a mask of the picture's size is only refused if
+  it has paint and leaves no patch clear (src/image.stet, src/fill.stet).
 - What's written for filled.ppm is a header and then those rows, in order (src/drawing.stet), and a
   PNG's scanlines have the same rows. What's written for origins.csv is its heading and then one
   line for each origin, in reading order, with the right six numbers (src/origin_list.stet).
 
 **Where the proofs stop:**
-- They're about runs that end without a panic. Only reading is proved not to panic. The search and
-  the writers still have indexes and sizes that are checked on every run, so a slip in one of those
-  would stop the program. That none does, and that the search ends, is only tested.
+- They're about runs that end without a panic. Only reading is proved not to panic, and memory
+  can still run out. The search and the writers still have indexes and sizes that are checked on
+  every run, so a slip in one of those would stop the program. That none does, and that the search
+  ends, is only tested.
+- They start from the two inputs that were loaded. That those are the files that you named, the right
+  way round, and that a good file is accepted at all, is only tested.
 - They take an input's size, and where its pixels start, from the header's parser. They suppose that
   all the reads of a file agree, so noticing a change and reading it again is only tested.
 - They cover the bytes that a writer passes to `send` (src/sink.stet). That just those end up in the
@@ -78,8 +83,9 @@ code and the digests in test/megapixel.py. The fast code only leaves out work th
 
 **Only tested:** that the program gives the plain version's results, and that they look right; that
 the same seed gives the same result, on one core or many and whatever was under the paint; the map of
-origins; that `demo` saves the snap that it fills; that an input is never replaced; that each result
-is whole, old or new, when another can't be saved; and the speed.
+origins; that `demo` saves the snap that it fills; that an input is never replaced; that a bad input
+is refused without being read to its end; that each result is whole, old or new, when another can't
+be saved; that two runs don't mix their results; and the speed.
 
 `stet test --scripts` runs the scripts too. test/megapixel.py makes its own optimized build to time,
 so its limit of 10 s means the same with or without `--thorough`.
