@@ -390,3 +390,43 @@ test "whatever is wrong with a file, little more than its header is read"
   expect run(cli.read<Options>("vanish")) fails BadInput { file: bad, why: problem.message }
   expect 0 < bytes_read() < 100_000
 }
+
+fn demo_refusal(path: Str) -> CommandResult {
+  refusal("{path}: the demo would replace it, so choose another --out")
+}
+
+test "a demo is refused if my picture and my mask are in its folder" with scenarios {
+  with_tool(() => {
+    write_file("holiday/picture.ppm", "P6\n2 2\n255\nabcdefghijkl")
+    write_file("holiday/mask.ppm", "P6\n2 2\n255\n000000000000")
+    before = files_in("holiday")
+    expect run_command("demo --width 50 -o holiday") == demo_refusal("holiday/picture.ppm")
+    expect files_in("holiday") == before
+    expect run_command("fill holiday/picture.ppm holiday/mask.ppm -o out")
+      == CommandResult { stdout: "Filled 0 pixels with 0 scraps of scenery.\n" }
+  })
+}
+
+test "a demo that's refused for an empty mask saves no picture" with scenarios {
+  with_tool(() => {
+    write_file("holiday/mask.ppm", "")
+    expect run_command("demo --width 50 -o holiday") == demo_refusal("holiday/mask.ppm")
+    expect run_command("fill holiday/picture.ppm holiday/picture.ppm -o out")
+      == refusal("\"holiday/picture.ppm\": no such file or folder")
+  })
+}
+
+test "a demo minds only its own format, and can be run again where another can't" with scenarios {
+  filled = CommandResult { stdout: "Filled 163 pixels with 12 scraps of scenery.\n" }
+  with_tool(() => {
+    write_file("holiday/picture.png", "my only copy\n")
+    expect run_command("demo --width 50 --png -o holiday") == demo_refusal("holiday/picture.png")
+    expect run_command("demo --width 50 -o holiday") == filled
+    first = files_in("holiday")
+    expect run_command("demo --width 50 --scene wall -o holiday")
+      == demo_refusal("holiday/picture.ppm")
+    expect run_command("demo --width 50 -o holiday") == filled
+    expect files_in("holiday") == first
+    expect read_file_bytes("holiday/picture.png") == "my only copy\n".bytes
+  })
+}
