@@ -1,4 +1,5 @@
 // These tests run the real main on a simulated machine.
+import file_details
 import sim
 import system { FakeDisk, FakeEnv }
 import tasks
@@ -281,19 +282,35 @@ fn files_in(folder: Str) -> List<(Text, List<u8>?)> {
 test "any two commands at once leave what they would have, one after the other" with scenarios {
   set_time_limit(120s)
   first = each("fill photo mask", "demo --width 50")
-  second = each("fill other mask", "fill other mask --png", "demo --width 50 --scene wall")
+  second = each(
+    "fill other mask",
+    "fill other mask --png",
+    "demo --width 50",
+    "demo --width 50 --scene wall",
+    "demo --width 50 --scene wall --png",
+  )
+
+  // Of two different demos that save under the same names, the later one is refused.
+  later = if first == "demo --width 50" and second == "demo --width 50 --scene wall" {
+    1
+  } else {
+    0
+  }
+
   with_tool(() => {
     write_inputs("photo", "mask")
     write_file("other", encode(static_noise(12, 10, 2)))
-    for command in [first, second] { expect run_command("{command} -o forth").exit_code == 0 }
-    for command in [second, first] { expect run_command("{command} -o back").exit_code == 0 }
+    expect [first, second].map(command => run_command("{command} -o forth").exit_code) == [0, later]
+    expect [second, first].map(command => run_command("{command} -o back").exit_code) == [0, later]
     runs = simulate(only: [], () => {
       tasks.map([first, second], command => run_command("{command} -o out"))
     })
 
-    expect runs.all(run => run.exit_code == 0)
+    codes = runs.map(run => run.exit_code)
+    expect runs.all(run => run.exit_code == 0 or run == demo_refusal("out/picture.ppm"))
     expect files_in("out").size >= 3
-    expect files_in("out") == files_in("forth") or files_in("out") == files_in("back")
+    expect (codes == [0, later] and files_in("out") == files_in("forth"))
+      or (codes == [later, 0] and files_in("out") == files_in("back"))
   })
 }
 
@@ -428,5 +445,170 @@ test "a demo minds only its own format, and can be run again where another can't
     expect run_command("demo --width 50 -o holiday") == filled
     expect files_in("holiday") == first
     expect read_file_bytes("holiday/picture.png") == "my only copy\n".bytes
+  })
+}
+
+// What a demo may find under one of its names.
+type Occupant =
+  | nothing
+  | same
+  | mine
+  | empty
+  | another_demos
+  | first_byte_changed
+  | last_byte_changed
+  | longer
+  | shorter
+  | folder
+
+// Puts that at out/`name`. The demo's own files are in fresh/, and another demo's in other/.
+fn plant(occupant: Occupant, name: Str) {
+  path = "out/{name}"
+  var bytes = read_file_bytes("fresh/{name}") else panic("the demo didn't save {name}")
+  match occupant {
+    :nothing => return
+    :same => {}
+    :mine => bytes = encode(small_photo())
+    :empty => bytes.clear()
+    :another_demos => bytes = read_file_bytes("other/{name}") else panic("it has the same names")
+    :first_byte_changed => bytes[0] ^= 1
+    :last_byte_changed => bytes[bytes.size - 1] ^= 1
+    :longer => bytes.push(0)
+    :shorter => bytes.truncate(bytes.size - 1)
+    :folder => return write_file("{path}/inside", bytes)
+  }
+
+  write_file(path, bytes)
+}
+
+test "a demo only goes ahead if each of its names is free or has its bytes, and else changes nothing"
+    with scenarios {
+  set_time_limit(120s)
+  (demo, format, other_format) =
+    each(("demo --width 50", "ppm", "png"), ("demo --width 50 --png", "png", "ppm"))
+  at_picture = each(Occupant.all)
+  harmless = [Occupant.nothing, :same]
+  with_tool(() => {
+    kept = ["picture", "mask", "filled", "origins"].map(stem => "{stem}.{other_format}")
+    for name in kept { write_file("fresh/{name}", "mine") }
+    fresh = run_command("{demo} -o fresh")
+    expect fresh.exit_code == 0 and run_command("{demo} --seed 2 -o other").exit_code == 0
+    for at_mask in Occupant.all {
+      for name in kept { write_file("out/{name}", "mine") }
+      for name in ["filled.{format}", "origins.{format}", "origins.csv"] {
+        write_file("out/{name}", "old")
+      }
+
+      plant(at_picture, "picture.{format}")
+      plant(at_mask, "mask.{format}")
+      before = files_in("out")
+      run = run_command("{demo} -o out")
+      if harmless.has(at_picture) and harmless.has(at_mask) {
+        expect run == fresh and files_in("out") == files_in("fresh")
+      } else {
+        stem = if harmless.has(at_picture) { "mask" } else { "picture" }
+        expect run == demo_refusal("out/{stem}.{format}") and files_in("out") == before
+      }
+
+      expect kept.all(name => read_file_bytes("out/{name}") == "mine".bytes)
+      for (name, _) in files_in("out") { remove_file("out/{name}") }
+      main_host().edit_disk(disk => disk.folders.retain((path, _) => not path.starts_with("out/")))
+    }
+  })
+}
+
+test "a picture or a mask that I save at any moment of a demo is kept" with scenarios {
+  set_time_limit(120s)
+  (demo, format) = each(("demo --width 50", "ppm"), ("demo --width 50 --png", "png"))
+  stem = each("picture", "mask")
+  has_flock = each(true, false)
+  with_tool(() => {
+    main_host().edit_disk(disk => { disk.has_flock = has_flock })
+    var operation = 1
+    loop {
+      folder = "out{operation}"
+      path = "{folder}/{stem}.{format}"
+      (run, was_free) = sim.pause_at_file_operation(
+        operation,
+        1m,
+        () => run_command("{demo} -o {folder}"),
+        _ => {
+          is_free = read_file_bytes(path) is none
+          write_file(path, "mine")
+          is_free
+        },
+      )
+
+      expect read_file_bytes(path) == "mine".bytes
+      if not (was_free else panic("it ended before that operation")) { break }
+
+      // Once it has begun to save, it's too late to refuse, so the save fails.
+      expect run == demo_refusal(path) or run == refusal("\"{path}\": it already exists")
+      if run == demo_refusal(path) { expect files_in(folder).size == 1 }
+      operation += 1
+    }
+  })
+}
+
+test "a refused demo names the folder as it was given" with scenarios {
+  folder = each("my holiday", "./été/2026", ".")
+  with_tool(() => {
+    write_file("{folder}/mask.ppm".trim_prefix("./"), "mine")
+    expect run_command("demo --width 50 -o '{folder}'") == demo_refusal("{folder}/mask.ppm")
+  })
+}
+
+test "a demo is refused by a picture that it may not read" with scenarios {
+  with_tool(() => {
+    write_file("out/picture.ppm", "mine")
+    main_host().edit_disk(disk => {
+      with Fs, Disk, FileInfo, FileControl = edit disk {
+        file_details.chmod("out/picture.ppm", 0o200)
+      }
+    })
+
+    expect run_command("demo --width 50 -o out") == demo_refusal("out/picture.ppm")
+  })
+}
+
+test "demos at once on a disk that has no locks save just one snap" with scenarios {
+  set_time_limit(120s)
+  commands: List<Text> = ["demo --width 50", each("demo --width 50", "demo --width 50 --seed 2")]
+  with_tool(() => {
+    main_host().edit_disk(disk => { disk.has_flock = false })
+    for k, command in commands { expect run_command("{command} -o alone{k}").exit_code == 0 }
+    runs = simulate(only: [], () => tasks.map(commands, command => run_command("{command} -o out")))
+    expect runs.any(run => run.exit_code == 0)
+    for k, run in runs {
+      if run.exit_code == 0 {
+        expect files_in("out") == files_in("alone{k}")
+      } else if commands[0] == commands[1] {
+        // They can't take turns, so one may meet the other's save.
+        expect ["picture", "mask"].any(stem => run == refusal("\"out/{stem}.ppm\": it's busy"))
+      } else {
+        expect run == demo_refusal("out/picture.ppm")
+          or ["it's busy", "it already exists"].any(
+            why => run == refusal("\"out/picture.ppm\": {why}")
+          )
+      }
+    }
+  })
+}
+
+test "a demo that's stopped at any moment can be run again" with scenarios {
+  set_time_limit(120s)
+  with_tool(() => {
+    fresh = run_command("demo --width 50 -o fresh")
+    var operation = 1
+    loop {
+      command = "demo --width 50 -o out"
+      (_, killed) = sim.pause_at_file_operation(operation, 1m, () => run_command(command), sim.kill)
+      if killed is none { break }
+
+      expect run_command(command) == fresh
+      expect files_in("out") == files_in("fresh")
+      for (name, _) in files_in("out") { remove_file("out/{name}") }
+      operation += 1
+    }
   })
 }

@@ -41,3 +41,34 @@ refuses_early 'P6 1 x' 'header is damaged'
 refuses_early 'P6 0 1 255 ' 'width and height'
 refuses_early 'P6 1 1 65535 ' 'from 0 to 255'
 refuses_early 'P6 500 500 255 ' 'more bytes after'
+
+# A demo is refused by a mask.ppm that isn't a plain file, or that's wrong only in its last piece.
+refuses_demo() {
+  code=0
+  "$PROGRAM" demo --width 500 -o mine > printed 2> message || code=$?
+  [ "$code" = 1 ]
+  [ ! -s printed ]
+  [ "$(cat message)" = 'vanish: mine/mask.ppm: the demo would replace it, so choose another --out' ]
+  [ "$(ls -A mine)" = mask.ppm ]
+  rm -r mine/mask.ppm
+}
+
+"$PROGRAM" demo --width 500 -o large
+mkdir mine
+mkfifo mine/mask.ppm
+refuses_demo
+mkdir mine/mask.ppm
+refuses_demo
+for target in nowhere mask.ppm ../large/mask.ppm; do
+  ln -s "$target" mine/mask.ppm
+  refuses_demo
+done
+{ head -c "$(($(wc -c < large/mask.ppm) - 1))" large/mask.ppm && printf x; } > mine/mask.ppm
+refuses_demo
+
+# Its own mask is left as it is, and its picture gets the permissions of any other new file.
+ln large/mask.ppm mine/mask.ppm
+"$PROGRAM" demo --width 500 -o mine
+diff -r mine large
+[ mine/mask.ppm -ef large/mask.ppm ]
+[ "$(ls -l mine/picture.ppm | cut -c 1-10)" = "$(ls -l message | cut -c 1-10)" ]
