@@ -1,8 +1,10 @@
 // The command line, and which files are opened and saved.
 import cli
 import cores
+import file_changes
 import file_trees
 import io
+import system
 import ./bitmap { Bitmap }
 import ./canvas { Canvas }
 import ./drawing { Drawing }
@@ -12,7 +14,7 @@ import ./input { Input }
 import ./netpbm
 import ./origin_list
 import ./origin_map { OriginMap }
-import ./picture
+import ./picture { Picture }
 import ./png
 import ./rules { has_last_inputs }
 import ./scenes { Scene, Snap }
@@ -44,11 +46,13 @@ fn Options.image_name(self, stem: Str) -> Text {
 
 fn Options.path_for(self, name: Str) -> Path { "{@out.path()}/{name}" }
 
-fn save_image(options: Options, stem: Str, shown: Drawing) {
-  path = options.path_for(options.image_name(stem))
-  if options.png { return io.save(path, png.encode(shown)) }
+// Passes an image's file to `add`, in the format that was chosen.
+fn write_image<E>(options: Options, shown: Drawing, add: fn([u8]) fails E) {
+  if options.png { add(png.encode(shown)) } else { _ = shown.write_ppm(add) }
+}
 
-  io.save_with(path, add => { _ = shown.write_ppm(add) })
+fn save_image(options: Options, stem: Str, shown: Drawing) {
+  io.save_with(options.path_for(options.image_name(stem)), add => write_image(options, shown, add))
 }
 
 type Result = filled | map | list
@@ -128,15 +132,68 @@ fn load_files(options: Options, photo_name: cli.File, mask_name: cli.File) -> (C
   }
 }
 
+// Whether the name is a file, and not a link, that has just the bytes of this image.
+fn has_image(options: Options, name: Str, shown: Picture) -> Bool {
+  path = options.path_for(name)
+  if io.stat_no_follow(path)?.kind != :file { return false }
+
+  file = io.open(path) catch io.Error { reason: :denied, .. } { return false }
+  var at = 0, is_same = true
+  write_image(options, :picture(shown), piece => {
+    is_same = is_same and file.read_exact(at, piece.size) == piece
+    at += piece.size
+  })
+
+  is_same and file.size() == at
+}
+
+type InTheWay { path: Text }
+
+// Returns false if the image is there already, and refuses anything else of that name.
+fn needs_saving(options: Options, name: Str, shown: Picture) -> Bool {
+  if not io.exists(options.path_for(name)) { return true }
+  if has_image(options, name, shown) { return false }
+
+  fail InTheWay { path: "{options.out.text()}/{name}" }
+}
+
+// Fails if another file has taken the name meanwhile, since the folder's lock only keeps out other
+// runs. `io.save_new` would need the whole file in memory.
+fn save_new_image(options: Options, name: Str, shown: Picture) {
+  folder = io.Folder.open_to_edit(options.out.path())
+  how = file_changes.SaveOptions { mode: 0o666, overwrite: :nothing }
+  file_changes.save_many((edit batch) => {
+    batch.stage(folder, name, how, add => write_image(options, :picture(shown), add))
+  }) catch e {
+    if not (e.reason is :exists and has_image(options, name, shown)) { fail e }
+  }
+}
+
+// Looks at both names before it saves either, so that a refusal changes nothing.
+fn save_snap(options: Options, photo: Picture, mask: Picture) {
+  (photo_name, mask_name) = (options.image_name("picture"), options.image_name("mask"))
+  needs_photo = needs_saving(options, photo_name, photo)
+  needs_mask = needs_saving(options, mask_name, mask)
+  if needs_photo { save_new_image(options, photo_name, photo) }
+  if needs_mask { save_new_image(options, mask_name, mask) }
+}
+
 fn make_up(options: Options, demo: Demo) -> (Canvas, Bitmap) {
+  // Making up a snap never replaces a file, whatever is in the folder or arrives there meanwhile.
+  claim never uses files except [
+    files.read,
+    io.Folder.open_to_edit,
+    file_changes.save_many,
+    file_changes.SaveBatch.stage,
+  ]
+  claim before file_changes.SaveBatch.stage(options: how) { how.overwrite == :nothing }
   claim if succeeds {
     result.1.is_trimmed() and has_last_inputs(result.0, result.1)
   }
 
   snap = Snap { scene: demo.scene, width: demo.width, seed: options.seed }
   (photo, mask) = (snap.picture(), picture.drawing_of(snap.mask()))
-  save_image(options, "picture", :picture(photo))
-  save_image(options, "mask", :picture(mask))
+  save_snap(options, photo, mask)
   image.load(Input.of(photo), Input.of(mask))
 }
 
@@ -164,6 +221,10 @@ fn main() -> u8 {
   run(options) catch e {
     return match e {
       BadInput(bad) => io.report(1, "vanish: {bad.file}: {bad.why}")
+      InTheWay(taken) => {
+        path = system.unquoted_line(taken.path)
+        io.report(1, "vanish: {path}: the demo would replace it, so choose another --out")
+      }
       fill.Problem(problem) => io.report(1, "vanish: {problem.message}")
       io.Error(failure) => io.report(1, "vanish: {failure}")
     }
