@@ -23,6 +23,16 @@ Results are PPM too, or with `--png` they're PNG, which is easier to view but ca
 | origins.csv | For each filled pixel: its `x,y`, the pixel that it's a copy of, and the top left of that one's source patch. `0,0` is the picture's top left. |
 | picture.ppm, mask.ppm | What `demo` made up. |
 
+origins.csv describes only the images that the latest run wrote, and only if that run exited with 0.
+A run that's stopped, or can't save a result, may leave old results beside new ones, and a run never
+removes an earlier one's images of the other format.
+
+`demo` only goes ahead if picture.ppm and mask.ppm, or with `--png` picture.png and mask.png, are each
+either free or a file with exactly the bytes that it would save there. So the same demo can be run
+again in the same folder. If anything else has either name, even another demo's file, it says which,
+exits with 1, and adds, changes and removes no file. Files of the other format don't count, and aren't
+touched. Of two different demos that would save under the same names at once, the second is refused.
+
 On four cores, with about a tenth painted out, and counting reading and saving:
 
 | Picture | Time | Memory |
@@ -68,6 +78,8 @@ code and the digests in test/megapixel.py. The fast code only leaves out work th
 - What's written for filled.ppm is a header and then those rows, in order (src/drawing.stet), and a
   PNG's scanlines have the same rows. What's written for origins.csv is its heading and then one
   line for each origin, in reading order, with the right six numbers (src/origin_list.stet).
+- `demo` only saves its picture and its mask by a call that's told to replace nothing (`make_up` in
+  src/main.stet).
 
 **Where the proofs stop:**
 - They're about runs that end without a panic. Only reading is proved not to panic, and memory
@@ -80,12 +92,15 @@ code and the digests in test/megapixel.py. The fast code only leaves out work th
   all the reads of a file agree, so noticing a change and reading it again is only tested.
 - They cover the bytes that a writer passes to `send` (src/sink.stet). That just those end up in the
   file of the right name is only tested, as are the PPM header's text and the rest of a PNG.
+- That the demo's call does replace nothing is up to the library and the disk. On one that has neither
+  hard links nor a rename that refuses a taken name, a file that arrives in the last instant can be lost.
 
 **Only tested:** that the program gives the plain version's results, and that they look right; that
 the same seed gives the same result, on one core or many and whatever was under the paint; the map of
-origins; that `demo` saves the snap that it fills; that an input is never replaced; that a bad input
-is refused without being read to its end; that each result is whole, old or new, when another can't
-be saved; that two runs don't mix their results; and the speed.
+origins; that `demo` saves the snap that it fills; when a demo is refused, and that it then changes
+nothing; that a result never replaces an input; that a bad input is refused without being read to its
+end; that each result is whole, old or new, when another can't be saved; that two runs don't mix their
+results; and the speed.
 
 `stet test --scripts` runs the scripts too. test/megapixel.py makes its own optimized build to time,
 so its limit of 10 s means the same with or without `--thorough`.
