@@ -18,8 +18,8 @@ None.
 - A mask with no paint gives back the picture unchanged, however small it is.
 - If there's paint, and no square of 8 by 8 pixels is clear of it, the fill is refused.
 - A file is refused if it has bytes after its last pixel, a side of 2^31 pixels or more, or a comment between its 255 and its pixels.
-- A result replaces whatever file has its name, or that a link of that name leads to in the folder. `fill` refuses to run if one would replace its picture or its mask, or if either is a hidden file that a stopped save left in the folder.
-- A link, or a file that can't be read, is in a demo's way whatever it holds. If both names are taken, the refusal names the picture.
+- A result replaces whatever file has its name, but can't be saved if a symbolic link has it. `fill` refuses to run if a result would replace its picture or its mask, or if either is a hidden file that a stopped save left in the folder.
+- A symbolic link, or a file that can't be read, is in a demo's way whatever it holds. If both names are taken, the refusal names the picture.
 - A file that takes one of a demo's two names after the demo has looked at them is kept. Unless it has the demo's bytes, that's a failed save and not a refusal, so the made-up picture may have been saved by then.
 - Each file is saved whole, but on its own, and the results in no fixed order.
 - Runs that share a folder take turns to save, by a lock on it, and wait as long as that takes. On a disk that has no locks they don't, and their results may be mixed. There a demo fails as busy if it meets another's save of its picture or its mask, or until the hidden file that a stopped one left is removed.

@@ -72,3 +72,18 @@ ln large/mask.ppm mine/mask.ppm
 diff -r mine large
 [ mine/mask.ppm -ef large/mask.ppm ]
 [ "$(ls -l mine/picture.ppm | cut -c 1-10)" = "$(ls -l message | cut -c 1-10)" ]
+
+# A result isn't saved through a link, which could lead to a picture of mine.
+mkdir linked
+cp demo/picture.ppm linked/snap.ppm
+for name in filled.ppm origins.ppm origins.csv; do
+  ln -s snap.ppm "linked/$name"
+  for command in 'demo --width 50' 'fill demo/picture.ppm demo/mask.ppm'; do
+    code=0
+    "$PROGRAM" $command -o linked 2> message || code=$?
+    [ "$code" = 1 ]
+    grep -q "linked/$name" message
+    cmp linked/snap.ppm demo/picture.ppm
+  done
+  rm "linked/$name"
+done
