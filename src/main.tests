@@ -550,6 +550,31 @@ test "a picture or a mask that I save at any moment of a demo is kept" with scen
   })
 }
 
+test "a demo names the picture, whenever my picture and my mask arrive together" with scenarios {
+  set_time_limit(120s)
+  with_tool(() => {
+    var operation = 1
+    loop {
+      (photo, mask) = ("out{operation}/picture.ppm", "out{operation}/mask.ppm")
+      (run, was_free) = sim.pause_at_file_operation(
+        operation,
+        1m,
+        () => run_command("demo --width 50 -o out{operation}"),
+        _ => {
+          is_free = read_file_bytes(photo) is none
+          write_inputs(photo, mask)
+          is_free
+        },
+      )
+
+      if not (was_free else panic("it ended before that operation")) { break }
+
+      expect run == demo_refusal(photo) or run == refusal("\"{photo}\": it already exists")
+      operation += 1
+    }
+  })
+}
+
 test "a refused demo names the folder as it was given" with scenarios {
   folder = each("my holiday", "./été/2026", ".")
   with_tool(() => {
