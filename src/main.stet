@@ -147,14 +147,12 @@ fn has_image(options: Options, name: Str, shown: Picture) -> Bool {
   is_same and file.size() == at
 }
 
-type InTheWay { path: Text }
+type NameState = free | has_image | taken
 
-// Returns false if the image is there already, and refuses anything else of that name.
-fn needs_saving(options: Options, name: Str, shown: Picture) -> Bool {
-  if not io.exists(options.path_for(name)) { return true }
-  if has_image(options, name, shown) { return false }
+fn state_of(options: Options, name: Str, shown: Picture) -> NameState {
+  if not io.exists(options.path_for(name)) { return :free }
 
-  fail InTheWay { path: "{options.out.text()}/{name}" }
+  if has_image(options, name, shown) { :has_image } else { :taken }
 }
 
 // Fails if another file has taken the name meanwhile, since the folder's lock only keeps out other
@@ -169,13 +167,20 @@ fn save_new_image(options: Options, name: Str, shown: Picture) {
   }
 }
 
+type InTheWay { name: Text }
+
 // Looks at both names before it saves either, so that a refusal changes nothing.
 fn save_snap(options: Options, photo: Picture, mask: Picture) {
   (photo_name, mask_name) = (options.image_name("picture"), options.image_name("mask"))
-  needs_photo = needs_saving(options, photo_name, photo)
-  needs_mask = needs_saving(options, mask_name, mask)
-  if needs_photo { save_new_image(options, photo_name, photo) }
-  if needs_mask { save_new_image(options, mask_name, mask) }
+
+  // The picture is looked at last, so it's the one named even if both arrive between the looks.
+  at_mask = state_of(options, mask_name, mask)
+  at_photo = state_of(options, photo_name, photo)
+  if at_photo is :taken { fail InTheWay { name: photo_name } }
+  if at_mask is :taken { fail InTheWay { name: mask_name } }
+
+  if at_photo is :free { save_new_image(options, photo_name, photo) }
+  if at_mask is :free { save_new_image(options, mask_name, mask) }
 }
 
 fn make_up(options: Options, demo: Demo) -> (Canvas, Bitmap) {
@@ -222,7 +227,7 @@ fn main() -> u8 {
     return match e {
       BadInput(bad) => io.report(1, "vanish: {bad.file}: {bad.why}")
       InTheWay(taken) => {
-        path = system.unquoted_line(taken.path)
+        path = system.unquoted_line("{options.out.text()}/{taken.name}")
         io.report(1, "vanish: {path}: the demo would replace it, so choose another --out")
       }
       fill.Problem(problem) => io.report(1, "vanish: {problem.message}")
