@@ -6,26 +6,30 @@ None.
 ## Rules that must always hold
 1. What I didn't paint over stays exactly as it was.
 2. Every pixel that I painted over is filled, with an exact copy of the pixel that its recorded origin points to.
-3. Scenery is only borrowed from patches that lie wholly inside the picture and clear of my paint.
+3. Scenery is only borrowed from patches that lie wholly inside the picture and clear of my paint and of whoever I keep.
 4. The stranger leaves no trace: what was under the paint has no effect on the result.
-5. The same picture, mask and seed give the same result, on any number of cores.
-6. No command, `demo` included, ever changes a picture or a mask of mine.
+5. The same picture, masks and seed give the same result, on any number of cores.
+6. No command, `demo` included, ever changes a picture, a mask or a keep mask of mine.
 7. A megapixel picture with a tenth painted out takes seconds at most.
 8. A refused demo leaves the folder's files exactly as they were.
+9. Whoever I keep stays exactly as they were and leaves no trace in the gap: nothing is borrowed from them, and changing their colors changes no filled pixel and no origin.
 
 ## Other rules
-- A mask's pixel is paint if the mean of its channels is 128 or more.
-- A mask with no paint gives back the picture unchanged, however small it is.
-- If there's paint, and no square of 8 by 8 pixels is clear of it, the fill is refused.
+- A mask's pixel is paint, and a keep mask's is marked, if the mean of its channels is 128 or more.
+- A mask with no paint gives back the picture unchanged, however small it is and however much is kept.
+- If there's paint, and no square of 8 by 8 pixels is clear of it and of the kept pixels, the fill is refused. With `--keep` the message names both masks, even if nothing is kept.
+- If no pixel is kept, the results are the same bytes as without `--keep`.
+- A keep mask of another size is refused, even if there's no paint. A fault in the picture or the mask, its size included, is reported before any in the keep mask, and a lack of scenery after them all.
 - A file is refused if it has bytes after its last pixel, a side of 2^31 pixels or more, or a comment between its 255 and its pixels.
-- A result replaces whatever file has its name, but can't be saved if a symbolic link has it. `fill` refuses to run if a result would replace its picture or its mask, or if either is a hidden file that a stopped save left in the folder.
-- A symbolic link, or a file that can't be read, is in a demo's way whatever it holds. If both names are taken, the refusal names the picture.
-- A file that takes one of a demo's two names after the demo has looked at them is kept. Unless it has the demo's bytes, that's a failed save and not a refusal, so the made-up picture may have been saved by then.
+- A result replaces whatever file has its name, but can't be saved if a symbolic link has it. `fill` refuses to run if a result would replace its picture, its mask or its keep mask, or if one of them is a hidden file that a stopped save left in the folder.
+- A symbolic link, or a file that can't be read, is in a demo's way whatever it holds. If several names are taken, the refusal names the first of picture, mask and keep.
+- A file that takes one of a demo's names after the demo has looked at them is kept. Unless it has the demo's bytes, that's a failed save and not a refusal, so the made-up picture and mask may have been saved by then.
 - Each file is saved whole, but on its own, and the results in no fixed order.
-- Runs that share a folder take turns to save, by a lock on it, and wait as long as that takes. On a disk that has no locks they don't, and their results may be mixed. There a demo fails as busy if it meets another's save of its picture or its mask, or until the hidden file that a stopped one left is removed.
+- Runs that share a folder take turns to save, by a lock on it, and wait as long as that takes. On a disk that has no locks they don't, and their results may be mixed. There a demo fails as busy if it meets another's save of its picture or one of its masks, or until the hidden file that a stopped one left is removed.
 - An input that changes while it's being read is read again.
 - The exit code is 1 if an input can't be used, a demo is refused or a result can't be saved, 2 for a wrong command line, and 102 if memory runs out. If the results were saved but the last line can't be printed, it's 101, or 141 for a closed pipe.
-- A scrap is a piece of the gap whose pixels share an offset and are joined by their sides.
-- Where scraps share a source, the map shows the smaller one. A map with a side under 200 pixels has no threads.
+- A scrap is a piece of the gap whose pixels share an offset and are joined by their sides. Kept pixels aren't in the gap, so they join nothing.
+- Where scraps share a source, the map shows the smaller one. A map with a side under 200 pixels has no threads. The gap's outline and the threads are drawn over the kept area.
 - The seed is 1 unless it's given. In `demo` it also chooses the scenery and where the stranger stands.
+- The demo's friend stands just left of the stranger. The paint stops at her edge, and her keep mask marks exactly her.
 - A demo is 50 to 20,000 pixels wide, and 16/25 as high. By default it's 1250 by 800.
