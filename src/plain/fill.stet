@@ -3,7 +3,7 @@
 // This folder is the plain version, which only the tests use. Keep it apart from the fast code that
 // they compare with it.
 import ./level { Level, has_room_for_patch, patch_side }
-import ../picture { Color, Grid, Mask, Picture }
+import ../picture { Color, Grid, Mask, Picture, grid_of }
 import ./search
 
 // A filled pixel is a copy of the one that's `dx` to its right and `dy` below it. That one is
@@ -12,14 +12,16 @@ pub data Origin { dx: i32, dy: i32, across: InPatch, down: InPatch }
 pub type InPatch = u8 where it < patch_side
 
 // A pixel outside the gap has no origin.
-pub data Fill { picture: Picture, origins: Grid<Origin?> }
+pub data Fill { picture: Picture, origins: Grid<Origin?>, keep: Mask? = none }
 
 pub table Problem | message: LogLine {
   sizes_differ    | "the mask has to be the same size as the picture"
   no_scenery      | "there's no scenery to borrow: no square of 8 by 8 pixels is clear of the mask"
 }
 
-pub fn fill(picture: Picture, mask: Mask, seed: Int) -> Fill fails Problem {
+// A pixel is kept if `keep` marks it and it isn't painted.
+pub fn fill(picture: Picture, mask: Mask, seed: Int, keep: Mask? = none) -> Fill fails Problem {
+  require if keep is some(marks) { is_same_size(marks, picture) } else { true }
   claim if succeeds {
     result.picture.width == result.origins.width == mask.width == picture.width
       and result.picture.height == result.origins.height == mask.height == picture.height
@@ -47,8 +49,8 @@ pub fn fill(picture: Picture, mask: Mask, seed: Int) -> Fill fails Problem {
   }
 
   if not is_same_size(mask, picture) { fail :sizes_differ }
-  origins = find_origins(picture, mask, seed)
-  Fill { picture: paste(picture, mask, origins), origins }
+  origins = find_origins(picture, mask, keep, seed)
+  Fill { picture: paste(picture, mask, origins), origins, keep }
 }
 
 fn is_same_size<A, B>(a: Grid<A>, b: Grid<B>) -> Bool {
@@ -94,28 +96,32 @@ spec fn is_clear(mask: Mask, left: Int, top: Int) -> Bool {
     }
 }
 
-fn find_origins(picture: Picture, mask: Mask, seed: Int) -> Grid<Origin?> fails Problem {
+// Kept pixels aren't scenery, so the search takes them for paint. What it finds for them is unused.
+fn find_origins(picture: Picture, mask: Mask, keep: Mask?, seed: Int) -> Grid<Origin?>
+    fails Problem {
   (width, height) = (mask.width, mask.height)
   var cells: List<Origin?> = List.filled(mask.cells.size, none)
   if not mask.cells.has(true) { return Grid { width, height, cells } }
 
   if not has_room_for_patch(width, height) { fail :no_scenery }
-  level = Level(picture, mask)
+  hole = grid_of(width, height, (x, y) => mask.at(x, y) or keep?.at(x, y) == true)
+  level = Level(picture, hole)
   if level.source_count() == 0 { fail :no_scenery }
 
   for y, winners in search.choose_matches(level, seed) {
     var next = 0
-    for x, is_painted in mask.row(y) {
-      if not is_painted { continue }
+    for x, is_in_hole in hole.row(y) {
+      if not is_in_hole { continue }
       winner = winners[next]
+      next += 1
+      if not mask.at(x, y) { continue }
+
       cells[y * width + x] = Origin {
         dx: winner.dx,
         dy: winner.dy,
         across: u8(x - winner.x),
         down: u8(y - winner.y),
       }
-
-      next += 1
     }
   }
 

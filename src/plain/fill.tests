@@ -15,6 +15,9 @@ fn expect_faithful(picture: Picture, mask: Mask, done: Fill) {
         (u, v) = (x + origin.dx, y + origin.dy)
         expect done.picture.at(x, y) == picture.at(u, v)
         expect is_clear_patch(mask, u - origin.across, v - origin.down)
+        if done.keep is some(keep) {
+          expect is_clear_patch(keep, u - origin.across, v - origin.down)
+        }
       } else {
         expect done.picture.at(x, y) == picture.at(x, y)
       }
@@ -35,6 +38,25 @@ test "a gap is filled by the rules, unless no patch is clear of it" (
   } else {
     expect fill(picture, mask, seed) fails :no_scenery
   }
+}
+
+test "whoever is kept stays and isn't borrowed from, and their colors don't matter" {
+  mask = mask_of(30, 14, [Blot { left: 8, top: 3, width: 6, height: 8 }])
+  keep = mask_of(30, 14, [
+    each(
+      Blot { left: 14, top: 0, width: 5, height: 14 },  // She touches the gap.
+      Blot { left: 11, top: 5, width: 8, height: 3 },   // Her mark goes over the paint.
+      Blot { left: 0, top: 0, width: 22, height: 14 },  // She's all around it.
+    ),
+  ])
+
+  (picture, other) = (static_noise(30, 14, 1), static_noise(30, 14, 2))
+  recolored =
+    grid_of(30, 14, (x, y) => if keep.at(x, y) { other.at(x, y) } else { picture.at(x, y) })
+  (done, again) = (fill(picture, mask, 1, keep), fill(recolored, mask, 1, keep))
+  expect_faithful(picture, mask, done)
+  expect_faithful(recolored, mask, again)
+  expect again.origins == done.origins and done.keep == keep
 }
 
 test "one clear patch is enough, in any corner" {
