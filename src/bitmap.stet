@@ -158,6 +158,23 @@ pub fn Bitmap.is_blank(self) -> Bool {
   true
 }
 
+pub fn Bitmap.union(self, other: Bitmap) -> Bitmap {
+  require other.width == @width, other.height == @height
+  claim result.is_trimmed() and result.includes(self) and result.includes(other)
+  claim every y in 0..@height {
+    every x in 0..@width { result.has(x, y) == (@has(x, y) or other.has(x, y)) }
+  }
+
+  bitmap_of(@width, @height, (column, y) => @word(column, y) | other.word(column, y))
+}
+
+// Whether this is the size of `part`, and has a bit wherever that has.
+pub spec fn Bitmap.includes(self, part: Bitmap) -> Bool {
+  @width == part.width and @height == part.height and every y in 0..@height {
+    every x in 0..@width { @has(x, y) or not part.has(x, y) }
+  }
+}
+
 pub simd fn Bitmap.count(self) -> Int { @words.sum(word => word.count_ones()) }
 
 // Calls `f` with the start and the end of each run of set bits in a row, from left to right.

@@ -1,5 +1,5 @@
-// The working copy of a picture, at full size or a smaller one. The full-size one is the only copy
-// that's kept, since the results are made from it.
+// The working copy of a picture, at full size or a smaller one. The results are made from a
+// full-size one, so the picture isn't held in any other form.
 import cpu/simd512
 import ./bitmap { Bitmap, each_bit, take_run, word_size }
 import ./picture { Side }
@@ -78,6 +78,47 @@ pub fn Canvas.draw(edit self, gap: Bitmap, top: Int, bottom: Int, colors: [u8]) 
       draw_band(edit rows, gap, top + start / stride, colors, max(top - 1, 0))
     },
   )
+}
+
+// Returns the canvas that the same picture would have with a gap of `hole`, which has to include
+// this one's. It's drawn afresh, since the roughness around the hole would show what's in it.
+pub fn Canvas.without(self, hole: Bitmap) -> Canvas {
+  require hole.width == @width, hole.height == @height
+  proved require hole.is_trimmed()
+  claim result.width == @width and result.height == @height
+
+  var rest = Canvas.blank(@width, @height)
+  stride = @stride()
+  rest.bytes[..@height * stride].parallel_chunks(band_height * stride, (start, edit rows) => {
+    top = start / stride
+    (first, end) = (max(top - 1, 0), min(top + rows.size / stride + 1, @height))
+    draw_band(edit rows, hole, top, @colors_in(first, end), first)
+  })
+
+  rest
+}
+
+// Three bytes for each pixel of the rows from `top` up to `bottom`.
+simd fn Canvas.colors_in(self, top: Int, bottom: Int) -> List<u8> {
+  claim result.size == 3 * (bottom - top) * @width
+
+  simd512.enable()
+  var colors = List.filled(3 * (bottom - top) * @width, u8(0))
+  copy_colors(@bytes[@start_of(0, top)..], edit colors)
+  colors
+}
+
+// Fills `colors` from the first samples, without their roughness.
+pub inline fn copy_colors(samples: [u8], edit colors: [u8]) {
+  claim every i in 0..colors.size / 3 * 3 { samples.get(4 * (i / 3) + i % 3) == colors[i] }
+
+  count = colors.size / 3
+  these = samples[..channels * count]
+  for x in 0..count {
+    colors[3 * x] = these[4 * x]
+    colors[3 * x + 1] = these[4 * x + 1]
+    colors[3 * x + 2] = these[4 * x + 2]
+  }
 }
 
 // What byte `i` of a canvas should be, unless it's a roughness. `colors` starts at pixel `first`.

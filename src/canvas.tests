@@ -1,5 +1,5 @@
 import ./plain/level as plain
-import ./samples { Wide, bits_of, canvas_of, colors_of, grainy, static_noise, streaks }
+import ./samples { Wide, bits_of, canvas_of, colors_of, either, grainy, static_noise, streaks }
 
 fn expect_same(canvas: Canvas, model: plain.Level) {
   expect canvas.width == model.gap.width and canvas.height == model.gap.height
@@ -30,4 +30,10 @@ test "drawing in two parts gives the same canvas" {
   canvas.draw(bits_of(mask), 0, cut, colors[..3 * width * (cut + 1)])
   canvas.draw(bits_of(mask), cut, 5, colors[3 * width * (cut - 1)..])
   expect canvas == canvas_of(picture, mask)
+}
+
+test "a canvas without a hole is the one that's drawn with that gap" (width: Wide, seed: u8) {
+  (picture, mask) = (grainy(width, 34, seed), streaks(width, 34, seed))
+  hole = either(mask, streaks(width, 34, Int(seed) + 1))
+  expect canvas_of(picture, mask).without(bits_of(hole)) == canvas_of(picture, hole)
 }

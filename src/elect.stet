@@ -20,12 +20,12 @@ pub type InPatch = u8 where it < patch_side
 pub data Run { start: i32, end: i32, origin: Origin }
 
 // Whether these are fair origins for row `y`, as far as column `end`. Each painted pixel has one,
-// and no other pixel has any. They're in order, and come from patches that are clear of the gap.
-pub spec fn are_origins(runs: [Run], gap: Bitmap, y: Int, end: Int) -> Bool {
+// and no other pixel has any. They're in order, and come from patches that are clear of `hole`.
+pub spec fn are_origins(runs: [Run], gap: Bitmap, hole: Bitmap, y: Int, end: Int) -> Bool {
   opaque
   (every x in 0..gap.width { origin_count(runs, x) == Int(x < end and gap.has(x, y)) })
     and (every k in 1..runs.size { runs[k - 1].end <= runs[k].start })
-    and every run in runs { run.end <= end and run.has_clear_sources(gap, y) }
+    and every run in runs { run.end <= end and run.has_clear_sources(hole, y) }
 }
 
 pub spec fn origin_count(runs: [Run], x: Int) -> Int { runs.count(run => run.start <= x < run.end) }
@@ -149,24 +149,25 @@ fn ballot_at(position: Int) -> Tally {
 
 const strip_height = 32
 
-// Returns each row's runs, from left to right.
-pub fn elect(level: Level, field: Field) -> List<List<Run>> {
-  proved require is_sound(field, level.targets)
+// Returns each row's runs, from left to right. `gap` has the pixels that need an origin, which are
+// those of the level's gap that aren't kept.
+pub fn elect(level: Level, gap: Bitmap, field: Field) -> List<List<Run>> {
+  proved require is_sound(field, level.targets), gap.is_trimmed(), level.gap.includes(gap)
   claim result.size == level.gap.height
-  claim every y, runs in result { are_origins(runs, level.gap, y, level.gap.width) }
+  claim every y, runs in result { are_origins(runs, gap, level.gap, y, level.gap.width) }
 
   var rows = List.filled(level.gap.height, List<Run>())
   rows.parallel_chunks(strip_height, (top, edit strip) => {
-    elect_strip(level, field, top, edit strip)
+    elect_strip(level, gap, field, top, edit strip)
   })
 
   rows
 }
 
 // Goes down each column of `lanes` pixels in turn, so that a row of targets is only tallied once.
-simd fn elect_strip(level: Level, field: Field, top: Size, edit rows: [List<Run>]) {
-  proved require is_sound(field, level.targets)
-  claim every i, runs in rows { are_origins(runs, level.gap, top + i, level.gap.width) }
+simd fn elect_strip(level: Level, gap: Bitmap, field: Field, top: Size, edit rows: [List<Run>]) {
+  proved require is_sound(field, level.targets), gap.is_trimmed(), level.gap.includes(gap)
+  claim every i, runs in rows { are_origins(runs, gap, level.gap, top + i, level.gap.width) }
 
   simd512.enable()
   rows.fill([])
@@ -174,7 +175,7 @@ simd fn elect_strip(level: Level, field: Field, top: Size, edit rows: [List<Run>
   var recent = List.filled(patch_side, List<Tally>()), tallies = List<Tally>()
   for group in 0..level.gap.width.ceil_div(lanes) {
     invariant every i, runs in rows {
-      are_origins(runs, level.gap, top + i, min(lanes * group, level.gap.width))
+      are_origins(runs, gap, level.gap, top + i, min(lanes * group, level.gap.width))
     }
 
     x = lanes * group
@@ -182,19 +183,19 @@ simd fn elect_strip(level: Level, field: Field, top: Size, edit rows: [List<Run>
     var tallied = 0  // The rows of targets from here on aren't in `recent` yet.
     for y in top..top + rows.size {
       invariant every i, runs in rows {
-        are_origins(runs, level.gap, top + i, if top + i < y { end } else { x })
+        are_origins(runs, gap, level.gap, top + i, if top + i < y { end } else { x })
       }
 
-      painted = painted_lanes(level.gap, group, y)
+      painted = painted_lanes(gap, group, y)
       if painted == 0 {
-        proof pass_scenery(rows[y - top], level.gap, y, x, end)
+        proof pass_scenery(rows[y - top], gap, level.gap, y, x, end)
         continue
       }
 
       tally_rows(level, field, x, y, tallied, edit recent)
       tallied = y + 1
       add_rows(level, x, y, recent, edit tallies)
-      declare(level, tallies, x, y, painted, edit rows[y - top])
+      declare(level, gap, tallies, x, y, painted, edit rows[y - top])
     }
   }
 }
@@ -212,11 +213,11 @@ inline fn painted_lanes(gap: Bitmap, group: Size, y: Int) -> u64 {
   (gap.word(x / word_size, y) >> (x % word_size)) & low_bits(lanes)
 }
 
-proof fn pass_scenery(runs: [Run], gap: Bitmap, y: Int, start: Int, end: Int) {
-  require are_origins(runs, gap, y, start),
+proof fn pass_scenery(runs: [Run], gap: Bitmap, hole: Bitmap, y: Int, start: Int, end: Int) {
+  require are_origins(runs, gap, hole, y, start),
     start <= end,
     every x in start..end { not gap.has(x, y) }
-  claim are_origins(runs, gap, y, end)
+  claim are_origins(runs, gap, hole, y, end)
 }
 
 // Whether `recent` has the 8 rows of targets that are above row `end`.
@@ -453,6 +454,7 @@ inline fn Tally.merge(edit self, other: Tally) {
 // Adds the winners to a row's runs, for the pixels from `x` on that have a bit in `painted`.
 inline fn declare(
   level: Level,
+  gap: Bitmap,
   tallies: [Tally],
   x: Size,
   y: Size,
@@ -460,18 +462,16 @@ inline fn declare(
   edit runs: List<Run>,
 ) {
   proved require are_tallies(tallies, level.targets, x, y),
-    are_origins(runs, level.gap, y, x),
-    x < level.gap.width
-  proved require every k in 0..64 {
-    has_bit(painted, k) == (k < lanes and level.gap.has(x + k, y))
-  }
+    are_origins(runs, gap, level.gap, y, x),
+    x < level.gap.width,
+    gap.width == level.gap.width
+  proved require every k in 0..64 { has_bit(painted, k) == (k < lanes and gap.has(x + k, y)) }
 
   proved require every k in 0..lanes {
-    total(tallies, k) <= 32 * max_row_votes
-      and (total(tallies, k) > 0 or not level.gap.has(x + k, y))
+    total(tallies, k) <= 32 * max_row_votes and (total(tallies, k) > 0 or not gap.has(x + k, y))
   }
 
-  claim are_origins(runs, level.gap, y, min(x + lanes, level.gap.width))
+  claim are_origins(runs, gap, level.gap, y, min(x + lanes, level.gap.width))
 
   winners = winners_among(tallies)
 
@@ -482,13 +482,13 @@ inline fn declare(
   while rest != 0 {
     invariant 0 <= done <= lanes
       and x + done <= level.gap.width
-      and are_origins(runs, level.gap, y, x + done)
+      and are_origins(runs, gap, level.gap, y, x + done)
     invariant every k in 0..64 { has_bit(rest, k) == (k >= done and has_bit(painted, k)) }
 
     start = masks.first_set_bit(rest)
     end = end_of_run(carries_on, start + 1)
     prove every k in start..end { winners[k] == winners[start] }
-    prove every u in x + start..x + end { level.gap.has(u, y) } by { prove has_bit(painted, u - x) }
+    prove every u in x + start..x + end { gap.has(u, y) } by { prove has_bit(painted, u - x) }
 
     (offset, first) = (tallies[winners[start] / patch_area].offset, winners[start] % patch_area)
     origin = Origin {
@@ -507,8 +507,8 @@ inline fn declare(
       source_is_clear(level, u + origin.dx - origin.across, y + origin.dy - origin.down)
     }
 
-    proof pass_scenery(runs, level.gap, y, x + done, x + start)
-    append(level.gap, y, run, edit runs)
+    proof pass_scenery(runs, gap, level.gap, y, x + done, x + start)
+    append(gap, level.gap, y, run, edit runs)
     rest &= ~low_bits(end)
     spec done = end
   }
@@ -589,10 +589,10 @@ inline fn end_of_run(word: u64, start: Int) -> Int {
   start + (~word >> start).trailing_zeros()
 }
 
-inline fn append(gap: Bitmap, y: Int, run: Run, edit runs: List<Run>) {
-  proved require are_origins(runs, gap, y, run.start), run.has_clear_sources(gap, y)
+inline fn append(gap: Bitmap, hole: Bitmap, y: Int, run: Run, edit runs: List<Run>) {
+  proved require are_origins(runs, gap, hole, y, run.start), run.has_clear_sources(hole, y)
   proved require every x in run.start..run.end { gap.has(x, y) }
-  claim are_origins(runs, gap, y, run.end)
+  claim are_origins(runs, gap, hole, y, run.end)
 
   if edit runs.last() is some(last) and last.end == run.start and last.origin == run.origin {
     last.end = run.end

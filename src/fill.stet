@@ -1,7 +1,7 @@
 // Fills a picture's gap. The search only proposes origins, and this module does the copying.
 import cpu/simd512
 import ./bitmap { Bitmap }
-import ./canvas { Canvas, channels, keeps_scenery }
+import ./canvas { Canvas, copy_colors, keeps_scenery }
 import ./elect { Run, are_origins, origin_count }
 import ./level { Level, clear_patch_counts, has_room_for_patch }
 import ./search
@@ -11,21 +11,36 @@ pub type Fill {
   pub readonly canvas: Canvas,  // Only the pixels outside the gap mean anything.
   pub readonly gap: Bitmap,
   pub readonly rows: List<List<Run>>,  // Each row's runs, from left to right.
+  pub readonly keep: Bitmap?,          // The keep mask's marks, which may overlap the gap.
 } where canvas.width == gap.width and canvas.height == gap.height == rows.size
-  claim every y, runs in @rows { are_origins(runs, @gap, y, @gap.width) }
+  claim are_fair(@rows, @gap, @keep)
 
-pub table Problem | message: LogLine {
-  sizes_differ    | "the mask has to be the same size as the picture"
-  no_scenery      | "there's no scenery to borrow: no square of 8 by 8 pixels is clear of the mask"
+// Whether just the gap has origins, and they're in patches that are clear of it and of any marks.
+spec fn are_fair(rows: [List<Run>], gap: Bitmap, keep: Bitmap?) -> Bool {
+  every y, runs in rows {
+    are_origins(runs, gap, gap, y, gap.width)
+      and if keep is some(marks) { are_origins(runs, gap, marks, y, gap.width) } else { true }
+  }
 }
 
-pub fn fill(take canvas: Canvas, take gap: Bitmap, seed: Int) -> Fill fails Problem {
-  proved require gap.is_trimmed()
-  claim if succeeds { result.gap == gap }
+pub table Problem      | message: LogLine {
+  sizes_differ         | "the mask has to be the same size as the picture"
+  no_scenery           | "there's no scenery to borrow: no square of 8 by 8 pixels is clear of the mask"
+  no_scenery_with_keep | "there's no scenery to borrow: no square of 8 by 8 pixels is clear of the mask and the keep mask"
+}
 
-  // A mask of the right size is only refused if it has paint and leaves no patch clear.
+pub fn fill(take canvas: Canvas, take gap: Bitmap, seed: Int, take keep: Bitmap? = none) -> Fill
+    fails Problem {
+  proved require gap.is_trimmed()
+  claim if succeeds { result.gap == gap and result.keep == keep }
+
+  // Masks of the right size are only refused if there's paint, and they leave no patch clear.
   claim if gap.width == canvas.width and gap.height == canvas.height {
-    succeeds or (fails :no_scenery and gap.has_any() and not gap.has_clear_patch())
+    succeeds
+      or (gap.has_any() and match keep {
+        none => fails :no_scenery and not gap.has_clear_patch()
+        some(marks) => fails :no_scenery_with_keep and not have_clear_patch(gap, marks)
+      })
   }
 
   // The search leaves the pixels outside the mask alone.
@@ -34,23 +49,54 @@ pub fn fill(take canvas: Canvas, take gap: Bitmap, seed: Int) -> Fill fails Prob
   if gap.width != canvas.width or gap.height != canvas.height { fail :sizes_differ }
   if gap.is_blank() {
     rows = List.filled(gap.height, List<Run>())
-    return Fill(canvas, gap, rows)
+    return Fill(canvas, gap, rows, keep)
   }
 
-  if not has_room_for_patch(gap.width, gap.height) { fail :no_scenery }
+  // Kept pixels aren't scenery, so the search gets a copy in which they're part of its gap.
+  if keep is some(marks) {
+    hole = gap.union(marks)
+    var level = level_with_sources(canvas.without(hole), hole) else fail :no_scenery_with_keep
+    matches = search.find_matches(edit level, seed)
+    return Fill(canvas, gap, elect.elect(level, gap, matches), keep)
+  }
 
-  var level = Level(canvas, gap)
-  proof clear_patch_counts(level)
-  if level.source_count() == 0 { fail :no_scenery }
-  rows = search.choose_origins(edit level, seed)
+  var level = level_with_sources(canvas, gap) else fail :no_scenery
+  matches = search.find_matches(edit level, seed)
+  rows = elect.elect(level, level.gap, matches)
   (searched, same_gap) = level.into_parts()
   Fill(searched, same_gap, rows)
 }
 
-pub fn Fill.new(take canvas: Canvas, take gap: Bitmap, take rows: List<List<Run>>) -> Fill {
-  proved require every y, runs in rows { are_origins(runs, gap, y, gap.width) }
+// Whether some patch is clear of both.
+spec fn have_clear_patch(gap: Bitmap, marks: Bitmap) -> Bool {
+  any y in 0..gap.height {
+    any x in 0..gap.width { gap.is_clear_patch(x, y) and marks.is_clear_patch(x, y) }
+  }
+}
 
-  Fill { canvas, gap, rows }
+fn level_with_sources(take canvas: Canvas, take gap: Bitmap) -> Level? {
+  proved require gap.is_trimmed()
+  claim match result {
+    some(level) => level.gap == gap and level.canvas == canvas
+    none => not gap.has_clear_patch()
+  }
+
+  if not has_room_for_patch(gap.width, gap.height) { return none }
+
+  level = Level(canvas, gap)
+  proof clear_patch_counts(level)
+  if level.source_count() == 0 { none } else { level }
+}
+
+pub fn Fill.new(
+  take canvas: Canvas,
+  take gap: Bitmap,
+  take rows: List<List<Run>>,
+  take keep: Bitmap? = none,
+) -> Fill {
+  proved require are_fair(rows, gap, keep)
+
+  Fill { canvas, gap, rows, keep }
 }
 
 pub fn Fill.pixel_count(self) -> Int { @gap.count() }
@@ -77,7 +123,7 @@ pub simd fn Fill.draw_row(self, y: Int, edit colors: [u8]) {
   claim @is_row(y, colors)
 
   simd512.enable()
-  proof unfold are_origins(@rows[y], @gap, y, @gap.width)
+  proof unfold are_origins(@rows[y], @gap, @gap, y, @gap.width)
   copy_colors(@canvas.bytes[@canvas.start_of(0, y)..], edit colors)
   for k, run in @rows[y] {
     invariant every x in 0..@gap.width {
@@ -97,18 +143,5 @@ pub simd fn Fill.draw_row(self, y: Int, edit colors: [u8]) {
 
     from = @canvas.start_of(Int(run.start) + run.origin.dx, y + run.origin.dy)
     copy_colors(@canvas.bytes[from..], edit colors[3 * Int(run.start)..3 * Int(run.end)])
-  }
-}
-
-// Fills `colors` from the first samples, without their roughness.
-inline fn copy_colors(samples: [u8], edit colors: [u8]) {
-  claim every i in 0..colors.size / 3 * 3 { samples.get(4 * (i / 3) + i % 3) == colors[i] }
-
-  count = colors.size / 3
-  these = samples[..channels * count]
-  for x in 0..count {
-    colors[3 * x] = these[4 * x]
-    colors[3 * x + 1] = these[4 * x + 1]
-    colors[3 * x + 2] = these[4 * x + 2]
   }
 }

@@ -2,6 +2,7 @@
 //
 // A patch is a square of 8 by 8 pixels that lies wholly inside the picture, and is named by its top
 // left pixel. A source is a patch that's clear of the gap, and a target is one that touches it.
+// A level's gap takes in any kept pixels, since they aren't scenery either.
 import ./bitmap { Bitmap, Numbered, bitmap_of, count_below, each_bit }
 import ./canvas { Canvas, Sample, channels, difference, keeps_scenery }
 import ./ranks

@@ -56,6 +56,23 @@ pub fn bits_of(mask: Mask) -> Bitmap {
   bits
 }
 
+pub fn mask_of_bits(bits: Bitmap) -> Mask {
+  grid_of(bits.width, bits.height, (x, y) => bits.at(x, y))
+}
+
+pub fn either(a: Mask, b: Mask) -> Mask {
+  grid_of(a.width, a.height, (x, y) => a.at(x, y) or b.at(x, y))
+}
+
+// `picture`, with the colors of `other` wherever `mask` is set.
+pub fn overlaid(picture: Picture, other: Picture, mask: Mask) -> Picture {
+  grid_of(mask.width, mask.height, (x, y) => if mask.at(x, y) {
+    other.at(x, y)
+  } else {
+    picture.at(x, y)
+  })
+}
+
 pub fn colors_of(picture: Picture) -> List<u8> {
   picture.cells.flat_map(color => [color.red, color.green, color.blue])
 }

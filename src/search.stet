@@ -2,7 +2,6 @@
 import random { Rng }
 import ./bitmap { Bitmap }
 import ./blend { Votes }
-import ./elect { Run, are_origins }
 import ./field { Field, is_sound }
 import ./guess
 import ./level { Level }
@@ -12,15 +11,13 @@ import ./sweep { Direction, Sweeper }
 // they get the most. This lists them from full size down, and the last number goes for the rest.
 const rounds_by_level = [6, 10, 16, 24]
 
-// Returns each row's runs of origins. It paints the level's gap as it goes.
-pub fn choose_origins(edit level: Level, seed: Int) -> List<List<Run>> {
+// Finds a source for each target. It paints the level's gap as it goes.
+pub fn find_matches(edit level: Level, seed: Int) -> Field {
   require level.source_count() > 0
-  claim level.is_repainting_of(old level) and result.size == level.gap.height
-  claim every y, runs in result { are_origins(runs, level.gap, y, level.gap.width) }
+  claim level.is_repainting_of(old level) and is_sound(result, level.targets)
 
   var rng = random.new(seed)
-  matches = search(edit level, 0, edit rng)
-  elect.elect(level, matches)
+  search(edit level, 0, edit rng)
 }
 
 // `depth` is how many times the picture has been halved.

@@ -1,6 +1,6 @@
 import ./picture { Mask, Picture, gray, grid_of }
 import ./plain/fill as plain
-import ./samples { grainy }
+import ./samples { either, grainy }
 import ./twins { any_snap, fast_fill, levels_of, plain_form }
 
 fn expect_plain_origins(snap: (Picture, Mask), seed: Int) {
@@ -24,4 +24,10 @@ test "so it does from a coarser level, and across words and strips" {
 test "and in a flat picture, where the votes may tie" {
   mask = grid_of(30, 20, (x, y) => 8 < x < 22 and 3 < y < 17)
   expect_plain_origins((grid_of(30, 20, (_, _) => gray(9)), mask), 1)
+}
+
+test "with a keep mask, the search chooses the plain version's origins" (width: Width, seed: u8) {
+  ((picture, mask), (_, keep)) = (any_snap(width, 11, seed), any_snap(width, 11, Int(seed) + 1))
+  if levels_of((picture, either(mask, keep))).0.source_count() == 0 { return }
+  expect plain_form(fast_fill(picture, mask, seed, keep)) == plain.fill(picture, mask, seed, keep)
 }

@@ -8,7 +8,7 @@ import ./fill { Fill }
 import ./plain/fill as plain_fill
 import ./picture { Color, Grid, Mask, Picture, Side, grid_of }
 import ./plain/level as plain
-import ./samples { bits_of, canvas_of, grainy, static_noise }
+import ./samples { bits_of, canvas_of, grainy, mask_of_bits, static_noise }
 
 // A picture and a mask with up to three rectangles of paint, which may touch the picture's edges.
 pub fn any_snap(width: Side, height: Side, seed: Int) -> (Picture, Mask) {
@@ -64,9 +64,10 @@ pub fn plain_form(done: Fill) -> plain_fill.Fill {
   plain_fill.Fill {
     picture: drawn(width, height, (y, edit row) => done.draw_row(y, edit row)),
     origins: Grid { width, height, cells },
+    keep: done.keep.map(marks => mask_of_bits(marks)),
   }
 }
 
-pub fn fast_fill(picture: Picture, mask: Mask, seed: Int) -> Fill {
-  fill.fill(canvas_of(picture, mask), bits_of(mask), seed)
+pub fn fast_fill(picture: Picture, mask: Mask, seed: Int, keep: Mask? = none) -> Fill {
+  fill.fill(canvas_of(picture, mask), bits_of(mask), seed, keep.map(marks => bits_of(marks)))
 }
