@@ -31,6 +31,12 @@ pub table Problem      | message: LogLine {
 
 pub fn fill(take canvas: Canvas, take gap: Bitmap, seed: Int, take keep: Bitmap? = none) -> Fill
     fails Problem {
+  require if keep is some(marks) {
+    marks.width == gap.width and marks.height == gap.height
+  } else {
+    true
+  }
+
   proved require gap.is_trimmed()
   claim if succeeds { result.gap == gap and result.keep == keep }
 

@@ -2,15 +2,17 @@
 //
 // The filled picture is shown in dim gray, with the gap outlined in white. Each scrap has a color,
 // bright in the gap and darker at the place that it was copied from. A thread joins each of the
-// largest scraps, at a dot, to its source, at a ring.
+// largest scraps, at a dot, to its source, at a ring. Whoever is kept is covered in light gray
+// stripes, which have no color and are brighter than any scenery.
 import cpu/simd512
-import ./bitmap { each_bit, word_size }
+import ./bitmap { Bitmap, each_bit, word_size }
 import ./canvas { brightness, channels }
 import ./fill { Fill }
 import ./picture { Color, gray }
 import ./scraps { Point, Scrap, Scraps, Span }
 
 const threaded_scraps = 16
+const stripe_grays: [u8; 2] = [205, 150]
 
 // What's drawn on each row, in order, so that the map can be made a row at a time.
 pub type OriginMap { tints: List<List<Tint>>, strokes: List<List<Stroke>> }
@@ -121,6 +123,9 @@ pub simd fn OriginMap.draw_row(self, done: Fill, y: Int, edit colors: [u8]) {
     [light / 2, light / 2, light / 2]
   })
 
+  // Where a mark is on paint, a scrap's tint covers it.
+  if done.keep is some(marks) { draw_stripes(marks, y, edit colors) }
+
   for tint in @tints[y] {
     Color { red, green, blue } = tint.color
     scenery = done.canvas.bytes[done.canvas.start_of(tint.x, tint.y)..]
@@ -141,6 +146,17 @@ pub simd fn OriginMap.draw_row(self, done: Fill, y: Int, edit colors: [u8]) {
     Color { red, green, blue } = stroke.color
     for x in stroke.start..stroke.end { colors.chunk(x, 3).copy_from([red, green, blue]) }
   }
+}
+
+// Draws slanting stripes wherever row `y` is marked.
+fn draw_stripes(marks: Bitmap, y: Int, edit colors: [u8]) {
+  stripe_width = 2 + min(marks.width, marks.height) / 200
+  marks.each_run(y, (start, end) => {
+    for stripe in (start + y) / stripe_width..(end + y).ceil_div(stripe_width) {
+      left = stripe * stripe_width - y
+      colors[3 * max(left, start)..3 * min(left + stripe_width, end)].fill(stripe_grays[stripe % 2])
+    }
+  })
 }
 
 // Scales a channel by `level`, which is out of 255.

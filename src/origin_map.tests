@@ -18,6 +18,11 @@ test "the map is the plain version's" (width: Width, seed: u8) {
   expect_plain_map(fast_fill(picture, mask, seed) catch fill.Problem(_) { return })
 }
 
+test "so it is with a keep mask" (width: Width, seed: u8) {
+  ((picture, mask), (_, keep)) = (any_snap(width, 10, seed), any_snap(width, 10, Int(seed) + 1))
+  expect_plain_map(fast_fill(picture, mask, seed, keep) catch fill.Problem(_) { return })
+}
+
 // There are more scraps than threads. They're in two corners, and their sources lie all around, so
 // the threads cross, and some dots hang over the edges.
 test "so it is with threads" {
@@ -45,5 +50,6 @@ test "so it is with threads" {
     })
   }
 
-  expect_plain_map(Fill(canvas_of(grainy(210, 200, 1), mask), bits_of(mask), rows))
+  keep = each(none, some(bits_of(grid_of(210, 200, (x, y) => 30 < x < 140 and y < 5))))
+  expect_plain_map(Fill(canvas_of(grainy(210, 200, 1), mask), bits_of(mask), rows, keep))
 }

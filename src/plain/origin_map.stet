@@ -2,7 +2,8 @@
 //
 // The filled picture is shown in dim gray, with the gap outlined in white. Each scrap has a color,
 // bright in the gap and darker at the place that it was copied from. A thread joins each of the
-// largest scraps, at a dot, to its source, at a ring.
+// largest scraps, at a dot, to its source, at a ring. Whoever is kept is covered in light gray
+// stripes, which have no color and are brighter than any scenery.
 import ./fill { Fill }
 import ../picture { Color, Grid, Picture, gray }
 import ./scraps { Point, Scrap }
@@ -14,6 +15,19 @@ pub fn draw(done: Fill, found: [Scrap]) -> Picture {
   scenery = done.picture
   cells = scenery.cells.map(color => gray(color.brightness() / 2))
   var map = Grid { width: scenery.width, height: scenery.height, cells }
+
+  stripe_width = 2 + min(map.width, map.height) / 200
+  for y in 0..map.height {
+    for x in 0..map.width {
+      if done.keep?.at(x, y) == true and done.origins.at(x, y) is none {
+        plot(
+          edit map,
+          Point { x, y },
+          gray(if (x + y) / stripe_width % 2 == 0 { 205 } else { 150 }),
+        )
+      }
+    }
+  }
 
   // Sources may overlap. The smaller ones are drawn later, so that they aren't hidden.
   for rank, scrap in found {

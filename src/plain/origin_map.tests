@@ -1,9 +1,9 @@
 import ./fill { Origin }
-import ../picture { grid_of }
+import ../picture { Mask, grid_of }
 
 // A white picture, whose gap is two squares that touch. One was copied from the right, and the
 // other, which is smaller, from the top right corner.
-fn two_scraps(side: Int) -> Picture {
+fn two_scraps(side: Int, keep: Mask? = none) -> Picture {
   origins: Grid<Origin?> = grid_of(side, side, (x, y) => {
     if 0 <= x < 20 and 30 <= y < 50 { return Origin { dx: 40, dy: 0, across: 0, down: 0 } }
     if 0 <= x < 10 and 50 <= y < 60 {
@@ -13,7 +13,10 @@ fn two_scraps(side: Int) -> Picture {
     none
   })
 
-  draw(Fill { picture: grid_of(side, side, (_, _) => gray(255)), origins }, scraps.find(origins))
+  draw(
+    Fill { picture: grid_of(side, side, (_, _) => gray(255)), origins, keep },
+    scraps.find(origins),
+  )
 }
 
 test "a scrap and its source have the same hue, and the rest is gray" {
@@ -24,6 +27,18 @@ test "a scrap and its source have the same hue, and the rest is gray" {
   expect map.cells.count(color => color.red != color.green or color.red != color.blue)
     == 2 * (400 + 100)
   expect map.at(20, 30) == gray(255) and map.at(21, 30) == gray(127)
+}
+
+test "whoever is kept is in stripes of two grays that nothing else has, and the rest is as it was" {
+  keep = grid_of(64, 64, (x, y) => 15 <= x < 30 and 35 <= y < 45)
+  (map, bare) = (two_scraps(64, keep), two_scraps(64))
+  stripes = [gray(205), gray(150)]
+  expect map.row(36)[24..28] == [stripes[0], stripes[0], stripes[1], stripes[1]]
+  for i, color in map.cells {
+    // The gap's outline is in column 20.
+    expect if keep.cells[i] and i % 64 > 20 { stripes.has(color) } else { color == bare.cells[i] }
+    expect not stripes.has(bare.cells[i])
+  }
 }
 
 test "a thread runs from a dot in the scrap to a ring at its source" {
