@@ -82,6 +82,28 @@ pub fn load(photo: Input, mask: Input) -> (Canvas, Bitmap) {
   (load_picture(photo, gap, 8 * mask_piece_size), gap)
 }
 
+// Returns a keep mask's marks, or none if it isn't the size of the gap.
+pub fn load_keep(keep: Input, gap: Bitmap) -> Bitmap? {
+  claim never panics
+  claim never uses files except [files.read]
+  claim if succeeds {
+    (result is not none) == (keep.layout.width == gap.width and keep.layout.height == gap.height)
+  }
+
+  claim every file: List<u8> {
+    if succeeds and result is some(marks) and keep.holds(file) {
+      is_paint_of(marks, keep.layout, file)
+    }
+  }
+
+  if keep.layout.width != gap.width or keep.layout.height != gap.height {
+    keep.check_unchanged()
+    return none
+  }
+
+  load_mask(keep, mask_piece_size)
+}
+
 type Positive = Size where it > 0
 
 // Each core reads whole rows, about `piece_size` bytes of them at a time.

@@ -29,8 +29,12 @@ data Options {
 }
 
 type Command =
-  | fill(picture: cli.File, mask: cli.File)  // fill a PPM picture wherever its mask is white
-  | demo(Demo)                               // make up a snap with a stranger in it, and fill that
+  | fill(picture: cli.File, mask: cli.File, Keep)  // fill a PPM picture wherever its mask is white
+  | demo(Demo)  // make up a snap with a stranger in it, and fill that
+
+data Keep {
+  keep: cli.File?,  // a second mask, which is white on whoever stays
+}
 
 data Demo {
   scene: Scene = :beach,       // the scenery
@@ -38,6 +42,7 @@ data Demo {
 }
 
 Options is cli.Cli { command as "COMMAND", out as "-o --out FOLDER" }
+Keep is cli.Cli { keep as "--keep FILE" }
 Demo is cli.Cli { scene as "--scene" }
 
 fn Options.image_name(self, stem: Str) -> Text {
@@ -132,6 +137,21 @@ fn load_files(options: Options, photo_name: cli.File, mask_name: cli.File) -> (C
   }
 }
 
+type WrongKeepSize { file: Text }
+
+// This comes after `load_files`, so that a fault in the picture or the mask is reported first.
+fn load_keep_file(options: Options, name: cli.File, gap: Bitmap) -> Bitmap {
+  claim never panics
+  claim never uses files except [files.read]
+
+  keep = open_input(options, name, false)
+  marks = image.load_keep(keep, gap) catch io.Error { reason: :changed, .. } {
+    image.load_keep(open_input(options, name, true), gap)
+  }
+
+  marks else fail WrongKeepSize { file: name.text() }
+}
+
 // Whether the name is a file, and not a link, that has just the bytes of this image.
 fn has_image(options: Options, name: Str, shown: Picture) -> Bool {
   path = options.path_for(name)
@@ -207,9 +227,10 @@ fn run(options: Options) {
   claim before save_results(_, done) { has_last_inputs(done.canvas, done.gap) }
 
   match options.command {
-    :fill(photo, mask) => {
+    :fill(photo, mask, Keep { keep }) => {
       (canvas, gap) = load_files(options, photo, mask)
-      done = fill.fill(canvas, gap, options.seed)
+      marks: Bitmap? = if keep is some(name) { load_keep_file(options, name, gap) } else { none }
+      done = fill.fill(canvas, gap, options.seed, marks)
       _turn = take_turn(options)
       save_results(options, done)
     }
@@ -226,6 +247,10 @@ fn main() -> u8 {
   run(options) catch e {
     return match e {
       BadInput(bad) => io.report(1, "vanish: {bad.file}: {bad.why}")
+      WrongKeepSize(keep) => {
+        path = system.unquoted_line(keep.file)
+        io.report(1, "vanish: {path}: the keep mask has to be the same size as the picture")
+      }
       InTheWay(taken) => {
         path = system.unquoted_line("{options.out.text()}/{taken.name}")
         io.report(1, "vanish: {path}: the demo would replace it, so choose another --out")

@@ -7,7 +7,7 @@ import server/scenarios {
   CommandResult, main_host, read_file_bytes, remove_file, run_command, write_file,
 }
 import ./input { front_size }
-import ./picture { Picture }
+import ./picture { Color, Mask, Picture, grid_of }
 import ./plain/fill as plain_fill
 import ./plain/origin_map as plain_map
 import ./plain/scraps as plain_scraps
@@ -46,6 +46,7 @@ test "a wrong command line exits with 2, and a folder that can't be made with 1"
     expect run_command("demo").exit_code == 2
     expect run_command("demo --width 49 -o out").exit_code == 2
     expect run_command("demo --scene moon -o out").exit_code == 2
+    expect run_command("demo --keep taken -o out").exit_code == 2
     expect run_command("demo --width 50 -o taken")
       == CommandResult { exit_code: 1, stderr: "vanish: \"taken\": it isn't a folder\n" }
   })
@@ -61,6 +62,12 @@ fn write_inputs(photo_name: Str, mask_name: Str) {
   write_file(photo_name, encode(small_photo()))
   write_file(mask_name, encode(picture.drawing_of(small_mask())))
 }
+
+fn small_keep() -> Mask {
+  mask_of(12, 10, [Blot { left: 1, top: 2, width: 2, height: 6 }])
+}
+
+fn write_mask(name: Str, mask: Mask) { write_file(name, encode(picture.drawing_of(mask))) }
 
 fn refusal(message: Str) -> CommandResult {
   CommandResult { exit_code: 1, stderr: "vanish: {message}\n" }
@@ -145,8 +152,8 @@ fn saved_results(folder: Str) -> List<List<u8>?> {
 const result_names: List<Text> = ["filled.ppm", "origins.ppm", "origins.csv"]
 
 // The same, as the plain version makes them.
-fn plain_results(photo: Picture, mask: picture.Mask) -> List<List<u8>?> {
-  done = plain_fill.fill(photo, mask, 1)
+fn plain_results(photo: Picture, mask: picture.Mask, keep: Mask? = none) -> List<List<u8>?> {
+  done = plain_fill.fill(photo, mask, 1, keep)
   map = plain_map.draw(done, plain_scraps.find(done.origins))
   [encode(done.picture), encode(map), done.origins_csv().into_bytes()]
 }
@@ -365,6 +372,12 @@ test "an input is refused and kept if it's anywhere that a fill writes, even for
         expect picture.mask_from(saved_picture(mask)) == small_mask()
         remove_file(path)
       }
+
+      write_mask(path, small_keep())
+      run = run_command("fill photo mask --keep {path} {options}")
+      expect run.exit_code == 1 and run.stderr.contains("a result would replace it")
+      expect picture.mask_from(saved_picture(path)) == small_keep()
+      remove_file(path)
     }
   })
 }
@@ -633,6 +646,157 @@ test "a demo that's stopped at any moment can be run again" with scenarios {
       expect run_command(command) == fresh
       expect files_in("out") == files_in("fresh")
       for (name, _) in files_in("out") { remove_file("out/{name}") }
+      operation += 1
+    }
+  })
+}
+
+// A snap of 17 by 8, with a friend in the 9 columns on the left, and a stranger at 8,3.
+fn snap_with_friend() -> Picture {
+  grid_of(17, 8, (x, y) => {
+    if (x, y) == (8, 3) { return picture.gray('S') }
+    if x < 9 { Color { red: 'z', green: '!', blue: 'z' } } else { picture.gray('a') }
+  })
+}
+
+// Writes that snap, and masks that are white where these say.
+fn write_snap_with_friend(is_painted: fn(Int, Int) -> Bool, is_marked: fn(Int, Int) -> Bool) {
+  write_file("picture.ppm", encode(snap_with_friend()))
+  write_mask("mask.ppm", grid_of(17, 8, is_painted))
+  write_mask("keep.ppm", grid_of(17, 8, is_marked))
+}
+
+const fill_and_keep = "fill picture.ppm mask.ppm --keep keep.ppm -o out"
+
+test "a gap beside or inside a friend is filled from the one patch that's clear of her"
+    with scenarios {
+  (columns, is_rough, summary): (List<Int>, Bool, Str) =
+    each(([8], false, "1 pixel with 1 scrap"), ([3, 5, 8], true, "3 pixels with 3 scraps"))
+
+  with_tool(() => {
+    gap = grid_of(17, 8, (x, y) => y == 3 and columns.has(x))
+    write_snap_with_friend(
+      (x, y) => gap.at(x, y),
+      (x, y) => x < 9 and (is_rough or not gap.at(x, y)),
+    )
+    expect run_command(fill_and_keep) == CommandResult { stdout: "Filled {summary} of scenery.\n" }
+    expect saved_picture("out/filled.ppm")
+      == samples.overlaid(snap_with_friend(), grid_of(17, 8, (_, _) => picture.gray('a')), gap)
+
+    lines = (read_file_bytes("out/origins.csv") else panic("it wasn't saved")).utf8_lossy()
+    expect lines.lines().size == 1 + columns.size
+    for k, x in columns {
+      expect lines.lines()[1 + k].starts_with("{x},3,") and lines.lines()[1 + k].ends_with(",9,0")
+    }
+  })
+}
+
+test "with --keep, a lack of scenery is put down to both masks" with scenarios {
+  with_tool(() => {
+    match each(0, 1) {
+      0 => write_snap_with_friend((x, y) => (x, y) == (8, 3), (x, y) => (x, y) is (0, 0) | (16, 7))
+      else => write_snap_with_friend((_, y) => y == 3, (_, _) => false)
+    }
+
+    why = "no square of 8 by 8 pixels is clear of the mask and the keep mask"
+    expect run_command(fill_and_keep) == refusal("there's no scenery to borrow: {why}")
+    expect files_in("out") == []
+  })
+}
+
+test "with no paint the picture comes back, even if all of it is kept" with scenarios {
+  with_tool(() => {
+    write_snap_with_friend((_, _) => false, (_, _) => true)
+    expect run_command(fill_and_keep)
+      == CommandResult { stdout: "Filled 0 pixels with 0 scraps of scenery.\n" }
+    expect saved_picture("out/filled.ppm") == snap_with_friend()
+    expect saved_picture("out/origins.ppm").cells.all(color => color.red is 150 | 205)
+  })
+}
+
+test "if no pixel is kept, the results are those without --keep" with scenarios {
+  keep = each(mask_of(12, 10, []), small_mask())
+  format = each("", "--png")
+  with_tool(() => {
+    write_inputs("photo", "mask")
+    write_mask("keep", keep)
+    expect run_command("fill photo mask --keep keep -o out {format}")
+      == run_command("fill photo mask -o bare {format}")
+    expect files_in("out").size == 3 and files_in("out") == files_in("bare")
+  })
+}
+
+test "a keep mask of another size is refused by name, even with no paint" with scenarios {
+  (width, height) = each((8, 17), (17, 9), (16, 8))
+  name = each("keep.ppm", "my friend.ppm")
+  with_tool(() => {
+    write_snap_with_friend((_, _) => false, (_, _) => false)
+    write_mask(name, mask_of(width, height, []))
+    expect run_command("fill picture.ppm mask.ppm --keep '{name}' -o out")
+      == refusal("{name}: the keep mask has to be the same size as the picture")
+    expect files_in("out") == []
+  })
+}
+
+test "a keep mask is refused as a mask is, and after the picture and the mask" with scenarios {
+  with_tool(() => {
+    write_inputs("photo", "mask")
+    write_file("dot", "P5 1 1 255 ~")
+    write_file("short", "P5 12 10 255 ~")
+    write_mask("out/filled.ppm", small_keep())
+    before = files_in("out")
+    bad_names = ["gone", "taken", "short", "out", "out/filled.ppm"]
+    for name in bad_names {
+      as_mask = run_command("fill photo {name} -o out")
+      expect as_mask.exit_code == 1 and as_mask.stdout == "" and as_mask.stderr.contains(name)
+      expect run_command("fill photo mask --keep {name} -o out") == as_mask
+    }
+
+    for inputs in ["taken mask", "photo short", "photo dot"] {
+      first = run_command("fill {inputs} -o out")
+      for name in ["gone", "taken", "dot", "out/filled.ppm"] {
+        expect run_command("fill {inputs} --keep {name} -o out") == first
+      }
+    }
+
+    expect files_in("out") == before
+  })
+}
+
+test "a keep mask that changes while it's being read is read again" with scenarios {
+  set_time_limit(120s)
+  keep = mask_of(12, 10, [Blot { left: 10, top: 0, width: 2, height: 2 }])
+  (stale, fresh) = (
+    plain_results(small_photo(), small_mask(), small_keep()),
+    plain_results(small_photo(), small_mask(), keep),
+  )
+
+  // The old one may be of the wrong size, which is no reason to refuse the new one.
+  was_right = each(true, false)
+  with_tool(() => {
+    write_inputs("photo", "mask")
+    var is_after_reading = false, operation = 1
+    loop {
+      write_mask("keep", if was_right { small_keep() } else { mask_of(10, 12, []) })
+      (run, was_rewritten) = sim.pause_at_file_operation(
+        operation,
+        1m,
+        () => run_command("fill photo mask --keep keep -o out{operation}"),
+        _ => write_mask("keep", keep),
+      )
+
+      results = saved_results("out{operation}")
+      if results != fresh { is_after_reading = true }
+      if not is_after_reading {
+        expect run.exit_code == 0 and was_rewritten is not none
+      } else if was_right {
+        expect run.exit_code == 0 and results == stale
+      } else {
+        expect run == refusal("keep: the keep mask has to be the same size as the picture")
+        expect was_rewritten is none
+      }
+
+      if was_rewritten is none { break }
       operation += 1
     }
   })
