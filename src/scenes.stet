@@ -1,4 +1,5 @@
-// Makes up holiday snaps, each with a stranger in it and a mask that covers him.
+// Makes up holiday snaps, each with a stranger in it and a mask that covers him. A friend may
+// stand beside him.
 //
 // A point's x is measured from the middle of the picture and its y from the top, both in units of
 // the picture's height. So a scene looks the same at any size.
@@ -13,19 +14,36 @@ pub type Scene = beach | meadow | wall
 pub type Width = Int where 50 <= it <= 20_000
 
 // `seed` moves the clouds, the stones and the stranger.
-pub data Snap { scene: Scene, width: Width, seed: Int }
+pub data Snap { scene: Scene, width: Width, seed: Int, has_friend: Bool = false }
 
 // How far the paint reaches beyond the stranger.
 const brush_margin: F32 = 0.025
 
 pub fn Snap.picture(self) -> Picture {
   (shift, place) = @layout()
-  @render(point => to_color(stranger(point - place) else scenery(@scene, point + shift)))
+  @render(point => {
+    person = @friend(point - place) else figure(limbs, point - place)
+    to_color(person else scenery(@scene, point + shift))
+  })
 }
 
+// The paint stops at the friend.
 pub fn Snap.mask(self) -> Mask {
   (_, place) = @layout()
-  @render(point => limbs.any(limb => limb.distance(point - place) < brush_margin))
+  @render(point => {
+    limbs.any(limb => limb.distance(point - place) < brush_margin)
+      and @friend(point - place) is none
+  })
+}
+
+pub fn Snap.keep_mask(self) -> Mask {
+  (_, place) = @layout()
+  @render(point => @friend(point - place) is not none)
+}
+
+// `point` is measured from where the stranger stands.
+fn Snap.friend(self, point: Vec2) -> Rgb? {
+  if @has_friend { figure(friend_limbs, point - friend_place) } else { none }
 }
 
 // Returns how far along the scenery the camera is, and where the stranger stands.
@@ -87,8 +105,38 @@ const limbs = [
   Limb { from: vec2(0.04, 0.67), to: vec2(0.05, 0.85), radius: 0.021, color: skin },
 ]
 
-fn stranger(point: Vec2) -> Rgb? {
-  limb = try limbs.first_where(limb => limb.distance(point) < 0)
+const tan = srgb(0xa8683f)
+const hair = srgb(0x35200f)
+const dress = srgb(0xff6a00)
+const sash = srgb(0x00d2e6)
+
+// Her arm is inside the brush's margin, and wider than a pixel of the narrowest snap, so she always
+// touches the gap.
+const friend_place = vec2(-0.22, 0)
+
+// The friend, from front to back. She has long hair, and wears a dress with a sash.
+const friend_limbs = [
+  Limb { from: vec2(-0.016, 0.3), to: vec2(-0.015, 0.3), radius: 0.005, color: ink },
+  Limb { from: vec2(0.015, 0.3), to: vec2(0.016, 0.3), radius: 0.005, color: ink },
+  Limb { from: vec2(-0.011, 0.326), to: vec2(0.011, 0.326), radius: 0.004, color: white },
+  Limb { from: vec2(0, 0.304), to: vec2(0, 0.312), radius: 0.036, color: tan },
+  Limb { from: vec2(-0.042, 0.5), to: vec2(0.042, 0.5), radius: 0.012, color: sash },
+  Limb { from: vec2(0, 0.41), to: vec2(0, 0.5), radius: 0.052, color: dress },
+  Limb { from: vec2(0.035, 0.39), to: vec2(0.082, 0.425), radius: 0.025, color: dress },
+  Limb { from: vec2(-0.035, 0.39), to: vec2(-0.082, 0.425), radius: 0.025, color: dress },
+  Limb { from: vec2(0.091, 0.43), to: vec2(0.091, 0.57), radius: 0.018, color: tan },
+  Limb { from: vec2(-0.091, 0.43), to: vec2(-0.091, 0.57), radius: 0.018, color: tan },
+  Limb { from: vec2(-0.012, 0.54), to: vec2(-0.036, 0.68), radius: 0.042, color: dress },
+  Limb { from: vec2(0.012, 0.54), to: vec2(0.036, 0.68), radius: 0.042, color: dress },
+  Limb { from: vec2(0, 0.295), to: vec2(0, 0.345), radius: 0.052, color: hair },
+  Limb { from: vec2(-0.034, 0.875), to: vec2(-0.058, 0.88), radius: 0.017, color: sash },
+  Limb { from: vec2(0.034, 0.875), to: vec2(0.058, 0.88), radius: 0.017, color: sash },
+  Limb { from: vec2(-0.034, 0.69), to: vec2(-0.034, 0.865), radius: 0.019, color: tan },
+  Limb { from: vec2(0.034, 0.69), to: vec2(0.034, 0.865), radius: 0.019, color: tan },
+]
+
+fn figure(body: [Limb], point: Vec2) -> Rgb? {
+  limb = try body.first_where(limb => limb.distance(point) < 0)
   limb.color * (0.65 + 0.35 * smoothstep(0, -0.015, limb.distance(point)))
 }
 

@@ -1,3 +1,4 @@
+import ./samples { either, is_clear_patch }
 import ./twins { fast_fill, plain_form }
 
 // The picture as it would be if the stranger had never walked in.
@@ -45,4 +46,53 @@ test "the fill looks like the beach that was behind the stranger" {
   (photo, mask, truth) = (snap.picture(), snap.mask(), snap.without_stranger())
   expect error_in_gap(plain_form(fast_fill(photo, mask, 1)).picture, truth, mask) * 3
     <= error_in_gap(photo, truth, mask)
+}
+
+// How many pixels can be reached from the first one of a mask, by their sides.
+fn joined_count(mask: Mask) -> Int {
+  first = mask.cells.find(true) else return 0
+  var seen = Set.of([(first % mask.width, first / mask.width)]), waiting = seen.keys()
+  while waiting.pop() is some((x, y)) {
+    for (u, v) in [(x - 1, y), (x + 1, y), (x, y - 1), (x, y + 1)] {
+      if mask.contains(u, v) and mask.at(u, v) and not seen.has((u, v)) {
+        seen.add((u, v))
+        waiting.push((u, v))
+      }
+    }
+  }
+
+  seen.size
+}
+
+type Narrow = Int where 50 <= it <= 70
+
+test "the friend is whole and unpainted, touches the gap, and leaves scenery to borrow" (
+  width: Narrow,
+  seed: Int,
+) {
+  snap = Snap { scene: :beach, width, seed, has_friend: true }
+  (mask, keep) = (snap.mask(), snap.keep_mask())
+  var touches = false
+  for i, is_kept in keep.cells {
+    if not is_kept { continue }
+    (x, y) = (i % width, i / width)
+    expect not mask.at(x, y) and 0 < x < width - 1 and 0 < y < keep.height - 1
+    if mask.at(x + 1, y) { touches = true }
+  }
+
+  expect touches and joined_count(keep) == keep.cells.count(is_kept => is_kept)
+  hole = either(mask, keep)
+  expect is_clear_patch(hole, 0, 0) or is_clear_patch(hole, width - 8, 0)
+}
+
+test "the friend is just where her keep mask says, and takes nothing from the stranger" {
+  alone = Snap { scene: each(Scene.all), width: each(50, 101), seed: each(1, -7) }
+  snap = Snap { ..alone, has_friend: true }
+  (with_her, without_her, keep) = (snap.picture(), alone.picture(), snap.keep_mask())
+  (mask, lone_mask, empty) = (snap.mask(), alone.mask(), alone.without_stranger())
+  for i, is_kept in keep.cells {
+    expect (with_her.cells[i] != without_her.cells[i]) == is_kept
+    expect mask.cells[i] == (lone_mask.cells[i] and not is_kept)
+    expect mask.cells[i] or without_her.cells[i] == empty.cells[i]
+  }
 }
