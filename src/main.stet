@@ -39,6 +39,7 @@ data Keep {
 data Demo {
   scene: Scene = :beach,       // the scenery
   width: scenes.Width = 1250,  // in pixels
+  friend: Bool,                // add a friend who stays, and save a keep mask for her
 }
 
 Options is cli.Cli { command as "COMMAND", out as "-o --out FOLDER" }
@@ -189,21 +190,23 @@ fn save_new_image(options: Options, name: Str, shown: Picture) {
 
 type InTheWay { name: Text }
 
-// Looks at both names before it saves either, so that a refusal changes nothing.
-fn save_snap(options: Options, photo: Picture, mask: Picture) {
-  (photo_name, mask_name) = (options.image_name("picture"), options.image_name("mask"))
+// Looks at all the names before it saves any, so that a refusal changes nothing. `images` has each
+// one's stem.
+fn save_snap(options: Options, images: [(Str, Picture)]) {
+  // The first is looked at last, so it's the one named even if several arrive between the looks.
+  var states = List.filled(images.size, NameState.free)
+  for k, (stem, shown) in reverse images {
+    states[k] = state_of(options, options.image_name(stem), shown)
+  }
 
-  // The picture is looked at last, so it's the one named even if both arrive between the looks.
-  at_mask = state_of(options, mask_name, mask)
-  at_photo = state_of(options, photo_name, photo)
-  if at_photo is :taken { fail InTheWay { name: photo_name } }
-  if at_mask is :taken { fail InTheWay { name: mask_name } }
+  if states.find(:taken) is some(k) { fail InTheWay { name: options.image_name(images[k].0) } }
 
-  if at_photo is :free { save_new_image(options, photo_name, photo) }
-  if at_mask is :free { save_new_image(options, mask_name, mask) }
+  for k, (stem, shown) in images {
+    if states[k] is :free { save_new_image(options, options.image_name(stem), shown) }
+  }
 }
 
-fn make_up(options: Options, demo: Demo) -> (Canvas, Bitmap) {
+fn make_up(options: Options, demo: Demo) -> (Canvas, Bitmap, Bitmap?) {
   // Making up a snap never replaces a file, whatever is in the folder or arrives there meanwhile.
   claim never uses files except [
     files.read,
@@ -216,10 +219,22 @@ fn make_up(options: Options, demo: Demo) -> (Canvas, Bitmap) {
     result.1.is_trimmed() and has_last_inputs(result.0, result.1)
   }
 
-  snap = Snap { scene: demo.scene, width: demo.width, seed: options.seed }
-  (photo, mask) = (snap.picture(), picture.drawing_of(snap.mask()))
-  save_snap(options, photo, mask)
-  image.load(Input.of(photo), Input.of(mask))
+  snap = Snap { scene: demo.scene, width: demo.width, seed: options.seed, has_friend: demo.friend }
+  var images: List<(Str, Picture)> = [
+    ("picture", snap.picture()),
+    ("mask", picture.drawing_of(snap.mask())),
+  ]
+  if demo.friend { images.push(("keep", picture.drawing_of(snap.keep_mask()))) }
+  save_snap(options, images)
+
+  (canvas, gap) = image.load(Input.of(images[0].1), Input.of(images[1].1))
+  marks: Bitmap? = if demo.friend {
+    image.load_keep(Input.of(images[2].1), gap) else panic("it's the snap's size")
+  } else {
+    none
+  }
+
+  (canvas, gap, marks)
 }
 
 fn run(options: Options) {
@@ -236,8 +251,8 @@ fn run(options: Options) {
     }
     :demo(demo) => {
       _turn = take_turn(options)
-      (canvas, gap) = make_up(options, demo)
-      save_results(options, fill.fill(canvas, gap, options.seed))
+      (canvas, gap, marks) = make_up(options, demo)
+      save_results(options, fill.fill(canvas, gap, options.seed, marks))
     }
   }
 }

@@ -47,6 +47,7 @@ test "a wrong command line exits with 2, and a folder that can't be made with 1"
     expect run_command("demo --width 49 -o out").exit_code == 2
     expect run_command("demo --scene moon -o out").exit_code == 2
     expect run_command("demo --keep taken -o out").exit_code == 2
+    expect run_command("fill taken taken --friend -o out").exit_code == 2
     expect run_command("demo --width 50 -o taken")
       == CommandResult { exit_code: 1, stderr: "vanish: \"taken\": it isn't a folder\n" }
   })
@@ -530,10 +531,11 @@ test "a demo only goes ahead if each of its names is free or has its bytes, and 
   })
 }
 
-test "a picture or a mask that I save at any moment of a demo is kept" with scenarios {
+test "a picture, a mask or a keep mask that I save at any moment of a demo is kept" with scenarios {
   set_time_limit(120s)
-  (demo, format) = each(("demo --width 50", "ppm"), ("demo --width 50 --png", "png"))
-  stem = each("picture", "mask")
+  (plain_demo, format) = each(("demo --width 50", "ppm"), ("demo --width 50 --png", "png"))
+  stem = each("picture", "mask", "keep")
+  demo = if stem == "keep" { "{plain_demo} --friend" } else { "{plain_demo}" }
   has_flock = each(true, false)
   with_tool(() => {
     main_host().edit_disk(disk => { disk.has_flock = has_flock })
@@ -798,6 +800,62 @@ test "a keep mask that changes while it's being read is read again" with scenari
 
       if was_rewritten is none { break }
       operation += 1
+    }
+  })
+}
+
+test "demo --friend saves her keep mask, and filling its three files gives its results"
+    with scenarios {
+  scene = each(Scene.all)
+  with_tool(() => {
+    demo = run_command("demo --friend --scene {scene} --width 50 --seed 3 -o out")
+    snap = Snap { scene, width: 50, seed: 3, has_friend: true }
+    expect demo.exit_code == 0 and saved_picture("out/picture.ppm") == snap.picture()
+    expect saved_picture("out/mask.ppm") == picture.drawing_of(snap.mask())
+    expect saved_picture("out/keep.ppm") == picture.drawing_of(snap.keep_mask())
+    expect run_command("fill out/picture.ppm out/mask.ppm --keep out/keep.ppm --seed 3 -o again")
+      == demo
+    expect saved_results("again") == saved_results("out")
+  })
+}
+
+test "my keep.ppm is only in the way of a demo with a friend, in its format" with scenarios {
+  with_tool(() => {
+    write_file("holiday/keep.ppm", "my only copy\n")
+    expect run_command("demo --friend --width 50 -o holiday") == demo_refusal("holiday/keep.ppm")
+    expect files_in("holiday").size == 1
+    expect run_command("demo --width 50 -o holiday")
+      == CommandResult { stdout: "Filled 163 pixels with 12 scraps of scenery.\n" }
+    expect run_command("demo --friend --width 50 --png -o holiday").exit_code == 0
+    keep = Snap { scene: :beach, width: 50, seed: 1, has_friend: true }.keep_mask()
+    expect read_file_bytes("holiday/keep.png") == png.encode(:picture(picture.drawing_of(keep)))
+    expect read_file_bytes("holiday/keep.ppm") == "my only copy\n".bytes
+  })
+}
+
+test "a demo with a friend names the first of its three that's in the way, and changes nothing"
+    with scenarios {
+  set_time_limit(120s)
+  at_picture = each(Occupant.nothing, :same, :mine)
+  at_mask = each(Occupant.nothing, :same, :another_demos)
+  demo = "demo --friend --width 50"
+  with_tool(() => {
+    fresh = run_command("{demo} -o fresh")
+    expect fresh.exit_code == 0 and run_command("{demo} --seed 2 -o other").exit_code == 0
+    for at_keep in Occupant.all {
+      occupants = [(at_picture, "picture.ppm"), (at_mask, "mask.ppm"), (at_keep, "keep.ppm")]
+      for (occupant, name) in occupants { plant(occupant, name) }
+      before = files_in("out")
+      run = run_command("{demo} -o out")
+      if occupants.first_where(((occupant, _)) => occupant is not :nothing | :same)
+          is some((_, name)) {
+        expect run == demo_refusal("out/{name}") and files_in("out") == before
+      } else {
+        expect run == fresh and files_in("out") == files_in("fresh")
+      }
+
+      for (name, _) in files_in("out") { remove_file("out/{name}") }
+      main_host().edit_disk(disk => disk.folders.retain((path, _) => not path.starts_with("out/")))
     }
   })
 }
