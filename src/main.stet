@@ -227,9 +227,12 @@ fn make_up(options: Options, demo: Demo) -> (Canvas, Bitmap, Bitmap?) {
   if demo.friend { images.push(("keep", picture.drawing_of(snap.keep_mask()))) }
   save_snap(options, images)
 
-  (canvas, gap) = image.load(Input.of(images[0].1), Input.of(images[1].1))
+  // Each image is freed as soon as it's an input, to keep the peak of memory down.
+  var inputs = List<Input>()
+  for (_, shown) in take images { inputs.push(Input.of(shown)) }
+  (canvas, gap) = image.load(inputs[0], inputs[1])
   marks: Bitmap? = if demo.friend {
-    image.load_keep(Input.of(images[2].1), gap) else panic("it's the snap's size")
+    image.load_keep(inputs[2], gap) else panic("it's the snap's size")
   } else {
     none
   }

@@ -42,7 +42,7 @@ pub fn Snap.keep_mask(self) -> Mask {
 }
 
 // `point` is measured from where the stranger stands.
-fn Snap.friend(self, point: Vec2) -> Rgb? {
+inline fn Snap.friend(self, point: Vec2) -> Rgb? {
   if @has_friend { figure(friend_limbs, point - friend_place) } else { none }
 }
 
@@ -135,7 +135,7 @@ const friend_limbs = [
   Limb { from: vec2(0.034, 0.69), to: vec2(0.034, 0.865), radius: 0.019, color: tan },
 ]
 
-fn figure(body: [Limb], point: Vec2) -> Rgb? {
+inline fn figure(body: [Limb], point: Vec2) -> Rgb? {
   limb = try body.first_where(limb => limb.distance(point) < 0)
   limb.color * (0.65 + 0.35 * smoothstep(0, -0.015, limb.distance(point)))
 }
