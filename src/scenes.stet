@@ -21,29 +21,33 @@ const brush_margin: F32 = 0.025
 
 pub fn Snap.picture(self) -> Picture {
   (shift, place) = @layout()
-  @render(point => {
-    person = @friend(point - place) else figure(limbs, point - place)
-    to_color(person else scenery(@scene, point + shift))
-  })
+  alone =
+    @render(point => to_color(figure(limbs, point - place) else scenery(@scene, point + shift)))
+  @with_friend(alone, light => to_color(light))
 }
 
 // The paint stops at the friend.
 pub fn Snap.mask(self) -> Mask {
   (_, place) = @layout()
-  @render(point => {
-    limbs.any(limb => limb.distance(point - place) < brush_margin)
-      and @friend(point - place) is none
+  alone = @render(point => limbs.any(limb => limb.distance(point - place) < brush_margin))
+  @with_friend(alone, _ => false)
+}
+
+pub fn Snap.keep_mask(self) -> Mask { @with_friend(@render(_ => false), _ => true) }
+
+// Replaces the cells that the friend covers, if there is one. As a pass of its own, this costs a
+// snap without her nothing.
+fn Snap.with_friend<T: Plain>(self, take grid: Grid<T>, cell_for: pure fn(Rgb) -> T) -> Grid<T> {
+  if not @has_friend { return grid }
+
+  (width, height, place) = (grid.width, grid.height, @layout().1 + friend_place)
+  grid.cells.parallel_each((i, edit cell) => {
+    if figure(friend_limbs, point_at(i, width, height) - place) is some(light) {
+      cell = cell_for(light)
+    }
   })
-}
 
-pub fn Snap.keep_mask(self) -> Mask {
-  (_, place) = @layout()
-  @render(point => @friend(point - place) is not none)
-}
-
-// `point` is measured from where the stranger stands.
-inline fn Snap.friend(self, point: Vec2) -> Rgb? {
-  if @has_friend { figure(friend_limbs, point - friend_place) } else { none }
+  grid
 }
 
 // Returns how far along the scenery the camera is, and where the stranger stands.
@@ -56,14 +60,15 @@ fn Snap.layout(self) -> (Vec2, Vec2) {
 fn Snap.render<T>(self, cell_at: pure fn(Vec2) -> T) -> Grid<T> {
   width = @width
   height = width * 16 / 25
-  cells = parallel.filled_by(width * height, i => {
-    cell_at(vec2(F32(i % width - width / 2) / F32(height), F32(i / width) / F32(height)))
-  })
-
+  cells = parallel.filled_by(width * height, i => cell_at(point_at(i, width, height)))
   Grid { width, height, cells }
 }
 
-fn to_color(light: Rgb) -> Color {
+inline fn point_at(index: Int, width: Int, height: Int) -> Vec2 {
+  vec2(F32(index % width - width / 2) / F32(height), F32(index / width) / F32(height))
+}
+
+inline fn to_color(light: Rgb) -> Color {
   [red, green, blue, _] = light.opaque().to_packed().le_bytes()
   Color { red, green, blue }
 }
