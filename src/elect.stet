@@ -28,6 +28,12 @@ pub spec fn are_origins(runs: [Run], gap: Bitmap, hole: Bitmap, y: Int, end: Int
     and every run in runs { run.end <= end and run.has_clear_sources(hole, y) }
 }
 
+// A patch that's clear of the hole is clear of any part of it.
+pub proof fn origins_clear_of_part(runs: [Run], gap: Bitmap, hole: Bitmap, part: Bitmap, y: Int) {
+  require are_origins(runs, gap, hole, y, gap.width), hole.includes(part)
+  claim are_origins(runs, gap, part, y, gap.width)
+}
+
 pub spec fn origin_count(runs: [Run], x: Int) -> Int { runs.count(run => run.start <= x < run.end) }
 
 pub spec fn Run.has_clear_sources(self, gap: Bitmap, y: Int) -> Bool {

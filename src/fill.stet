@@ -61,9 +61,23 @@ pub fn fill(take canvas: Canvas, take gap: Bitmap, seed: Int, take keep: Bitmap?
   // Kept pixels aren't scenery, so the search gets a copy in which they're part of its gap.
   if keep is some(marks) {
     hole = gap.union(marks)
+    prove every y in 0..gap.height {
+      every x in 0..gap.width {
+        if gap.is_clear_patch(x, y) and marks.is_clear_patch(x, y) { hole.is_clear_patch(x, y) }
+      }
+    }
+
     var level = level_with_sources(canvas.without(hole), hole) else fail :no_scenery_with_keep
     matches = search.find_matches(edit level, seed)
-    return Fill(canvas, gap, elect.elect(level, gap, matches), keep)
+    rows = elect.elect(level, gap, matches)
+    prove every y, runs in rows {
+      are_origins(runs, gap, gap, y, gap.width) and are_origins(runs, gap, marks, y, gap.width)
+    } by {
+      elect.origins_clear_of_part(runs, gap, level.gap, gap, y)
+      elect.origins_clear_of_part(runs, gap, level.gap, marks, y)
+    }
+
+    return Fill(canvas, gap, rows, keep)
   }
 
   var level = level_with_sources(canvas, gap) else fail :no_scenery

@@ -16,7 +16,7 @@ import ./origin_list
 import ./origin_map { OriginMap }
 import ./picture { Picture }
 import ./png
-import ./rules { has_last_inputs }
+import ./rules { has_last_inputs, is_last_keep }
 import ./scenes { Scene, Snap }
 import ./scraps
 
@@ -144,6 +144,7 @@ type WrongKeepSize { file: Text }
 fn load_keep_file(options: Options, name: cli.File, gap: Bitmap) -> Bitmap {
   claim never panics
   claim never uses files except [files.read]
+  claim if succeeds { is_last_keep(result) }
 
   keep = open_input(options, name, false)
   marks = image.load_keep(keep, gap) catch io.Error { reason: :changed, .. } {
@@ -219,6 +220,10 @@ fn make_up(options: Options, demo: Demo) -> (Canvas, Bitmap, Bitmap?) {
     result.1.is_trimmed() and has_last_inputs(result.0, result.1)
   }
 
+  claim if succeeds {
+    if result.2 is some(marks) { is_last_keep(marks) } else { not demo.friend }
+  }
+
   snap = Snap { scene: demo.scene, width: demo.width, seed: options.seed, has_friend: demo.friend }
   var images: List<(Str, Picture)> = [
     ("picture", snap.picture()),
@@ -240,9 +245,21 @@ fn make_up(options: Options, demo: Demo) -> (Canvas, Bitmap, Bitmap?) {
   (canvas, gap, marks)
 }
 
+spec fn Command.has_keep_mask(self) -> Bool {
+  match self {
+    :fill(_, _, Keep { keep }) => keep is not none
+    :demo(demo) => demo.friend
+  }
+}
+
 fn run(options: Options) {
   // The fill that's saved is of the inputs that were read last, so its rows keep rules 1 to 3.
   claim before save_results(_, done) { has_last_inputs(done.canvas, done.gap) }
+
+  // A keep mask that was asked for is never left out.
+  claim before save_results(_, done) {
+    if done.keep is some(marks) { is_last_keep(marks) } else { not options.command.has_keep_mask() }
+  }
 
   match options.command {
     :fill(photo, mask, Keep { keep }) => {

@@ -1,4 +1,4 @@
-// Rules 1 to 3 of NOTES.md, in terms of the two files that were given. Nothing here is compiled.
+// Rules 1 to 3 of NOTES.md, in terms of the files that were given. Nothing here is compiled.
 import ./bitmap { Bitmap }
 import ./canvas { Canvas }
 import ./elect { Run, are_origins, origin_count }
@@ -70,6 +70,13 @@ pub spec fn has_last_inputs(canvas: Canvas, gap: Bitmap) -> Bool {
   }
 }
 
+// Whether these are the marks of the keep mask that was loaded last, whatever its file holds.
+pub spec fn is_last_keep(marks: Bitmap) -> Bool {
+  last image.load_keep(keep, _) returned _ and every file: List<u8> {
+    if keep.holds(file) { image.is_paint_of(marks, keep.layout, file) }
+  }
+}
+
 // Each row that a fill of them draws keeps the rules.
 pub proof fn row_is_allowed(given: Given, done: Fill, y: Int, colors: [u8]) {
   require given.is_in(done.canvas, done.gap), done.is_row(y, colors)
@@ -94,6 +101,22 @@ pub proof fn row_is_allowed(given: Given, done: Fill, y: Int, colors: [u8]) {
     prove done.gap.is_clear_patch(u - run.origin.across, v - run.origin.down)
     scenery_is_given(given, done, colors, x, u, v)
   }
+}
+
+// No source patch has a pixel that the keep mask's file marks.
+pub proof fn row_spares_the_kept(done: Fill, marks: Bitmap, keep: Layout, file: [u8], y: Int) {
+  require done.keep == marks, image.is_paint_of(marks, keep, file), 0 <= y < done.rows.size
+  claim every run in done.rows[y] {
+    every x in run.start..run.end {
+      (left, top) = (x + run.origin.dx - run.origin.across, y + run.origin.dy - run.origin.down)
+      every v in top..top + 8 {
+        every u in left..left + 8 { not keep.is_paint(file, v * keep.width + u) }
+      }
+    }
+  }
+
+  unfold image.is_paint_of(marks, keep, file)
+  unfold are_origins(done.rows[y], done.gap, marks, y, done.gap.width)
 }
 
 proof fn scenery_is_given(given: Given, done: Fill, colors: [u8], x: Int, u: Int, v: Int) {
