@@ -72,20 +72,42 @@ def read_origins(folder):
         return [list(map(int, row)) for row in list(csv.reader(file))[1:]]
 
 
-def check_rules(picture, mask, folder, width=WIDTH, height=HEIGHT):
-    """Rebuilds the result from the list of origins. `mask` has a byte for each pixel."""
-    rebuilt, listed = bytearray(picture), []
+def either(mask, keep):
+    return bytes(map(max, mask, keep))
+
+
+def write_pgm(path, mask, width=WIDTH, height=HEIGHT):
+    Path(path).write_bytes(b"P5 %d %d 255\n" % (width, height) + mask)
+
+
+def check_rules(picture, mask, folder, width=WIDTH, height=HEIGHT, keep=None):
+    """Rebuilds the result from the list of origins. Each mask has a byte for each pixel."""
+    rebuilt, listed, hole = bytearray(picture), [], either(mask, keep) if keep else mask
     for row in read_origins(folder):
         x, y, from_x, from_y, left, top = row
         assert 0 <= left <= width - PATCH and 0 <= top <= height - PATCH, row
         assert 0 <= from_x - left < PATCH and 0 <= from_y - top < PATCH, row
         for start in range(top * width + left, (top + PATCH) * width, width):
-            assert mask[start:start + PATCH] == bytes(PATCH), row
+            assert hole[start:start + PATCH] == bytes(PATCH), row
         to, source = y * width + x, from_y * width + from_x
         rebuilt[3 * to:3 * to + 3] = picture[3 * source:3 * source + 3]
         listed.append(to)
     assert listed == [i for i, paint in enumerate(mask) if paint]
     assert rebuilt == read_ppm(f"{folder}/filled.ppm", width, height)
+
+
+def check_keeping(picture, mask, keep, folder, seed, width=WIDTH, height=HEIGHT):
+    """The origins are those of painting the friend out too, and her colors make no difference."""
+    check_rules(picture, mask, folder, width, height, keep)
+    recolored = bytes(value ^ keep[i // 3] for i, value in enumerate(picture))
+    Path("recolored.ppm").write_bytes(ppm_header(width, height) + recolored)
+    for name, cells in [("paint", mask), ("keep", keep), ("both", either(mask, keep))]:
+        write_pgm(f"{name}.pgm", cells, width, height)
+    for arguments in [["both.pgm", "-o", "by_hand"], ["paint.pgm", "--keep", "keep.pgm", "-o", "recolored"]]:
+        run_in_time("fill", "recolored.ppm", *arguments, "--seed", str(seed), capture_output=True)
+    assert read_origins(folder) == [row for row in read_origins("by_hand") if mask[row[1] * width + row[0]]]
+    assert results("recolored")[1:] == results(folder)[1:]
+    check_rules(recolored, mask, "recolored", width, height, keep)
 
 
 def strip_mask(width, height, starts_clear):
@@ -152,7 +174,7 @@ for stem in ("filled", "origins"):
 # A tenth that's scattered as specks is the slowest kind, since nearly every patch touches it.
 dice = random.Random(1)
 specks = bytes(255 if dice.random() < 0.1 else 0 for _ in range(WIDTH * HEIGHT))
-Path("specks.pgm").write_bytes(b"P5 %d %d 255\n" % (WIDTH, HEIGHT) + specks)
+write_pgm("specks.pgm", specks)
 vanish("fill", "wall/picture.ppm", "specks.pgm", "-o", "specks")
 check_rules(picture, specks, "specks")
 
@@ -166,7 +188,7 @@ for folder, width, height, starts_clear in [
     picture = random.Random(1).randbytes(3 * width * height)
     mask = strip_mask(width, height, starts_clear)
     Path("strip.ppm").write_bytes(ppm_header(width, height) + picture)
-    Path("strip.pgm").write_bytes(b"P5 %d %d 255\n" % (width, height) + mask)
+    write_pgm("strip.pgm", mask, width, height)
     subprocess.run(["./optimized", "fill", "strip.ppm", "strip.pgm", "-o", folder], check=True)
     check_rules(picture, mask, folder, width, height)
     assert any(abs(u - x) > 1 << 16 or abs(v - y) > 1 << 16 for x, y, u, v, _, _ in read_origins(folder))
@@ -178,7 +200,7 @@ for case in range(400):
     width, height = dice.choice(sides), dice.choice(sides)
     picture, mask = dice.randbytes(3 * width * height), any_mask(width, height, dice)
     Path("odd.ppm").write_bytes(ppm_header(width, height) + picture)
-    Path("odd.pgm").write_bytes(b"P5 %d %d 255\n" % (width, height) + mask)
+    write_pgm("odd.pgm", mask, width, height)
     run = subprocess.run(["./optimized", "fill", "odd.ppm", "odd.pgm", "--seed", str(case), "-o", "odd"],
                          capture_output=True)
     outcomes.add(run.returncode)
@@ -188,6 +210,37 @@ for case in range(400):
         assert run.returncode == 0, (case, run)
         check_rules(picture, mask, "odd", width, height)
 assert outcomes == {0, 1}
+
+# The demo's friend is kept, and filling its three files gives its results, even on one core.
+vanish("demo", "--friend", "--scene", "meadow", "--seed", "4", "-o", "friend")
+picture, mask, keep = (read_ppm(f"friend/{stem}.ppm") for stem in ("picture", "mask", "keep"))
+check_keeping(picture, mask[::3], keep[::3], "friend", 4)
+run_in_time("fill", "friend/picture.ppm", "friend/mask.ppm", "--keep", "friend/keep.ppm", "--seed", "4",
+            "-o", "again", preexec_fn=use_one_core)
+assert results("again") == results("friend")
+
+# So is any other shape, at the same odd sides.
+dice, outcomes = random.Random(3), set()
+for case in range(200):
+    width, height = dice.choice(sides), dice.choice(sides)
+    picture = dice.randbytes(3 * width * height)
+    mask, keep = any_mask(width, height, dice), any_mask(width, height, dice)
+    Path("odd.ppm").write_bytes(ppm_header(width, height) + picture)
+    write_pgm("odd.pgm", mask, width, height)
+    write_pgm("keep.pgm", keep, width, height)
+    run = subprocess.run(["./optimized", "fill", "odd.ppm", "odd.pgm", "--keep", "keep.pgm",
+                          "--seed", str(case), "-o", "odd"], capture_output=True)
+    if not any(mask):
+        outcomes.add("unchanged")
+        assert run.returncode == 0 and read_ppm("odd/filled.ppm", width, height) == picture, (case, run)
+    elif has_clear_patch(either(mask, keep), width, height):
+        outcomes.add("filled")
+        assert run.returncode == 0, (case, run)
+        check_keeping(picture, mask, keep, "odd", case, width, height)
+    else:
+        outcomes.add("refused")
+        assert run.returncode == 1 and b"clear of the mask and the keep mask" in run.stderr, (case, run)
+assert len(outcomes) == 3
 
 for folder, digest in DIGESTS.items():
     assert hashlib.sha256(b"".join(results(folder))).hexdigest().startswith(digest), folder

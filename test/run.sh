@@ -87,3 +87,17 @@ for name in filled.ppm origins.ppm origins.csv; do
   done
   rm "linked/$name"
 done
+
+# A keep mask may be a pipe.
+"$PROGRAM" demo --friend --width 100 -o friend
+cat friend/keep.ppm | "$PROGRAM" fill friend/picture.ppm friend/mask.ppm --keep /dev/stdin -o kept
+for name in filled.ppm origins.ppm origins.csv; do cmp "kept/$name" "friend/$name"; done
+
+# It isn't replaced even if it's reached through a link.
+cp friend/keep.ppm kept/origins.ppm
+ln -s kept/origins.ppm keep_link.ppm
+code=0
+"$PROGRAM" fill friend/picture.ppm friend/mask.ppm --keep keep_link.ppm -o kept 2> message || code=$?
+[ "$code" = 1 ]
+grep -q 'keep_link.ppm: a result would replace it' message
+cmp keep_link.ppm friend/keep.ppm
