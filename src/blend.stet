@@ -275,8 +275,6 @@ simd fn Strip.paint(
       prove every k in 0..8 { has_bit(painted, k) == gap.has(x + k, y) }
       prove every k in 0..8 {
         if has_bit(painted, k) { gap.has_nth(y * gap.width + x + k) }
-      } by {
-        bitmap.nth_is_at(gap, y * gap.width + x + k, x + k, y)
       }
 
       place = (down * @groups.size + slot) * group_size

@@ -193,10 +193,7 @@ simd fn elect_strip(level: Level, gap: Bitmap, field: Field, top: Size, edit row
       }
 
       painted = painted_lanes(gap, group, y)
-      if painted == 0 {
-        proof pass_scenery(rows[y - top], gap, level.gap, y, x, end)
-        continue
-      }
+      if painted == 0 { continue }
 
       tally_rows(level, field, x, y, tallied, edit recent)
       tallied = y + 1
@@ -418,7 +415,6 @@ inline fn add(
     return
   }
 
-  prove every k in 0..lanes { tallies[at].weights[k] <= total(tallies, k) }
   tallies[at].merge(scaled)
 }
 
@@ -510,7 +506,6 @@ inline fn declare(
     } by {
       prove is_winner(tallies, u - x, winners[start])
       prove leads_to_source(level.targets, x + (u - x) - 7 + first % 8, y - first / 8, offset)
-      source_is_clear(level, u + origin.dx - origin.across, y + origin.dy - origin.down)
     }
 
     proof pass_scenery(runs, gap, level.gap, y, x + done, x + start)

@@ -74,6 +74,8 @@ pub fn fill(take canvas: Canvas, take gap: Bitmap, seed: Int, take keep: Bitmap?
       are_origins(runs, gap, gap, y, gap.width) and are_origins(runs, gap, marks, y, gap.width)
     } by {
       elect.origins_clear_of_part(runs, gap, level.gap, gap, y)
+
+      // The marks are as much a part of the hole as the paint is.
       elect.origins_clear_of_part(runs, gap, level.gap, marks, y)
     }
 
@@ -146,6 +148,7 @@ pub simd fn Fill.draw_row(self, y: Int, edit colors: [u8]) {
   proof unfold are_origins(@rows[y], @gap, @gap, y, @gap.width)
   copy_colors(@canvas.bytes[@canvas.start_of(0, y)..], edit colors)
   for k, run in @rows[y] {
+    // A pixel that no run has reached is still the canvas's own.
     invariant every x in 0..@gap.width {
       if origin_count(@rows[y][..k], x) == 0 { @shows(colors, x, x, y) }
     }

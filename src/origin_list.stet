@@ -100,6 +100,7 @@ fn put_lines(edit piece: [u8], size: Size, run: Run, first: Int, y: Int) -> (Int
 
   (y_text, v_text, top_text) = (short_text(y), short_text(v), short_text(top))
   while x < run.end and at < piece_size {
+    // The piece has gained a line for each pixel before `x`.
     invariant piece[..at] == (old piece)[..size] + lines(first, x, y, run.origin)
 
     edit line = piece[at..][..max_line_size]

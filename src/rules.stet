@@ -115,7 +115,6 @@ pub proof fn row_spares_the_kept(done: Fill, marks: Bitmap, keep: Layout, file: 
     }
   }
 
-  unfold image.is_paint_of(marks, keep, file)
   unfold are_origins(done.rows[y], done.gap, marks, y, done.gap.width)
 }
 
@@ -124,5 +123,4 @@ proof fn scenery_is_given(given: Given, done: Fill, colors: [u8], x: Int, u: Int
   claim if done.shows(colors, x, u, v) and not done.gap.has(u, v) { given.shows(colors, x, u, v) }
 
   bitmap.nth_is_at(done.gap, v * done.gap.width + u, u, v)
-  scaling_keeps_order(v, done.gap.height, done.gap.width)
 }

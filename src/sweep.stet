@@ -415,7 +415,6 @@ simd fn Work.enlist(
   var (member, step) = if pass.is_forward { (Int(@batch.size), 1) } else { (end - 1, -1) }
   var rest = members
   spec var count = 0
-  proof ranks.first_tail(members)
   while rest != 0 {
     // `count` members have been enlisted, and `rest` has the others.
     invariant ranks.is_tail(members, rest, count) and 0 <= count
