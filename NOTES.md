@@ -1,23 +1,27 @@
 # Notes
 
 ## Open questions
-None.
+- Should `--grow` ever take pixels from whoever is kept? Its ticket fills the whole margin and doesn't mention `--keep`, but rule 9 says that they stay. So for now the margin leaves kept pixels out, and any of the stranger's outline that the keep mask marks stays too.
 
 ## Rules that must always hold
-1. What I didn't paint over stays exactly as it was.
-2. Every pixel that I painted over is filled, with an exact copy of the pixel that its recorded origin points to.
-3. Scenery is only borrowed from patches that lie wholly inside the picture and clear of my paint and of whoever I keep.
-4. The stranger leaves no trace: what was under the paint has no effect on the result.
-5. The same picture, masks and seed give the same result, on any number of cores.
+The gap is my paint and its margin. The margin is every other pixel that isn't kept and is at most N across and N up or down from a painted one, where N is `--grow`.
+
+1. What's outside the gap stays exactly as it was, so nothing farther than N pixels from my paint changes.
+2. Every pixel of the gap is filled, with an exact copy of the pixel that its recorded origin points to.
+3. Scenery is only borrowed from patches that lie wholly inside the picture and clear of the gap and of whoever I keep.
+4. The stranger leaves no trace: what was under the paint or in its margin has no effect on the result.
+5. The same picture, masks, margin and seed give the same result, on any number of cores.
 6. No command, `demo` included, ever changes a picture, a mask or a keep mask of mine.
-7. A megapixel picture with a tenth painted out takes seconds at most.
+7. A megapixel picture with a tenth painted out takes seconds at most. A margin of any width takes about as long as painting that gap by hand.
 8. A refused demo leaves the folder's files exactly as they were.
-9. Whoever I keep stays exactly as they were and leaves no trace in the gap: nothing is borrowed from them, and changing their colors changes no filled pixel and no origin.
+9. Whoever I keep stays exactly as they were, however wide the margin, and leaves no trace in the gap: nothing is borrowed from them, and changing their colors changes no filled pixel and no origin.
+10. `--grow 0` is the same as no `--grow`: the same files, as fast and in as little memory.
 
 ## Other rules
 - A mask's pixel is paint, and a keep mask's is marked, if the mean of its channels is 128 or more.
-- A mask with no paint gives back the picture unchanged, however small it is and however much is kept.
-- If there's paint, and no square of 8 by 8 pixels is clear of it and of the kept pixels, the fill is refused. With `--keep` the message names both masks, even if nothing is kept.
+- A mask with no paint gives back the picture unchanged, however small it is, however much is kept and however wide the margin.
+- The margin goes by distance alone, so it carries on beyond a kept sliver. Paint that the keep mask also marks has a margin like any other.
+- If there's paint, and no square of 8 by 8 pixels is clear of the gap and of the kept pixels, the fill is refused. With `--keep` the message names both masks, even if nothing is kept.
 - If no pixel is kept, the results are the same bytes as without `--keep`.
 - A keep mask of another size is refused, even if there's no paint. A fault in the picture or the mask, its size included, is reported before any in the keep mask, and a lack of scenery after them all.
 - A file is refused if it has bytes after its last pixel, a side of 2^31 pixels or more, or a comment between its 255 and its pixels.
