@@ -98,6 +98,28 @@ pub fn Canvas.without(self, hole: Bitmap) -> Canvas {
   rest
 }
 
+// Makes this the canvas that the same picture would have with a wider gap. Unlike `without`, it
+// needs no second copy, and only visits the gap and the pixels beside it.
+pub fn Canvas.erase(edit self, gap: Bitmap) {
+  require gap.width == @width, gap.height == @height
+  proved require gap.is_trimmed()
+
+  stride = @stride()
+  for y in 0..@height {
+    each_hemmed_pixel(gap, y, x => {
+      rough = hemmed_roughness(gap, x, y, (dx, dy) => @light(x + dx, y + dy))
+      @bytes[@start_of(x, y) + 3] = rough
+    })
+
+    erase_gap(gap, y, edit @bytes.chunk(y, stride))
+  }
+}
+
+inline fn Canvas.light(self, x: Int, y: Int) -> u8 {
+  [red, green, blue, _] = @sample(x, y)
+  brightness(red, green, blue)
+}
+
 // Three bytes for each pixel of the rows from `top` up to `bottom`.
 simd fn Canvas.colors_in(self, top: Int, bottom: Int) -> List<u8> {
   claim result.size == 3 * (bottom - top) * @width
@@ -150,7 +172,9 @@ fn draw_band(edit rows: [u8], gap: Bitmap, top: Int, colors: [u8], first: Int) {
     y = top + k
     around = light[k * width..][..3 * width]
     measure_roughness(around, edit rough)
-    each_hemmed_pixel(gap, y, x => { rough[x] = hemmed_roughness(around, gap, x, y) })
+    each_hemmed_pixel(gap, y, x => {
+      rough[x] = hemmed_roughness(gap, x, y, (dx, dy) => around[(1 + dy) * width + x + dx])
+    })
 
     edit row = rows.chunk(k, stride)
     interleave(colors.chunk(y - first, 3 * width), rough, edit row)
@@ -231,11 +255,12 @@ inline fn each_hemmed_pixel(gap: Bitmap, y: Int, f: fn(Int)) {
   }
 }
 
-fn hemmed_roughness(around: [u8], gap: Bitmap, x: Int, y: Int) -> u8 {
+// `light_at` gives the brightness at an offset from (x, y).
+fn hemmed_roughness(gap: Bitmap, x: Int, y: Int, light_at: fn(Int, Int) -> u8) -> u8 {
   var total = 0, count = 0
   for (dx, dy) in [(-1, 0), (1, 0), (0, -1), (0, 1)] {
     if gap.contains(x + dx, y + dy) and not gap.at(x + dx, y + dy) {
-      total += difference(around[gap.width + x], around[(1 + dy) * gap.width + x + dx])
+      total += difference(light_at(0, 0), light_at(dx, dy))
       count += 1
     }
   }

@@ -37,3 +37,11 @@ test "a canvas without a hole is the one that's drawn with that gap" (width: Wid
   hole = either(mask, streaks(width, 34, Int(seed) + 1))
   expect canvas_of(picture, mask).without(bits_of(hole)) == canvas_of(picture, hole)
 }
+
+test "erasing a wider gap gives the canvas that's drawn with it" (width: Wide, seed: u8) {
+  (picture, mask) = (grainy(width, 12, seed), streaks(width, 12, seed))
+  gap = either(mask, streaks(width, 12, Int(seed) + 1))
+  var canvas = canvas_of(picture, mask)
+  canvas.erase(bits_of(gap))
+  expect canvas == canvas_of(picture, gap)
+}
