@@ -11,6 +11,7 @@ import ./drawing { Drawing }
 import ./fill { Fill }
 import ./image
 import ./input { Input }
+import ./margin { Margin }
 import ./netpbm
 import ./origin_list
 import ./origin_map { OriginMap }
@@ -29,11 +30,13 @@ data Options {
 }
 
 type Command =
-  | fill(picture: cli.File, mask: cli.File, Keep)  // fill a PPM picture wherever its mask is white
+  // fill a PPM picture wherever its mask is white
+  | fill(picture: cli.File, mask: cli.File, Extras)
   | demo(Demo)  // make up a snap with a stranger in it, and fill that
 
-data Keep {
-  keep: cli.File?,  // a second mask, which is white on whoever stays
+data Extras {
+  keep: cli.File?,   // a second mask, which is white on whoever stays
+  grow: Margin = 0,  // widen the gap by N pixels round the paint
 }
 
 data Demo {
@@ -43,7 +46,7 @@ data Demo {
 }
 
 Options is cli.Cli { command as "COMMAND", out as "-o --out FOLDER" }
-Keep is cli.Cli { keep as "--keep FILE" }
+Extras is cli.Cli { keep as "--keep FILE" }
 Demo is cli.Cli { scene as "--scene" }
 
 fn Options.image_name(self, stem: Str) -> Text {
@@ -247,7 +250,7 @@ fn make_up(options: Options, demo: Demo) -> (Canvas, Bitmap, Bitmap?) {
 
 spec fn Command.has_keep_mask(self) -> Bool {
   match self {
-    :fill(_, _, Keep { keep }) => keep is not none
+    :fill(_, _, Extras { keep, .. }) => keep is not none
     :demo(demo) => demo.friend
   }
 }
@@ -262,9 +265,10 @@ fn run(options: Options) {
   }
 
   match options.command {
-    :fill(photo, mask, Keep { keep }) => {
-      (canvas, gap) = load_files(options, photo, mask)
-      marks: Bitmap? = if keep is some(name) { load_keep_file(options, name, gap) } else { none }
+    :fill(photo, mask, Extras { keep, grow }) => {
+      var (canvas, paint) = load_files(options, photo, mask)
+      marks: Bitmap? = if keep is some(name) { load_keep_file(options, name, paint) } else { none }
+      gap = margin.widen(edit canvas, paint, grow, marks)
       done = fill.fill(canvas, gap, options.seed, marks)
       _turn = take_turn(options)
       save_results(options, done)

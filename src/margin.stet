@@ -1,8 +1,20 @@
 // Widens the gap by a margin round the paint.
 import ./bitmap { Bitmap, bitmap_of, word_size }
+import ./canvas { Canvas }
 
 // How far the margin reaches from a painted pixel, both across and up and down.
 pub type Margin = Int where 0 <= it <= 100
+
+// Takes a canvas whose gap is just the paint, and returns the wider gap that it then has.
+pub fn widen(edit canvas: Canvas, take paint: Bitmap, margin: Margin, keep: Bitmap?) -> Bitmap {
+  proved require paint.is_trimmed()
+
+  if margin == 0 { return paint }
+
+  gap = widened(paint, margin, keep)
+  canvas.erase(gap)
+  gap
+}
 
 // Returns the gap: the paint, and whatever is within `margin` pixels of it and isn't kept.
 fn widened(paint: Bitmap, margin: Margin, keep: Bitmap?) -> Bitmap {
