@@ -4,6 +4,7 @@ import csv
 import hashlib
 import os
 import random
+import re
 import struct
 import subprocess
 import time
@@ -108,6 +109,41 @@ def check_keeping(picture, mask, keep, folder, seed, width=WIDTH, height=HEIGHT)
     assert read_origins(folder) == [row for row in read_origins("by_hand") if mask[row[1] * width + row[0]]]
     assert results("recolored")[1:] == results(folder)[1:]
     check_rules(recolored, mask, "recolored", width, height, keep)
+
+
+def widened(mask, margin, width=WIDTH, height=HEIGHT, keep=None):
+    """Stamps a square round each run of paint, and then takes out whoever is kept."""
+    gap = bytearray(len(mask))
+    for y in range(height):
+        for run in re.finditer(b"\xff+", mask[y * width:(y + 1) * width]):
+            left, right = max(run.start() - margin, 0), min(run.end() + margin, width)
+            for v in range(max(y - margin, 0), min(y + margin + 1, height)):
+                gap[v * width + left:v * width + right] = b"\xff" * (right - left)
+    return either(mask, (near & ~marked for near, marked in zip(gap, keep))) if keep else bytes(gap)
+
+
+def check_growing(picture, mask, margin, width=WIDTH, height=HEIGHT, keep=None):
+    """It's like painting the wider gap by hand, whatever colors that has. Returns the exit code."""
+    gap = widened(mask, margin, width, height, keep)
+    scribbled = bytes(value ^ gap[i // 3] for i, value in enumerate(picture))
+    Path("by_hand.ppm").write_bytes(ppm_header(width, height) + picture)
+    Path("grown.ppm").write_bytes(ppm_header(width, height) + scribbled)
+    write_pgm("by_hand.pgm", gap, width, height)
+    write_pgm("grown.pgm", mask, width, height)
+    if keep:
+        write_pgm("keep.pgm", keep, width, height)
+
+    def fill(name, *options):
+        command = ["./optimized", "fill", f"{name}.ppm", f"{name}.pgm", "-o", name, *options]
+        run = subprocess.run(command + (["--keep", "keep.pgm"] if keep else []),
+                             capture_output=True, timeout=MAX_SECONDS)
+        return run.returncode, run.stdout, run.stderr
+
+    outcome = fill("grown", "--grow", str(margin))
+    assert outcome == fill("by_hand"), (width, height, margin, outcome)
+    if outcome[0] == 0:
+        assert results("grown") == results("by_hand"), (width, height, margin)
+    return outcome[0]
 
 
 def strip_mask(width, height, starts_clear):
@@ -241,6 +277,21 @@ for case in range(200):
         outcomes.add("refused")
         assert run.returncode == 1 and b"clear of the mask and the keep mask" in run.stderr, (case, run)
 assert len(outcomes) == 3
+
+# A margin may be narrow or the widest there is, and may reach the demo's friend.
+picture, mask, keep = (read_ppm(f"friend/{stem}.ppm") for stem in ("picture", "mask", "keep"))
+for margin, marks in [(2, None), (100, None), (20, keep[::3])]:
+    assert check_growing(picture, mask[::3], margin, keep=marks) == 0
+
+# It may be round any shape, at the same odd sides.
+dice, outcomes = random.Random(4), set()
+for _ in range(200):
+    width, height = dice.choice(sides), dice.choice(sides)
+    picture, mask = dice.randbytes(3 * width * height), any_mask(width, height, dice)
+    keep = dice.choice([None, any_mask(width, height, dice)])
+    margin = dice.randint(1, dice.choice([3, 20, 100]))
+    outcomes.add(check_growing(picture, mask, margin, width, height, keep))
+assert outcomes == {0, 1}
 
 for folder, digest in DIGESTS.items():
     assert hashlib.sha256(b"".join(results(folder))).hexdigest().startswith(digest), folder
