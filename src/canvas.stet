@@ -41,6 +41,12 @@ pub spec fn keeps_scenery(gap: Bitmap, first: Int, before: [u8], after: [u8]) ->
     and every i in 0..before.size { after[i] == before[i] or gap.has_nth(first + i / 4) }
 }
 
+// The same for a whole canvas, except that any roughness may differ too.
+pub spec fn keeps_colors(gap: Bitmap, before: [u8], after: [u8]) -> Bool {
+  after.size == before.size
+    and every i in 0..before.size { after[i] == before[i] or gap.has_nth(i / 4) or i % 4 == 3 }
+}
+
 pub inline fn Canvas.row(self, y: Int) -> [u8] { @bytes[y * @stride()..][..@stride()] }
 
 pub inline fn Canvas.sample(self, x: Int, y: Int) -> Sample {
@@ -103,10 +109,15 @@ pub fn Canvas.without(self, hole: Bitmap) -> Canvas {
 pub fn Canvas.erase(edit self, gap: Bitmap) {
   require gap.width == @width, gap.height == @height
   proved require gap.is_trimmed()
+  claim keeps_colors(gap, old @bytes, @bytes)
 
   stride = @stride()
   for y in 0..@height {
+    invariant keeps_colors(gap, old @bytes, @bytes)
+
     each_hemmed_pixel(gap, y, x => {
+      invariant keeps_colors(gap, old @bytes, @bytes)
+
       rough = hemmed_roughness(gap, x, y, (dx, dy) => @light(x + dx, y + dy))
       @bytes[@start_of(x, y) + 3] = rough
     })

@@ -130,7 +130,7 @@ fn load_files(options: Options, photo_name: cli.File, mask_name: cli.File) -> (C
   claim never panics
   claim never uses files except [files.read]
   claim if succeeds {
-    result.1.is_trimmed() and has_last_inputs(result.0, result.1)
+    result.1.is_trimmed() and has_last_inputs(result.0, result.1, 0, none)
   }
 
   var photo = open_input(options, photo_name, false), mask = open_input(options, mask_name, false)
@@ -220,7 +220,7 @@ fn make_up(options: Options, demo: Demo) -> (Canvas, Bitmap, Bitmap?) {
   ]
   claim before file_changes.SaveBatch.stage(options: how) { how.overwrite == :nothing }
   claim if succeeds {
-    result.1.is_trimmed() and has_last_inputs(result.0, result.1)
+    result.1.is_trimmed() and has_last_inputs(result.0, result.1, 0, none)
   }
 
   claim if succeeds {
@@ -255,9 +255,16 @@ spec fn Command.has_keep_mask(self) -> Bool {
   }
 }
 
+spec fn Command.margin(self) -> Int {
+  if self is :fill(_, _, extras) { extras.grow } else { 0 }
+}
+
 fn run(options: Options) {
-  // The fill that's saved is of the inputs that were read last, so its rows keep rules 1 to 3.
-  claim before save_results(_, done) { has_last_inputs(done.canvas, done.gap) }
+  // The fill that's saved is of the inputs that were read last, with the margin that was asked for,
+  // so its rows keep rules 1 to 3.
+  claim before save_results(_, done) {
+    has_last_inputs(done.canvas, done.gap, options.command.margin(), done.keep)
+  }
 
   // A keep mask that was asked for is never left out.
   claim before save_results(_, done) {

@@ -1,13 +1,59 @@
 // Widens the gap by a margin round the paint.
 import ./bitmap { Bitmap, bitmap_of, word_size }
-import ./canvas { Canvas }
+import ./canvas { Canvas, keeps_colors }
+import ./rules { Given }
 
 // How far the margin reaches from a painted pixel, both across and up and down.
 pub type Margin = Int where 0 <= it <= 100
 
+// Whether `gap` is just the paint, and whatever is within `margin` pixels of it and isn't marked.
+pub spec fn is_widened(gap: Bitmap, paint: Bitmap, margin: Int, keep: Bitmap?) -> Bool {
+  opaque
+  gap.width == paint.width and gap.height == paint.height and every y in 0..gap.height {
+    every x in 0..gap.width {
+      gap.has(x, y)
+        == (paint.has(x, y) or (is_near(paint, x, y, margin, margin) and not is_marked(keep, x, y)))
+    }
+  }
+}
+
+pub spec fn is_marked(keep: Bitmap?, x: Int, y: Int) -> Bool {
+  keep is some(marks) and marks.has(x, y)
+}
+
+// Whether some paint is at most `across` to either side of (x, y), and `down` above or below it.
+pub spec fn is_near(paint: Bitmap, x: Int, y: Int, across: Int, down: Int) -> Bool {
+  opaque
+  any v in y - down..y + down + 1 {
+    any u in x - across..x + across + 1 { paint.has(u, v) }
+  }
+}
+
+// Whether `near` has just those pixels.
+spec fn reaches(near: Bitmap, paint: Bitmap, across: Int, down: Int) -> Bool {
+  near.width == paint.width and near.height == paint.height and every y in 0..near.height {
+    every x in 0..near.width { near.has(x, y) == is_near(paint, x, y, across, down) }
+  }
+}
+
 // Takes a canvas whose gap is just the paint, and returns the wider gap that it then has.
 pub fn widen(edit canvas: Canvas, take paint: Bitmap, margin: Margin, keep: Bitmap?) -> Bitmap {
+  require if keep is some(marks) { marks.width == paint.width } else { true }
   proved require paint.is_trimmed()
+  claim result.is_trimmed() and is_widened(result, paint, margin, keep)
+  claim canvas.width == old canvas.width and canvas.height == old canvas.height
+  claim keeps_colors(result, old canvas.bytes, canvas.bytes)
+
+  // So what was true of the loaded files is still true of them with this margin.
+  claim every given: Given {
+    if given.margin == margin
+        and given.keep == keep
+        and Given { ..given, margin: 0, keep: none }.is_in(old canvas, paint) {
+      given.is_in(canvas, result)
+    }
+  } by {
+    rules.widening_is_given(given, old canvas, paint, canvas, result)
+  }
 
   if margin == 0 { return paint }
 
@@ -18,6 +64,10 @@ pub fn widen(edit canvas: Canvas, take paint: Bitmap, margin: Margin, keep: Bitm
 
 // Returns the gap: the paint, and whatever is within `margin` pixels of it and isn't kept.
 fn widened(paint: Bitmap, margin: Margin, keep: Bitmap?) -> Bitmap {
+  require if keep is some(marks) { marks.width == paint.width } else { true }
+  proved require paint.is_trimmed()
+  claim result.is_trimmed() and is_widened(result, paint, margin, keep)
+
   near = grown(paint, margin)
   marks = keep else return near
   bitmap_of(paint.width, paint.height, (column, y) => {
@@ -28,10 +78,18 @@ fn widened(paint: Bitmap, margin: Margin, keep: Bitmap?) -> Bitmap {
 // Each step about doubles the reach, so the widest margin takes only seven. A longer step would
 // skip pixels beside the picture's edges.
 fn grown(paint: Bitmap, margin: Margin) -> Bitmap {
+  proved require paint.is_trimmed()
+  claim result.is_trimmed() and reaches(result, paint, margin, margin)
+
   var near = paint, reach = 0
   while reach < margin {
+    invariant 0 <= reach <= margin and near.is_trimmed() and reaches(near, paint, reach, reach)
+
     step = min(reach + 1, margin - reach)
-    near = spread_down(spread_across(near, step), step)
+    wide = spread_across(near, step)
+    proof reaches_across(wide, near, paint, reach, step)
+    near = spread_down(wide, step)
+    proof reaches_down(near, wide, paint, reach, step)
     reach += step
   }
 
@@ -42,6 +100,9 @@ type Step = Int where 1 <= it < word_size
 
 // Also sets the bits that are exactly `step` to the left or the right of a set one.
 fn spread_across(bits: Bitmap, step: Step) -> Bitmap {
+  proved require bits.is_trimmed()
+  claim result.is_trimmed() and is_spread(result, bits, step, 0)
+
   bitmap_of(bits.width, bits.height, (column, y) => {
     (left, here, right) = (bits.word(column - 1, y), bits.word(column, y), bits.word(column + 1, y))
     straddling(left, here, word_size - step) | here | straddling(here, right, step)
@@ -50,6 +111,8 @@ fn spread_across(bits: Bitmap, step: Step) -> Bitmap {
 
 // The same, for those above and below.
 fn spread_down(bits: Bitmap, step: Step) -> Bitmap {
+  claim result.is_trimmed() and is_spread(result, bits, 0, step)
+
   bitmap_of(bits.width, bits.height, (column, y) => {
     bits.word(column, y - step) | bits.word(column, y) | bits.word(column, y + step)
   })
@@ -57,5 +120,29 @@ fn spread_down(bits: Bitmap, step: Step) -> Bitmap {
 
 // The 64 bits that start at bit `start` of `word`, and run on into `next`.
 inline fn straddling(word: u64, next: u64, start: Step) -> u64 {
+  claim every k in 0..64 {
+    has_bit(result, k) == (has_bit(word, start + k) or has_bit(next, start + k - 64))
+  } by bits
+
   (word >> start) | (next <<% (word_size - start))
+}
+
+// Whether `spread` has just the bits of `bits`, and those that are (dx, dy) from one, either way.
+spec fn is_spread(spread: Bitmap, bits: Bitmap, dx: Int, dy: Int) -> Bool {
+  spread.width == bits.width and spread.height == bits.height and every y in 0..bits.height {
+    every x in 0..bits.width {
+      spread.has(x, y) == (bits.has(x - dx, y - dy) or bits.has(x, y) or bits.has(x + dx, y + dy))
+    }
+  }
+}
+
+proof fn reaches_across(wide: Bitmap, near: Bitmap, paint: Bitmap, reach: Int, step: Int) {
+  require 1 <= step <= reach + 1, reaches(near, paint, reach, reach), is_spread(wide, near, step, 0)
+  claim reaches(wide, paint, reach + step, reach)
+}
+
+proof fn reaches_down(near: Bitmap, wide: Bitmap, paint: Bitmap, reach: Int, step: Int) {
+  require 1 <= step <= reach + 1
+  require reaches(wide, paint, reach + step, reach), is_spread(near, wide, 0, step)
+  claim reaches(near, paint, reach + step, reach + step)
 }
