@@ -116,8 +116,6 @@ pub fn Canvas.erase(edit self, gap: Bitmap) {
     invariant keeps_colors(gap, old @bytes, @bytes)
 
     each_hemmed_pixel(gap, y, x => {
-      invariant keeps_colors(gap, old @bytes, @bytes)
-
       rough = hemmed_roughness(gap, x, y, (dx, dy) => @light(x + dx, y + dy))
       @bytes[@start_of(x, y) + 3] = rough
     })

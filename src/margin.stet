@@ -83,6 +83,7 @@ fn grown(paint: Bitmap, margin: Margin) -> Bitmap {
 
   var near = paint, reach = 0
   while reach < margin {
+    // `near` has just the pixels that are within `reach` of the paint.
     invariant 0 <= reach <= margin and near.is_trimmed() and reaches(near, paint, reach, reach)
 
     step = min(reach + 1, margin - reach)

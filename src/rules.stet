@@ -130,8 +130,6 @@ pub proof fn widening_is_given(
 
   prove every y in 0..gap.height {
     every x in 0..gap.width { gap.has(x, y) == given.is_gap(x, y) }
-  } by {
-    prove margin.is_near(paint, x, y, given.margin, given.margin) == given.is_near_paint(x, y)
   }
 }
 
@@ -140,7 +138,6 @@ pub proof fn row_is_allowed(given: Given, done: Fill, y: Int, colors: [u8]) {
   require given.is_in(done.canvas, done.gap), done.is_row(y, colors)
   claim given.allows_row(y, done.rows[y], colors)
 
-  unfold given.is_in(done.canvas, done.gap)
   prove every x in 0..done.gap.width {
     if not done.gap.has(x, y) { given.shows(colors, x, x, y) }
   } by {
