@@ -178,6 +178,11 @@ fn draw_band(edit rows: [u8], gap: Bitmap, top: Int, colors: [u8], first: Int) {
   }
 
   for k in 0..count {
+    // The rows above row `k` are drawn.
+    invariant every i in 0..k * stride {
+      i % 4 == 3 or rows[i] == drawn_byte(gap, colors, first * width, 4 * top * width + i)
+    }
+
     y = top + k
     around = light[k * width..][..3 * width]
     measure_roughness(around, edit rough)
@@ -188,6 +193,13 @@ fn draw_band(edit rows: [u8], gap: Bitmap, top: Int, colors: [u8], first: Int) {
     edit row = rows.chunk(k, stride)
     interleave(colors.chunk(y - first, 3 * width), rough, edit row)
     erase_gap(gap, y, edit row)
+
+    // So is this one. Without this step, the proof needs a long search.
+    prove every i in 0..stride {
+      i % 4 == 3 or row[i] == drawn_byte(gap, colors, first * width, 4 * y * width + i)
+    } by {
+      bitmap.nth_is_at(gap, y * width + i / 4, i / 4, y)
+    }
   }
 }
 
