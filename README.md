@@ -92,49 +92,51 @@ code and the digests in test/megapixel.py. The fast code only leaves out work th
 
 ## What's proved, checked and tested
 **Proved,** of the code that `main` runs:
-- Opening and reading a picture and its masks can't panic, however damaged they are. A header is only
-  accepted if the file has exactly the pixels that it calls for.
-- The gap is just where the mask's file has paint, and the pixels within `--grow` of that which the
-  keep mask's file doesn't mark. The working copy has the colors of the picture's file everywhere else
-  (src/image.stet, src/margin.stet). The search never changes those.
-- In each row of the filled picture, a pixel outside the gap is the given picture's, so nothing farther
-  than `--grow` from the paint changes. One in the gap has exactly one origin, equals the given
-  picture's pixel there, and comes from a patch that's wholly inside the picture and clear of the gap
-  (src/rules.stet, and `run` in src/main.stet).
-- With `--keep` or `--friend`, that patch also has no pixel that the keep mask's file marks. A kept
-  pixel is the given picture's and has no origin, however wide the margin.
-- The search only proposes such patches, from its first offsets to its last vote, so nothing has to
-  check them as it runs (src/field.stet, src/sweep.stet, src/elect.stet).
-- Once the files have been opened and can be read, masks of the picture's size are only refused if
-  there's paint, and they and the margin leave no patch clear (src/image.stet, src/fill.stet).
-- What's written for filled.ppm is a header and then those rows, in order (src/drawing.stet), and a
-  PNG's scanlines have the same rows. What's written for origins.csv is its heading and then one
-  line for each origin, in reading order, with the right six numbers (src/origin_list.stet).
-- `demo` only saves its picture and its masks by a call that's told to replace nothing (`make_up` in
-  src/main.stet).
+- Reading a picture and its masks can't crash the program, however damaged they are. A file is only
+  accepted if it has exactly as many pixels as its header says (src/netpbm.stet, src/image.stet).
+- The gap is exactly your paint, plus each pixel within `--grow` of it that isn't kept
+  (src/image.stet, src/margin.stet).
+- Every pixel outside the gap stays as it was, and has no origin. So nothing farther than `--grow` from
+  your paint changes, and nor does a kept pixel (src/rules.stet, and `run` in src/main.stet).
+- Every pixel in the gap has exactly one origin, and is a copy of your picture's pixel there. It comes
+  from a patch of 8 by 8 that's wholly inside the picture, and clear of the gap and of all that the keep
+  mask marks (src/rules.stet).
+- A fill is only refused for lack of scenery if there's paint, and no such patch is left (src/fill.stet).
+- What's written for filled.ppm is a header and then the filled picture's rows, in order, and a PNG has
+  the same rows. What's written for origins.csv is its heading and then one line for each filled pixel,
+  in reading order, with the right six numbers (src/drawing.stet, src/png.stet, src/origin_list.stet).
+- `demo` always asks for its picture and its masks to be saved without replacing any file (`make_up` in
+  src/main.stet). Its results do replace earlier ones, as those of `fill` do.
 
 **Where the proofs stop:**
-- They're about runs that end without a panic. Only reading is proved not to panic, and memory
-  can still run out. The search and the writers still have indexes and sizes that are checked on
-  every run, so a slip in one of those would stop the program. That none does, and that the search
-  ends, is only tested.
-- They start from the inputs that were loaded. That those are the files that you named, the right
-  way round, and that a good file is accepted at all, is only tested.
-- They take an input's size, and where its pixels start, from the header's parser. They suppose that
-  all the reads of a file agree, so noticing a change and reading it again is only tested.
-- They cover the bytes that a writer passes to `send` (src/sink.stet). That just those end up in the
-  file of the right name is only tested, as are the PPM header's text and the rest of a PNG.
-- That the demo's call does replace nothing is up to the library and the disk. On one that has neither
-  hard links nor a rename that refuses a taken name, a file that arrives in the last instant can be lost.
+- They don't say that the fill looks right, since any clear patch would meet them. That's only tested,
+  on a few scenes, and it can go wrong: with thin wires painted out as well as the stranger, part of the
+  sky was filled with sand (REVIEWS.md).
+- Only reading is proved not to crash, and even there memory can run out. The margin, the search and the
+  writers check their indexes and sizes on every run, so a slip in one of those would stop the program.
+  That none does, and that the search ends, is only tested.
+- They start from the files that were loaded. That those are the ones that you named, the right way
+  round, that the sizes in their headers are read correctly, and that good files aren't refused for some
+  other reason, is only tested.
+- They suppose that a file stays the same while it's read. Noticing a change, and reading the file
+  again, is only tested.
+- They end with the bytes that each writer produces (src/sink.stet). That each result is then saved, with
+  just those bytes and under the right name, is only tested, as are the PPM header's text and the rest of
+  a PNG.
+- Whether `demo` gets what it asks for is up to the library and the disk. On a disk that has neither hard
+  links nor a rename that refuses a taken name, a file that arrives in the last instant can be lost.
 
-**Only tested:** that the program gives the plain version's results, and that they look right; that
-the same seed gives the same result, on one core or many and whatever was under the paint or in
-its margin; that a margin gives the same files as painting it by hand; which values `--grow` takes; that
-the colors of whoever is kept change no filled pixel and no origin; the order in which faults are
-reported; the map of origins; that the demo's friend is whole and touches the gap; that `demo` saves
-the snap that it fills; when a demo is refused, and that it then changes nothing; that a result never
-replaces an input; that a bad input is refused without being read to its end; that each result is
-whole, old or new, when another can't be saved; that two runs don't mix their results; and the speed.
+**Also only tested:**
+- The fill: the same seed gives the same result, on one core or many, and it's the result of src/plain.
+  The old colors of the gap and of whoever is kept have no effect on what fills it. A margin gives the
+  same files as painting it by hand.
+- Your files: a result never replaces a file that you name as an input. A file that you pipe in, as with
+  `cat`, has no such protection. Each result is whole, old or new, when another can't be saved, and two
+  runs don't mix their results.
+- The demo: it saves the snap that it fills, its friend is whole and touches the gap, and when a name is
+  taken it's refused and changes nothing.
+- The map of origins, the counts in the last line, which values `--grow` takes, the order in which faults
+  are reported, that a bad input is refused without being read to its end, and the speed.
 
 `stet test --scripts` runs the scripts too. test/megapixel.py makes its own optimized build to time,
 so its limit of 10 s means the same with or without `--thorough`.
