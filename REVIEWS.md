@@ -59,3 +59,72 @@ Each of these exits with 0 and gives no warning. I don't count them as bugs.
 - Speed: megapixel squares and strips took 0.4 s at most. At 23 megapixels, `--grow` took as long as painting
   by hand. The slowest was 200,000 specks with `--grow 1`, at 17 s either way. The largest demo, with
   `--friend --png`, took 70 s and 4.2 GB.
+
+## 2027-01-07, of 08de43c: two bugs, of which the first may be the one above
+This review looked where the last one didn't. That one's bug and its four questions are still open.
+
+### Bug: three solid strangers, with no thin lines, leave sky across the sea and the sand
+**Input.** The demo's empty beach, with one stranger close to the camera and two far off. They cover 47% of it.
+
+    stet build -o tmp/vanish
+    tmp/vanish demo -o tmp/snap
+    python3 - <<'END'
+    man = open("tmp/snap/mask.ppm", "rb").read()[-3 * 1250 * 800:][::3]
+    def has(x, y, middle, top, scale):  # The demo's stranger, moved and scaled.
+        u, v = 416 + int((x - middle) / scale), 130 + int((y - top) / scale)
+        return 0 <= u < 1250 and 0 <= v < 800 and man[1250 * v + u]
+    near, far = [(300, 50, 3)], [(800, 300, 0.5), (1050, 280, 0.6)]
+    for name, people in [("near", near), ("far", far), ("three", near + far)]:
+        mask = bytes(255 * any(has(x, y, *p) for p in people) for y in range(800) for x in range(1250))
+        open(f"tmp/{name}.pgm", "wb").write(b"P5 1250 800 255\n" + mask)
+    END
+    tmp/vanish fill tmp/snap/filled.ppm tmp/three.pgm --png -o tmp/three
+
+    # Count the pixels of sea and sand that were copied from the sky.
+    awk -F, 'NR > 1 && $2 >= 340 && $4 < 330 { n++ } END { print n + 0 }' tmp/three/origins.csv
+
+**Right answer.** The horizon and the shore carry on, and the count is about 0. SPEC.md has each patch find a
+lookalike, and over a third of the sea is unpainted. For seeds 1 to 5, near.pgm alone gives 0, though it's
+41% of the picture, and far.pgm alone gives 89 at most. Filling near.pgm, and then far.pgm, gives 0 both times.
+
+**What it did.** It exits with 0, and tmp/three/filled.png has sky in the shape of the near stranger's body
+and arm, down to the picture's bottom edge. The count is 145,687, and over 145,000 for each of seeds 1 to 5.
+So a cure for the bug above should be tried on this too, as one that only deals with thin lines would miss it.
+Solid shapes in the keep mask bring on a milder form. With the demo's own picture and mask, keeping x from
+50 to 279 and from 600 to 1199, from row 300 down, gives 4,497, against 42 without them.
+
+### Bug: a good input is refused if it's reached through a link in the output folder
+**Input.** A working folder with a link to where the photos are, after the demo above:
+
+    mkdir tmp/work && cd tmp/work && ln -s ../snap photos
+    ../vanish fill photos/picture.ppm photos/mask.ppm -o .
+
+**Right answer.** The fill, and exit code 0. The files are readable and valid, and no result would replace them.
+README.md and NOTES.md only rule out a link that has a result's name or a demo's. The same command works with
+`-o out`, and `-o .` works if the same files are named as `../snap/picture.ppm` and `../snap/mask.ppm`.
+
+**What it did.** It exits with 1, saves nothing, and prints `vanish: "photos/picture.ppm": access is denied`.
+Before that comes a line that starts `Limits: denied a read`, which tells the user to edit package.stet. It
+happens to a picture, a mask or a keep mask, whether the link is to the file or to its folder, and also when
+the link is in a subfolder of the output folder. A link that stays inside that folder works. Nothing is lost.
+
+### For the owner to decide
+5. **Should a picture that's given as the mask get a warning?** With the demo's picture and mask the wrong way
+   round, it exits with 0 and says "Filled 839,685 pixels". Like any fill, that replaces the folder's results.
+6. **Should a large keep mask make a small fill slow?** README.md says that it takes as long as painting the
+   friend out too, and it does. At 24 megapixels, 1,800 painted pixels took 0.35 s, and 10 s with three
+   quarters of the picture kept.
+
+### What I tried, and found nothing wrong with
+- How fills look: all three scenes, 50 to 4,000 wide, by eye, and 60 seeds of the beach, with and without the
+  friend, by a count like the one above. Also portrait crops, grainy, dark and pale pictures, a gradient, a
+  stranger at the edge, captions, corners and frames. A strip along the whole top gets a faint seam, and a row
+  of seven strangers leaves faint shapes in the sea, which I don't count as bugs.
+- The map, pixel by pixel against origins.csv, on 175 fills that are too small for threads. PNG against PPM on
+  251 fills, with sizes at the ends of a PNG's blocks. 400 demos with a friend, 50 to 129 wide, all ran.
+- The same files under valgrind's simulated processor, and the same picture from 40 fills at once.
+- Output folders named through `..`, `/./` or a link, names that aren't UTF-8, and a folder of 200,000 files.
+  No spelling of the folder let a result replace an input.
+- Injected faults: a full disk, failed syncs and renames, no locks, no new threads, and too few open files or
+  too little memory. Each run either succeeded or said why not. A demo that was interrupted or killed at each
+  of its first seven syncs could be run again, and that cleared away its hidden file.
