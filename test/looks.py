@@ -53,6 +53,47 @@ def wrong_pixels(pixels, mask, seed=1):
     return 0 if filled == pixels else sum(filled[i:i + 3] != pixels[i:i + 3] for i in range(0, len(pixels), 3))
 
 
+def turned(cells, width, size, turn):
+    """Leaves rows of `size` bytes to a cell as they are, flips them, swaps rows for columns, or does both."""
+    rows = [[cells[i:i + size] for i in range(at, at + width * size, size)]
+            for at in range(0, len(cells), width * size)]
+    rows = rows[::-1] if turn & 1 else rows
+    return b"".join(b"".join(row) for row in (zip(*rows) if turn & 2 else rows))
+
+
+def expect_unchanged(case, pixels, mask):
+    """The case's number chooses which way up it is, since a fill shouldn't mind."""
+    size = (mask.height, mask.width) if case & 2 else (mask.width, mask.height)
+    count = wrong_pixels(turned(pixels, mask.width, 3, case), Mask(*size, turned(mask.cells, mask.width, 1, case)), case)
+    assert count == 0, f"{count} wrong pixels in case {case}"
+
+
+def unlike_colors(count, dice):
+    """Any two are at least 32 apart in some channel."""
+    colors = []
+    while len(colors) < count:
+        color = dice.choice([dice.randbytes(3), dice.randbytes(1) * 3])
+        if all(max(abs(a - b) for a, b in zip(color, other)) >= 32 for other in colors):
+            colors.append(color)
+    return colors
+
+
+def add_clutter(mask, dice):
+    """Paints wires, bars, a net, specks or a crowd, with room for patches between them."""
+    kind, room, thickness = dice.randrange(5), dice.randint(12, 70), dice.randint(1, 4)
+    if kind in (0, 2):
+        mask.wire(range(dice.randrange(room), mask.height, room + thickness), thickness)
+    if kind in (1, 2):
+        for x in range(dice.randrange(room), mask.width, room + thickness):
+            mask.paint(x, 0, thickness, mask.height)
+    if kind == 3:
+        for _ in range(len(mask.cells) // room ** 2):
+            mask.paint(dice.randrange(mask.width), dice.randrange(mask.height), thickness, thickness)
+    if kind == 4:
+        for x in range(room, mask.width, room + 40):
+            mask.paint(x, dice.randrange(20), dice.randint(20, 40), mask.height)
+
+
 def sand_in_sky(row, from_row):
     return row < 336 and from_row >= 540
 
@@ -77,3 +118,14 @@ mask, dice = Mask(cells=stranger), random.Random(1)
 for _ in range(600):
     mask.paint(dice.randrange(WIDTH - 4), dice.randrange(333), 4, 3)
 expect_few_strays(sand_in_sky, "beach/picture.ppm", mask)
+
+# Whatever else is painted, a gap that only one color touches is filled with that color.
+dice = random.Random(2)
+for case in range(200):
+    width, above, below = dice.randint(200, 400), dice.randint(140, 240), dice.randint(60, 240)
+    near, far = unlike_colors(2, dice)
+    wide, high = dice.randint(20, 120), dice.randint(20, 100)
+    mask = Mask(width, above - 10).paint(dice.randrange(width - wide), dice.randrange(above - 10 - high), wide, high)
+    add_clutter(mask, dice)
+    mask = Mask(width, above + below, mask.cells + bytes(width * (below + 10)))
+    expect_unchanged(case, near * width * above + far * width * below, mask)
