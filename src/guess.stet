@@ -2,9 +2,10 @@
 //
 // It draws lines across the gap, along the rows and along the columns, and trusts most those that
 // are short and whose ends look alike. So a horizon or a lamp post carries straight on.
-import ./bitmap { Numbered, each_bit, is_bit_set, word_size }
+import ./bitmap { Numbered, each_bit, word_size }
 import ./canvas { Canvas, Sample, channels }
 import ./level { Level }
+import ./lines { Line, each_line }
 
 // A weighted mean of samples.
 data Blend { sums: [F64; channels] = [0.0; channels], weight: F64 = 0.0 }
@@ -30,8 +31,7 @@ pub fn paint(edit level: Level) {
 
   gap = Numbered(level.gap)
   var blends = List.filled(gap.count(), Blend {})
-  bridge_rows(level.canvas, gap, edit blends)
-  bridge_columns(level.canvas, gap, edit blends)
+  each_line(gap.bits, line => bridge(level.canvas, gap, line, edit blends))
 
   // A pixel whose whole row and column are painted gets the mean of the scenery.
   scenery = if blends.all(blend => blend.weight > 0.0) { Blend {} } else { all_scenery(level) }
@@ -59,61 +59,23 @@ fn all_scenery(level: Level) -> Blend {
   scenery
 }
 
-fn bridge_rows(canvas: Canvas, gap: Numbered, edit blends: [Blend]) {
-  for y in 0..canvas.height {
-    gap.bits.each_run(y, (start, end) => bridge(canvas, gap, edit blends, start, end, x => (x, y)))
-  }
-}
-
-// A stretch starts or ends wherever a row of the gap differs from the one above it.
-fn bridge_columns(canvas: Canvas, gap: Numbered, edit blends: [Blend]) {
-  var starts = List.filled(canvas.width, 0)
-  for row in 0..=canvas.height {
-    for column in 0..gap.bits.stride() {
-      here = gap.bits.word(column, row)
-      each_bit(here ^ gap.bits.word(column, row - 1), bit => {
-        x = column * word_size + bit
-        if is_bit_set(here, bit) {
-          starts[x] = row
-        } else {
-          bridge(canvas, gap, edit blends, starts[x], row, y => (x, y))
-        }
-      })
-    }
-  }
-}
-
-// Fades from one end to the other of a stretch of gap, which is at the places that `place` gives
-// for the numbers from `start` up to `end`.
-fn bridge(
-  canvas: Canvas,
-  gap: Numbered,
-  edit blends: [Blend],
-  start: Int,
-  end: Int,
-  place: fn(Int) -> (Int, Int),
-) {
-  (first, last) = (sample_at(canvas, place(start - 1)), sample_at(canvas, place(end)))
+// Fades from one end of a line to the other.
+fn bridge(canvas: Canvas, gap: Numbered, line: Line, edit blends: [Blend]) {
+  (first, last) = line.ends(canvas)
   mismatch = if first is some(a) and last is some(b) {
     difference(a, b)
   } else {
     open_line_mismatch
   }
 
-  span = F64(end - start + 1)
+  span = F64(line.length() + 1)
   trust = 1.0 / (span * span * F64(mismatch + 50))
-  for step in start..end {
-    (x, y) = place(step)
+  for step in line.start..line.end {
+    (x, y) = line.place(step)
     edit blend = blends[gap.number(x, y)]
-    if first is some(sample) { blend.add(sample, trust * F64(end - step)) }
-    if last is some(sample) { blend.add(sample, trust * F64(step - start + 1)) }
+    if first is some(sample) { blend.add(sample, trust * F64(line.end - step)) }
+    if last is some(sample) { blend.add(sample, trust * F64(step - line.start + 1)) }
   }
-}
-
-// Returns none for a place that's off the picture.
-fn sample_at(canvas: Canvas, place: (Int, Int)) -> Sample? {
-  (x, y) = place
-  if 0 <= x < canvas.width and 0 <= y < canvas.height { canvas.sample(x, y) } else { none }
 }
 
 fn difference(a: Sample, b: Sample) -> Int {

@@ -3,6 +3,7 @@
 // It draws lines across the gap, along the rows and along the columns, and trusts most those that
 // are short and whose ends look alike. So a horizon or a lamp post carries straight on.
 import ./level { Level, Sample, channels }
+import ./lines { Line }
 
 // A weighted mean of samples.
 data Blend { sums: [F64; channels] = [0.0; channels], weight: F64 = 0.0 }
@@ -27,8 +28,7 @@ pub fn paint(edit level: Level) {
 
   (width, height) = (level.gap.width, level.gap.height)
   var blends = List.filled(width * height, Blend {})
-  for y in 0..height { bridge(level, edit blends, width, x => (x, y)) }
-  for x in 0..width { bridge(level, edit blends, height, y => (x, y)) }
+  for line in lines.across(level) { bridge(line, width, edit blends) }
 
   // A pixel whose whole row and column are painted gets the mean of the scenery.
   var scenery = Blend {}
@@ -42,34 +42,20 @@ pub fn paint(edit level: Level) {
   })))
 }
 
-// Fades from one end to the other of each stretch of gap in a row or a column, which has `length`
-// pixels at the places that `place` gives.
-fn bridge(level: Level, edit blends: [Blend], length: Int, place: fn(Int) -> (Int, Int)) {
-  var start = 0, first: Sample? = none
-  for end in 0..=length {
-    var last: Sample? = none
-    if end < length {
-      (x, y) = place(end)
-      if level.gap.at(x, y) { continue }
-      last = level.sample(x, y)
-    }
+// Fades from one end of a line to the other.
+fn bridge(line: Line, width: Int, edit blends: [Blend]) {
+  mismatch = if line.first is some(a) and line.last is some(b) {
+    difference(a, b)
+  } else {
+    open_line_mismatch
+  }
 
-    mismatch = if first is some(a) and last is some(b) {
-      difference(a, b)
-    } else {
-      open_line_mismatch
-    }
-
-    span = F64(end - start + 1)
-    trust = 1.0 / (span * span * F64(mismatch + 50))
-    for step in start..end {
-      (x, y) = place(step)
-      edit blend = blends[y * level.gap.width + x]
-      if first is some(sample) { blend.add(sample, trust * F64(end - step)) }
-      if last is some(sample) { blend.add(sample, trust * F64(step - start + 1)) }
-    }
-
-    (start, first) = (end + 1, last)
+  span = F64(line.places.size + 1)
+  trust = 1.0 / (span * span * F64(mismatch + 50))
+  for step, (x, y) in line.places {
+    edit blend = blends[y * width + x]
+    if line.first is some(sample) { blend.add(sample, trust * F64(line.places.size - step)) }
+    if line.last is some(sample) { blend.add(sample, trust * F64(step + 1)) }
   }
 }
 
