@@ -72,7 +72,8 @@ megapixel. One with `--grow` takes about the time and the memory of that gap pai
 ## How it works
 A patch is 8 by 8 pixels of four bytes (red, green, blue and roughness), so a row is one vector
 (src/canvas.stet, src/level.stet). The picture is halved until the gap is about two patches across
-(src/search.stet), and the gap gets a first guess (src/guess.stet). At each size, every patch that
+(src/search.stet), or until halving it again would leave no patch with the colors round the gap
+(src/palette.stet). There the gap gets a first guess (src/guess.stet). At each size, every patch that
 touches the gap improves its offset by trying its neighbors' and random jumps (src/sweep.stet), and
 then the patches vote on the gap's colors (src/blend.stet). The last vote picks a single source for
 each pixel (src/elect.stet), and src/fill.stet copies it. src/rules.stet and src/ranks.stet only have

@@ -21,6 +21,12 @@ test "so it does from a coarser level, and across words and strips" {
   expect_plain_origins((grainy(91, 41, each(1, 2)), mask), 5)
 }
 
+test "and where wires rule out the coarser level" {
+  set_time_limit(120s)
+  mask = grid_of(36, 56, (x, y) => y == 10 or y == 21 or (x < 18 and y < 18))
+  expect_plain_origins((grid_of(36, 56, (x, y) => gray(u8(x + y / 28 * 200))), mask), 1)
+}
+
 test "and in a flat picture, where the votes may tie" {
   mask = grid_of(30, 20, (x, y) => 8 < x < 22 and 3 < y < 17)
   expect_plain_origins((grid_of(30, 20, (_, _) => gray(9)), mask), 1)

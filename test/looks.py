@@ -119,6 +119,9 @@ for _ in range(600):
     mask.paint(dice.randrange(WIDTH - 4), dice.randrange(333), 4, 3)
 expect_few_strays(sand_in_sky, "beach/picture.ppm", mask)
 
+# Only patches that cross the horizon fit under these wires, at the size where the gap is small.
+expect_unchanged(0, SKY * 392 * 193 + SAND * 392 * 92, Mask(392, 285).paint(276, 59, 109, 79).wire([44, 94, 144], 3))
+
 # Whatever else is painted, a gap that only one color touches is filled with that color.
 dice = random.Random(2)
 for case in range(200):

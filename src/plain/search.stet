@@ -3,6 +3,7 @@ import random { Rng }
 import ./field { Field, Match }
 import ./guess
 import ./level { Level, patch_area }
+import ./palette
 import ./votes
 
 // A round is a sweep and then a blend. The coarse levels decide what goes where, and are cheap, so
@@ -29,12 +30,12 @@ pub fn choose_matches(take full_size: Level, seed: Int) -> List<List<Match>> {
 
 // Returns the level at half the size, if that's worth starting from. It isn't once every patch can
 // see scenery, since then there's nothing to gain, nor if the gap has swallowed most of the
-// sources.
+// sources, or those with the colors that it needs.
 fn coarser(level: Level) -> Level? {
   half = try level.halved()
   has_deep_gap = half.paint_in_patch.cells.has(patch_area)
   keeps_sources = half.source_count() * 16 >= level.source_count()
-  if has_deep_gap and keeps_sources { half } else { none }
+  if has_deep_gap and keeps_sources and palette.survives(level, half) { half } else { none }
 }
 
 fn refine(edit level: Level, edit field: Field, rounds: Int, edit rng: Rng) {
