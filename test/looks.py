@@ -23,6 +23,16 @@ class Mask:
             self.paint(0, y, self.width, thickness)
         return self
 
+    def stand(self, figure, middle, top, scale):
+        """Paints the demo's stranger, moved and scaled."""
+        columns = [(x, 416 + int((x - middle) / scale)) for x in range(WIDTH)]
+        for y in range(HEIGHT):
+            v = 130 + int((y - top) / scale)
+            for x, u in columns:
+                if 0 <= u < WIDTH and 0 <= v < HEIGHT and figure[WIDTH * v + u]:
+                    self.cells[y * WIDTH + x] = 255
+        return self
+
     def save(self, path):
         Path(path).write_bytes(b"P5 %d %d 255\n" % (self.width, self.height) + self.cells)
         return path
@@ -98,6 +108,10 @@ def sand_in_sky(row, from_row):
     return row < 336 and from_row >= 540
 
 
+def sky_below_horizon(row, from_row):
+    return row >= 340 and from_row < 330
+
+
 # $PROGRAM may be a development build, which is too slow for this many fills.
 main = Path(__file__).resolve().parent.parent / "src" / "main.stet"
 subprocess.run(["stet", "build", main, "-o", "optimized"], check=True)
@@ -132,3 +146,9 @@ for case in range(200):
     add_clutter(mask, dice)
     mask = Mask(width, above + below, mask.cells + bytes(width * (below + 10)))
     expect_unchanged(case, near * width * above + far * width * below, mask)
+
+# The horizon and the shore carry on behind a near stranger, alone or with two far ones.
+mask = Mask().stand(stranger, 300, 50, 3)
+expect_few_strays(sky_below_horizon, "beach/filled.ppm", mask)
+mask.stand(stranger, 800, 300, 0.5).stand(stranger, 1050, 280, 0.6)
+expect_few_strays(sky_below_horizon, "beach/filled.ppm", mask)
