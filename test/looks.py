@@ -152,3 +152,15 @@ mask = Mask().stand(stranger, 300, 50, 3)
 expect_few_strays(sky_below_horizon, "beach/filled.ppm", mask)
 mask.stand(stranger, 800, 300, 0.5).stand(stranger, 1050, 280, 0.6)
 expect_few_strays(sky_below_horizon, "beach/filled.ppm", mask)
+
+# Level bands carry on behind strangers who are cut off by the picture's edge. Each row keeps some scenery.
+dice = random.Random(3)
+for case in range(200):
+    width, depths = dice.randint(300, 500), [dice.randint(60, 120) for _ in range(3)]
+    mask, wide = Mask(width, sum(depths)), dice.randint(width // 4, width // 2)
+    left, top = dice.choice([0, dice.randint(1, 60)]), dice.randint(10, depths[0] + depths[1] - 20)
+    mask.paint(left, top, wide, mask.height)
+    for _ in range(dice.randint(1, 2)):
+        mask.paint(dice.randint(left + wide + 30, width - 60), dice.randint(10, depths[0] - 10), dice.randint(10, 30), sum(depths[1:]))
+    bands = zip(unlike_colors(3, dice), depths)
+    expect_unchanged(case, b"".join(color * width * depth for color, depth in bands), mask)
