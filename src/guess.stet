@@ -21,17 +21,16 @@ fn Blend.mean(self) -> Sample {
   mean
 }
 
-// A line that runs off the picture has only one end. It's trusted as if its ends were this far
-// apart.
-const open_line_mismatch = 4000
-
 pub fn paint(edit level: Level) {
   require level.source_count() > 0
   claim level.is_repainting_of(old level)
 
   gap = Numbered(level.gap)
   var blends = List.filled(gap.count(), Blend {})
-  each_line(gap.bits, line => bridge(level.canvas, gap, line, edit blends))
+  (in_rows, in_columns) = (open_mismatch(level, true), open_mismatch(level, false))
+  each_line(gap.bits, line => {
+    bridge(level.canvas, gap, line, if line.is_row { in_rows } else { in_columns }, edit blends)
+  })
 
   // A pixel whose whole row and column are painted gets the mean of the scenery.
   scenery = if blends.all(blend => blend.weight > 0.0) { Blend {} } else { all_scenery(level) }
@@ -59,15 +58,28 @@ fn all_scenery(level: Level) -> Blend {
   scenery
 }
 
-// Fades from one end of a line to the other.
-fn bridge(canvas: Canvas, gap: Numbered, line: Line, edit blends: [Blend]) {
-  (first, last) = line.ends(canvas)
-  mismatch = if first is some(a) and last is some(b) {
-    difference(a, b)
-  } else {
-    open_line_mismatch
-  }
+const least_open_mismatch = 4000
+const open_line_doubt = 32
 
+// A line that runs off the picture has only one end. It's never trusted much, and far less if the
+// other lines in its direction have ends that differ. So where the columns cross from sky to sand,
+// the sky isn't carried down to the picture's bottom edge.
+fn open_mismatch(level: Level, is_row: Bool) -> Int {
+  var total = 0, length = 0
+  each_line(level.gap, line => {
+    if line.is_row == is_row and line.ends(level.canvas) is (some(first), some(last)) {
+      total += line.length() * difference(first, last)
+      length += line.length()
+    }
+  })
+
+  least_open_mismatch + if length == 0 { 0 } else { open_line_doubt * total / length }
+}
+
+// Fades from one end of a line to the other. `if_open` is its mismatch if it has only one.
+fn bridge(canvas: Canvas, gap: Numbered, line: Line, if_open: Int, edit blends: [Blend]) {
+  (first, last) = line.ends(canvas)
+  mismatch = if first is some(a) and last is some(b) { difference(a, b) } else { if_open }
   span = F64(line.length() + 1)
   trust = 1.0 / (span * span * F64(mismatch + 50))
   for step in line.start..line.end {

@@ -20,11 +20,11 @@ DIGESTS = {
     "beach": "a587201def591da7",
     "meadow": "aa7364d647ce0cbc",
     "wall": "006f4ed253e1d719",
-    "specks": "66eded6297ad25bd",
+    "specks": "eaca0c43e499d1dc",
     "wide12": "a69b84fcc5087555",
     "high12": "c76925fb123bd983",
-    "wide24": "9319353b1323a033",
-    "high24": "82883a361715ec56",
+    "wide24": "58df301fda3a0f15",
+    "high24": "351da249babb9fb5",
 }
 
 

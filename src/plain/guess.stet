@@ -19,16 +19,19 @@ fn Blend.mean(self) -> Sample {
   mean
 }
 
-// A line that runs off the picture has only one end. It's trusted as if its ends were this far
-// apart.
-const open_line_mismatch = 4000
-
 pub fn paint(edit level: Level) {
   require level.source_count() > 0
 
   (width, height) = (level.gap.width, level.gap.height)
   var blends = List.filled(width * height, Blend {})
-  for line in lines.across(level) { bridge(line, width, edit blends) }
+  all = lines.across(level)
+  for is_row in [true, false] {
+    these = all.filter(line => line.is_row == is_row)
+    if_open = open_mismatch(these)
+    for line in these {
+      bridge(line, mismatch_of(line) else if_open, width, edit blends)
+    }
+  }
 
   // A pixel whose whole row and column are painted gets the mean of the scenery.
   var scenery = Blend {}
@@ -42,14 +45,22 @@ pub fn paint(edit level: Level) {
   })))
 }
 
-// Fades from one end of a line to the other.
-fn bridge(line: Line, width: Int, edit blends: [Blend]) {
-  mismatch = if line.first is some(a) and line.last is some(b) {
-    difference(a, b)
-  } else {
-    open_line_mismatch
+// A line that runs off the picture has only one end. It's never trusted much, and far less if the
+// other lines in its direction have ends that differ.
+fn open_mismatch(parallel_lines: [Line]) -> Int {
+  var total = 0, length = 0
+  for line in parallel_lines {
+    total += line.places.size * (mismatch_of(line) else continue)
+    length += line.places.size
   }
 
+  if length == 0 { 4000 } else { 4000 + 32 * total / length }
+}
+
+fn mismatch_of(line: Line) -> Int? { difference(try line.first, try line.last) }
+
+// Fades from one end of a line to the other.
+fn bridge(line: Line, mismatch: Int, width: Int, edit blends: [Blend]) {
   span = F64(line.places.size + 1)
   trust = 1.0 / (span * span * F64(mismatch + 50))
   for step, (x, y) in line.places {

@@ -28,3 +28,23 @@ test "a pixel with no scenery in its row or its column is guessed too" {
   paint(edit level)
   expect level.sample(9, 9) == [77, 77, 77, 0] and level.sample(9, 0) == [77, 77, 77, 0]
 }
+
+test "a gap in a corner is guessed along the direction in which other lines' ends agree" {
+  is_level = each(true, false)
+  halves =
+    grid_of(24, 24, (x, y) => gray(if (if is_level { y } else { x }) < 18 { 200 } else { 40 }))
+  corner = Blot { left: 14, top: 14, width: 10, height: 10 }
+  far = if is_level {
+    Blot { left: 9, top: 14, width: 2, height: 8 }
+  } else {
+    Blot { left: 14, top: 9, width: 8, height: 2 }
+  }
+
+  var level = Level(halves, mask_of(24, 24, [corner, far]))
+  paint(edit level)
+  for y in 0..24 {
+    for x in 0..24 {
+      expect (Int(level.sample(x, y)[0]) - halves.at(x, y).red).abs() < 8
+    }
+  }
+}
