@@ -20,15 +20,15 @@ fn tint_of(sample: Sample) -> Tint {
 
 fn tint_at(red: Int, green: Int, blue: Int) -> Tint { Tint((red * steps + green) * steps + blue) }
 
-// Nearly every gap has a scrap of something rare beside it, and textures suffer from a finer start.
-// So one part in this many of what the gap needs may be lost.
+// Textures suffer from a finer start, so one part in this many of what the gap needs may be lost.
 const needs_per_loss = 32
 
 pub fn survives(level: Level, half: Level) -> Bool {
   (needs, stocks) = (needs_of(level), stocks_of(level, half))
+  scenery = stocks.sum(stock => stock.pixels)
   var lost = 0
   for tint, need in needs {
-    if need > 0 and is_lost(stocks, Tint(tint)) { lost += need }
+    if need > 0 and stock_like(stocks, Tint(tint)).is_lost(scenery) { lost += need }
   }
 
   lost * needs_per_loss <= needs.sum()
@@ -85,11 +85,7 @@ inline fn is_nearest_a_source(level: Level, x: Int, y: Int) -> Bool {
   not patches.at(x.clamp(0, patches.width - 1), y.clamp(0, patches.height - 1))
 }
 
-// A tint is lost if some corner loses most of the pixels like it, and is left with fewer than one
-// in this many.
-const pixels_per_source = 16
-
-fn is_lost(stocks: [Stock], tint: Tint) -> Bool {
+fn stock_like(stocks: [Stock], tint: Tint) -> Stock {
   (red, green, blue) = (tint / (steps * steps), tint / steps % steps, tint % steps)
   var alike = Stock {}
   for r in max(red - 1, 0)..min(red + 2, steps) {
@@ -105,8 +101,22 @@ fn is_lost(stocks: [Stock], tint: Tint) -> Bool {
     }
   }
 
-  for k, left in alike.at_half {
-    if 2 * left < alike.at_size[k] and left * pixels_per_source < alike.pixels { return true }
+  alike
+}
+
+// Less than one part in this many of the scenery is too little to fill a wide gap with, at any
+// size.
+const scenery_per_remnant = 64
+
+const pixels_per_source = 16
+
+// Whether halving takes most of these pixels out of some corner, and leaves few of them there.
+// `scenery` is how many pixels all the stocks have.
+fn Stock.is_lost(self, scenery: Int) -> Bool {
+  if @pixels * scenery_per_remnant < scenery { return false }
+
+  for k, left in @at_half {
+    if 2 * left < @at_size[k] and left * pixels_per_source < @pixels { return true }
   }
 
   false

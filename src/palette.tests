@@ -37,6 +37,16 @@ test "a sky that has no sources at this size either isn't lost by halving" {
   expect verdict_with_wires(100, 4, [0, 6, 12, 18, 24, 29])
 }
 
+test "a remnant beside the gap isn't worth a finer start, but a larger piece is" {
+  (width, is_remnant) = each((4, true), (24, false))
+  expect is_remnant == verdict(
+    (
+      grid_of(48, 80, (x, y) => gray(if x < width and y < 24 { 100 } else { 200 })),
+      grid_of(48, 80, (_, y) => y < 16),
+    )
+  )
+}
+
 type Spacing = Int where 9 <= it <= 24
 
 test "the verdict is the plain version's" (spacing: Spacing, top: samples.Near, seed: u8) {

@@ -30,7 +30,10 @@ pub fn survives(level: Level, half: Level) -> Bool {
   for tint, need in needs {
     alike = scenery.filter(((x, y)) => are_alike(tint_of(level.sample(x, y)), tint))
     needed += need
-    if corners.any(corner => is_lost(alike, corner, level, half)) { lost += need }
+    is_remnant = 64 * alike.size < scenery.size
+    if not is_remnant and corners.any(corner => is_lost(alike, corner, level, half)) {
+      lost += need
+    }
   }
 
   32 * lost <= needed
