@@ -108,7 +108,7 @@ fn stock_like(stocks: [Stock], tint: Tint) -> Stock {
 // size.
 const scenery_per_remnant = 64
 
-const pixels_per_source = 16
+const pixels_per_source = 8
 
 // Whether halving takes most of these pixels out of some corner, and leaves few of them there.
 // `scenery` is how many pixels all the stocks have.

@@ -153,6 +153,10 @@ expect_few_strays(sky_below_horizon, "beach/filled.ppm", mask)
 mask.stand(stranger, 800, 300, 0.5).stand(stranger, 1050, 280, 0.6)
 expect_few_strays(sky_below_horizon, "beach/filled.ppm", mask)
 
+# So they do behind the demo's stranger, when most of the sea beside him is kept.
+expect_few_strays(sky_below_horizon, "beach/picture.ppm", Mask(cells=stranger),
+                  "--keep", Mask().paint(50, 300, 230, 500).paint(600, 300, 600, 500).save("keep.pgm"))
+
 # Level bands carry on behind strangers who are cut off by the picture's edge. Each row keeps some scenery.
 dice = random.Random(3)
 for case in range(200):

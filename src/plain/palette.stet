@@ -42,12 +42,12 @@ pub fn survives(level: Level, half: Level) -> Bool {
 const corners = [(0, 0), (7, 0), (0, 7), (7, 7)]
 
 // Whether halving takes most of these pixels out of that corner of a source, and leaves fewer than
-// 1 in 16 of them there.
+// 1 in 8 of them there.
 fn is_lost(pixels: [(Int, Int)], corner: (Int, Int), level: Level, half: Level) -> Bool {
   (across, down) = corner
   before = pixels.count(((x, y)) => is_nearest_a_source(level, x - across, y - down))
   after = pixels.count(((x, y)) => is_nearest_a_source(half, x / 2 - across, y / 2 - down))
-  2 * after < before and 16 * after < pixels.size
+  2 * after < before and 8 * after < pixels.size
 }
 
 fn is_nearest_a_source(level: Level, x: Int, y: Int) -> Bool {
