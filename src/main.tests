@@ -978,3 +978,23 @@ test "a margin spares whoever is kept, and no color in it or on them affects the
     expect saved_results("recolored_out")[1..] == saved_results("photo_out")[1..]
   })
 }
+
+test "a second --keep is a wrong command line, and the first keep mask stays" with scenarios {
+  options = each(
+    "--keep keep.ppm --keep other.ppm -o out",
+    "--keep=keep.ppm -o out --keep keep.ppm",
+    "--keep out/filled.ppm --keep keep.ppm -o out",
+  )
+
+  with_tool(() => {
+    write_snap_with_friend((x, y) => (x, y) == (8, 3), (x, _) => x < 4)
+    write_mask("other.ppm", grid_of(17, 8, (x, _) => 4 <= x < 8))
+    write_mask("out/filled.ppm", grid_of(17, 8, (x, _) => x % 5 == 4))
+    before = files_in("out")
+    run = run_command("fill picture.ppm mask.ppm {options}")
+    expect run.exit_code == 2 and run.stdout == "" and run.stderr.contains("--keep")
+    expect files_in("out") == before
+    expect run_command("fill picture.ppm mask.ppm --keep out/filled.ppm -o again").stderr
+      .contains("there's no scenery to borrow")
+  })
+}
