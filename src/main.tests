@@ -998,3 +998,56 @@ test "a second --keep is a wrong command line, and the first keep mask stays" wi
       .contains("there's no scenery to borrow")
   })
 }
+
+// The keep masks left.ppm and right.ppm each mark someone, and the margin reaches both.
+type Word = left | right | left_joined | right_joined | seed | grow | out
+
+fn Word.text(self) -> Str {
+  match self {
+    :left => "--keep left.ppm"
+    :right => "--keep right.ppm"
+    :left_joined => "--keep=left.ppm"
+    :right_joined => "--keep=right.ppm"
+    :seed => "--seed 2"
+    :grow => "--grow 2"
+    :out => "-o out"
+  }
+}
+
+test "whatever the options, everyone that I mark stays, or else --keep is refused" with scenarios {
+  set_time_limit(120s)
+  first = each(Word.all)
+  with_tool(() => {
+    write_snap_with_friend((x, y) => (x, y) == (4, 3), (_, _) => false)
+    write_mask("left.ppm", grid_of(17, 8, (x, _) => x == 3))
+    write_mask("right.ppm", grid_of(17, 8, (x, _) => x == 5))
+    for second in Word.all {
+      command = "fill {first.text()} picture.ppm --grow 1 mask.ppm -o out {second.text()}"
+      marked = [first, second].filter_map(word => match word {
+        :left | :left_joined => some(3)
+        :right | :right_joined => some(5)
+        :seed | :grow | :out => none
+      })
+
+      run = run_command(command)
+      if run.exit_code == 0 {
+        filled = saved_picture("out/filled.ppm")
+        expect marked.all(x => filled.at(x, 3) == snap_with_friend().at(x, 3))
+        for (name, _) in files_in("out") { remove_file("out/{name}") }
+      } else {
+        expect marked.size == 2 and run.exit_code == 2 and run.stderr.contains("--keep")
+        expect files_in("out") == []
+      }
+    }
+  })
+}
+
+test "of any other option that's repeated, the last counts" with scenarios {
+  with_tool(() => {
+    write_inputs("photo", "mask")
+    expect run_command("fill photo mask --grow 3 --grow 1 --seed 4 --seed 5 -o first -o out")
+      == run_command("fill photo mask --grow 1 --seed 5 -o once")
+    expect files_in("out").size == 3 and files_in("out") == files_in("once")
+    expect files_in("first") == []
+  })
+}
