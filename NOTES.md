@@ -1,7 +1,7 @@
 # Notes
 
 ## Open questions
-- Should `--grow` ever take pixels from whoever is kept? Its ticket fills the whole margin and doesn't mention `--keep`, but rule 9 says that they stay. So for now the margin leaves kept pixels out, and any of the stranger's outline that the keep mask marks stays too.
+None.
 
 ## Rules that must always hold
 The gap is my paint and its margin. The margin is every other pixel that isn't kept and is at most N across and N up or down from a painted one, where N is `--grow`.
@@ -16,6 +16,7 @@ The gap is my paint and its margin. The margin is every other pixel that isn't k
 8. A refused demo leaves the folder's files exactly as they were.
 9. Whoever I keep stays exactly as they were, however wide the margin, and leaves no trace in the gap: nothing is borrowed from them, and changing their colors changes no filled pixel and no origin.
 10. `--grow 0` is the same as no `--grow`: the same files, as fast and in as little memory.
+11. No keep mask that I give is ever dropped without a word.
 
 ## Other rules
 - A mask's pixel is paint, and a keep mask's is marked, if the mean of its channels is 128 or more.
@@ -34,6 +35,7 @@ The gap is my paint and its margin. The margin is every other pixel that isn't k
 - The exit code is 1 if an input can't be used, a demo is refused or a result can't be saved, 2 for a wrong command line, and 102 if memory runs out. If the results were saved but the last line can't be printed, it's 101, or 141 for a closed pipe.
 - A scrap is a piece of the gap whose pixels share an offset and are joined by their sides. Kept pixels aren't in the gap, so they join nothing.
 - Where scraps share a source, the map shows the smaller one. A map with a side under 200 pixels has no threads. The gap's outline and the threads are drawn over the kept area.
+- Of any option but `--keep` that's given more than once, the last counts.
 - The seed is 1 unless it's given. In `demo` it also chooses the scenery and where the stranger stands.
 - The demo's friend stands just left of the stranger. The paint stops at her edge, and her keep mask marks exactly her.
 - A demo is 50 to 20,000 pixels wide, and 16/25 as high. By default it's 1250 by 800.

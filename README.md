@@ -32,6 +32,7 @@ your mask's file stays as it is.
 `--keep FILE` is a second mask of the same kind and size, which is white on whoever stays. A pixel is
 kept if it's marked there and not painted. Nothing is borrowed from kept pixels, and the gap isn't
 matched against them, so you get just what you would by painting them out too and pasting them back.
+Mark everyone in one keep mask: giving `--keep` more than once is a wrong command line, and exits with 2.
 
 **How closely to mark:** cover all of the friend, and go a few pixels past their edge, hair included.
 Any bit that you miss counts as scenery, so it can be copied, or filled if a margin reaches it. Going

@@ -35,7 +35,7 @@ type Command =
   | demo(Demo)  // make up a snap with a stranger in it, and fill that
 
 data Extras {
-  keep: cli.File?,   // a second mask, which is white on whoever stays
+  keep: cli.File?,   // a second mask, which is white on everyone who stays
   grow: Margin = 0,  // widen the gap by N pixels round the paint
 }
 
@@ -288,8 +288,26 @@ fn run(options: Options) {
   }
 }
 
+// `cli` takes the last of a repeated option, and if `keep` were a list, the help would say that it
+// can be repeated. So this counts them in arguments that `cli` has accepted, where only an option
+// can look like one before any `--`.
+fn keep_count() -> Int {
+  var count = 0
+  for argument in Env.args() {
+    if argument == "--" { break }
+    if argument == "--keep" or argument.starts_with("--keep=") { count += 1 }
+  }
+
+  count
+}
+
 fn main() -> u8 {
   options = cli.read<Options>("vanish") catch e { return cli.report(e) }
+  if keep_count() > 1 {
+    why: LogLine = "--keep can only be given once, so mark everyone in one keep mask"
+    return cli.report(cli.invalid("vanish", why))
+  }
+
   run(options) catch e {
     return match e {
       BadInput(bad) => io.report(1, "vanish: {bad.file}: {bad.why}")

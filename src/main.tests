@@ -1051,3 +1051,12 @@ test "of any other option that's repeated, the last counts" with scenarios {
     expect files_in("first") == []
   })
 }
+
+test "a file that's named --keep isn't a second one" with scenarios {
+  with_tool(() => {
+    write_inputs("--keep", "mask")
+    write_mask("keep", small_keep())
+    expect run_command("fill --keep keep -o out -- --keep mask").exit_code == 0
+    expect run_command("fill ./--keep mask --keep=--keep -o out").exit_code != 2
+  })
+}
