@@ -101,3 +101,14 @@ code=0
 [ "$code" = 1 ]
 grep -q 'keep_link.ppm: a result would replace it' message
 cmp keep_link.ppm friend/keep.ppm
+
+# An input behind a link that leads out of the output folder is refused, with advice that works.
+mkdir work
+cd work
+ln -s ../friend photos
+code=0
+"$PROGRAM" fill photos/picture.ppm photos/mask.ppm -o . 2> ../message || code=$?
+[ "$code" = 1 ]
+[ "$(cat ../message)" = "vanish: photos/picture.ppm: it's behind a link that leads out of the output folder, so choose another --out" ]
+[ "$(ls -A)" = photos ]
+"$PROGRAM" fill photos/picture.ppm photos/mask.ppm -o out
