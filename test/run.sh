@@ -112,3 +112,60 @@ code=0
 [ "$(cat ../message)" = "vanish: photos/picture.ppm: it's behind a link that leads out of the output folder, so choose another --out" ]
 [ "$(ls -A)" = photos ]
 "$PROGRAM" fill photos/picture.ppm photos/mask.ppm -o out
+cd ..
+
+# Any input, by any link and any spelling, either fills or is named with that advice. Each case has the
+# folder to run in, the output folder, the input's name with % for its file, and how it should end.
+top=$(pwd -P)
+mkdir -p album/inner
+cp friend/picture.ppm friend/mask.ppm friend/keep.ppm album/inner
+ln -s album alias
+ln -s inner album/near
+ln -s "$top/album/inner" album/absolute
+ln -s "$top/alias/inner" album/aliased
+ln -s ../album/inner album/back
+ln -s ../inner album/inner/up
+ln -s ../friend album/away
+ln -s "$top/friend" album/far
+ln -s ../../friend album/inner/away
+ln -s away album/chain
+for name in picture.ppm mask.ppm keep.ppm; do ln -s "../friend/$name" "album/link_$name"; done
+while read -r folder out spelling outcome; do
+  for stem in picture mask keep; do
+    picture=$top/friend/picture.ppm mask=$top/friend/mask.ppm keep=$top/friend/keep.ppm
+    input=${spelling%\%}$stem.ppm
+    eval "$stem=\$input"
+    before=$(ls -A album)
+    code=0
+    (cd "$folder" && "$PROGRAM" fill "$picture" "$mask" --keep "$keep" -o "$out") > printed 2> message || code=$?
+    if [ "$outcome" = fills ]; then
+      [ "$code" = 0 ]
+      cmp album/filled.ppm friend/filled.ppm
+      rm album/filled.ppm album/origins.*
+    else
+      [ "$code" = 1 ]
+      [ ! -s printed ]
+      [ "$(ls -A album)" = "$before" ]
+      tail -n 1 message | grep -F "$input" | grep -q '^vanish: .*choose another --out$'
+      # Where the link's own text doesn't show that it leads out, the runtime has its say first.
+      [ "$outcome" = denied ] || [ "$(wc -l < message)" -eq 1 ]
+    fi
+  done
+done << END
+album . near/% fills
+album . absolute/% fills
+album . back/% fills
+album . inner/up/% fills
+album . away/../album/inner/% fills
+. alias alias/aliased/% fills
+album . away/% refused
+album . far/% refused
+album . link_% refused
+album . ./inner//away/% refused
+album . $top/album/away/% refused
+. album/ album/away/% refused
+. alias alias/far/% refused
+album . chain/% denied
+album $top/album away/% denied
+. album alias/away/% denied
+END
