@@ -16,7 +16,8 @@ The gap is my paint and its margin. The margin is every other pixel that isn't k
 8. A refused demo leaves the folder's files exactly as they were.
 9. Whoever I keep stays exactly as they were, however wide the margin, and leaves no trace in the gap: nothing is borrowed from them, and changing their colors changes no filled pixel and no origin.
 10. `--grow 0` is the same as no `--grow`: the same files, as fast and in as little memory.
-11. No keep mask that I give is ever dropped without a word.
+11. The program reads only what the command line names, and writes only in the output folder.
+12. No keep mask that I give is ever dropped without a word.
 
 ## Other rules
 - A mask's pixel is paint, and a keep mask's is marked, if the mean of its channels is 128 or more.
@@ -27,6 +28,7 @@ The gap is my paint and its margin. The margin is every other pixel that isn't k
 - A keep mask of another size is refused, even if there's no paint. A fault in the picture or the mask, its size included, is reported before any in the keep mask, and a lack of scenery after them all.
 - A file is refused if it has bytes after its last pixel, a side of 2^31 pixels or more, or a comment between its 255 and its pixels.
 - A result replaces whatever file has its name, but can't be saved if a symbolic link has it. `fill` refuses to run if a result would replace its picture, its mask or its keep mask, or if one of them is a hidden file that a stopped save left in the folder.
+- A link in the output folder whose target is spelled as a place outside, with no name of that folder in it, counts as leading out, even if another link would lead back in.
 - A symbolic link, or a file that can't be read, is in a demo's way whatever it holds. If several names are taken, the refusal names the first of picture, mask and keep.
 - A file that takes one of a demo's names after the demo has looked at them is kept. Unless it has the demo's bytes, that's a failed save and not a refusal, so the made-up picture and mask may have been saved by then.
 - Each file is saved whole, but on its own, and the results in no fixed order.

@@ -51,6 +51,12 @@ origins.csv describes only the images that the latest run wrote, and only if tha
 A run that's stopped, or can't save a result, may leave old results beside new ones, and a run never
 removes an earlier one's images of the other format.
 
+**Links:** a picture, a mask or a keep mask can't be reached through a symbolic link that's in the output
+folder and leads out of it. The program may only write in that folder, and the same limit keeps links
+there from leading anywhere else. It names the input, exits with 1 and saves nothing. Choose another
+`--out`, such as a new subfolder, or give the file's real path. If a line that starts `Limits:` comes
+first, you can ignore it.
+
 `demo` only goes ahead if picture.ppm and mask.ppm, or with `--png` picture.png and mask.png, are each
 either free or a file with exactly the bytes that it would save there. So the same demo can be run
 again in the same folder. If anything else has either name, even another demo's file, it says which,

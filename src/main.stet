@@ -2,6 +2,7 @@
 import cli
 import cores
 import file_changes
+import file_details
 import file_trees
 import io
 import system
@@ -11,6 +12,7 @@ import ./drawing { Drawing }
 import ./fill { Fill }
 import ./image
 import ./input { Input }
+import ./links
 import ./margin { Margin }
 import ./netpbm
 import ./origin_list
@@ -100,17 +102,52 @@ fn save_results(options: Options, done: Fill) {
 type BadInput { file: Text, why: LogLine }
 
 // Opens an input, unless one of the results would replace it.
+//
+// The limits don't let a link lead out of the output folder, since the program may edit that. When
+// they stop one, the runtime prints advice for a programmer, so the plain cases are refused first.
 fn open_input(options: Options, name: cli.File, is_whole: Bool) -> Input {
-  opened = (if is_whole {
-    Input.read(name.path())
-  } else {
-    Input.open(name.path())
-  }) catch netpbm.Problem(problem) {
-    fail BadInput { file: name.text(), why: problem.message }
+  // If the look fails, opening the file will say what's wrong.
+  if is_plainly_linked_out(options, name) catch io.Error(_) { false } {
+    why: LogLine = "it's behind a link that leads out of the output folder, so choose another --out"
+    fail BadInput { file: name.text(), why }
+  }
+
+  opened = (if is_whole { Input.read(name.path()) } else { Input.open(name.path()) }) catch e {
+    match e {
+      netpbm.Problem(problem) => fail BadInput { file: name.text(), why: problem.message }
+      io.Error(failure) => {
+        if not (failure.reason is :denied and is_way_barred(name)) { fail failure }
+        why: LogLine =
+          "access is denied. If it's behind a link in the output folder, choose another --out"
+        fail BadInput { file: name.text(), why }
+      }
+    }
   }
 
   refuse_to_replace(options, name)
   opened
+}
+
+// Whether the first link on the way to a file is in the output folder, and its text leads out.
+fn is_plainly_linked_out(options: Options, file: cli.File) -> Bool {
+  (given, real) = (options.out.text(), io.real_path(options.out.path()))
+  names = (links.names_below(given, file.text()) else links.names_below(real, file.text()))
+    else return false
+  for depth in 0..names.size {
+    path = options.out.path().inside(names[..depth + 1].join("/")) else return false
+    if io.stat_no_follow(path)?.kind == :link {
+      target = system.decode_file_name(file_details.link_target(path))
+      return links.leads_out(target, depth, [given, real])
+    }
+  }
+
+  false
+}
+
+// A file that's only unreadable can still be looked at.
+fn is_way_barred(file: cli.File) -> Bool {
+  _ = io.stat(file.path()) catch e { return e.reason is :denied }
+  false
 }
 
 fn refuse_to_replace(options: Options, file: cli.File) {

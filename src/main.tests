@@ -1060,3 +1060,14 @@ test "a file that's named --keep isn't a second one" with scenarios {
     expect run_command("fill ./--keep mask --keep=--keep -o out").exit_code != 2
   })
 }
+
+test "an input that I may not read isn't blamed on --out" with scenarios {
+  with_tool(() => {
+    write_inputs("photo", "mask")
+    main_host().edit_disk(disk => {
+      with Fs, Disk, FileInfo, FileControl = edit disk { file_details.chmod("photo", 0o200) }
+    })
+
+    expect run_command("fill photo mask -o .") == refusal("\"photo\": access is denied")
+  })
+}
