@@ -1071,3 +1071,23 @@ test "an input that I may not read isn't blamed on --out" with scenarios {
     expect run_command("fill photo mask -o .") == refusal("\"photo\": access is denied")
   })
 }
+
+fn no_white_warning(name: Str) -> Text {
+  "vanish: {name}: warning: the keep mask has no white, so nobody is kept\n"
+}
+
+// A keep mask that has this color on the friend's first three columns, and is black elsewhere.
+fn write_keep_in(name: Str, color: Color) {
+  write_file(name, encode(grid_of(17, 8, (x, _) => if x < 3 { color } else { picture.gray(0) })))
+}
+
+test "a keep mask that's drawn in red gets a warning, even if there's no paint" with scenarios {
+  (has_paint, summary) = each((true, "1 pixel with 1 scrap"), (false, "0 pixels with 0 scraps"))
+  name = each("keep.ppm", "my friend.ppm")
+  with_tool(() => {
+    write_snap_with_friend((x, y) => has_paint and (x, y) == (8, 3), (_, _) => false)
+    write_keep_in(name, Color { red: 255, green: 0, blue: 0 })
+    expect run_command("fill picture.ppm mask.ppm --keep '{name}' -o out")
+      == CommandResult { stdout: "Filled {summary} of scenery.\n", stderr: no_white_warning(name) }
+  })
+}
