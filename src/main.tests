@@ -1091,3 +1091,44 @@ test "a keep mask that's drawn in red gets a warning, even if there's no paint" 
       == CommandResult { stdout: "Filled {summary} of scenery.\n", stderr: no_white_warning(name) }
   })
 }
+
+test "a keep mask in any color either keeps my friend or gets a warning" with scenarios {
+  set_time_limit(120s)
+  (red, green) = (each(u8(0), 127, 128, 255), each(u8(0), 127, 128, 255))
+  with_tool(() => {
+    write_snap_with_friend((x, y) => (x, y) == (3, 3), (_, _) => false)
+    bare = run_command("fill picture.ppm mask.ppm --grow 1 -o bare")
+    for blue in [u8(0), 127, 128, 255] {
+      write_keep_in("keep.ppm", Color { red, green, blue })
+      run = run_command("{fill_and_keep} --grow 1")
+      if Int(red) + green + blue >= 3 * 128 {
+        // The margin of 3 by 3 spares her column.
+        expect run.exit_code == 0 and run.stderr == "" and run.stdout.starts_with("Filled 6 ")
+      } else {
+        expect run == CommandResult { ..bare, stderr: no_white_warning("keep.ppm") }
+        expect files_in("out") == files_in("bare")
+      }
+    }
+  })
+}
+
+test "there's no warning for a mark that's painted over, or that's all round the paint"
+    with scenarios {
+  (is_painted_over, options) = each((true, ""), (false, "--grow 3 --grow 1"))
+  with_tool(() => {
+    write_snap_with_friend(
+      (x, y) => (x, y) == (3, 4),
+      (x, y) => max((x - 3).abs(), (y - 4).abs()) == Int(not is_painted_over),
+    )
+    expect run_command("{fill_and_keep} {options}")
+      == CommandResult { stdout: "Filled 1 pixel with 1 scrap of scenery.\n" }
+  })
+}
+
+test "nor is there one if the results can't be saved" with scenarios {
+  with_tool(() => {
+    write_snap_with_friend((x, y) => (x, y) == (8, 3), (_, _) => false)
+    write_file("out/origins.csv/inside", "")
+    expect run_command(fill_and_keep) == refusal("\"out/origins.csv\": it's a folder")
+  })
+}
