@@ -25,6 +25,7 @@ The gap is my paint and its margin. The margin is every other pixel that isn't k
 - The margin goes by distance alone, so it carries on beyond a kept sliver. Paint that the keep mask also marks has a margin like any other.
 - If there's paint, and no square of 8 by 8 pixels is clear of the gap and of the kept pixels, the fill is refused. With `--keep` the message names both masks, even if nothing is kept.
 - If no pixel is kept, the results are the same bytes as without `--keep`.
+- The warning that a keep mask has no white comes after the results are saved and before the last line, so a fill that fails has none. A mark that's painted over is still a mark.
 - A keep mask of another size is refused, even if there's no paint. A fault in the picture or the mask, its size included, is reported before any in the keep mask, and a lack of scenery after them all.
 - A file is refused if it has bytes after its last pixel, a side of 2^31 pixels or more, or a comment between its 255 and its pixels.
 - A result replaces whatever file has its name, but can't be saved if a symbolic link has it. `fill` refuses to run if a result would replace its picture, its mask or its keep mask, or if one of them is a hidden file that a stopped save left in the folder.

@@ -33,6 +33,8 @@ your mask's file stays as it is.
 kept if it's marked there and not painted. Nothing is borrowed from kept pixels, and the gap isn't
 matched against them, so you get just what you would by painting them out too and pasting them back.
 Mark everyone in one keep mask: giving `--keep` more than once is a wrong command line, and exits with 2.
+Mark them in white, since a color such as red is too dark to count. If the keep mask marks no pixel at all,
+the fill goes ahead, with a warning on standard error.
 
 **How closely to mark:** cover all of the friend, and go a few pixels past their edge, hair included.
 Any bit that you miss counts as scenery, so it can be copied, or filled if a margin reaches it. Going

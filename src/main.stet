@@ -93,8 +93,19 @@ fn take_turn(options: Options) -> io.Lock? {
   io.lock("{options.out.path()}/") catch io.Error { reason: :unsupported, .. } { none }
 }
 
+fn warn_nobody_is_kept(keep: cli.File) {
+  path = system.unquoted_line(keep.text())
+  Log.line("vanish: {path}: warning: the keep mask has no white, so nobody is kept")
+}
+
 fn save_results(options: Options, done: Fill) {
   scrap_count = cores.map(Result.all, which => save_result(options, done, which)).sum()
+  if options.command is :fill(_, _, Extras { keep: some(name), .. })
+      and done.keep is some(marks)
+      and marks.count() == 0 {
+    warn_nobody_is_kept(name)
+  }
+
   pixels = done.pixel_count().with_noun("pixel", "pixels")
   Console.print("Filled {pixels} with {scrap_count.with_noun("scrap", "scraps")} of scenery.")
 }

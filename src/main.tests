@@ -718,13 +718,13 @@ test "with no paint the picture comes back, even if all of it is kept" with scen
 }
 
 test "if no pixel is kept, the results are those without --keep" with scenarios {
-  keep = each(mask_of(12, 10, []), small_mask())
+  (keep, stderr) = each((mask_of(12, 10, []), no_white_warning("keep")), (small_mask(), ""))
   format = each("", "--png")
   with_tool(() => {
     write_inputs("photo", "mask")
     write_mask("keep", keep)
     expect run_command("fill photo mask --keep keep -o out {format}")
-      == run_command("fill photo mask -o bare {format}")
+      == CommandResult { ..run_command("fill photo mask -o bare {format}"), stderr }
     expect files_in("out").size == 3 and files_in("out") == files_in("bare")
   })
 }
