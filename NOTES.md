@@ -11,7 +11,7 @@ The gap is my paint and its margin. The margin is every other pixel that isn't k
 3. Scenery is only borrowed from patches that lie wholly inside the picture and clear of the gap and of whoever I keep.
 4. The stranger leaves no trace: what was under the paint or in its margin has no effect on the result.
 5. The same picture, masks, margin and seed give the same result, on any number of cores.
-6. No command, `demo` included, ever changes a picture, a mask or a keep mask of mine.
+6. No command, `demo` included, ever changes a picture, a mask or a keep mask of mine, unless I piped it in.
 7. A megapixel picture with a tenth painted out takes seconds at most. A margin of any width takes about as long as painting that gap by hand.
 8. A refused demo leaves the folder's files exactly as they were.
 9. Whoever I keep stays exactly as they were, however wide the margin, and leaves no trace in the gap: nothing is borrowed from them, and changing their colors changes no filled pixel and no origin.

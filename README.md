@@ -78,10 +78,25 @@ On four cores, with about a tenth painted out, and counting reading and saving:
 A fill with `--keep` takes as long as one with the friend painted out too, and 4 MB more for each
 megapixel. One with `--grow` takes about the time and the memory of that gap painted by hand, whatever N is.
 
+## When a fill looks wrong
+The gap can only get what's clear of it and of whoever is kept, and `vanish` can't tell when that looks
+wrong, so it still exits with 0. origins.ppm shows where a wrong scrap came from.
+
+| When | What you may see | What to do |
+|-|-|-|
+| Little or none of the sky, say, is left in clear squares of 8 by 8 | Other scenery in its place | Paint and keep less of it, or use a smaller `--grow` |
+| Wires, specks or a crowd are round a gap that's small beside your other paint and keep marks, or the scenery there is close in color to some other | Other scenery, in the stranger's shape | Fill in several runs |
+| There are many wires, specks or strangers | Bricks or fences lose their pattern, and a large picture takes longer | Fill in several runs |
+| A wide gap takes in a corner or a whole side of the picture | A horizon that bends or stops | Crop that part off, or fill it in narrower pieces |
+| Any time | A small blemish | Try another `--seed` |
+
+To fill in several runs, paint only the wires and specks first, and then one stranger at a time. Give each
+run the last one's filled.ppm as its picture, and another `--out`.
+
 ## How it works
 A patch is 8 by 8 pixels of four bytes (red, green, blue and roughness), so a row is one vector
 (src/canvas.stet, src/level.stet). The picture is halved until the gap is about two patches across
-(src/search.stet), or until halving it again would leave no patch with the colors round the gap
+(src/search.stet), or until halving it again would leave too few patches with the colors round the gap
 (src/palette.stet). There the gap gets a first guess (src/guess.stet). At each size, every patch that
 touches the gap improves its offset by trying its neighbors' and random jumps (src/sweep.stet), and
 then the patches vote on the gap's colors (src/blend.stet). The last vote picks a single source for
@@ -120,8 +135,7 @@ code and the digests in test/megapixel.py. The fast code only leaves out work th
 
 **Where the proofs stop:**
 - They don't say that the fill looks right, since any clear patch would meet them. That's only tested,
-  on a few scenes, and it can go wrong: with thin wires painted out as well as the stranger, part of the
-  sky was filled with sand (REVIEWS.md).
+  on the demo's beach and on pictures of flat colors (test/looks.py), and it can go wrong as said above.
 - Only reading is proved not to crash, and even there memory can run out. The margin, the search and the
   writers check their indexes and sizes on every run, so a slip in one of those would stop the program.
   That none does, and that the search ends, is only tested.
@@ -143,6 +157,8 @@ code and the digests in test/megapixel.py. The fast code only leaves out work th
 - Your files: a result never replaces a file that you name as an input. A file that you pipe in, as with
   `cat`, has no such protection. Each result is whole, old or new, when another can't be saved, and two
   runs don't mix their results.
+- A second `--keep` is refused, a keep mask with no white gets its warning, and an input behind a link that
+  leads out of the output folder is refused with advice.
 - The demo: it saves the snap that it fills, its friend is whole and touches the gap, and when a name is
   taken it's refused and changes nothing.
 - The map of origins, the counts in the last line, which values `--grow` takes, the order in which faults
