@@ -89,6 +89,24 @@ test "fill saves the filled picture and its origins" with scenarios {
   })
 }
 
+test "a gray picture is filled where the mask's mean is 128, and not where it's just under"
+    with scenarios {
+  grays = grid_of(17, 9, (x, y) => u8(if (x, y) == (3, 4) { 'S' } else { 'a' })).cells
+  mask = grid_of(17, 9, (x, y) => match (x, y) {
+    (1, 1) => Color { red: 194, green: 128, blue: 61 }
+    (3, 4) => Color { red: 194, green: 128, blue: 62 }
+    else => picture.gray('.')
+  })
+
+  with_tool(() => {
+    write_file("gray.pgm", concat(["P5 # from my scanner\n17 9\n255\n", grays]))
+    write_file("mask.ppm", encode(mask))
+    expect run_command("fill gray.pgm mask.ppm -o out")
+      == CommandResult { stdout: "Filled 1 pixel with 1 scrap of scenery.\n" }
+    expect saved_picture("out/filled.ppm") == flat(17, 9)
+  })
+}
+
 test "an input that can't be used is explained, and nothing is saved" with scenarios {
   with_tool(() => {
     write_inputs("photo", "mask")
@@ -337,9 +355,9 @@ test "a picture that a stopped run left unfinished isn't cleared away if it's an
   leftover = "out/.filled.ppm.2345de34386892e0.saving~"
   with_tool(() => {
     write_inputs(leftover, "mask")
-    run = run_command("fill {leftover} mask -o out")
-    expect read_file_bytes(leftover) is not none
-    expect run.exit_code == 1
+    expect run_command("fill {leftover} mask -o out")
+      == refusal("\"{leftover}\": a result would replace it, so choose another --out")
+    expect files_in("out").size == 1 and saved_picture(leftover) == small_photo()
   })
 }
 
@@ -741,6 +759,33 @@ test "a keep mask of another size is refused by name, even with no paint" with s
   })
 }
 
+test "a keep mask's name is in quotes if it's damaged, but not if it's of another size"
+    with scenarios {
+  command = "fill picture.ppm mask.ppm --keep 'my friend.ppm' -o out"
+  with_tool(() => {
+    _ = write_snap_with_outline(9, [(3, 4)], 0)
+    write_mask("my friend.ppm", mask_of(9, 17, []))
+    expect run_command(command)
+      == refusal("my friend.ppm: the keep mask has to be the same size as the picture")
+
+    keep = picture.drawing_of(grid_of(17, 9, (x, _) => x == 4))
+    write_file("my friend.ppm", concat([encode(keep), "\n"]))
+    expect run_command(command)
+      == refusal("\"my friend.ppm\": it has more bytes after its last pixel")
+    expect files_in("out") == []
+  })
+}
+
+test "a mask of another size is reported before a keep mask that isn't a picture" with scenarios {
+  with_tool(() => {
+    write_file("picture.ppm", encode(flat(17, 9)))
+    write_mask("mask.ppm", mask_of(9, 17, []))
+    write_file("keep.ppm", "not a picture\n")
+    expect run_command(fill_and_keep) == refusal("the mask has to be the same size as the picture")
+    expect files_in("out") == []
+  })
+}
+
 test "a keep mask is refused as a mask is, and after the picture and the mask" with scenarios {
   with_tool(() => {
     write_inputs("photo", "mask")
@@ -979,6 +1024,18 @@ test "a margin spares whoever is kept, and no color in it or on them affects the
   })
 }
 
+test "a margin gets the one corner that a keep mask leaves, as a scrap of its own" with scenarios {
+  with_tool(() => {
+    _ = write_snap_with_outline(9, [(3, 4)], 0)
+    write_mask("keep.ppm", grid_of(17, 9, (x, y) => {
+      1 <= x <= 5 and 2 <= y <= 6 and (x, y) is not (1, 2) | (3, 4)
+    }))
+
+    expect run_command("{fill_and_keep} --grow 2")
+      == CommandResult { stdout: "Filled 2 pixels with 2 scraps of scenery.\n" }
+  })
+}
+
 test "a second --keep is a wrong command line, and the first keep mask stays" with scenarios {
   options = each(
     "--keep keep.ppm --keep other.ppm -o out",
@@ -1057,6 +1114,7 @@ test "a file that's named --keep isn't a second one" with scenarios {
     write_inputs("--keep", "mask")
     write_mask("keep", small_keep())
     expect run_command("fill --keep keep -o out -- --keep mask").exit_code == 0
+    expect saved_results("out") == plain_results(small_photo(), small_mask(), small_keep())
     expect run_command("fill ./--keep mask --keep=--keep -o out").exit_code != 2
   })
 }
