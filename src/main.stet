@@ -1,27 +1,21 @@
 // The command line, and which files are opened and saved.
 import cli
-import cores
 import file_changes
 import file_details
-import file_trees
 import io
 import system
 import ./bitmap { Bitmap }
 import ./canvas { Canvas }
-import ./drawing { Drawing }
-import ./fill { Fill }
+import ./fill
 import ./image
 import ./input { Input }
 import ./links
 import ./margin { Margin }
 import ./netpbm
-import ./origin_list
-import ./origin_map { OriginMap }
+import ./output { Output }
 import ./picture { Picture }
-import ./png
 import ./rules { has_last_inputs, is_last_keep }
 import ./scenes { Scene, Snap }
-import ./scraps
 
 // Fills the painted-out part of a picture with scenery from elsewhere in it.
 data Options {
@@ -51,74 +45,15 @@ Options is cli.Cli { command as "COMMAND", out as "-o --out FOLDER" }
 Extras is cli.Cli { keep as "--keep FILE" }
 Demo is cli.Cli { scene as "--scene" }
 
-fn Options.image_name(self, stem: Str) -> Text {
-  if @png { "{stem}.png" } else { "{stem}.ppm" }
-}
-
-fn Options.path_for(self, name: Str) -> Path { "{@out.path()}/{name}" }
-
-// Passes an image's file to `add`, in the format that was chosen.
-fn write_image<E>(options: Options, shown: Drawing, add: fn([u8]) fails E) {
-  if options.png { add(png.encode(shown)) } else { _ = shown.write_ppm(add) }
-}
-
-fn save_image(options: Options, stem: Str, shown: Drawing) {
-  io.save_with(options.path_for(options.image_name(stem)), add => write_image(options, shown, add))
-}
-
-type Result = filled | map | list
-
-// Returns the number of scraps, if it had to find them.
-fn save_result(options: Options, done: Fill, which: Result) -> Int {
-  match which {
-    :filled => save_image(options, "filled", :filled(done))
-    :list => io.save_with(options.path_for("origins.csv"), add => {
-      _ = origin_list.write(done.rows, add)
-    })
-    :map => {
-      found = scraps.find(done.rows)
-      map = OriginMap(done, found)
-      save_image(options, "origins", :origins(done, map))
-      return found.scraps.size
-    }
-  }
-
-  0
-}
-
-// Makes the folder, and keeps other runs from saving there until the result is dropped, so that
-// their files aren't mixed. A disk that has no locks is used without one.
-fn take_turn(options: Options) -> io.Lock? {
-  io.make_folders(options.out.path())
-  io.lock("{options.out.path()}/") catch io.Error { reason: :unsupported, .. } { none }
-}
-
-fn warn_nobody_is_kept(keep: cli.File) {
-  path = system.unquoted_line(keep.text())
-  Log.line("vanish: {path}: warning: the keep mask has no white, so nobody is kept")
-}
-
-fn save_results(options: Options, done: Fill) {
-  scrap_count = cores.map(Result.all, which => save_result(options, done, which)).sum()
-  if options.command is :fill(_, _, Extras { keep: some(name), .. })
-      and done.keep is some(marks)
-      and marks.count() == 0 {
-    warn_nobody_is_kept(name)
-  }
-
-  pixels = done.pixel_count().with_noun("pixel", "pixels")
-  Console.print("Filled {pixels} with {scrap_count.with_noun("scrap", "scraps")} of scenery.")
-}
-
 type BadInput { file: Text, why: LogLine }
 
 // Opens an input, unless one of the results would replace it.
 //
 // The limits don't let a link lead out of the output folder, since the program may edit that. When
 // they stop one, the runtime prints advice for a programmer, so the plain cases are refused first.
-fn open_input(options: Options, name: cli.File, is_whole: Bool) -> Input {
+fn open_input(out: Output, name: cli.File, is_whole: Bool) -> Input {
   // If the look fails, opening the file will say what's wrong.
-  if is_plainly_linked_out(options, name) catch io.Error(_) { false } {
+  if is_plainly_linked_out(out, name) catch io.Error(_) { false } {
     why: LogLine = "it's behind a link that leads out of the output folder, so choose another --out"
     fail BadInput { file: name.text(), why }
   }
@@ -135,17 +70,20 @@ fn open_input(options: Options, name: cli.File, is_whole: Bool) -> Input {
     }
   }
 
-  refuse_to_replace(options, name)
+  if out.would_replace(name.path()) {
+    fail BadInput { file: name.text(), why: "a result would replace it, so choose another --out" }
+  }
+
   opened
 }
 
 // Whether the first link on the way to a file is in the output folder, and its text leads out.
-fn is_plainly_linked_out(options: Options, file: cli.File) -> Bool {
-  (given, real) = (options.out.text(), io.real_path(options.out.path()))
+fn is_plainly_linked_out(out: Output, file: cli.File) -> Bool {
+  (given, real) = (out.folder.text(), io.real_path(out.folder.path()))
   names = (links.names_below(given, file.text()) else links.names_below(real, file.text()))
     else return false
   for depth in 0..names.size {
-    path = options.out.path().inside(names[..depth + 1].join("/")) else return false
+    path = out.folder.path().inside(names[..depth + 1].join("/")) else return false
     if io.stat_no_follow(path)?.kind == :link {
       target = system.decode_file_name(file_details.link_target(path))
       return links.leads_out(target, depth, [given, real])
@@ -161,30 +99,18 @@ fn is_way_barred(file: cli.File) -> Bool {
   false
 }
 
-fn refuse_to_replace(options: Options, file: cli.File) {
-  results: List<Text> = [options.image_name("filled"), options.image_name("origins"), "origins.csv"]
-
-  // A save also clears away the hidden file that a stopped one left.
-  present = io.list_names(options.out.path()) catch io.Error { reason: :missing, .. } { [] }
-  for name in results + present.filter(name => file_trees.is_unfinished(name)) {
-    if io.is_same_file(file.path(), options.path_for(name)) {
-      fail BadInput { file: file.text(), why: "a result would replace it, so choose another --out" }
-    }
-  }
-}
-
 // If a file changes while it's read in pieces, it's read again, whole.
-fn load_files(options: Options, photo_name: cli.File, mask_name: cli.File) -> (Canvas, Bitmap) {
+fn load_files(out: Output, photo_name: cli.File, mask_name: cli.File) -> (Canvas, Bitmap) {
   claim never panics
   claim never uses files except [files.read]
   claim if succeeds {
     result.1.is_trimmed() and has_last_inputs(result.0, result.1, 0, none)
   }
 
-  var photo = open_input(options, photo_name, false), mask = open_input(options, mask_name, false)
+  var photo = open_input(out, photo_name, false), mask = open_input(out, mask_name, false)
   image.load(photo, mask) catch io.Error { reason: :changed, .. } {
-    if photo.contents is :in_pieces(_, _) { photo = open_input(options, photo_name, true) }
-    if mask.contents is :in_pieces(_, _) { mask = open_input(options, mask_name, true) }
+    if photo.contents is :in_pieces(_, _) { photo = open_input(out, photo_name, true) }
+    if mask.contents is :in_pieces(_, _) { mask = open_input(out, mask_name, true) }
     image.load(photo, mask)
   }
 }
@@ -192,27 +118,27 @@ fn load_files(options: Options, photo_name: cli.File, mask_name: cli.File) -> (C
 type WrongKeepSize { file: Text }
 
 // This comes after `load_files`, so that a fault in the picture or the mask is reported first.
-fn load_keep_file(options: Options, name: cli.File, gap: Bitmap) -> Bitmap {
+fn load_keep_file(out: Output, name: cli.File, gap: Bitmap) -> Bitmap {
   claim never panics
   claim never uses files except [files.read]
   claim if succeeds { is_last_keep(result) }
 
-  keep = open_input(options, name, false)
+  keep = open_input(out, name, false)
   marks = image.load_keep(keep, gap) catch io.Error { reason: :changed, .. } {
-    image.load_keep(open_input(options, name, true), gap)
+    image.load_keep(open_input(out, name, true), gap)
   }
 
   marks else fail WrongKeepSize { file: name.text() }
 }
 
 // Whether the name is a file, and not a link, that has just the bytes of this image.
-fn has_image(options: Options, name: Str, shown: Picture) -> Bool {
-  path = options.path_for(name)
+fn has_image(out: Output, name: Str, shown: Picture) -> Bool {
+  path = out.path_for(name)
   if io.stat_no_follow(path)?.kind != :file { return false }
 
   file = io.open(path) catch io.Error { reason: :denied, .. } { return false }
   var at = 0, is_same = true
-  write_image(options, :picture(shown), piece => {
+  out.write_image(:picture(shown), piece => {
     is_same = is_same and file.read_exact(at, piece.size) == piece
     at += piece.size
   })
@@ -222,21 +148,21 @@ fn has_image(options: Options, name: Str, shown: Picture) -> Bool {
 
 type NameState = free | has_image | taken
 
-fn state_of(options: Options, name: Str, shown: Picture) -> NameState {
-  if not io.exists(options.path_for(name)) { return :free }
+fn state_of(out: Output, name: Str, shown: Picture) -> NameState {
+  if not io.exists(out.path_for(name)) { return :free }
 
-  if has_image(options, name, shown) { :has_image } else { :taken }
+  if has_image(out, name, shown) { :has_image } else { :taken }
 }
 
 // Fails if another file has taken the name meanwhile, since the folder's lock only keeps out other
 // runs. `io.save_new` would need the whole file in memory.
-fn save_new_image(options: Options, name: Str, shown: Picture) {
-  folder = io.Folder.open_to_edit(options.out.path())
+fn save_new_image(out: Output, name: Str, shown: Picture) {
+  folder = io.Folder.open_to_edit(out.folder.path())
   how = file_changes.SaveOptions { mode: 0o666, overwrite: :nothing }
   file_changes.save_many((edit batch) => {
-    batch.stage(folder, name, how, add => write_image(options, :picture(shown), add))
+    batch.stage(folder, name, how, add => out.write_image(:picture(shown), add))
   }) catch e {
-    if not (e.reason is :exists and has_image(options, name, shown)) { fail e }
+    if not (e.reason is :exists and has_image(out, name, shown)) { fail e }
   }
 }
 
@@ -244,21 +170,19 @@ type InTheWay { name: Text }
 
 // Looks at all the names before it saves any, so that a refusal changes nothing. `images` has each
 // one's stem.
-fn save_snap(options: Options, images: [(Str, Picture)]) {
+fn save_snap(out: Output, images: [(Str, Picture)]) {
   // The first is looked at last, so it's the one named even if several arrive between the looks.
   var states = List.filled(images.size, NameState.free)
-  for k, (stem, shown) in reverse images {
-    states[k] = state_of(options, options.image_name(stem), shown)
-  }
+  for k, (stem, shown) in reverse images { states[k] = state_of(out, out.image_name(stem), shown) }
 
-  if states.find(:taken) is some(k) { fail InTheWay { name: options.image_name(images[k].0) } }
+  if states.find(:taken) is some(k) { fail InTheWay { name: out.image_name(images[k].0) } }
 
   for k, (stem, shown) in images {
-    if states[k] is :free { save_new_image(options, options.image_name(stem), shown) }
+    if states[k] is :free { save_new_image(out, out.image_name(stem), shown) }
   }
 }
 
-fn make_up(options: Options, demo: Demo) -> (Canvas, Bitmap, Bitmap?) {
+fn make_up(out: Output, demo: Demo, seed: Int) -> (Canvas, Bitmap, Bitmap?) {
   // Making up a snap never replaces a file, whatever is in the folder or arrives there meanwhile.
   claim never uses files except [
     files.read,
@@ -275,13 +199,13 @@ fn make_up(options: Options, demo: Demo) -> (Canvas, Bitmap, Bitmap?) {
     if result.2 is some(marks) { is_last_keep(marks) } else { not demo.friend }
   }
 
-  snap = Snap { scene: demo.scene, width: demo.width, seed: options.seed, has_friend: demo.friend }
+  snap = Snap { scene: demo.scene, width: demo.width, seed, has_friend: demo.friend }
   var images: List<(Str, Picture)> = [
     ("picture", snap.picture()),
     ("mask", picture.drawing_of(snap.mask())),
   ]
   if demo.friend { images.push(("keep", picture.drawing_of(snap.keep_mask()))) }
-  save_snap(options, images)
+  save_snap(out, images)
 
   // Each image is freed as soon as it's an input, to keep the peak of memory down.
   var inputs = List<Input>()
@@ -310,30 +234,45 @@ spec fn Command.margin(self) -> Int {
 fn run(options: Options) {
   // The fill that's saved is of the inputs that were read last, with the margin that was asked for,
   // so its rows keep rules 1 to 3.
-  claim before save_results(_, done) {
+  claim before Output.save_results(_, done) {
     has_last_inputs(done.canvas, done.gap, options.command.margin(), done.keep)
   }
 
   // A keep mask that was asked for is never left out.
-  claim before save_results(_, done) {
+  claim before Output.save_results(_, done) {
     if done.keep is some(marks) { is_last_keep(marks) } else { not options.command.has_keep_mask() }
   }
 
+  out = Output { folder: options.out, is_png: options.png }
   match options.command {
     :fill(photo, mask, Extras { keep, grow }) => {
-      var (canvas, paint) = load_files(options, photo, mask)
-      marks: Bitmap? = if keep is some(name) { load_keep_file(options, name, paint) } else { none }
+      var (canvas, paint) = load_files(out, photo, mask)
+      marks: Bitmap? = if keep is some(name) { load_keep_file(out, name, paint) } else { none }
       gap = margin.widen(edit canvas, paint, grow, marks)
       done = fill.fill(canvas, gap, options.seed, marks)
-      _turn = take_turn(options)
-      save_results(options, done)
+      _turn = out.take_turn()
+      scrap_count = out.save_results(done)
+      if keep is some(name) and done.keep?.count() == 0 { warn_nobody_is_kept(name) }
+      print_counts(done.pixel_count(), scrap_count)
     }
     :demo(demo) => {
-      _turn = take_turn(options)
-      (canvas, gap, marks) = make_up(options, demo)
-      save_results(options, fill.fill(canvas, gap, options.seed, marks))
+      _turn = out.take_turn()
+      (canvas, gap, marks) = make_up(out, demo, options.seed)
+      done = fill.fill(canvas, gap, options.seed, marks)
+      scrap_count = out.save_results(done)
+      print_counts(done.pixel_count(), scrap_count)
     }
   }
+}
+
+fn warn_nobody_is_kept(keep: cli.File) {
+  path = system.unquoted_line(keep.text())
+  Log.line("vanish: {path}: warning: the keep mask has no white, so nobody is kept")
+}
+
+fn print_counts(pixel_count: Int, scrap_count: Int) {
+  pixels = pixel_count.with_noun("pixel", "pixels")
+  Console.print("Filled {pixels} with {scrap_count.with_noun("scrap", "scraps")} of scenery.")
 }
 
 // `cli` takes the last of a repeated option, and if `keep` were a list, the help would say that it

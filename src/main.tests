@@ -12,6 +12,7 @@ import ./plain/fill as plain_fill
 import ./plain/margin as plain_margin
 import ./plain/origin_map as plain_map
 import ./plain/scraps as plain_scraps
+import ./png
 import ./samples { Blot, decode, encode, mask_of, static_noise }
 
 fn with_tool(scene: fn()) {
