@@ -1,7 +1,6 @@
 // The command line, and which files are opened and saved.
 import cli
 import file_changes
-import file_details
 import io
 import system
 import ./bitmap { Bitmap }
@@ -48,26 +47,18 @@ Demo is cli.Cli { scene as "--scene" }
 type BadInput { file: Text, why: LogLine }
 
 // Opens an input, unless one of the results would replace it.
-//
-// The limits don't let a link lead out of the output folder, since the program may edit that. When
-// they stop one, the runtime prints advice for a programmer, so the plain cases are refused first.
 fn open_input(out: Output, name: cli.File, is_whole: Bool) -> Input {
-  // If the look fails, opening the file will say what's wrong.
-  if is_plainly_linked_out(out, name) catch io.Error(_) { false } {
-    why: LogLine = "it's behind a link that leads out of the output folder, so choose another --out"
+  if links.refusal_before_opening(out.folder, name) is some(why) {
     fail BadInput { file: name.text(), why }
   }
 
   opened = (if is_whole { Input.read(name.path()) } else { Input.open(name.path()) }) catch e {
-    match e {
-      netpbm.Problem(problem) => fail BadInput { file: name.text(), why: problem.message }
-      io.Error(failure) => {
-        if not (failure.reason is :denied and is_way_barred(name)) { fail failure }
-        why: LogLine =
-          "access is denied. If it's behind a link in the output folder, choose another --out"
-        fail BadInput { file: name.text(), why }
-      }
+    why = match e {
+      netpbm.Problem(problem) => problem.message
+      io.Error(failure) => links.refusal_after(failure, name) else fail failure
     }
+
+    fail BadInput { file: name.text(), why }
   }
 
   if out.would_replace(name.path()) {
@@ -75,28 +66,6 @@ fn open_input(out: Output, name: cli.File, is_whole: Bool) -> Input {
   }
 
   opened
-}
-
-// Whether the first link on the way to a file is in the output folder, and its text leads out.
-fn is_plainly_linked_out(out: Output, file: cli.File) -> Bool {
-  (given, real) = (out.folder.text(), io.real_path(out.folder.path()))
-  names = (links.names_below(given, file.text()) else links.names_below(real, file.text()))
-    else return false
-  for depth in 0..names.size {
-    path = out.folder.path().inside(names[..depth + 1].join("/")) else return false
-    if io.stat_no_follow(path)?.kind == :link {
-      target = system.decode_file_name(file_details.link_target(path))
-      return links.leads_out(target, depth, [given, real])
-    }
-  }
-
-  false
-}
-
-// A file that's only unreadable can still be looked at.
-fn is_way_barred(file: cli.File) -> Bool {
-  _ = io.stat(file.path()) catch e { return e.reason is :denied }
-  false
 }
 
 // If a file changes while it's read in pieces, it's read again, whole.
