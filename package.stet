@@ -5,4 +5,4 @@ limits src/main.stet
   may read args
   may edit $--out
   only src/main, src/output may use files except files.read
-  only src/input, src/links, src/main, src/output may use files.read
+  only src/input, src/links, src/loading, src/main, src/output may use files.read

@@ -8,9 +8,8 @@ import ./canvas { Canvas }
 import ./fill
 import ./image
 import ./input { Input }
-import ./links
+import ./loading { BadInput, WrongKeepSize, load_files, load_keep_file }
 import ./margin { Margin }
-import ./netpbm
 import ./output { Output }
 import ./picture { Picture }
 import ./rules { has_last_inputs, is_last_keep }
@@ -43,62 +42,6 @@ data Demo {
 Options is cli.Cli { command as "COMMAND", out as "-o --out FOLDER" }
 Extras is cli.Cli { keep as "--keep FILE" }
 Demo is cli.Cli { scene as "--scene" }
-
-type BadInput { file: Text, why: LogLine }
-
-// Opens an input, unless one of the results would replace it.
-fn open_input(out: Output, name: cli.File, is_whole: Bool) -> Input {
-  if links.refusal_before_opening(out.folder, name) is some(why) {
-    fail BadInput { file: name.text(), why }
-  }
-
-  opened = (if is_whole { Input.read(name.path()) } else { Input.open(name.path()) }) catch e {
-    why = match e {
-      netpbm.Problem(problem) => problem.message
-      io.Error(failure) => links.refusal_after(failure, name) else fail failure
-    }
-
-    fail BadInput { file: name.text(), why }
-  }
-
-  if out.would_replace(name.path()) {
-    fail BadInput { file: name.text(), why: "a result would replace it, so choose another --out" }
-  }
-
-  opened
-}
-
-// If a file changes while it's read in pieces, it's read again, whole.
-fn load_files(out: Output, photo_name: cli.File, mask_name: cli.File) -> (Canvas, Bitmap) {
-  claim never panics
-  claim never uses files except [files.read]
-  claim if succeeds {
-    result.1.is_trimmed() and has_last_inputs(result.0, result.1, 0, none)
-  }
-
-  var photo = open_input(out, photo_name, false), mask = open_input(out, mask_name, false)
-  image.load(photo, mask) catch io.Error { reason: :changed, .. } {
-    if photo.contents is :in_pieces(_, _) { photo = open_input(out, photo_name, true) }
-    if mask.contents is :in_pieces(_, _) { mask = open_input(out, mask_name, true) }
-    image.load(photo, mask)
-  }
-}
-
-type WrongKeepSize { file: Text }
-
-// This comes after `load_files`, so that a fault in the picture or the mask is reported first.
-fn load_keep_file(out: Output, name: cli.File, gap: Bitmap) -> Bitmap {
-  claim never panics
-  claim never uses files except [files.read]
-  claim if succeeds { is_last_keep(result) }
-
-  keep = open_input(out, name, false)
-  marks = image.load_keep(keep, gap) catch io.Error { reason: :changed, .. } {
-    image.load_keep(open_input(out, name, true), gap)
-  }
-
-  marks else fail WrongKeepSize { file: name.text() }
-}
 
 // Whether the name is a file, and not a link, that has just the bytes of this image.
 fn has_image(out: Output, name: Str, shown: Picture) -> Bool {

@@ -7,6 +7,7 @@ import server/scenarios {
   CommandResult, main_host, read_file_bytes, remove_file, run_command, write_file,
 }
 import ./input { front_size }
+import ./netpbm
 import ./picture { Color, Mask, Picture, grid_of }
 import ./plain/fill as plain_fill
 import ./plain/margin as plain_margin
