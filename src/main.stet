@@ -1,17 +1,13 @@
-// The command line, and which files are opened and saved.
+// The command line: what each command does, and what it prints.
 import cli
-import file_changes
 import io
 import system
 import ./bitmap { Bitmap }
-import ./canvas { Canvas }
+import ./demo { InTheWay, make_up }
 import ./fill
-import ./image
-import ./input { Input }
 import ./loading { BadInput, WrongKeepSize, load_files, load_keep_file }
 import ./margin { Margin }
 import ./output { Output }
-import ./picture { Picture }
 import ./rules { has_last_inputs, is_last_keep }
 import ./scenes { Scene, Snap }
 
@@ -43,99 +39,10 @@ Options is cli.Cli { command as "COMMAND", out as "-o --out FOLDER" }
 Extras is cli.Cli { keep as "--keep FILE" }
 Demo is cli.Cli { scene as "--scene" }
 
-// Whether the name is a file, and not a link, that has just the bytes of this image.
-fn has_image(out: Output, name: Str, shown: Picture) -> Bool {
-  path = out.path_for(name)
-  if io.stat_no_follow(path)?.kind != :file { return false }
-
-  file = io.open(path) catch io.Error { reason: :denied, .. } { return false }
-  var at = 0, is_same = true
-  out.write_image(:picture(shown), piece => {
-    is_same = is_same and file.read_exact(at, piece.size) == piece
-    at += piece.size
-  })
-
-  is_same and file.size() == at
-}
-
-type NameState = free | has_image | taken
-
-fn state_of(out: Output, name: Str, shown: Picture) -> NameState {
-  if not io.exists(out.path_for(name)) { return :free }
-
-  if has_image(out, name, shown) { :has_image } else { :taken }
-}
-
-// Fails if another file has taken the name meanwhile, since the folder's lock only keeps out other
-// runs. `io.save_new` would need the whole file in memory.
-fn save_new_image(out: Output, name: Str, shown: Picture) {
-  folder = io.Folder.open_to_edit(out.folder.path())
-  how = file_changes.SaveOptions { mode: 0o666, overwrite: :nothing }
-  file_changes.save_many((edit batch) => {
-    batch.stage(folder, name, how, add => out.write_image(:picture(shown), add))
-  }) catch e {
-    if not (e.reason is :exists and has_image(out, name, shown)) { fail e }
-  }
-}
-
-type InTheWay { name: Text }
-
-// Looks at all the names before it saves any, so that a refusal changes nothing. `images` has each
-// one's stem.
-fn save_snap(out: Output, images: [(Str, Picture)]) {
-  // The first is looked at last, so it's the one named even if several arrive between the looks.
-  var states = List.filled(images.size, NameState.free)
-  for k, (stem, shown) in reverse images { states[k] = state_of(out, out.image_name(stem), shown) }
-
-  if states.find(:taken) is some(k) { fail InTheWay { name: out.image_name(images[k].0) } }
-
-  for k, (stem, shown) in images {
-    if states[k] is :free { save_new_image(out, out.image_name(stem), shown) }
-  }
-}
-
-fn make_up(out: Output, demo: Demo, seed: Int) -> (Canvas, Bitmap, Bitmap?) {
-  // Making up a snap never replaces a file, whatever is in the folder or arrives there meanwhile.
-  claim never uses files except [
-    files.read,
-    io.Folder.open_to_edit,
-    file_changes.save_many,
-    file_changes.SaveBatch.stage,
-  ]
-  claim before file_changes.SaveBatch.stage(options: how) { how.overwrite == :nothing }
-  claim if succeeds {
-    result.1.is_trimmed() and has_last_inputs(result.0, result.1, 0, none)
-  }
-
-  claim if succeeds {
-    if result.2 is some(marks) { is_last_keep(marks) } else { not demo.friend }
-  }
-
-  snap = Snap { scene: demo.scene, width: demo.width, seed, has_friend: demo.friend }
-  var images: List<(Str, Picture)> = [
-    ("picture", snap.picture()),
-    ("mask", picture.drawing_of(snap.mask())),
-  ]
-  if demo.friend { images.push(("keep", picture.drawing_of(snap.keep_mask()))) }
-  save_snap(out, images)
-
-  // Each image is freed as soon as it's an input, to keep the peak of memory down.
-  var inputs = List<Input>()
-  for (_, shown) in take images { inputs.push(Input.of(shown)) }
-  (canvas, gap) = image.load(inputs[0], inputs[1])
-  marks: Bitmap? = if demo.friend {
-    image.load_keep(inputs[2], gap) else panic("it's the snap's size")
-  } else {
-    none
-  }
-
-  (canvas, gap, marks)
-}
-
 spec fn Command.has_keep_mask(self) -> Bool {
   match self {
     :fill(_, _, Extras { keep, .. }) => keep is not none
-    :demo(demo) => demo.friend
+    :demo(Demo { friend, .. }) => friend
   }
 }
 
@@ -167,9 +74,10 @@ fn run(options: Options) {
       if keep is some(name) and done.keep?.count() == 0 { warn_nobody_is_kept(name) }
       print_counts(done.pixel_count(), scrap_count)
     }
-    :demo(demo) => {
+    :demo(Demo { scene, width, friend }) => {
+      snap = Snap { scene, width, seed: options.seed, has_friend: friend }
       _turn = out.take_turn()
-      (canvas, gap, marks) = make_up(out, demo, options.seed)
+      (canvas, gap, marks) = make_up(out, snap)
       done = fill.fill(canvas, gap, options.seed, marks)
       scrap_count = out.save_results(done)
       print_counts(done.pixel_count(), scrap_count)

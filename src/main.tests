@@ -6,7 +6,7 @@ import tasks
 import server/scenarios {
   CommandResult, main_host, read_file_bytes, remove_file, run_command, write_file,
 }
-import ./input { front_size }
+import ./input { Input, front_size }
 import ./netpbm
 import ./picture { Color, Mask, Picture, grid_of }
 import ./plain/fill as plain_fill
