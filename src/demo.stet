@@ -94,7 +94,7 @@ pub fn make_up(out: Output, snap: Snap) -> (Canvas, Bitmap, Bitmap?) {
   for (_, shown) in take images { inputs.push(Input.of(shown)) }
   (canvas, gap) = image.load(inputs[0], inputs[1])
   marks: Bitmap? = if snap.has_friend {
-    image.load_keep(inputs[2], gap) else panic("it's the snap's size")
+    image.load_keep(inputs[2], out.image_name("keep"), gap)
   } else {
     none
   }

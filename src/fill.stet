@@ -24,13 +24,13 @@ spec fn are_fair(rows: [List<Run>], gap: Bitmap, keep: Bitmap?) -> Bool {
 }
 
 pub table Problem      | message: LogLine {
-  sizes_differ         | "the mask has to be the same size as the picture"
   no_scenery           | "there's no scenery to borrow: no square of 8 by 8 pixels is clear of the mask"
   no_scenery_with_keep | "there's no scenery to borrow: no square of 8 by 8 pixels is clear of the mask and the keep mask"
 }
 
 pub fn fill(take canvas: Canvas, take gap: Bitmap, seed: Int, take keep: Bitmap? = none) -> Fill
     fails Problem {
+  require gap.width == canvas.width, gap.height == canvas.height
   require if keep is some(marks) {
     marks.width == gap.width and marks.height == gap.height
   } else {
@@ -40,19 +40,16 @@ pub fn fill(take canvas: Canvas, take gap: Bitmap, seed: Int, take keep: Bitmap?
   proved require gap.is_trimmed()
   claim if succeeds { result.gap == gap and result.keep == keep }
 
-  // Masks of the right size are only refused if there's paint, and they leave no patch clear.
-  claim if gap.width == canvas.width and gap.height == canvas.height {
-    succeeds
-      or (gap.has_any() and match keep {
-        none => fails :no_scenery and not gap.has_clear_patch()
-        some(marks) => fails :no_scenery_with_keep and not have_clear_patch(gap, marks)
-      })
-  }
+  // It only refuses if there's paint, and the masks leave no patch clear.
+  claim succeeds
+    or (gap.has_any() and match keep {
+      none => fails :no_scenery and not gap.has_clear_patch()
+      some(marks) => fails :no_scenery_with_keep and not have_clear_patch(gap, marks)
+    })
 
   // The search leaves the pixels outside the mask alone.
   claim if succeeds { keeps_scenery(gap, 0, canvas.bytes, result.canvas.bytes) }
 
-  if gap.width != canvas.width or gap.height != canvas.height { fail :sizes_differ }
   if gap.is_blank() {
     rows = List.filled(gap.height, List<Run>())
     return Fill(canvas, gap, rows, keep)

@@ -55,10 +55,6 @@ test "one clear patch is enough, in any corner" {
   expect_faithful(picture, mask, filled(picture, mask, 1))
 }
 
-test "a mask of another size is refused, even if it has as many pixels" {
-  expect fill(Canvas.blank(9, 10), Bitmap.blank(10, 9), 1) fails :sizes_differ
-}
-
 test "the seed decides the result, and what's under the paint doesn't" {
   mask = mask_of(45, 21, [Blot { left: 0, top: 3, width: 18, height: 24 }])
   (picture, other) = (static_noise(45, 21, 1), static_noise(45, 21, 2))

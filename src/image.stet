@@ -3,10 +3,10 @@
 import cores
 import io
 import masks
+import system
 import cpu/simd512
 import ./bitmap { Bitmap, bitmap_of, word_size, words_for }
 import ./canvas { Canvas }
-import ./fill
 import ./input { Input }
 import ./netpbm { Layout }
 import ./picture { Side }
@@ -34,6 +34,20 @@ pub spec fn has_colors_of(
   }
 }
 
+// A mask that isn't the size of the picture. A keep mask comes with the name of its file.
+pub type WrongSize = mask | keep_mask(name: Text)
+
+WrongSize is Shown {
+  fn text(self) -> LogLine {
+    match self {
+      :mask => "the mask has to be the same size as the picture"
+      :keep_mask(name) => {
+        "{system.unquoted_line(name)}: the keep mask has to be the same size as the picture"
+      }
+    }
+  }
+}
+
 // About how many bytes of a mask are read at a time.
 const mask_piece_size = 256 * 1024
 
@@ -45,9 +59,11 @@ pub fn load(photo: Input, mask: Input) -> (Canvas, Bitmap) {
     result.0.width == photo.layout.width and result.0.height == photo.layout.height
   }
 
-  // A mask is only refused here if it's of another size.
+  // A mask is refused here if it's of another size, and only then.
   claim if mask.layout.width == photo.layout.width and mask.layout.height == photo.layout.height {
     succeeds or fails io.Error { .. }
+  } else {
+    fails
   }
 
   claim every file: List<u8> {
@@ -75,30 +91,28 @@ pub fn load(photo: Input, mask: Input) -> (Canvas, Bitmap) {
     // A header that's out of date is a reason to read again, and not to refuse.
     photo.check_unchanged()
     mask.check_unchanged()
-    fail fill.Problem.sizes_differ
+    fail WrongSize.mask
   }
 
   gap = load_mask(mask, mask_piece_size)
   (load_picture(photo, gap, 8 * mask_piece_size), gap)
 }
 
-// Returns a keep mask's marks, or none if it isn't the size of the gap.
-pub fn load_keep(keep: Input, gap: Bitmap) -> Bitmap? {
+// Returns a keep mask's marks.
+pub fn load_keep(keep: Input, name: Str, gap: Bitmap) -> Bitmap {
   claim never panics
   claim never uses files except [files.read]
-  claim if succeeds {
-    (result is not none) == (keep.layout.width == gap.width and keep.layout.height == gap.height)
-  }
 
+  // It's refused if it's of another size, and only then.
+  spec is_right_size = keep.layout.width == gap.width and keep.layout.height == gap.height
+  claim if is_right_size { succeeds or fails io.Error { .. } } else { fails }
   claim every file: List<u8> {
-    if succeeds and result is some(marks) and keep.holds(file) {
-      is_paint_of(marks, keep.layout, file)
-    }
+    if succeeds and keep.holds(file) { is_paint_of(result, keep.layout, file) }
   }
 
   if keep.layout.width != gap.width or keep.layout.height != gap.height {
     keep.check_unchanged()
-    return none
+    fail WrongSize.keep_mask(name)
   }
 
   load_mask(keep, mask_piece_size)

@@ -30,3 +30,11 @@ test "paint is whatever is at least half as bright as white" {
   mask = grid_of(2, 1, (x, _) => Color { red: 255, green: 0, blue: u8(128 + x) })
   expect mask_in(encode(mask), 1).words == [0b10]
 }
+
+test "a mask or a keep mask of another size is refused, even if it has as many pixels" {
+  (width, height) = each((10, 9), (9, 9), (10, 10))
+  photo = input_of(encode(static_noise(9, 10, 1)))
+  mask = input_of(encode(static_noise(width, height, 2)))
+  expect load(photo, mask) fails :mask
+  expect load_keep(mask, "keep.ppm", Bitmap.blank(9, 10)) fails :keep_mask("keep.ppm")
+}

@@ -62,8 +62,6 @@ pub fn load_files(out: Output, photo_name: cli.File, mask_name: cli.File) -> (Ca
   }
 }
 
-pub data WrongKeepSize { file: Text }
-
 // This comes after `load_files`, so that a fault in the picture or the mask is reported first.
 pub fn load_keep_file(out: Output, name: cli.File, gap: Bitmap) -> Bitmap {
   claim never panics
@@ -71,9 +69,7 @@ pub fn load_keep_file(out: Output, name: cli.File, gap: Bitmap) -> Bitmap {
   claim if succeeds { is_last_keep(result) }
 
   keep = open_input(out, name, :in_pieces)
-  marks = image.load_keep(keep, gap) catch io.Error { reason: :changed, .. } {
-    image.load_keep(open_input(out, name, :whole), gap)
+  image.load_keep(keep, name.text(), gap) catch io.Error { reason: :changed, .. } {
+    image.load_keep(open_input(out, name, :whole), name.text(), gap)
   }
-
-  marks else fail WrongKeepSize { file: name.text() }
 }

@@ -5,7 +5,8 @@ import system
 import ./bitmap { Bitmap }
 import ./demo { InTheWay, make_up }
 import ./fill
-import ./loading { BadInput, WrongKeepSize, load_files, load_keep_file }
+import ./image
+import ./loading { BadInput, load_files, load_keep_file }
 import ./margin { Margin }
 import ./output { Output }
 import ./rules { has_last_inputs, is_last_keep }
@@ -118,10 +119,7 @@ fn main() -> u8 {
   run(options) catch e {
     return match e {
       BadInput(bad) => io.report(1, "vanish: {bad.file}: {bad.why}")
-      WrongKeepSize(keep) => {
-        path = system.unquoted_line(keep.file)
-        io.report(1, "vanish: {path}: the keep mask has to be the same size as the picture")
-      }
+      image.WrongSize(wrong) => io.report(1, "vanish: {wrong}")
       InTheWay(taken) => {
         path = system.unquoted_line("{options.out.text()}/{taken.name}")
         io.report(1, "vanish: {path}: the demo would replace it, so choose another --out")

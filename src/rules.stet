@@ -104,7 +104,7 @@ pub spec fn has_last_inputs(canvas: Canvas, gap: Bitmap, margin: Int, keep: Bitm
 
 // Whether these are the marks of the keep mask that was loaded last, whatever its file holds.
 pub spec fn is_last_keep(marks: Bitmap) -> Bool {
-  last image.load_keep(keep, _) returned _ and every file: List<u8> {
+  last image.load_keep(keep, _, _) returned _ and every file: List<u8> {
     if keep.holds(file) { image.is_paint_of(marks, keep.layout, file) }
   }
 }
