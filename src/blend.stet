@@ -1,4 +1,4 @@
-// Sets each pixel of the gap to the weighted mean of its votes. Each target votes for what its
+// Sets each pixel of the hole to the weighted mean of its votes. Each target votes for what its
 // source shows, on each of its pixels.
 //
 // A sweep changes few matches, so the votes are counted once for a level and then only amended.
@@ -40,7 +40,7 @@ type Strip {
 const sum_bits = 26
 
 pub fn Votes.count(level: Level, field: Field) -> Votes {
-  strips = parallel.filled_by(level.gap.height.ceil_div(strip_height), k => {
+  strips = parallel.filled_by(level.hole.height.ceil_div(strip_height), k => {
     var strip = Strip(level, k * strip_height)
     strip.count(level, field)
     strip
@@ -50,8 +50,8 @@ pub fn Votes.count(level: Level, field: Field) -> Votes {
 }
 
 fn Strip.new(level: Level, top: Int) -> Strip {
-  (bottom, targets) = (min(top + strip_height, level.gap.height), level.targets.bits)
-  var groups = List<u32>(), slots = List.filled(level.gap.width / group_size + 1, u32(0))
+  (bottom, targets) = (min(top + strip_height, level.hole.height), level.targets.bits)
+  var groups = List<u32>(), slots = List.filled(level.hole.width / group_size + 1, u32(0))
   var follows_target = false
   for column in 0..=targets.stride() {
     var word: u64 = 0
@@ -209,26 +209,26 @@ simd fn Strip.amend(edit self, level: Level, changes: [Change]) {
   }
 }
 
-// Paints the gap wherever its votes are new. `repainted` is left with every pixel that changed, and
-// perhaps some others in the gap.
+// Paints the hole wherever its votes are new. `repainted` is left with every pixel that changed,
+// and perhaps some others in the hole.
 pub fn Votes.blend(edit self, edit level: Level, field: Field, edit repainted: Bitmap) {
   claim level.is_repainting_of(old level)
 
   (strip_size, strip_words) =
     (strip_height * level.canvas.stride(), strip_height * repainted.stride())
-  gap = level.gap
+  hole = level.hole
   edit bytes = level.canvas.bytes
   edit words = repainted.words
   edit strips = @strips
   var close_calls = List.filled(strips.size, List<(Int, Int)>())
   parallel.each_index(strips.size, k => {
-    invariant keeps_scenery(gap, 0, old level.canvas.bytes, bytes)
+    invariant keeps_scenery(hole, 0, old level.canvas.bytes, bytes)
     invariant every pixels in close_calls {
-      every (x, y) in pixels { gap.has(x, y) }
+      every (x, y) in pixels { hole.has(x, y) }
     }
 
     close_calls[k] = strips[k].paint(
-      gap,
+      hole,
       edit bytes.chunk_up_to(k, strip_size),
       edit words.chunk_up_to(k, strip_words),
     )
@@ -254,13 +254,13 @@ const close_call: F32 = 0.0025
 // `rows` and `repainted` are the strip's own parts. Returns the pixels whose means are close calls.
 simd fn Strip.paint(
   edit self,
-  gap: Bitmap,
+  hole: Bitmap,
   edit rows: [u8],
   edit repainted: [u64],
 ) -> List<(Int, Int)> {
-  proved require gap.is_trimmed()
-  claim keeps_scenery(gap, @top * gap.width, old rows, rows)
-  claim every (x, y) in result { gap.has(x, y) }
+  proved require hole.is_trimmed()
+  claim keeps_scenery(hole, @top * hole.width, old rows, rows)
+  claim every (x, y) in result { hole.has(x, y) }
 
   simd512.enable()
   repainted.fill(0)
@@ -269,12 +269,12 @@ simd fn Strip.paint(
     x = Int(@groups[slot]) * group_size
     each_bit(replace(edit @touched[slot], 0), down => {
       y = @top + down
-      painted = u8.wrap(gap.word(x / word_size, y) >> (x % word_size))
-      if painted == 0 { return }
+      in_hole = u8.wrap(hole.word(x / word_size, y) >> (x % word_size))
+      if in_hole == 0 { return }
 
-      prove every k in 0..8 { has_bit(painted, k) == gap.has(x + k, y) }
+      prove every k in 0..8 { has_bit(in_hole, k) == hole.has(x + k, y) }
       prove every k in 0..8 {
-        if has_bit(painted, k) { gap.has_nth(y * gap.width + x + k) }
+        if has_bit(in_hole, k) { hole.has_nth(y * hole.width + x + k) }
       }
 
       place = (down * @groups.size + slot) * group_size
@@ -290,12 +290,12 @@ simd fn Strip.paint(
         })
 
         each_bit(doubts, k => {
-          if is_bit_set(painted, k / channels) { close_calls.push((x + k / channels, y)) }
+          if is_bit_set(in_hole, k / channels) { close_calls.push((x + k / channels, y)) }
         })
       }
 
-      if paint_group(edit rows[(down * gap.width + x) * channels..], fresh, painted) {
-        repainted[down * gap.stride() + x / word_size] |= u64(painted) << (x % word_size)
+      if paint_group(edit rows[(down * hole.width + x) * channels..], fresh, in_hole) {
+        repainted[down * hole.stride() + x / word_size] |= u64(in_hole) << (x % word_size)
       }
     })
   }
@@ -316,20 +316,20 @@ inline fn unpacked(packed: [i32]) -> ([i32; patch_row_size], [i32; patch_row_siz
   (sums, totals)
 }
 
-// Copies the pixels that have a bit in `painted` to the start of `row`, and says if any changed.
-inline fn paint_group(edit row: [u8], fresh: [u8; patch_row_size], painted: u8) -> Bool {
+// Copies the pixels that have a bit in `in_hole` to the start of `row`, and says if any changed.
+inline fn paint_group(edit row: [u8], fresh: [u8; patch_row_size], in_hole: u8) -> Bool {
   claim every i in 0..row.size {
-    row[i] == (old row)[i] or (i < 32 and has_bit(painted, i / 4))
+    row[i] == (old row)[i] or (i < 32 and has_bit(in_hole, i / 4))
   }
 
-  if painted == 255 {
+  if in_hole == 255 {
     has_changed = masks.bitmask_x32(k => row[..patch_row_size][k] != fresh[k]) != 0
     row[..patch_row_size].copy_from(fresh)
     return has_changed
   }
 
   var changes: u32 = 0
-  each_bit(painted, k => {
+  each_bit(in_hole, k => {
     sample = fresh.load_le32(k * channels)
     changes |= row.load_le32(k * channels) ^ sample
     row.store_le32(k * channels, sample)

@@ -13,11 +13,11 @@ fn expect_plain_blends(snap: (Picture, Mask), seed: Int) {
 
   var rng = random.new(seed), matches = field.scattered(level, edit rng)
   var model_rng = random.new(seed), model_field = plain_field.Field.scattered(model, edit model_rng)
-  var votes = Votes.count(level, matches), repainted = copy level.gap
+  var votes = Votes.count(level, matches), repainted = copy level.hole
   var sweeper = Sweeper(level)
   for round in 0..3 {
     if round > 0 {
-      stale = if round == 1 { level.gap } else { repainted }
+      stale = if round == 1 { level.hole } else { repainted }
       votes.amend(level, sweeper.sweep(edit matches, level, stale, :forward, rng.next()))
       model_field.sweep(model, :forward, edit model_rng)
       expect_same_matches(matches, model_field)

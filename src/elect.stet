@@ -19,8 +19,8 @@ pub type InPatch = u8 where it < patch_side
 // The pixels of a row from `start` up to `end`, which share an origin.
 pub data Run { start: i32, end: i32, origin: Origin }
 
-// Whether these are fair origins for row `y`, as far as column `end`. Each painted pixel has one,
-// and no other pixel has any. They're in order, and come from patches that are clear of `hole`.
+// Whether these are fair origins for row `y`, as far as column `end`. Each pixel of the gap has
+// one, and no other has any. They're in order, and come from patches that are clear of `hole`.
 pub spec fn are_origins(runs: [Run], gap: Bitmap, hole: Bitmap, y: Int, end: Int) -> Bool {
   opaque
   (every x in 0..gap.width { origin_count(runs, x) == Int(x < end and gap.has(x, y)) })
@@ -36,9 +36,9 @@ pub proof fn origins_clear_of_part(runs: [Run], gap: Bitmap, hole: Bitmap, part:
 
 pub spec fn origin_count(runs: [Run], x: Int) -> Int { runs.count(run => run.start <= x < run.end) }
 
-pub spec fn Run.has_clear_sources(self, gap: Bitmap, y: Int) -> Bool {
-  0 <= @start < @end <= gap.width and every x in @start..@end {
-    gap.is_clear_patch(x + @origin.dx - @origin.across, y + @origin.dy - @origin.down)
+pub spec fn Run.has_clear_sources(self, hole: Bitmap, y: Int) -> Bool {
+  0 <= @start < @end <= hole.width and every x in @start..@end {
+    hole.is_clear_patch(x + @origin.dx - @origin.across, y + @origin.dy - @origin.down)
   }
 }
 
@@ -155,14 +155,14 @@ fn ballot_at(position: Int) -> Tally {
 
 const strip_height = 32
 
-// Returns each row's runs, from left to right. `gap` has the pixels that need an origin, which are
-// those of the level's gap that aren't kept.
+// Returns each row's runs, from left to right. Only the gap gets origins, and not the kept pixels
+// that make up the rest of the level's hole.
 pub fn elect(level: Level, gap: Bitmap, field: Field) -> List<List<Run>> {
-  proved require is_sound(field, level.targets), gap.is_trimmed(), level.gap.includes(gap)
-  claim result.size == level.gap.height
-  claim every y, runs in result { are_origins(runs, gap, level.gap, y, level.gap.width) }
+  proved require is_sound(field, level.targets), gap.is_trimmed(), level.hole.includes(gap)
+  claim result.size == level.hole.height
+  claim every y, runs in result { are_origins(runs, gap, level.hole, y, level.hole.width) }
 
-  var rows = List.filled(level.gap.height, List<Run>())
+  var rows = List.filled(level.hole.height, List<Run>())
   rows.parallel_chunks(strip_height, (top, edit strip) => {
     elect_strip(level, gap, field, top, edit strip)
   })
@@ -172,39 +172,41 @@ pub fn elect(level: Level, gap: Bitmap, field: Field) -> List<List<Run>> {
 
 // Goes down each column of `lanes` pixels in turn, so that a row of targets is only tallied once.
 simd fn elect_strip(level: Level, gap: Bitmap, field: Field, top: Size, edit rows: [List<Run>]) {
-  proved require is_sound(field, level.targets), gap.is_trimmed(), level.gap.includes(gap)
-  claim every i, runs in rows { are_origins(runs, gap, level.gap, top + i, level.gap.width) }
+  proved require is_sound(field, level.targets), gap.is_trimmed(), level.hole.includes(gap)
+  claim every i, runs in rows {
+    are_origins(runs, gap, level.hole, top + i, level.hole.width)
+  }
 
   simd512.enable()
   rows.fill([])
 
   var recent = List.filled(patch_side, List<Tally>()), tallies = List<Tally>()
-  for group in 0..level.gap.width.ceil_div(lanes) {
+  for group in 0..level.hole.width.ceil_div(lanes) {
     invariant every i, runs in rows {
-      are_origins(runs, gap, level.gap, top + i, min(lanes * group, level.gap.width))
+      are_origins(runs, gap, level.hole, top + i, min(lanes * group, level.hole.width))
     }
 
     x = lanes * group
-    spec end = min(x + lanes, level.gap.width)
+    spec end = min(x + lanes, level.hole.width)
     var tallied = 0  // The rows of targets from here on aren't in `recent` yet.
     for y in top..top + rows.size {
       invariant every i, runs in rows {
-        are_origins(runs, gap, level.gap, top + i, if top + i < y { end } else { x })
+        are_origins(runs, gap, level.hole, top + i, if top + i < y { end } else { x })
       }
 
-      painted = painted_lanes(gap, group, y)
-      if painted == 0 { continue }
+      in_gap = gap_lanes(gap, group, y)
+      if in_gap == 0 { continue }
 
       tally_rows(level, field, x, y, tallied, edit recent)
       tallied = y + 1
       add_rows(level, x, y, recent, edit tallies)
-      declare(level, gap, tallies, x, y, painted, edit rows[y - top])
+      declare(level, gap, tallies, x, y, in_gap, edit rows[y - top])
     }
   }
 }
 
 // A bit for each of a group's pixels that's in the gap.
-inline fn painted_lanes(gap: Bitmap, group: Size, y: Int) -> u64 {
+inline fn gap_lanes(gap: Bitmap, group: Size, y: Int) -> u64 {
   proved require gap.is_trimmed()
   claim every k in 0..64 {
     has_bit(result, k) == (k < lanes and gap.has(lanes * group + k, y))
@@ -344,7 +346,7 @@ inline fn cast(position: Int, weight: Weight, edit weights: Lanes, edit firsts: 
   for k in 0..lanes { firsts[k] = min(firsts[k], ballot.firsts[k]) }
 }
 
-// Adds up the rows of targets that cover the pixels of row `y`. Each painted one gets a vote.
+// Adds up the rows of targets that cover the pixels of row `y`. Each in the hole gets a vote.
 inline fn add_rows(
   level: Level,
   x: Size,
@@ -355,17 +357,20 @@ inline fn add_rows(
   proved require has_rows(recent, level.targets, x, y + 1)
   claim are_tallies(tallies, level.targets, x, y)
   claim every k in 0..lanes { total(tallies, k) <= 32 * max_row_votes }
-  claim every k in 0..lanes { total(tallies, k) > 0 or not level.gap.has(x + k, y) } by {
-    source_is_clear(level, min(x + k, level.gap.width - 8), min(y, level.gap.height - 8))
+  claim every k in 0..lanes { total(tallies, k) > 0 or not level.hole.has(x + k, y) } by {
+    source_is_clear(level, min(x + k, level.hole.width - 8), min(y, level.hole.height - 8))
   }
 
   tallies.clear()
   for up in 0..min(patch_side, y + 1) {
     invariant every k in 0..lanes { 0 <= total(tallies, k) <= 4 * up * max_row_votes }
     invariant every k in 0..lanes {
-      if min(y, level.gap.height - 8) > y - up
-          and level.targets.bits.has(min(x + k, level.gap.width - 8), min(y, level.gap.height - 8))
-          and x + k < level.gap.width {
+      if min(y, level.hole.height - 8) > y - up
+          and level.targets.bits.has(
+            min(x + k, level.hole.width - 8),
+            min(y, level.hole.height - 8),
+          )
+          and x + k < level.hole.width {
         total(tallies, k) > 0
       }
     }
@@ -453,44 +458,44 @@ inline fn Tally.merge(edit self, other: Tally) {
   for k in 0..lanes { @firsts[k] = min(@firsts[k], other.firsts[k]) }
 }
 
-// Adds the winners to a row's runs, for the pixels from `x` on that have a bit in `painted`.
+// Adds the winners to a row's runs, for the pixels from `x` on that have a bit in `in_gap`.
 inline fn declare(
   level: Level,
   gap: Bitmap,
   tallies: [Tally],
   x: Size,
   y: Size,
-  painted: u64,
+  in_gap: u64,
   edit runs: List<Run>,
 ) {
   proved require are_tallies(tallies, level.targets, x, y),
-    are_origins(runs, gap, level.gap, y, x),
-    x < level.gap.width,
-    gap.width == level.gap.width
-  proved require every k in 0..64 { has_bit(painted, k) == (k < lanes and gap.has(x + k, y)) }
+    are_origins(runs, gap, level.hole, y, x),
+    x < level.hole.width,
+    gap.width == level.hole.width
+  proved require every k in 0..64 { has_bit(in_gap, k) == (k < lanes and gap.has(x + k, y)) }
 
   proved require every k in 0..lanes {
     total(tallies, k) <= 32 * max_row_votes and (total(tallies, k) > 0 or not gap.has(x + k, y))
   }
 
-  claim are_origins(runs, gap, level.gap, y, min(x + lanes, level.gap.width))
+  claim are_origins(runs, gap, level.hole, y, min(x + lanes, level.hole.width))
 
   winners = winners_among(tallies)
 
-  // A pixel carries on from the last if it's painted, and has the same winner.
-  carries_on = painted & repeats_in(winners)
-  var rest = painted
+  // A pixel carries on from the last if it's in the gap, and has the same winner.
+  carries_on = in_gap & repeats_in(winners)
+  var rest = in_gap
   spec var done = 0
   while rest != 0 {
     invariant 0 <= done <= lanes
-      and x + done <= level.gap.width
-      and are_origins(runs, gap, level.gap, y, x + done)
-    invariant every k in 0..64 { has_bit(rest, k) == (k >= done and has_bit(painted, k)) }
+      and x + done <= level.hole.width
+      and are_origins(runs, gap, level.hole, y, x + done)
+    invariant every k in 0..64 { has_bit(rest, k) == (k >= done and has_bit(in_gap, k)) }
 
     start = masks.first_set_bit(rest)
     end = end_of_run(carries_on, start + 1)
     prove every k in start..end { winners[k] == winners[start] }
-    prove every u in x + start..x + end { gap.has(u, y) } by { prove has_bit(painted, u - x) }
+    prove every u in x + start..x + end { gap.has(u, y) } by { prove has_bit(in_gap, u - x) }
 
     (offset, first) = (tallies[winners[start] / patch_area].offset, winners[start] % patch_area)
     origin = Origin {
@@ -502,14 +507,14 @@ inline fn declare(
 
     run = Run { start: i32(x + start), end: i32(x + end), origin }
     prove every u in x + start..x + end {
-      level.gap.is_clear_patch(u + origin.dx - origin.across, y + origin.dy - origin.down)
+      level.hole.is_clear_patch(u + origin.dx - origin.across, y + origin.dy - origin.down)
     } by {
       prove is_winner(tallies, u - x, winners[start])
       prove leads_to_source(level.targets, x + (u - x) - 7 + first % 8, y - first / 8, offset)
     }
 
-    proof pass_scenery(runs, gap, level.gap, y, x + done, x + start)
-    append(gap, level.gap, y, run, edit runs)
+    proof pass_scenery(runs, gap, level.hole, y, x + done, x + start)
+    append(gap, level.hole, y, run, edit runs)
     rest &= ~low_bits(end)
     spec done = end
   }

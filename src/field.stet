@@ -133,7 +133,7 @@ inline fn last_where(count: Side, holds: fn(Int) -> Bool) -> Int {
 // Gives each target twice the offset of its parent, which is the patch at half the size that has
 // the same center, or as near as the picture's edges allow.
 pub fn enlarged(field: Field, half: Level, level: Level) -> Field {
-  claim if half.gap.covers(level.gap) and is_sound(field, half.targets) {
+  claim if half.hole.covers(level.hole) and is_sound(field, half.targets) {
     is_sound(result, level.targets)
   }
 
@@ -141,7 +141,7 @@ pub fn enlarged(field: Field, half: Level, level: Level) -> Field {
 }
 
 inline fn inherited(field: Field, half: Level, level: Level, x: Int, y: Int) -> Offset {
-  claim if half.gap.covers(level.gap)
+  claim if half.hole.covers(level.hole)
       and is_sound(field, half.targets)
       and level.targets.bits.has(x, y) {
     leads_to_source(level.targets, x, y, result)
@@ -154,10 +154,10 @@ inline fn inherited(field: Field, half: Level, level: Level, x: Int, y: Int) -> 
 
   // A parent covers all of its child. So it's a target too, and the child's source lies inside the
   // parent's.
-  proof if half.gap.covers(level.gap)
+  proof if half.hole.covers(level.hole)
       and is_sound(field, half.targets)
       and level.targets.bits.has(x, y) {
-    unfold half.gap.covers(level.gap)
+    unfold half.hole.covers(level.hole)
     child_of_source(half, level, left, top, x, y)
     fits_at(parents, left, top, parent)
     child_of_source(
@@ -175,7 +175,7 @@ inline fn inherited(field: Field, half: Level, level: Level, x: Int, y: Int) -> 
 
 // A patch that lies under a source at half the size is a source, if it's inside the picture.
 proof fn child_of_source(half: Level, level: Level, left: Int, top: Int, x: Int, y: Int) {
-  require half.gap.covers(level.gap), 0 <= x - 2 * left <= 8, 0 <= y - 2 * top <= 8
+  require half.hole.covers(level.hole), 0 <= x - 2 * left <= 8, 0 <= y - 2 * top <= 8
   require x < level.targets.bits.width, y < level.targets.bits.height
   claim if half.targets.bits.lacks(left, top) { level.targets.bits.lacks(x, y) }
 

@@ -11,8 +11,8 @@ test "a field is scattered and enlarged as in the plain version" (
 ) {
   (fine, fine_model) = levels_of(any_snap(width, height, seed))
   model = fine_model.halved() else return
-  gap = fine.gap.halved()
-  coarse = Level(fine.canvas.halved(gap), gap)
+  hole = fine.hole.halved()
+  coarse = Level(fine.canvas.halved(hole), hole)
   if coarse.source_count() == 0 { return }
 
   var rng = random.new(seed), model_rng = random.new(seed)

@@ -40,14 +40,14 @@ pub fn fill(take canvas: Canvas, take gap: Bitmap, seed: Int, take keep: Bitmap?
   proved require gap.is_trimmed()
   claim if succeeds { result.gap == gap and result.keep == keep }
 
-  // It only refuses if there's paint, and the masks leave no patch clear.
+  // It only refuses if there's a gap, and no patch is clear of it and of any marks.
   claim succeeds
     or (gap.has_any() and match keep {
       none => fails :no_scenery and not gap.has_clear_patch()
       some(marks) => fails :no_scenery_with_keep and not have_clear_patch(gap, marks)
     })
 
-  // The search leaves the pixels outside the mask alone.
+  // The search leaves the pixels outside the gap alone.
   claim if succeeds { keeps_scenery(gap, 0, canvas.bytes, result.canvas.bytes) }
 
   if gap.is_blank() {
@@ -55,7 +55,7 @@ pub fn fill(take canvas: Canvas, take gap: Bitmap, seed: Int, take keep: Bitmap?
     return Fill(canvas, gap, rows, keep)
   }
 
-  // Kept pixels aren't scenery, so the search gets a copy in which they're part of its gap.
+  // Kept pixels aren't scenery, so the search gets a copy in which they're part of its hole.
   if keep is some(marks) {
     hole = gap.union(marks)
     prove every y in 0..gap.height {
@@ -70,10 +70,10 @@ pub fn fill(take canvas: Canvas, take gap: Bitmap, seed: Int, take keep: Bitmap?
     prove every y, runs in rows {
       are_origins(runs, gap, gap, y, gap.width) and are_origins(runs, gap, marks, y, gap.width)
     } by {
-      elect.origins_clear_of_part(runs, gap, level.gap, gap, y)
+      elect.origins_clear_of_part(runs, gap, level.hole, gap, y)
 
-      // The marks are as much a part of the hole as the paint is.
-      elect.origins_clear_of_part(runs, gap, level.gap, marks, y)
+      // The marks are as much a part of the hole as the gap is.
+      elect.origins_clear_of_part(runs, gap, level.hole, marks, y)
     }
 
     return Fill(canvas, gap, rows, keep)
@@ -81,7 +81,7 @@ pub fn fill(take canvas: Canvas, take gap: Bitmap, seed: Int, take keep: Bitmap?
 
   var level = level_with_sources(canvas, gap) else fail :no_scenery
   matches = search.find_matches(edit level, seed)
-  rows = elect.elect(level, level.gap, matches)
+  rows = elect.elect(level, level.hole, matches)
   (searched, same_gap) = level.into_parts()
   Fill(searched, same_gap, rows)
 }
@@ -93,16 +93,16 @@ spec fn have_clear_patch(gap: Bitmap, marks: Bitmap) -> Bool {
   }
 }
 
-fn level_with_sources(take canvas: Canvas, take gap: Bitmap) -> Level? {
-  proved require gap.is_trimmed()
+fn level_with_sources(take canvas: Canvas, take hole: Bitmap) -> Level? {
+  proved require hole.is_trimmed()
   claim match result {
-    some(level) => level.gap == gap and level.canvas == canvas
-    none => not gap.has_clear_patch()
+    some(level) => level.hole == hole and level.canvas == canvas
+    none => not hole.has_clear_patch()
   }
 
-  if not has_room_for_patch(gap.width, gap.height) { return none }
+  if not has_room_for_patch(hole.width, hole.height) { return none }
 
-  level = Level(canvas, gap)
+  level = Level(canvas, hole)
   proof clear_patch_counts(level)
   if level.source_count() == 0 { none } else { level }
 }
@@ -120,7 +120,7 @@ pub fn Fill.new(
 
 pub fn Fill.pixel_count(self) -> Int { @gap.count() }
 
-// Whether `colors` is row `y` of the filled picture: a pixel outside the mask is the canvas's own,
+// Whether `colors` is row `y` of the filled picture: a pixel outside the gap is the canvas's own,
 // and a filled one equals the one that its origin points to.
 pub spec fn Fill.is_row(self, y: Int, colors: [u8]) -> Bool {
   0 <= y < @gap.height

@@ -1,6 +1,6 @@
-// The first guess at the gap, which gives the search something to compare at the coarsest level.
+// The first guess at the hole, which gives the search something to compare at the coarsest level.
 //
-// It draws lines across the gap, along the rows and along the columns, and trusts most those that
+// It draws lines across the hole, along the rows and along the columns, and trusts most those that
 // are short and whose ends look alike. So a horizon or a lamp post carries straight on.
 import ./bitmap { Numbered, each_bit, word_size }
 import ./canvas { Canvas, Sample, channels }
@@ -25,20 +25,20 @@ pub fn paint(edit level: Level) {
   require level.source_count() > 0
   claim level.is_repainting_of(old level)
 
-  gap = Numbered(level.gap)
-  var blends = List.filled(gap.count(), Blend {})
+  hole = Numbered(level.hole)
+  var blends = List.filled(hole.count(), Blend {})
   (in_rows, in_columns) = (open_mismatch(level, true), open_mismatch(level, false))
-  each_line(gap.bits, line => {
-    bridge(level.canvas, gap, line, if line.is_row { in_rows } else { in_columns }, edit blends)
+  each_line(hole.bits, line => {
+    bridge(level.canvas, hole, line, if line.is_row { in_rows } else { in_columns }, edit blends)
   })
 
-  // A pixel whose whole row and column are painted gets the mean of the scenery.
+  // A pixel whose whole row and column are in the hole gets the mean of the scenery.
   scenery = if blends.all(blend => blend.weight > 0.0) { Blend {} } else { all_scenery(level) }
   var next = 0
-  for y in 0..gap.bits.height {
-    for column in 0..gap.bits.stride() {
-      proof bitmap.word_has(gap.bits, column, y)
-      each_bit(gap.bits.word(column, y), bit => {
+  for y in 0..hole.bits.height {
+    for column in 0..hole.bits.stride() {
+      proof bitmap.word_has(hole.bits, column, y)
+      each_bit(hole.bits.word(column, y), bit => {
         blend = if blends[next].weight > 0.0 { blends[next] } else { scenery }
         level.paint(column * word_size + bit, y, blend.mean())
         next += 1
@@ -49,9 +49,9 @@ pub fn paint(edit level: Level) {
 
 fn all_scenery(level: Level) -> Blend {
   var scenery = Blend {}
-  for y in 0..level.gap.height {
-    for x in 0..level.gap.width {
-      if not level.gap.at(x, y) { scenery.add(level.canvas.sample(x, y), 1.0) }
+  for y in 0..level.hole.height {
+    for x in 0..level.hole.width {
+      if not level.hole.at(x, y) { scenery.add(level.canvas.sample(x, y), 1.0) }
     }
   }
 
@@ -66,7 +66,7 @@ const open_line_doubt = 32
 // the sky isn't carried down to the picture's bottom edge.
 fn open_mismatch(level: Level, is_row: Bool) -> Int {
   var total = 0, length = 0
-  each_line(level.gap, line => {
+  each_line(level.hole, line => {
     if line.is_row == is_row and line.ends(level.canvas) is (some(first), some(last)) {
       total += line.length() * difference(first, last)
       length += line.length()
@@ -77,14 +77,14 @@ fn open_mismatch(level: Level, is_row: Bool) -> Int {
 }
 
 // Fades from one end of a line to the other. `if_open` is its mismatch if it has only one.
-fn bridge(canvas: Canvas, gap: Numbered, line: Line, if_open: Int, edit blends: [Blend]) {
+fn bridge(canvas: Canvas, hole: Numbered, line: Line, if_open: Int, edit blends: [Blend]) {
   (first, last) = line.ends(canvas)
   mismatch = if first is some(a) and last is some(b) { difference(a, b) } else { if_open }
   span = F64(line.length() + 1)
   trust = 1.0 / (span * span * F64(mismatch + 50))
   for step in line.start..line.end {
     (x, y) = line.place(step)
-    edit blend = blends[gap.number(x, y)]
+    edit blend = blends[hole.number(x, y)]
     if first is some(sample) { blend.add(sample, trust * F64(line.end - step)) }
     if last is some(sample) { blend.add(sample, trust * F64(step - line.start + 1)) }
   }

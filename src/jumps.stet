@@ -91,7 +91,7 @@ pub inline fn Screen.each_hopeful(
 ) {
   jumps = jump_count(level)
 
-  // Usually nearly every jump lands on a source, so that's checked last. Under a mask of specks
+  // Usually nearly every jump lands on a source, so that's checked last. With a hole of specks
   // hardly any does, however short it is.
   has_few_sources = level.source_count() < level.targets.count()
   long_jumps = if has_few_sources { jumps } else { max(jumps - short_jumps, 0) }
@@ -120,7 +120,7 @@ fn Screen.keep_sources(edit self, level: Level) {
 simd fn Screen.throw(edit self, level: Level, batch: Batch) {
   simd512.enable()
   (width, height) = (u32(level.targets.bits.width), u32(level.targets.bits.height))
-  (row_length, jumps) = (u32(level.gap.width), jump_count(level))
+  (row_length, jumps) = (u32(level.hole.width), jump_count(level))
   for first in 0..batch.size by lanes {
     var dice = [u64(0); lanes]
     for k in 0..lanes { dice[k] = batch.dice[first + k] }

@@ -1,8 +1,8 @@
-// The picture and its gap at one scale, and how its patches are compared.
+// The picture and its hole at one scale, and how its patches are compared.
 //
 // A patch is a square of 8 by 8 pixels that lies wholly inside the picture, and is named by its top
-// left pixel. A source is a patch that's clear of the gap, and a target is one that touches it.
-// A level's gap takes in any kept pixels, since they aren't scenery either.
+// left pixel. A source is a patch that's clear of the hole, and a target is one that touches it.
+// The hole is all that isn't scenery, which is the gap and any kept pixels.
 import ./bitmap { Bitmap, Numbered, bitmap_of, count_below, each_bit }
 import ./canvas { Canvas, Sample, channels, difference, keeps_scenery }
 import ./ranks
@@ -13,38 +13,38 @@ pub const patch_row_size = patch_side * channels
 
 pub type Level {
   pub canvas: Canvas,
-  pub readonly gap: Bitmap,
+  pub readonly hole: Bitmap,
   pub readonly targets: Numbered,  // It has a bit for each patch.
 
-  // For each target, how many of its pixels are outside the gap.
+  // For each target, how many of its pixels are outside the hole.
   pub readonly scenery: List<Scenery>,
-} where canvas.width == gap.width and canvas.height == gap.height
-  claim @gap.is_trimmed() and are_targets_of(@targets.bits, @gap)
+} where canvas.width == hole.width and canvas.height == hole.height
+  claim @hole.is_trimmed() and are_targets_of(@targets.bits, @hole)
 
-pub spec fn are_targets_of(targets: Bitmap, gap: Bitmap) -> Bool {
-  targets.width == gap.width - 7
-    and targets.height == gap.height - 7
-    and marks_targets(targets, gap)
+pub spec fn are_targets_of(targets: Bitmap, hole: Bitmap) -> Bool {
+  targets.width == hole.width - 7
+    and targets.height == hole.height - 7
+    and marks_targets(targets, hole)
 }
 
-spec fn marks_targets(targets: Bitmap, gap: Bitmap) -> Bool {
+spec fn marks_targets(targets: Bitmap, hole: Bitmap) -> Bool {
   opaque
   every y in 0..targets.height {
-    every x in 0..targets.width { targets.has(x, y) != gap.is_clear_patch(x, y) }
+    every x in 0..targets.width { targets.has(x, y) != hole.is_clear_patch(x, y) }
   }
 }
 
-// A patch is a source just if it's clear of the gap.
+// A patch is a source just if it's clear of the hole.
 pub proof fn source_is_clear(level: Level, x: Int, y: Int) {
-  claim level.targets.bits.lacks(x, y) == level.gap.is_clear_patch(x, y)
+  claim level.targets.bits.lacks(x, y) == level.hole.is_clear_patch(x, y)
 }
 
-// Whether this level is `before` with only the pixels of its gap changed.
+// Whether this level is `before` with only the pixels of its hole changed.
 pub spec fn Level.is_repainting_of(self, before: Level) -> Bool {
-  @gap == before.gap
+  @hole == before.hole
     and @targets == before.targets
     and @scenery == before.scenery
-    and keeps_scenery(@gap, 0, before.canvas.bytes, @canvas.bytes)
+    and keeps_scenery(@hole, 0, before.canvas.bytes, @canvas.bytes)
 }
 
 pub type Scenery = u8 where it < patch_area
@@ -53,62 +53,62 @@ pub fn has_room_for_patch(width: Int, height: Int) -> Bool {
   width >= patch_side and height >= patch_side
 }
 
-pub fn Level.new(take canvas: Canvas, take gap: Bitmap) -> Level {
-  require gap.width == canvas.width, gap.height == canvas.height
-  proved require gap.is_trimmed()
-  claim result.gap == gap and result.canvas == canvas
+pub fn Level.new(take canvas: Canvas, take hole: Bitmap) -> Level {
+  require hole.width == canvas.width, hole.height == canvas.height
+  proved require hole.is_trimmed()
+  claim result.hole == hole and result.canvas == canvas
 
-  targets = targets_of(gap)
-  Level { scenery: count_scenery(gap, targets), canvas, gap, targets }
+  targets = targets_of(hole)
+  Level { scenery: count_scenery(hole, targets), canvas, hole, targets }
 }
 
-pub fn Level.into_parts(take self) -> (Canvas, Bitmap) { (take @canvas, take @gap) }
+pub fn Level.into_parts(take self) -> (Canvas, Bitmap) { (take @canvas, take @hole) }
 
 pub fn Level.paint(edit self, x: Int, y: Int, sample: Sample) {
-  claim if @gap.has(x, y) { @is_repainting_of(old self) }
+  claim if @hole.has(x, y) { @is_repainting_of(old self) }
 
   @canvas.set(x, y, sample)
 }
 
-fn targets_of(gap: Bitmap) -> Numbered {
-  require has_room_for_patch(gap.width, gap.height)
-  claim are_targets_of(result.bits, gap)
+fn targets_of(hole: Bitmap) -> Numbered {
+  require has_room_for_patch(hole.width, hole.height)
+  claim are_targets_of(result.bits, hole)
 
-  (width, height) = (gap.width - patch_side + 1, gap.height - patch_side + 1)
-  Numbered(bitmap_of(width, height, (column, y) => gap.any_in_square(column, y)))
+  (width, height) = (hole.width - patch_side + 1, hole.height - patch_side + 1)
+  Numbered(bitmap_of(width, height, (column, y) => hole.any_in_square(column, y)))
 }
 
-fn count_scenery(gap: Bitmap, targets: Numbered) -> List<Scenery> {
-  targets.list_by_rows(Scenery(0), (y, edit counts) => count_in_row(gap, targets, y, edit counts))
+fn count_scenery(hole: Bitmap, targets: Numbered) -> List<Scenery> {
+  targets.list_by_rows(Scenery(0), (y, edit counts) => count_in_row(hole, targets, y, edit counts))
 }
 
 // `counts` starts as zeros, which is right for most targets.
-simd fn count_in_row(gap: Bitmap, targets: Numbered, y: Int, edit counts: [Scenery]) {
+simd fn count_in_row(hole: Bitmap, targets: Numbered, y: Int, edit counts: [Scenery]) {
   var first = 0
   for column, word in targets.bits.row(y) {
     if word == 0 { continue }
 
     var here = [u64(0); patch_side], next = [u64(0); patch_side]
     for down in 0..patch_side {
-      (here[down], next[down]) = (gap.word(column, y + down), gap.word(column + 1, y + down))
+      (here[down], next[down]) = (hole.word(column, y + down), hole.word(column + 1, y + down))
     }
 
-    each_bit(word & ~gap.all_in_square(column, y), bit => {
-      var paint = 0
+    each_bit(word & ~hole.all_in_square(column, y), bit => {
+      var in_hole = 0
       for down in 0..patch_side {
-        paint += u8.wrap((here[down] >> bit) | (next[down] <<% 1 <<% (63 - bit))).count_ones()
+        in_hole += u8.wrap((here[down] >> bit) | (next[down] <<% 1 <<% (63 - bit))).count_ones()
       }
 
-      counts[first + count_below(word, bit)] = Scenery(patch_area - paint)
+      counts[first + count_below(word, bit)] = Scenery(patch_area - in_hole)
     })
 
     first += word.count_ones()
   }
 }
 
-// A vote counts for more the more real scenery its target has, so that the scenery around the gap
-// works its way inward. A close likeness earns nothing extra: patches deep in the gap match what
-// they painted there themselves, and would outvote the edge and leave the gap's outline showing.
+// A vote counts for more the more real scenery its target has, so that the scenery around the hole
+// works its way inward. A close likeness earns nothing extra: patches deep in the hole match what
+// they painted there themselves, and would outvote the edge and leave the hole's outline showing.
 pub inline fn Level.weight(self, target: Int) -> Weight {
   claim result > 0
 
@@ -119,24 +119,24 @@ pub inline fn Level.weight(self, target: Int) -> Weight {
 pub type Weight = i16 where 0 <= it <= 32 + 63 * 63
 
 // Returns the level at half the size, if that's worth starting from. It isn't once every patch can
-// see scenery, since then there's nothing to gain, nor if the gap has swallowed most of the
+// see scenery, since then there's nothing to gain, nor if the hole has swallowed most of the
 // sources.
 pub fn Level.coarser(self) -> Level? {
-  claim if result is some(half) { half.gap.covers(@gap) }
+  claim if result is some(half) { half.hole.covers(@hole) }
 
-  gap = @gap.halved()
-  if not has_room_for_patch(gap.width, gap.height) or not is_deep(gap) { return none }
+  hole = @hole.halved()
+  if not has_room_for_patch(hole.width, hole.height) or not is_deep(hole) { return none }
 
-  targets = targets_of(gap)
+  targets = targets_of(hole)
   if sources_among(targets) * 16 < @source_count() { return none }
-  Level { canvas: @canvas.halved(gap), scenery: count_scenery(gap, targets), gap, targets }
+  Level { canvas: @canvas.halved(hole), scenery: count_scenery(hole, targets), hole, targets }
 }
 
-// Whether some patch is all paint.
-fn is_deep(gap: Bitmap) -> Bool {
-  for y in 0..=gap.height - patch_side {
-    for column, word in gap.row(y) {
-      if word != 0 and gap.all_in_square(column, y) != 0 { return true }
+// Whether some patch is wholly in the hole.
+fn is_deep(hole: Bitmap) -> Bool {
+  for y in 0..=hole.height - patch_side {
+    for column, word in hole.row(y) {
+      if word != 0 and hole.all_in_square(column, y) != 0 { return true }
     }
   }
 
@@ -150,11 +150,11 @@ fn sources_among(targets: Numbered) -> Int {
 pub fn Level.source_count(self) -> Int { sources_among(@targets) }
 
 pub proof fn clear_patch_counts(level: Level) {
-  claim if level.gap.has_clear_patch() { level.source_count() > 0 }
+  claim if level.hole.has_clear_patch() { level.source_count() > 0 }
 
-  prove every y in 0..level.gap.height {
-    every x in 0..level.gap.width {
-      if level.gap.is_clear_patch(x, y) { level.source_count() > 0 }
+  prove every y in 0..level.hole.height {
+    every x in 0..level.hole.width {
+      if level.hole.is_clear_patch(x, y) { level.source_count() > 0 }
     }
   } by {
     ranks.ranks_in_order(level.targets, 0, 0, x, y)

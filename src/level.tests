@@ -2,7 +2,7 @@ import ./picture { gray, grid_of }
 import ./samples { Wide, is_clear_patch }
 import ./twins { any_snap, expect_same_samples, levels_of }
 
-test "the sources are the patches that are inside the picture and clear of the gap" (
+test "the sources are the patches that are inside the picture and clear of the hole" (
   width: Wide,
   seed: u8,
 ) {
@@ -37,7 +37,7 @@ fn levels_with(is_painted: fn(Int, Int) -> Bool) -> Level {
   levels_of((grid_of(64, 40, (_, _) => gray(0)), grid_of(64, 40, is_painted))).0
 }
 
-test "a wide gap starts from a coarser level, and a scratch doesn't" {
+test "a wide hole starts from a coarser level, and a scratch doesn't" {
   (level, model) = levels_of((any_snap(64, 40, 1).0, grid_of(64, 40, (x, _) => x < 20)))
   expect_same_samples(level.coarser() else panic("it's wide"), model.halved() else panic("it fits"))
   expect levels_with((x, _) => x == 20).coarser() is none

@@ -1,8 +1,8 @@
-// The lines that cross the gap, along its rows and its columns, and the scenery at their ends.
+// The lines that cross the hole, along its rows and its columns, and the scenery at their ends.
 import ./bitmap { Bitmap, each_bit, is_bit_set, word_size }
 import ./canvas { Canvas, Sample }
 
-// A stretch of gap in row or column number `at`, from `start` up to `end`.
+// A stretch of hole in row or column number `at`, from `start` up to `end`.
 pub data Line { is_row: Bool, at: Int, start: Int, end: Int }
 
 pub inline fn Line.length(self) -> Int { @end - @start }
@@ -22,17 +22,17 @@ fn sample_at(canvas: Canvas, place: (Int, Int)) -> Sample? {
 }
 
 // Visits the lines along the rows, and then those along the columns.
-pub inline fn each_line(gap: Bitmap, f: fn(Line)) {
-  for y in 0..gap.height {
-    gap.each_run(y, (start, end) => f(Line { is_row: true, at: y, start, end }))
+pub inline fn each_line(hole: Bitmap, f: fn(Line)) {
+  for y in 0..hole.height {
+    hole.each_run(y, (start, end) => f(Line { is_row: true, at: y, start, end }))
   }
 
-  // A column's line starts or ends wherever a row of the gap differs from the one above it.
-  var starts = List.filled(gap.width, 0)
-  for row in 0..=gap.height {
-    for column in 0..gap.stride() {
-      here = gap.word(column, row)
-      each_bit(here ^ gap.word(column, row - 1), bit => {
+  // A column's line starts or ends wherever a row of the hole differs from the one above it.
+  var starts = List.filled(hole.width, 0)
+  for row in 0..=hole.height {
+    for column in 0..hole.stride() {
+      here = hole.word(column, row)
+      each_bit(here ^ hole.word(column, row - 1), bit => {
         x = column * word_size + bit
         if is_bit_set(here, bit) {
           starts[x] = row

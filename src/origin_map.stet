@@ -123,7 +123,7 @@ pub simd fn OriginMap.draw_row(self, done: Fill, y: Int, edit colors: [u8]) {
     [light / 2, light / 2, light / 2]
   })
 
-  // Where a mark is on paint, a scrap's tint covers it.
+  // Where a mark is in the gap, a scrap's tint covers it.
   if done.keep is some(marks) { draw_stripes(marks, y, edit colors) }
 
   for tint in @tints[y] {

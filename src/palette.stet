@@ -1,8 +1,8 @@
-// Whether a level at half the size can still lend the colors that are round the gap.
+// Whether a level at half the size can still lend the colors that are round the hole.
 //
 // Its patches are twice as wide, so they may not fit between wires or strangers, and then all of
-// the sky can be without a source. The gap would get other scenery there, and keep it at every
-// finer level, since patches deep in the gap only have each other to match.
+// the sky can be without a source. The hole would get other scenery there, and keep it at every
+// finer level, since patches deep in the hole only have each other to match.
 import splitmix
 import ./canvas { Sample }
 import ./level { Level, patch_side }
@@ -20,7 +20,7 @@ fn tint_of(sample: Sample) -> Tint {
 
 fn tint_at(red: Int, green: Int, blue: Int) -> Tint { Tint((red * steps + green) * steps + blue) }
 
-// Textures suffer from a finer start, so one part in this many of what the gap needs may be lost.
+// Textures suffer from a finer start, so one part in this many of what the hole needs may be lost.
 const needs_per_loss = 32
 
 pub fn survives(level: Level, half: Level) -> Bool {
@@ -34,11 +34,11 @@ pub fn survives(level: Level, half: Level) -> Bool {
   lost * needs_per_loss <= needs.sum()
 }
 
-// Each end of a line across the gap needs its tint for the line's length. A line that's shorter
-// than a patch doesn't count, since thin paint is mended at the finer levels.
+// Each end of a line across the hole needs its tint for the line's length. A line that's shorter
+// than a patch doesn't count, since a thin hole is mended at the finer levels.
 fn needs_of(level: Level) -> List<Int> {
   var needs = List.filled(tint_count, 0)
-  each_line(level.gap, line => {
+  each_line(level.hole, line => {
     if line.length() < patch_side { return }
     (first, last) = line.ends(level.canvas)
     if first is some(sample) { needs[tint_of(sample)] += line.length() }
@@ -50,7 +50,7 @@ fn needs_of(level: Level) -> List<Int> {
 
 // How many pixels of scenery have a tint, and how many of them are in each corner of a source, at
 // this size and at half of it. Sources that only reach into the sky from below have none of it in
-// their bottom corners, and can't fill a gap with it.
+// their bottom corners, and can't fill a hole with it.
 data Stock { pixels: Int = 0, at_size: [Int; 4] = [0; 4], at_half: [Int; 4] = [0; 4] }
 
 const corners = [(0, 0), (patch_side - 1, 0), (0, patch_side - 1), (patch_side - 1, patch_side - 1)]
@@ -60,13 +60,13 @@ const max_looks = 1 << 13
 
 // The looks are unevenly spaced, so that they can't keep landing on the bars of a railing.
 fn stocks_of(level: Level, half: Level) -> List<Stock> {
-  (width, area) = (level.gap.width, level.gap.width * level.gap.height)
+  (width, area) = (level.hole.width, level.hole.width * level.hole.height)
   spacing = area.ceil_div(max_looks)
   var stocks = List.filled(tint_count, Stock {})
   for first in 0..area by spacing {
     i = first + Int(splitmix.mix(u64(first)) % u64(spacing))
     (x, y) = (i % width, i / width)
-    if i >= area or level.gap.at(x, y) { continue }
+    if i >= area or level.hole.at(x, y) { continue }
 
     edit stock = stocks[tint_of(level.canvas.sample(x, y))]
     stock.pixels += 1
@@ -104,7 +104,7 @@ fn stock_like(stocks: [Stock], tint: Tint) -> Stock {
   alike
 }
 
-// Less than one part in this many of the scenery is too little to fill a wide gap with, at any
+// Less than one part in this many of the scenery is too little to fill a wide hole with, at any
 // size.
 const scenery_per_remnant = 64
 

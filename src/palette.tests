@@ -6,8 +6,8 @@ import ./twins { levels_of }
 // The answer for a picture, once it's known to be the plain version's too.
 fn verdict(snap: (picture.Picture, Mask)) -> Bool {
   (level, model) = levels_of(snap)
-  gap = level.gap.halved()
-  answer = survives(level, Level(level.canvas.halved(gap), gap))
+  hole = level.hole.halved()
+  answer = survives(level, Level(level.canvas.halved(hole), hole))
   expect answer == plain.survives(model, model.halved() else panic("there's room"))
   answer
 }
@@ -22,7 +22,7 @@ fn verdict_with_wires(sky: u8, top: Int, wires: [Int]) -> Bool {
   )
 }
 
-test "wires lose the sky, which only matters if the gap needs it and nothing else is like it" {
+test "wires lose the sky, which only matters if the hole needs it and nothing else is like it" {
   expect not verdict_with_wires(100, 4, [12, 24])
   expect verdict_with_wires(100, 4, [])
   expect verdict_with_wires(100, 50, [12, 24])
@@ -37,7 +37,7 @@ test "a sky that has no sources at this size either isn't lost by halving" {
   expect verdict_with_wires(100, 4, [0, 6, 12, 18, 24, 29])
 }
 
-test "a remnant beside the gap isn't worth a finer start, but a larger piece is" {
+test "a remnant beside the hole isn't worth a finer start, but a larger piece is" {
   (width, is_remnant) = each((4, true), (24, false))
   expect is_remnant == verdict(
     (

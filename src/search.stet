@@ -12,7 +12,7 @@ import ./sweep { Direction, Sweeper }
 // they get the most. This lists them from full size down, and the last number goes for the rest.
 const rounds_by_level = [6, 10, 16, 24]
 
-// Finds a source for each target. It paints the level's gap as it goes.
+// Finds a source for each target. It paints the level's hole as it goes.
 pub fn find_matches(edit level: Level, seed: Int) -> Field {
   require level.source_count() > 0
   claim level.is_repainting_of(old level) and is_sound(result, level.targets)
@@ -30,7 +30,7 @@ fn search(edit level: Level, depth: Int, edit rng: Rng) -> Field {
   var matches = inherited else field.scattered(level, edit rng)
   var sweeper = Sweeper(level)
   var votes = Votes.count(level, matches)
-  var repainted = Bitmap.blank(level.gap.width, level.gap.height)
+  var repainted = Bitmap.blank(level.hole.width, level.hole.height)
   if is_coarsest {
     guess.paint(edit level)
   } else {
@@ -39,11 +39,11 @@ fn search(edit level: Level, depth: Int, edit rng: Rng) -> Field {
 
   // The first blend mustn't be of matches that have only been passed one way. This sweep also works
   // out all of the costs.
-  votes.amend(level, sweeper.sweep(edit matches, level, level.gap, :backward, rng.next()))
+  votes.amend(level, sweeper.sweep(edit matches, level, level.hole, :backward, rng.next()))
   repainted.words.fill(0)
   rounds = rounds_by_level[min(depth, rounds_by_level.size - 1)]
   for round in 0..rounds {
-    // Only the gap has been repainted, and every offset leads to a source.
+    // Only the hole has been repainted, and every offset leads to a source.
     invariant level.is_repainting_of(old level) and is_sound(matches, level.targets)
 
     direction: Direction = if round % 2 == 0 { :forward } else { :backward }
@@ -58,7 +58,7 @@ fn search(edit level: Level, depth: Int, edit rng: Rng) -> Field {
   matches
 }
 
-// Searches the coarser levels, if any can lend what the gap needs, and returns their matches
+// Searches the coarser levels, if any can lend what the hole needs, and returns their matches
 // enlarged.
 fn inherit(level: Level, depth: Int, edit rng: Rng) -> Field? {
   claim if result is some(matches) { is_sound(matches, level.targets) }

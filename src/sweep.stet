@@ -75,7 +75,7 @@ pub fn Sweeper.new(level: Level) -> Sweeper {
 }
 
 // Returns lists of the changes, each in reading order. It works out the cost again for each target
-// with a pixel in `repainted`, so the first time that has to be the whole gap.
+// with a pixel in `repainted`, so the first time that has to be the whole hole.
 pub fn Sweeper.sweep(
   edit self,
   edit field: Field,

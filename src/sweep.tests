@@ -11,7 +11,7 @@ fn expect_plain_sweeps(snap: (Picture, Mask), seed: Int) {
 
   var rng = random.new(seed), matches = field.scattered(level, edit rng)
   var model_rng = random.new(seed), model_field = plain.Field.scattered(model, edit model_rng)
-  nothing = Bitmap.blank(level.gap.width, level.gap.height)
+  nothing = Bitmap.blank(level.hole.width, level.hole.height)
   var sweeper = Sweeper(level)
   for round in 0..3 {
     before = copy model_field.matches
@@ -19,7 +19,7 @@ fn expect_plain_sweeps(snap: (Picture, Mask), seed: Int) {
     changes = sweeper.sweep(
       edit matches,
       level,
-      if round == 0 { level.gap } else { nothing },
+      if round == 0 { level.hole } else { nothing },
       if round == 1 { :forward } else { :backward },
       rng.next(),
     )
