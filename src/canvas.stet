@@ -1,5 +1,8 @@
 // The working copy of a picture, at full size or a smaller one. The results are made from a
 // full-size one, so the picture isn't held in any other form.
+//
+// Some of its pixels are hidden. That's the paint when it's loaded, the gap once the margin has
+// been added, and the hole in a level of the search.
 import cpu/simd512
 import ./bitmap { Bitmap, each_bit, take_run, word_size }
 import ./picture { Side }
@@ -18,7 +21,7 @@ const slack = 64
 // The rows that one core works on at a time.
 const band_height = 16
 
-// The gap starts out black, so that nothing under the paint can affect the result.
+// Hidden pixels start out black, so that their old colors can't affect the result.
 pub data Canvas { width: Side, height: Side, bytes: List<u8> }
   where bytes.size == height * width * channels + slack
 
@@ -35,16 +38,17 @@ pub spec fn Canvas.channel(self, x: Int, y: Int, c: Int) -> u8? {
   if 0 <= x < @width and 0 <= y < @height { @bytes.get((y * @width + x) * 4 + c) } else { none }
 }
 
-// Whether some bytes of a canvas, which start with pixel number `first`, only differ in the gap.
-pub spec fn keeps_scenery(gap: Bitmap, first: Int, before: [u8], after: [u8]) -> Bool {
+// Whether some bytes of a canvas, which start with pixel number `first`, only differ where
+// they're hidden.
+pub spec fn keeps_scenery(hidden: Bitmap, first: Int, before: [u8], after: [u8]) -> Bool {
   after.size == before.size
-    and every i in 0..before.size { after[i] == before[i] or gap.has_nth(first + i / 4) }
+    and every i in 0..before.size { after[i] == before[i] or hidden.has_nth(first + i / 4) }
 }
 
 // The same for a whole canvas, except that any roughness may differ too.
-pub spec fn keeps_colors(gap: Bitmap, before: [u8], after: [u8]) -> Bool {
+pub spec fn keeps_colors(hidden: Bitmap, before: [u8], after: [u8]) -> Bool {
   after.size == before.size
-    and every i in 0..before.size { after[i] == before[i] or gap.has_nth(i / 4) or i % 4 == 3 }
+    and every i in 0..before.size { after[i] == before[i] or hidden.has_nth(i / 4) or i % 4 == 3 }
 }
 
 pub inline fn Canvas.row(self, y: Int) -> [u8] { @bytes[y * @stride()..][..@stride()] }
@@ -67,27 +71,27 @@ pub inline fn brightness(red: u8, green: u8, blue: u8) -> u8 {
 
 // Draws the rows from `top` up to `bottom`. `colors` has three bytes for each of their pixels, and
 // for those of the row above them and the row below, if the picture has those.
-pub fn Canvas.draw(edit self, gap: Bitmap, top: Int, bottom: Int, colors: [u8]) {
-  require gap.width == @width, gap.height == @height, 0 <= top <= bottom <= @height
+pub fn Canvas.draw(edit self, hidden: Bitmap, top: Int, bottom: Int, colors: [u8]) {
+  require hidden.width == @width, hidden.height == @height, 0 <= top <= bottom <= @height
   require colors.size >= 3 * (min(bottom + 1, @height) - max(top - 1, 0)) * @width
-  proved require gap.is_trimmed()
+  proved require hidden.is_trimmed()
   claim every i in 0..4 * top * @width { @bytes.get(i) == (old @bytes).get(i) }
   claim every i in 4 * top * @width..4 * bottom * @width {
-    i % 4 == 3 or @bytes.get(i) == drawn_byte(gap, colors, max(top - 1, 0) * @width, i)
+    i % 4 == 3 or @bytes.get(i) == drawn_byte(hidden, colors, max(top - 1, 0) * @width, i)
   }
 
   stride = @stride()
   @bytes[top * stride..bottom * stride].parallel_chunks(
     band_height * stride,
     (start, edit rows) => {
-      prove 4 * (top + start / stride) * gap.width == 4 * top * gap.width + start
-      draw_band(edit rows, gap, top + start / stride, colors, max(top - 1, 0))
+      prove 4 * (top + start / stride) * hidden.width == 4 * top * hidden.width + start
+      draw_band(edit rows, hidden, top + start / stride, colors, max(top - 1, 0))
     },
   )
 }
 
-// Returns the canvas that the same picture would have with a gap of `hole`, which has to include
-// this one's. It's drawn afresh, since the roughness around the hole would show what's in it.
+// Returns the canvas that the same picture would have with `hole` hidden. That has to include what
+// this one hides. It's drawn afresh, since the roughness around the hole would show what's in it.
 pub fn Canvas.without(self, hole: Bitmap) -> Canvas {
   require hole.width == @width, hole.height == @height
   proved require hole.is_trimmed()
@@ -104,8 +108,8 @@ pub fn Canvas.without(self, hole: Bitmap) -> Canvas {
   rest
 }
 
-// Makes this the canvas that the same picture would have with a wider gap. Unlike `without`, it
-// needs no second copy, and only visits the gap and the pixels beside it.
+// Makes this the canvas that the same picture would have with the whole gap hidden. Unlike
+// `without`, it needs no second copy, and only visits the gap and the pixels beside it.
 pub fn Canvas.erase(edit self, gap: Bitmap) {
   require gap.width == @width, gap.height == @height
   proved require gap.is_trimmed()
@@ -120,7 +124,7 @@ pub fn Canvas.erase(edit self, gap: Bitmap) {
       @bytes[@start_of(x, y) + 3] = rough
     })
 
-    erase_gap(gap, y, edit @bytes.chunk(y, stride))
+    erase_row(gap, y, edit @bytes.chunk(y, stride))
   }
 }
 
@@ -153,76 +157,79 @@ pub inline fn copy_colors(samples: [u8], edit colors: [u8]) {
 }
 
 // What byte `i` of a canvas should be, unless it's a roughness. `colors` starts at pixel `first`.
-spec fn drawn_byte(gap: Bitmap, colors: [u8], first: Int, i: Int) -> u8 {
+spec fn drawn_byte(hidden: Bitmap, colors: [u8], first: Int, i: Int) -> u8 {
   opaque
-  if gap.has_nth(i / 4) { 0 } else { colors.get(3 * (i / 4 - first) + i % 4) else 0 }
+  if hidden.has_nth(i / 4) { 0 } else { colors.get(3 * (i / 4 - first) + i % 4) else 0 }
 }
 
 // `rows` starts at row `top`, and `colors` at row `first`.
-fn draw_band(edit rows: [u8], gap: Bitmap, top: Int, colors: [u8], first: Int) {
-  spec bottom = top + rows.size / (gap.width * channels)
-  require 0 <= first <= max(top - 1, 0), 0 <= top <= gap.height
-  proved require gap.is_trimmed(), rows.size % (gap.width * channels) == 0, bottom <= gap.height
-  proved require colors.size >= 3 * (min(bottom + 1, gap.height) - first) * gap.width
+fn draw_band(edit rows: [u8], hidden: Bitmap, top: Int, colors: [u8], first: Int) {
+  spec bottom = top + rows.size / (hidden.width * channels)
+  require 0 <= first <= max(top - 1, 0), 0 <= top <= hidden.height
+  proved require hidden.is_trimmed(),
+    rows.size % (hidden.width * channels) == 0,
+    bottom <= hidden.height
+  proved require colors.size >= 3 * (min(bottom + 1, hidden.height) - first) * hidden.width
   claim every i in 0..rows.size {
-    i % 4 == 3 or rows[i] == drawn_byte(gap, colors, first * gap.width, 4 * top * gap.width + i)
+    i % 4 == 3
+      or rows[i] == drawn_byte(hidden, colors, first * hidden.width, 4 * top * hidden.width + i)
   }
 
-  (width, stride) = (gap.width, gap.width * channels)
+  (width, stride) = (hidden.width, hidden.width * channels)
   count = rows.size / stride
 
   // The brightness of these rows, and of one more on either side.
   var light = List.filled((count + 2) * width, u8(0)), rough = List.filled(width, u8(0))
-  for y in max(top - 1, 0)..min(top + count + 1, gap.height) {
+  for y in max(top - 1, 0)..min(top + count + 1, hidden.height) {
     measure_light(colors.chunk(y - first, 3 * width), edit light.chunk(y - top + 1, width))
   }
 
   for k in 0..count {
     // The rows above row `k` are drawn.
     invariant every i in 0..k * stride {
-      i % 4 == 3 or rows[i] == drawn_byte(gap, colors, first * width, 4 * top * width + i)
+      i % 4 == 3 or rows[i] == drawn_byte(hidden, colors, first * width, 4 * top * width + i)
     }
 
     y = top + k
     around = light[k * width..][..3 * width]
     measure_roughness(around, edit rough)
-    each_hemmed_pixel(gap, y, x => {
-      rough[x] = hemmed_roughness(gap, x, y, (dx, dy) => around[(1 + dy) * width + x + dx])
+    each_hemmed_pixel(hidden, y, x => {
+      rough[x] = hemmed_roughness(hidden, x, y, (dx, dy) => around[(1 + dy) * width + x + dx])
     })
 
     edit row = rows.chunk(k, stride)
     interleave(colors.chunk(y - first, 3 * width), rough, edit row)
-    erase_gap(gap, y, edit row)
+    erase_row(hidden, y, edit row)
 
     // So is this one. Without this step, the proof needs a long search.
     prove every i in 0..stride {
-      i % 4 == 3 or row[i] == drawn_byte(gap, colors, first * width, 4 * y * width + i)
+      i % 4 == 3 or row[i] == drawn_byte(hidden, colors, first * width, 4 * y * width + i)
     } by {
-      bitmap.nth_is_at(gap, y * width + i / 4, i / 4, y)
+      bitmap.nth_is_at(hidden, y * width + i / 4, i / 4, y)
     }
   }
 }
 
-// Makes a row black wherever it's painted.
-fn erase_gap(gap: Bitmap, y: Int, edit row: [u8]) {
-  require row.size == channels * gap.width
-  proved require gap.is_trimmed()
+// Makes a row black wherever it's hidden.
+fn erase_row(hidden: Bitmap, y: Int, edit row: [u8]) {
+  require row.size == channels * hidden.width
+  proved require hidden.is_trimmed()
   claim every i in 0..row.size {
-    row[i] == if gap.has(i / 4, y) { 0 } else { (old row)[i] }
+    row[i] == if hidden.has(i / 4, y) { 0 } else { (old row)[i] }
   }
 
-  for column in 0..gap.stride() {
+  for column in 0..hidden.stride() {
     invariant every i in 0..row.size {
-      row[i] == if i / 4 < 64 * column and gap.has(i / 4, y) { 0 } else { (old row)[i] }
+      row[i] == if i / 4 < 64 * column and hidden.has(i / 4, y) { 0 } else { (old row)[i] }
     }
 
-    var rest = gap.word(column, y)
+    var rest = hidden.word(column, y)
     while rest != 0 {
       decreases rest
-      invariant every k in 0..64 { gap.has(64 * column + k, y) or not has_bit(rest, k) }
+      invariant every k in 0..64 { hidden.has(64 * column + k, y) or not has_bit(rest, k) }
       invariant every i in 0..row.size {
         is_done = i / 4 < 64 * column + 64 and not has_bit(rest, i / 4 - 64 * column)
-        row[i] == if is_done and gap.has(i / 4, y) { 0 } else { (old row)[i] }
+        row[i] == if is_done and hidden.has(i / 4, y) { 0 } else { (old row)[i] }
       }
 
       (bit, length) = take_run(edit rest, true)
@@ -243,8 +250,8 @@ pub simd fn measure_light(colors: [u8], edit light: [u8]) {
   }
 }
 
-// Roughness is the mean difference in brightness between a pixel and its neighbors outside the gap,
-// scaled up. With four such neighbors, that's just the sum, as far as a byte goes.
+// Roughness is the mean difference in brightness between a pixel and its neighbors that aren't
+// hidden, scaled up. With four such neighbors, that's just the sum, as far as a byte goes.
 simd fn measure_roughness(around: [u8], edit rough: [u8]) {
   require around.size == 3 * rough.size
 
@@ -261,26 +268,26 @@ simd fn measure_roughness(around: [u8], edit rough: [u8]) {
 
 pub inline fn difference(a: u8, b: u8) -> u8 { max(a, b) - min(a, b) }
 
-// Visits the pixels of scenery that are next to the gap or to the edge of the picture.
-inline fn each_hemmed_pixel(gap: Bitmap, y: Int, f: fn(Int)) {
-  if y == 0 or y == gap.height - 1 {
-    for x in 0..gap.width { f(x) }
+// Visits the pixels of scenery that are next to a hidden one or to the edge of the picture.
+inline fn each_hemmed_pixel(hidden: Bitmap, y: Int, f: fn(Int)) {
+  if y == 0 or y == hidden.height - 1 {
+    for x in 0..hidden.width { f(x) }
     return
   }
 
   f(0)
-  f(gap.width - 1)
-  for column, word in gap.row(y) {
-    beside = gap.beside(column, y) & ~word
+  f(hidden.width - 1)
+  for column, word in hidden.row(y) {
+    beside = hidden.beside(column, y) & ~word
     each_bit(beside, bit => f(column * word_size + bit))
   }
 }
 
 // `light_at` gives the brightness at an offset from (x, y).
-fn hemmed_roughness(gap: Bitmap, x: Int, y: Int, light_at: fn(Int, Int) -> u8) -> u8 {
+fn hemmed_roughness(hidden: Bitmap, x: Int, y: Int, light_at: fn(Int, Int) -> u8) -> u8 {
   var total = 0, count = 0
   for (dx, dy) in [(-1, 0), (1, 0), (0, -1), (0, 1)] {
-    if gap.contains(x + dx, y + dy) and not gap.at(x + dx, y + dy) {
+    if hidden.contains(x + dx, y + dy) and not hidden.at(x + dx, y + dy) {
       total += difference(light_at(0, 0), light_at(dx, dy))
       count += 1
     }
@@ -302,18 +309,18 @@ simd fn interleave(colors: [u8], rough: [u8], edit row: [u8]) {
   }
 }
 
-// Returns a copy of half the size, given its gap. An odd last row or column counts twice.
-pub fn Canvas.halved(self, gap: Bitmap) -> Canvas {
-  require gap.width == @width.ceil_div(2), gap.height == @height.ceil_div(2)
+// Returns a copy of half the size, given its hole. An odd last row or column counts twice.
+pub fn Canvas.halved(self, hole: Bitmap) -> Canvas {
+  require hole.width == @width.ceil_div(2), hole.height == @height.ceil_div(2)
 
-  var half = Canvas.blank(gap.width, gap.height)
+  var half = Canvas.blank(hole.width, hole.height)
   stride = half.stride()
-  half.bytes[..gap.height * stride].parallel_chunks(band_height * stride, (start, edit rows) => {
+  half.bytes[..hole.height * stride].parallel_chunks(band_height * stride, (start, edit rows) => {
     for k in 0..rows.size / stride {
       y = start / stride + k
       edit row = rows.chunk(k, stride)
       halve_row(@row(2 * y), @row(min(2 * y + 1, @height - 1)), edit row)
-      gap.each_run(y, (left, right) => row[left * channels..right * channels].fill(0))
+      hole.each_run(y, (left, right) => row[left * channels..right * channels].fill(0))
     }
   })
 

@@ -32,13 +32,13 @@ test "drawing in two parts gives the same canvas" {
   expect canvas == canvas_of(picture, mask)
 }
 
-test "a canvas without a hole is the one that's drawn with that gap" (width: Wide, seed: u8) {
+test "a canvas without a hole is the one that's drawn with it hidden" (width: Wide, seed: u8) {
   (picture, mask) = (grainy(width, 34, seed), streaks(width, 34, seed))
   hole = either(mask, streaks(width, 34, Int(seed) + 1))
   expect canvas_of(picture, mask).without(bits_of(hole)) == canvas_of(picture, hole)
 }
 
-test "erasing a wider gap gives the canvas that's drawn with it" (width: Wide, seed: u8) {
+test "erasing a wider gap gives the canvas that's drawn with it hidden" (width: Wide, seed: u8) {
   (picture, mask) = (grainy(width, 12, seed), streaks(width, 12, seed))
   gap = either(mask, streaks(width, 12, Int(seed) + 1))
   var canvas = canvas_of(picture, mask)

@@ -92,12 +92,12 @@ pub fn make_up(out: Output, snap: Snap) -> (Canvas, Bitmap, Bitmap?) {
   // Each image is freed as soon as it's an input, to keep the peak of memory down.
   var inputs = List<Input>()
   for (_, shown) in take images { inputs.push(Input.of(shown)) }
-  (canvas, gap) = image.load(inputs[0], inputs[1])
+  (canvas, paint) = image.load(inputs[0], inputs[1])
   marks: Bitmap? = if snap.has_friend {
-    image.load_keep(inputs[2], out.image_name("keep"), gap)
+    image.load_keep(inputs[2], out.image_name("keep"), paint)
   } else {
     none
   }
 
-  (canvas, gap, marks)
+  (canvas, paint, marks)
 }

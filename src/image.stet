@@ -1,5 +1,5 @@
-// Turns the picture and the mask, as their files have them, into a canvas and a gap. It reads a
-// piece at a time, so neither file has to be held whole.
+// Turns the picture and the mask, as their files have them, into a canvas and a bitmap of the
+// paint. It reads a piece at a time, so neither file has to be held whole.
 import cores
 import io
 import masks
@@ -12,25 +12,27 @@ import ./netpbm { Layout }
 import ./picture { Side }
 import ./rules { Given }
 
-// Whether the gap is just where a mask's file has paint.
-pub spec fn is_paint_of(gap: Bitmap, layout: Layout, file: [u8]) -> Bool {
+// Whether the bits are set just where a mask's file is white.
+pub spec fn is_paint_of(paint: Bitmap, layout: Layout, file: [u8]) -> Bool {
   opaque
-  gap.width == layout.width and gap.height == layout.height and every y in 0..gap.height {
-    every x in 0..gap.width { gap.has(x, y) == layout.is_paint(file, y * layout.width + x) }
+  paint.width == layout.width and paint.height == layout.height and every y in 0..paint.height {
+    every x in 0..paint.width {
+      paint.has(x, y) == layout.is_paint(file, y * layout.width + x)
+    }
   }
 }
 
-// Whether a canvas's first `count` pixels have a file's colors, but for black in the gap.
+// Whether a canvas's first `count` pixels have a file's colors, but for black under the paint.
 pub spec fn has_colors_of(
   bytes: [u8],
   count: Int,
-  gap: Bitmap,
+  paint: Bitmap,
   layout: Layout,
   file: [u8],
 ) -> Bool {
   4 * count <= bytes.size and every i in 0..4 * count {
     i % 4 == 3
-      or bytes[i] == if gap.has_nth(i / 4) { 0 } else { layout.channel(file, i / 4, i % 4) }
+      or bytes[i] == if paint.has_nth(i / 4) { 0 } else { layout.channel(file, i / 4, i % 4) }
   }
 }
 
@@ -94,23 +96,23 @@ pub fn load(photo: Input, mask: Input) -> (Canvas, Bitmap) {
     fail WrongSize.mask
   }
 
-  gap = load_mask(mask, mask_piece_size)
-  (load_picture(photo, gap, 8 * mask_piece_size), gap)
+  paint = load_mask(mask, mask_piece_size)
+  (load_picture(photo, paint, 8 * mask_piece_size), paint)
 }
 
 // Returns a keep mask's marks.
-pub fn load_keep(keep: Input, name: Str, gap: Bitmap) -> Bitmap {
+pub fn load_keep(keep: Input, name: Str, paint: Bitmap) -> Bitmap {
   claim never panics
   claim never uses files except [files.read]
 
   // It's refused if it's of another size, and only then.
-  spec is_right_size = keep.layout.width == gap.width and keep.layout.height == gap.height
+  spec is_right_size = keep.layout.width == paint.width and keep.layout.height == paint.height
   claim if is_right_size { succeeds or fails io.Error { .. } } else { fails }
   claim every file: List<u8> {
     if succeeds and keep.holds(file) { is_paint_of(result, keep.layout, file) }
   }
 
-  if keep.layout.width != gap.width or keep.layout.height != gap.height {
+  if keep.layout.width != paint.width or keep.layout.height != paint.height {
     keep.check_unchanged()
     fail WrongSize.keep_mask(name)
   }
@@ -166,10 +168,10 @@ fn join_parts(layout: Layout, parts: [List<List<u64>>], count: Positive) -> Bitm
     if are_parts_of(parts, count, layout, file) { is_paint_of(result, layout, file) }
   }
 
-  gap = bitmap_of(layout.width, layout.height, (column, y) => parts[y / count][y % count][column])
+  paint = bitmap_of(layout.width, layout.height, (column, y) => parts[y / count][y % count][column])
   prove every y in 0..layout.height {
     every x in 0..layout.width {
-      gap.has(x, y) == has_bit(parts[y / count][y % count][x / 64], x % 64)
+      paint.has(x, y) == has_bit(parts[y / count][y % count][x / 64], x % 64)
     }
   }
 
@@ -179,7 +181,7 @@ fn join_parts(layout: Layout, parts: [List<List<u64>>], count: Positive) -> Bitm
     }
   }
 
-  gap
+  paint
 }
 
 // Returns the words of each row from `top` up to `bottom`.
@@ -283,13 +285,16 @@ inline fn light_bits(levels: [u8]) -> u64 {
 }
 
 // One core reads a piece, and then they all draw it.
-fn load_picture(photo: Input, gap: Bitmap, piece_size: Positive) -> Canvas {
-  require gap.width == photo.layout.width, gap.height == photo.layout.height
-  proved require gap.is_trimmed()
-  claim if succeeds { result.width == gap.width and result.height == gap.height }
+fn load_picture(photo: Input, paint: Bitmap, piece_size: Positive) -> Canvas {
+  require paint.width == photo.layout.width, paint.height == photo.layout.height
+  proved require paint.is_trimmed()
+  claim if succeeds {
+    result.width == paint.width and result.height == paint.height
+  }
+
   claim every file: List<u8> {
     if succeeds and photo.holds(file) {
-      has_colors_of(result.bytes, gap.height * gap.width, gap, photo.layout, file)
+      has_colors_of(result.bytes, paint.height * paint.width, paint, photo.layout, file)
     }
   }
 
@@ -302,7 +307,7 @@ fn load_picture(photo: Input, gap: Bitmap, piece_size: Positive) -> Canvas {
     invariant 0 <= top <= height
     invariant every file: List<u8> {
       if photo.holds(file) {
-        has_colors_of(working.bytes, top * gap.width, gap, layout, file)
+        has_colors_of(working.bytes, top * paint.width, paint, layout, file)
       }
     }
 
@@ -311,9 +316,9 @@ fn load_picture(photo: Input, gap: Bitmap, piece_size: Positive) -> Canvas {
     edit rows = piece[..(min(bottom + 1, height) - first) * row_size]
     photo.read_at(layout.start + first * row_size, edit rows)
     if layout.channels == 3 {
-      working.draw(gap, top, bottom, rows)
+      working.draw(paint, top, bottom, rows)
     } else {
-      working.draw(gap, top, bottom, as_colors(rows))
+      working.draw(paint, top, bottom, as_colors(rows))
     }
 
     top = bottom

@@ -20,10 +20,11 @@ test "either input may be in color or in gray, and be read in pieces of any size
 ) {
   photo = file_of(static_noise(width, 10, seed), is_gray[0])
   mask = file_of(static_noise(width, 10, Int(seed) + 1), is_gray[1])
-  (gap, piece_size) = (picture.mask_from(decode(mask)), 1 + 4 * Int(pieces))
-  expect mask_in(mask, piece_size) == bits_of(gap)
+  (paint, piece_size) = (picture.mask_from(decode(mask)), 1 + 4 * Int(pieces))
+  expect mask_in(mask, piece_size) == bits_of(paint)
 
-  expect load_picture(input_of(photo), bits_of(gap), piece_size) == canvas_of(decode(photo), gap)
+  expect load_picture(input_of(photo), bits_of(paint), piece_size)
+    == canvas_of(decode(photo), paint)
 }
 
 test "paint is whatever is at least half as bright as white" {

@@ -63,13 +63,13 @@ pub fn load_files(out: Output, photo_name: cli.File, mask_name: cli.File) -> (Ca
 }
 
 // This comes after `load_files`, so that a fault in the picture or the mask is reported first.
-pub fn load_keep_file(out: Output, name: cli.File, gap: Bitmap) -> Bitmap {
+pub fn load_keep_file(out: Output, name: cli.File, paint: Bitmap) -> Bitmap {
   claim never panics
   claim never uses files except [files.read]
   claim if succeeds { is_last_keep(result) }
 
   keep = open_input(out, name, :in_pieces)
-  image.load_keep(keep, name.text(), gap) catch io.Error { reason: :changed, .. } {
-    image.load_keep(open_input(out, name, :whole), name.text(), gap)
+  image.load_keep(keep, name.text(), paint) catch io.Error { reason: :changed, .. } {
+    image.load_keep(open_input(out, name, :whole), name.text(), paint)
   }
 }

@@ -78,8 +78,8 @@ fn run(options: Options) {
     :demo(Demo { scene, width, friend }) => {
       snap = Snap { scene, width, seed: options.seed, has_friend: friend }
       _turn = out.take_turn()
-      (canvas, gap, marks) = make_up(out, snap)
-      done = fill.fill(canvas, gap, options.seed, marks)
+      (canvas, paint, marks) = make_up(out, snap)
+      done = fill.fill(canvas, paint, options.seed, marks)  // With no margin, that's the whole gap.
       scrap_count = out.save_results(done)
       print_counts(done.pixel_count(), scrap_count)
     }

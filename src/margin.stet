@@ -1,4 +1,4 @@
-// Widens the gap by a margin round the paint.
+// Adds a margin round the paint, which together make the gap.
 import ./bitmap { Bitmap, bitmap_of, word_size }
 import ./canvas { Canvas, keeps_colors }
 import ./rules { Given }
@@ -36,7 +36,7 @@ spec fn reaches(near: Bitmap, paint: Bitmap, across: Int, down: Int) -> Bool {
   }
 }
 
-// Takes a canvas whose gap is just the paint, and returns the wider gap that it then has.
+// Returns the gap. The canvas comes with just the paint hidden, and is left with the gap hidden.
 pub fn widen(edit canvas: Canvas, take paint: Bitmap, margin: Margin, keep: Bitmap?) -> Bitmap {
   require if keep is some(marks) { marks.width == paint.width } else { true }
   proved require paint.is_trimmed()

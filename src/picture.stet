@@ -9,7 +9,7 @@ pub data Grid<T> { width: Side, height: Side, cells: List<T> } where cells.size 
 pub data Color { red: u8, green: u8, blue: u8 }
 pub type Picture = Grid<Color>
 
-// A cell is true where the picture has been painted over. Those pixels are the gap.
+// A cell is true where the mask is white.
 pub type Mask = Grid<Bool>
 
 pub fn grid_of<T>(width: Side, height: Side, cell_at: fn(Int, Int) -> T) -> Grid<T> {

@@ -109,7 +109,8 @@ pub spec fn is_last_keep(marks: Bitmap) -> Bool {
   }
 }
 
-// Widening turns a canvas and a gap that have no margin into those that were asked for.
+// Widening turns the canvas and the paint that were loaded into the canvas and the gap that were
+// asked for.
 pub proof fn widening_is_given(
   given: Given,
   loaded: Canvas,
