@@ -2,7 +2,7 @@ import ./plain/level as plain
 import ./samples { Wide, bits_of, canvas_of, colors_of, either, grainy, static_noise, streaks }
 
 fn expect_same(canvas: Canvas, model: plain.Level) {
-  expect canvas.width == model.gap.width and canvas.height == model.gap.height
+  expect canvas.width == model.hole.width and canvas.height == model.hole.height
   for y in 0..canvas.height {
     for x in 0..canvas.width { expect canvas.sample(x, y) == model.sample(x, y) }
   }

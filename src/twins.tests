@@ -32,7 +32,7 @@ pub fn levels_of(snap: (Picture, Mask)) -> (Level, plain.Level) {
 }
 
 pub fn expect_same_samples(level: Level, model: plain.Level) {
-  expect level.hole == bits_of(model.gap)
+  expect level.hole == bits_of(model.hole)
   for y in 0..level.hole.height {
     for x in 0..level.hole.width { expect level.canvas.sample(x, y) == model.sample(x, y) }
   }

@@ -24,7 +24,7 @@ const min_band_size = 1024
 
 // Gives each target a random source.
 pub fn Field.scattered(level: Level, edit rng: Rng) -> Field {
-  patches = level.paint_in_patch
+  patches = level.hole_in_patch
   var sources = List<Size>()
   for i, paint in patches.cells {
     if paint == 0 { sources.push(i) }
@@ -50,7 +50,7 @@ pub fn Field.enlarged(self, finer: Level) -> Field {
 }
 
 fn field_of(level: Level, offset_for: fn(Int, Int) -> (Int, Int)) -> Field {
-  patches = level.paint_in_patch
+  patches = level.hole_in_patch
   var matches = List<Match>(), row_starts: List<Size> = [0]
   for y in 0..patches.height {
     for x, paint in patches.row(y) {
@@ -115,7 +115,7 @@ simd fn sweep_band(
   direction: Direction,
   seed: u64,
 ) {
-  patches = level.paint_in_patch
+  patches = level.hole_in_patch
   var state = seed, previous = band[if direction is :forward { 0 } else { band.size - 1 }]
   for step in 0..band.size {
     i = if direction is :forward { step } else { band.size - 1 - step }

@@ -39,7 +39,7 @@ test "every target always has a clear source, and no sweep makes a match worse" 
   }
 }
 
-// Noise that repeats after 24 columns, so the only good offset for the gap on the left is (24, 0).
+// Noise that repeats after 24 columns, so the only good offset for the hole on the left is (24, 0).
 fn twins() -> Level {
   half = static_noise(24, 20, 5)
   mask = mask_of(48, 20, [Blot { left: 10, top: 9, width: 1, height: 2 }])

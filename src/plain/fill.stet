@@ -19,7 +19,7 @@ pub table Problem | message: LogLine {
   no_scenery      | "there's no scenery to borrow: no square of 8 by 8 pixels is clear of the mask"
 }
 
-// A pixel is kept if `keep` marks it and it isn't painted.
+// `mask` has the whole gap, with any margin. A pixel is kept if `keep` marks it and `mask` doesn't.
 pub fn fill(picture: Picture, mask: Mask, seed: Int, keep: Mask? = none) -> Fill fails Problem {
   require if keep is some(marks) { is_same_size(marks, picture) } else { true }
   claim if succeeds {
@@ -96,7 +96,7 @@ spec fn is_clear(mask: Mask, left: Int, top: Int) -> Bool {
     }
 }
 
-// Kept pixels aren't scenery, so the search takes them for paint. What it finds for them is unused.
+// Kept pixels aren't scenery, so they're part of the hole. What it finds for them is unused.
 fn find_origins(picture: Picture, mask: Mask, keep: Mask?, seed: Int) -> Grid<Origin?>
     fails Problem {
   (width, height) = (mask.width, mask.height)
@@ -138,8 +138,8 @@ fn paste(picture: Picture, mask: Mask, origins: Grid<Origin?>) -> Picture {
   }
 
   var cells = List<Color>()
-  for i, is_painted in mask.cells {
-    if (origins.cells[i] is not none) != is_painted { panic("the origins don't match the mask") }
+  for i, is_in_gap in mask.cells {
+    if (origins.cells[i] is not none) != is_in_gap { panic("the origins don't match the mask") }
     cells.push(
       if origins.cells[i] is some(origin) {
         borrow(picture, mask, i, origin)

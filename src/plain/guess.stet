@@ -1,6 +1,6 @@
-// The first guess at the gap, which gives the search something to compare at the coarsest level.
+// The first guess at the hole, which gives the search something to compare at the coarsest level.
 //
-// It draws lines across the gap, along the rows and along the columns, and trusts most those that
+// It draws lines across the hole, along the rows and along the columns, and trusts most those that
 // are short and whose ends look alike. So a horizon or a lamp post carries straight on.
 import ./level { Level, Sample, channels }
 import ./lines { Line }
@@ -22,7 +22,7 @@ fn Blend.mean(self) -> Sample {
 pub fn paint(edit level: Level) {
   require level.source_count() > 0
 
-  (width, height) = (level.gap.width, level.gap.height)
+  (width, height) = (level.hole.width, level.hole.height)
   var blends = List.filled(width * height, Blend {})
   all = lines.across(level)
   for is_row in [true, false] {
@@ -33,13 +33,13 @@ pub fn paint(edit level: Level) {
     }
   }
 
-  // A pixel whose whole row and column are painted gets the mean of the scenery.
+  // A pixel whose whole row and column are in the hole gets the mean of the scenery.
   var scenery = Blend {}
-  for i, is_painted in level.gap.cells {
-    if not is_painted { scenery.add(level.sample(i % width, i / width), 1.0) }
+  for i, is_in_hole in level.hole.cells {
+    if not is_in_hole { scenery.add(level.sample(i % width, i / width), 1.0) }
   }
 
-  level.repaint(List.filled_by(height, y => level.map_gap(y, x => {
+  level.repaint(List.filled_by(height, y => level.map_hole(y, x => {
     blend = blends[y * width + x]
     if blend.weight > 0.0 { blend.mean() } else { scenery.mean() }
   })))

@@ -1,7 +1,7 @@
 import ../picture { gray, grid_of }
 import ../samples { Blot, mask_of }
 
-test "an edge carries straight on across the gap, whether it's level or upright" {
+test "an edge carries straight on across the hole, whether it's level or upright" {
   is_level = each(true, false)
   halves =
     grid_of(24, 24, (x, y) => gray(if (if is_level { y } else { x }) < 14 { 200 } else { 40 }))
@@ -29,7 +29,7 @@ test "a pixel with no scenery in its row or its column is guessed too" {
   expect level.sample(9, 9) == [77, 77, 77, 0] and level.sample(9, 0) == [77, 77, 77, 0]
 }
 
-test "a gap in a corner is guessed along the direction in which other lines' ends agree" {
+test "a hole in a corner is guessed along the direction in which other lines' ends agree" {
   is_level = each(true, false)
   halves =
     grid_of(24, 24, (x, y) => gray(if (if is_level { y } else { x }) < 18 { 200 } else { 40 }))

@@ -31,7 +31,7 @@ test "the greatest distance doesn't wrap" {
   expect level.distance(0, 0, 8, 0, i32.max_value()) == 64 * 4 * 255 * 255
 }
 
-test "the sources are the patches that are inside the picture and clear of the gap" (
+test "the sources are the patches that are inside the picture and clear of the hole" (
   width: SmallSide,
   height: SmallSide,
   blots: [Blot; 2],
@@ -51,11 +51,11 @@ test "roughness looks at a pixel's neighbors, but not under the paint" {
   expect level.sample(5, 3) == [0, 0, 0, 0]
 }
 
-test "halving averages the colors, keeps all of the gap, and stops before a patch won't fit" {
+test "halving averages the colors, keeps all of the hole, and stops before a patch won't fit" {
   ramp = grid_of(17, 15, (x, _) => gray(u8(10 * x)))
   half = Level(ramp, mask_of(17, 15, [Blot { left: 3, top: 3, width: 2, height: 1 }])).halved()
     else panic("there's room")
-  expect half.gap == mask_of(9, 8, [Blot { left: 1, top: 1, width: 2, height: 1 }])
+  expect half.hole == mask_of(9, 8, [Blot { left: 1, top: 1, width: 2, height: 1 }])
   expect half.sample(0, 0)[0] == 5 and half.sample(8, 7)[0] == 160
   expect half.halved() is none
 }

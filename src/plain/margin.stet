@@ -1,4 +1,4 @@
-// Widens the gap by a margin round the paint.
+// Adds a margin round the paint, which together make the gap.
 import ../picture { Mask, grid_of }
 
 // Returns the gap: the paint, and whatever is within `margin` pixels of it and isn't kept.

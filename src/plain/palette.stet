@@ -1,4 +1,4 @@
-// Whether a level at half the size can still lend the colors that are round the gap.
+// Whether a level at half the size can still lend the colors that are round the hole.
 import splitmix
 import ./level { Level, Sample, patch_side }
 import ./lines
@@ -51,18 +51,18 @@ fn is_lost(pixels: [(Int, Int)], corner: (Int, Int), level: Level, half: Level) 
 }
 
 fn is_nearest_a_source(level: Level, x: Int, y: Int) -> Bool {
-  patches = level.paint_in_patch
+  patches = level.hole_in_patch
   level.is_source(x.clamp(0, patches.width - 1), y.clamp(0, patches.height - 1))
 }
 
-// Splits the pixels into runs of one length, picks one from each, and keeps those outside the gap.
+// Splits the pixels into runs of one length, picks one from each, and keeps those outside the hole.
 fn some_scenery(level: Level) -> List<(Int, Int)> {
-  gap = level.gap
-  length = gap.cells.size.ceil_div(max_looks)
+  hole = level.hole
+  length = hole.cells.size.ceil_div(max_looks)
   var pixels = List<(Int, Int)>()
-  for first in 0..gap.cells.size by length {
+  for first in 0..hole.cells.size by length {
     i = first + Int(splitmix.mix(u64(first)) % u64(length))
-    if gap.cells.get(i) == false { pixels.push((i % gap.width, i / gap.width)) }
+    if hole.cells.get(i) == false { pixels.push((i % hole.width, i / hole.width)) }
   }
 
   pixels

@@ -10,7 +10,7 @@ import ./votes
 // they get the most. This lists them from full size down, and the last number goes for the rest.
 const rounds_by_level = [6, 10, 16, 24]
 
-// Returns, for each row, the match that each of its gap pixels should be copied through.
+// Returns, for each row, the match that each of its hole pixels should be copied through.
 pub fn choose_matches(take full_size: Level, seed: Int) -> List<List<Match>> {
   require full_size.source_count() > 0
 
@@ -29,13 +29,13 @@ pub fn choose_matches(take full_size: Level, seed: Int) -> List<List<Match>> {
 }
 
 // Returns the level at half the size, if that's worth starting from. It isn't once every patch can
-// see scenery, since then there's nothing to gain, nor if the gap has swallowed most of the
+// see scenery, since then there's nothing to gain, nor if the hole has swallowed most of the
 // sources, or those with the colors that it needs.
 fn coarser(level: Level) -> Level? {
   half = try level.halved()
-  has_deep_gap = half.paint_in_patch.cells.has(patch_area)
+  has_deep_hole = half.hole_in_patch.cells.has(patch_area)
   keeps_sources = half.source_count() * 16 >= level.source_count()
-  if has_deep_gap and keeps_sources and palette.survives(level, half) { half } else { none }
+  if has_deep_hole and keeps_sources and palette.survives(level, half) { half } else { none }
 }
 
 fn refine(edit level: Level, edit field: Field, rounds: Int, edit rng: Rng) {

@@ -1,11 +1,11 @@
 import ../picture { gray, grid_of }
 
-fn level_with(is_painted: fn(Int, Int) -> Bool) -> Level {
-  Level(grid_of(64, 40, (_, _) => gray(0)), grid_of(64, 40, is_painted))
+fn level_with(is_in_hole: fn(Int, Int) -> Bool) -> Level {
+  Level(grid_of(64, 40, (_, _) => gray(0)), grid_of(64, 40, is_in_hole))
 }
 
-test "a wide gap starts from a coarser level, and a scratch doesn't" {
-  expect coarser(level_with((x, _) => x < 20)) is some(half) and half.gap.width == 32
+test "a wide hole starts from a coarser level, and a scratch doesn't" {
+  expect coarser(level_with((x, _) => x < 20)) is some(half) and half.hole.width == 32
   expect coarser(level_with((x, _) => x == 20)) is none
 }
 

@@ -3,25 +3,25 @@ import parallel
 import ./field { Field, Match }
 import ./level { Level, Sample, channels, patch_area, patch_row_size, patch_side }
 
-// Sets each pixel of the gap to the weighted mean of its votes.
+// Sets each pixel of the hole to the weighted mean of its votes.
 pub fn blend(edit level: Level, field: Field) {
   weights = weigh(level, field)
-  rows = parallel.filled_by(level.gap.height, y => blend_row(level, field, weights, y))
+  rows = parallel.filled_by(level.hole.height, y => blend_row(level, field, weights, y))
   level.repaint(rows)
 }
 
-// Returns, for each row, the match that each of its gap pixels should be copied through.
+// Returns, for each row, the match that each of its hole pixels should be copied through.
 pub fn elect(level: Level, field: Field) -> List<List<Match>> {
   weights = weigh(level, field)
-  parallel.filled_by(level.gap.height, y => elect_row(level, field, weights, y))
+  parallel.filled_by(level.hole.height, y => elect_row(level, field, weights, y))
 }
 
-// A vote counts for more the more real scenery its target has, so that the scenery around the gap
-// works its way inward. A close likeness earns nothing extra: patches deep in the gap match what
-// they painted there themselves, and would outvote the edge and leave the gap's outline showing.
+// A vote counts for more the more real scenery its target has, so that the scenery around the hole
+// works its way inward. A close likeness earns nothing extra: patches deep in the hole match what
+// they painted there themselves, and would outvote the edge and leave the hole's outline showing.
 fn weigh(level: Level, field: Field) -> List<F32> {
   field.matches.map(each => {
-    scenery = F32(patch_area - level.paint_in_patch.at(each.x, each.y))
+    scenery = F32(patch_area - level.hole_in_patch.at(each.x, each.y))
     1 + scenery * scenery / 32
   })
 }
@@ -30,8 +30,8 @@ simd fn blend_row(level: Level, field: Field, weights: [F32], y: Int) -> List<Sa
   (first, end) = field.over_row(y)
   if first == end { return [] }
 
-  var sums = List.filled(level.gap.width * channels, F32(0))
-  var totals = List.filled(level.gap.width, F32(0))
+  var sums = List.filled(level.hole.width * channels, F32(0))
+  var totals = List.filled(level.hole.width, F32(0))
 
   // Taking every eighth target keeps one vote from waiting for the last one's overlapping stores.
   for phase in 0..patch_side {
@@ -45,7 +45,7 @@ simd fn blend_row(level: Level, field: Field, weights: [F32], y: Int) -> List<Sa
     }
   }
 
-  level.map_gap(y, x => {
+  level.map_hole(y, x => {
     var mean = [u8(0); channels]
     for c in 0..channels {
       mean[c] = u8((sums[x * channels + c] / totals[x] + 0.5).to_int_clamped(0, 255))
@@ -67,7 +67,7 @@ fn elect_row(level: Level, field: Field, weights: [F32], y: Int) -> List<Match> 
   // In each row of targets, this is the first that may cover the current pixel, and the row's end.
   var spans = List.filled_by(patch_side, up => field.in_row(y - up))
   var tallies = List<Tally>()
-  level.map_gap(y, x => {
+  level.map_hole(y, x => {
     tallies.clear()
     for up in 0..patch_side {
       var (i, end) = spans[up]
@@ -87,7 +87,7 @@ fn elect_row(level: Level, field: Field, weights: [F32], y: Int) -> List<Match> 
       }
     }
 
-    winner = tallies.max_by(tally => tally.weight) else panic("a target covers every gap pixel")
+    winner = tallies.max_by(tally => tally.weight) else panic("a target covers every hole pixel")
     winner.voter
   })
 }

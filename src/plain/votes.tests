@@ -1,7 +1,7 @@
 import random
 import ../samples { Blot, mask_of, static_noise }
 
-// A level of noise with a gap, and matches that have had one sweep. Its right side is kept clear.
+// A level of noise with a hole, and matches that have had one sweep. Its right side is kept clear.
 fn swept(blots: [Blot], seed: Int) -> (Level, Field) {
   narrow = blots.map(blot => Blot {
     ..blot,
@@ -26,7 +26,7 @@ fn voters(field: Field, weights: [F32], x: Int, y: Int) -> List<(Match, F64)> {
   found
 }
 
-test "blending gives the gap the mean of its votes, and leaves the rest" (
+test "blending gives the hole the mean of its votes, and leaves the rest" (
   blots: [Blot; 2],
   seed: u8,
 ) {
@@ -34,9 +34,9 @@ test "blending gives the gap the mean of its votes, and leaves the rest" (
   weights = weigh(level, field)
   var blended = copy level
   blend(edit blended, field)
-  for i, is_painted in level.gap.cells {
+  for i, is_in_hole in level.hole.cells {
     (x, y) = (i % 22, i / 22)
-    if not is_painted {
+    if not is_in_hole {
       expect blended.sample(x, y) == level.sample(x, y)
       continue
     }
@@ -50,11 +50,11 @@ test "blending gives the gap the mean of its votes, and leaves the rest" (
   }
 }
 
-test "each gap pixel elects the offset with the most support" (blots: [Blot; 2], seed: u8) {
+test "each hole pixel elects the offset with the most support" (blots: [Blot; 2], seed: u8) {
   (level, field) = swept(blots, seed)
   weights = weigh(level, field)
   for y, winners in elect(level, field) {
-    columns = level.map_gap(y, x => x)
+    columns = level.map_hole(y, x => x)
     expect winners.size == columns.size
     for i, x in columns {
       votes = voters(field, weights, x, y)
