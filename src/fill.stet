@@ -65,8 +65,7 @@ pub fn fill(take canvas: Canvas, take gap: Bitmap, seed: Int, take keep: Bitmap?
     }
 
     var level = level_with_sources(canvas.without(hole), hole) else fail :no_scenery_with_keep
-    matches = search.find_matches(edit level, seed)
-    rows = elect.elect(level, gap, matches)
+    rows = find_origins(edit level, seed, gap)
     prove every y, runs in rows {
       are_origins(runs, gap, gap, y, gap.width) and are_origins(runs, gap, marks, y, gap.width)
     } by {
@@ -79,11 +78,18 @@ pub fn fill(take canvas: Canvas, take gap: Bitmap, seed: Int, take keep: Bitmap?
     return Fill(canvas, gap, rows, keep)
   }
 
+  // Otherwise the hole is just the gap, so the level can have the originals, and give them back.
   var level = level_with_sources(canvas, gap) else fail :no_scenery
-  matches = search.find_matches(edit level, seed)
-  rows = elect.elect(level, level.hole, matches)
+  rows = find_origins(edit level, seed)
   (searched, same_gap) = level.into_parts()
   Fill(searched, same_gap, rows)
+}
+
+// Searches the level, and elects an origin for each pixel of the gap. That's the level's whole
+// hole, unless it's given.
+inline fn find_origins(edit level: Level, seed: Int, gap: read Bitmap? = none) -> List<List<Run>> {
+  matches = search.find_matches(edit level, seed)
+  elect.elect(level, gap else level.hole, matches)
 }
 
 // Whether some patch is clear of both.
