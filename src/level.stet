@@ -5,6 +5,7 @@
 // The hole is all that isn't scenery, which is the gap and any kept pixels.
 import ./bitmap { Bitmap, Numbered, bitmap_of, count_below, each_bit }
 import ./canvas { Canvas, Sample, channels, difference, keeps_scenery }
+import ./palette
 import ./ranks
 
 pub const patch_side = 8
@@ -118,9 +119,13 @@ pub inline fn Level.weight(self, target: Int) -> Weight {
 
 pub type Weight = i16 where 0 <= it <= 32 + 63 * 63
 
+// Halving leaves about a quarter of the sources. If it leaves less than one in this many, the hole
+// has swallowed most of them.
+const sources_per_survivor = 16
+
 // Returns the level at half the size, if that's worth starting from. It isn't once every patch can
-// see scenery, since then there's nothing to gain, nor if the hole has swallowed most of the
-// sources.
+// see scenery, since then there's nothing to gain. Nor is it if the hole has swallowed most of the
+// sources, or those with the colors that it needs.
 pub fn Level.coarser(self) -> Level? {
   claim if result is some(half) { half.hole.covers(@hole) }
 
@@ -128,8 +133,16 @@ pub fn Level.coarser(self) -> Level? {
   if not has_room_for_patch(hole.width, hole.height) or not is_deep(hole) { return none }
 
   targets = targets_of(hole)
-  if sources_among(targets) * 16 < @source_count() { return none }
-  Level { canvas: @canvas.halved(hole), scenery: count_scenery(hole, targets), hole, targets }
+  if sources_among(targets) * sources_per_survivor < @source_count() { return none }
+
+  half = Level {
+    canvas: @canvas.halved(hole),
+    scenery: count_scenery(hole, targets),
+    hole,
+    targets,
+  }
+
+  if palette.survives(self, half) { half } else { none }
 }
 
 // Whether some patch is wholly in the hole.

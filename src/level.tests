@@ -46,3 +46,10 @@ test "a wide hole starts from a coarser level, and a scratch doesn't" {
 test "specks of paint that would leave a coarser level without sources keep it from being used" {
   expect levels_with((x, y) => x < 20 or (x % 12 == 0 and y % 12 == 0)).coarser() is none
 }
+
+test "wires that would leave a coarser level without sky keep it from being used" {
+  has_wires = each(true, false)
+  view = grid_of(48, 80, (_, y) => gray(if y < 40 { 100 } else { 200 }))
+  mask = grid_of(48, 80, (x, y) => (x < 18 and y < 18) or (has_wires and y is 10 | 21 | 32))
+  expect (levels_of((view, mask)).0.coarser() is none) == has_wires
+}

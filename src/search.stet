@@ -5,7 +5,6 @@ import ./blend { Votes }
 import ./field { Field, is_sound }
 import ./guess
 import ./level { Level }
-import ./palette
 import ./sweep { Direction, Sweeper }
 
 // A round is a sweep and then a blend. The coarse levels decide what goes where, and are cheap, so
@@ -58,14 +57,11 @@ fn search(edit level: Level, depth: Int, edit rng: Rng) -> Field {
   matches
 }
 
-// Searches the coarser levels, if any can lend what the hole needs, and returns their matches
-// enlarged.
+// Searches the coarser levels, if any is worth starting from, and returns their matches enlarged.
 fn inherit(level: Level, depth: Int, edit rng: Rng) -> Field? {
   claim if result is some(matches) { is_sound(matches, level.targets) }
 
   var half = try level.coarser()
-  if not palette.survives(level, half) { return none }
-
   matches = search(edit half, depth + 1, edit rng)
   field.enlarged(matches, half, level)
 }
