@@ -58,8 +58,17 @@ fn all_scenery(level: Level) -> Blend {
   scenery
 }
 
+// A line's mismatch is the squared difference between its ends, added up over the four channels.
+// One with a single end counts at best as if its ends were about 32 apart in each channel.
 const least_open_mismatch = 4000
+
+// To that it adds this many times the mean mismatch of the lines in its direction that have both
+// ends. Each of those counts by its length.
 const open_line_doubt = 32
+
+// This is added to every mismatch before it's divided by, and is that of ends that are 3 or 4 apart
+// in each channel. So ends that are exactly alike aren't trusted much more than those with grain.
+const grain_mismatch = 50
 
 // A line that runs off the picture has only one end. It's never trusted much, and far less if the
 // other lines in its direction have ends that differ. So where the columns cross from sky to sand,
@@ -81,7 +90,7 @@ fn bridge(canvas: Canvas, hole: Numbered, line: Line, if_open: Int, edit blends:
   (first, last) = line.ends(canvas)
   mismatch = if first is some(a) and last is some(b) { difference(a, b) } else { if_open }
   span = F64(line.length() + 1)
-  trust = 1.0 / (span * span * F64(mismatch + 50))
+  trust = 1.0 / (span * span * F64(mismatch + grain_mismatch))
   for step in line.start..line.end {
     (x, y) = line.place(step)
     edit blend = blends[hole.number(x, y)]
