@@ -194,8 +194,8 @@ pub inline fn Bitmap.each_run(self, y: Int, f: fn(Int, Int)) {
 // For each bit of a word, whether a set bit shares a side with it.
 pub inline fn Bitmap.beside(self, column: Int, y: Int) -> u64 {
   here = @word(column, y)
-  sideways =
-    (here <<% 1) | (@word(column - 1, y) >> 63) | (here >> 1) | (@word(column + 1, y) <<% 63)
+  (left, right) = (@word(column - 1, y), @word(column + 1, y))
+  sideways = straddling(left, here, word_size - 1) | straddling(here, right, 1)
   (sideways | @word(column, y - 1) | @word(column, y + 1)) & low_bits(@width - column * word_size)
 }
 
@@ -298,7 +298,7 @@ inline fn Bitmap.fold_down(self, column: Int, y: Int, join: fn(u64, u64) -> u64)
 inline fn fold_across(word: u64, following: u64, join: fn(u64, u64) -> u64) -> u64 {
   var bits = word, next = following
   for shift in [1, 2, 4] {
-    bits = join(bits, (bits >> shift) | (next <<% (word_size - shift)))
+    bits = join(bits, straddling(bits, next, shift))
     next = join(next, next >> shift)
   }
 
@@ -440,6 +440,17 @@ pub fn Numbered.word_with(self, number: Size) -> Int {
 }
 
 pub inline fn is_bit_set(word: u64, bit: Int) -> Bool { (word >> bit) & 1 == 1 }
+
+// The 64 bits that start at bit `start` of `word`, and run on into `next`.
+pub inline fn straddling(word: u64, next: u64, start: Int) -> u64 {
+  require 0 <= start < word_size
+  claim every k in 0..64 {
+    has_bit(result, k) == (has_bit(word, start + k) or has_bit(next, start + k - 64))
+  } by bits
+
+  // `next` moves up by 64 - `start`. That takes two shifts, since one can't be by all 64.
+  (word >> start) | (next <<% 1 <<% (word_size - 1 - start))
+}
 
 pub inline fn low_bits(count: Int) -> u64 {
   claim every k in 0..64 { has_bit(result, k) == (k < count) }

@@ -6,7 +6,7 @@
 // gives the source patch, and a tie goes to the offset whose first voter is earlier.
 import masks
 import cpu/simd512
-import ./bitmap { Bitmap, Numbered, low_bits, word_size }
+import ./bitmap { Bitmap, Numbered, low_bits, straddling, word_size }
 import ./field { Field, Offset, fits_at, is_sound, leads_to_source }
 import ./level { Level, Weight, patch_area, patch_side, source_is_clear }
 import ./ranks
@@ -323,9 +323,7 @@ inline fn targets_in_reach(targets: Numbered, left: Int, y: Int) -> u64 {
 
   (column, shift) = (left.floor_div(word_size), left.floor_mod(word_size))
   (low, high) = (targets.bits.word(column, y), targets.bits.word(column + 1, y))
-  window = (low >> shift) | (high <<% 1 <<% (63 - shift))
-
-  window & low_bits(reach)
+  straddling(low, high, shift) & low_bits(reach)
 }
 
 // Adds the votes of the target at this position.

@@ -3,7 +3,7 @@
 // A patch is a square of 8 by 8 pixels that lies wholly inside the picture, and is named by its top
 // left pixel. A source is a patch that's clear of the hole, and a target is one that touches it.
 // The hole is all that isn't scenery, which is the gap and any kept pixels.
-import ./bitmap { Bitmap, Numbered, bitmap_of, count_below, each_bit }
+import ./bitmap { Bitmap, Numbered, bitmap_of, count_below, each_bit, straddling }
 import ./canvas { Canvas, Sample, channels, difference, keeps_scenery }
 import ./palette
 import ./ranks
@@ -97,7 +97,7 @@ simd fn count_in_row(hole: Bitmap, targets: Numbered, y: Int, edit counts: [Scen
     each_bit(word & ~hole.all_in_square(column, y), bit => {
       var in_hole = 0
       for down in 0..patch_side {
-        in_hole += u8.wrap((here[down] >> bit) | (next[down] <<% 1 <<% (63 - bit))).count_ones()
+        in_hole += u8.wrap(straddling(here[down], next[down], bit)).count_ones()
       }
 
       counts[first + count_below(word, bit)] = Scenery(patch_area - in_hole)

@@ -1,5 +1,5 @@
 // Adds a margin round the paint, which together make the gap.
-import ./bitmap { Bitmap, bitmap_of, word_size }
+import ./bitmap { Bitmap, bitmap_of, straddling, word_size }
 import ./canvas { Canvas, keeps_colors }
 import ./rules { Given }
 
@@ -117,15 +117,6 @@ fn spread_down(bits: Bitmap, step: Step) -> Bitmap {
   bitmap_of(bits.width, bits.height, (column, y) => {
     bits.word(column, y - step) | bits.word(column, y) | bits.word(column, y + step)
   })
-}
-
-// The 64 bits that start at bit `start` of `word`, and run on into `next`.
-inline fn straddling(word: u64, next: u64, start: Step) -> u64 {
-  claim every k in 0..64 {
-    has_bit(result, k) == (has_bit(word, start + k) or has_bit(next, start + k - 64))
-  } by bits
-
-  (word >> start) | (next <<% (word_size - start))
 }
 
 // Whether `spread` has just the bits of `bits`, and those that are (dx, dy) from one, either way.
