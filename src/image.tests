@@ -1,5 +1,5 @@
 import ./picture { Color, Picture, grid_of }
-import ./samples { Wide, bits_of, canvas_of, decode, encode, static_noise }
+import ./samples { Wide, bits_of, canvas_of, decode, encode, mask_from, static_noise }
 
 fn input_of(file: [u8]) -> Input {
   Input { layout: netpbm.read_layout(file, file.size), contents: :whole(file) }
@@ -20,7 +20,7 @@ test "either input may be in color or in gray, and be read in pieces of any size
 ) {
   photo = file_of(static_noise(width, 10, seed), is_gray[0])
   mask = file_of(static_noise(width, 10, Int(seed) + 1), is_gray[1])
-  (paint, piece_size) = (picture.mask_from(decode(mask)), 1 + 4 * Int(pieces))
+  (paint, piece_size) = (mask_from(decode(mask)), 1 + 4 * Int(pieces))
   expect mask_in(mask, piece_size) == bits_of(paint)
 
   expect load_picture(input_of(photo), bits_of(paint), piece_size)

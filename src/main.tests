@@ -14,7 +14,7 @@ import ./plain/margin as plain_margin
 import ./plain/origin_map as plain_map
 import ./plain/scraps as plain_scraps
 import ./png
-import ./samples { Blot, decode, encode, mask_of, static_noise }
+import ./samples { Blot, decode, encode, mask_from, mask_of, static_noise }
 
 fn with_tool(scene: fn()) {
   scenarios.run(main, autostart: false, files: [("taken", "")], scene)
@@ -29,7 +29,7 @@ test "demo saves the snap that it makes up, its mask and its fill" with scenario
     expect run_command("demo --scene wall --width 50 --seed 3 -o out").exit_code == 0
     snap = Snap { scene: :wall, width: 50, seed: 3 }
     expect saved_picture("out/picture.ppm") == snap.picture()
-    expect picture.mask_from(saved_picture("out/mask.ppm")) == snap.mask()
+    expect mask_from(saved_picture("out/mask.ppm")) == snap.mask()
     expect saved_picture("out/filled.ppm")
       == plain_fill.fill(snap.picture(), snap.mask(), 3).picture
   })
@@ -133,7 +133,7 @@ test "a result never replaces an input" with scenarios {
     expect run_command("fill {photo} {mask} -o .")
       == refusal("{name}: a result would replace it, so choose another --out")
     expect saved_picture(photo) == small_photo()
-    expect picture.mask_from(saved_picture(mask)) == small_mask()
+    expect mask_from(saved_picture(mask)) == small_mask()
   })
 }
 
@@ -391,14 +391,14 @@ test "an input is refused and kept if it's anywhere that a fill writes, even for
         run = run_command("fill {photo} {mask} {options}")
         expect run.exit_code == 1 and run.stderr.contains("a result would replace it")
         expect saved_picture(photo) == small_photo()
-        expect picture.mask_from(saved_picture(mask)) == small_mask()
+        expect mask_from(saved_picture(mask)) == small_mask()
         remove_file(path)
       }
 
       write_mask(path, small_keep())
       run = run_command("fill photo mask --keep {path} {options}")
       expect run.exit_code == 1 and run.stderr.contains("a result would replace it")
-      expect picture.mask_from(saved_picture(path)) == small_keep()
+      expect mask_from(saved_picture(path)) == small_keep()
       remove_file(path)
     }
   })

@@ -50,12 +50,6 @@ pub fn gray(level: u8) -> Color { Color { red: level, green: level, blue: level 
 // Returns the mean of the three channels.
 pub fn Color.brightness(self) -> u8 { u8((Int(@red) + @green + @blue) / 3) }
 
-// Reads a picture as a mask, in which light pixels are paint and dark ones aren't.
-pub fn mask_from(drawing: Picture) -> Mask {
-  cells = drawing.cells.map(color => color.brightness() >= 128)
-  Grid { width: drawing.width, height: drawing.height, cells }
-}
-
 // Draws a mask in white on black.
 pub fn drawing_of(mask: Mask) -> Picture {
   cells = mask.cells.map(is_painted => gray(if is_painted { 255 } else { 0 }))

@@ -1,3 +1,5 @@
+import ./samples { mask_from }
+
 test "a grid's cells are in reading order" {
   grid = grid_of(3, 2, (x, y) => 10 * y + x)
   expect grid.cells == [0, 1, 2, 10, 11, 12]

@@ -46,6 +46,12 @@ pub fn streaks(width: Side, height: Side, seed: Int) -> Mask {
   })
 }
 
+// Reads a picture as a mask, in which light pixels are paint and dark ones aren't.
+pub fn mask_from(drawing: Picture) -> Mask {
+  cells = drawing.cells.map(color => color.brightness() >= 128)
+  Grid { width: drawing.width, height: drawing.height, cells }
+}
+
 pub fn bits_of(mask: Mask) -> Bitmap {
   var bits = Bitmap.blank(mask.width, mask.height)
   for i, is_set in mask.cells {
