@@ -105,12 +105,23 @@ fn spread_across(bits: Bitmap, step: Step) -> Bitmap {
   claim result.is_trimmed() and is_spread(result, bits, step, 0)
 
   bitmap_of(bits.width, bits.height, (column, y) => {
-    (left, here, right) = (bits.word(column - 1, y), bits.word(column, y), bits.word(column + 1, y))
-    straddling(left, here, word_size - step) | here | straddling(here, right, step)
+    spread_word(bits.word(column - 1, y), bits.word(column, y), bits.word(column + 1, y), step)
   })
 }
 
-// The same, for those above and below.
+// One word of that, given the words on either side. Without this claim, the proof of the whole
+// needs a long search.
+inline fn spread_word(left: u64, here: u64, right: u64, step: Step) -> u64 {
+  claim every k in 0..64 {
+    from_left = has_bit(left, k - step + 64) or has_bit(here, k - step)
+    from_right = has_bit(here, k + step) or has_bit(right, k + step - 64)
+    has_bit(result, k) == (from_left or has_bit(here, k) or from_right)
+  }
+
+  straddling(left, here, word_size - step) | here | straddling(here, right, step)
+}
+
+// Also sets the bits that are exactly `step` above or below a set one.
 fn spread_down(bits: Bitmap, step: Step) -> Bitmap {
   claim result.is_trimmed() and is_spread(result, bits, 0, step)
 
