@@ -58,13 +58,13 @@ test "a wrong command line exits with 2, and a folder that can't be made with 1"
 
 fn small_photo() -> Picture { static_noise(12, 10, 1) }
 
-fn small_mask() -> picture.Mask {
+fn small_mask() -> Mask {
   mask_of(12, 10, [Blot { left: 0, top: 1, width: 2, height: 3 }])
 }
 
 fn write_inputs(photo_name: Str, mask_name: Str) {
   write_file(photo_name, encode(small_photo()))
-  write_file(mask_name, encode(picture.drawing_of(small_mask())))
+  write_mask(mask_name, small_mask())
 }
 
 fn small_keep() -> Mask {
@@ -174,33 +174,39 @@ fn saved_results(folder: Str) -> List<List<u8>?> {
 const result_names: List<Text> = ["filled.ppm", "origins.ppm", "origins.csv"]
 
 // The same, as the plain version makes them.
-fn plain_results(photo: Picture, mask: picture.Mask, keep: Mask? = none) -> List<List<u8>?> {
+fn plain_results(photo: Picture, mask: Mask, keep: Mask? = none) -> List<List<u8>?> {
   done = plain_fill.fill(photo, mask, 1, keep)
   map = plain_map.draw(done, plain_scraps.find(done.origins))
   [encode(done.picture), encode(map), done.origins_csv().into_bytes()]
 }
 
-// Runs `fill`, and rewrites the inputs that differ just before its `operation`th use of a file.
-// Returns the results, and whether it had made their folder by then.
-fn fill_while_rewritten(
-  operation: Int,
-  photo: Picture,
-  mask: picture.Mask,
-) -> (List<List<u8>?>, Bool) {
-  write_inputs("photo", "mask")
-  (run, has_made_folder) = sim.pause_at_file_operation(
-    operation,
-    1m,
-    () => run_command("fill photo mask -o out{operation}"),
-    _ => {
-      if photo != small_photo() { write_file("photo", encode(photo)) }
-      if mask != small_mask() { write_file("mask", encode(picture.drawing_of(mask))) }
-      main_host().edit_disk(disk => disk.is_folder("out{operation}"))
-    },
-  )
+// Removes out/ and all that's in it.
+fn remove_out() {
+  for (name, _) in files_in("out") { remove_file("out/{name}") }
+  main_host().edit_disk(disk => {
+    disk.folders.retain((path, _) => path != "out" and not path.starts_with("out/"))
+  })
+}
 
-  expect run.exit_code == 0 and run.stderr == ""
-  (saved_results("out{operation}"), has_made_folder else panic("it ended before that operation"))
+type Next = go_on | stop
+
+// Runs a command again and again. The first run is paused for `meanwhile` just before its first
+// file operation, the next before its second, and so on, until one ends before its pause or `check`
+// says to stop. `meanwhile` is passed the run in the form that `sim.kill` takes. `check` is passed
+// how the run ended, and what `meanwhile` returned if it was called. Then out/ is removed.
+fn pause_at_each_file_operation<T>(
+  command: Str,
+  meanwhile: concurrent fn(Int) -> T,
+  check: fn(CommandResult, T?) -> Next,
+) {
+  var operation = 1
+  loop {
+    (run, seen) = sim.pause_at_file_operation(operation, 1m, () => run_command(command), meanwhile)
+    next = check(run, seen)
+    remove_out()
+    if next is :stop or seen is none { return }
+    operation += 1
+  }
 }
 
 test "an input that changes while it's being read is read again" with scenarios {
@@ -215,15 +221,28 @@ test "an input that changes while it's being read is read again" with scenarios 
 
   (stale, fresh) = (plain_results(small_photo(), small_mask()), plain_results(photo, mask))
   with_tool(() => {
-    // The results are of the new inputs, until the rewrite comes after the last read.
-    var is_after_reading = false, operation = 1
-    loop {
-      (results, has_made_folder) = fill_while_rewritten(operation, photo, mask)
-      if operation > operations_to_open and results == stale { is_after_reading = true }
-      expect results == if is_after_reading or has_made_folder { stale } else { fresh }
-      if has_made_folder { break }
-      operation += 1
-    }
+    write_inputs("photo", "mask")
+    var is_after_reading = false, operation = 0
+    pause_at_each_file_operation(
+      "fill photo mask -o out",
+      _ => {
+        if photo != small_photo() { write_file("photo", encode(photo)) }
+        if mask != small_mask() { write_mask("mask", mask) }
+        main_host().edit_disk(disk => disk.is_folder("out"))
+      },
+      (run, seen) => {
+        has_made_folder = seen else panic("it ended before that operation")
+        expect run.exit_code == 0 and run.stderr == ""
+
+        // The results are of the new inputs, until the rewrite comes after the last read.
+        operation += 1
+        results = saved_results("out")
+        if operation > operations_to_open and results == stale { is_after_reading = true }
+        expect results == if is_after_reading or has_made_folder { stale } else { fresh }
+        write_inputs("photo", "mask")
+        if has_made_folder { :stop } else { :go_on }
+      },
+    )
   })
 }
 
@@ -363,18 +382,19 @@ test "a picture that a stopped run left unfinished isn't cleared away if it's an
   })
 }
 
-// Every path that a run of this command has a file at, at any moment, in an empty folder out/.
+// Every path in out/ that a run of this command has a file at, at any moment.
 fn paths_used_by(command: Str) -> Set<Text> {
-  var paths = Set<Text>(), operation = 1
-  loop {
-    (_, seen) =
-      sim.pause_at_file_operation(operation, 1m, () => run_command(command), _ => file_names())
-    saved = file_names().filter(path => path.starts_with("out/"))
-    for path in saved { remove_file(path) }
-    paths.extend(saved)
-    paths.extend((seen else return paths).filter(path => path.starts_with("out/")))
-    operation += 1
-  }
+  var paths = Set<Text>()
+  pause_at_each_file_operation(
+    command,
+    _ => file_names(),
+    (_, seen) => {
+      paths.extend((file_names() + (seen else [])).filter(path => path.starts_with("out/")))
+      :go_on
+    },
+  )
+
+  paths
 }
 
 test "an input is refused and kept if it's anywhere that a fill writes, even for a moment"
@@ -546,8 +566,7 @@ test "a demo only goes ahead if each of its names is free or has its bytes, and 
       }
 
       expect kept.all(name => read_file_bytes("out/{name}") == "mine".bytes)
-      for (name, _) in files_in("out") { remove_file("out/{name}") }
-      main_host().edit_disk(disk => disk.folders.retain((path, _) => not path.starts_with("out/")))
+      remove_out()
     }
   })
 }
@@ -560,54 +579,45 @@ test "a picture, a mask or a keep mask that I save at any moment of a demo is ke
   has_flock = each(true, false)
   with_tool(() => {
     main_host().edit_disk(disk => { disk.has_flock = has_flock })
-    var operation = 1
-    loop {
-      folder = "out{operation}"
-      path = "{folder}/{stem}.{format}"
-      (run, was_free) = sim.pause_at_file_operation(
-        operation,
-        1m,
-        () => run_command("{demo} -o {folder}"),
-        _ => {
-          is_free = read_file_bytes(path) is none
-          write_file(path, "mine")
-          is_free
-        },
-      )
+    path = "out/{stem}.{format}"
+    pause_at_each_file_operation(
+      "{demo} -o out",
+      _ => {
+        is_free = read_file_bytes(path) is none
+        write_file(path, "mine")
+        is_free
+      },
+      (run, was_free) => {
+        expect read_file_bytes(path) == "mine".bytes
+        if not (was_free else panic("it ended before that operation")) { return :stop }
 
-      expect read_file_bytes(path) == "mine".bytes
-      if not (was_free else panic("it ended before that operation")) { break }
-
-      // Once it has begun to save, it's too late to refuse, so the save fails.
-      expect run == demo_refusal(path) or run == refusal("\"{path}\": it already exists")
-      if run == demo_refusal(path) { expect files_in(folder).size == 1 }
-      operation += 1
-    }
+        // Once it has begun to save, it's too late to refuse, so the save fails.
+        expect run == demo_refusal(path) or run == refusal("\"{path}\": it already exists")
+        if run == demo_refusal(path) { expect files_in("out").size == 1 }
+        :go_on
+      },
+    )
   })
 }
 
 test "a demo names the picture, whenever my picture and my mask arrive together" with scenarios {
   set_time_limit(120s)
   with_tool(() => {
-    var operation = 1
-    loop {
-      (photo, mask) = ("out{operation}/picture.ppm", "out{operation}/mask.ppm")
-      (run, was_free) = sim.pause_at_file_operation(
-        operation,
-        1m,
-        () => run_command("demo --width 50 -o out{operation}"),
-        _ => {
-          is_free = read_file_bytes(photo) is none
-          write_inputs(photo, mask)
-          is_free
-        },
-      )
+    (photo, mask) = ("out/picture.ppm", "out/mask.ppm")
+    pause_at_each_file_operation(
+      "demo --width 50 -o out",
+      _ => {
+        is_free = read_file_bytes(photo) is none
+        write_inputs(photo, mask)
+        is_free
+      },
+      (run, was_free) => {
+        if not (was_free else panic("it ended before that operation")) { return :stop }
 
-      if not (was_free else panic("it ended before that operation")) { break }
-
-      expect run == demo_refusal(photo) or run == refusal("\"{photo}\": it already exists")
-      operation += 1
-    }
+        expect run == demo_refusal(photo) or run == refusal("\"{photo}\": it already exists")
+        :go_on
+      },
+    )
   })
 }
 
@@ -660,17 +670,12 @@ test "a demo that's stopped at any moment can be run again" with scenarios {
   set_time_limit(120s)
   with_tool(() => {
     fresh = run_command("demo --width 50 -o fresh")
-    var operation = 1
-    loop {
-      command = "demo --width 50 -o out"
-      (_, killed) = sim.pause_at_file_operation(operation, 1m, () => run_command(command), sim.kill)
-      if killed is none { break }
-
+    command = "demo --width 50 -o out"
+    pause_at_each_file_operation(command, sim.kill, (_, _) => {
       expect run_command(command) == fresh
       expect files_in("out") == files_in("fresh")
-      for (name, _) in files_in("out") { remove_file("out/{name}") }
-      operation += 1
-    }
+      :go_on
+    })
   })
 }
 
@@ -823,32 +828,30 @@ test "a keep mask that changes while it's being read is read again" with scenari
 
   // The old one may be of the wrong size, which is no reason to refuse the new one.
   was_right = each(true, false)
+  old_keep = if was_right { small_keep() } else { mask_of(10, 12, []) }
   with_tool(() => {
     write_inputs("photo", "mask")
-    var is_after_reading = false, operation = 1
-    loop {
-      write_mask("keep", if was_right { small_keep() } else { mask_of(10, 12, []) })
-      (run, was_rewritten) = sim.pause_at_file_operation(
-        operation,
-        1m,
-        () => run_command("fill photo mask --keep keep -o out{operation}"),
-        _ => write_mask("keep", keep),
-      )
+    write_mask("keep", old_keep)
+    var is_after_reading = false
+    pause_at_each_file_operation(
+      "fill photo mask --keep keep -o out",
+      _ => write_mask("keep", keep),
+      (run, was_rewritten) => {
+        results = saved_results("out")
+        if results != fresh { is_after_reading = true }
+        if not is_after_reading {
+          expect run.exit_code == 0 and was_rewritten is not none
+        } else if was_right {
+          expect run.exit_code == 0 and results == stale
+        } else {
+          expect run == refusal("keep: the keep mask has to be the same size as the picture")
+          expect was_rewritten is none
+        }
 
-      results = saved_results("out{operation}")
-      if results != fresh { is_after_reading = true }
-      if not is_after_reading {
-        expect run.exit_code == 0 and was_rewritten is not none
-      } else if was_right {
-        expect run.exit_code == 0 and results == stale
-      } else {
-        expect run == refusal("keep: the keep mask has to be the same size as the picture")
-        expect was_rewritten is none
-      }
-
-      if was_rewritten is none { break }
-      operation += 1
-    }
+        write_mask("keep", old_keep)
+        :go_on
+      },
+    )
   })
 }
 
@@ -902,8 +905,7 @@ test "a demo with a friend names the first of its three that's in the way, and c
         expect run == fresh and files_in("out") == files_in("fresh")
       }
 
-      for (name, _) in files_in("out") { remove_file("out/{name}") }
-      main_host().edit_disk(disk => disk.folders.retain((path, _) => not path.starts_with("out/")))
+      remove_out()
     }
   })
 }
@@ -1092,7 +1094,7 @@ test "whatever the options, everyone that I mark stays, or else --keep is refuse
       if run.exit_code == 0 {
         filled = saved_picture("out/filled.ppm")
         expect marked.all(x => filled.at(x, 3) == snap_with_friend().at(x, 3))
-        for (name, _) in files_in("out") { remove_file("out/{name}") }
+        remove_out()
       } else {
         expect marked.size == 2 and run.exit_code == 2 and run.stderr.contains("--keep")
         expect files_in("out") == []
