@@ -41,7 +41,7 @@ test "counted and amended votes give the plain version's blends" (width: Wide, s
 
 // Lone specks have the heaviest votes, and a picture of two bright levels puts many means close to
 // a half.
-test "so they do where an F32 can't hold a pixel's sum" {
+test "votes give the plain version's blends where an F32 can't hold a pixel's sum" {
   set_time_limit(120s)
   noise = static_noise(100, 60, 1)
   picture = grid_of(100, 60, (x, y) => {

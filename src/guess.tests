@@ -12,7 +12,7 @@ test "the guess is the plain version's" (width: Wide, seed: u8) {
   expect_same_samples(level, model)
 }
 
-test "so it is for a pixel with no scenery in its row or its column" {
+test "the guess is the plain version's for a pixel with no scenery in its row or its column" {
   var (level, model) = levels_of((grainy(10, 10, 1), grid_of(10, 10, (x, y) => x > 7 or y > 7)))
   paint(edit level)
   plain.paint(edit model)

@@ -35,7 +35,7 @@ test "demo saves the snap that it makes up, its mask and its fill" with scenario
   })
 }
 
-test "--png changes the format" with scenarios {
+test "with --png, a demo saves its picture as a PNG and not as a PPM" with scenarios {
   with_tool(() => {
     expect run_command("demo --width 50 --png -o out").exit_code == 0
     photo = Snap { scene: :beach, width: 50, seed: 1 }.picture()
@@ -1103,7 +1103,7 @@ test "whatever the options, everyone that I mark stays, or else --keep is refuse
   })
 }
 
-test "of any other option that's repeated, the last counts" with scenarios {
+test "of a repeated option other than --keep, the last counts" with scenarios {
   with_tool(() => {
     write_inputs("photo", "mask")
     expect run_command("fill photo mask --grow 3 --grow 1 --seed 4 --seed 5 -o first -o out")
@@ -1113,7 +1113,7 @@ test "of any other option that's repeated, the last counts" with scenarios {
   })
 }
 
-test "a file that's named --keep isn't a second one" with scenarios {
+test "a file that's named --keep isn't taken for a second --keep" with scenarios {
   with_tool(() => {
     write_inputs("--keep", "mask")
     write_mask("keep", small_keep())
@@ -1174,7 +1174,7 @@ test "a keep mask in any color either keeps my friend or gets a warning" with sc
   })
 }
 
-test "there's no warning for a mark that's painted over, or that's all round the paint"
+test "a keep mask gets no warning if its mark is painted over, or is all round the paint"
     with scenarios {
   (is_painted_over, options) = each((true, ""), (false, "--grow 3 --grow 1"))
   with_tool(() => {
@@ -1187,7 +1187,7 @@ test "there's no warning for a mark that's painted over, or that's all round the
   })
 }
 
-test "nor is there one if the results can't be saved" with scenarios {
+test "a keep mask with no white gets no warning if the results can't be saved" with scenarios {
   with_tool(() => {
     write_snap_with_friend((x, y) => (x, y) == (8, 3), (_, _) => false)
     write_file("out/origins.csv/inside", "")

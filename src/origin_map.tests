@@ -18,14 +18,14 @@ test "the map is the plain version's" (width: Width, seed: u8) {
   expect_plain_map(fast_fill(picture, mask, seed) catch fill.Problem(_) { return })
 }
 
-test "so it is with a keep mask" (width: Width, seed: u8) {
+test "the map is the plain version's with a keep mask" (width: Width, seed: u8) {
   ((picture, mask), (_, keep)) = (any_snap(width, 10, seed), any_snap(width, 10, Int(seed) + 1))
   expect_plain_map(fast_fill(picture, mask, seed, keep) catch fill.Problem(_) { return })
 }
 
 // There are more scraps than threads. They're in two corners, and their sources lie all around, so
 // the threads cross, and some dots hang over the edges.
-test "so it is with threads" {
+test "the map is the plain version's with threads" {
   set_time_limit(120s)
   mask = grid_of(210, 200, (x, y) => (x < 20 and y < 6) or (x >= 207 and y >= 197))
   var rows = List.filled(200, List<Run>())

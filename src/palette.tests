@@ -54,7 +54,7 @@ test "the verdict is the plain version's" (spacing: Spacing, top: samples.Near, 
   _ = verdict((grainy(30, 48, seed), mask))
 }
 
-test "so it is for a level that's too large to look at all of" {
+test "the verdict is the plain version's for a level that's too large to look at all of" {
   set_time_limit(120s)
   reach = each(0, 30, 50, 70)
   mask = grid_of(131, 67, (x, y) => (x < reach and x % 12 == 0) or (30 < x < 50 and y < 20))

@@ -42,7 +42,7 @@ test "sweeps find the plain version's matches, and list the changes" (width: Wid
   expect_plain_sweeps(any_snap(width, 13, seed), seed)
 }
 
-test "so they do in bands that begin in the middle of a word" {
+test "sweeps find the plain version's matches in bands that begin in the middle of a word" {
   set_time_limit(120s)
   expect_plain_sweeps((grainy(150, 24, 3), grid_of(150, 24, (x, y) => x < 130 + y % 3)), 1)
 }
