@@ -8,20 +8,24 @@ import server/scenarios {
 }
 import ./input { Input, front_size }
 import ./netpbm
-import ./picture { Color, Mask, Picture, grid_of }
+import ./picture { Color, grid_of }
 import ./plain/fill as plain_fill
 import ./plain/margin as plain_margin
 import ./plain/origin_map as plain_map
 import ./plain/scraps as plain_scraps
 import ./png
-import ./samples { Blot, decode, encode, mask_from, mask_of, static_noise }
-
-fn with_tool(scene: fn()) {
-  scenarios.run(main, autostart: false, files: [("taken", "")], scene)
+import ./samples { Blot, encode, mask_from, mask_of, static_noise }
+import ./tool {
+  demo_refusal, file_names, files_in, fill_and_keep, flat, pause_at_each_file_operation,
+  plain_results, refusal, remove_out, result_names, saved_picture, saved_results, small_keep,
+  small_mask, small_photo, snap_with_friend, write_inputs, write_mask, write_snap_with_friend,
+  write_snap_with_outline,
 }
 
-fn saved_picture(name: Str) -> Picture {
-  decode(read_file_bytes(name) else panic("{name} wasn't saved"))
+// Runs a scene on a simulated machine, where `run_command` runs the real main. Its disk starts with
+// just an empty file, named taken.
+fn with_tool(scene: fn()) {
+  scenarios.run(main, autostart: false, files: [("taken", "")], scene)
 }
 
 test "demo saves the snap that it makes up, its mask and its fill" with scenarios {
@@ -54,27 +58,6 @@ test "a wrong command line exits with 2, and a folder that can't be made with 1"
     expect run_command("demo --width 50 -o taken")
       == CommandResult { exit_code: 1, stderr: "vanish: \"taken\": it isn't a folder\n" }
   })
-}
-
-fn small_photo() -> Picture { static_noise(12, 10, 1) }
-
-fn small_mask() -> Mask {
-  mask_of(12, 10, [Blot { left: 0, top: 1, width: 2, height: 3 }])
-}
-
-fn write_inputs(photo_name: Str, mask_name: Str) {
-  write_file(photo_name, encode(small_photo()))
-  write_mask(mask_name, small_mask())
-}
-
-fn small_keep() -> Mask {
-  mask_of(12, 10, [Blot { left: 1, top: 2, width: 2, height: 6 }])
-}
-
-fn write_mask(name: Str, mask: Mask) { write_file(name, encode(picture.drawing_of(mask))) }
-
-fn refusal(message: Str) -> CommandResult {
-  CommandResult { exit_code: 1, stderr: "vanish: {message}\n" }
 }
 
 test "fill saves the filled picture and its origins" with scenarios {
@@ -166,49 +149,6 @@ test "a file that changes between two pieces is noticed"
   expect input.read_at(100, edit piece) fails io.Error { reason: :changed, .. }
 }
 
-// The picture, the map and the list that are in a folder.
-fn saved_results(folder: Str) -> List<List<u8>?> {
-  result_names.map(name => read_file_bytes("{folder}/{name}"))
-}
-
-const result_names: List<Text> = ["filled.ppm", "origins.ppm", "origins.csv"]
-
-// The same, as the plain version makes them.
-fn plain_results(photo: Picture, mask: Mask, keep: Mask? = none) -> List<List<u8>?> {
-  done = plain_fill.fill(photo, mask, 1, keep)
-  map = plain_map.draw(done, plain_scraps.find(done.origins))
-  [encode(done.picture), encode(map), done.origins_csv().into_bytes()]
-}
-
-// Removes out/ and all that's in it.
-fn remove_out() {
-  for (name, _) in files_in("out") { remove_file("out/{name}") }
-  main_host().edit_disk(disk => {
-    disk.folders.retain((path, _) => path != "out" and not path.starts_with("out/"))
-  })
-}
-
-type Next = go_on | stop
-
-// Runs a command again and again. The first run is paused for `meanwhile` just before its first
-// file operation, the next before its second, and so on, until one ends before its pause or `check`
-// says to stop. `meanwhile` is passed the run in the form that `sim.kill` takes. `check` is passed
-// how the run ended, and what `meanwhile` returned if it was called. Then out/ is removed.
-fn pause_at_each_file_operation<T>(
-  command: Str,
-  meanwhile: concurrent fn(Int) -> T,
-  check: fn(CommandResult, T?) -> Next,
-) {
-  var operation = 1
-  loop {
-    (run, seen) = sim.pause_at_file_operation(operation, 1m, () => run_command(command), meanwhile)
-    next = check(run, seen)
-    remove_out()
-    if next is :stop or seen is none { return }
-    operation += 1
-  }
-}
-
 test "an input that changes while it's being read is read again" with scenarios {
   set_time_limit(120s)
   corner = [Blot { left: 9, top: 0, width: 2, height: 2 }]
@@ -269,8 +209,6 @@ test "a result that can't be saved is named, and each of the others is whole, ol
   })
 }
 
-fn file_names() -> List<Text> { main_host().edit_disk(disk => disk.files.keys().sorted()) }
-
 test "wherever the disk fails, the run says so and leaves whole results, and the next mends them"
     with scenarios {
   set_time_limit(120s)
@@ -316,14 +254,6 @@ test "two fills into one folder leave the results of just one of them" with scen
 
     expect runs.all(run => run.exit_code == 0)
     expect either.has(saved_results("out"))
-  })
-}
-
-// The name and the contents of each file in a folder.
-fn files_in(folder: Str) -> List<(Text, List<u8>?)> {
-  file_names().filter_map(path => {
-    name = try path.strip_prefix("{folder}/")
-    (Text(name), read_file_bytes(path))
   })
 }
 
@@ -461,10 +391,6 @@ test "whatever is wrong with a file, little more than its header is read"
   io.save("./{bad}", concat([header, List.filled(1_000_000, u8(0))]))
   expect run(cli.read<Options>("vanish")) fails BadInput { file: bad, why: problem.message }
   expect 0 < bytes_read() < 100_000
-}
-
-fn demo_refusal(path: Str) -> CommandResult {
-  refusal("{path}: the demo would replace it, so choose another --out")
 }
 
 test "a demo is refused if my picture and my mask are in its folder" with scenarios {
@@ -679,23 +605,6 @@ test "a demo that's stopped at any moment can be run again" with scenarios {
   })
 }
 
-// A snap of 17 by 8, with a friend in the 9 columns on the left, and a stranger at 8,3.
-fn snap_with_friend() -> Picture {
-  grid_of(17, 8, (x, y) => {
-    if (x, y) == (8, 3) { return picture.gray('S') }
-    if x < 9 { Color { red: 'z', green: '!', blue: 'z' } } else { picture.gray('a') }
-  })
-}
-
-// Writes that snap, and masks that are white where these say.
-fn write_snap_with_friend(is_painted: fn(Int, Int) -> Bool, is_marked: fn(Int, Int) -> Bool) {
-  write_file("picture.ppm", encode(snap_with_friend()))
-  write_mask("mask.ppm", grid_of(17, 8, is_painted))
-  write_mask("keep.ppm", grid_of(17, 8, is_marked))
-}
-
-const fill_and_keep = "fill picture.ppm mask.ppm --keep keep.ppm -o out"
-
 test "a gap beside or inside a friend is filled from the one patch that's clear of her"
     with scenarios {
   (columns, is_rough, summary): (List<Int>, Bool, Str) =
@@ -909,19 +818,6 @@ test "a demo with a friend names the first of its three that's in the way, and c
     }
   })
 }
-
-// Writes a flat snap that's 17 wide, and a mask that stops `outline` pixels short of its strangers'
-// edges. Returns the paint.
-fn write_snap_with_outline(height: Int, painted: [(Int, Int)], outline: Int) -> Mask {
-  paint = grid_of(17, height, (x, y) => painted.has((x, y)))
-  clothes = grid_of(17, height, (_, _) => Color { red: 'z', green: '!', blue: 'z' })
-  strangers = plain_margin.widened(paint, outline)
-  write_file("picture.ppm", encode(samples.overlaid(flat(17, height), clothes, strangers)))
-  write_mask("mask.ppm", paint)
-  paint
-}
-
-fn flat(width: Int, height: Int) -> Picture { grid_of(width, height, (_, _) => picture.gray('a')) }
 
 test "--grow removes the outline, just as painting the wider gap by hand does" with scenarios {
   (height, painted, outline, grow, summary): (Int, List<(Int, Int)>, Int, Int, Str) = each(
