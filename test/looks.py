@@ -1,10 +1,10 @@
 #!/usr/bin/env python3
 """Checks that the built program fills a gap with the scenery that belongs there."""
 import random
-import subprocess
-from pathlib import Path
 
-WIDTH, HEIGHT = 1250, 800
+from common import (HEIGHT, WIDTH, check, read_mask, read_origins, read_ppm, run_checks, vanish, write_pgm,
+                    write_ppm)
+
 SKY, SAND = bytes([60, 130, 220]), bytes([230, 210, 160])
 
 
@@ -34,32 +34,29 @@ class Mask:
         return self
 
     def save(self, path):
-        Path(path).write_bytes(b"P5 %d %d 255\n" % (self.width, self.height) + self.cells)
+        write_pgm(path, self.cells, self.width, self.height)
         return path
 
 
-def vanish(*arguments):
-    subprocess.run(["./optimized", *map(str, arguments)], check=True, stdout=subprocess.DEVNULL)
-
-
-def pixels_of(path, count):
-    return Path(path).read_bytes()[-3 * count:]
+def make_beach():
+    """Saves the demo in beach/, and returns the cells of its stranger's mask."""
+    vanish("demo", "-o", "beach")
+    return read_mask("beach/mask.ppm")
 
 
 def expect_few_strays(is_stray, picture, mask, *options):
     """`is_stray` is given a filled pixel's row, and the row that it was copied from."""
     for seed in range(1, 6):
         vanish("fill", picture, mask.save("mask.pgm"), *options, "--seed", seed, "-o", "out")
-        lines = (line.split(",") for line in Path("out/origins.csv").read_text().splitlines()[1:])
-        count = sum(is_stray(int(line[1]), int(line[3])) for line in lines)
+        count = sum(is_stray(y, from_y) for _, y, _, from_y, _, _ in read_origins("out"))
         assert count < 1000, f"{count} strays with seed {seed}"
 
 
 def wrong_pixels(pixels, mask, seed=1):
     """Fills a picture that should come back as it was, and counts the pixels that don't."""
-    Path("flat.ppm").write_bytes(b"P6 %d %d 255\n" % (mask.width, mask.height) + pixels)
+    write_ppm("flat.ppm", pixels, mask.width, mask.height)
     vanish("fill", "flat.ppm", mask.save("mask.pgm"), "--seed", seed, "-o", "out")
-    filled = pixels_of("out/filled.ppm", len(mask.cells))
+    filled = read_ppm("out/filled.ppm", mask.width, mask.height)
     return 0 if filled == pixels else sum(filled[i:i + 3] != pixels[i:i + 3] for i in range(0, len(pixels), 3))
 
 
@@ -112,59 +109,89 @@ def sky_below_horizon(row, from_row):
     return row >= 340 and from_row < 330
 
 
-# $PROGRAM may be a development build, which is too slow for this many fills.
-main = Path(__file__).resolve().parent.parent / "src" / "main.stet"
-subprocess.run(["stet", "build", main, "-o", "optimized"], check=True)
-vanish("demo", "-o", "beach")
-stranger = pixels_of("beach/mask.ppm", WIDTH * HEIGHT)[::3]
+@check
+def a_gap_that_only_sky_touches_gets_no_sand():
+    mask = Mask(400, 400).paint(140, 40, 120, 120).wire(range(30, 181, 30))
+    count = wrong_pixels(SKY * 400 * 200 + SAND * 400 * 200, mask)
+    assert count == 0, f"{count} pixels turned to sand"
 
-# Only sky touches this gap.
-mask = Mask(400, 400).paint(140, 40, 120, 120).wire(range(30, 181, 30))
-count = wrong_pixels(SKY * 400 * 200 + SAND * 400 * 200, mask)
-assert count == 0, f"{count} pixels turned to sand"
 
-# The stranger's head and arm become sky, though wires or specks there are painted out or kept.
-expect_few_strays(sand_in_sky, "beach/picture.ppm", Mask(cells=stranger).wire([60, 120, 180, 240, 300]))
-expect_few_strays(sand_in_sky, "beach/picture.ppm", Mask(cells=stranger),
-                  "--keep", Mask().wire(range(50, 301, 50), 2).save("keep.pgm"))
-expect_few_strays(sand_in_sky, "beach/picture.ppm", Mask(cells=stranger).wire([50, 150, 250], 2), "--grow", 20)
-mask, dice = Mask(cells=stranger), random.Random(1)
-for _ in range(600):
-    mask.paint(dice.randrange(WIDTH - 4), dice.randrange(333), 4, 3)
-expect_few_strays(sand_in_sky, "beach/picture.ppm", mask)
+@check
+def the_strangers_head_becomes_sky_though_wires_are_painted_out():
+    mask = Mask(cells=make_beach()).wire([60, 120, 180, 240, 300])
+    expect_few_strays(sand_in_sky, "beach/picture.ppm", mask)
 
-# Only patches that cross the horizon fit under these wires, at the size where the gap is small.
-expect_unchanged(0, SKY * 392 * 193 + SAND * 392 * 92, Mask(392, 285).paint(276, 59, 109, 79).wire([44, 94, 144], 3))
 
-# Whatever else is painted, a gap that only one color touches is filled with that color.
-dice = random.Random(2)
-for case in range(200):
-    width, above, below = dice.randint(200, 400), dice.randint(140, 240), dice.randint(60, 240)
-    near, far = unlike_colors(2, dice)
-    wide, high = dice.randint(20, 120), dice.randint(20, 100)
-    mask = Mask(width, above - 10).paint(dice.randrange(width - wide), dice.randrange(above - 10 - high), wide, high)
-    add_clutter(mask, dice)
-    mask = Mask(width, above + below, mask.cells + bytes(width * (below + 10)))
-    expect_unchanged(case, near * width * above + far * width * below, mask)
+@check
+def the_strangers_head_becomes_sky_though_wires_are_kept():
+    keep = Mask().wire(range(50, 301, 50), 2).save("keep.pgm")
+    expect_few_strays(sand_in_sky, "beach/picture.ppm", Mask(cells=make_beach()), "--keep", keep)
 
-# The horizon and the shore carry on behind a near stranger, alone or with two far ones.
-mask = Mask().stand(stranger, 300, 50, 3)
-expect_few_strays(sky_below_horizon, "beach/filled.ppm", mask)
-mask.stand(stranger, 800, 300, 0.5).stand(stranger, 1050, 280, 0.6)
-expect_few_strays(sky_below_horizon, "beach/filled.ppm", mask)
 
-# So they do behind the demo's stranger, when most of the sea beside him is kept.
-expect_few_strays(sky_below_horizon, "beach/picture.ppm", Mask(cells=stranger),
-                  "--keep", Mask().paint(50, 300, 230, 500).paint(600, 300, 600, 500).save("keep.pgm"))
+@check
+def the_strangers_head_becomes_sky_though_wires_have_a_wide_margin():
+    mask = Mask(cells=make_beach()).wire([50, 150, 250], 2)
+    expect_few_strays(sand_in_sky, "beach/picture.ppm", mask, "--grow", 20)
 
-# Level bands carry on behind strangers who are cut off by the picture's edge. Each row keeps some scenery.
-dice = random.Random(3)
-for case in range(200):
-    width, depths = dice.randint(300, 500), [dice.randint(60, 120) for _ in range(3)]
-    mask, wide = Mask(width, sum(depths)), dice.randint(width // 4, width // 2)
-    left, top = dice.choice([0, dice.randint(1, 60)]), dice.randint(10, depths[0] + depths[1] - 20)
-    mask.paint(left, top, wide, mask.height)
-    for _ in range(dice.randint(1, 2)):
-        mask.paint(dice.randint(left + wide + 30, width - 60), dice.randint(10, depths[0] - 10), dice.randint(10, 30), sum(depths[1:]))
-    bands = zip(unlike_colors(3, dice), depths)
-    expect_unchanged(case, b"".join(color * width * depth for color, depth in bands), mask)
+
+@check
+def the_strangers_head_becomes_sky_though_specks_are_painted_out():
+    mask, dice = Mask(cells=make_beach()), random.Random(1)
+    for _ in range(600):
+        mask.paint(dice.randrange(WIDTH - 4), dice.randrange(333), 4, 3)
+    expect_few_strays(sand_in_sky, "beach/picture.ppm", mask)
+
+
+@check
+def sky_is_not_filled_from_patches_that_cross_the_horizon():
+    """Only those fit under these wires, at the size where the gap is small."""
+    mask = Mask(392, 285).paint(276, 59, 109, 79).wire([44, 94, 144], 3)
+    expect_unchanged(0, SKY * 392 * 193 + SAND * 392 * 92, mask)
+
+
+@check
+def a_gap_that_only_one_color_touches_gets_that_color_whatever_else_is_painted():
+    dice = random.Random(2)
+    for case in range(200):
+        width, above, below = dice.randint(200, 400), dice.randint(140, 240), dice.randint(60, 240)
+        near, far = unlike_colors(2, dice)
+        wide, high = dice.randint(20, 120), dice.randint(20, 100)
+        mask = Mask(width, above - 10)
+        mask.paint(dice.randrange(width - wide), dice.randrange(above - 10 - high), wide, high)
+        add_clutter(mask, dice)
+        mask = Mask(width, above + below, mask.cells + bytes(width * (below + 10)))
+        expect_unchanged(case, near * width * above + far * width * below, mask)
+
+
+@check
+def the_horizon_carries_on_behind_a_near_stranger_alone_or_with_two_far_ones():
+    stranger = make_beach()
+    mask = Mask().stand(stranger, 300, 50, 3)
+    expect_few_strays(sky_below_horizon, "beach/filled.ppm", mask)
+    mask.stand(stranger, 800, 300, 0.5).stand(stranger, 1050, 280, 0.6)
+    expect_few_strays(sky_below_horizon, "beach/filled.ppm", mask)
+
+
+@check
+def the_horizon_carries_on_though_most_of_the_sea_is_kept():
+    keep = Mask().paint(50, 300, 230, 500).paint(600, 300, 600, 500).save("keep.pgm")
+    expect_few_strays(sky_below_horizon, "beach/picture.ppm", Mask(cells=make_beach()), "--keep", keep)
+
+
+@check
+def level_bands_carry_on_behind_strangers_who_are_cut_off_by_the_edge():
+    """Each row keeps some scenery."""
+    dice = random.Random(3)
+    for case in range(200):
+        width, depths = dice.randint(300, 500), [dice.randint(60, 120) for _ in range(3)]
+        mask, wide = Mask(width, sum(depths)), dice.randint(width // 4, width // 2)
+        left, top = dice.choice([0, dice.randint(1, 60)]), dice.randint(10, depths[0] + depths[1] - 20)
+        mask.paint(left, top, wide, mask.height)
+        for _ in range(dice.randint(1, 2)):
+            mask.paint(dice.randint(left + wide + 30, width - 60), dice.randint(10, depths[0] - 10),
+                       dice.randint(10, 30), sum(depths[1:]))
+        bands = zip(unlike_colors(3, dice), depths)
+        expect_unchanged(case, b"".join(color * width * depth for color, depth in bands), mask)
+
+
+run_checks()
