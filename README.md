@@ -107,7 +107,7 @@ A margin is added to the gap once the files are loaded and before the search sta
 
 src/plain has the same method written simply. It isn't part of the program. The tests require the
 same bytes from both, so to change what a fill looks like, change src/plain first, and then the fast
-code and the digests in test/megapixel.py. The fast code only leaves out work that can't matter:
+code and the digests in test/rules.py. The fast code only leaves out work that can't matter:
 - A perfect match is passed over, and a cost is kept until its pixels change.
 - Jumps are screened in batches, by a table of mean colors (src/shades.stet) and then by a few rows
   at a time (src/jumps.stet). Only a patch with a jump that gets through takes its turn in full.
@@ -164,5 +164,5 @@ code and the digests in test/megapixel.py. The fast code only leaves out work th
 - The map of origins, the counts in the last line, which values `--grow` takes, the order in which faults
   are reported, that a bad input is refused without being read to its end, and the speed.
 
-`stet test --scripts` runs the scripts too. test/megapixel.py makes its own optimized build to time,
+`stet test --scripts` runs the scripts too. test/rules.py makes its own optimized build to time,
 so its limit of 10 s means the same with or without `--thorough`.

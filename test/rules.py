@@ -1,5 +1,5 @@
 #!/usr/bin/env python3
-"""Runs the built program on megapixel pictures, and checks the rules from its files alone."""
+"""Runs the built program on pictures of every size and shape, and checks the rules from its files alone."""
 import csv
 import hashlib
 import os
