@@ -1,19 +1,22 @@
 #!/usr/bin/env python3
 """Runs the built program on pictures of every size and shape, and checks the rules from its files alone."""
-import csv
 import hashlib
 import os
 import random
 import re
 import struct
 import subprocess
-import time
 import zlib
 from pathlib import Path
 
-WIDTH, HEIGHT, PATCH = 1250, 800, 8
+from common import (HEIGHT, WIDTH, check, read_mask, read_origins, read_ppm, run_checks, try_vanish, vanish,
+                    write_pgm, write_ppm)
+
+PATCH = 8
 STRIP_LENGTH = 70_000
-MAX_SECONDS = 10
+
+# No proof rules out a panic in the search, so small pictures have sides near the ends of words and strips.
+ODD_SIDES = [1, 7, 8, 9, 15, 16, 17, 23, 31, 32, 33, 63, 64, 65, 71, 72, 73, 127, 128, 129, 135, 143]
 
 # The start of the SHA-256 of each folder's results, as the plain version of the fill wrote them.
 DIGESTS = {
@@ -28,27 +31,10 @@ DIGESTS = {
 }
 
 
-def run_in_time(*arguments, **options):
-    start = time.monotonic()
-    subprocess.run(["./optimized", *arguments], check=True, **options)
-    seconds = time.monotonic() - start
-    assert seconds < MAX_SECONDS, f"{arguments} took {seconds:.1f} s"
-
-
-def vanish(*arguments, **options):
+def run_both_builds(*arguments, **options):
     """Times the optimized build, and then leaves the results of the program under test."""
-    run_in_time(*arguments, **options)
-    subprocess.run([os.environ["PROGRAM"], *arguments], check=True, **options)
-
-
-def ppm_header(width=WIDTH, height=HEIGHT):
-    return b"P6\n%d %d\n255\n" % (width, height)
-
-
-def read_ppm(path, width=WIDTH, height=HEIGHT):
-    file, header = Path(path).read_bytes(), ppm_header(width, height)
-    assert file.startswith(header) and len(file) == len(header) + 3 * width * height, path
-    return file[len(header):]
+    vanish(*arguments, **options)
+    subprocess.run([os.environ["PROGRAM"], *map(str, arguments)], check=True, **options)
 
 
 def read_png(path):
@@ -68,20 +54,20 @@ def results(folder):
     return [Path(folder, name).read_bytes() for name in ("filled.ppm", "origins.ppm", "origins.csv")]
 
 
-def read_origins(folder):
-    with open(f"{folder}/origins.csv") as file:
-        return [list(map(int, row)) for row in list(csv.reader(file))[1:]]
+def expect_digest(folder):
+    assert hashlib.sha256(b"".join(results(folder))).hexdigest().startswith(DIGESTS[folder]), folder
 
 
 def either(mask, keep):
     return bytes(map(max, mask, keep))
 
 
-def write_pgm(path, mask, width=WIDTH, height=HEIGHT):
-    Path(path).write_bytes(b"P5 %d %d 255\n" % (width, height) + mask)
+def scribbled(picture, mask):
+    """Inverts the picture's colors wherever the mask is white."""
+    return bytes(value ^ mask[i // 3] for i, value in enumerate(picture))
 
 
-def check_rules(picture, mask, folder, width=WIDTH, height=HEIGHT, keep=None):
+def expect_rules(picture, mask, folder, width=WIDTH, height=HEIGHT, keep=None):
     """Rebuilds the result from the list of origins. Each mask has a byte for each pixel."""
     rebuilt, listed, hole = bytearray(picture), [], either(mask, keep) if keep else mask
     for row in read_origins(folder):
@@ -97,18 +83,18 @@ def check_rules(picture, mask, folder, width=WIDTH, height=HEIGHT, keep=None):
     assert rebuilt == read_ppm(f"{folder}/filled.ppm", width, height)
 
 
-def check_keeping(picture, mask, keep, folder, seed, width=WIDTH, height=HEIGHT):
+def expect_keeping(picture, mask, keep, folder, seed, width=WIDTH, height=HEIGHT):
     """The origins are those of painting the friend out too, and her colors make no difference."""
-    check_rules(picture, mask, folder, width, height, keep)
-    recolored = bytes(value ^ keep[i // 3] for i, value in enumerate(picture))
-    Path("recolored.ppm").write_bytes(ppm_header(width, height) + recolored)
+    expect_rules(picture, mask, folder, width, height, keep)
+    recolored = scribbled(picture, keep)
+    write_ppm("recolored.ppm", recolored, width, height)
     for name, cells in [("paint", mask), ("keep", keep), ("both", either(mask, keep))]:
         write_pgm(f"{name}.pgm", cells, width, height)
     for arguments in [["both.pgm", "-o", "by_hand"], ["paint.pgm", "--keep", "keep.pgm", "-o", "recolored"]]:
-        run_in_time("fill", "recolored.ppm", *arguments, "--seed", str(seed), capture_output=True)
+        vanish("fill", "recolored.ppm", *arguments, "--seed", seed)
     assert read_origins(folder) == [row for row in read_origins("by_hand") if mask[row[1] * width + row[0]]]
     assert results("recolored")[1:] == results(folder)[1:]
-    check_rules(recolored, mask, "recolored", width, height, keep)
+    expect_rules(recolored, mask, "recolored", width, height, keep)
 
 
 def widened(mask, margin, width=WIDTH, height=HEIGHT, keep=None):
@@ -122,24 +108,22 @@ def widened(mask, margin, width=WIDTH, height=HEIGHT, keep=None):
     return either(mask, (near & ~marked for near, marked in zip(gap, keep))) if keep else bytes(gap)
 
 
-def check_growing(picture, mask, margin, width=WIDTH, height=HEIGHT, keep=None):
+def expect_growing(picture, mask, margin, width=WIDTH, height=HEIGHT, keep=None):
     """It's like painting the wider gap by hand, whatever colors that has. Returns the exit code."""
     gap = widened(mask, margin, width, height, keep)
-    scribbled = bytes(value ^ gap[i // 3] for i, value in enumerate(picture))
-    Path("by_hand.ppm").write_bytes(ppm_header(width, height) + picture)
-    Path("grown.ppm").write_bytes(ppm_header(width, height) + scribbled)
+    write_ppm("by_hand.ppm", picture, width, height)
+    write_ppm("grown.ppm", scribbled(picture, gap), width, height)
     write_pgm("by_hand.pgm", gap, width, height)
     write_pgm("grown.pgm", mask, width, height)
     if keep:
         write_pgm("keep.pgm", keep, width, height)
 
     def fill(name, *options):
-        command = ["./optimized", "fill", f"{name}.ppm", f"{name}.pgm", "-o", name, *options]
-        run = subprocess.run(command + (["--keep", "keep.pgm"] if keep else []),
-                             capture_output=True, timeout=MAX_SECONDS)
+        keeping = ["--keep", "keep.pgm"] if keep else []
+        run = try_vanish("fill", f"{name}.ppm", f"{name}.pgm", "-o", name, *options, *keeping)
         return run.returncode, run.stdout, run.stderr
 
-    outcome = fill("grown", "--grow", str(margin))
+    outcome = fill("grown", "--grow", margin)
     assert outcome == fill("by_hand"), (width, height, margin, outcome)
     if outcome[0] == 0:
         assert results("grown") == results("by_hand"), (width, height, margin)
@@ -173,6 +157,18 @@ def any_mask(width, height, dice):
     return bytes(mask)
 
 
+def any_snap(dice):
+    """Returns a small picture of static, a mask for it, and their width and height."""
+    width, height = dice.choice(ODD_SIDES), dice.choice(ODD_SIDES)
+    return dice.randbytes(3 * width * height), any_mask(width, height, dice), width, height
+
+
+def try_fill(picture, mask, width, height, *options):
+    write_ppm("picture.ppm", picture, width, height)
+    write_pgm("mask.pgm", mask, width, height)
+    return try_vanish("fill", "picture.ppm", "mask.pgm", *options)
+
+
 def has_clear_patch(mask, width, height):
     return any(all(mask[at:at + PATCH] == bytes(PATCH) for at in range(start, start + PATCH * width, width))
                for top in range(height - PATCH + 1)
@@ -184,114 +180,134 @@ def use_one_core():
         os.sched_setaffinity(0, {min(os.sched_getaffinity(0))})
 
 
-# $PROGRAM may be a development build, which has no vector code and can take 15 times as long.
-# The time limit is for the program that people run, so it always gets a build of its own.
-main = Path(__file__).resolve().parent.parent / "src" / "main.stet"
-subprocess.run(["stet", "build", main, "-o", "optimized"], check=True)
+def make_demo(scene):
+    """Saves the demo in a folder of the scene's name, and returns its picture and its mask."""
+    run_both_builds("demo", "--scene", scene, "-o", scene)
+    return read_ppm(f"{scene}/picture.ppm"), read_mask(f"{scene}/mask.ppm")
 
-for scene in ("beach", "meadow", "wall"):
-    vanish("demo", "--scene", scene, "-o", scene)
-    picture, mask = read_ppm(f"{scene}/picture.ppm"), read_ppm(f"{scene}/mask.ppm")[::3]
-    assert mask.count(255) >= WIDTH * HEIGHT // 10
-    check_rules(picture, mask, scene)
 
-# Neither the number of cores nor what's under the paint changes the result, but the seed does.
-scribbled = bytes(value ^ mask[i // 3] for i, value in enumerate(picture))
-Path("scribbled.ppm").write_bytes(ppm_header() + scribbled)
-vanish("fill", "scribbled.ppm", "wall/mask.ppm", "-o", "again", preexec_fn=use_one_core)
-assert results("again") == results("wall")
-vanish("fill", "wall/picture.ppm", "wall/mask.ppm", "--seed", "2", "-o", "other")
-assert read_ppm("other/filled.ppm") != read_ppm("wall/filled.ppm")
+def make_demo_with_friend():
+    """Saves it in friend/, and returns its picture, its mask and its keep mask."""
+    run_both_builds("demo", "--friend", "--scene", "meadow", "--seed", 4, "-o", "friend")
+    return read_ppm("friend/picture.ppm"), read_mask("friend/mask.ppm"), read_mask("friend/keep.ppm")
 
-vanish("fill", "wall/picture.ppm", "wall/mask.ppm", "--png", "-o", "png")
-for stem in ("filled", "origins"):
-    assert read_png(f"png/{stem}.png") == read_ppm(f"wall/{stem}.ppm")
 
-# A tenth that's scattered as specks is the slowest kind, since nearly every patch touches it.
-dice = random.Random(1)
-specks = bytes(255 if dice.random() < 0.1 else 0 for _ in range(WIDTH * HEIGHT))
-write_pgm("specks.pgm", specks)
-vanish("fill", "wall/picture.ppm", "specks.pgm", "-o", "specks")
-check_rules(picture, specks, "specks")
+@check
+def each_demo_fills_a_tenth_of_a_megapixel_by_the_rules():
+    for scene in ("beach", "meadow", "wall"):
+        picture, mask = make_demo(scene)
+        assert mask.count(255) >= WIDTH * HEIGHT // 10
+        expect_rules(picture, mask, scene)
+        expect_digest(scene)
 
-# These offsets need more than 16 bits. A strip that's 24 across gets them from a coarser level.
-for folder, width, height, starts_clear in [
-    ("wide12", STRIP_LENGTH, 12, False),
-    ("high12", 12, STRIP_LENGTH, True),
-    ("wide24", STRIP_LENGTH, 24, True),
-    ("high24", 24, STRIP_LENGTH, False),
-]:
-    picture = random.Random(1).randbytes(3 * width * height)
-    mask = strip_mask(width, height, starts_clear)
-    Path("strip.ppm").write_bytes(ppm_header(width, height) + picture)
-    write_pgm("strip.pgm", mask, width, height)
-    subprocess.run(["./optimized", "fill", "strip.ppm", "strip.pgm", "-o", folder], check=True)
-    check_rules(picture, mask, folder, width, height)
-    assert any(abs(u - x) > 1 << 16 or abs(v - y) > 1 << 16 for x, y, u, v, _, _ in read_origins(folder))
 
-# No proof rules out a panic in the search, so this tries sides near the ends of words and strips.
-dice, outcomes = random.Random(2), set()
-sides = [1, 7, 8, 9, 15, 16, 17, 23, 31, 32, 33, 63, 64, 65, 71, 72, 73, 127, 128, 129, 135, 143]
-for case in range(400):
-    width, height = dice.choice(sides), dice.choice(sides)
-    picture, mask = dice.randbytes(3 * width * height), any_mask(width, height, dice)
-    Path("odd.ppm").write_bytes(ppm_header(width, height) + picture)
-    write_pgm("odd.pgm", mask, width, height)
-    run = subprocess.run(["./optimized", "fill", "odd.ppm", "odd.pgm", "--seed", str(case), "-o", "odd"],
-                         capture_output=True)
-    outcomes.add(run.returncode)
-    if any(mask) and not has_clear_patch(mask, width, height):
-        assert run.returncode == 1 and b"no scenery to borrow" in run.stderr, (case, run)
-    else:
-        assert run.returncode == 0, (case, run)
-        check_rules(picture, mask, "odd", width, height)
-assert outcomes == {0, 1}
+@check
+def the_result_depends_on_the_seed_and_not_on_the_cores_or_what_is_under_the_paint():
+    write_ppm("scribbled.ppm", scribbled(*make_demo("wall")))
+    run_both_builds("fill", "scribbled.ppm", "wall/mask.ppm", "-o", "again", preexec_fn=use_one_core)
+    assert results("again") == results("wall")
+    run_both_builds("fill", "wall/picture.ppm", "wall/mask.ppm", "--seed", 2, "-o", "other")
+    assert read_ppm("other/filled.ppm") != read_ppm("wall/filled.ppm")
 
-# The demo's friend is kept, and filling its three files gives its results, even on one core.
-vanish("demo", "--friend", "--scene", "meadow", "--seed", "4", "-o", "friend")
-picture, mask, keep = (read_ppm(f"friend/{stem}.ppm") for stem in ("picture", "mask", "keep"))
-check_keeping(picture, mask[::3], keep[::3], "friend", 4)
-run_in_time("fill", "friend/picture.ppm", "friend/mask.ppm", "--keep", "friend/keep.ppm", "--seed", "4",
-            "-o", "again", preexec_fn=use_one_core)
-assert results("again") == results("friend")
 
-# So is any other shape, at the same odd sides.
-dice, outcomes = random.Random(3), set()
-for case in range(200):
-    width, height = dice.choice(sides), dice.choice(sides)
-    picture = dice.randbytes(3 * width * height)
-    mask, keep = any_mask(width, height, dice), any_mask(width, height, dice)
-    Path("odd.ppm").write_bytes(ppm_header(width, height) + picture)
-    write_pgm("odd.pgm", mask, width, height)
-    write_pgm("keep.pgm", keep, width, height)
-    run = subprocess.run(["./optimized", "fill", "odd.ppm", "odd.pgm", "--keep", "keep.pgm",
-                          "--seed", str(case), "-o", "odd"], capture_output=True)
-    if not any(mask):
-        outcomes.add("unchanged")
-        assert run.returncode == 0 and read_ppm("odd/filled.ppm", width, height) == picture, (case, run)
-    elif has_clear_patch(either(mask, keep), width, height):
-        outcomes.add("filled")
-        assert run.returncode == 0, (case, run)
-        check_keeping(picture, mask, keep, "odd", case, width, height)
-    else:
-        outcomes.add("refused")
-        assert run.returncode == 1 and b"clear of the mask and the keep mask" in run.stderr, (case, run)
-assert len(outcomes) == 3
+@check
+def a_png_has_the_same_pixels_as_a_ppm():
+    make_demo("wall")
+    run_both_builds("fill", "wall/picture.ppm", "wall/mask.ppm", "--png", "-o", "png")
+    for stem in ("filled", "origins"):
+        assert read_png(f"png/{stem}.png") == read_ppm(f"wall/{stem}.ppm")
 
-# A margin may be narrow or the widest there is, and may reach the demo's friend.
-picture, mask, keep = (read_ppm(f"friend/{stem}.ppm") for stem in ("picture", "mask", "keep"))
-for margin, marks in [(2, None), (100, None), (20, keep[::3])]:
-    assert check_growing(picture, mask[::3], margin, keep=marks) == 0
 
-# It may be round any shape, at the same odd sides.
-dice, outcomes = random.Random(4), set()
-for _ in range(200):
-    width, height = dice.choice(sides), dice.choice(sides)
-    picture, mask = dice.randbytes(3 * width * height), any_mask(width, height, dice)
-    keep = dice.choice([None, any_mask(width, height, dice)])
-    margin = dice.randint(1, dice.choice([3, 20, 100]))
-    outcomes.add(check_growing(picture, mask, margin, width, height, keep))
-assert outcomes == {0, 1}
+@check
+def a_tenth_that_is_scattered_as_specks_is_filled_in_time():
+    """That's the slowest kind, since nearly every patch touches it."""
+    picture, _ = make_demo("wall")
+    dice = random.Random(1)
+    specks = bytes(255 if dice.random() < 0.1 else 0 for _ in range(WIDTH * HEIGHT))
+    write_pgm("specks.pgm", specks)
+    run_both_builds("fill", "wall/picture.ppm", "specks.pgm", "-o", "specks")
+    expect_rules(picture, specks, "specks")
+    expect_digest("specks")
 
-for folder, digest in DIGESTS.items():
-    assert hashlib.sha256(b"".join(results(folder))).hexdigest().startswith(digest), folder
+
+@check
+def a_long_strip_gets_offsets_of_more_than_16_bits():
+    """A strip that's 24 across gets them from a coarser level."""
+    for folder, width, height, starts_clear in [
+        ("wide12", STRIP_LENGTH, 12, False),
+        ("high12", 12, STRIP_LENGTH, True),
+        ("wide24", STRIP_LENGTH, 24, True),
+        ("high24", 24, STRIP_LENGTH, False),
+    ]:
+        picture = random.Random(1).randbytes(3 * width * height)
+        mask = strip_mask(width, height, starts_clear)
+        run = try_fill(picture, mask, width, height, "-o", folder)
+        assert run.returncode == 0, run
+        expect_rules(picture, mask, folder, width, height)
+        assert any(abs(u - x) > 1 << 16 or abs(v - y) > 1 << 16 for x, y, u, v, _, _ in read_origins(folder))
+        expect_digest(folder)
+
+
+@check
+def any_small_picture_is_filled_by_the_rules_unless_no_patch_is_clear():
+    dice, outcomes = random.Random(2), set()
+    for case in range(400):
+        picture, mask, width, height = any_snap(dice)
+        run = try_fill(picture, mask, width, height, "--seed", case, "-o", "out")
+        outcomes.add(run.returncode)
+        if any(mask) and not has_clear_patch(mask, width, height):
+            assert run.returncode == 1 and b"no scenery to borrow" in run.stderr, (case, run)
+        else:
+            assert run.returncode == 0, (case, run)
+            expect_rules(picture, mask, "out", width, height)
+    assert outcomes == {0, 1}
+
+
+@check
+def the_demos_friend_is_kept_and_filling_its_files_gives_its_results_on_one_core():
+    expect_keeping(*make_demo_with_friend(), "friend", 4)
+    vanish("fill", "friend/picture.ppm", "friend/mask.ppm", "--keep", "friend/keep.ppm", "--seed", 4,
+           "-o", "again", preexec_fn=use_one_core)
+    assert results("again") == results("friend")
+
+
+@check
+def any_shape_in_a_small_picture_is_kept():
+    dice, outcomes = random.Random(3), set()
+    for case in range(200):
+        picture, mask, width, height = any_snap(dice)
+        keep = any_mask(width, height, dice)
+        write_pgm("keep.pgm", keep, width, height)
+        run = try_fill(picture, mask, width, height, "--keep", "keep.pgm", "--seed", case, "-o", "out")
+        if not any(mask):
+            outcomes.add("unchanged")
+            assert run.returncode == 0 and read_ppm("out/filled.ppm", width, height) == picture, (case, run)
+        elif has_clear_patch(either(mask, keep), width, height):
+            outcomes.add("filled")
+            assert run.returncode == 0, (case, run)
+            expect_keeping(picture, mask, keep, "out", case, width, height)
+        else:
+            outcomes.add("refused")
+            assert run.returncode == 1 and b"clear of the mask and the keep mask" in run.stderr, (case, run)
+    assert len(outcomes) == 3
+
+
+@check
+def a_margin_may_be_narrow_or_the_widest_or_reach_the_demos_friend():
+    picture, mask, keep = make_demo_with_friend()
+    for margin, marks in [(2, None), (100, None), (20, keep)]:
+        assert expect_growing(picture, mask, margin, keep=marks) == 0
+
+
+@check
+def a_margin_may_be_round_any_shape_in_a_small_picture():
+    dice, outcomes = random.Random(4), set()
+    for _ in range(200):
+        picture, mask, width, height = any_snap(dice)
+        keep = dice.choice([None, any_mask(width, height, dice)])
+        margin = dice.randint(1, dice.choice([3, 20, 100]))
+        outcomes.add(expect_growing(picture, mask, margin, width, height, keep))
+    assert outcomes == {0, 1}
+
+
+run_checks()
