@@ -1,6 +1,18 @@
 #!/bin/sh
 # Runs the built program, $PROGRAM, in an empty folder.
 set -e
+top=$(pwd -P)
+
+# Runs the program, which has to exit with 1 and print only to standard error. That's left in $top/message.
+refused() {
+  code=0
+  "$PROGRAM" "$@" > "$top/printed" 2> "$top/message" || code=$?
+  if [ "$code" != 1 ] || [ -s "$top/printed" ]; then
+    echo "this should have been refused, but exited with $code: $*" >&2
+    cat "$top/printed" "$top/message" >&2
+    exit 1
+  fi
+}
 
 "$PROGRAM" --help | grep -q usage
 "$PROGRAM" demo --width 100 -o demo
@@ -8,9 +20,7 @@ set -e
 # An input isn't replaced even if it's reached through a link.
 ln -s demo/filled.ppm link.ppm
 cp link.ppm before.ppm
-code=0
-"$PROGRAM" fill link.ppm demo/mask.ppm --seed 2 -o demo 2> message || code=$?
-[ "$code" = 1 ]
+refused fill link.ppm demo/mask.ppm --seed 2 -o demo
 grep -q 'a result would replace it' message
 cmp link.ppm before.ppm
 
@@ -28,10 +38,8 @@ cmp wordy/filled.ppm demo/filled.ppm
 
 # One that can't be used is refused as soon as that's clear, so its writer doesn't get to the end.
 refuses_early() {
-  code=0
   { printf '%s' "$1" && dd if=/dev/zero bs=65536 count=1000 2> /dev/null && touch finished; } |
-    "$PROGRAM" fill /dev/stdin demo/mask.ppm -o refused 2> message || code=$?
-  [ "$code" = 1 ]
+    refused fill /dev/stdin demo/mask.ppm -o never
   grep -q "$2" message
   [ ! -e finished ]
 }
@@ -44,10 +52,7 @@ refuses_early 'P6 500 500 255 ' 'more bytes after'
 
 # A demo is refused by a mask.ppm that isn't a plain file, or that's wrong only in its last piece.
 refuses_demo() {
-  code=0
-  "$PROGRAM" demo --width 500 -o mine > printed 2> message || code=$?
-  [ "$code" = 1 ]
-  [ ! -s printed ]
+  refused demo --width 500 -o mine
   [ "$(cat message)" = 'vanish: mine/mask.ppm: the demo would replace it, so choose another --out' ]
   [ "$(ls -A mine)" = mask.ppm ]
   rm -r mine/mask.ppm
@@ -79,9 +84,7 @@ cp demo/picture.ppm linked/snap.ppm
 for name in filled.ppm origins.ppm origins.csv; do
   ln -s snap.ppm "linked/$name"
   for command in 'demo --width 50' 'fill demo/picture.ppm demo/mask.ppm'; do
-    code=0
-    "$PROGRAM" $command -o linked 2> message || code=$?
-    [ "$code" = 1 ]
+    refused $command -o linked
     grep -q "linked/$name" message
     cmp linked/snap.ppm demo/picture.ppm
   done
@@ -96,9 +99,7 @@ for name in filled.ppm origins.ppm origins.csv; do cmp "kept/$name" "friend/$nam
 # It isn't replaced even if it's reached through a link.
 cp friend/keep.ppm kept/origins.ppm
 ln -s kept/origins.ppm keep_link.ppm
-code=0
-"$PROGRAM" fill friend/picture.ppm friend/mask.ppm --keep keep_link.ppm -o kept 2> message || code=$?
-[ "$code" = 1 ]
+refused fill friend/picture.ppm friend/mask.ppm --keep keep_link.ppm -o kept
 grep -q 'keep_link.ppm: a result would replace it' message
 cmp keep_link.ppm friend/keep.ppm
 
@@ -106,9 +107,7 @@ cmp keep_link.ppm friend/keep.ppm
 mkdir work
 cd work
 ln -s ../friend photos
-code=0
-"$PROGRAM" fill photos/picture.ppm photos/mask.ppm -o . 2> ../message || code=$?
-[ "$code" = 1 ]
+refused fill photos/picture.ppm photos/mask.ppm -o .
 [ "$(cat ../message)" = "vanish: photos/picture.ppm: it's behind a link that leads out of the output folder, so choose another --out" ]
 [ "$(ls -A)" = photos ]
 "$PROGRAM" fill photos/picture.ppm photos/mask.ppm -o out
@@ -116,7 +115,6 @@ cd ..
 
 # Any input, by any link and any spelling, either fills or is named with that advice. Each case has the
 # folder to run in, the output folder, the input's name with % for its file, and how it should end.
-top=$(pwd -P)
 mkdir -p album/inner
 cp friend/picture.ppm friend/mask.ppm friend/keep.ppm album/inner
 ln -s album alias
@@ -136,15 +134,13 @@ while read -r folder out spelling outcome; do
     input=${spelling%\%}$stem.ppm
     eval "$stem=\$input"
     before=$(ls -A album)
-    code=0
-    (cd "$folder" && "$PROGRAM" fill "$picture" "$mask" --keep "$keep" -o "$out") > printed 2> message || code=$?
+    set -- fill "$picture" "$mask" --keep "$keep" -o "$out"
     if [ "$outcome" = fills ]; then
-      [ "$code" = 0 ]
+      (cd "$folder" && "$PROGRAM" "$@")
       cmp album/filled.ppm friend/filled.ppm
       rm album/filled.ppm album/origins.*
     else
-      [ "$code" = 1 ]
-      [ ! -s printed ]
+      (cd "$folder" && refused "$@")
       [ "$(ls -A album)" = "$before" ]
       tail -n 1 message | grep -F "$input" | grep -q '^vanish: .*choose another --out$'
       # Where the link's own text doesn't show that it leads out, the runtime has its say first.
