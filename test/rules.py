@@ -180,22 +180,22 @@ def use_one_core():
         os.sched_setaffinity(0, {min(os.sched_getaffinity(0))})
 
 
-def make_demo(scene):
+def make_demo(scene, run=vanish):
     """Saves the demo in a folder of the scene's name, and returns its picture and its mask."""
-    run_both_builds("demo", "--scene", scene, "-o", scene)
+    run("demo", "--scene", scene, "-o", scene)
     return read_ppm(f"{scene}/picture.ppm"), read_mask(f"{scene}/mask.ppm")
 
 
-def make_demo_with_friend():
+def make_demo_with_friend(run=vanish):
     """Saves it in friend/, and returns its picture, its mask and its keep mask."""
-    run_both_builds("demo", "--friend", "--scene", "meadow", "--seed", 4, "-o", "friend")
+    run("demo", "--friend", "--scene", "meadow", "--seed", 4, "-o", "friend")
     return read_ppm("friend/picture.ppm"), read_mask("friend/mask.ppm"), read_mask("friend/keep.ppm")
 
 
 @check
 def each_demo_fills_a_tenth_of_a_megapixel_by_the_rules():
     for scene in ("beach", "meadow", "wall"):
-        picture, mask = make_demo(scene)
+        picture, mask = make_demo(scene, run_both_builds)
         assert mask.count(255) >= WIDTH * HEIGHT // 10
         expect_rules(picture, mask, scene)
         expect_digest(scene)
@@ -265,7 +265,7 @@ def any_small_picture_is_filled_by_the_rules_unless_no_patch_is_clear():
 
 @check
 def the_demos_friend_is_kept_and_filling_its_files_gives_its_results_on_one_core():
-    expect_keeping(*make_demo_with_friend(), "friend", 4)
+    expect_keeping(*make_demo_with_friend(run_both_builds), "friend", 4)
     vanish("fill", "friend/picture.ppm", "friend/mask.ppm", "--keep", "friend/keep.ppm", "--seed", 4,
            "-o", "again", preexec_fn=use_one_core)
     assert results("again") == results("friend")
