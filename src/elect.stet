@@ -182,6 +182,7 @@ simd fn elect_strip(level: Level, gap: Bitmap, field: Field, top: Size, edit row
 
   var recent = List.filled(patch_side, List<Tally>()), tallies = List<Tally>()
   for group in 0..level.hole.width.ceil_div(lanes) {
+    // Every row has its origins as far as this group.
     invariant every i, runs in rows {
       are_origins(runs, gap, level.hole, top + i, min(lanes * group, level.hole.width))
     }

@@ -123,7 +123,6 @@ pub proof fn widening_is_given(
     keeps_colors(gap, loaded.bytes, canvas.bytes)
   claim given.is_in(canvas, gap)
 
-  unfold Given { ..given, margin: 0, keep: none }.is_in(loaded, paint)
   unfold is_widened(gap, paint, given.margin, given.keep)
   prove every x: Int {
     every y: Int { paint.has(x, y) == given.is_paint(x, y) }
