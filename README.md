@@ -171,7 +171,7 @@ A proof covers every input, while a test only covers the inputs that it tries.
   it's refused and changes nothing.
 - The map of origins and the counts in the last line are right, and `--grow` only takes 0 to 100. Faults are
   reported in a fixed order, and a bad input is refused without being read to its end.
-- A megapixel picture is filled within 10 seconds.
+- A megapixel picture with a tenth painted out is filled within 10 seconds.
 
 ## For the next programmer
 The source uses three words for what's to be left out of the scenery, and each takes in the one before.
