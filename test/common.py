@@ -77,6 +77,6 @@ def read_mask(path):
 
 
 def read_origins(folder):
-    """Returns the six numbers for each filled pixel."""
+    """Yields the six numbers for each filled pixel."""
     lines = Path(folder, "origins.csv").read_text().splitlines()[1:]
-    return [list(map(int, line.split(","))) for line in lines]
+    return (tuple(map(int, line.split(","))) for line in lines)

@@ -92,7 +92,8 @@ def expect_keeping(picture, mask, keep, folder, seed, width=WIDTH, height=HEIGHT
         write_pgm(f"{name}.pgm", cells, width, height)
     for arguments in [["both.pgm", "-o", "by_hand"], ["paint.pgm", "--keep", "keep.pgm", "-o", "recolored"]]:
         vanish("fill", "recolored.ppm", *arguments, "--seed", seed)
-    assert read_origins(folder) == [row for row in read_origins("by_hand") if mask[row[1] * width + row[0]]]
+    by_hand = [row for row in read_origins("by_hand") if mask[row[1] * width + row[0]]]
+    assert list(read_origins(folder)) == by_hand
     assert results("recolored")[1:] == results(folder)[1:]
     expect_rules(recolored, mask, "recolored", width, height, keep)
 
